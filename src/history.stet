@@ -1,0 +1,113 @@
+// The claims, what has been decided about each, and the rule that the canon is consistent.
+import ./claims { Claim, Dating, Span, Status, Years, covers, fits_all, fits_canon, is_true }
+import ./search { Reach }
+
+// `years` is one way to date every event. It's the evidence that the canon is consistent, and the
+// editor never sees it. `mentions` has, for each event, the positions of the claims that name it.
+pub type History {
+  pub readonly claims: List<Claim>,
+  pub readonly years: List<Years>,
+  pub readonly mentions: List<List<Size>>,
+}
+  // All the claims in the canon can be true together, in whole-numbered years.
+  claim fits_canon(@claims, @years)
+  claim @mentions.size == @years.size
+  claim every at, entry in @claims {
+    entry.event < @mentions.size
+      and entry.anchor < @mentions.size
+      and @mentions[entry.event].has(at)
+      and @mentions[entry.anchor].has(at)
+  }
+  claim every event, positions in @mentions {
+    every at in positions { at < @claims.size and @claims[at].mentions(event) }
+  }
+
+// The claim at `refused` can't be true along with the canon claims in `chain`, which lead from its
+// anchor to its event.
+pub data Contradiction { refused: Size, chain: List<Size> }
+
+pub spec fn is_real(found: Contradiction, claims: [Claim]) -> Bool {
+  found.refused < claims.size
+    and (every at in found.chain { at < claims.size and claims[at].status is :canon })
+    and every dating: Dating {
+      not (is_true(claims[found.refused], dating.years)
+        and fits_all(claims, found.chain, dating.years))
+    }
+}
+
+// Starts with no claims, and with an event for each of these years.
+pub fn History.new(take years: List<Years>) -> History {
+  claim result.claims.is_empty() and result.years == old years
+
+  History { claims: [], mentions: List.filled(years.size, List<Size>()), years }
+}
+
+// Adds a claim to the queue.
+pub fn History.propose(edit self, entry: Claim) {
+  require entry.status is :waiting
+  require entry.event < @years.size and entry.anchor < @years.size
+
+  claim @claims == old @claims + [entry] and @years == old @years
+
+  @mentions[entry.event].push(@claims.size)
+  @mentions[entry.anchor].push(@claims.size)
+  @claims.push(entry)
+}
+
+// Gives a claim a new status, or returns the contradiction that keeps it out of the canon.
+pub fn History.decide(edit self, at: Size, status: Status) -> Contradiction? {
+  require at < @claims.size
+
+  claim @years.size == old @years.size
+
+  // A decision changes the status of that claim, and nothing else.
+  claim if result is none {
+    @claims == (old @claims).with_item_at(at, Claim { ..(old @claims)[at], status })
+  }
+
+  // Only an admission is ever refused, and only for a real contradiction. It changes nothing.
+  claim if result is some(found) {
+    status is :canon and found.refused == at and is_real(found, @claims) and self == old self
+  }
+
+  if status is :canon and not @is_met(at) {
+    match @make_room(at) {
+      :dated(years) => @years = years
+      :blocked(found) => return found
+    }
+  }
+
+  @claims[at].status = status
+  none
+}
+
+type Room = dated(List<Years>) | blocked(Contradiction)
+
+// Whether `years` makes this claim true as it stands.
+fn History.is_met(self, at: Size) -> Bool {
+  entry = @claims[at]
+  gap = @years[entry.event] - @years[entry.anchor]
+  entry.gap.nearest(gap) == gap
+}
+
+// Looks for years that suit both the canon and this claim, by stretching the gap between the
+// claim's events just as far as it needs.
+fn History.make_room(self, at: Size) -> Room {
+  require at < @claims.size
+
+  claim if result is :dated(years) {
+    years.size == @years.size and fits_canon(@claims, years) and is_true(@claims[at], years)
+  }
+
+  claim if result is :blocked(found) { found.refused == at and is_real(found, @claims) }
+
+  entry = @claims[at]
+  gap = @years[entry.event] - @years[entry.anchor]
+  wanted = entry.gap.nearest(gap)
+  reach = Reach.of(self, entry.anchor, if wanted < gap { :earlier } else { :later })
+  if reach.limit(entry.event) is some(limit) and limit < reach.direction.signed(wanted) {
+    return :blocked(Contradiction { refused: at, chain: reach.chain(self, entry.event) })
+  }
+
+  :dated(reach.stretch(self, entry.event, wanted))
+}
