@@ -1,79 +1,4 @@
-// The history is compared with a model that's written from the spec, and shares none of its code.
-
-const event_count = 5
-
-type Event = Size where it < event_count
-type Small = Int where -6 <= it <= 6
-
-// Proposes a claim and tries to admit it, or changes the status of an earlier one.
-type Step =
-  | propose(event: Event, anchor: Event, least: Small?, most: Small?)
-  | decide(position: u8, status: Status)
-
-// The most that each event's year can exceed each other's, by Floyd and Warshall's method. It's
-// none if the claims can't all be true.
-fn model_limits(claims: [Claim]) -> List<List<Years?>>? {
-  var limits = List.filled(event_count, List<Years?>.filled(event_count, none))
-  for event in 0..event_count { limits[event][event] = 0 }
-  for entry in claims {
-    if entry.gap.most is some(most) { tighten(edit limits[entry.anchor][entry.event], most) }
-    if entry.gap.least is some(least) { tighten(edit limits[entry.event][entry.anchor], -least) }
-  }
-
-  for middle in 0..event_count {
-    for from in 0..event_count {
-      for to in 0..event_count {
-        first = limits[from][middle] else continue
-        second = limits[middle][to] else continue
-        tighten(edit limits[from][to], first + second)
-      }
-    }
-  }
-
-  for event in 0..event_count {
-    if limits[event][event] != 0 { return none }
-  }
-
-  limits
-}
-
-fn tighten(edit limit: Years?, to: Years) { limit = min(limit else to, to) }
-
-fn can_be_true(claims: [Claim]) -> Bool { model_limits(claims) is not none }
-
-fn canon_of(history: History) -> List<Claim> {
-  history.claims.filter(each => each.status is :canon)
-}
-
-fn empty_history() -> History { History.new(List<Years>.filled(event_count, 0)) }
-
-// Takes a step, and checks the answer against the model.
-fn take_step(edit history: History, step: Step) {
-  (at, status) = match step {
-    :propose(event, anchor, least, most) => {
-      if event == anchor or (least is some(low) and most is some(high) and low > high) { return }
-      gap = Span { least: least.map(n => i128(n)), most: most.map(n => i128(n)) }
-      history.propose(Claim { event, anchor, gap })
-      (history.claims.size - 1, Status.canon)
-    }
-    :decide(position, status) => {
-      if history.claims.is_empty() { return }
-      (position % history.claims.size, status)
-    }
-  }
-
-  entry = history.claims[at]
-  is_allowed = status is not :canon or can_be_true(canon_of(history) + [entry])
-  refusal = history.decide(at, status)
-  expect (refusal is none) == is_allowed
-  expect history.claims[at].status == if is_allowed { status } else { entry.status }
-
-  // The claims that are blamed do conflict, and none of them is a bystander.
-  found = refusal else return
-  blamed = found.chain.map(link => history.claims[link]) + [entry]
-  expect not can_be_true(blamed)
-  for spared in 0..blamed.size { expect can_be_true(blamed[..spared] + blamed[spared + 1..]) }
-}
+import ./model { Step, canon_of, empty_history, event_count, flood_history, take_step }
 
 test "a claim is admitted just when the model allows it" (steps: List<Step>) {
   var history = empty_history()
@@ -84,16 +9,6 @@ test "a claim is admitted just when the model allows it" (steps: List<Step>) {
       expect (entry.gap.least else gap) <= gap <= (entry.gap.most else gap)
     }
   }
-}
-
-// The flood (1) is in 2071, Adaeze is born (2) 20 to 30 years before it, and she's born in 2060.
-fn flood_history() -> History {
-  var history = empty_history()
-  history.propose(Claim { event: 1, anchor: 0, gap: Span { least: 2071, most: 2071 } })
-  history.propose(Claim { event: 2, anchor: 1, gap: Span { least: -30, most: -20 } })
-  history.propose(Claim { event: 2, anchor: 0, gap: Span { least: 2060, most: 2060 } })
-  expect history.decide(0, :canon) is none and history.decide(1, :canon) is none
-  history
 }
 
 test "a contradiction lists its chain in order" {

@@ -167,7 +167,7 @@ spec fn step_of(entry: Claim, from: Size, direction: Direction) -> Int? {
 // No dating that fits the canon breaks a bound.
 spec fn is_sound(bounds: [Bound?], claims: [Claim], source: Size, direction: Direction) -> Bool {
   every dating: Dating {
-    if dating.years.size == bounds.size and fits_canon(claims, dating.years) {
+    if source < dating.years.size and fits_canon(claims, dating.years) {
       every event in 0..bounds.size {
         if bounds[event] is some(bound) {
           is_within(dating.years, source, event, direction, bound.limit)
