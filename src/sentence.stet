@@ -1,0 +1,297 @@
+// Reads a claim as a writer words it, such as "Adaeze is born twenty to thirty years before the
+// flood". A sentence is an event's name, a relation, and perhaps another event's name.
+//
+// Names are free text, so words that aren't understood could pass for part of one, and change the
+// claim's meaning unseen. Where that's likely, the sentence is refused.
+import unicode
+import ./claims { Span, Years }
+
+// Two names with the same key are the same event.
+pub data Name { text: Text, key: Text }
+
+// Says that `event` is `gap` years after `anchor`, or after year 0 if there's no anchor.
+pub data Sentence { event: Name, anchor: Name?, gap: Span }
+
+pub type Problem = no_relation | no_name | open_quote | too_large | same_event | unclear(Text)
+
+pub fn Problem.message(self) -> Text {
+  match self {
+    :no_relation => `it doesn't say when, as in "in 2071" or "20 to 30 years before the flood"`
+    :no_name => "an event's name is missing"
+    :open_quote => "a quotation mark isn't closed"
+    :too_large => "a number is too large"
+    :same_event => "it dates an event by itself"
+    :unclear(name) => "can't make out \"{name}\". If that's an event's name, put it in quotes"
+  }
+}
+
+pub fn parse(wording: Str) -> Sentence {
+  words = split_words(wording)
+  if words.any(word => is_too_large(word.term)) { fail Problem.too_large }
+
+  (start, relation) = find_relation(words) else fail Problem.no_relation
+  event = read_name(words[..start])
+  if is_left_dangling(words[..start], words[start]) { fail Problem.unclear(event.text) }
+
+  anchor_words = words[relation.anchor_at..]
+  if anchor_words.is_empty() { return Sentence { event, anchor: none, gap: relation.gap } }
+
+  anchor = read_name(anchor_words)
+  if find_relation(anchor_words) is not none { fail Problem.unclear(anchor.text) }
+  if anchor.key == event.key { fail Problem.same_event }
+  Sentence { event, anchor, gap: relation.gap }
+}
+
+// Words
+
+// `term` is what the grammar sees. It's empty for a phrase in quotes, which counts as one word.
+data Word { text: Text, term: Text }
+
+fn split_words(wording: Str) -> List<Word> {
+  parts = wording.replace("“", `"`).replace("”", `"`).split('"').map(part => copy part)
+  if parts.size % 2 == 0 { fail Problem.open_quote }
+
+  var words = List<Word>()
+  for index, part in parts {
+    if index % 2 == 1 {
+      words.push(Word { text: tidy(part), term: "" })
+      continue
+    }
+
+    for text in spaced_words(part) {
+      term = without_punctuation(text).lower_ascii()
+      if not term.is_empty() { words.push(Word { text, term }) }
+    }
+  }
+
+  words
+}
+
+fn spaced_words(text: Str) -> List<Str> {
+  unicode.split_where(text, char => char.is_space()).filter(word => not word.is_empty())
+}
+
+// Puts the text on one line, with single spaces between its words.
+pub fn tidy(text: Str) -> Text { spaced_words(text).join(" ") }
+
+fn without_punctuation(word: Str) -> Str {
+  unicode.split_suffix_where(word, char => char is '.' | ',' | ';' | '!').0
+}
+
+fn is_too_large(term: Str) -> Bool {
+  digits = term.trim_prefix("-")
+  not digits.is_empty() and digits.bytes.all(byte => byte.is_digit()) and term.to_int() is none
+}
+
+// Names
+
+// These can be left out of a name without making it another event.
+const fillers = ["the", "is", "was"]
+
+// A name that has one of these is probably part of a claim that says something else.
+const negations = ["not", "never", "isn't", "wasn't"]
+
+// One of these just before a relation was probably meant to be part of it.
+const dangling_terms = [
+  "about", "around", "roughly", "approximately", "nearly", "almost", "some", "over", "under",
+  "just", "shortly", "soon", "long", "well", "right", "immediately", "sometime", "maybe", "perhaps",
+  "to", "or", "and", "than", "least", "most", "no", "hundred", "thousand", "million", "half", "-",
+  "–", "year", "years", "yr", "yrs", "decade", "decades", "century", "centuries", "generation",
+  "generations", "month", "months", "week", "weeks", "day", "days", "hour", "hours",
+]
+
+fn read_name(words: [Word]) -> Name {
+  last = words.find_last_where(word => not fillers.has(word.term)) else fail Problem.no_name
+  joined = words[..=last].map(word => word.text).join(" ")
+  text = if words[last].term.is_empty() { joined[..] } else { without_punctuation(joined) }
+  key = key_of(text)
+  if key.is_empty() { fail Problem.no_name }
+
+  // A date that wasn't understood mustn't become an event.
+  is_date = starts_with_digit(words[0].term)
+    or (last == 1 and words[0].term == "the" and starts_with_digit(words[1].term))
+  if is_date or words.any(word => negations.has(word.term)) { fail Problem.unclear(text) }
+  Name { text, key }
+}
+
+fn starts_with_digit(term: Str) -> Bool {
+  term.trim_prefix("-").get(0) is some(byte) and byte.is_digit()
+}
+
+fn key_of(name: Str) -> Text {
+  folded = unicode.name_key(name).replace("’", "'")
+  terms = spaced_words(folded).map(word => without_punctuation(word))
+  terms.filter(term => not term.is_empty() and not fillers.has(term)).join(" ")
+}
+
+// Whether the name's last word looks like the start of the relation that begins with `next`. A
+// capital letter marks a word as part of the name, as in "Founders' Day".
+fn is_left_dangling(name: [Word], next: Word) -> Bool {
+  last = name.last() else return false
+  (dangling_terms.has(last.term) and last.text.starts_with(last.term))
+    or (number_of(last.term) is not none and number_of(next.term) is not none)
+}
+
+// Relations
+
+// `anchor_at` is where the anchor's name begins. It's the end of the words if the claim is a date.
+data Relation { gap: Span, anchor_at: Size }
+
+// Returns the first relation, and where it begins.
+fn find_relation(words: [Word]) -> (Size, Relation)? {
+  for start in 0..words.size {
+    if relation_at(words, start) is some(relation) { return (start, relation) }
+  }
+
+  none
+}
+
+fn relation_at(words: [Word], start: Size) -> Relation? {
+  var dated = Reader { words, at: start }
+  if dated.date() is some(years) and dated.is_done() {
+    return Relation { gap: years, anchor_at: words.size }
+  }
+
+  var reader = Reader { words, at: start }
+  gap = try reader.offset()
+  if reader.is_done() { return none }
+
+  anchor_at = reader.at
+  if reader.year() is some(year) and reader.is_done() {
+    years = Span { least: gap.least.map(n => year + n), most: gap.most.map(n => year + n) }
+    return Relation { gap: years, anchor_at: words.size }
+  }
+
+  Relation { gap, anchor_at }
+}
+
+type Reader { words: [Word], at: Size }
+
+fn Reader.is_done(self) -> Bool { @at == @words.size }
+
+// Moves past this phrase, if it comes next.
+fn Reader.skip(edit self, phrase: Str) -> Bool {
+  var at = @at
+  for term in phrase.words() {
+    if not (at < @words.size and @words[at].term == term) { return false }
+    at += 1
+  }
+
+  @at = at
+  true
+}
+
+// Reads "in 2071", "in the 2070s" or "between 2060 and 2070".
+fn Reader.date(edit self) -> Span? {
+  if @skip("between") {
+    first = try @year()
+    if not @skip("and") { return none }
+    return spanning(first, try @year())
+  }
+
+  if not @skip("in") { return none }
+  if @year() is some(year) { return spanning(year, year) }
+  if not @skip("the") { return none }
+
+  decade: Years = try (try (try @next_term()).strip_suffix("s")).to_int()
+  if decade >= 0 and decade % 10 == 0 { spanning(decade, decade + 9) } else { none }
+}
+
+// Reads what comes before an anchor, such as "before" or "20 to 30 years after".
+fn Reader.offset(edit self) -> Span? {
+  if @skip("before") { return Span { most: -1 } }
+  if @skip("after") { return Span { least: 1 } }
+  if @skip("no later than") { return Span { most: 0 } }
+  if @skip("no earlier than") { return Span { least: 0 } }
+  if @skip("in the same year as") or @skip("the same year as") { return spanning(0, 0) }
+  if @skip("within") {
+    most = try @count()
+    return if @skip("years of") or @skip("year of") { spanning(-most, most) } else { none }
+  }
+
+  amount = try @amount()
+  if not (@skip("years") or @skip("year")) { return none }
+  if @skip("after") { return amount }
+  if not @skip("before") { return none }
+  Span { least: amount.most.map(n => -n), most: amount.least.map(n => -n) }
+}
+
+// Reads a number of years, such as "5", "20 to 30" or "at least 5".
+fn Reader.amount(edit self) -> Span? {
+  if @skip("at least") { return Span { least: try @count() } }
+  if @skip("at most") {
+    // "Before" and "after" always mean another year, unless the writer says 0.
+    most = try @count()
+    return spanning(min(most, 1), most)
+  }
+
+  if @skip("between") {
+    first = try @count()
+    if not @skip("and") { return none }
+    return spanning(first, try @count())
+  }
+
+  _ = @skip("exactly")
+  first = @count() else return dashed_range(try @next_term())
+  spanning(first, if @skip("to") { try @count() } else { first })
+}
+
+fn Reader.next_term(edit self) -> Text? {
+  word = try @words.get(@at)
+  @at += 1
+  word.term
+}
+
+// Reads a year, and doesn't move if there isn't one.
+fn Reader.year(edit self) -> Years? {
+  start = @at
+  _ = @skip("the year")
+  if @next_term() is some(term) and term.to_int() is some(year) { return year }
+  @at = start
+  none
+}
+
+// Reads a number that isn't negative, and doesn't move if there isn't one.
+fn Reader.count(edit self) -> Years? {
+  term = (try @words.get(@at)).term
+  if @words.get(@at + 1) is some(next) and spelled_number("{term}-{next.term}") is some(number) {
+    @at += 2
+    return number
+  }
+
+  number = if term == "a" { 1 } else { try number_of(term) }
+  @at += 1
+  number
+}
+
+// Numbers
+
+fn spanning(a: Years, b: Years) -> Span { Span { least: min(a, b), most: max(a, b) } }
+
+// Reads "20-30".
+fn dashed_range(term: Str) -> Span? {
+  plain = term.replace("–", "-")
+  (first, last) = plain.cut('-')
+  spanning(try number_of(first), try number_of(try last))
+}
+
+fn number_of(term: Str) -> Int? {
+  if term.to_int() is some(number) and number >= 0 { number } else { spelled_number(term) }
+}
+
+const units = [
+  "zero", "one", "two", "three", "four", "five", "six", "seven", "eight", "nine", "ten", "eleven",
+  "twelve", "thirteen", "fourteen", "fifteen", "sixteen", "seventeen", "eighteen", "nineteen",
+]
+
+const tens = ["twenty", "thirty", "forty", "fifty", "sixty", "seventy", "eighty", "ninety"]
+
+// Reads "zero" to "ninety-nine".
+fn spelled_number(term: Str) -> Int? {
+  if units.find(term) is some(number) { return number }
+
+  (first, rest) = term.cut('-')
+  round = ((try tens.find(first)) + 2) * 10
+  unit = try units.find(rest else return round)
+  if 1 <= unit <= 9 { round + unit } else { none }
+}

@@ -1,0 +1,116 @@
+// Returns the event, the anchor and the ends of the gap, as in "birth | flood | -30..-20".
+fn meaning(wording: Str) -> Text {
+  read = parse(wording)
+  least = read.gap.least.map(n => "{n}") else ""
+  most = read.gap.most.map(n => "{n}") else ""
+  "{read.event.text} | {read.anchor?.text else "calendar"} | {least}..{most}"
+}
+
+test "the spec's example" {
+  expect meaning("Adaeze is born twenty to thirty years before the Great Flood.")
+    == "Adaeze is born | the Great Flood | -30..-20"
+}
+
+test "dates" {
+  expect meaning("The flood is in 2071") == "The flood | calendar | 2071..2071"
+  expect meaning("flood in the year -5") == "flood | calendar | -5..-5"
+  expect meaning("flood in the 2070s") == "flood | calendar | 2070..2079"
+  expect meaning("flood between 2080 and 2060") == "flood | calendar | 2060..2080"
+  expect meaning("flood before 2071") == "flood | calendar | ..2070"
+  expect meaning("flood after the year 2071") == "flood | calendar | 2072.."
+  expect meaning("flood no later than 2071") == "flood | calendar | ..2071"
+  expect meaning("flood within 2 years of 2071") == "flood | calendar | 2069..2073"
+  expect meaning("flood after 9223372036854775807") == "flood | calendar | 9223372036854775808.."
+}
+
+test "orderings and gaps" {
+  expect meaning("war before flood") == "war | flood | ..-1"
+  expect meaning("war AFTER flood") == "war | flood | 1.."
+  expect meaning("war no later than flood") == "war | flood | ..0"
+  expect meaning("war no earlier than flood") == "war | flood | 0.."
+  expect meaning("war in the same year as flood") == "war | flood | 0..0"
+  expect meaning("war the same year as flood") == "war | flood | 0..0"
+  expect meaning("war a year after flood") == "war | flood | 1..1"
+  expect meaning("war exactly ninety-nine years before flood") == "war | flood | -99..-99"
+  expect meaning("war twenty five years after flood") == "war | flood | 25..25"
+  expect meaning("war 20–30 years after flood") == "war | flood | 20..30"
+  expect meaning("war between 3 and five years before flood") == "war | flood | -5..-3"
+  expect meaning("war at least 5 years before flood") == "war | flood | ..-5"
+  expect meaning("war at most 5 years before flood") == "war | flood | -5..-1"
+  expect meaning("war within a year of flood") == "war | flood | -1..1"
+}
+
+test "names may hold the grammar's words where that's clear, or in quotes" {
+  expect meaning("riots in Yaba, in 2071") == "riots in Yaba | calendar | 2071..2071"
+  expect meaning("Founders' Day after the 2071 vote") == "Founders' Day | the 2071 vote | 1.."
+  expect meaning(`"the night before rain" after “2071 in review”.`)
+    == "the night before rain | 2071 in review | 1.."
+}
+
+test "spellings of one event have one key, but accents count" {
+  key = parse("Ọlá's ferry is launched in 1").event.key
+  expect parse("the  ỌLÁ’S Ferry was launched in 1").event.key == key
+  expect parse("Ola's ferry is launched in 1").event.key != key
+}
+
+test "a sentence that could be misread is refused" {
+  wording = each(
+    "war about 20 years before flood",
+    "war 20 or 30 years before flood",
+    "war more than 5 years before flood",
+    "war three months before flood",
+    "war one hundred twenty years before flood",
+    "war 1,000 years before flood",
+    "war 1 000 years before flood",
+    "war -5 years before flood",
+    "war in or before 2071",
+    "war is not fought before 2071",
+    "war before the 2070s",
+    "war before 2071 or 2072",
+    "war before the flood in 2071",
+    "the night before rain in 2071",
+    "2071 before flood",
+  )
+  expect parse(wording) fails Problem.unclear(_)
+}
+
+test "other mistakes are named" {
+  expect parse(each("", "a flood", "war before", "war in Yaba")) fails Problem.no_relation
+  expect parse(each("in 2071", "war before the", `"" in 2071`)) fails Problem.no_name
+  expect parse(`"war in 2071`) fails Problem.open_quote
+  expect parse("war in 9223372036854775808") fails Problem.too_large
+  expect parse("The War before war") fails Problem.same_event
+}
+
+test "any gap can be written" (low: u32, high: u32) {
+  expect meaning("war {low} to {high} years before flood")
+    == "war | flood | {-Int(max(low, high))}..{-Int(min(low, high))}"
+}
+
+const vocabulary = [
+  "war",
+  "the",
+  "in",
+  "between",
+  "and",
+  "to",
+  "before",
+  "after",
+  "years",
+  "at most",
+  "within",
+  "of",
+  "0",
+  "5",
+  "-9223372036854775808",
+  "9223372036854775807",
+  "twenty",
+  `"`,
+  "3-4",
+  "10s",
+]
+
+test "no mix of words causes a panic" (choices: List<u8>, other: Text) {
+  wording = choices.map(choice => vocabulary[choice % vocabulary.size]).join(" ")
+  _ = parse(each(wording, other)) catch _ { return }
+}
