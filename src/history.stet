@@ -42,6 +42,23 @@ pub fn History.new(take years: List<Years>) -> History {
   History { claims: [], mentions: List.filled(years.size, List<Size>()), years }
 }
 
+// Restores a history, or fails with a Contradiction if its canon isn't consistent.
+pub fn History.of(event_count: Size, claims: [Claim]) -> History {
+  require claims.all(entry => entry.event < event_count and entry.anchor < event_count)
+
+  claim if succeeds { result.claims == claims and result.years.size == event_count }
+
+  var history = History.new(List<Years>.filled(event_count, 0))
+  for at, entry in claims {
+    invariant history.claims == claims[..at] and history.years.size == event_count
+
+    history.propose(Claim { ..entry, status: :waiting })
+    if history.decide(at, entry.status) is some(found) { fail found }
+  }
+
+  history
+}
+
 // Adds a claim to the queue.
 pub fn History.propose(edit self, entry: Claim) {
   require entry.status is :waiting

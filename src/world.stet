@@ -1,0 +1,117 @@
+// A shared world, and the text file that holds it:
+//
+//     # Salt Water, by Ngozi Eze
+//     // A note, which the program ignores.
+//     [canon] The Great Flood is in 2071
+//     Adaeze is born twenty to thirty years before the Great Flood
+//
+// People edit this file too, so a change rewrites only the line that it's about.
+import unicode
+import ./claims { Claim, Status, calendar }
+import ./history { Contradiction, History }
+import ./sentence { Name, Sentence }
+
+// Where a claim came from. `line` is its position among the file's lines.
+pub data Source { story: Text, wording: Text, line: Size }
+
+// `sources` has an item for each of the history's claims, and `events` a name for each event.
+pub type World {
+  lines: List<Text>,
+  pub readonly sources: List<Source>,
+  pub readonly events: List<Text>,
+  pub readonly history: History,
+}
+
+pub data BadLine { number: Int, reason: Text }
+
+pub fn BadLine.message(self) -> Text { "line {@number}: {@reason}" }
+
+const unknown_story = "no story given"
+
+pub fn World.read(text: Str) -> World fails BadLine {
+  lines = text.lines().map(line => copy line)
+  var names = Names.new(), sources = List<Source>(), claims = List<Claim>(), story = unknown_story
+  for index, line in lines {
+    content = unicode.trim(line)
+    if content.is_empty() or content.starts_with("//") { continue }
+    if title_of(content) is some(title) {
+      story = if title.is_empty() { unknown_story } else { title }
+      continue
+    }
+
+    (status, wording) = split_mark(content) else fail BadLine {
+      number: index + 1,
+      reason: "a mark has to be [canon], [legend], [rejected] or [waiting]",
+    }
+
+    parsed = sentence.parse(wording) catch problem {
+      fail BadLine { number: index + 1, reason: problem.message() }
+    }
+
+    claims.push(names.claim_for(parsed, status))
+    sources.push(Source { story, wording, line: index })
+  }
+
+  history = History.of(names.spellings.size, claims) catch found {
+    fail inconsistency(found, sources)
+  }
+
+  World { lines, sources, events: names.spellings, history }
+}
+
+pub fn World.text(self) -> Text {
+  var text = ""
+  for line in @lines { text.add("{line}\n") }
+  text
+}
+
+// Gives a claim a new status, or returns the contradiction that keeps it out of the canon.
+pub fn World.decide(edit self, at: Size, status: Status) -> Contradiction? {
+  if @history.decide(at, status) is some(found) { return found }
+
+  source = @sources[at]
+  @lines[source.line] = marked(status, source.wording)
+  none
+}
+
+fn title_of(line: Str) -> Str? {
+  if line.starts_with("#") { unicode.trim(line.trim_start_chars("#")) } else { none }
+}
+
+// A claim that has no mark is waiting.
+fn split_mark(line: Str) -> (Status, Str)? {
+  inside = line.strip_prefix("[") else return (:waiting, line)
+  (mark, rest) = inside.cut(']')
+  (try Status.from_name(mark.lower_ascii()), unicode.trim(try rest))
+}
+
+fn marked(status: Status, wording: Str) -> Text { "[{status.name}] {wording}" }
+
+fn inconsistency(found: Contradiction, sources: [Source]) -> BadLine {
+  var reason = "these claims are marked [canon], but can't all be true:"
+  for at in found.chain + [found.refused] {
+    reason.add("\n  line {sources[at].line + 1}: {sources[at].wording}")
+  }
+
+  BadLine { number: sources[found.refused].line + 1, reason }
+}
+
+// Numbers the events in order of first mention, and keeps the first spelling of each.
+type Names { numbers: Map<Text, Size>, spellings: List<Text> }
+
+fn Names.new() -> Names { Names { numbers: Map(), spellings: ["year 0"] } }
+
+fn Names.number_of(edit self, name: Name) -> Size {
+  if @numbers.get(name.key) is some(number) { return number }
+
+  number = @spellings.size
+  @numbers[name.key] = number
+  @spellings.push(name.text)
+  number
+}
+
+fn Names.claim_for(edit self, parsed: Sentence, status: Status) -> Claim {
+  event = @number_of(parsed.event)
+  anchor = if parsed.anchor is some(name) { @number_of(name) } else { calendar }
+  Claim { event, anchor, gap: parsed.gap, status }
+}

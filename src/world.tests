@@ -1,0 +1,66 @@
+import ./claims { Span }
+
+const story = """
+  // Kept by the collective.
+  # Salt Water, by Ngozi Eze
+  [canon] The Great Flood is in 2071
+
+    Adaeze is born 20 to 30 years before the great flood
+  ## Danfo Ghosts
+  [Legend]  Adaeze was born in 2060
+
+  """
+
+test "claims are read with their stories and marks" {
+  world = World.read(story)
+  expect world.events == ["year 0", "The Great Flood", "Adaeze is born"]
+  expect world.history.claims.map(entry => entry.status) == [:canon, :waiting, :legend]
+  expect world.history.claims[1]
+    == Claim { event: 2, anchor: 1, gap: Span { least: -30, most: -20 } }
+  expect world.sources[1].story == "Salt Water, by Ngozi Eze"
+  expect world.sources[2]
+    == Source { story: "Danfo Ghosts", wording: "Adaeze was born in 2060", line: 6 }
+}
+
+test "a decision rewrites only its own line" {
+  var world = World.read(story)
+  expect world.text() == story
+  expect world.decide(1, :canon) is none
+  expect world.text() == story.replace("  Adaeze is", "[canon] Adaeze is")
+}
+
+test "what's saved reads back the same" (steps: List<(u8, Status)>) {
+  var world = World.read(story)
+  for (choice, status) in steps {
+    before = world.text()
+    if world.decide(choice % 3, status) is not none { expect world.text() == before }
+
+    saved = World.read(world.text())
+    expect saved.history.claims == world.history.claims and saved.sources == world.sources
+  }
+}
+
+test "a file from Windows, or with no heading or last newline, is read" {
+  world = World.read("\u{feff}flood in 2071\r\n[canon] war after flood")
+  expect world.sources.map(source => source.story) == ["no story given", "no story given"]
+  expect world.text() == "flood in 2071\n[canon] war after flood\n"
+}
+
+test "a line that can't be read is reported by its number" {
+  expect World.read(
+    "# A\n" + each("[cannon] flood in 1", "[canon flood in 1", "flood")
+  ) fails BadLine { number: 2, .. }
+}
+
+test "a canon that was edited into a contradiction is refused, with its chain" {
+  edited = story.replace("  Adaeze is", "[canon] Adaeze is").replace("[Legend]", "[canon]")
+  expect World.read(edited) fails BadLine {
+    number: 7,
+    reason: """
+      these claims are marked [canon], but can't all be true:
+        line 3: The Great Flood is in 2071
+        line 5: Adaeze is born 20 to 30 years before the great flood
+        line 7: Adaeze was born in 2060
+      """,
+  }
+}
