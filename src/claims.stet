@@ -45,6 +45,13 @@ pub fn Span.nearest(self, years: Years) -> Years {
   years
 }
 
+pub fn Span.includes(self, inner: Span) -> Bool {
+  Direction.all.all(direction => {
+    limit = @limit(direction) else return true
+    inner.limit(direction) is some(reach) and reach <= limit
+  })
+}
+
 pub type Status = waiting | canon | legend | rejected
 
 // Says that the year of `event`, less the year of `anchor`, is in `gap`.

@@ -98,6 +98,34 @@ pub fn History.decide(edit self, at: Size, status: Status) -> Contradiction? {
   none
 }
 
+// Returns what would keep this claim out of the canon, if anything would.
+pub fn History.contradiction(self, at: Size) -> Contradiction? {
+  require at < @claims.size
+
+  claim if result is some(found) {
+    found.refused == at and is_real(found, @claims)
+  } else {
+    any dating: Dating {
+      fits_canon(@claims, dating.years) and is_true(@claims[at], dating.years)
+    }
+  }
+
+  if @is_met(at) {
+    spec witness = Dating { years: @years }
+    prove is_true(@claims[at], witness.years)
+    return none
+  }
+
+  match @make_room(at) {
+    :dated(years) => {
+      spec witness = Dating { years }
+      prove is_true(@claims[at], witness.years)
+      none
+    }
+    :blocked(found) => found
+  }
+}
+
 type Room = dated(List<Years>) | blocked(Contradiction)
 
 // Whether `years` makes this claim true as it stands.

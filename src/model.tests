@@ -40,6 +40,11 @@ pub fn model_limits(claims: [Claim]) -> List<List<Years?>>? {
   limits
 }
 
+pub fn model_span(claims: [Claim], event: Size, anchor: Size) -> Span {
+  limits = model_limits(claims) else panic("the canon is consistent")
+  Span { least: limits[event][anchor].map(limit => -limit), most: limits[anchor][event] }
+}
+
 fn tighten(edit limit: Years?, to: Years) { limit = min(limit else to, to) }
 
 pub fn can_be_true(claims: [Claim]) -> Bool { model_limits(claims) is not none }
@@ -67,7 +72,9 @@ pub fn take_step(edit history: History, step: Step) {
 
   entry = history.claims[at]
   is_allowed = status is not :canon or can_be_true(canon_of(history) + [entry])
+  foreseen = if status is :canon { history.contradiction(at) } else { none }
   refusal = history.decide(at, status)
+  expect refusal == foreseen
   expect (refusal is none) == is_allowed
   expect history.claims[at].status == if is_allowed { status } else { entry.status }
 

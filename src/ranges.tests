@@ -1,10 +1,5 @@
 import ./claims { Status }
-import ./model { Event, Step, canon_of, empty_history, flood_history, model_limits, take_step }
-
-fn model_span(claims: [Claim], event: Size, anchor: Size) -> Span {
-  limits = model_limits(claims) else panic("the canon is consistent")
-  Span { least: limits[event][anchor].map(limit => -limit), most: limits[anchor][event] }
-}
+import ./model { Event, Step, canon_of, empty_history, flood_history, model_span, take_step }
 
 test "a range is the model's, and its chains are enough to set it" (
   steps: List<Step>,

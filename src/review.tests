@@ -1,0 +1,64 @@
+import ./model {
+  can_be_true, canon_of, empty_history, event_count, flood_history, model_limits, model_span,
+  take_step,
+}
+
+// The steps blame claims that conflict, and each conclusion follows from the steps up to it.
+fn check_steps(history: History, entry: Claim, steps: [Step]) {
+  var used = List<Claim>()
+  for step in steps {
+    expect history.claims[step.at].status is :canon
+    used.push(history.claims[step.at])
+    implied = model_span(used, step.event, step.anchor)
+    expect step.span == Span { least: implied.least } or step.span == Span { most: implied.most }
+  }
+
+  expect not can_be_true(used + [entry])
+}
+
+test "every review agrees with the model" (moves: List<model.Step>) {
+  var history = empty_history()
+  for move in moves { take_step(edit history, move) }
+
+  for at, entry in history.claims {
+    rest = (history.claims[..at] + history.claims[at + 1..]).filter(other => other.status is :canon)
+    review = Review.of(history, at)
+    expect review.allowed == model_span(rest, entry.event, entry.anchor)
+    match review.verdict {
+      :follows => expect model_limits(rest + [entry]) == model_limits(rest)
+      :fits(effects) => {
+        expect model_limits(rest + [entry]) != model_limits(rest)
+        for event in 0..event_count {
+          without = model_span(rest, event, calendar)
+          within = model_span(rest + [entry], event, calendar)
+          expect effects.filter(effect => effect.event == event)
+            == if without == within { [] } else { [Effect { event, without, within }] }
+        }
+      }
+      :contradicts(steps, _) => check_steps(history, entry, steps)
+    }
+  }
+}
+
+test "a contradiction is explained a claim at a time" {
+  steps = [
+    Step { at: 0, event: 1, anchor: calendar, span: Span { most: 2071 } },
+    Step { at: 1, event: 2, anchor: calendar, span: Span { most: 2051 } },
+  ]
+  expect Review.of(flood_history(), 2).verdict == :contradicts(steps, 9)
+}
+
+test "a chain through the calendar is told in dates" {
+  var history = flood_history()
+  history.propose(Claim { event: 3, anchor: calendar, gap: Span { least: 2055 } })
+  history.propose(Claim { event: 3, anchor: 2, gap: Span { most: -1 } })
+  expect history.decide(3, :canon) is none
+
+  steps = [
+    Step { at: 0, event: 1, anchor: calendar, span: Span { most: 2071 } },
+    Step { at: 1, event: 2, anchor: calendar, span: Span { most: 2051 } },
+    Step { at: 3, event: 3, anchor: calendar, span: Span { least: 2055 } },
+  ]
+  expect Review.of(history, 4)
+    == Review { allowed: Span { least: 4 }, verdict: :contradicts(steps, 5) }
+}
