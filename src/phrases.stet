@@ -3,7 +3,7 @@ import ./claims { Span, Years, calendar }
 
 // Describes an event's place relative to an anchor, which may be the calendar.
 pub fn when(span: Span, anchor: Size, events: [Text]) -> Text {
-  if anchor == calendar { dates(span) } else { "{gap(span)} {events[anchor]}" }
+  if anchor == calendar { dates(span) } else { "{gap(span)} “{events[anchor]}”" }
 }
 
 pub fn dates(span: Span) -> Text {
@@ -53,7 +53,7 @@ test "dates" {
 
 test "gaps" {
   expect when(Span { least: -30, most: -20 }, 1, ["", "the flood"])
-    == "20 to 30 years before the flood"
+    == "20 to 30 years before “the flood”"
   expect gap(Span { least: 0, most: 0 }) == "the same year as"
   expect gap(Span { least: 1, most: 1 }) == "1 year after"
   expect gap(Span { least: 0, most: 4 }) == "0 to 4 years after"

@@ -1,0 +1,28 @@
+// A world, with the answers that the screen has asked for so far. The view runs several times for
+// each key, so they're remembered. A changed world gets new Findings, so they can't go stale.
+import ./review { Review }
+import ./world { World }
+
+pub type Findings {
+  pub readonly world: Frozen<World>,
+  contradicted: Map<Size, Bool> = Map(),
+  last_review: (Size, Frozen<Review>)? = none,
+}
+
+pub fn Findings.new(take world: World) -> Findings { Findings { world: Frozen.of(world) } }
+
+pub fn Findings.is_contradicted(edit self, at: Size) -> Bool {
+  if @contradicted.get(at) is some(known) { return known }
+
+  answer = @world.history.contradiction(at) is not none
+  @contradicted[at] = answer
+  answer
+}
+
+pub fn Findings.review(edit self, at: Size) -> Frozen<Review> {
+  if @last_review is some((reviewed, known)) and reviewed == at { return known }
+
+  answer = Frozen.of(Review.of(@world.history, at))
+  @last_review = (at, answer)
+  answer
+}
