@@ -1,7 +1,13 @@
 // The state of the interface, and what the editor can do to it.
+import ./claims { Status }
 import ./findings { Findings }
 import ./world { World }
 import ./world_file { WorldFile }
+
+pub data Notice { text: Text, is_warning: Bool = false }
+
+// The status that a claim had before a decision.
+data Undo { at: Size, status: Status }
 
 pub data App {
   file: WorldFile,
@@ -9,6 +15,8 @@ pub data App {
   // A claim's position in the history, and not its row, so that the cursor stays on it as others
   // come and go.
   selected: Size = 0,
+  undos: List<Undo> = [],
+  notice: Notice? = none,
 }
 
 pub fn App.new(take file: WorldFile, take world: World) -> App {
@@ -29,3 +37,51 @@ pub fn App.rows(self) -> List<Size> {
 pub fn App.selected_row(self, rows: [Size]) -> Size {
   rows.find_where(at => at >= @selected) else max(rows.size - 1, 0)
 }
+
+pub fn App.decide(edit self, at: Size, status: Status) {
+  before = @findings.world.history.claims[at].status
+  if status == before or not @set_status(at, status) { return }
+
+  @undos.push(Undo { at, status: before })
+  @notice = Notice { text: "#{at + 1} {outcome(status)}." }
+}
+
+pub fn App.undo(edit self) {
+  last = @undos.last() else return @warn("There's no decision to undo.")
+  if not @set_status(last.at, last.status) { return }
+
+  _ = @undos.pop()
+  @selected = last.at
+  @notice = Notice { text: "Undone: #{last.at + 1} {outcome(last.status)}." }
+}
+
+table outcome(status: Status) -> Str {
+  :waiting  => "is back in the queue"
+  :canon    => "is in the canon"
+  :legend   => "is a legend"
+  :rejected => "is rejected"
+}
+
+// Returns whether it was done. If it wasn't, the editor is told why.
+fn App.set_status(edit self, at: Size, status: Status) -> Bool {
+  var world = copy @findings.world.value
+  if world.decide(at, status) is not none {
+    @warn("#{at + 1} contradicts the canon, so it can't be admitted.")
+    return false
+  }
+
+  @commit(world)
+}
+
+// Every change goes through here, and only reaches the screen once it has been saved.
+fn App.commit(edit self, take world: World) -> Bool {
+  @file.save(world) catch e {
+    @warn("That wasn't done, as it couldn't be saved: {e.reason}")
+    return false
+  }
+
+  @findings = Findings.new(world)
+  true
+}
+
+fn App.warn(edit self, take text: Text) { @notice = Notice { text, is_warning: true } }

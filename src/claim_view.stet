@@ -30,6 +30,13 @@ pub fn show(edit app: App, list_height: ui.Length) {
 
   app.selected = rows[row]
   ui.component("claim {rows[row]}", () => details(edit app, rows[row]))
+  decision_keys(edit app, rows[row])
+}
+
+fn decision_keys(edit app: App, at: Size) {
+  if ui.is_pressed(:char('a'), help: "admit") { app.decide(at, :canon) }
+  if ui.is_pressed(:char('r'), help: "reject") { app.decide(at, :rejected) }
+  if ui.is_pressed(:char('l'), help: "legend") { app.decide(at, :legend) }
 }
 
 fn claim_row(edit app: App, at: Size) {

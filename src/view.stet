@@ -19,6 +19,19 @@ pub fn show(edit app: App) {
     }
   })
 
+  if ui.is_pressed(:char('u'), help: "undo") { app.undo() }
   if ui.is_pressed(:char('q'), help: "quit") { ui.quit() }
+  notice_line(edit app)
   ui.key_help()
+}
+
+// A notice stays until the next key.
+fn notice_line(edit app: App) {
+  ui.intercept_keys(_ => {
+    app.notice = none
+    false
+  })
+
+  notice = app.notice else return ui.label("")
+  ui.text(notice.text, style: Style { color: if notice.is_warning { :red } else { :green } })
 }

@@ -69,3 +69,48 @@ test "an ordering is shown beside the gap that the canon allows" {
   expect has_row(screen, ["Allowed", "20 to 30 years before “the flood”"])
   expect screen.contains("already says as much")
 }
+
+fn saved() -> Text { io.read_text("world.txt") }
+
+test "a decision is saved, and the next claim comes up" {
+  (key, mark) = each(("a", "canon"), ("r", "rejected"), ("l", "legend"))
+  var editor = Editor()
+  screen = editor.press(key)
+  expect saved() == stories.replace("Adaeze is born after", "[{mark}] Adaeze is born after")
+  expect screen.contains("#4 · Danfo Ghosts") and not screen.contains("after 2044")
+
+  // Only an admission narrows the range.
+  expect has_row(screen, ["Allowed", if key == "a" { "2045 to 2051" } else { "2041 to 2051" }])
+}
+
+test "a contradicted claim can't be admitted, but can be a legend" {
+  var editor = Editor()
+  expect editor.press(down + "a").contains("#4 contradicts the canon") and saved() == stories
+  expect editor.press("l").contains("#4 is a legend.")
+}
+
+test "decisions are undone in reverse order" {
+  var editor = Editor()
+  expect editor.press("alr").contains("No claims are waiting")
+  expect editor.press("u").contains("Undone: #5 is back in the queue.")
+  expect editor.press("uu").contains("#3 · Danfo Ghosts")
+  expect editor.press("u").contains("no decision to undo")
+  expect saved() == stories.replace("\nAdaeze", "\n[waiting] Adaeze")
+}
+
+test "a decision that can't be saved isn't made" {
+  var editor = Editor()
+  Fs.free_bytes = 0
+  screen = editor.press("a")
+  expect screen.contains("couldn't be saved") and screen.contains("✓ #3") and saved() == stories
+
+  Fs.free_bytes = 1_000_000
+  expect editor.press("a").contains("#3 is in the canon.")
+}
+
+test "a decision doesn't overwrite someone else's change" {
+  var editor = Editor()
+  io.save("world.txt", stories + "the war in 2090\n")
+  expect editor.press("a").contains("That wasn't done")
+  expect saved() == stories + "the war in 2090\n"
+}
