@@ -17,6 +17,8 @@ pub data App {
   selected: Size = 0,
   undos: List<Undo> = [],
   notice: Notice? = none,
+  // Why the file can't be read, if it can't. The last good world stays on the screen meanwhile.
+  file_problem: Text? = none,
 }
 
 pub fn App.new(take file: WorldFile, take world: World) -> App {
@@ -76,12 +78,33 @@ fn App.set_status(edit self, at: Size, status: Status) -> Bool {
 // Every change goes through here, and only reaches the screen once it has been saved.
 fn App.commit(edit self, take world: World) -> Bool {
   @file.save(world) catch e {
-    @warn("That wasn't done, as it couldn't be saved: {e.reason}")
+    if e.reason is :changed {
+      @reload()
+      @warn("That wasn't done, as the file had changed.")
+    } else {
+      @warn("That wasn't done, as it couldn't be saved: {e.reason}")
+    }
+
     return false
   }
 
   @findings = Findings.new(world)
   true
+}
+
+// Takes up whatever others have changed in the file, such as a story that was appended.
+pub fn App.reload(edit self) {
+  changed = @file.reload() catch problem {
+    @file_problem = problem.message
+    return
+  }
+
+  @file_problem = none
+  @findings = Findings.new(changed else return)
+
+  // Positions may have shifted, so an undo could hit the wrong claim.
+  @undos.clear()
+  @notice = Notice { text: "The file has changed, and was read again." }
 }
 
 fn App.warn(edit self, take text: Text) { @notice = Notice { text, is_warning: true } }

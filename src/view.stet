@@ -7,9 +7,13 @@ import ./claim_view
 // From this width on, a list and its details go side by side.
 const wide_screen = 130
 
+const reload_interval = 1s
+
 // This runs again after every key or timer, so the state only changes inside a handler, apart from
 // what the findings remember.
 pub fn show(edit app: App) {
+  if ui.every("reload", reload_interval) { app.reload() }
+
   ui.label(" Admit It to the Canon", style: Style { bold: true })
   ui.with_size((columns, _) => {
     if columns >= wide_screen {
@@ -21,6 +25,12 @@ pub fn show(edit app: App) {
 
   if ui.is_pressed(:char('u'), help: "undo") { app.undo() }
   if ui.is_pressed(:char('q'), help: "quit") { ui.quit() }
+  if app.file_problem is some(problem) {
+    ui.text("Nothing can be saved until the file is mended: {problem}", style: Style {
+      color: :red,
+    })
+  }
+
   notice_line(edit app)
   ui.key_help()
 }

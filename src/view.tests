@@ -114,3 +114,30 @@ test "a decision doesn't overwrite someone else's change" {
   expect editor.press("a").contains("That wasn't done")
   expect saved() == stories + "the war in 2090\n"
 }
+
+test "a story that's appended to the file joins the queue" {
+  var editor = Editor()
+  _ = editor.press("l")
+  io.save("world.txt", saved() + "# Eko Nights\nthe war in 2090\n")
+  editor.session.advance(1s)
+  screen = editor.press("")
+  expect screen.contains("#6 the war in 2090 — Eko Nights") and screen.contains("#4 · Danfo Ghosts")
+  expect editor.press("u").contains("no decision to undo")
+}
+
+test "while the file is broken or missing, it's left alone" {
+  var editor = Editor()
+  _ = editor.press("")
+  broken: Text? = each(some("half a sent"), none)
+  if broken is some(text) { io.save("world.txt", text) } else { io.remove("world.txt") }
+  editor.session.advance(1s)
+  expect editor.press("").contains("until the file is mended")
+  screen = editor.press("a")
+  expect screen.contains("That wasn't done") and screen.contains("until the file is mended")
+  expect Fs.files.get("world.txt")?.utf8() == broken
+
+  io.save("world.txt", stories)
+  editor.session.advance(1s)
+  afterward = editor.press("a")
+  expect afterward.contains("#3 is in the canon.") and not afterward.contains("mended")
+}

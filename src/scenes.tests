@@ -1,0 +1,59 @@
+// These tests run whole copies of the program on one simulated machine.
+import extra/tui
+import server/scenarios {
+  HostProcess, becomes_true, power_loss, read_file, start_command, wait, write_file,
+}
+import ./main
+
+const rivals = "# Rivals\nthe flood in 2071\nthe flood in 2080\n"
+
+fn shows(editor: HostProcess, text: Str) -> Bool {
+  var pane = tui.Pane.new(80, 24, 0)
+  _ = pane.push(editor.terminal_output().bytes)
+  pane.frame(0).text().contains(text)
+}
+
+fn open_editor() -> HostProcess {
+  editor = start_command("world.txt", has_terminal: true)
+  expect becomes_true(1s, () => shows(editor, "Claimed"))
+  editor
+}
+
+test "of two editors who admit rival claims at once, just one succeeds" with scenarios {
+  scenarios.run(main.main, autostart: false, () => {
+    write_file("world.txt", rivals)
+    first = open_editor()
+    second = open_editor()
+    first.type_text("a")
+    second.type_text("\x1b[Ba")
+    wait(500ms)
+
+    (winner, loser, year) = if shows(first, "is in the canon") {
+      (first, second, 2071)
+    } else {
+      (second, first, 2080)
+    }
+
+    expect shows(winner, "is in the canon") and shows(loser, "That wasn't done")
+    expect shows(loser, "It misses the canon by 9 years")
+    expect read_file("world.txt")
+      == rivals.replace("the flood in {year}", "[canon] the flood in {year}")
+  })
+}
+
+test "whatever fails, the file stays whole, and a decision that was shown is kept" with scenarios {
+  scenarios.run(main.main, autostart: false, () => {
+    write_file("world.txt", rivals)
+    editor = open_editor()
+    simulate(() => {
+      editor.type_text("a")
+      wait(500ms)
+    })
+
+    was_shown = shows(editor, "is in the canon")
+    power_loss()
+    admitted = rivals.replace("the flood in 2071", "[canon] the flood in 2071")
+    expect read_file("world.txt") == admitted
+      or (read_file("world.txt") == rivals and not was_shown)
+  })
+}
