@@ -4,6 +4,15 @@ import ./findings { Findings }
 import ./world { World }
 import ./world_file { WorldFile }
 
+pub table Screen | title: Str | key: Char {
+  queue          | "Queue"    | '1'
+  decided        | "Decided"  | '2'
+}
+
+fn screen_for(status: Status) -> Screen {
+  if status is :waiting { :queue } else { :decided }
+}
+
 pub data Notice { text: Text, is_warning: Bool = false }
 
 // The status that a claim had before a decision.
@@ -12,9 +21,12 @@ data Undo { at: Size, status: Status }
 pub data App {
   file: WorldFile,
   findings: Findings,
-  // A claim's position in the history, and not its row, so that the cursor stays on it as others
-  // come and go.
-  selected: Size = 0,
+  screen: Screen = :queue,
+  // For each screen, a claim's position in the history, and not its row, so that the cursor stays
+  // on it as others come and go.
+  selected: Map<Screen, Size> = Map(),
+  // The highlighted row of a chain of claims.
+  link: Size = 0,
   undos: List<Undo> = [],
   notice: Notice? = none,
   // Why the file can't be read, if it can't. The last good world stays on the screen meanwhile.
@@ -25,11 +37,11 @@ pub fn App.new(take file: WorldFile, take world: World) -> App {
   App { file, findings: Findings.new(world) }
 }
 
-// The positions of the claims that are waiting.
-pub fn App.rows(self) -> List<Size> {
+// The positions of the claims that a screen lists.
+pub fn App.rows(self, screen: Screen) -> List<Size> {
   var rows = List<Size>()
   for at, entry in @findings.world.history.claims {
-    if entry.status is :waiting { rows.push(at) }
+    if screen_for(entry.status) == screen { rows.push(at) }
   }
 
   rows
@@ -37,7 +49,14 @@ pub fn App.rows(self) -> List<Size> {
 
 // The row of the selected claim. If that has left the list, it's the next one's, or else the last.
 pub fn App.selected_row(self, rows: [Size]) -> Size {
-  rows.find_where(at => at >= @selected) else max(rows.size - 1, 0)
+  selected = @selected.get(@screen) else return 0
+  rows.find_where(at => at >= selected) else max(rows.size - 1, 0)
+}
+
+// Brings up a claim, on whichever screen has it.
+fn App.go_to(edit self, at: Size) {
+  @screen = screen_for(@findings.world.history.claims[at].status)
+  @selected[@screen] = at
 }
 
 pub fn App.decide(edit self, at: Size, status: Status) {
@@ -53,7 +72,7 @@ pub fn App.undo(edit self) {
   if not @set_status(last.at, last.status) { return }
 
   _ = @undos.pop()
-  @selected = last.at
+  @go_to(last.at)
   @notice = Notice { text: "Undone: #{last.at + 1} {outcome(last.status)}." }
 }
 

@@ -1,68 +1,59 @@
 // The list of claims, and the review of the one that's selected.
 import extra/term_ui as ui
-import extra/tui { Run, Style }
+import extra/tui { Run }
 import ./app { App }
 import ./bars { Scale }
+import ./citations
 import ./claims { Claim, Span }
 import ./phrases
-import ./review { Effect, Step }
+import ./review { Effect }
+import ./styles { allowed, bad, claimed, good, muted, strong }
 import ./world { World }
 
-const muted = Style { dim: true }
-const strong = Style { bold: true }
-const good = Style { color: :green }
-const bad = Style { color: :red }
-const claimed = Style { color: :yellow }
-const allowed = Style { color: :cyan }
-
 pub fn show(edit app: App, list_height: ui.Length) {
-  rows = app.rows()
+  rows = app.rows(app.screen)
   if rows.is_empty() {
-    return ui.panel("Queue", width: :fill, height: :fill, padding: (1, 0), () => {
-      ui.text("No claims are waiting.")
+    return ui.panel(app.screen.title, width: :fill, height: :fill, padding: (1, 0), () => {
+      ui.text(
+        if app.screen is :queue { "No claims are waiting." } else { "Nothing is decided yet." }
+      )
     })
   }
 
   var row = app.selected_row(rows)
-  ui.panel("Queue", width: :fill, height: list_height, () => {
+  ui.panel(app.screen.title, width: :fill, height: list_height, () => {
     row = ui.list("claims", rows.size, row, index => claim_row(edit app, rows[index]))
   })
 
-  app.selected = rows[row]
+  app.selected[app.screen] = rows[row]
   ui.component("claim {rows[row]}", () => details(edit app, rows[row]))
-  decision_keys(edit app, rows[row])
+
+  // In a chain, these keys would seem to be about the highlighted link.
+  if not ui.has_focus("chain") { decision_keys(edit app, rows[row]) }
 }
 
 fn decision_keys(edit app: App, at: Size) {
   if ui.is_pressed(:char('a'), help: "admit") { app.decide(at, :canon) }
   if ui.is_pressed(:char('r'), help: "reject") { app.decide(at, :rejected) }
   if ui.is_pressed(:char('l'), help: "legend") { app.decide(at, :legend) }
+  if app.screen is :decided and ui.is_pressed(:char('x'), help: "retract") {
+    app.decide(at, :waiting)
+  }
 }
 
 fn claim_row(edit app: App, at: Size) {
-  is_contradicted = app.findings.is_contradicted(at)
+  status = app.findings.world.history.claims[at].status
   ui.row(gap: 1, () => {
-    ui.label(
-      if is_contradicted { " ✗" } else { " ✓" },
-      style: if is_contradicted { bad } else { good },
-      width: :fixed(2),
-    )
-    cite(app.findings.world, at, wraps: false)
-  })
-}
+    if status is not :waiting {
+      citations.status_label(status)
+    } else if app.findings.is_contradicted(at) {
+      ui.label(" ✗", style: bad)
+    } else {
+      ui.label(" ✓", style: good)
+    }
 
-// A claim's number, wording and story.
-fn cite(world: World, at: Size, wraps: Bool = true) {
-  source = world.sources[at]
-  ui.styled_text(
-    [
-      Run { text: "#{at + 1} ", style: muted },
-      Run { text: source.wording },
-      Run { text: " — {source.story}", style: muted },
-    ],
-    wraps: wraps,
-    width: :fill,
-  )
+    citations.cite(app.findings.world, at, wraps: false)
+  })
 }
 
 fn details(edit app: App, at: Size) {
@@ -78,8 +69,12 @@ fn details(edit app: App, at: Size) {
       :follows => ui.text("✓ The rest of the canon already says as much.", style: good)
       :fits(effects) => effect_list(world, effects)
       :contradicts(steps, missed_by) => {
-        ui.text("✗ It misses the canon by {phrases.years(missed_by)}, because of:", style: bad)
-        chain(world, steps)
+        cause = steps.size.with_noun("claim", "claims")
+        ui.text(
+          "✗ It misses the canon by {phrases.years(missed_by)}, because of {cause} (Tab to pick one):",
+          style: bad,
+        )
+        citations.chain(edit app, steps)
       }
     }
   })
@@ -114,15 +109,4 @@ fn effect_list(world: World, effects: [Effect]) {
       Run { text: phrases.dates(effect.within), style: claimed },
     ])
   })
-}
-
-fn chain(world: World, steps: [Step]) {
-  ui.scroll_list("chain", steps.size, index => step_rows(world, steps[index]))
-}
-
-// A claim of a chain, and what it lets us conclude.
-fn step_rows(world: World, step: Step) {
-  cite(world, step.at)
-  conclusion = phrases.when(step.span, step.anchor, world.events)
-  ui.text("   ↳ {world.events[step.event]}: {conclusion}", style: allowed)
 }

@@ -1,8 +1,9 @@
 // What the screen shows, and what each key does.
 import extra/term_ui as ui
 import extra/tui { Style }
-import ./app { App }
+import ./app { App, Screen }
 import ./claim_view
+import ./styles { bad, good, muted, strong }
 
 // From this width on, a list and its details go side by side.
 const wide_screen = 130
@@ -14,12 +15,12 @@ const reload_interval = 1s
 pub fn show(edit app: App) {
   if ui.every("reload", reload_interval) { app.reload() }
 
-  ui.label(" Admit It to the Canon", style: Style { bold: true })
+  heading(edit app)
   ui.with_size((columns, _) => {
     if columns >= wide_screen {
-      ui.row(height: :fill, () => claim_view.show(edit app, list_height: :fill))
+      ui.row(height: :fill, () => panels(edit app, is_wide: true))
     } else {
-      claim_view.show(edit app, list_height: :percent(33))
+      panels(edit app, is_wide: false)
     }
   })
 
@@ -35,6 +36,23 @@ pub fn show(edit app: App) {
   ui.key_help()
 }
 
+fn heading(edit app: App) {
+  ui.row(gap: 1, () => {
+    ui.label(" Admit It to the Canon ", style: strong)
+    for screen in Screen.all {
+      ui.row(() => {
+        style = if screen == app.screen { Style { reverse: true, bold: true } } else { muted }
+        ui.label(" {screen.key} {screen.title} ({app.rows(screen).size}) ", style: style)
+        if ui.is_clicked() or ui.is_pressed(:char(screen.key)) { app.screen = screen }
+      })
+    }
+  })
+}
+
+fn panels(edit app: App, is_wide: Bool) {
+  claim_view.show(edit app, list_height: if is_wide { :fill } else { :percent(33) })
+}
+
 // A notice stays until the next key.
 fn notice_line(edit app: App) {
   ui.intercept_keys(_ => {
@@ -43,5 +61,5 @@ fn notice_line(edit app: App) {
   })
 
   notice = app.notice else return ui.label("")
-  ui.text(notice.text, style: Style { color: if notice.is_warning { :red } else { :green } })
+  ui.text(notice.text, style: if notice.is_warning { bad } else { good })
 }

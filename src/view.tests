@@ -141,3 +141,41 @@ test "while the file is broken or missing, it's left alone" {
   afterward = editor.press("a")
   expect afterward.contains("#3 is in the canon.") and not afterward.contains("mended")
 }
+
+test "a claim in the canon is shown beside what the rest allows, and can be retracted" {
+  var editor = Editor()
+  screen = editor.press("2" + down)
+  expect has_row(screen, ["1 Queue (3)", "2 Decided (2)"])
+  expect has_row(screen, ["canon #2 Adaeze is born twenty"])
+  expect has_row(screen, ["Allowed", "any time before or after “the flood”"])
+
+  expect editor.press("x").contains("#2 is back in the queue.")
+  expect has_row(editor.press("1"), ["Allowed", "any year"])
+}
+
+test "a link of a contradiction can be retracted to make way" {
+  var editor = Editor()
+  expect editor.press(down + "xa").contains("#4 contradicts the canon") and saved() == stories
+  expect editor.press("\t" + down + "r").contains("x retract this claim") and saved() == stories
+  expect editor.press("x").contains("#2 is back in the queue.")
+  expect editor.press("a").contains("#4 is in the canon.")
+  expect editor.press("").contains("✗ #2")
+}
+
+test "a legend has to fit before it's promoted" {
+  var editor = Editor()
+  screen = editor.press(down + "l2" + down + down + "a")
+  expect screen.contains("legend #4") and screen.contains("#4 contradicts the canon")
+}
+
+test "whatever is pressed, the file matches the screen's world" (choices: List<u8>) {
+  var editor = Editor(size: each((80, 24), (12, 6)))
+  _ = editor.press("")
+  for choice in choices.first_items(40) {
+    events = editor.session.active_events()
+    editor.session.send_event(events[choice % events.size])
+    _ = editor.press("")
+    (_, world) = WorldFile.open("world.txt")
+    expect world.history.claims == editor.app.findings.world.history.claims
+  }
+}

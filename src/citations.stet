@@ -1,0 +1,49 @@
+// How claims are cited, alone and in chains.
+import extra/term_ui as ui
+import extra/tui { Run, Style }
+import ./app { App }
+import ./claims { Status }
+import ./phrases
+import ./review { Step }
+import ./styles { allowed, bad, good, legendary, muted }
+import ./world { World }
+
+// A claim's number, wording and story.
+pub fn cite(world: World, at: Size, wraps: Bool = true) {
+  source = world.sources[at]
+  ui.styled_text(
+    [
+      Run { text: "#{at + 1} ", style: muted },
+      Run { text: source.wording },
+      Run { text: " — {source.story}", style: muted },
+    ],
+    wraps: wraps,
+    width: :fill,
+  )
+}
+
+pub fn status_label(status: Status) {
+  style: Style = match status {
+    :waiting => muted
+    :canon => good
+    :legend => legendary
+    :rejected => bad
+  }
+
+  ui.label(status.name, style: style, align: :right, width: :fixed(9))
+}
+
+// The links of an explanation. The editor can move in among them, and retract one.
+pub fn chain(edit app: App, steps: [Step]) {
+  world = app.findings.world
+  link = ui.list("chain", steps.size, app.link, index => step_rows(world, steps[index]))
+  app.link = if ui.has_focus("chain") { link } else { 0 }
+  if ui.is_pressed(:char('x'), help: "retract this claim") { app.decide(steps[link].at, :waiting) }
+}
+
+// A claim of a chain, and what it lets us conclude.
+fn step_rows(world: World, step: Step) {
+  cite(world, step.at)
+  conclusion = phrases.when(step.span, step.anchor, world.events)
+  ui.text("   ↳ {world.events[step.event]}: {conclusion}", style: allowed)
+}
