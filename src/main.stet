@@ -1,4 +1,4 @@
-// canon FILE
+// canon FILE [--timeline]
 //
 // A continuity queue for the shared fictional world that's kept in FILE.
 import cli
@@ -7,11 +7,16 @@ import screen_io { ScreenIo }
 import terminal
 import extra/term_ui as ui
 import ./app { App }
+import ./timeline
 import ./view
+import ./world { World }
 import ./world_file { WorldFile }
 
 // Tests the timeline claims in FILE against the accepted history.
-data Options { file: cli.File }
+data Options {
+  file: cli.File,
+  timeline: Bool,  // print the timeline as Markdown, and exit
+}
 
 Options is cli.Cli { file as "FILE" }
 
@@ -31,12 +36,25 @@ fn run_on_screen(edit app: App) -> ui.Ending {
   ending
 }
 
+fn print_timeline(world: World) -> u8 {
+  io.write_stdout(timeline.markdown(world)) catch e {
+    return io.report(1, "canon: can't print the timeline: {e}")
+  }
+
+  0
+}
+
+fn report(path: Path, problem: Str) -> u8 {
+  io.print_error("canon: {path.display()}: {problem}")
+  1
+}
+
 fn main() -> u8 {
   options = cli.read<Options>("canon") catch e { return cli.report(e) }
   path = options.file.path()
-  (file, world) = WorldFile.open(path) catch e {
-    io.print_error("canon: {path.display()}: {e.message}")
-    return 1
+  (file, world) = WorldFile.open(path) catch e { return report(path, e.message) }
+  if options.timeline {
+    return if file.exists() { print_timeline(world) } else { report(path, "no such file") }
   }
 
   var app = App.new(file, world)

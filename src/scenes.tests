@@ -1,7 +1,8 @@
 // These tests run whole copies of the program on one simulated machine.
 import extra/tui
 import server/scenarios {
-  HostProcess, becomes_true, power_loss, read_file, start_command, wait, write_file,
+  CommandResult, HostProcess, becomes_true, power_loss, read_file, run_command, start_command, wait,
+  write_file,
 }
 import ./main
 
@@ -55,5 +56,25 @@ test "whatever fails, the file stays whole, and a decision that was shown is kep
     admitted = rivals.replace("the flood in 2071", "[canon] the flood in 2071")
     expect read_file("world.txt") == admitted
       or (read_file("world.txt") == rivals and not was_shown)
+  })
+}
+
+test "--timeline prints the timeline, with no terminal" with scenarios {
+  scenarios.run(main.main, autostart: false, () => {
+    expect run_command("world.txt --timeline")
+      == CommandResult { exit_code: 1, stderr: "canon: world.txt: no such file\n" }
+
+    write_file("world.txt", "# Rain\n[canon] the flood in 2071")
+    expect run_command("world.txt --timeline") == CommandResult {
+      stdout: """
+        # Timeline
+
+        ## Dated
+
+        - **2071: the flood**
+          - Claim 1: the flood in 2071 — *Rain* (sets the date)
+
+        """,
+    }
   })
 }

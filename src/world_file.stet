@@ -20,6 +20,8 @@ pub fn WorldFile.open(path: Path) -> (WorldFile, World) fails Unreadable {
   (WorldFile { path, saved: Frozen.of(saved) }, world)
 }
 
+pub fn WorldFile.exists(self) -> Bool { @saved.bytes is not none }
+
 // Fails with :changed, and saves nothing, if someone else has changed the file.
 pub fn WorldFile.save(edit self, world: World) fails io.Error {
   text = world.text()

@@ -1,0 +1,96 @@
+// The world's events in order, each with its years and its sources.
+import printf
+import ./claims { Status, calendar }
+import ./history { History }
+import ./phrases
+import ./ranges { Dates, dates_of_all }
+import ./world { World }
+
+pub table Section | title: Str {
+  dated           | "Dated"
+  undated         | "Not yet dated"
+  legendary       | "Only in legend"
+}
+
+// `canon` and `legends` are the positions of the claims that name the event.
+pub data Entry { event: Size, dates: Dates, canon: List<Size>, legends: List<Size> }
+
+pub fn Entry.section(self) -> Section {
+  if @canon.is_empty() { return :legendary }
+  if @dates.span.least is none and @dates.span.most is none { :undated } else { :dated }
+}
+
+// Lists the events that the canon or a legend names. Within a section, an event never comes after
+// one that the canon says is later.
+pub fn entries(history: History) -> List<Entry> {
+  var found = List<Entry>()
+  for event, dates in dates_of_all(history) {
+    canon = naming(history, event, :canon)
+    legends = naming(history, event, :legend)
+    if event != calendar and canon.size + legends.size > 0 {
+      found.push(Entry { event, dates, canon, legends })
+    }
+  }
+
+  // Open ends tie, and then the history's own years give an order that fits the canon.
+  found.sort_by(entry => {
+    span = entry.dates.span
+    start = (span.least is not none, span.least else 0)
+    end = (span.most is none, span.most else 0)
+    (
+      Int(entry.section()),
+      start,
+      end,
+      if entry.canon.is_empty() { 0 } else { history.years[entry.event] },
+    )
+  })
+
+  found
+}
+
+fn naming(history: History, event: Size, status: Status) -> List<Size> {
+  history.mentions[event].filter(at => history.claims[at].status == status)
+}
+
+pub fn markdown(world: World) -> Text {
+  var text = "# Timeline\n", section: Section? = none
+  for entry in entries(world.history) {
+    if section != entry.section() { text.add("\n## {entry.section().title}\n\n") }
+    section = entry.section()
+
+    years = if section == :dated { "{phrases.dates(entry.dates.span)}: " } else { "" }
+    text.add("- **{years}{escaped(world.events[entry.event])}**\n")
+    for at in entry.canon {
+      text.add("  - Claim {citation(world, at)}{role(entry.dates, at)}\n")
+    }
+
+    for at in entry.legends { text.add("  - Legend {citation(world, at)}\n") }
+  }
+
+  text
+}
+
+fn citation(world: World, at: Size) -> Text {
+  source = world.sources[at]
+  "{at + 1}: {escaped(source.wording)} — *{escaped(source.story)}*"
+}
+
+fn role(dates: Dates, at: Size) -> Str {
+  match (dates.earliest == at, dates.latest == at) {
+    (true, true) => " (sets the date)"
+    (true, false) => " (sets the earliest year)"
+    (false, true) => " (sets the latest year)"
+    (false, false) => ""
+  }
+}
+
+// Keeps a writer's text from acting as Markdown, or on a terminal.
+fn escaped(text: Str) -> Text {
+  var safe = ""
+  for char in printf.replace_control_chars(text).chars {
+    if char is '\\' | '`' | '*' | '_' | '[' | ']' | '<' | '>' | '&' | '~' { safe.push('\\') }
+    safe.push_char(char)
+  }
+
+  safe
+}
