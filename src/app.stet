@@ -7,6 +7,7 @@ import ./world_file { WorldFile }
 pub table Screen | title: Str | key: Char {
   queue          | "Queue"    | '1'
   decided        | "Decided"  | '2'
+  timeline       | "Timeline" | '3'
 }
 
 fn screen_for(status: Status) -> Screen {
@@ -22,7 +23,7 @@ pub data App {
   file: WorldFile,
   findings: Findings,
   screen: Screen = :queue,
-  // For each screen, a claim's position in the history, and not its row, so that the cursor stays
+  // For each screen, the number of a claim or an event, and not its row, so that the cursor stays
   // on it as others come and go.
   selected: Map<Screen, Size> = Map(),
   // The highlighted row of a chain of claims.

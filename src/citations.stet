@@ -42,7 +42,7 @@ pub fn chain(edit app: App, steps: [Step]) {
 }
 
 // A claim of a chain, and what it lets us conclude.
-fn step_rows(world: World, step: Step) {
+pub fn step_rows(world: World, step: Step) {
   cite(world, step.at)
   conclusion = phrases.when(step.span, step.anchor, world.events)
   ui.text("   ↳ {world.events[step.event]}: {conclusion}", style: allowed)

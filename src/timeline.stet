@@ -1,9 +1,10 @@
 // The world's events in order, each with its years and its sources.
 import printf
-import ./claims { Status, calendar }
+import ./claims { Span, Status, calendar }
 import ./history { History }
 import ./phrases
-import ./ranges { Dates, dates_of_all }
+import ./ranges { Dates, dates_of_all, range_of }
+import ./review { Step, explain }
 import ./world { World }
 
 pub table Section | title: Str {
@@ -50,6 +51,41 @@ pub fn entries(history: History) -> List<Entry> {
 
 fn naming(history: History, event: Size, status: Status) -> List<Size> {
   history.mentions[event].filter(at => history.claims[at].status == status)
+}
+
+// A line of the answer to "why then?".
+pub type Reason = heading(Text) | step(Step) | source(at: Size)
+
+// The chains that set an event's years, and then the other claims that name it.
+pub fn reasons(history: History, entry: Entry) -> List<Reason> {
+  range = range_of(history, entry.event, calendar)
+  earliest = explain(history.claims, calendar, range.earliest, :earlier)
+  latest = explain(history.claims, calendar, range.latest, :later)
+
+  var found = List<Reason>()
+  if range.earliest == range.latest {
+    steps = List.filled_by(latest.size, index => Step {
+      ..latest[index],
+      span: Span { least: earliest[index].span.least, most: latest[index].span.most },
+    })
+
+    add_group(edit found, "Its years follow from", steps.map(step => Reason.step(step)))
+  } else {
+    add_group(edit found, "Its earliest year follows from", earliest.map(step => Reason.step(step)))
+    add_group(edit found, "Its latest year follows from", latest.map(step => Reason.step(step)))
+  }
+
+  others = entry.canon.filter(at => entry.dates.earliest != at and entry.dates.latest != at)
+  title = if found.is_empty() { "In the canon" } else { "Also in the canon" }
+  add_group(edit found, title, others.map(at => Reason.source(at)))
+  add_group(edit found, "Legend has it", entry.legends.map(at => Reason.source(at)))
+  found
+}
+
+fn add_group(edit found: List<Reason>, heading: Str, items: [Reason]) {
+  if items.is_empty() { return }
+  found.push(:heading(heading))
+  found.extend(items)
 }
 
 pub fn markdown(world: World) -> Text {

@@ -1,4 +1,4 @@
-import ./model { Step, canon_of, empty_history, model_span, take_step }
+import ./model { canon_of, empty_history, model_span, take_step }
 
 test "the timeline has each event's years and sources" {
   world = World.read("""
@@ -40,7 +40,7 @@ test "the timeline has each event's years and sources" {
     """
 }
 
-test "no event is listed after one that has to be later" (steps: List<Step>) {
+test "no event is listed after one that has to be later" (steps: List<model.Step>) {
   var history = empty_history()
   for step in steps { take_step(edit history, step) }
 

@@ -4,6 +4,7 @@ import extra/tui { Style }
 import ./app { App, Screen }
 import ./claim_view
 import ./styles { bad, good, muted, strong }
+import ./timeline_view
 
 // From this width on, a list and its details go side by side.
 const wide_screen = 130
@@ -42,7 +43,8 @@ fn heading(edit app: App) {
     for screen in Screen.all {
       ui.row(() => {
         style = if screen == app.screen { Style { reverse: true, bold: true } } else { muted }
-        ui.label(" {screen.key} {screen.title} ({app.rows(screen).size}) ", style: style)
+        count = if screen is :timeline { "" } else { " ({app.rows(screen).size})" }
+        ui.label(" {screen.key} {screen.title}{count} ", style: style)
         if ui.is_clicked() or ui.is_pressed(:char(screen.key)) { app.screen = screen }
       })
     }
@@ -50,7 +52,11 @@ fn heading(edit app: App) {
 }
 
 fn panels(edit app: App, is_wide: Bool) {
-  claim_view.show(edit app, list_height: if is_wide { :fill } else { :percent(33) })
+  match app.screen {
+    :queue | :decided =>
+      claim_view.show(edit app, list_height: if is_wide { :fill } else { :percent(33) })
+    :timeline => timeline_view.show(edit app)
+  }
 }
 
 // A notice stays until the next key.
