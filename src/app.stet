@@ -1,7 +1,7 @@
 // The state of the interface, and what the editor can do to it.
 import ./claims { Status }
 import ./findings { Findings }
-import ./world { World }
+import ./world { Source, World, unknown_story }
 import ./world_file { WorldFile }
 
 pub table Screen | title: Str | key: Char {
@@ -19,6 +19,14 @@ pub data Notice { text: Text, is_warning: Bool = false }
 // The status that a claim had before a decision.
 data Undo { at: Size, status: Status }
 
+// A claim that's being typed. `replaces` is the claim that it rewords, as that was at the start.
+pub data Form {
+  story: Text,
+  wording: Text = "",
+  starts_at_story: Bool = false,
+  replaces: (Size, Source)? = none,
+}
+
 pub data App {
   file: WorldFile,
   findings: Findings,
@@ -28,6 +36,7 @@ pub data App {
   selected: Map<Screen, Size> = Map(),
   // The highlighted row of a chain of claims.
   link: Size = 0,
+  form: Form? = none,
   undos: List<Undo> = [],
   notice: Notice? = none,
   // Why the file can't be read, if it can't. The last good world stays on the screen meanwhile.
@@ -75,6 +84,45 @@ pub fn App.undo(edit self) {
   _ = @undos.pop()
   @go_to(last.at)
   @notice = Notice { text: "Undone: #{last.at + 1} {outcome(last.status)}." }
+}
+
+pub fn App.start_claim(edit self) {
+  story = @findings.world.last_story
+  @form = if story == unknown_story {
+    Form { story: "", starts_at_story: true }
+  } else {
+    Form { story }
+  }
+}
+
+pub fn App.start_rewording(edit self, at: Size) {
+  source = @findings.world.sources[at]
+  @form = Form { story: source.story, wording: source.wording, replaces: (at, source) }
+}
+
+// The form stays open if its claim can't be taken, so that nothing typed is lost.
+pub fn App.submit_form(edit self) {
+  form = @form else return
+  world = @findings.world
+  if form.story.is_blank() { return @warn("Say which story the claim is from.") }
+  if form.replaces is some((at, source))
+      and not (world.sources.get(at) == source and world.history.claims[at].status is :waiting) {
+    return @warn("That claim has changed in the file since you began.")
+  }
+
+  (position, changed) = match form.replaces {
+    some((at, _)) => (at, world.with_wording(at, form.wording))
+    none => (world.sources.size, world.with_claim(form.story, form.wording))
+  } catch bad {
+    return @warn("That can't be read: {bad.reason}.")
+  }
+
+  if not @commit(changed) { return }
+
+  // An undo mustn't restore a decision that was made about other words.
+  @undos.retain(undo => undo.at != position)
+  @form = none
+  @go_to(position)
 }
 
 table outcome(status: Status) -> Str {

@@ -4,7 +4,7 @@ import extra/tui { Run }
 import ./app { App }
 import ./bars { Scale }
 import ./citations
-import ./claims { Claim, Span }
+import ./claims { Claim, Span, calendar }
 import ./phrases
 import ./review { Effect }
 import ./styles { allowed, bad, claimed, good, muted, strong }
@@ -15,7 +15,11 @@ pub fn show(edit app: App, list_height: ui.Length) {
   if rows.is_empty() {
     return ui.panel(app.screen.title, width: :fill, height: :fill, padding: (1, 0), () => {
       ui.text(
-        if app.screen is :queue { "No claims are waiting." } else { "Nothing is decided yet." }
+        if app.screen is :queue {
+          "No claims are waiting. Press n to type one, or add a story to the file."
+        } else {
+          "Nothing is decided yet."
+        }
       )
     })
   }
@@ -36,6 +40,7 @@ fn decision_keys(edit app: App, at: Size) {
   if ui.is_pressed(:char('a'), help: "admit") { app.decide(at, :canon) }
   if ui.is_pressed(:char('r'), help: "reject") { app.decide(at, :rejected) }
   if ui.is_pressed(:char('l'), help: "legend") { app.decide(at, :legend) }
+  if app.screen is :queue and ui.is_pressed(:char('e'), help: "reword") { app.start_rewording(at) }
   if app.screen is :decided and ui.is_pressed(:char('x'), help: "retract") {
     app.decide(at, :waiting)
   }
@@ -64,6 +69,7 @@ fn details(edit app: App, at: Size) {
   ui.panel(title, width: :fill, height: :fill, padding: (1, 0), () => {
     ui.text(world.sources[at].wording, style: strong)
     comparison(world, entry, review.allowed)
+    new_events(world, entry)
     ui.separator()
     match review.verdict {
       :follows => ui.text("✓ The rest of the canon already says as much.", style: good)
@@ -89,6 +95,15 @@ fn comparison(world: World, entry: Claim, range: Span) {
       bars.show(span, scale, style, width: :fixed(16))
       ui.text(phrases.when(span, entry.anchor, world.events), width: :fill)
     })
+  }
+}
+
+// A misspelled name makes a new event, which would fit any canon, so the editor is told of those.
+fn new_events(world: World, entry: Claim) {
+  for event in [entry.event, entry.anchor] {
+    if event != calendar and world.history.mentions[event].size == 1 {
+      ui.text("New event: no other claim names “{world.events[event]}”.", style: muted)
+    }
   }
 }
 

@@ -16,7 +16,7 @@ pub fn dates(span: Span) -> Text {
 }
 
 // The result is meant to be followed by the anchor's name.
-fn gap(span: Span) -> Text {
+pub fn gap(span: Span) -> Text {
   match (span.least, span.most) {
     (some(least), some(most)) if least == most => offset(least)
     (some(least), some(most)) if least >= 0 => "{least} to {years(most)} after"

@@ -3,6 +3,7 @@ import extra/term_ui as ui
 import extra/tui { Style }
 import ./app { App, Screen }
 import ./claim_view
+import ./form_view
 import ./styles { bad, good, muted, strong }
 import ./timeline_view
 
@@ -25,6 +26,7 @@ pub fn show(edit app: App) {
     }
   })
 
+  if ui.is_pressed(:char('n'), help: "new claim") { app.start_claim() }
   if ui.is_pressed(:char('u'), help: "undo") { app.undo() }
   if ui.is_pressed(:char('q'), help: "quit") { ui.quit() }
   if app.file_problem is some(problem) {
@@ -35,6 +37,7 @@ pub fn show(edit app: App) {
 
   notice_line(edit app)
   ui.key_help()
+  form_view.show(edit app)
 }
 
 fn heading(edit app: App) {

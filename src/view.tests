@@ -5,6 +5,7 @@ import ./world_file { WorldFile }
 
 with Fs, Disk = FakeDisk.new()
 
+const up = "\x1b[A"
 const down = "\x1b[B"
 
 const stories = """
@@ -206,4 +207,46 @@ test "the timeline follows decisions, and keeps legends apart" {
     "#4 Adaeze is born in 2060",
   ]
   expect has_row(screen.replace("\n", ""), in_order)
+}
+
+test "a world is begun from nothing" {
+  var editor = Editor("")
+  expect editor.press("n").contains("X in 2071")
+  expect editor.press("Rain\rthe quake in 2071").contains("“the quake” (a new event): 2071")
+  expect editor.press("\r").contains("New event: no other claim names “the quake”.")
+
+  // The story is remembered.
+  expect editor.press("anwar after The Quake")
+    .contains("“war” (a new event): at least 1 year after “The Quake”")
+  expect editor.press("\r").contains("war: any year → 2072 or later")
+  expect saved() == "# Rain\n[canon] the quake in 2071\n[waiting] war after The Quake\n"
+}
+
+test "a claim that can't be taken stays in the form" {
+  var editor = Editor("")
+  expect editor.press("n\twar about 5 years after rain\r").contains("Say which story")
+  expect editor.press("\tRain\r\r").contains(`That can't be read: can't make out "war about"`)
+  expect not editor.press("\x1b").contains("New claim") and saved() == ""
+}
+
+test "a waiting claim is reworded" {
+  var editor = Editor()
+  expect editor.press(down + "e\x7f\x7f50\r").contains("✓ #4 Adaeze is born in 2050")
+  expect saved() == stories.replace("Adaeze is born in 2060", "[waiting] Adaeze is born in 2050")
+}
+
+test "undo doesn't admit words that were never judged" {
+  var editor = Editor()
+  expect editor.press("2x1{up}e\x7f2\ru").contains("no decision to undo")
+  expect saved().contains("[waiting] the flood in 2072")
+}
+
+test "a rewording doesn't land on another claim after the file has changed" {
+  var editor = Editor()
+  _ = editor.press("e\x7f5")
+  io.save("world.txt", "the war in 2090\n" + stories)
+  editor.session.advance(1s)
+  _ = editor.press("")
+  expect editor.press("\r").contains("That claim has changed")
+  expect saved() == "the war in 2090\n" + stories
 }

@@ -17,6 +17,9 @@ pub data Source { story: Text, wording: Text, line: Size }
 // `sources` has an item for each of the history's claims, and `events` a name for each event.
 pub type World {
   lines: List<Text>,
+  numbers: Map<Text, Size>,
+  // The story that a claim at the end of the file would belong to.
+  pub readonly last_story: Text,
   pub readonly sources: List<Source>,
   pub readonly events: List<Text>,
   pub readonly history: History,
@@ -26,7 +29,7 @@ pub data BadLine { number: Int, reason: Text }
 
 pub fn BadLine.message(self) -> Text { "line {@number}: {@reason}" }
 
-const unknown_story = "no story given"
+pub const unknown_story = "no story given"
 
 pub fn World.read(text: Str) -> World fails BadLine {
   lines = text.lines().map(line => copy line)
@@ -56,14 +59,17 @@ pub fn World.read(text: Str) -> World fails BadLine {
     fail inconsistency(found, sources)
   }
 
-  World { lines, sources, events: names.spellings, history }
+  World {
+    lines,
+    numbers: names.numbers,
+    last_story: story,
+    sources,
+    events: names.spellings,
+    history,
+  }
 }
 
-pub fn World.text(self) -> Text {
-  var text = ""
-  for line in @lines { text.add("{line}\n") }
-  text
-}
+pub fn World.text(self) -> Text { joined(@lines) }
 
 // Gives a claim a new status, or returns the contradiction that keeps it out of the canon.
 pub fn World.decide(edit self, at: Size, status: Status) -> Contradiction? {
@@ -72,6 +78,34 @@ pub fn World.decide(edit self, at: Size, status: Status) -> Contradiction? {
   source = @sources[at]
   @lines[source.line] = marked(status, source.wording)
   none
+}
+
+// Returns the world with one more claim in its queue, at the end of the file.
+pub fn World.with_claim(self, story: Str, wording: Str) -> World fails BadLine {
+  var text = @text()
+  title = sentence.tidy(story)
+  if title != @last_story {
+    text.add(if text.is_empty() { "# {title}\n" } else { "\n# {title}\n" })
+  }
+
+  World.read("{text}{marked(:waiting, sentence.tidy(wording))}")
+}
+
+// Returns the world with a waiting claim in other words.
+pub fn World.with_wording(self, at: Size, wording: Str) -> World fails BadLine {
+  require @history.claims.get(at)?.status == :waiting
+
+  var lines = copy @lines
+  lines[@sources[at].line] = marked(:waiting, sentence.tidy(wording))
+  World.read(joined(lines))
+}
+
+pub fn World.has_event(self, name: Name) -> Bool { @numbers.has(name.key) }
+
+fn joined(lines: [Text]) -> Text {
+  var text = ""
+  for line in lines { text.add("{line}\n") }
+  text
 }
 
 fn title_of(line: Str) -> Str? {

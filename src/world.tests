@@ -64,3 +64,27 @@ test "a canon that was edited into a contradiction is refused, with its chain" {
       """,
   }
 }
+
+test "a new claim goes at the end, under its story's heading" {
+  world = World.read("")
+    .with_claim("Rain", "flood in 1")
+    .with_claim(" Rain ", "war  in 2")
+    .with_claim("Sun", "drought in 3")
+  expect world.text()
+    == "# Rain\n[waiting] flood in 1\n[waiting] war in 2\n\n# Sun\n[waiting] drought in 3\n"
+}
+
+test "typed text can't add a line or a mark, or disturb other claims" (title: Text, name: Text) {
+  before = World.read(story)
+  wording = each("{name} in 5", "[canon] x\n[canon] y in 5", "// x in 5", "# x in 5")
+  after = before.with_claim(title, wording) catch _ { return }
+  expect after.text().starts_with(story) and after.history.claims[..3] == before.history.claims
+  expect after.history.claims[3..].map(entry => entry.status) == [:waiting]
+}
+
+test "rewording changes only that claim's line" {
+  expect World.read(story).with_wording(1, "Adaeze born in 2040").text() == story.replace(
+    "  Adaeze is born 20 to 30 years before the great flood",
+    "[waiting] Adaeze born in 2040",
+  )
+}
