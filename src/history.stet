@@ -48,7 +48,7 @@ pub fn History.of(event_count: Size, claims: [Claim]) -> History {
 
   claim if succeeds { result.claims == claims and result.years.size == event_count }
 
-  var history = History.new(List<Years>.filled(event_count, 0))
+  var history = History.new(first_guess(event_count, claims))
   for at, entry in claims {
     invariant history.claims == claims[..at] and history.years.size == event_count
 
@@ -57,6 +57,33 @@ pub fn History.of(event_count: Size, claims: [Claim]) -> History {
   }
 
   history
+}
+
+// This only limits how long is spent guessing. A poor guess is slower to finish, but never wrong.
+const guessing_rounds = 50
+
+// Returns years that usually fit the whole canon, so that restoring it doesn't take a search for
+// each claim. These are rounds of Bellman and Ford's method, forward and backward in turn.
+fn first_guess(event_count: Size, claims: [Claim]) -> List<Years> {
+  claim result.size == event_count
+
+  canon = claims.filter(entry => entry.status is :canon)
+  var years = List<Years>.filled(event_count, 0)
+  for round in 0..guessing_rounds {
+    before = copy years
+    for index in 0..canon.size {
+      entry = canon[if round % 2 == 0 { index } else { canon.size - 1 - index }]
+      for from in [entry.anchor, entry.event] {
+        limit = entry.limit(from, :later) else continue
+        to = entry.other(from)
+        years[to] = min(years[to], years[from] + limit)
+      }
+    }
+
+    if years == before { break }
+  }
+
+  years
 }
 
 // Adds a claim to the queue.

@@ -1,4 +1,4 @@
-import ./model { Step, canon_of, empty_history, event_count, flood_history, take_step }
+import ./model { Step, can_be_true, canon_of, empty_history, event_count, flood_history, take_step }
 
 test "a claim is admitted just when the model allows it" (steps: List<Step>) {
   var history = empty_history()
@@ -32,4 +32,20 @@ test "the largest numbers add up without overflow" {
 
   history.propose(Claim { event: 4, anchor: 0, gap: huge })
   expect history.decide(4, :canon) == Contradiction { refused: 4, chain: [0, 1, 2, 3] }
+}
+
+test "a history is restored just when its canon is consistent" (steps: List<Step>, promoted: u8) {
+  var history = empty_history()
+  for step in steps { take_step(edit history, step) }
+
+  var claims = copy history.claims
+  if promoted < claims.size { claims[promoted].status = :canon }
+  is_consistent = can_be_true(claims.filter(entry => entry.status is :canon))
+  restored = History.of(event_count, claims) catch found {
+    blamed = (found.chain + [found.refused]).map(at => claims[at])
+    expect blamed.all(entry => entry.status is :canon) and not can_be_true(blamed)
+    return
+  }
+
+  expect is_consistent and restored.claims == claims
 }
