@@ -1,4 +1,5 @@
 // The state of the interface, and what the editor can do to it.
+import unicode
 import ./claims { Status }
 import ./findings { Findings }
 import ./world { Source, World, unknown_story }
@@ -37,6 +38,9 @@ pub data App {
   // The highlighted row of a chain of claims.
   link: Size = 0,
   form: Form? = none,
+  // What's being typed at the prompt to find something, if that's open.
+  query: Text? = none,
+  last_query: Text = "",
   undos: List<Undo> = [],
   notice: Notice? = none,
   // Why the file can't be read, if it can't. The last good world stays on the screen meanwhile.
@@ -67,6 +71,32 @@ pub fn App.selected_row(self, rows: [Size]) -> Size {
 fn App.go_to(edit self, at: Size) {
   @screen = screen_for(@findings.world.history.claims[at].status)
   @selected[@screen] = at
+}
+
+// Moves to the next row that has the query's text, going round from the end to the start. An empty
+// query repeats the last one.
+pub fn App.find(edit self) {
+  typed = @query.take() else return
+  if not typed.is_blank() { @last_query = typed }
+
+  rows = if @screen is :timeline {
+    @findings.timeline().value.map(entry => entry.event)
+  } else {
+    @rows(@screen)
+  }
+
+  next = rows.find_where(row => @selected.get(@screen) == row).map(row => row + 1) else 0
+  key = unicode.name_key(@last_query)
+  found = (rows[next..] + rows[..next]).first_where(
+    row => unicode.name_key(@row_text(row)).contains(key)
+  ) else return @warn("Nothing in this list has “{@last_query}”.")
+  @selected[@screen] = found
+}
+
+fn App.row_text(self, row: Size) -> Text {
+  world = @findings.world
+  if @screen is :timeline { return world.events[row] }
+  "#{row + 1} {world.sources[row].wording} — {world.sources[row].story}"
 }
 
 pub fn App.decide(edit self, at: Size, status: Status) {

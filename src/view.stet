@@ -26,7 +26,8 @@ pub fn show(edit app: App) {
     }
   })
 
-  if ui.is_pressed(:char('n'), help: "new claim") { app.start_claim() }
+  if ui.is_pressed(:char('n'), help: "new") { app.start_claim() }
+  if ui.is_pressed(:char('/'), help: "find") { app.query = "" }
   if ui.is_pressed(:char('u'), help: "undo") { app.undo() }
   if ui.is_pressed(:char('q'), help: "quit") { ui.quit() }
   if app.file_problem is some(problem) {
@@ -38,6 +39,7 @@ pub fn show(edit app: App) {
   notice_line(edit app)
   ui.key_help()
   form_view.show(edit app)
+  find_dialog(edit app)
 }
 
 fn heading(edit app: App) {
@@ -60,6 +62,18 @@ fn panels(edit app: App, is_wide: Bool) {
       claim_view.show(edit app, list_height: if is_wide { :fill } else { :percent(33) })
     :timeline => timeline_view.show(edit app)
   }
+}
+
+fn find_dialog(edit app: App) {
+  var query = copy app.query else return
+  var is_submitted = false, is_canceled = false
+  ui.dialog("find", "Find", () => {
+    if ui.text_input("query", edit query, placeholder: app.last_query) { is_submitted = true }
+    if ui.is_pressed(:escape) { is_canceled = true }
+  })
+
+  app.query = if is_canceled { none } else { query }
+  if is_submitted { app.find() }
 }
 
 // A notice stays until the next key.

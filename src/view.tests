@@ -250,3 +250,13 @@ test "a rewording doesn't land on another claim after the file has changed" {
   expect editor.press("\r").contains("That claim has changed")
   expect saved() == "the war in 2090\n" + stories
 }
+
+test "find goes to the next match, and round again" {
+  var editor = Editor()
+  expect editor.press("/FLOOD\r").contains("#5 · Danfo Ghosts")
+  expect editor.press("/born\r").contains("#3 · Danfo Ghosts")
+  expect editor.press("/\r").contains("#4 · Danfo Ghosts")
+  expect editor.press("/quail\r").contains("Nothing in this list has “quail”.")
+    and saved() == stories
+  expect editor.press("3/flood\r").contains("╭ the flood ")
+}
