@@ -31,7 +31,9 @@ pub fn parse(wording: Str) -> Sentence {
 
   (start, relation) = find_relation(words) else fail Problem.no_relation
   event = read_name(words[..start])
-  if is_left_dangling(words[..start], words[start]) { fail Problem.unclear(event.text) }
+  if is_left_dangling(words[..start], words[start]) or find_relation(words[..start]) is not none {
+    fail Problem.unclear(event.text)
+  }
 
   anchor_words = words[relation.anchor_at..]
   if anchor_words.is_empty() { return Sentence { event, anchor: none, gap: relation.gap } }

@@ -68,6 +68,7 @@ test "a sentence that could be misread is refused" {
     "war before the 2070s",
     "war before 2071 or 2072",
     "war before the flood in 2071",
+    "war in 2071, before the flood",
     "the night before rain in 2071",
     "2071 before flood",
   )
