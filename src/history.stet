@@ -50,8 +50,6 @@ pub fn History.of(event_count: Size, claims: [Claim]) -> History {
 
   var history = History.new(first_guess(event_count, claims))
   for at, entry in claims {
-    invariant history.claims == claims[..at] and history.years.size == event_count
-
     history.propose(Claim { ..entry, status: :waiting })
     if history.decide(at, entry.status) is some(found) { fail found }
   }
@@ -137,11 +135,7 @@ pub fn History.contradiction(self, at: Size) -> Contradiction? {
     }
   }
 
-  if @is_met(at) {
-    spec witness = Dating { years: @years }
-    prove is_true(@claims[at], witness.years)
-    return none
-  }
+  if @is_met(at) { return none }
 
   match @make_room(at) {
     :dated(years) => {

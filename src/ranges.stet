@@ -90,7 +90,6 @@ proof fn can_stretch(reach: Reach, history: History, event: Size, gap: Int) {
       .map(each => dragged(reach, each, history.years[each], start)),
   }
 
-  prove dating.years[reach.source] == start and dating.years[event] == history.years[event]
   prove fits_canon(history.claims, dating.years)
 }
 

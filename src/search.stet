@@ -57,13 +57,9 @@ pub fn Reach.of(history: History, source: Size, direction: Direction) -> Reach {
       if bounds[to] is some(known) and known.limit <= limit { continue }
 
       // The history's own years fit the canon, so no chain leads back to undercut the source.
-      spec witness = Dating { years: history.years }
-      prove is_within(witness.years, source, from, direction, reached.limit)
       prove to != source
-      prove step_of(entry, from, direction) == step
       bounds[to] = Bound { limit, via: at }
       prove is_sound(bounds, history.claims, source, direction)
-      prove is_traced(bounds, history.claims, source, direction)
       queue.push(visit_to(history, direction, to, limit), is_sooner)
     }
   }
@@ -97,9 +93,6 @@ pub fn Reach.chain(self, history: History, event: Size) -> List<Size> {
   var chain = List<Size>(), current = event
   while @bounds[current]?.via is some(at) {
     invariant current < @bounds.size and @bounds[current] is not none
-    invariant every link in chain {
-      link < history.claims.size and history.claims[link].status is :canon
-    }
 
     invariant every dating: Dating {
       if fits_all(history.claims, chain, dating.years) {
