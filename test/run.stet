@@ -33,9 +33,12 @@ fn main() {
   wait_for(terminal, edit screen, "any year → 2080")
   terminal.add("\x1b[B".bytes)
   wait_for(terminal, edit screen, "misses the canon by 5 years")
+  terminal.add("l".bytes)
+  wait_for(terminal, edit screen, "#3 is a legend")
   terminal.add("q".bytes)
 
   // Read to the end, since it can't end while the terminal's buffer is full.
   while tasks.limit_waits(10s, () => terminal.next()) is not none {}
   if not exec.wait_for_end(child) is :exited(0) { panic("it didn't end cleanly") }
+  if not io.read_text("world.txt").contains("[legend] flood after") { panic("it didn't save") }
 }
