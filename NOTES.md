@@ -13,3 +13,18 @@
 4. Legends never constrain dates, and nor do waiting or rejected claims.
 5. Retracting a claim gives back all the freedom that it alone had removed, and no more.
 6. A decision that the screen shows as made is saved, and saving never loses anyone's words.
+
+## Other rules
+- "At most 5 years before" means 1 to 5 years before. "The 2100s" is a decade, and not a century. A range may be written high to low.
+- A written number has to fit in 64 bits.
+- A sentence with words that would change its meaning if they were taken for part of a name, such as "about", "not" or "months", is refused. The list of such words can't be complete, so an event that no other claim names is pointed out as new.
+- Accents count in a name. An event is shown as it was first spelled in the file.
+- A claim's number is its position among the file's claims, so inserting one above it by hand renumbers it.
+- A claim that's in the canon is shown beside what the rest of the canon allows.
+- If several chains contradict a claim, one is shown. Retracting a link of it brings up the next.
+- A file with a line that can't be read, or whose `[canon]` claims conflict, isn't opened, and the message names the lines. Marks in an appended story are believed otherwise.
+- The file is checked for changes every second. While it's broken or missing, the last good world stays on the screen and nothing can be changed.
+- A key that meets someone else's newer change to the file does nothing, and says so. An ordinary text editor takes no lock, so a save of its own in the same instant can still be lost.
+- Undo covers this session's decisions. It forgets all of them when someone else changes the file, and those about a claim when that's reworded.
+- Saving ends every line with LF, and drops a byte-order mark.
+- The timeline lists dated events by earliest year, then undated ones in an order that the canon allows, and then those that only legends name. Waiting and rejected claims are left out.
