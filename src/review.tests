@@ -16,10 +16,27 @@ fn check_steps(history: History, entry: Claim, steps: [Step]) {
   expect not can_be_true(used + [entry])
 }
 
-test "every review agrees with the model" (moves: List<model.Step>) {
-  var history = empty_history()
-  for move in moves { take_step(edit history, move) }
+// The fewest years by which the claim would have to be loosened for the canon to take it.
+fn model_miss(rest: [Claim], entry: Claim) -> Years {
+  var slack: Years = 0
+  loop {
+    gap = Span {
+      least: entry.gap.least.map(least => least - slack),
+      most: entry.gap.most.map(most => most + slack),
+    }
 
+    if can_be_true(rest + [Claim { ..entry, gap }]) { return slack }
+    slack += 1
+  }
+}
+
+// Turns what a step concludes into a claim.
+fn conclusion(step: Step) -> Claim {
+  Claim { event: step.event, anchor: step.anchor, gap: step.span }
+}
+
+// Checks the review of every claim in the history.
+fn check_reviews(history: History) {
   for at, entry in history.claims {
     rest = (history.claims[..at] + history.claims[at + 1..]).filter(other => other.status is :canon)
     review = Review.of(history, at)
@@ -35,9 +52,44 @@ test "every review agrees with the model" (moves: List<model.Step>) {
             == if without == within { [] } else { [Effect { event, without, within }] }
         }
       }
-      :contradicts(steps, _) => check_steps(history, entry, steps)
+      :contradicts(steps, missed_by) => {
+        check_steps(history, entry, steps)
+        expect missed_by == model_miss(rest, entry)
+
+        // What the steps conclude accounts for the whole miss.
+        expect missed_by == model_miss(steps.map(step => conclusion(step)), entry)
+      }
     }
   }
+}
+
+test "every review agrees with the model" (moves: List<model.Step>) {
+  var history = empty_history()
+  for move in moves { take_step(edit history, move) }
+  check_reviews(history)
+}
+
+// Generated histories seldom have a long contradiction, so these are all rings of claims.
+test "every review of a ring of claims agrees with the model" {
+  size = each(2..=event_count)
+  (first, miss) = (each(0..size), each(-3, -1, 0, 1, 3))
+  var history = empty_history()
+  for index in 0..size {
+    (from, to) = ((first + index) % size, (first + index + 1) % size)
+    years = if index == size - 1 { miss + 1 - size } else { 1 }
+    gap = Span { least: years, most: years }
+    history.propose(
+      if index % 2 == 0 {
+        Claim { event: to, anchor: from, gap }
+      } else {
+        Claim { event: from, anchor: to, gap: Span { least: -years, most: -years } }
+      }
+    )
+
+    expect (history.decide(index, :canon) is none) == (index < size - 1 or miss == 0)
+  }
+
+  check_reviews(history)
 }
 
 test "a contradiction is explained a claim at a time" {
