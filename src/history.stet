@@ -48,6 +48,14 @@ pub fn History.of(event_count: Size, claims: [Claim]) -> History {
 
   claim if succeeds { result.claims == claims and result.years.size == event_count }
 
+  // The claims that are blamed are all in the canon, and really do conflict.
+  claim if fails Contradiction(found) {
+    is_real(found, claims) and claims[found.refused].status is :canon
+  }
+
+  // A consistent canon is never refused.
+  claim if any dating: Dating { fits_canon(claims, dating.years) } { succeeds }
+
   var history = History.new(first_guess(event_count, claims))
   for at, entry in claims {
     history.propose(Claim { ..entry, status: :waiting })
