@@ -1,4 +1,5 @@
 // The claims, what has been decided about each, and the rule that the canon is consistent.
+import ./chains { end_of }
 import ./claims { Claim, Dating, Span, Status, Years, covers, fits_all, fits_canon, is_true }
 import ./search { Reach }
 
@@ -29,6 +30,7 @@ pub data Contradiction { refused: Size, chain: List<Size> }
 pub spec fn is_real(found: Contradiction, claims: [Claim]) -> Bool {
   found.refused < claims.size
     and (every at in found.chain { at < claims.size and claims[at].status is :canon })
+    and end_of(claims, claims[found.refused].anchor, found.chain) == claims[found.refused].event
     and every dating: Dating {
       not (is_true(claims[found.refused], dating.years)
         and fits_all(claims, found.chain, dating.years))

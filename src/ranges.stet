@@ -1,4 +1,5 @@
 // The years that the canon allows for an event.
+import ./chains { end_of }
 import ./claims { Claim, Dating, Span, Years, calendar, covers, fits_canon }
 import ./history { History }
 import ./search { Reach, along, is_right, limit_of }
@@ -27,6 +28,9 @@ pub fn range_of(history: History, event: Size, anchor: Size) -> Range {
   require event < history.years.size and anchor < history.years.size
 
   claim is_exact(result.span, history.claims, event, anchor)
+  claim every at in result.earliest + result.latest { history.claims.get(at)?.status == :canon }
+  claim result.earliest.is_empty() or end_of(history.claims, anchor, result.earliest) == event
+  claim result.latest.is_empty() or end_of(history.claims, anchor, result.latest) == event
 
   earlier = Reach.of(history, anchor, :earlier)
   later = Reach.of(history, anchor, :later)

@@ -2,6 +2,7 @@
 //
 // Limits add up along a chain of claims, so the tightest is a shortest path. Limits can be
 // negative, but their slack over the history's own years never is, so Dijkstra's algorithm applies.
+import ./chains { can_reverse, end_of }
 import ./claims { Claim, Dating, Direction, Years, fits_all, fits_canon }
 import ./history { History }
 
@@ -82,6 +83,8 @@ pub fn Reach.chain(self, history: History, event: Size) -> List<Size> {
     at < history.claims.size and history.claims[at].status is :canon
   }
 
+  claim end_of(history.claims, @source, result) == event
+
   // Those claims are enough by themselves to set the limit.
   claim every dating: Dating {
     if fits_all(history.claims, result, dating.years) {
@@ -93,6 +96,7 @@ pub fn Reach.chain(self, history: History, event: Size) -> List<Size> {
   var chain = List<Size>(), current = event
   while @bounds[current]?.via is some(at) {
     invariant current < @bounds.size and @bounds[current] is not none
+    invariant end_of(history.claims, event, chain) == current
 
     invariant every dating: Dating {
       if fits_all(history.claims, chain, dating.years) {
@@ -106,6 +110,7 @@ pub fn Reach.chain(self, history: History, event: Size) -> List<Size> {
     current = history.claims[at].other(current)
   }
 
+  proof can_reverse(history.claims, event, chain, current)
   chain.reversed()
 }
 
