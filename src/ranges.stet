@@ -1,6 +1,6 @@
 // The years that the canon allows for an event.
 import ./chains { end_of }
-import ./claims { Claim, Dating, Span, Years, calendar, covers, fits_canon }
+import ./claims { Claim, Dating, Span, calendar, covers, fits_canon }
 import ./history { History }
 import ./search { Reach, along, is_right, limit_of }
 
@@ -14,9 +14,21 @@ pub spec fn is_possible(claims: [Claim], event: Size, anchor: Size, gap: Int) ->
   }
 }
 
+// A number of years, of any size.
+pub spec data Gap { years: Int }
+
 // Every gap in the span is possible, and no other is.
 pub spec fn is_exact(span: Span, claims: [Claim], event: Size, anchor: Size) -> Bool {
-  every gap: Years { covers(span, gap) == is_possible(claims, event, anchor, gap) }
+  every gap: Gap {
+    covers(span, gap.years) == is_possible(claims, event, anchor, gap.years)
+  }
+}
+
+// What `is_exact` says about one gap.
+pub proof fn exact_at(span: Span, claims: [Claim], event: Size, anchor: Size, gap: Gap) {
+  require is_exact(span, claims, event, anchor)
+
+  claim covers(span, gap.years) == is_possible(claims, event, anchor, gap.years)
 }
 
 // `earliest` and `latest` are the chains of claims that set the span's ends, in order from the
@@ -69,10 +81,10 @@ fn span_between(history: History, earlier: Reach, later: Reach, event: Size) -> 
 
   span = Span { least: earlier.limit(event).map(limit => -limit), most: later.limit(event) }
   spec current = history.years[event] - history.years[later.source]
-  prove every gap: Years {
-    if covers(span, gap) { is_possible(history.claims, event, later.source, gap) }
+  prove every gap: Gap {
+    if covers(span, gap.years) { is_possible(history.claims, event, later.source, gap.years) }
   } by {
-    can_stretch(if gap < current { earlier } else { later }, history, event, gap)
+    can_stretch(if gap.years < current { earlier } else { later }, history, event, gap.years)
   }
 
   span
@@ -115,6 +127,8 @@ pub proof fn only_the_canon_counts(a: History, b: History, event: Size, anchor: 
   require every entry in b.claims { entry.status is not :canon or a.claims.has(entry) }
 
   claim if range_of(a, event, anchor) returns first and range_of(b, event, anchor) returns second {
-    every gap: Years { covers(first.span, gap) == covers(second.span, gap) }
+    every gap: Gap {
+      covers(first.span, gap.years) == covers(second.span, gap.years)
+    }
   }
 }
