@@ -1,7 +1,8 @@
 // A world, with the answers that the screen has asked for so far. The view runs several times for
 // each key, so they're remembered. A changed world gets new Findings, so they can't go stale.
-import ./review { Review }
-import ./timeline { Entry, Reason }
+import ./history { History }
+import ./review { Review, can_join, is_right_review }
+import ./timeline { Entry, Reason, is_right_timeline }
 import ./world { World }
 
 pub type Findings {
@@ -11,10 +12,20 @@ pub type Findings {
   entries: Frozen<List<Entry>>? = none,
   last_reasons: (Size, Frozen<List<Reason>>)? = none,
 }
+  // What's remembered is right for this world.
+  claim every at, known in @contradicted { is_right_mark(known, @world.history, at) }
+  claim if @last_review is some((at, known)) { is_right_review(known.value, @world.history, at) }
+  claim if @entries is some(known) { is_right_timeline(known.value, @world.history) }
+
+spec fn is_right_mark(is_contradicted: Bool, history: History, at: Size) -> Bool {
+  at < history.claims.size and is_contradicted != can_join(history.claims[at], history.claims)
+}
 
 pub fn Findings.new(take world: World) -> Findings { Findings { world: Frozen.of(world) } }
 
 pub fn Findings.is_contradicted(edit self, at: Size) -> Bool {
+  claim is_right_mark(result, @world.history, at)
+
   if @contradicted.get(at) is some(known) { return known }
 
   answer = @world.history.contradiction(at) is not none
@@ -23,6 +34,8 @@ pub fn Findings.is_contradicted(edit self, at: Size) -> Bool {
 }
 
 pub fn Findings.review(edit self, at: Size) -> Frozen<Review> {
+  claim is_right_review(result.value, @world.history, at)
+
   if @last_review is some((reviewed, known)) and reviewed == at { return known }
 
   answer = Frozen.of(Review.of(@world.history, at))
@@ -31,6 +44,8 @@ pub fn Findings.review(edit self, at: Size) -> Frozen<Review> {
 }
 
 pub fn Findings.timeline(edit self) -> Frozen<List<Entry>> {
+  claim is_right_timeline(result.value, @world.history)
+
   if @entries is some(known) { return known }
 
   answer = Frozen.of(timeline.entries(@world.history))

@@ -180,7 +180,7 @@ spec fn with_status(claims: [Claim], at: Size, status: Status) -> [Claim] {
 }
 
 // Some dating fits both the canon and this claim.
-spec fn can_join(entry: Claim, claims: [Claim]) -> Bool {
+pub spec fn can_join(entry: Claim, claims: [Claim]) -> Bool {
   any dating: Dating {
     fits_canon(claims, dating.years) and is_true(entry, dating.years)
   }

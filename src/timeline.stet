@@ -1,9 +1,9 @@
 // The world's events in order, each with its years and its sources.
 import printf
-import ./claims { Span, Status, calendar }
+import ./claims { Claim, Span, Status, calendar }
 import ./history { History }
 import ./phrases
-import ./ranges { Dates, dates_of_all, range_of }
+import ./ranges { Dates, dates_of_all, is_exact, range_of }
 import ./review { Step, explain }
 import ./world { World }
 
@@ -24,8 +24,17 @@ pub fn Entry.section(self) -> Section {
 // Lists the events that the canon or a legend names. Within a section, an event never comes after
 // one that the canon says is later.
 pub fn entries(history: History) -> List<Entry> {
+  claim is_right_timeline(result, history)
+
   var found = List<Entry>()
   for event, dates in dates_of_all(history) {
+    invariant every source in history.claims {
+      if source.status is :canon | :legend {
+        (source.event >= event or is_listed(source.event, found))
+          and (source.anchor >= event or is_listed(source.anchor, found))
+      }
+    }
+
     canon = naming(history, event, :canon)
     legends = naming(history, event, :legend)
     if event != calendar and canon.size + legends.size > 0 {
@@ -50,7 +59,38 @@ pub fn entries(history: History) -> List<Entry> {
 }
 
 fn naming(history: History, event: Size, status: Status) -> List<Size> {
+  require event < history.mentions.size
+
+  claim are_sources(result, history.claims, event, status)
+
   history.mentions[event].filter(at => history.claims[at].status == status)
+}
+
+// Each entry has its exact years and all its sources, and no event that has a source is left out.
+pub spec fn is_right_timeline(listed: [Entry], history: History) -> Bool {
+  (every entry in listed {
+    is_exact(entry.dates.span, history.claims, entry.event, calendar)
+      and are_sources(entry.canon, history.claims, entry.event, :canon)
+      and are_sources(entry.legends, history.claims, entry.event, :legend)
+      and entry.canon.size + entry.legends.size > 0
+  })
+    and every source in history.claims {
+      if source.status is :canon | :legend {
+        is_listed(source.event, listed) and is_listed(source.anchor, listed)
+      }
+    }
+}
+
+spec fn is_listed(event: Size, listed: [Entry]) -> Bool {
+  event == calendar or any entry in listed { entry.event == event }
+}
+
+// These are the positions of just the claims with this status that name the event.
+spec fn are_sources(positions: [Size], claims: [Claim], event: Size, status: Status) -> Bool {
+  (every at in positions { at < claims.size }) and every at, source in claims {
+    positions.has(at)
+      == (source.status == status and (source.event == event or source.anchor == event))
+  }
 }
 
 // A line of the answer to "why then?".

@@ -1,4 +1,5 @@
 import ./model { canon_of, empty_history, model_span, take_step }
+import ./claims { Claim }
 
 test "the timeline has each event's years and sources" {
   world = World.read("""
@@ -50,6 +51,59 @@ test "no event is listed after one that has to be later" (steps: List<model.Step
     for above in listed[..index] {
       gap = model_span(canon_of(history), entry.event, above.event)
       expect above.section() != entry.section() or not (gap.most is some(most) and most < 0)
+    }
+  }
+}
+
+// The steps that come under this heading.
+fn steps_under(found: [Reason], title: Str) -> List<Step> {
+  var steps = List<Step>()
+  start = found.find(:heading(title)) else return steps
+  for reason in found[start + 1..] {
+    :step(step) = reason else break
+    steps.push(step)
+  }
+
+  steps
+}
+
+// Checks that the steps add up to these years for the event, and that each follows from those so
+// far.
+fn check_chain(history: History, steps: [Step], event: Size, years: Span) {
+  var used = List<Claim>()
+  for step in steps {
+    expect history.claims[step.at].status is :canon and step.anchor == calendar
+    used.push(history.claims[step.at])
+    implied = model_span(used, step.event, calendar)
+    expect step.span.least == if years.least is none { none } else { implied.least }
+    expect step.span.most == if years.most is none { none } else { implied.most }
+  }
+
+  expect (steps.last()?.event else event) == event and (steps.last()?.span else Span {}) == years
+}
+
+test "an event's reasons lead to its years, and cite all its sources" (steps: List<model.Step>) {
+  var history = empty_history()
+  for step in steps { take_step(edit history, step) }
+
+  for entry in entries(history) {
+    found = reasons(history, entry)
+    years = model_span(canon_of(history), entry.event, calendar)
+    both = steps_under(found, "Its years follow from")
+    if both.is_empty() {
+      earliest = steps_under(found, "Its earliest year follows from")
+      latest = steps_under(found, "Its latest year follows from")
+      check_chain(history, earliest, entry.event, Span { least: years.least })
+      check_chain(history, latest, entry.event, Span { most: years.most })
+    } else {
+      check_chain(history, both, entry.event, years)
+    }
+
+    for at, source in history.claims {
+      if not source.mentions(entry.event) { continue }
+      is_cited =
+        found.any(reason => reason == :source(at) or (reason is :step(step) and step.at == at))
+      expect is_cited == (source.status is :canon | :legend)
     }
   }
 }

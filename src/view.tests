@@ -190,6 +190,13 @@ test "the timeline shows each event's years, and the chain that sets them" {
   expect screen.contains("↳ Adaeze is born: 2041 to 2051")
 }
 
+test "each event on the timeline has its own reasons" {
+  var editor = Editor()
+  expect editor.press("3").contains("↳ Adaeze is born")
+  screen = editor.press(down)
+  expect screen.contains("↳ the flood: 2071") and not screen.contains("↳ Adaeze is born")
+}
+
 test "the timeline follows decisions, and keeps legends apart" {
   var editor = Editor(size: (80, 40))
   screen = editor.press("31ala3")
