@@ -3,6 +3,8 @@
 //
 // Names are free text, so words that aren't understood could pass for part of one, and change the
 // claim's meaning unseen. Where that's likely, the sentence is refused.
+part misreadings
+
 import unicode
 import ./claims { Span, Years }
 
@@ -90,9 +92,6 @@ fn is_too_large(term: Str) -> Bool {
 // These can be left out of a name without making it another event.
 const fillers = ["the", "is", "was"]
 
-// A name that has one of these is probably part of a claim that says something else.
-const negations = ["not", "never", "isn't", "wasn't"]
-
 // One of these just before a relation was probably meant to be part of it.
 const dangling_terms = [
   "about", "around", "roughly", "approximately", "nearly", "almost", "some", "over", "under",
@@ -112,7 +111,7 @@ fn read_name(words: [Word]) -> Name {
   // A date that wasn't understood mustn't become an event.
   is_date = starts_with_digit(words[0].term)
     or (last == 1 and words[0].term == "the" and starts_with_digit(words[1].term))
-  if is_date or words.any(word => negations.has(word.term)) { fail Problem.unclear(text) }
+  if is_date or is_negated(terms_of(words)) { fail Problem.unclear(text) }
   Name { text, key }
 }
 

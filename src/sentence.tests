@@ -75,6 +75,61 @@ test "a sentence that could be misread is refused" {
   expect parse(wording) fails Problem.unclear(_)
 }
 
+test "a negation is refused however it's typed, and wherever it is" {
+  negation = each(
+    "isn't",
+    "doesn't",
+    "didn't",
+    "can't",
+    "won't",
+    "hasn't",
+    "weren't",
+    "couldn't",
+    "cannot",
+    "not",
+    "never",
+    "no longer",
+    "neither",
+    "nobody",
+  )
+  typed = each(
+    copy negation,
+    negation.replace("'", "’"),
+    negation.replace("'", "ʼ"),
+    negation.replace("'", "´"),
+    negation.replace("'", ""),
+    negation.upper_ascii(),
+    "({negation})",
+    "*{negation}*",
+    "then—{negation}",
+  )
+  wording = each(
+    "Adaeze {typed} born before the flood",
+    "Adaeze is {typed} in 2071",
+    "{typed} born 5 years after the flood",
+    "Adaeze is born before the city {typed} floods",
+  )
+  expect parse(wording) fails Problem.unclear(_)
+}
+
+test "a negated sentence isn't read as its opposite" {
+  wording = each(
+    "Adaeze isn’t born before the flood",
+    "Adaeze cannot be born before the flood",
+    "Adaeze doesn't die before the flood",
+    "No ship sails before the flood",
+  )
+  expect parse(wording) fails Problem.unclear(_)
+}
+
+test "names that only look like negations are taken" {
+  name =
+    each("Pier No. 5 opens", "the forget-me-not blooms", "Ngozi's aunt dies", "the knot is cut")
+  expect meaning("{name} in 2071") == "{name} | calendar | 2071..2071"
+  expect meaning(`"the rain that doesn’t stop" in 2071`)
+    == "the rain that doesn’t stop | calendar | 2071..2071"
+}
+
 test "other mistakes are named" {
   expect parse(each("", "a flood", "war before", "war in Yaba")) fails Problem.no_relation
   expect parse(each("in 2071", "war before the", `"" in 2071`)) fails Problem.no_name
