@@ -33,7 +33,13 @@ pub fn parse(wording: Str) -> Sentence {
 
   (start, relation) = find_relation(words) else fail Problem.no_relation
   event = read_name(words[..start])
-  if is_left_dangling(words[..start], words[start]) or find_relation(words[..start]) is not none {
+
+  // Capitals say nothing in a sentence that has them throughout.
+  heeds_capitals = words[start..relation.anchor_at].all(word => word.text.starts_with(word.term))
+  event_terms = terms_of(words[..start], heeds_capitals, starts_sentence: true)
+  if is_unclear(event_terms)
+      or is_left_dangling(event_terms, words[start].term)
+      or find_relation(words[..start]) is not none {
     fail Problem.unclear(event.text)
   }
 
@@ -41,7 +47,13 @@ pub fn parse(wording: Str) -> Sentence {
   if anchor_words.is_empty() { return Sentence { event, anchor: none, gap: relation.gap } }
 
   anchor = read_name(anchor_words)
-  if find_relation(anchor_words) is not none { fail Problem.unclear(anchor.text) }
+  anchor_terms = terms_of(anchor_words, heeds_capitals, starts_sentence: false)
+  if is_unclear(anchor_terms)
+      or has_afterthought(anchor_terms)
+      or find_relation(anchor_words) is not none {
+    fail Problem.unclear(anchor.text)
+  }
+
   if anchor.key == event.key { fail Problem.same_event }
   Sentence { event, anchor, gap: relation.gap }
 }
@@ -92,15 +104,6 @@ fn is_too_large(term: Str) -> Bool {
 // These can be left out of a name without making it another event.
 const fillers = ["the", "is", "was"]
 
-// One of these just before a relation was probably meant to be part of it.
-const dangling_terms = [
-  "about", "around", "roughly", "approximately", "nearly", "almost", "some", "over", "under",
-  "just", "shortly", "soon", "long", "well", "right", "immediately", "sometime", "maybe", "perhaps",
-  "to", "or", "and", "than", "least", "most", "no", "hundred", "thousand", "million", "half", "-",
-  "–", "year", "years", "yr", "yrs", "decade", "decades", "century", "centuries", "generation",
-  "generations", "month", "months", "week", "weeks", "day", "days", "hour", "hours",
-]
-
 fn read_name(words: [Word]) -> Name {
   last = words.find_last_where(word => not fillers.has(word.term)) else fail Problem.no_name
   joined = words[..=last].map(word => word.text).join(" ")
@@ -111,7 +114,7 @@ fn read_name(words: [Word]) -> Name {
   // A date that wasn't understood mustn't become an event.
   is_date = starts_with_digit(words[0].term)
     or (last == 1 and words[0].term == "the" and starts_with_digit(words[1].term))
-  if is_date or is_negated(terms_of(words)) { fail Problem.unclear(text) }
+  if is_date { fail Problem.unclear(text) }
   Name { text, key }
 }
 
@@ -123,14 +126,6 @@ fn key_of(name: Str) -> Text {
   folded = unicode.name_key(name).replace("’", "'")
   terms = spaced_words(folded).map(word => without_punctuation(word))
   terms.filter(term => not term.is_empty() and not fillers.has(term)).join(" ")
-}
-
-// Whether the name's last word looks like the start of the relation that begins with `next`. A
-// capital letter marks a word as part of the name, as in "Founders' Day".
-fn is_left_dangling(name: [Word], next: Word) -> Bool {
-  last = name.last() else return false
-  (dangling_terms.has(last.term) and last.text.starts_with(last.term))
-    or (number_of(last.term) is not none and number_of(next.term) is not none)
 }
 
 // Relations

@@ -130,6 +130,78 @@ test "names that only look like negations are taken" {
     == "the rain that doesn’t stop | calendar | 2071..2071"
 }
 
+fn capitalized(word: Str) -> Text {
+  first = word.first_bytes(1)
+  first.upper_ascii() + word.trim_prefix(first)
+}
+
+test "words that alter a gap are refused, whatever their case" {
+  wording = each(
+    "Adaeze is born within five years after the flood",
+    "Adaeze is born within a year before the flood",
+    "Adaeze is born 20 years or more before the flood",
+    "Adaeze is born two decades or so before the flood",
+    "Adaeze is born 20 years, give or take, before the flood",
+    "Adaeze is born 20 years at least before the flood",
+    "Adaeze is born a maximum of 5 years after the flood",
+    "Adaeze is born from 5 to 10 years after the flood",
+    "Adaeze is born 20 through 30 years after the flood",
+    "Adaeze is born 20 — 30 years after the flood",
+    "Adaeze is born 20- 30 years after the flood",
+    "Adaeze is born < 5 years after the flood",
+    "Adaeze is born c. 5 years after the flood",
+    "Adaeze is born (about) 5 years after the flood",
+    "Adaeze is born three months before the flood",
+    "Adaeze is born the night before the flood",
+    "Adaeze is probably born before the flood",
+    "Adaeze may be born before the flood",
+    "Adaeze is born by 2060, after the flood",
+    "About 20 years before the flood, Adaeze is born",
+    "Adaeze is born before the flood by 20 years",
+    "Adaeze is born before the flood, by a decade",
+    "Adaeze is born before the flood, a little earlier",
+    "Adaeze is born before or during the flood",
+    "Adaeze is born before the flood or the war",
+    "Adaeze is born before the flood, unless it rains",
+    "Adaeze is born 5 years after the flood or later",
+    "Adaeze is born 5 years after the flood, at most",
+    "Adaeze is born 5 years after the flood at the latest",
+    "Adaeze is born 5 years after the flood (roughly)",
+    "Adaeze is born after the flood, around 2075",
+    "Adaeze is born before year 2071",
+    "Adaeze is born before June 2071",
+    "Adaeze is born before the end of 2071",
+  )
+  titled = wording.words().map(word => capitalized(word)).join(" ")
+  expect parse(each(copy wording, wording.upper_ascii(), titled)) fails Problem.unclear(_)
+}
+
+test "ordinary names are taken, on either side of any relation" {
+  name = each(
+    "the Thirty Years War ends",
+    "the seven years of famine end",
+    "Adaeze turns 20 years old",
+    "the flood of 2071 recedes",
+    "riots in 12 cities",
+    "Ada and Bola marry",
+    "the Do Or Die march",
+    "the ferry sails for the first time",
+    "the Longest Night",
+    "Apollo 31 lands",
+    "Ọlá’s ferry (the second) sinks",
+  )
+  relation = each("before", "no later than", "5 years after", "within a year of")
+  expect parse("{name} in 2071").event.text == name
+  expect parse("{name} {relation} war").event.text == name
+  expect parse("war {relation} {name}").anchor?.text == name
+}
+
+test "quotes make any words a name" {
+  name = each("born within", "20 years or more", "by 2060", "not now")
+  read = parse("“{name}” 5 years after “{name} again”")
+  expect read.event.text == name and read.anchor?.text == "{name} again"
+}
+
 test "other mistakes are named" {
   expect parse(each("", "a flood", "war before", "war in Yaba")) fails Problem.no_relation
   expect parse(each("in 2071", "war before the", `"" in 2071`)) fails Problem.no_name
