@@ -192,6 +192,12 @@ fn App.commit(edit self, take world: World) -> Bool {
 
 // Takes up whatever others have changed in the file, such as a story that was appended.
 pub fn App.reload(edit self) {
+  @file.carry_over() catch e {
+    if e.reason is not :changed {
+      @warn("Words were added to the file during a save, and can't be put back yet: {e.reason}")
+    }
+  }
+
   changed = @file.reload() catch problem {
     @file_problem = problem.message
     return

@@ -49,6 +49,20 @@ fn report(path: Path, problem: Str) -> u8 {
   1
 }
 
+// Gives words that were appended during a save their last chance. If they can't go in the file,
+// they're printed.
+fn finish_saving(file: WorldFile, path: Path) -> Bool {
+  file.carry_over() catch _ {}
+  words = world_file.stranded_words() catch e {
+    _ = report(path, "can't tell whether words were added during a save: {e.reason}")
+    return false
+  }
+
+  if words.is_empty() { return true }
+  _ = report(path, "these words were added during a save, and couldn't be put back:\n{words}")
+  false
+}
+
 fn main() -> u8 {
   options = cli.read<Options>("canon") catch e { return cli.report(e) }
   path = options.file.path()
@@ -61,6 +75,8 @@ fn main() -> u8 {
   ending = run_on_screen(edit app) catch e {
     return io.report(1, "canon: can't use the terminal: {e}")
   }
+
+  if not finish_saving(app.file, path) { return 1 }
 
   match ending {
     :quit => 0

@@ -1,10 +1,12 @@
 // These tests run the real main on a fake terminal. Time is simulated, so waiting takes no time.
+import io
 import sockets { FakeSignals }
 import system { FakeDisk, FakeEnv, FakeLog, FakeStdin, FakeStdout }
+import tasks
 import unix { FakeStderr, FakeTerminal }
 
 with Env = FakeEnv { vars: Map(), arguments: ["world.txt"] },
-  Fs, Disk = FakeDisk.new(),
+  Fs, Disk, FileInfo = FakeDisk.new(),
   Log = FakeLog.new(),
   Signals = FakeSignals.new(),
   Stderr = FakeStderr.new(),
@@ -31,6 +33,29 @@ test "the terminal is put back after SIGTERM" {
   Signals.after(1s, :term)
   _ = main()
   expect Terminal.mode is :normal and Signals.exit_signal == :term
+}
+
+test "words that come just before quitting are put back, or else printed" {
+  run_as_written()
+  has_room = each(true, false)
+  io.save("world.txt", "flood in 2071\n")
+  pen = io.open_to_write("world.txt")
+  Stdin.after(100ms, "l")
+  Stdin.after(500ms, "q")
+  (code, _) = tasks.all(
+    () => main(),
+    () => {
+      _ = tasks.sleep(300ms)
+      pen.add("war in 2090\n")
+      if not has_room { Fs.free_bytes = 0 }
+    },
+  )
+
+  if has_room {
+    expect code == 0 and io.read_text("world.txt") == "[legend] flood in 2071\nwar in 2090\n"
+  } else {
+    expect code == 1 and Stderr.bytes.contains("couldn't be put back:\nwar in 2090")
+  }
 }
 
 test "it says so if there's no terminal" {

@@ -1,8 +1,10 @@
 // These tests run whole copies of the program on one simulated machine.
+import file_details
+import sim
 import extra/tui
 import server/scenarios {
-  CommandResult, HostProcess, becomes_true, power_loss, read_file, run_command, start_command, wait,
-  write_file,
+  CommandResult, HostProcess, becomes_true, main_host, power_loss, read_file, run_command,
+  start_command, wait, write_file,
 }
 import ./main
 
@@ -56,6 +58,41 @@ test "whatever fails, the file stays whole, and a decision that was shown is kep
     admitted = rivals.replace("the flood in 2071", "[canon] the flood in 2071")
     expect read_file("world.txt") == admitted
       or (read_file("world.txt") == rivals and not was_shown)
+  })
+}
+
+fn append(text: Str) {
+  main_host()
+    .run_function(() => file_details.append("world.txt", text, 0o644) catch e { panic("{e}") })
+}
+
+test "a story that's appended at any point of a save is kept, in order" with scenarios {
+  scenarios.run(main.main, autostart: false, () => {
+    write_file("world.txt", rivals)
+    editor = open_editor()
+    operation = each(1..=40)
+    (_, appended) = sim.pause_at_file_operation(
+      operation,
+      1m,
+      () => {
+        editor.type_text("a")
+        wait(500ms)
+      },
+      _ => append("# Late\n"),
+    )
+
+    // So no operation was left out.
+    if operation == 40 { expect appended is none }
+    if appended is none { append("# Late\n") }
+
+    was_shown = shows(editor, "is in the canon")
+    expect was_shown or shows(editor, "That wasn't done")
+    append("the war in 2090\n")
+    editor.type_text("q")
+    expect editor.wait_for_exit(5s) == 0
+    mark = if was_shown { "[canon] " } else { "" }
+    expect read_file("world.txt")
+      == "# Rivals\n{mark}the flood in 2071\nthe flood in 2080\n# Late\nthe war in 2090\n"
   })
 }
 

@@ -1,9 +1,10 @@
 // A Session runs the view with no terminal, on a fake disk.
 import io
 import system { FakeDisk }
+import ./old_files { OldFiles }
 import ./world_file { WorldFile }
 
-with Fs, Disk = FakeDisk.new()
+with Fs, Disk, FileInfo = FakeDisk.new()
 
 const up = "\x1b[A"
 const down = "\x1b[B"
@@ -124,6 +125,69 @@ test "a story that's appended to the file joins the queue" {
   screen = editor.press("")
   expect screen.contains("#6 the war in 2090 — Eko Nights") and screen.contains("#4 · Danfo Ghosts")
   expect editor.press("u").contains("no decision to undo")
+}
+
+test "a story that's written through a handle from before a save is kept" {
+  var editor = Editor()
+  _ = editor.press("")
+  pen = io.open_to_write("world.txt")
+  pen.add("# Eko Nights\n")
+  editor.session.advance(1s)
+  _ = editor.press("")
+  expect editor.press("l").contains("#3 is a legend.")
+  pen.add("the war in 2090\n")
+  editor.session.advance(1s)
+  expect editor.press("").contains("#6 the war in 2090 — Eko Nights")
+
+  // Those words aren't put back twice, and later ones count as a change.
+  pen.add("the peace in 2091\n")
+  expect editor.press("l").contains("That wasn't done")
+  expect saved()
+    == stories.replace("Adaeze is born after", "[legend] Adaeze is born after")
+      + "# Eko Nights\nthe war in 2090\nthe peace in 2091\n"
+}
+
+test "a handle is watched for 60 decisions after each write, and files don't pile up" {
+  set_time_limit(120s)
+  var editor = Editor("[legend] the flood in 2071\n")
+  pen = io.open_to_write("world.txt")
+  _ = editor.press("2")
+  for line in ["the war in 2090\n", "the peace in 2091\n"] {
+    _ = editor.press("rl".repeat(29) + "r")
+    pen.add(line)
+    editor.session.advance(1s)
+    _ = editor.press("l")
+    expect saved().ends_with(line)
+  }
+
+  expect OldFiles.additions().size == 64
+}
+
+test "words that can't be put back yet are reported, and tried again" {
+  var editor = Editor()
+  pen = io.open_to_write("world.txt")
+  _ = editor.press("l")
+  decided = saved()
+  pen.add("the war in 2090\n")
+  Fs.free_bytes = 0
+  editor.session.advance(1s)
+  expect editor.press("").contains("can't be put back yet") and saved() == decided
+
+  Fs.free_bytes = 1_000_000
+  editor.session.advance(1s)
+  expect editor.press("").contains("#6 the war in 2090")
+    and saved() == decided + "the war in 2090\n"
+}
+
+test "a rewrite of an old file isn't taken for an addition" {
+  var editor = Editor()
+  pen = io.open_to_write("world.txt")
+  _ = editor.press("l")
+  decided = saved()
+  pen.write_at(0, "// A note\n" + stories)
+  editor.session.advance(1s)
+  _ = editor.press("")
+  expect saved() == decided
 }
 
 test "while the file is broken or missing, it's left alone" {
