@@ -1,6 +1,6 @@
 // The state of the interface, and what the editor can do to it.
 import unicode
-import ./claims { Status }
+import ./claims { Claim, Status }
 import ./findings { Findings }
 import ./world { Source, World, unknown_story }
 import ./world_file { WorldFile }
@@ -164,6 +164,16 @@ table outcome(status: Status) -> Str {
 
 // Returns whether it was done. If it wasn't, the editor is told why.
 fn App.set_status(edit self, at: Size, status: Status) -> Bool {
+  require at < @findings.world.history.claims.size
+
+  // What's saved and shown is the world that the editor saw, with just that one status changed.
+  claim if result {
+    before = old @findings.world.history.claims
+    last WorldFile.save(_, saved) returned _
+      and identical(saved, @findings.world.value)
+      and saved.history.claims == before.with_item_at(at, Claim { ..before[at], status })
+  }
+
   var world = copy @findings.world.value
   if world.decide(at, status) is not none {
     @warn("#{at + 1} contradicts the canon, so it can't be admitted.")
@@ -175,6 +185,11 @@ fn App.set_status(edit self, at: Size, status: Status) -> Bool {
 
 // Every change goes through here, and only reaches the screen once it has been saved.
 fn App.commit(edit self, take world: World) -> Bool {
+  claim result == (WorldFile.save returned _)
+  claim if result {
+    last WorldFile.save(_, saved) returned _ and identical(saved, @findings.world.value)
+  }
+
   @file.save(world) catch e {
     if e.reason is :changed {
       @reload()

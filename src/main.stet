@@ -2,6 +2,7 @@
 //
 // A continuity queue for the shared fictional world that's kept in FILE.
 import cli
+import file_changes
 import io
 import screen_io { ScreenIo }
 import terminal
@@ -11,6 +12,9 @@ import ./timeline
 import ./view
 import ./world { World }
 import ./world_file { WorldFile }
+
+// The file is only ever written by a save that first checks for other people's changes.
+claim never uses files except [files.read, file_changes.Snapshot.replace_if_unchanged]
 
 // Tests the timeline claims in FILE against the accepted history.
 data Options {

@@ -3,9 +3,11 @@ import extra/term_ui as ui
 import extra/tui { Style }
 import ./app { App, Screen }
 import ./claim_view
+import ./findings { Findings }
 import ./form_view
 import ./styles { bad, good, muted, strong }
 import ./timeline_view
+import ./world_file { WorldFile }
 
 // From this width on, a list and its details go side by side.
 const wide_screen = 130
@@ -15,6 +17,12 @@ const reload_interval = 1s
 // This runs again after every key or timer, so the state only changes inside a handler, apart from
 // what the findings remember.
 pub fn show(edit app: App) {
+  // Another world only reaches the screen once it has been saved to the file, or read from it.
+  claim before Findings.new(world) {
+    (last WorldFile.save(_, saved) returned _ and identical(saved, world))
+      or (last WorldFile.reload returned some(loaded) and identical(loaded, world))
+  }
+
   if ui.every("reload", reload_interval) { app.reload() }
 
   heading(edit app)

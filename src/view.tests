@@ -2,7 +2,6 @@
 import io
 import system { FakeDisk }
 import ./old_files { OldFiles }
-import ./world_file { WorldFile }
 
 with Fs, Disk, FileInfo = FakeDisk.new()
 

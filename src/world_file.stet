@@ -25,6 +25,12 @@ pub fn WorldFile.exists(self) -> Bool { @saved.bytes is not none }
 
 // Fails with :changed, and saves nothing, if someone else has changed the file.
 pub fn WorldFile.save(edit self, world: World) fails io.Error {
+  claim if succeeds {
+    any Snapshot.replace_if_unchanged(seen, _, bytes) returned _ {
+      seen == old @saved.value and bytes == world.text().bytes
+    }
+  }
+
   // Words that are waiting to be put back count as a change, and would otherwise lose their place.
   @carry_over()
 
