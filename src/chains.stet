@@ -37,7 +37,5 @@ pub proof fn can_reverse(claims: [Claim], start: Size, chain: [Size], end: Size)
   if chain.size > 0 and end_of(claims, start, chain[..chain.size - 1]) is some(from) {
     can_reverse(claims, start, chain[..chain.size - 1], from)
     can_cut(claims, end, chain.reversed(), 1)
-    prove chain.reversed()[1..] == chain[..chain.size - 1].reversed()
-    prove end_of(claims, end, chain.reversed()[..1]) == from
   }
 }

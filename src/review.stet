@@ -129,10 +129,6 @@ fn follow(claims: [Claim], anchor: Size, chain: [Size], direction: Direction) ->
   var steps = List<Step>(), event = anchor, limit: Years = 0
   for done, at in chain {
     invariant steps.size == done and end_of(claims, anchor, chain[..done]) == event
-    invariant every index, step in steps {
-      step.at == chain[index] and end_of(claims, anchor, chain[..=index]) == step.event
-    }
-
     invariant is_argument(steps, claims)
     invariant every dating: Dating {
       if fits_steps(claims, steps, done, dating.years) {
