@@ -5,6 +5,7 @@
 - **Does "before" allow the same year?** Here it doesn't: it means at least one year earlier. "No later than" allows the same year.
 - **How do stories arrive?** The spec gives no format. The world is one plain text file that a story can be appended to, and the editor can also type claims in.
 - **Can the editor overrule a contradiction?** Not directly, since the canon has to stay satisfiable. They retract a claim of the chain first, or keep the new claim as a legend.
+- **Should a doubtful sentence keep the whole file from opening?** Here it does, like any line that can't be read, even if it's already marked. The message names the line, and quotes around the name mend it.
 
 ## Rules that must always hold
 1. All the claims in the canon can be true together, in whole-numbered years.
@@ -12,19 +13,20 @@
 3. The range that I'm shown is exactly what the canon allows: every year in it is possible, and none outside it is.
 4. Legends never constrain dates, and nor do waiting or rejected claims.
 5. Retracting a claim gives back all the freedom that it alone had removed, and no more.
-6. A decision that the screen shows as made is saved, and saving never loses anyone's words.
+6. A decision that the screen shows as made is saved, and saving never loses anyone's words. (README.md says where a writer who takes no lock is still at risk.)
 
 ## Other rules
 - "At most 5 years before" means 1 to 5 years before. "The 2100s" is a decade, and not a century. A range may be written high to low.
 - A written number has to fit in 64 bits.
-- A sentence with words that would change its meaning if they were taken for part of a name, such as "about", "not" or "months", is refused. The list of such words can't be complete, so an event that no other claim names is pointed out as new.
+- A sentence with words that would change its meaning if they were taken for part of a name is refused. Those are negations with any apostrophe or none, hedges such as "or" and "probably", a length of time or a date inside a name, and a word such as "about" or "within" just before the relation. The lists of such words can't be complete, so an event that no other claim names is pointed out as new.
+- A capital letter marks most such words as part of a name, as in "the Thirty Years War". It doesn't for a negation or the sentence's first word, or if the relation has capitals too.
 - Accents count in a name. An event is shown as it was first spelled in the file.
 - A claim's number is its position among the file's claims, so inserting one above it by hand renumbers it.
 - A claim that's in the canon is shown beside what the rest of the canon allows.
 - If several chains contradict a claim, one is shown. Retracting a link of it brings up the next.
 - A file with a line that can't be read, or whose `[canon]` claims conflict, isn't opened, and the message names the lines. Marks in an appended story are believed otherwise.
 - The file is checked for changes every second. While it's broken or missing, the last good world stays on the screen and nothing can be changed.
-- A key that meets someone else's newer change to the file does nothing, and says so. An ordinary text editor takes no lock, so a save of its own in the same instant can still be lost.
+- A key that meets someone else's newer change to the file does nothing, and says so. Words that were appended during a save count as such a change, and nothing else is saved until they're back in the file.
 - Undo covers this session's decisions. It forgets all of them when someone else changes the file, and those about a claim when that's reworded.
 - Saving ends every line with LF, and drops a byte-order mark.
 - The timeline lists dated events by earliest year, then undated ones in an order that the canon allows, and then those that only legends name. Waiting and rejected claims are left out.

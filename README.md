@@ -33,7 +33,7 @@ A continuity queue for a shared fictional world. It shows each proposed date or 
 | `q` | Quits. Every change is already saved |
 
 ## The world's file
-It's plain text, and is created if it doesn't exist. To submit a story, add it to the end, even while the program is running.
+It's plain text, and is created if it doesn't exist. To submit a story, add it to the end. That can be done while the program is running, within the limits under [Adding to a file that's in use](#adding-to-a-file-thats-in-use).
 
     # Salt Water, by Ngozi Eze
     // A note, which the program ignores.
@@ -51,20 +51,49 @@ A claim has one of these forms, where X is an event, and Y is another event or a
 | A gap, with `before` or `after` | `X 5 years before Y`, `X 20 to 30 years before Y`, `X at least 5 years after Y`, `X at most 5 years after Y` |
 | A gap either way | `X within 5 years of Y` |
 
-Numbers of years up to ninety-nine may be spelled out. An event's name is any text, and its case and the words "the", "is" and "was" don't matter. Put a name in quotes if it could be read as part of the claim, as in `"the night before rain" in 2071`.
+Numbers of years up to ninety-nine may be spelled out. An event's name is any text, and its case and the words "the", "is" and "was" don't matter. Put a name in quotes if it could be read as part of the claim, as in `"the night before rain" in 2071`. A sentence is refused if a name that isn't in quotes seems to negate it, hedge it or alter its gap, as "isn’t", "probably" and "20 years or more" do. That goes by lists of words, which can't be complete, so check what the screen says is claimed.
+
+### Adding to a file that's in use
+A save puts a new file in the old one's place. The program keeps watching the old file, and puts back whatever is appended there, as by `cat story.txt >> world.txt`. If it can't, it says so and keeps trying, and at the end prints the words and exits with 1.
+
+Words can still be lost in these cases.
+- The program is killed, or the power or the disk fails, before they're put back. That usually takes milliseconds, or up to a second if the writer has had the file open since before the save.
+- A writer has had the file open since before a save, and writes after the program has quit, or after a pause of more than 60 decisions.
+- Someone saves the whole file, as a text editor does, at the instant that a decision is saved. A text editor that saves an older copy also overwrites the decisions made since.
+
+Append a story in one piece where you can. A save ends a half-written line, and lines that are put back may land below another writer's, or, with two editors at work, out of order.
 
 ## What's proved
-These hold for any claims and any sequence of decisions (src/history.stet and src/ranges.stet).
+These hold for any claims and any sequence of decisions. They start from claims that have been read into events and gaps, and stop at the numbers and claim positions that the screen is given.
+
+**The canon** (src/history.stet, src/ranges.stet)
 - The claims in the canon can always be true together, in whole-numbered years.
-- A claim is found to be contradicted only if no years at all satisfy both it and the canon claims in the chain that comes with that answer. The canon takes any other claim that the editor admits.
+- A claim is refused only if no years at all satisfy both it and the canon claims in the chain that comes with that answer. The canon takes any other claim that the editor admits.
+- A file's canon is refused just when it's inconsistent. The claims that are blamed are all in the canon, and really conflict.
 - A decision changes the status of that one claim, and a refused one changes nothing.
-- A range that's worked out is exact: the canon allows every year or gap in it, and no other.
 - Ranges depend only on the claims that are in the canon now. So legends never constrain dates, and after a retraction the ranges are as if that claim had never been admitted.
 
-The proofs cover the searches that return an answer. That they always do, with no panic, is only tested.
+**What the editor is told** (src/review.stet, src/timeline.stet, src/findings.stet)
+- The allowed range is exact: the rest of the canon allows every year or gap in it, and no other.
+- The verdict is right, whether it's that the claim fits, already follows or is contradicted. So is the queue's ✓ or ✗.
+- The claims that a contradiction lists are in the canon, and can't all be true along with the claim. Each step's conclusion follows from its own claim and those above it.
+- "Misses the canon by N years" is the exact distance between the claimed range and the allowed one.
+- A claim that fits lists just the events whose years it narrows, with their exact years before and after.
+- The timeline has every event that the canon or a legend names, with its exact years, and just the canon claims and legends that name it.
+- A review, a mark or a timeline that's remembered between frames is still right for the world on the screen.
+
+**Saving** (src/view.stet, src/app.stet, src/world_file.stet)
+- Once the program has started, another world only reaches the screen after it has been saved to the file or read from it. The world that a decision saves has just that claim's status changed.
+- The file is only written by the library's call that first checks for other people's changes. A save passes that call the world's text, and what the program last saw in the file.
+
+The proofs cover the calls that return. That they always do, with no panic, is only tested.
+
+## What's checked at run time
+That a sum of years fits in 128 bits, that each link of a chain limits its event in the direction being explained, and that a contradicted claim lies outside the allowed range. A failure is a panic, and not a wrong answer.
 
 ## What's only tested
-- Against a separate model: that a chain has no claim to spare, the steps and dates that explain it, the dates that a claim narrows, and the timeline's order and sources.
-- Reading sentences and the file, and putting the proved answers into words, onto the screen and into Markdown.
-- Saving, including a full disk, a crash, a power cut, and two editors at once.
+- Against a separate model: that a chain has no claim to spare, that its steps account for the whole miss, the timeline's order, and the chains that it gives for an event's years.
+- Reading sentences and the file, including which sentences are refused, and that a world's text reads back as the same world.
+- Putting the proved answers into words, onto the screen, into Markdown and into the message that refuses a file. Which claim a key acts on, and undo.
+- That a save lasts and loses no words: on a full or failing disk, after a crash or a power cut, with two editors at once, and with a story appended at each step of a save. test/appends.py appends 300 lines while the built program saves decisions.
 - Size. A world of 20,000 claims opens in under a second. If its canon was edited by hand into a contradiction, finding that can take several seconds.
