@@ -95,5 +95,5 @@ That a sum of years fits in 128 bits, that each link of a chain limits its event
 - Against a separate model: that a chain has no claim to spare, that its steps account for the whole miss, the timeline's order, and the chains that it gives for an event's years.
 - Reading sentences and the file, including which sentences are refused, and that a world's text reads back as the same world.
 - Putting the proved answers into words, onto the screen, into Markdown and into the message that refuses a file. Which claim a key acts on, and undo.
-- That a save lasts and loses no words: on a full or failing disk, after a crash or a power cut, with two editors at once, and with a story appended at each step of a save. test/appends.py appends 300 lines while the built program saves decisions.
+- That a save goes through, lasts and loses no words: on a full or failing disk, after a crash or a power cut, with two editors at once, and with a story appended at each step of a save. test/appends.py appends 300 lines while the built program saves decisions.
 - Size. A world of 20,000 claims opens in under a second. If its canon was edited by hand into a contradiction, finding that can take several seconds.
