@@ -126,6 +126,17 @@ test "a story that's appended to the file joins the queue" {
   expect editor.press("u").contains("no decision to undo")
 }
 
+test "a key decides the claim that was being read, though others were inserted above it" {
+  var editor = Editor()
+  expect editor.press(down).contains("#4 · Danfo Ghosts")
+  longer = stories.replace("# Danfo", "the dam opens in 2050\n# Danfo")
+  io.save("world.txt", longer)
+  editor.session.advance(1s)
+  _ = editor.press("")
+  _ = editor.press("r")
+  expect saved() == longer.replace("Adaeze is born in 2060", "[rejected] Adaeze is born in 2060")
+}
+
 test "a story that's written through a handle from before a save is kept" {
   var editor = Editor()
   _ = editor.press("")
