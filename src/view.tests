@@ -137,6 +137,53 @@ test "a key decides the claim that was being read, though others were inserted a
   expect saved() == longer.replace("Adaeze is born in 2060", "[rejected] Adaeze is born in 2060")
 }
 
+// What someone might do to one of the file's lines.
+type LineEdit = insert(at: u8, is_decided: Bool) | remove(at: u8) | move(from: u8, to: u8)
+
+fn edited(text: Str, edits: [LineEdit]) -> Text {
+  var lines = text.lines().map(line => copy line)
+  for index, change in edits {
+    match change {
+      :insert(at, is_decided) => {
+        mark = if is_decided { "[legend] " } else { "" }
+        lines.insert(at % (lines.size + 1), "{mark}e{index} in 2000")
+      }
+      :remove(at) => if not lines.is_empty() { _ = lines.remove(at % lines.size) }
+      :move(from, to) => if not lines.is_empty() {
+        line = lines.remove(from % lines.size)
+        lines.insert(to % (lines.size + 1), line)
+      }
+    }
+  }
+
+  lines.map(line => "{line}\n").join("")
+}
+
+// The words of the claim that the cursor is on, or the name of the event.
+fn Editor.selection(edit self) -> Text {
+  _ = @press("")
+  world = @app.findings.world
+  at = @app.selected.get(@app.screen) else panic("the list isn't empty")
+  if @app.screen is :timeline { world.events[at] } else { world.sources[at].wording }
+}
+
+test "whatever else is edited, each cursor stays on what it was on" (edits: List<LineEdit>) {
+  world = "# A\n[canon] a in 1\nb in 2\n[legend] c in 3\n# B\nd in 4\n[canon] e in 5\nf in 6\n"
+  var editor = Editor(world)
+  _ = editor.press("1{down}2{down}3{down}")
+  _ = editor.press(each("1", "2", "3"))
+  changed = edited(world, edits.first_items(12))
+  io.save("world.txt", changed)
+  editor.session.advance(1s)
+  for (key, words) in [("1", "d in 4"), ("2", "c in 3"), ("3", "e")] {
+    _ = editor.press("")
+    _ = editor.press(key)
+    if changed.contains(if key == "3" { "e in 5" } else { words }) {
+      expect editor.selection() == words
+    }
+  }
+}
+
 test "a story that's written through a handle from before a save is kept" {
   var editor = Editor()
   _ = editor.press("")
