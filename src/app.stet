@@ -148,6 +148,7 @@ pub fn App.submit_form(edit self) {
   }
 
   if not @commit(changed) { return }
+  @follow_cursors(world)
 
   // An undo mustn't restore a decision that was made about other words.
   @undos.retain(undo => undo.at != position)
@@ -219,11 +220,29 @@ pub fn App.reload(edit self) {
   }
 
   @file_problem = none
+  earlier = @findings.world
   @findings = Findings.new(changed else return)
+  @follow_cursors(earlier)
 
   // Positions may have shifted, so an undo could hit the wrong claim.
   @undos.clear()
   @notice = Notice { text: "The file has changed, and was read again." }
+}
+
+// Claims and events are numbered by their order in the file, so an edit can renumber them. This
+// keeps each cursor on the one that it was on in the earlier world, if that's still there.
+fn App.follow_cursors(edit self, earlier: World) {
+  world = @findings.world
+  for screen in Screen.all {
+    at = @selected.get(screen) else continue
+    found = if screen is :timeline {
+      world.find_event(earlier, at)
+    } else {
+      world.find_claim(earlier, at)
+    }
+
+    @selected[screen] = found else at
+  }
 }
 
 fn App.warn(edit self, take text: Text) { @notice = Notice { text, is_warning: true } }

@@ -184,6 +184,22 @@ test "whatever else is edited, each cursor stays on what it was on" (edits: List
   }
 }
 
+test "the cursor tells apart claims that have the same words" {
+  twins = each("# A\nwar in 5\n# B\nwar in 5\n", "# B\n[rejected] war in 5\nwar in 5\n")
+  var editor = Editor(twins + "peace in 6\n")
+  _ = editor.press("\x1b[F{up}")
+  io.save("world.txt", "rain in 1\n{saved()}")
+  editor.session.advance(1s)
+  _ = editor.press("")
+  expect editor.press("l").contains("#3 is a legend.")
+}
+
+test "a rewording that renumbers the events leaves the timeline's cursor where it was" {
+  var editor = Editor("rain in 1\n[canon] war in 2\n[canon] peace in 3\n")
+  _ = editor.press("3{down}1e\x15rain before hail\r3")
+  expect saved().contains("before hail") and editor.selection() == "peace"
+}
+
 test "a story that's written through a handle from before a save is kept" {
   var editor = Editor()
   _ = editor.press("")

@@ -102,6 +102,33 @@ pub fn World.with_wording(self, at: Size, wording: Str) -> World fails BadLine {
 
 pub fn World.has_event(self, name: Name) -> Bool { @numbers.has(name.key) }
 
+// Finds a claim of an earlier version of this world by its words. Of several, it prefers one with
+// the same story, then one with the same status, and then the nearest.
+pub fn World.find_claim(self, earlier: World, at: Size) -> Size? {
+  source = try earlier.sources.get(at)
+  var matches = List<Size>()
+  for position, other in @sources {
+    if other.wording == source.wording { matches.push(position) }
+  }
+
+  matches.min_by(
+    position => (
+      @sources[position].story != source.story,
+      @history.claims[position].status != earlier.history.claims[at].status,
+      (position - at).abs(),
+    )
+  )
+}
+
+// Finds an event of an earlier version of this world by its name.
+pub fn World.find_event(self, earlier: World, event: Size) -> Size? {
+  for key, number in earlier.numbers {
+    if number == event { return @numbers.get(key) }
+  }
+
+  none
+}
+
 fn joined(lines: [Text]) -> Text {
   var text = ""
   for line in lines { text.add("{line}\n") }
