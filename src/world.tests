@@ -46,6 +46,15 @@ test "a file from Windows, or with no heading or last newline, is read" {
   expect world.text() == "flood in 2071\n[canon] war after flood\n"
 }
 
+test "a story that was saved with a byte-order mark can be appended" {
+  world = World.read("# Rain\nflood in 2071\n\u{feff}# Life After Rain\r\nwar in 2080\r\n")
+  expect world.sources.map(source => source.story) == ["Rain", "Life After Rain"]
+}
+
+test "a name that was pasted with an invisible character is still that event" {
+  expect World.read("[canon] flood in 2071\n[canon] flood\u{200e} in 2080\n") fails BadLine { .. }
+}
+
 test "a line that can't be read is reported by its number" {
   expect World.read(
     "# A\n" + each("[cannon] flood in 1", "[canon flood in 1", "flood")
