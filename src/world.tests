@@ -55,6 +55,17 @@ test "a name that was pasted with an invisible character is still that event" {
   expect World.read("[canon] flood in 2071\n[canon] flood\u{200e} in 2080\n") fails BadLine { .. }
 }
 
+test "a file that looks the same is read the same" {
+  text = "// x in 1\n# After Rain\n\n [canon] the war in 20\r\nAda dies 5 years after war\n"
+  at = each(0..=text.size)
+  hidden = each("\u{feff}", "\u{200b}", "\u{200e}", "\u{ad}", "\u{2060} \u{2060}")
+  if hidden.has(' ') and at > 0 and text[at - 1] != '\n' { return }  // A space shows in a word.
+
+  (plain, world) = (World.read(text), World.read("{text[..at]}{hidden}{text[at..]}"))
+  expect world.history.claims == plain.history.claims and world.events == plain.events
+  expect world.sources.all(source => source.story == "After Rain")
+}
+
 test "a line that can't be read is reported by its number" {
   expect World.read(
     "# A\n" + each("[cannon] flood in 1", "[canon flood in 1", "flood")
