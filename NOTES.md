@@ -20,7 +20,7 @@
 - A written number has to fit in 64 bits.
 - A sentence with words that would change its meaning if they were taken for part of a name is refused. Those are negations with any apostrophe or none, hedges such as "or" and "probably", a length of time or a date inside a name, and a word such as "about" or "within" just before the relation. The lists of such words can't be complete, so an event that no other claim names is pointed out as new.
 - A capital letter marks most such words as part of a name, as in "the Thirty Years War". It doesn't for a negation or the sentence's first word, or if the relation has capitals too.
-- Accents count in a name. An event is shown as it was first spelled in the file.
+- Accents count in a name. Invisible characters, such as a byte-order mark or a soft hyphen, count nowhere. An event is shown as it was first spelled in the file.
 - A claim's number is its position among the file's claims, so inserting one above it by hand renumbers it. The cursor stays on its claim or event all the same, unless that's reworded or leaves the list.
 - A claim that's in the canon is shown beside what the rest of the canon allows.
 - If several chains contradict a claim, one is shown. Retracting a link of it brings up the next.
@@ -28,5 +28,5 @@
 - The file is checked for changes every second. While it's broken or missing, the last good world stays on the screen and nothing can be changed.
 - A key that meets someone else's newer change to the file does nothing, and says so. Words that were appended during a save count as such a change, and nothing else is saved until they're back in the file.
 - Undo covers this session's decisions. It forgets all of them when someone else changes the file, and those about a claim when that's reworded.
-- Saving ends every line with LF, and drops a byte-order mark.
+- Saving ends every line with LF, and drops a byte-order mark from the start of the file.
 - The timeline lists dated events by earliest year, then undated ones in an order that the canon allows, and then those that only legends name. Waiting and rejected claims are left out.

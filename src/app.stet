@@ -1,7 +1,7 @@
 // The state of the interface, and what the editor can do to it.
-import unicode
 import ./claims { Claim, Status }
 import ./findings { Findings }
+import ./sentence { folded }
 import ./world { Source, World, unknown_story }
 import ./world_file { WorldFile }
 
@@ -86,10 +86,9 @@ pub fn App.find(edit self) {
   }
 
   next = rows.find_where(row => @selected.get(@screen) == row).map(row => row + 1) else 0
-  key = unicode.name_key(@last_query)
-  found = (rows[next..] + rows[..next]).first_where(
-    row => unicode.name_key(@row_text(row)).contains(key)
-  ) else return @warn("Nothing in this list has “{@last_query}”.")
+  key = folded(@last_query)
+  found = (rows[next..] + rows[..next]).first_where(row => folded(@row_text(row)).contains(key))
+    else return @warn("Nothing in this list has “{@last_query}”.")
   @selected[@screen] = found
 }
 

@@ -28,7 +28,7 @@ pub fn Problem.message(self) -> Text {
 }
 
 pub fn parse(wording: Str) -> Sentence {
-  words = split_words(wording)
+  words = split_words(visible(wording))
   if words.any(word => is_too_large(word.term)) { fail Problem.too_large }
 
   (start, relation) = find_relation(words) else fail Problem.no_relation
@@ -90,6 +90,15 @@ fn spaced_words(text: Str) -> List<Str> {
 // Puts the text on one line, with single spaces between its words.
 pub fn tidy(text: Str) -> Text { spaced_words(text).join(" ") }
 
+// Leaves out the characters that don't show, such as a byte-order mark or a soft hyphen.
+pub fn visible(text: Str) -> Text {
+  if text.is_ascii() { return text }
+  unicode.split_where(text, char => unicode.is_default_ignorable(char)).join("")
+}
+
+// The form in which texts are compared, without the differences that a reader wouldn't count.
+pub fn folded(text: Str) -> Text { unicode.name_key(visible(text)).replace("’", "'") }
+
 fn without_punctuation(word: Str) -> Str {
   unicode.split_suffix_where(word, char => char is '.' | ',' | ';' | '!').0
 }
@@ -123,8 +132,8 @@ fn starts_with_digit(term: Str) -> Bool {
 }
 
 fn key_of(name: Str) -> Text {
-  folded = unicode.name_key(name).replace("’", "'")
-  terms = spaced_words(folded).map(word => without_punctuation(word))
+  plain = folded(name)
+  terms = spaced_words(plain).map(word => without_punctuation(word))
   terms.filter(term => not term.is_empty() and not fillers.has(term)).join(" ")
 }
 

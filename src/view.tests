@@ -404,3 +404,8 @@ test "find goes to the next match, and round again" {
     and saved() == stories
   expect editor.press("3/flood\r").contains("╭ the flood ")
 }
+
+test "find goes by how the words look" {
+  var editor = Editor("war in 1\nAda’s fer\u{ad}ry sinks in 2\n")
+  expect editor.press("/ada's ferry\r").contains("╭ #2 ")
+}

@@ -33,16 +33,18 @@ pub const unknown_story = "no story given"
 
 pub fn World.read(text: Str) -> World fails BadLine {
   lines = text.lines().map(line => copy line)
-  var names = Names.new(), sources = List<Source>(), claims = List<Claim>(), story = unknown_story
+  var names = Names.new(), sources = List<Source>(), claims = List<Claim>()
+  var story: Text = unknown_story
   for index, line in lines {
-    content = unicode.trim(line)
+    shown = sentence.visible(line)
+    content = unicode.trim(shown)
     if content.is_empty() or content.starts_with("//") { continue }
     if title_of(content) is some(title) {
       story = if title.is_empty() { unknown_story } else { title }
       continue
     }
 
-    (status, wording) = split_mark(content) else fail BadLine {
+    (status, wording) = split_mark(line) else fail BadLine {
       number: index + 1,
       reason: "a mark has to be [canon], [legend], [rejected] or [waiting]",
     }
@@ -139,11 +141,14 @@ fn title_of(line: Str) -> Str? {
   if line.starts_with("#") { unicode.trim(line.trim_start_chars("#")) } else { none }
 }
 
-// A claim that has no mark is waiting.
+// A claim that has no mark is waiting. Its words are saved again, so they keep any invisible
+// characters, which may hold an emoji together.
 fn split_mark(line: Str) -> (Status, Str)? {
-  inside = line.strip_prefix("[") else return (:waiting, line)
+  (_, content) =
+    unicode.split_prefix_where(line, char => char.is_space() or unicode.is_default_ignorable(char))
+  inside = content.strip_prefix("[") else return (:waiting, unicode.trim(content))
   (mark, rest) = inside.cut(']')
-  (try Status.from_name(mark.lower_ascii()), unicode.trim(try rest))
+  (try Status.from_name(sentence.visible(mark).lower_ascii()), unicode.trim(try rest))
 }
 
 fn marked(status: Status, wording: Str) -> Text { "[{status.name}] {wording}" }

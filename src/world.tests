@@ -66,6 +66,12 @@ test "a file that looks the same is read the same" {
   expect world.sources.all(source => source.story == "After Rain")
 }
 
+test "a decision keeps the invisible characters in a writer's words" {
+  wording = "👩\u{200d}🚀 lands before ☀\u{fe0f}"
+  var world = World.read(wording)
+  expect world.decide(0, :canon) is none and world.text() == "[canon] {wording}\n"
+}
+
 test "a line that can't be read is reported by its number" {
   expect World.read(
     "# A\n" + each("[cannon] flood in 1", "[canon flood in 1", "flood")
