@@ -176,6 +176,10 @@ test "words that alter a gap are refused, whatever their case" {
   expect parse(each(copy wording, wording.upper_ascii(), titled)) fails Problem.unclear(_)
 }
 
+test "an age isn't added to the gap that follows it" {
+  expect parse("Adaeze turns twenty, five years after the flood") fails Problem.unclear(_)
+}
+
 test "ordinary names are taken, on either side of any relation" {
   name = each(
     "the Thirty Years War ends",
