@@ -180,6 +180,27 @@ test "an age isn't added to the gap that follows it" {
   expect parse("Adaeze turns twenty, five years after the flood") fails Problem.unclear(_)
 }
 
+test "a name that's set off by punctuation is read whole, or the sentence is refused" {
+  ending =
+    each("forty", "20", "20 to", "5 years", "a", "in", "no", "at least", "ever after", "home")
+  stop = each(",", ".", ";", "!", " ,", " ...")
+  relation = each(
+    "in 2071",
+    "before the flood",
+    "five years after the flood",
+    "30 years before the flood",
+    "the same year as the flood",
+    "later than the flood",
+    "2071",
+  )
+  read = parse("Adaeze gives {ending}{stop} {relation}") catch _ {
+    expect ending != "home" or relation is "later than the flood" | "2071"
+    return
+  }
+
+  expect read.event.text == "Adaeze gives {ending}" and read.gap == parse("war {relation}").gap
+}
+
 test "ordinary names are taken, on either side of any relation" {
   name = each(
     "the Thirty Years War ends",
