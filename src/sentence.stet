@@ -32,6 +32,12 @@ pub fn parse(wording: Str) -> Sentence {
   if words.any(word => is_too_large(word.term)) { fail Problem.too_large }
 
   (start, relation) = find_relation(words) else fail Problem.no_relation
+
+  // What comes before a stop isn't part of the relation, as in "turns twenty, five years after".
+  for at in start..min(relation.anchor_at, words.size - 1) {
+    if words[at].has_stop { fail Problem.unclear(read_name(words[..=at]).text) }
+  }
+
   event = read_name(words[..start])
 
   // Capitals say nothing in a sentence that has them throughout.
@@ -61,7 +67,8 @@ pub fn parse(wording: Str) -> Sentence {
 // Words
 
 // `term` is what the grammar sees. It's empty for a phrase in quotes, which counts as one word.
-data Word { text: Text, term: Text }
+// `has_stop` means that punctuation such as a comma follows it.
+data Word { text: Text, term: Text, has_stop: Bool = false }
 
 fn split_words(wording: Str) -> List<Word> {
   parts = wording.replace("“", `"`).replace("”", `"`).split('"').map(part => copy part)
@@ -77,6 +84,7 @@ fn split_words(wording: Str) -> List<Word> {
     for text in spaced_words(part) {
       term = without_punctuation(text).lower_ascii()
       if not term.is_empty() { words.push(Word { text, term }) }
+      if term.size < text.size and not words.is_empty() { words[words.size - 1].has_stop = true }
     }
   }
 
