@@ -201,6 +201,11 @@ test "a name that's set off by punctuation is read whole, or the sentence is ref
   expect read.event.text == "Adaeze gives {ending}" and read.gap == parse("war {relation}").gap
 }
 
+test "a date isn't taken for an event" {
+  date = each("the mid-2030s", "**2030**", "June 1, 2030", "the 22nd century")
+  expect parse("Adaeze is born before {date}") fails Problem.unclear(_)
+}
+
 test "ordinary names are taken, on either side of any relation" {
   name = each(
     "the Thirty Years War ends",
