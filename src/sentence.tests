@@ -206,6 +206,39 @@ test "a date isn't taken for an event" {
   expect parse("Adaeze is born before {date}") fails Problem.unclear(_)
 }
 
+test "however a date is dressed, it's read as a date or refused" {
+  lead = each(
+    "",
+    "the ",
+    "mid-",
+    "the mid-",
+    "pre-",
+    "year ",
+    "the year ",
+    "AD ",
+    "June 1, ",
+    "Christmas ",
+    "~",
+    "−",
+    "’",
+  )
+  date = each("2030", "300", "2030s", "300 BC", "2030-35", "22nd century", "twenty-second century")
+  (open, close) = each(("", ""), ("(", ")"), ("**", "**"), ("‘", "’"), ("", "?"))
+  written = "{open}{lead}{date}{close}"
+  read = parse(
+    each("war before {written}", "war 5 years after {written}", "{written} before war")
+  ) catch _ {
+    return
+  }
+
+  expect read.anchor is none and read.event.text == "war"
+}
+
+test "a hyphen doesn't hide a date inside a name" {
+  date = each("in mid-2030", "in the late-2030s")
+  expect parse("Adaeze is born {date}, after the flood") fails Problem.unclear(_)
+}
+
 test "ordinary names are taken, on either side of any relation" {
   name = each(
     "the Thirty Years War ends",
@@ -218,6 +251,11 @@ test "ordinary names are taken, on either side of any relation" {
     "the ferry sails for the first time",
     "the Longest Night",
     "Apollo 31 lands",
+    "COVID-19",
+    "the 2071 march",
+    "the Second Spring",
+    "the Storm of the Century",
+    "the post-2071 settlement",
     "Ọlá’s ferry (the second) sinks",
   )
   relation = each("before", "no later than", "5 years after", "within a year of")
