@@ -88,7 +88,7 @@ fn is_unclear(terms: [Term]) -> Bool {
     }
   }
 
-  false
+  is_only_a_date(terms)
 }
 
 fn text_at(terms: [Term], at: Int) -> Str { terms.get(at)?.text else "" }
@@ -121,11 +121,47 @@ fn is_duration(terms: [Term], at: Size) -> Bool {
     and text_at(terms, at + 1) is not "of" | "old"
 }
 
-// Finds the year in "born by 2060", but not in "the flood of 2071". A short number is likelier to
-// be a count, as in "riots in 12 cities".
+// Finds the year in "born by 2060" or "born mid-2060", but not in "the flood of 2071". A short
+// number is likelier to be a count, as in "riots in 12 cities".
 fn is_year_of_date(terms: [Term], at: Size) -> Bool {
   text = terms[at].text
-  text.size >= 4 and starts_with_digit(text) and date_lead_ins.has(word_before(terms, at))
+  (is_long_number(text) and date_lead_ins.has(word_before(terms, at)))
+    or (text.cut('-') is (lead_in, some(rest))
+      and is_long_number(rest)
+      and date_lead_ins.has(lead_in))
+}
+
+fn is_long_number(text: Str) -> Bool { text.size >= 4 and starts_with_digit(text) }
+
+// As the whole of a name
+
+// These can follow the number in a date.
+const date_endings = Set<Text>.of(["bc", "bce", "ad", "ce", "century", "millennium"])
+
+// These, the lead-ins and the endings are all that a date has besides its numbers.
+const date_words = Set<Text>.of(["the", "of", "pre", "post", "christmas", "easter"])
+
+const ordinals = Set<Text>.of([
+  "first", "second", "third", "fourth", "fifth", "sixth", "seventh", "eighth", "ninth", "twentieth",
+])
+
+// Finds "(2030)", "June 1, 2030" or "the twenty-second century", but not "the 2071 march".
+fn is_only_a_date(terms: [Term]) -> Bool {
+  var has_number = false, has_ending = false
+  for term in terms {
+    if term.text == "-" { continue }
+    for part in term.text.split('-') {
+      if starts_with_digit(part) or ordinals.has(part) or number_of(part) is not none {
+        has_number = true
+      } else if not (date_lead_ins.has(part) or date_words.has(part) or date_endings.has(part)) {
+        return false
+      }
+
+      has_ending = starts_with_digit(part) or date_endings.has(part)
+    }
+  }
+
+  has_number and has_ending
 }
 
 // At the end of a name
