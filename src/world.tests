@@ -72,6 +72,13 @@ test "a decision keeps the invisible characters in a writer's words" {
   expect world.decide(0, :canon) is none and world.text() == "[canon] {wording}\n"
 }
 
+test "a story that's appended to an unfinished line isn't credited to the one above" {
+  expect World.read("# Rain\nwar after flood# Sun, by Ada\npeace in 2080\n") fails BadLine {
+    number: 2,
+    ..,
+  }
+}
+
 test "a line that can't be read is reported by its number" {
   expect World.read(
     "# A\n" + each("[cannon] flood in 1", "[canon flood in 1", "flood")
