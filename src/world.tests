@@ -79,6 +79,26 @@ test "a story that's appended to an unfinished line isn't credited to the one ab
   }
 }
 
+test "no line that runs on from a claim is taken for part of it" {
+  first = each("war in 2071", "[canon] war after flood", "war after flood.", `war after "flood"`)
+  space = each("", " ")
+  next = each(
+    "# Sun",
+    "## Life After Rain",
+    "// a note",
+    "//note",
+    "[canon] peace in 9",
+    "peace after war",
+  )
+  text = "{first}{space}{next}\n"
+  expect World.read(text) fails BadLine { number: 1, .. }
+}
+
+test "a name can have a number sign" {
+  name = each("Danfo #5", "the #EndSARS march", `"C#"`, `"lagos://home"`)
+  expect World.read("war after {name}").events[2] == name.trim_chars(`"`)
+}
+
 test "a line that can't be read is reported by its number" {
   expect World.read(
     "# A\n" + each("[cannon] flood in 1", "[canon flood in 1", "flood")
