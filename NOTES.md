@@ -19,7 +19,7 @@
 - "At most 5 years before" means 1 to 5 years before. "The 2100s" is a decade, and not a century. A range may be written high to low.
 - A written number has to fit in 64 bits.
 - A sentence with words that would change its meaning if they were taken for part of a name is refused. Those are negations with any apostrophe or none, hedges such as "or" and "probably", a length of time or a date inside a name, a name that's only a date, such as "the mid-2030s", and a word such as "about" or "within" just before the relation. The lists of such words can't be complete, so an event that no other claim names is pointed out as new.
-- So is one with a comma or another stop inside its relation, as in "turns twenty, five years after the flood".
+- So is one with a comma or another stop inside its relation, as in "turns twenty, five years after the flood", and one that a `#` heading or a `//` note has run into.
 - A capital letter marks most such words as part of a name, as in "the Thirty Years War". It doesn't for a negation or the sentence's first word, or if the relation has capitals too.
 - Accents count in a name. Invisible characters, such as a byte-order mark or a soft hyphen, count nowhere. An event is shown as it was first spelled in the file.
 - A claim's number is its position among the file's claims, so inserting one above it by hand renumbers it. The cursor stays on its claim or event all the same, unless that's reworded or leaves the list.

@@ -14,7 +14,14 @@ pub data Name { text: Text, key: Text }
 // Says that `event` is `gap` years after `anchor`, or after year 0 if there's no anchor.
 pub data Sentence { event: Name, anchor: Name?, gap: Span }
 
-pub type Problem = no_relation | no_name | open_quote | too_large | same_event | unclear(Text)
+pub type Problem =
+  | no_relation
+  | no_name
+  | open_quote
+  | too_large
+  | same_event
+  | run_on
+  | unclear(Text)
 
 pub fn Problem.message(self) -> Text {
   match self {
@@ -23,6 +30,8 @@ pub fn Problem.message(self) -> Text {
     :open_quote => "a quotation mark isn't closed"
     :too_large => "a number is too large"
     :same_event => "it dates an event by itself"
+    :run_on =>
+      "a heading or a note needs a line of its own. If it's part of a name, put that in quotes"
     :unclear(name) => "can't make out \"{name}\". If that's an event's name, put it in quotes"
   }
 }
@@ -82,6 +91,8 @@ fn split_words(wording: Str) -> List<Word> {
     }
 
     for text in spaced_words(part) {
+      if starts_another_line(text) { fail Problem.run_on }
+
       term = without_punctuation(text).lower_ascii()
       if not term.is_empty() { words.push(Word { text, term }) }
       if term.size < text.size and not words.is_empty() { words[words.size - 1].has_stop = true }
@@ -89,6 +100,12 @@ fn split_words(wording: Str) -> List<Word> {
   }
 
   words
+}
+
+// Finds the start of a heading or a note, as when a story is appended to a file that has no last
+// newline. "#5" and "#EndSARS" are only names.
+fn starts_another_line(word: Str) -> Bool {
+  word == "#" or word.trim_prefix("#").has('#') or word.contains("//")
 }
 
 fn spaced_words(text: Str) -> List<Str> {
