@@ -280,6 +280,20 @@ test "while the file is broken or missing, it's left alone" {
   expect afterward.contains("#3 is in the canon.") and not afterward.contains("mended")
 }
 
+// Claims that are marked as canon, and that all take part in one contradiction.
+fn ring(size: Size) -> Text {
+  List.filled_by(size, index => "[canon] e{index} before e{(index + 1) % size}\n").join("")
+}
+
+test "the last good world stays on the screen beside a long contradiction" {
+  var editor = Editor()
+  _ = editor.press("")
+  io.save("world.txt", stories + ring(30))
+  editor.session.advance(1s)
+  screen = editor.press("")
+  expect screen.contains("until the file is mended") and screen.contains("✓ #3 Adaeze")
+}
+
 test "a claim in the canon is shown beside what the rest allows, and can be retracted" {
   var editor = Editor()
   screen = editor.press("2" + down)
