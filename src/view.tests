@@ -294,6 +294,26 @@ test "the last good world stays on the screen beside a long contradiction" {
   expect screen.contains("until the file is mended") and screen.contains("✓ #3 Adaeze")
 }
 
+test "no message hides the claim or its verdict, whatever its length" {
+  var editor = Editor(size: each((80, 24), (160, 24)))
+  _ = editor.press("")
+  length = each(2, 10, 100)
+  prose = "it rained ".repeat(length * 3)
+  (addition, keys) = each(
+    (ring(length), ""),
+    ("{prose}long before dawn\n", ""),
+    ("", "/{prose}\r"),
+    (ring(length), "/{prose}\r"),
+  )
+  io.save("world.txt", stories + addition)
+  editor.session.advance(1s)
+  _ = editor.press("")
+  screen = editor.press(keys)
+  expect addition.is_empty() or screen.contains("until the file is mended: line")
+  expect keys.is_empty() or screen.contains("Nothing in this list has")
+  expect screen.contains("✓ #3 Adaeze") and screen.contains("It fits the canon")
+}
+
 test "a claim in the canon is shown beside what the rest allows, and can be retracted" {
   var editor = Editor()
   screen = editor.press("2" + down)
