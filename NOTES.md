@@ -26,7 +26,7 @@
 - A claim that's in the canon is shown beside what the rest of the canon allows.
 - If several chains contradict a claim, one is shown. Retracting a link of it brings up the next.
 - A file with a line that can't be read, or whose `[canon]` claims conflict, isn't opened, and the message names the lines. Marks in an appended story are believed otherwise.
-- The file is checked for changes every second. While it's broken or missing, the last good world stays on the screen and nothing can be changed.
+- The file is checked for changes every second. While it's broken or missing, the last good world stays on the screen and nothing can be changed. The screen has room for six rows of the reason, and `--timeline` prints all of it.
 - A key that meets someone else's newer change to the file does nothing, and says so. Words that were appended during a save count as such a change, and nothing else is saved until they're back in the file.
 - Undo covers this session's decisions. It forgets all of them when someone else changes the file, and those about a claim when that's reworded.
 - Saving ends every line with LF, and drops a byte-order mark from the start of the file.

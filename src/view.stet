@@ -39,9 +39,11 @@ pub fn show(edit app: App) {
   if ui.is_pressed(:char('u'), help: "undo") { app.undo() }
   if ui.is_pressed(:char('q'), help: "quit") { ui.quit() }
   if app.file_problem is some(problem) {
-    ui.text("Nothing can be saved until the file is mended: {problem}", style: Style {
-      color: :red,
-    })
+    message(
+      "Nothing can be saved until the file is mended: {problem}",
+      Style { color: :red },
+      max_rows: 6,
+    )
   }
 
   notice_line(edit app)
@@ -92,5 +94,10 @@ fn notice_line(edit app: App) {
   })
 
   notice = app.notice else return ui.label("")
-  ui.text(notice.text, style: if notice.is_warning { bad } else { good })
+  message(notice.text, if notice.is_warning { bad } else { good }, max_rows: 2)
+}
+
+// A message may quote any amount of text, so it's cut short to leave room for the world.
+fn message(text: Str, style: Style, max_rows: Size) {
+  ui.column(height: :at_most(max_rows), () => ui.text(text, style: style))
 }
