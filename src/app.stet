@@ -1,6 +1,7 @@
 // The state of the interface, and what the editor can do to it.
 import ./claims { Claim, Status }
 import ./findings { Findings }
+import ./review { can_join }
 import ./sentence { folded }
 import ./world { Source, World, unknown_story }
 import ./world_file { WorldFile }
@@ -174,6 +175,13 @@ fn App.set_status(edit self, at: Size, status: Status) -> Bool {
       and saved.history.claims == before.with_item_at(at, Claim { ..before[at], status })
   }
 
+  // Only an admission that can't be true is turned away. Anything else is done if it can be saved.
+  claim result == (WorldFile.save returned _)
+  claim if WorldFile.save never called {
+    before = old @findings.world.history.claims
+    status is :canon and not can_join(before[at], before)
+  }
+
   var world = copy @findings.world.value
   if world.decide(at, status) is not none {
     @warn("#{at + 1} contradicts the canon, so it can't be admitted.")
@@ -185,6 +193,7 @@ fn App.set_status(edit self, at: Size, status: Status) -> Bool {
 
 // Every change goes through here, and only reaches the screen once it has been saved.
 fn App.commit(edit self, take world: World) -> Bool {
+  claim WorldFile.save called
   claim result == (WorldFile.save returned _)
   claim if result {
     last WorldFile.save(_, saved) returned _ and identical(saved, @findings.world.value)
