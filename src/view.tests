@@ -299,11 +299,12 @@ test "no message hides the claim or its verdict, whatever its length" {
   _ = editor.press("")
   length = each(2, 10, 100)
   prose = "it rained ".repeat(length * 3)
+  search = "/\x1b[200~{prose}\x1b[201~\r"  // It's pasted, since each key costs a frame.
   (addition, keys) = each(
     (ring(length), ""),
     ("{prose}long before dawn\n", ""),
-    ("", "/{prose}\r"),
-    (ring(length), "/{prose}\r"),
+    ("", search),
+    (ring(length), search),
   )
   io.save("world.txt", stories + addition)
   editor.session.advance(1s)
