@@ -61,14 +61,14 @@ Words can still be lost in these cases.
 - A writer has had the file open since before a save, and writes after the program has quit, or after a pause of more than 60 decisions.
 - Someone saves the whole file, as a text editor does, at the instant that a decision is saved. A text editor that saves an older copy also overwrites the decisions made since.
 
-Append a story in one piece where you can. A save ends a half-written line, and lines that are put back may land below another writer's, or, with two editors at work, out of order.
+Append a story in one piece where you can, and end it with a newline. Otherwise the next story's heading joins its last line, which is usually refused, but goes unnoticed after a note. A save ends a half-written line, and lines that are put back may land below another writer's, or, with two editors at work, out of order.
 
 ## What's proved
 These hold for any claims and any sequence of decisions. They start from claims that have been read into events and gaps, and stop at the numbers and claim positions that the screen is given.
 
 **The canon** (src/history.stet, src/ranges.stet)
 - The claims in the canon can always be true together, in whole-numbered years.
-- A claim is refused only if no years at all satisfy both it and the canon claims in the chain that comes with that answer. The canon takes any other claim that the editor admits.
+- A claim is refused only if no years at all satisfy both it and the canon claims in the chain that comes with that answer. The canon takes any other claim that the editor admits, if the file can be saved.
 - A file's canon is refused just when it's inconsistent. The claims that are blamed are all in the canon, and really conflict.
 - A decision changes the status of that one claim, and a refused one changes nothing.
 - Ranges depend only on the claims that are in the canon now. So legends never constrain dates, and after a retraction the ranges are as if that claim had never been admitted.
@@ -96,4 +96,4 @@ That a sum of years fits in 128 bits, that each link of a chain limits its event
 - Reading sentences and the file, including which sentences are refused, and that a world's text reads back as the same world.
 - Putting the proved answers into words, onto the screen, into Markdown and into the message that refuses a file. Which claim a key acts on, and undo.
 - That a save goes through, lasts and loses no words: on a full or failing disk, after a crash or a power cut, with two editors at once, and with a story appended at each step of a save. test/appends.py appends 300 lines while the built program saves decisions.
-- Size. A world of 20,000 claims opens in under a second. If its canon was edited by hand into a contradiction, finding that can take several seconds.
+- Size. test/large.py checks the answers for worlds of 20,000 claims, but not their speed. By hand, one opens in about 0.2 s, or 1 to 2 s if it has long chains of claims out of order. If its canon was edited into a contradiction, finding that can take about 8 s, and the screen waits.
