@@ -8,7 +8,7 @@
 - **Should a doubtful sentence keep the whole file from opening?** Here it does, like any line that can't be read, even if it's already marked. The message names the line, and quotes around the name mend it.
 - **Should a writer be able to mark their own claims?** Here a story that arrives with `[canon]` on a line enters the canon without the editor seeing it. The alternative is to keep decisions in a file that only the editor writes.
 - **Is a text editor's stale save allowed to wipe out decisions?** Here it is, and the screen only says that the file has changed. A separate file of decisions would stop that too. Having each story arrive as a file of its own would also end the ways to lose appended words that README.md lists.
-- **When is an event "new"?** Here it's when no other claim names it. So a story that twice says "Adeaze" or "the riots are", for "Adaeze" or "the riots", gets no warning, and its claims fit any canon. The alternative is to warn until the canon names the event.
+- **When is an event "new"?** Here it's when no other claim names it. So a story that misspells Adaeze the same way twice gets no warning, and its claims fit any canon. The alternative is to warn until the canon names the event.
 - **Is "#EndSARS returns in 2071" a heading?** Here any line that begins with `#` is, so that claim never reaches the queue. The alternative is to ask for a space after the `#`.
 - **Are short years abbreviations?** Here they aren't: "in the 70s" is 70 to 79, and "between 2060 and 70" is 70 to 2060.
 - **Should the keys pause when another editor decides the claim on the screen?** Here the next claim comes up within a second, and a key that's pressed just then decides that one. `u` undoes it.
