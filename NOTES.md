@@ -1,17 +1,8 @@
 # Notes
 
 ## Open questions about the spec
-- **Is there a calendar?** The spec speaks of dates and of whole-numbered years. Years are plain integers here, with a year 0 and negative years, and no earliest or latest.
-- **Does "before" allow the same year?** Here it doesn't: it means at least one year earlier. "No later than" allows the same year.
-- **How do stories arrive?** The spec gives no format. The world is one plain text file that a story can be appended to, and the editor can also type claims in.
-- **Can the editor overrule a contradiction?** Not directly, since the canon has to stay satisfiable. They retract a claim of the chain first, or keep the new claim as a legend.
-- **Should a doubtful sentence keep the whole file from opening?** Here it does, like any line that can't be read, even if it's already marked. The message names the line, and quotes around the name mend it.
-- **Should a writer be able to mark their own claims?** Here a story that arrives with `[canon]` on a line enters the canon without the editor seeing it. The alternative is to keep decisions in a file that only the editor writes.
-- **Is a text editor's stale save allowed to wipe out decisions?** Here it is, and the screen only says that the file has changed. A separate file of decisions would stop that too. Having each story arrive as a file of its own would also end the ways to lose appended words that README.md lists.
-- **When is an event "new"?** Here it's when no other claim names it. So a story that misspells Adaeze the same way twice gets no warning, and its claims fit any canon. The alternative is to warn until the canon names the event.
 - **Is "#EndSARS returns in 2071" a heading?** Here any line that begins with `#` is, so that claim never reaches the queue. The alternative is to ask for a space after the `#`.
 - **Are short years abbreviations?** Here they aren't: "in the 70s" is 70 to 79, and "between 2060 and 70" is 70 to 2060.
-- **Should the keys pause when another editor decides the claim on the screen?** Here the next claim comes up within a second, and a key that's pressed just then decides that one. `u` undoes it.
 
 ## Rules that must always hold
 1. All the claims in the canon can be true together, in whole-numbered years.
@@ -20,20 +11,32 @@
 4. Legends never constrain dates, and nor do waiting or rejected claims.
 5. Retracting a claim gives back all the freedom that it alone had removed, and no more.
 6. A decision that the screen shows as made is saved, and saving never loses anyone's words. (README.md says where a writer who takes no lock is still at risk.)
+7. A sentence that can't be read never becomes canon or a legend, never affects a date, and is never lost.
+8. Every line that isn't blank, a note or a heading is listed as a claim, or the file is refused.
+9. While the program runs, it reports every decision that's added or lost from outside.
 
 ## Other rules
+- Years are plain integers, with a year 0 and negative years, and no earliest or latest.
+- "Before" means at least one year earlier. "No later than" allows the same year.
+- A contradiction can't be overruled. The editor retracts a claim of the chain first, or keeps the new claim as a legend.
 - "At most 5 years before" means 1 to 5 years before. "The 2100s" is a decade, and not a century. A range may be written high to low.
 - A written number has to fit in 64 bits.
-- A sentence with words that would change its meaning if they were taken for part of a name is refused. Those are negations with any apostrophe or none, hedges such as "or" and "probably", a length of time or a date inside a name, a name that's only a date, such as "the mid-2030s", and a word such as "about" or "within" just before the relation. The lists of such words can't be complete, so an event that no other claim names is pointed out as new.
+- A sentence with words that would change its meaning if they were taken for part of a name is refused. Those are negations with any apostrophe or none, hedges such as "or" and "probably", a length of time or a date inside a name, a name that's only a date, such as "the mid-2030s", and a word such as "about" or "within" just before the relation. The lists of such words can't be complete, so new events are pointed out.
 - So is one with a comma or another stop inside its relation, as in "turns twenty, five years after the flood", and one that a `#` heading or a `//` note has run into.
 - A capital letter marks most such words as part of a name, as in "the Thirty Years War". It doesn't for a negation or the sentence's first word, or if the relation has capitals too.
+- An event is new until the canon names it, leaving out the claim on the screen. Waiting, rejected and legend claims don't count. The typing form goes by the same rule.
 - Accents count in a name. Invisible characters, such as a byte-order mark or a soft hyphen, count nowhere. An event is shown as it was first spelled in the file.
 - A claim's number is its position among the file's claims, so inserting one above it by hand renumbers it. The cursor stays on its claim or event all the same, unless that's reworded or leaves the list.
 - A claim that's in the canon is shown beside what the rest of the canon allows.
 - If several chains contradict a claim, one is shown. Retracting a link of it brings up the next.
-- A file with a line that can't be read, or whose `[canon]` claims conflict, isn't opened, and the message names the lines. Marks in an appended story are believed otherwise.
+- A sentence that can't be read, on a line that's unmarked, `[waiting]` or `[rejected]`, is listed, numbered and found like any claim, and names no event. It can be rejected, retracted and reworded, but the typing form only saves a sentence that can be read.
+- A file isn't opened if it has a `[canon]` or `[legend]` line that can't be read, an unknown mark, `[canon]` claims that conflict, or a claim that may hide a heading. The message names the lines.
+- A claim may hide a heading if it has a `#` that stands alone, or is inside a word or at its end. Quotes around the `#` rule that out, unless the line has a quotation mark that isn't closed. Notes and headings aren't searched.
+- The file's marks are believed, whoever wrote them. When it changes, its decided claims are compared with the last good world's, by wording and mark, counting repeats. So a changed mark, or a decided claim in other words, is one decision lost and one added, and moving a line or retitling its story is neither.
+- The warning about such decisions stays until the next key, and further changes add to its counts.
 - The file is checked for changes every second. While it's broken or missing, the last good world stays on the screen and nothing can be changed. The screen has room for six rows of the reason, and `--timeline` prints all of it.
-- A key that meets someone else's newer change to the file does nothing, and says so. Words that were appended during a save count as such a change, and nothing else is saved until they're back in the file.
+- A key that meets someone else's newer change to the file does nothing, and says so, beside any warning about decisions. Words that were appended during a save count as such a change, and nothing else is saved until they're back in the file.
+- The keys don't pause when someone else decides the claim on the screen. The next claim comes up within a second, and a key that's pressed just then decides that one.
 - Undo covers this session's decisions. It forgets all of them when someone else changes the file, and those about a claim when that's reworded.
 - Saving ends every line with LF, and drops a byte-order mark from the start of the file.
 - The timeline lists dated events by earliest year, then undated ones in an order that the canon allows, and then those that only legends name. Waiting and rejected claims are left out.
