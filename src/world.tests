@@ -94,6 +94,17 @@ test "no line that runs on from a claim is taken for part of it" {
   expect World.read(text) fails BadLine { number: 1, .. }
 }
 
+test "a claim that begins with a number sign isn't taken for a heading" {
+  start = "# Salt Water\n[canon] The flood is in 2071\n"
+  expect World.read("{start}#EndSARS returns in 2071") fails BadLine {
+    number: 3,
+    reason: "put a space after the # for a heading, or [waiting] in front for a claim",
+  }
+
+  expect World.read("{start}[waiting] #EndSARS returns in 2071").sources[1]
+    == Source { story: "Salt Water", wording: "#EndSARS returns in 2071", line: 2 }
+}
+
 test "a name can have a number sign" {
   name = each("Danfo #5", "the #EndSARS march", `"C#"`, `"lagos://home"`)
   expect World.read("war after {name}").events[2] == name.trim_chars(`"`)
