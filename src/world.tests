@@ -105,6 +105,27 @@ test "a claim that begins with a number sign isn't taken for a heading" {
     == Source { story: "Salt Water", wording: "#EndSARS returns in 2071", line: 2 }
 }
 
+test "a line is a note, a heading or a listed claim, or else the file is refused" {
+  indent = each("", " \t", "\u{feff}")
+  sign = each("", "#", "##", "#\u{200b}", "/", "//", "[waiting]", "[rejected] #", "-", ">")
+  space = each("", " ", "\t", "\u{a0}")
+  words = each("", "EndSARS returns in 2071", "Sun, by Ada", "5 sinks before war", "#Sun")
+  is_blank = sign.is_empty() and words.is_empty()
+  is_note = sign == "//"
+  is_heading = sign.starts_with("#") and (words.is_empty() or not space.is_empty())
+
+  world = World.read("# Rain\n{indent}{sign}{space}{words}\npeace in 2080\n") catch bad {
+    expect bad.number == 2 and not (is_blank or is_note or is_heading)
+    return
+  }
+
+  listed = world.sources.map(source => source.line)
+  expect listed == if is_blank or is_note or is_heading { [2] } else { [1, 2] }
+
+  title = if not is_heading { "Rain" } else if words.is_empty() { unknown_story } else { words }
+  expect world.sources.all(source => source.story == title)
+}
+
 test "a name can have a number sign" {
   name = each("Danfo #5", "the #EndSARS march", `"C#"`, `"lagos://home"`)
   expect World.read("war after {name}").events[2] == name.trim_chars(`"`)
