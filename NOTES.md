@@ -1,7 +1,6 @@
 # Notes
 
 ## Open questions about the spec
-- **Is "#EndSARS returns in 2071" a heading?** Here any line that begins with `#` is, so that claim never reaches the queue. The alternative is to ask for a space after the `#`.
 - **Are short years abbreviations?** Here they aren't: "in the 70s" is 70 to 79, and "between 2060 and 70" is 70 to 2060.
 
 ## Rules that must always hold

@@ -40,7 +40,7 @@ It's plain text, and is created if it doesn't exist. To submit a story, add it t
     [canon] The Great Flood is in 2071
     Adaeze is born twenty to thirty years before the Great Flood
 
-A `#` line names the story that the claims below it come from. A claim with no mark is waiting, and the program marks it `[canon]`, `[legend]`, `[rejected]` or `[waiting]`.
+A heading names the story that the claims below it come from. It has a space, or the line's end, after its `#` signs. A claim with no mark is waiting, and the program marks it `[canon]`, `[legend]`, `[rejected]` or `[waiting]`. A claim that begins with `#` needs its mark, as in `[waiting] #EndSARS returns in 2071`, or the file won't open.
 
 A claim has one of these forms, where X is an event, and Y is another event or a year.
 

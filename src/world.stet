@@ -44,6 +44,13 @@ pub fn World.read(text: Str) -> World fails BadLine {
       continue
     }
 
+    if content.starts_with("#") {
+      fail BadLine {
+        number: index + 1,
+        reason: "put a space after the # for a heading, or [waiting] in front for a claim",
+      }
+    }
+
     (status, wording) = split_mark(line) else fail BadLine {
       number: index + 1,
       reason: "a mark has to be [canon], [legend], [rejected] or [waiting]",
@@ -137,8 +144,14 @@ fn joined(lines: [Text]) -> Text {
   text
 }
 
+// A heading has a space, or the line's end, after its # signs.
 fn title_of(line: Str) -> Str? {
-  if line.starts_with("#") { unicode.trim(line.trim_start_chars("#")) } else { none }
+  (signs, title) = unicode.split_prefix_where(line, char => not char.is_space())
+  if signs.starts_with("#") and signs.trim_chars("#").is_empty() {
+    unicode.trim(title)
+  } else {
+    none
+  }
 }
 
 // A claim that has no mark is waiting. Its words are saved again, so they keep any invisible
