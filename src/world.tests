@@ -137,6 +137,14 @@ test "a line that can't be read is reported by its number" {
   ) fails BadLine { number: 2, .. }
 }
 
+test "a short year isn't taken for one in the first century" {
+  date = each("between 2080 and 90", "in the 70s")
+  expect World.read("[canon] X is in 2072\n[canon] Y is {date}") fails BadLine {
+    number: 2,
+    reason: `write the years in full, as in "between 2080 and 2090" or "in the 2070s"`,
+  }
+}
+
 test "a canon that was edited into a contradiction is refused, with its chain" {
   edited = story.replace("  Adaeze is", "[canon] Adaeze is").replace("[Legend]", "[canon]")
   expect World.read(edited) fails BadLine {
