@@ -23,6 +23,45 @@ test "dates" {
   expect meaning("flood after 9223372036854775807") == "flood | calendar | 9223372036854775808.."
 }
 
+test "a range of years is taken as it's written, unless that would guess a century" {
+  years = [0, 9, 70, 79, 90, 99, 100, 999, 1000, 2080, 2090, 12080, -9, -90, -999, -2080]
+  (first, second) = (each(years), each(years))
+  wording = each(
+    "X is between {first} and {second}",
+    "X is BETWEEN the year {first} and the year {second}.",
+  )
+  is_abbreviated = first.abs() >= 1000 and 0 <= second <= 99
+  read = meaning(wording) catch problem {
+    expect is_abbreviated and problem.message().contains("years in full")
+    return
+  }
+
+  expect not is_abbreviated
+  expect read == "X | calendar | {min(first, second)}..{max(first, second)}"
+}
+
+test "a decade is taken just when it has its century" {
+  decade = 10 * each(0..=220)
+  written = each("{decade}", decade.zero_pad(2), "+{decade}")
+  read = meaning("X is in the {written}s") catch problem {
+    expect decade < 100 and problem.message().contains("years in full")
+    return
+  }
+
+  expect decade >= 100 and read == "X | calendar | {decade}..{decade + 9}"
+}
+
+test "a short number is still a year by itself, or a gap" {
+  expect meaning("X is in 71") == "X | calendar | 71..71"
+  expect meaning("X between 1000 and 20 years after Y") == "X | Y | 20..1000"
+  expect meaning("X between 1000 and 20 years after 50") == "X | calendar | 70..1050"
+}
+
+test "a short date doesn't become part of a name" {
+  date = each("in the 70s", "between 2080 and 90")
+  expect parse(each("X {date} before Y", "X before Y {date}")) fails Problem.unclear(_)
+}
+
 test "orderings and gaps" {
   expect meaning("war before flood") == "war | flood | ..-1"
   expect meaning("war AFTER flood") == "war | flood | 1.."
