@@ -1,7 +1,7 @@
 # Notes
 
 ## Open questions about the spec
-- **Are short years abbreviations?** Here they aren't: "in the 70s" is 70 to 79, and "between 2060 and 70" is 70 to 2060.
+None.
 
 ## Rules that must always hold
 1. All the claims in the canon can be true together, in whole-numbered years.
@@ -19,6 +19,7 @@
 - "Before" means at least one year earlier. "No later than" allows the same year.
 - A contradiction can't be overruled. The editor retracts a claim of the chain first, or keeps the new claim as a legend.
 - "At most 5 years before" means 1 to 5 years before. "The 2100s" is a decade, and not a century. A range may be written high to low.
+- "Between" is refused if its first year is written with four or more digits, even after a minus sign, and its second with one or two and no minus sign. So is a decade of one or two digits. "Between 90 and 2080" and "the 170s" are taken as they stand.
 - A written number has to fit in 64 bits.
 - A sentence with words that would change its meaning if they were taken for part of a name is refused. Those are negations with any apostrophe or none, hedges such as "or" and "probably", a length of time or a date inside a name, a name that's only a date, such as "the mid-2030s", and a word such as "about" or "within" just before the relation. The lists of such words can't be complete, so new events are pointed out.
 - So is one with a comma or another stop inside its relation, as in "turns twenty, five years after the flood", and one that a `#` heading or a `//` note has run into.

@@ -51,6 +51,8 @@ A claim has one of these forms, where X is an event, and Y is another event or a
 | A gap, with `before` or `after` | `X 5 years before Y`, `X 20 to 30 years before Y`, `X at least 5 years after Y`, `X at most 5 years after Y` |
 | A gap either way | `X within 5 years of Y` |
 
+Write years in full, since the century is never guessed: `in 71` is year 71, and `in the 70s` and `between 2080 and 90` are refused.
+
 Numbers of years up to ninety-nine may be spelled out. An event's name is any text, and its case and the words "the", "is" and "was" don't matter. Put a name in quotes if it could be read as part of the claim, as in `"the night before rain" in 2071`. A sentence is refused if a name that isn't in quotes seems to negate it, hedge it or alter its gap, as "isn’t", "probably" and "20 years or more" do. That goes by lists of words, which can't be complete, so check what the screen says is claimed.
 
 ### Adding to a file that's in use

@@ -19,6 +19,7 @@ pub type Problem =
   | no_name
   | open_quote
   | too_large
+  | short_year
   | same_event
   | run_on
   | unclear(Text)
@@ -29,6 +30,7 @@ pub fn Problem.message(self) -> Text {
     :no_name => "an event's name is missing"
     :open_quote => "a quotation mark isn't closed"
     :too_large => "a number is too large"
+    :short_year => `write the years in full, as in "between 2080 and 2090" or "in the 2070s"`
     :same_event => "it dates an event by itself"
     :run_on =>
       "a heading or a note needs a line of its own. If it's part of a name, put that in quotes"
@@ -41,6 +43,7 @@ pub fn parse(wording: Str) -> Sentence {
   if words.any(word => is_too_large(word.term)) { fail Problem.too_large }
 
   (start, relation) = find_relation(words) else fail Problem.no_relation
+  if relation.has_short_year { fail Problem.short_year }
 
   // What comes before a stop isn't part of the relation, as in "turns twenty, five years after".
   for at in start..min(relation.anchor_at, words.size - 1) {
@@ -165,7 +168,7 @@ fn key_of(name: Str) -> Text {
 // Relations
 
 // `anchor_at` is where the anchor's name begins. It's the end of the words if the claim is a date.
-data Relation { gap: Span, anchor_at: Size }
+data Relation { gap: Span, anchor_at: Size, has_short_year: Bool = false }
 
 // Returns the first relation, and where it begins.
 fn find_relation(words: [Word]) -> (Size, Relation)? {
@@ -179,7 +182,11 @@ fn find_relation(words: [Word]) -> (Size, Relation)? {
 fn relation_at(words: [Word], start: Size) -> Relation? {
   var dated = Reader { words, at: start }
   if dated.date() is some(years) and dated.is_done() {
-    return Relation { gap: years, anchor_at: words.size }
+    return Relation {
+      gap: years,
+      anchor_at: words.size,
+      has_short_year: has_short_year(words[start..]),
+    }
   }
 
   var reader = Reader { words, at: start }
@@ -194,6 +201,17 @@ fn relation_at(words: [Word], start: Size) -> Relation? {
 
   Relation { gap, anchor_at }
 }
+
+// Whether a date seems to leave out a century, as "in the 70s" and "between 2080 and 90" do.
+fn has_short_year(date: [Word]) -> Bool {
+  last = date[date.size - 1].term
+  if digit_count(last) > 2 { return false }
+
+  is_decade = last.ends_with("s")
+  is_decade or (not last.starts_with("-") and date.any(word => digit_count(word.term) >= 4))
+}
+
+fn digit_count(term: Str) -> Int { term.bytes.count(byte => byte.is_digit()) }
 
 type Reader { words: [Word], at: Size }
 
