@@ -53,7 +53,7 @@ A claim has one of these forms, where X is an event, and Y is another event or a
 
 Write years in full, since the century is never guessed: `in 71` is year 71, and `in the 70s` and `between 2080 and 90` are refused.
 
-Numbers of years up to ninety-nine may be spelled out. An event's name is any text, and its case and the words "the", "is" and "was" don't matter. Put a name in quotes if it could be read as part of the claim, as in `"the night before rain" in 2071`. A sentence is refused if a name that isn't in quotes seems to negate it, hedge it or alter its gap, as "isn’t", "probably" and "20 years or more" do. That goes by lists of words, which can't be complete, so check what the screen says is claimed.
+Numbers of years up to ninety-nine may be spelled out. An event's name is any text, and its case and the words "the", "is" and "was" don't matter. Put a name in quotes if it could be read as part of the claim, as in `"the night before rain" in 2071`. A sentence is refused if a name that isn't in quotes seems to negate it, hedge it or alter its gap, as "isn’t", "probably" and "20 years or more" do. That goes by lists of words, which can't be complete, so check what the screen says is claimed. It also points out each event that nothing else in the canon names, which may be a misspelling.
 
 ### Adding to a file that's in use
 A save puts a new file in the old one's place. The program keeps watching the old file, and puts back whatever is appended there, as by `cat story.txt >> world.txt`. If it can't, it says so and keeps trying, and at the end prints the words and exits with 1.
@@ -75,12 +75,13 @@ These hold for any claims and any sequence of decisions. They start from claims 
 - A decision changes the status of that one claim, and a refused one changes nothing.
 - Ranges depend only on the claims that are in the canon now. So legends never constrain dates, and after a retraction the ranges are as if that claim had never been admitted.
 
-**What the editor is told** (src/review.stet, src/timeline.stet, src/findings.stet)
+**What the editor is told** (src/review.stet, src/timeline.stet, src/findings.stet, src/history.stet)
 - The allowed range is exact: the rest of the canon allows every year or gap in it, and no other.
 - The verdict is right, whether it's that the claim fits, already follows or is contradicted. So is the queue's ✓ or ✗.
 - The claims that a contradiction lists are in the canon, and can't all be true along with the claim. Each step's conclusion follows from its own claim and those above it.
 - "Misses the canon by N years" is the exact distance between the claimed range and the allowed one.
 - A claim that fits lists just the events whose years it narrows, with their exact years before and after.
+- An event counts as new just when no other claim in the canon names it.
 - The timeline has every event that the canon or a legend names, with its exact years, and just the canon claims and legends that name it.
 - A review, a mark or a timeline that's remembered between frames is still right for the world on the screen.
 

@@ -69,7 +69,7 @@ fn details(edit app: App, at: Size) {
   ui.panel(title, width: :fill, height: :fill, padding: (1, 0), () => {
     ui.text(world.sources[at].wording, style: strong)
     comparison(world, entry, review.allowed)
-    new_events(world, entry)
+    new_events(world, at)
     ui.separator()
     match review.verdict {
       :follows => ui.text("✓ The rest of the canon already says as much.", style: good)
@@ -99,10 +99,11 @@ fn comparison(world: World, entry: Claim, range: Span) {
 }
 
 // A misspelled name makes a new event, which would fit any canon, so the editor is told of those.
-fn new_events(world: World, entry: Claim) {
+fn new_events(world: World, at: Size) {
+  entry = world.history.claims[at]
   for event in [entry.event, entry.anchor] {
-    if event != calendar and world.history.mentions[event].size == 1 {
-      ui.text("New event: no other claim names “{world.events[event]}”.", style: muted)
+    if event != calendar and world.history.is_new(event, besides: at) {
+      ui.text("New event: nothing else in the canon names “{world.events[event]}”.", style: muted)
     }
   }
 }

@@ -72,5 +72,5 @@ fn reading(world: World, wording: Str) {
 }
 
 fn introduced(world: World, name: Name) -> Text {
-  if world.has_event(name) { "“{name.text}”" } else { "“{name.text}” (a new event)" }
+  if world.is_new(name) { "“{name.text}” (a new event)" } else { "“{name.text}”" }
 }

@@ -94,6 +94,17 @@ fn first_guess(event_count: Size, claims: [Claim]) -> List<Years> {
   years
 }
 
+// Whether no claim in the canon names this event, leaving out the one at `besides`.
+pub fn History.is_new(self, event: Size, besides: Size? = none) -> Bool {
+  require event < @mentions.size
+
+  claim result == every at, entry in @claims {
+    if entry.status is :canon and besides != at { entry.event != event and entry.anchor != event }
+  }
+
+  not @mentions[event].any(at => besides != at and @claims[at].status is :canon)
+}
+
 // Adds a claim to the queue.
 pub fn History.propose(edit self, entry: Claim) {
   require entry.status is :waiting

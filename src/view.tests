@@ -1,6 +1,7 @@
 // A Session runs the view with no terminal, on a fake disk.
 import io
 import system { FakeDisk }
+import ./claims { Status }
 import ./old_files { OldFiles }
 
 with Fs, Disk, FileInfo = FakeDisk.new()
@@ -392,13 +393,47 @@ test "a world is begun from nothing" {
   var editor = Editor("")
   expect editor.press("n").contains("X in 2071")
   expect editor.press("Rain\rthe quake in 2071").contains("“the quake” (a new event): 2071")
-  expect editor.press("\r").contains("New event: no other claim names “the quake”.")
+  expect editor.press("\r").contains("New event: nothing else in the canon names “the quake”.")
 
   // The story is remembered.
   expect editor.press("anwar after The Quake")
     .contains("“war” (a new event): at least 1 year after “The Quake”")
   expect editor.press("\r").contains("war: any year → 2072 or later")
   expect saved() == "# Rain\n[canon] the quake in 2071\n[waiting] war after The Quake\n"
+}
+
+// The events that the screen says are new.
+fn new_events(screen: Str) -> List<Text> {
+  screen.lines().filter_map(line => {
+    rest = try line.cut_text("New event: nothing else in the canon names “").1
+    copy rest.cut_text("”.").0
+  })
+}
+
+test "an event is new until the canon names it" {
+  var editor = Editor("""
+    [canon] The Great Flood is in 2071
+    The flood is in 2090
+    Tunde is born after the flood
+    """)
+  expect new_events(editor.press("")) == ["The flood"]
+  expect new_events(editor.press(down)) == ["Tunde is born", "The flood"]
+
+  key = each("a", "l", "r")
+  expect new_events(editor.press(up + key))
+    == if key == "a" { ["Tunde is born"] } else { ["Tunde is born", "The flood"] }
+}
+
+test "only another claim in the canon keeps an event from being new" {
+  (own, other) = (each(Status.all), each(Status.all))
+  naming = each("rain in 1", "hail before rain")
+  var editor = Editor("[{own.name}] rain before 5\n[{other.name}] {naming}\n")
+  expect new_events(editor.press(if own is :waiting { "1" } else { "2" }))
+    == if other is :canon { [] } else { ["rain"] }
+
+  // The claim that's being typed isn't one of the two.
+  expect editor.press("nA\rwar after rain").contains("“rain” (a new event)")
+    == (own is not :canon and other is not :canon)
 }
 
 test "a claim that can't be taken stays in the form" {

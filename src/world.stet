@@ -109,7 +109,11 @@ pub fn World.with_wording(self, at: Size, wording: Str) -> World fails BadLine {
   World.read(joined(lines))
 }
 
-pub fn World.has_event(self, name: Name) -> Bool { @numbers.has(name.key) }
+// Whether the canon has yet to name this event.
+pub fn World.is_new(self, name: Name) -> Bool {
+  event = @numbers.get(name.key) else return true
+  @history.is_new(event)
+}
 
 // Finds a claim of an earlier version of this world by its words. Of several, it prefers one with
 // the same story, then one with the same status, and then the nearest.
