@@ -55,6 +55,8 @@ Write years in full, since the century is never guessed: `in 71` is year 71, and
 
 Numbers of years up to ninety-nine may be spelled out. An event's name is any text, and its case and the words "the", "is" and "was" don't matter. Put a name in quotes if it could be read as part of the claim, as in `"the night before rain" in 2071`. A sentence is refused if a name that isn't in quotes seems to negate it, hedge it or alter its gap, as "isn’t", "probably" and "20 years or more" do. That goes by lists of words, which can't be complete, so check what the screen says is claimed. It also points out each event that nothing else in the canon names, which may be a misspelling.
 
+A waiting sentence that's refused has `?` in the queue, in place of ✓ or ✗, and its details give the reason. It can be reworded or rejected, but not admitted or made a legend, and the timeline leaves it out. The file won't open if such a sentence is marked `[canon]` or `[legend]` or may hide a heading, if a mark is unknown, or if the canon conflicts.
+
 ### Adding to a file that's in use
 A save puts a new file in the old one's place. The program keeps watching the old file, and puts back whatever is appended there, as by `cat story.txt >> world.txt`. If it can't, it says so and keeps trying, and at the end prints the words and exits with 1.
 

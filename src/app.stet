@@ -52,11 +52,11 @@ pub fn App.new(take file: WorldFile, take world: World) -> App {
   App { file, findings: Findings.new(world) }
 }
 
-// The positions of the claims that a screen lists.
+// The places of the claims that a screen lists.
 pub fn App.rows(self, screen: Screen) -> List<Size> {
   var rows = List<Size>()
-  for at, entry in @findings.world.history.claims {
-    if screen_for(entry.status) == screen { rows.push(at) }
+  for at in 0..@findings.world.sources.size {
+    if screen_for(@findings.world.status(at)) == screen { rows.push(at) }
   }
 
   rows
@@ -70,7 +70,7 @@ pub fn App.selected_row(self, rows: [Size]) -> Size {
 
 // Brings up a claim, on whichever screen has it.
 fn App.go_to(edit self, at: Size) {
-  @screen = screen_for(@findings.world.history.claims[at].status)
+  @screen = screen_for(@findings.world.status(at))
   @selected[@screen] = at
 }
 
@@ -100,7 +100,7 @@ fn App.row_text(self, row: Size) -> Text {
 }
 
 pub fn App.decide(edit self, at: Size, status: Status) {
-  before = @findings.world.history.claims[at].status
+  before = @findings.world.status(at)
   if status == before or not @set_status(at, status) { return }
 
   @undos.push(Undo { at, status: before })
@@ -136,11 +136,11 @@ pub fn App.submit_form(edit self) {
   world = @findings.world
   if form.story.is_blank() { return @warn("Say which story the claim is from.") }
   if form.replaces is some((at, source))
-      and not (world.sources.get(at) == source and world.history.claims[at].status is :waiting) {
+      and not (world.sources.get(at) == source and world.status(at) is :waiting) {
     return @warn("That claim has changed in the file since you began.")
   }
 
-  (position, changed) = match form.replaces {
+  (place, changed) = match form.replaces {
     some((at, _)) => (at, world.with_wording(at, form.wording))
     none => (world.sources.size, world.with_claim(form.story, form.wording))
   } catch bad {
@@ -151,9 +151,9 @@ pub fn App.submit_form(edit self) {
   @follow_cursors(world)
 
   // An undo mustn't restore a decision that was made about other words.
-  @undos.retain(undo => undo.at != position)
+  @undos.retain(undo => undo.at != place)
   @form = none
-  @go_to(position)
+  @go_to(place)
 }
 
 table outcome(status: Status) -> Str {
@@ -165,30 +165,54 @@ table outcome(status: Status) -> Str {
 
 // Returns whether it was done. If it wasn't, the editor is told why.
 fn App.set_status(edit self, at: Size, status: Status) -> Bool {
-  require at < @findings.world.history.claims.size
+  require at < @findings.world.readings.size
 
   // What's saved and shown is the world that the editor saw, with just that one status changed.
   claim if result {
-    before = old @findings.world.history.claims
     last WorldFile.save(_, saved) returned _
       and identical(saved, @findings.world.value)
-      and saved.history.claims == before.with_item_at(at, Claim { ..before[at], status })
+      and is_decided(saved, old @findings.world.value, at, status)
   }
 
-  // Only an admission that can't be true is turned away. Anything else is done if it can be saved.
+  // All that's turned away is an admission that can't be true, and an admission or a legend that
+  // can't be read. Anything else is done if it can be saved.
   claim result == (WorldFile.save returned _)
   claim if WorldFile.save never called {
     before = old @findings.world.history.claims
-    status is :canon and not can_join(before[at], before)
+    match (old @findings.world.readings)[at] {
+      :understood(position) => status is :canon and not can_join(before[position], before)
+      :unreadable(_, _) => status is :canon | :legend
+    }
   }
 
   var world = copy @findings.world.value
-  if world.decide(at, status) is not none {
-    @warn("#{at + 1} contradicts the canon, so it can't be admitted.")
+  if world.decide(at, status) is some(refusal) {
+    @warn(match refusal {
+      :contradicted => "#{at + 1} contradicts the canon, so it can't be admitted."
+      :unreadable(reason) => "#{at + 1} can't be read: {reason}."
+    })
+
     return false
   }
 
   @commit(world)
+}
+
+// The claim at this place has this status, and the other claims are as they were. One that can't be
+// read is only ever waiting or rejected, and leaves the history alone.
+spec fn is_decided(after: World, before: World, at: Size, status: Status) -> Bool {
+  claims = before.history.claims
+  after.sources == before.sources and match before.readings.get(at) {
+    some(:understood(position)) => position < claims.size
+      and after.history.claims
+        == claims.with_item_at(position, Claim { ..claims[position], status })
+      and after.readings == before.readings
+    some(:unreadable(reason, _)) => status is :waiting | :rejected
+      and after.history.claims == claims
+      and after.readings
+        == before.readings.with_item_at(at, :unreadable(reason, status is :rejected))
+    none => false
+  }
 }
 
 // Every change goes through here, and only reaches the screen once it has been saved.
@@ -232,7 +256,7 @@ pub fn App.reload(edit self) {
   @findings = Findings.new(changed else return)
   @follow_cursors(earlier)
 
-  // Positions may have shifted, so an undo could hit the wrong claim.
+  // Places may have shifted, so an undo could hit the wrong claim.
   @undos.clear()
   @notice = Notice { text: "The file has changed, and was read again." }
 }

@@ -8,7 +8,7 @@ import ./review { Step }
 import ./styles { allowed, bad, good, legendary, muted }
 import ./world { World }
 
-// A claim's number, wording and story.
+// The number, wording and story of the claim at this place.
 pub fn cite(world: World, at: Size, wraps: Bool = true) {
   source = world.sources[at]
   ui.styled_text(
@@ -38,12 +38,14 @@ pub fn chain(edit app: App, steps: [Step]) {
   world = app.findings.world
   link = ui.list("chain", steps.size, app.link, index => step_rows(world, steps[index]))
   app.link = if ui.has_focus("chain") { link } else { 0 }
-  if ui.is_pressed(:char('x'), help: "retract this claim") { app.decide(steps[link].at, :waiting) }
+  if ui.is_pressed(:char('x'), help: "retract this claim") {
+    app.decide(world.places[steps[link].at], :waiting)
+  }
 }
 
 // A claim of a chain, and what it lets us conclude.
 pub fn step_rows(world: World, step: Step) {
-  cite(world, step.at)
+  cite(world, world.places[step.at])
   conclusion = phrases.when(step.span, step.anchor, world.events)
   ui.text("   ↳ {world.events[step.event]}: {conclusion}", style: allowed)
 }

@@ -7,7 +7,7 @@ import ./citations
 import ./claims { Claim, Span, calendar }
 import ./phrases
 import ./review { Effect }
-import ./styles { allowed, bad, claimed, good, muted, strong }
+import ./styles { allowed, bad, claimed, doubtful, good, muted, strong }
 import ./world { World }
 
 pub fn show(edit app: App, list_height: ui.Length) {
@@ -47,14 +47,19 @@ fn decision_keys(edit app: App, at: Size) {
 }
 
 fn claim_row(edit app: App, at: Size) {
-  status = app.findings.world.history.claims[at].status
+  status = app.findings.world.status(at)
   ui.row(gap: 1, () => {
     if status is not :waiting {
       citations.status_label(status)
-    } else if app.findings.is_contradicted(at) {
-      ui.label(" ✗", style: bad)
     } else {
-      ui.label(" ✓", style: good)
+      match app.findings.world.readings[at] {
+        :unreadable(_, _) => ui.label(" ?", style: doubtful)
+        :understood(position) => if app.findings.is_contradicted(position) {
+          ui.label(" ✗", style: bad)
+        } else {
+          ui.label(" ✓", style: good)
+        }
+      }
     }
 
     citations.cite(app.findings.world, at, wraps: false)
@@ -62,28 +67,43 @@ fn claim_row(edit app: App, at: Size) {
 }
 
 fn details(edit app: App, at: Size) {
-  review = app.findings.review(at)
   world = app.findings.world
-  entry = world.history.claims[at]
   title = "#{at + 1} · {world.sources[at].story}"
   ui.panel(title, width: :fill, height: :fill, padding: (1, 0), () => {
-    ui.text(world.sources[at].wording, style: strong)
-    comparison(world, entry, review.allowed)
-    new_events(world, at)
-    ui.separator()
-    match review.verdict {
-      :follows => ui.text("✓ The rest of the canon already says as much.", style: good)
-      :fits(effects) => effect_list(world, effects)
-      :contradicts(steps, missed_by) => {
-        cause = steps.size.with_noun("claim", "claims")
-        ui.text(
-          "✗ It misses the canon by {phrases.years(missed_by)}, because of {cause} (Tab to pick one):",
-          style: bad,
-        )
-        citations.chain(edit app, steps)
+    wording = world.sources[at].wording
+    match world.readings[at] {
+      :understood(position) => {
+        ui.text(wording, style: strong)
+        findings_on(edit app, position)
+      }
+      :unreadable(reason, _) => {
+        // It may be a whole paragraph, so it's cut short to leave room for the reason.
+        ui.column(height: :at_most(5), () => ui.text(wording, style: strong))
+        ui.separator()
+        ui.text("? It can't be read: {reason}.", style: doubtful)
       }
     }
   })
+}
+
+fn findings_on(edit app: App, position: Size) {
+  review = app.findings.review(position)
+  world = app.findings.world
+  comparison(world, world.history.claims[position], review.allowed)
+  new_events(world, position)
+  ui.separator()
+  match review.verdict {
+    :follows => ui.text("✓ The rest of the canon already says as much.", style: good)
+    :fits(effects) => effect_list(world, effects)
+    :contradicts(steps, missed_by) => {
+      cause = steps.size.with_noun("claim", "claims")
+      ui.text(
+        "✗ It misses the canon by {phrases.years(missed_by)}, because of {cause} (Tab to pick one):",
+        style: bad,
+      )
+      citations.chain(edit app, steps)
+    }
+  }
 }
 
 // The range that's claimed, above the one that's allowed.
@@ -99,10 +119,10 @@ fn comparison(world: World, entry: Claim, range: Span) {
 }
 
 // A misspelled name makes a new event, which would fit any canon, so the editor is told of those.
-fn new_events(world: World, at: Size) {
-  entry = world.history.claims[at]
+fn new_events(world: World, position: Size) {
+  entry = world.history.claims[position]
   for event in [entry.event, entry.anchor] {
-    if event != calendar and world.history.is_new(event, besides: at) {
+    if event != calendar and world.history.is_new(event, besides: position) {
       ui.text("New event: nothing else in the canon names “{world.events[event]}”.", style: muted)
     }
   }

@@ -65,7 +65,7 @@ test "it says so if there's no terminal" {
 
 test "a file that can't be understood is reported, and left alone" {
   (contents, message) = each(
-    (concat(["flood in 2071\nmilk and eggs"]), "world.txt: line 2: it doesn't say when"),
+    (concat(["flood in 2071\n[canon] milk and eggs"]), "world.txt: line 2: it doesn't say when"),
     (concat([[u8(0xff)]]), "world.txt: it isn't UTF-8 text"),
   )
   Fs.files["world.txt"] = contents

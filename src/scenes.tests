@@ -96,6 +96,35 @@ test "a story that's appended at any point of a save is kept, in order" with sce
   })
 }
 
+test "--timeline leaves out a sentence that can't be read, but counts it" with scenarios {
+  scenarios.run(main.main, autostart: false, () => {
+    write_file(
+      "world.txt",
+      """
+        # Sun
+        [canon] The flood is in 2071
+        The war is over in 2080
+        Adaeze is probably born in 2050
+        [canon] Tunde is born after the flood
+        """,
+    )
+    expect run_command("world.txt --timeline") == CommandResult {
+      stdout: """
+        # Timeline
+
+        ## Dated
+
+        - **2071: The flood**
+          - Claim 1: The flood is in 2071 — *Sun* (sets the date)
+          - Claim 4: Tunde is born after the flood — *Sun*
+        - **2072 or later: Tunde is born**
+          - Claim 4: Tunde is born after the flood — *Sun* (sets the earliest year)
+
+        """,
+    }
+  })
+}
+
 test "--timeline prints the timeline, with no terminal" with scenarios {
   scenarios.run(main.main, autostart: false, () => {
     expect run_command("world.txt --timeline")

@@ -83,7 +83,7 @@ pub fn parse(wording: Str) -> Sentence {
 data Word { text: Text, term: Text, has_stop: Bool = false }
 
 fn split_words(wording: Str) -> List<Word> {
-  parts = wording.replace("“", `"`).replace("”", `"`).split('"').map(part => copy part)
+  parts = split_at_quotes(wording)
   if parts.size % 2 == 0 { fail Problem.open_quote }
 
   var words = List<Word>()
@@ -94,7 +94,7 @@ fn split_words(wording: Str) -> List<Word> {
     }
 
     for text in spaced_words(part) {
-      if starts_another_line(text) { fail Problem.run_on }
+      if starts_heading(text) or text.contains("//") { fail Problem.run_on }
 
       term = without_punctuation(text).lower_ascii()
       if not term.is_empty() { words.push(Word { text, term }) }
@@ -105,10 +105,27 @@ fn split_words(wording: Str) -> List<Word> {
   words
 }
 
-// Finds the start of a heading or a note, as when a story is appended to a file that has no last
-// newline. "#5" and "#EndSARS" are only names.
-fn starts_another_line(word: Str) -> Bool {
-  word == "#" or word.trim_prefix("#").has('#') or word.contains("//")
+// Every second part is in quotes.
+fn split_at_quotes(wording: Str) -> List<Text> {
+  wording.replace("“", `"`).replace("”", `"`).split('"').map(part => copy part)
+}
+
+// Finds the start of a heading, as when a story is appended to a file that has no last newline.
+// "#5" and "#EndSARS" are only names.
+fn starts_heading(word: Str) -> Bool { word == "#" or word.trim_prefix("#").has('#') }
+
+// Whether a heading may have run into this sentence, whatever else is wrong with it.
+pub fn may_hide_heading(wording: Str) -> Bool {
+  parts = split_at_quotes(visible(wording))
+
+  // With a quotation mark left open, there's no telling which parts are in quotes.
+  are_quotes_closed = parts.size % 2 == 1
+  for index, part in parts {
+    if are_quotes_closed and index % 2 == 1 { continue }
+    if spaced_words(part).any(word => starts_heading(word)) { return true }
+  }
+
+  false
 }
 
 fn spaced_words(text: Str) -> List<Str> {

@@ -146,7 +146,8 @@ pub fn markdown(world: World) -> Text {
   text
 }
 
-fn citation(world: World, at: Size) -> Text {
+fn citation(world: World, position: Size) -> Text {
+  at = world.places[position]
   source = world.sources[at]
   "{at + 1}: {escaped(source.wording)} — *{escaped(source.story)}*"
 }

@@ -59,7 +59,7 @@ fn sources(edit app: App, entry: Entry) {
     ui.scroll_list("sources", reasons.value.size, index => match reasons.value[index] {
       :heading(heading) => ui.label("{heading}:", style: strong)
       :step(step) => citations.step_rows(world, step)
-      :source(at) => citations.cite(world, at)
+      :source(position) => citations.cite(world, world.places[position])
     })
   })
 }

@@ -267,7 +267,7 @@ test "a rewrite of an old file isn't taken for an addition" {
 test "while the file is broken or missing, it's left alone" {
   var editor = Editor()
   _ = editor.press("")
-  broken: Text? = each(some("half a sent"), none)
+  broken: Text? = each(some("[canon] half a sent"), none)
   if broken is some(text) { io.save("world.txt", text) } else { io.remove("world.txt") }
   editor.session.advance(1s)
   expect editor.press("").contains("until the file is mended")
@@ -303,7 +303,7 @@ test "no message hides the claim or its verdict, whatever its length" {
   search = "/\x1b[200~{prose}\x1b[201~\r"  // It's pasted, since each key costs a frame.
   (addition, keys) = each(
     (ring(length), ""),
-    ("{prose}long before dawn\n", ""),
+    ("[canon] {prose}long before dawn\n", ""),
     ("", search),
     (ring(length), search),
   )
@@ -434,6 +434,81 @@ test "only another claim in the canon keeps an event from being new" {
   // The claim that's being typed isn't one of the two.
   expect editor.press("nA\rwar after rain").contains("“rain” (a new event)")
     == (own is not :canon and other is not :canon)
+}
+
+const doubtful_story = """
+  # Sun
+  [canon] The flood is in 2071
+  The war is over in 2080
+  Adaeze is probably born in 2050
+  Tunde is born after the flood
+
+  """
+
+test "a sentence that can't be read waits in the queue, and doesn't stop the others" {
+  var editor = Editor(doubtful_story)
+  screen = editor.press("")
+  expect screen.contains("Queue (3)") and screen.contains("? #2 The war is over in 2080 — Sun")
+  expect screen.contains("? #3 Adaeze") and screen.contains("✓ #4 Tunde")
+  expect screen.contains(`? It can't be read: can't make out "The war is over".`)
+
+  expect editor.press(each("a", "l")).contains(`#2 can't be read: can't make out "The war is over"`)
+  expect saved() == doubtful_story and editor.press("u").contains("no decision to undo")
+
+  expect editor.press("/probably\r").contains("╭ #3 · Sun")
+  expect editor.press(down + "a").contains("#4 is in the canon.")
+  expect saved() == doubtful_story.replace("Tunde", "[canon] Tunde")
+}
+
+test "a sentence that can't be read is reworded, but only as one that can" {
+  var editor = Editor(doubtful_story)
+  expect editor.press(each("e\r", "e\x15\r", "e\x15The war ends\r")).contains("That can't be read")
+  expect saved() == doubtful_story
+  expect editor.press("\x15The war ends in 2080\r").contains("✓ #2 The war ends in 2080")
+  expect saved() == doubtful_story.replace("The war is over", "[waiting] The war ends")
+}
+
+test "a sentence that can't be read is rejected, and comes back" {
+  var editor = Editor(doubtful_story)
+  expect editor.press(down + "r").contains("#3 is rejected.")
+  expect editor.press("u").contains("? #3 Adaeze")
+  _ = editor.press("r")
+  rejected = doubtful_story.replace("Adaeze", "[rejected] Adaeze")
+  expect saved() == rejected
+
+  var reopened = Editor(rejected)
+  expect reopened.press("2{down}").contains("rejected #3 Adaeze is probably born in 2050")
+  expect reopened.press(each("a", "l")).contains("#3 can't be read") and saved() == rejected
+  expect reopened.press("x1").contains("? #3 Adaeze")
+}
+
+test "a paragraph doesn't hide the reason that it can't be read" {
+  var editor = Editor("it rained and ".repeat(200))
+  expect editor.press("").contains("? It can't be read: it doesn't say when")
+}
+
+// Appends to the file, and returns the screen once the program has looked at it again.
+fn Editor.receive(edit self, addition: Str) -> Text { @overwrite(saved() + addition) }
+
+fn Editor.overwrite(edit self, contents: Str) -> Text {
+  _ = @press("")
+  io.save("world.txt", contents)
+  @session.advance(1s)
+  @press("")
+}
+
+test "a story with a doubtful sentence can be appended" {
+  var editor = Editor("[canon] The flood is in 2071\n")
+  screen = editor.receive("# Wells\nChidi digs the well in 2080\nChidi is born in 2050\n")
+  expect screen.contains("? #2 Chidi digs the well in 2080 — Wells") and screen.contains("✓ #3")
+  expect editor.press(down + "a").contains("#3 is in the canon.")
+}
+
+test "an unreadable legend or a hidden heading stops all decisions" {
+  var editor = Editor()
+  line = each("[legend] Chidi is probably born in 2040\n", "war after flood# Sun, by Ada\n")
+  expect editor.receive(line).contains("until the file is mended: line 8")
+  expect editor.press("a").contains("That wasn't done") and saved() == stories + line
 }
 
 test "a claim that can't be taken stays in the form" {

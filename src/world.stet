@@ -14,13 +14,21 @@ import ./sentence { Name, Sentence }
 // Where a claim came from. `line` is its position among the file's lines.
 pub data Source { story: Text, wording: Text, line: Size }
 
-// `sources` has an item for each of the history's claims, and `events` a name for each event.
+// What was made of a claim's words. Only one that was understood has a `position` in the history,
+// so no other can affect a date.
+pub type Reading = understood(position: Size) | unreadable(reason: Text, is_rejected: Bool)
+
+// A claim's *place* counts all the claims in the file, and its *position* just those in the
+// history. `sources` and `readings` have an item for each place, `places` has one for each
+// position, and `events` has a name for each event.
 pub type World {
   lines: List<Text>,
   numbers: Map<Text, Size>,
   // The story that a claim at the end of the file would belong to.
   pub readonly last_story: Text,
   pub readonly sources: List<Source>,
+  pub readonly readings: List<Reading>,
+  pub readonly places: List<Size>,
   pub readonly events: List<Text>,
   pub readonly history: History,
 }
@@ -29,11 +37,15 @@ pub data BadLine { number: Int, reason: Text }
 
 pub fn BadLine.message(self) -> Text { "line {@number}: {@reason}" }
 
+// Why a claim can't be given a status.
+pub type Refusal = contradicted | unreadable(reason: Text)
+
 pub const unknown_story = "no story given"
 
 pub fn World.read(text: Str) -> World fails BadLine {
   lines = text.lines().map(line => copy line)
   var names = Names.new(), sources = List<Source>(), claims = List<Claim>()
+  var readings = List<Reading>(), places = List<Size>()
   var story: Text = unknown_story
   for index, line in lines {
     shown = sentence.visible(line)
@@ -56,16 +68,24 @@ pub fn World.read(text: Str) -> World fails BadLine {
       reason: "a mark has to be [canon], [legend], [rejected] or [waiting]",
     }
 
+    sources.push(Source { story, wording, line: index })
     parsed = sentence.parse(wording) catch problem {
-      fail BadLine { number: index + 1, reason: problem.message() }
+      // A hidden heading would credit the claims below it to the wrong story.
+      if needs_meaning(status) or sentence.may_hide_heading(wording) {
+        fail BadLine { number: index + 1, reason: problem.message() }
+      }
+
+      readings.push(:unreadable(problem.message(), status is :rejected))
+      continue
     }
 
+    places.push(readings.size)
+    readings.push(:understood(claims.size))
     claims.push(names.claim_for(parsed, status))
-    sources.push(Source { story, wording, line: index })
   }
 
   history = History.of(names.spellings.size, claims) catch found {
-    fail inconsistency(found, sources)
+    fail inconsistency(found, places.map(at => sources[at]))
   }
 
   World {
@@ -73,6 +93,8 @@ pub fn World.read(text: Str) -> World fails BadLine {
     numbers: names.numbers,
     last_story: story,
     sources,
+    readings,
+    places,
     events: names.spellings,
     history,
   }
@@ -80,9 +102,24 @@ pub fn World.read(text: Str) -> World fails BadLine {
 
 pub fn World.text(self) -> Text { joined(@lines) }
 
-// Gives a claim a new status, or returns the contradiction that keeps it out of the canon.
-pub fn World.decide(edit self, at: Size, status: Status) -> Contradiction? {
-  if @history.decide(at, status) is some(found) { return found }
+pub fn World.status(self, at: Size) -> Status {
+  match @readings[at] {
+    :understood(position) => @history.claims[position].status
+    :unreadable(_, is_rejected) => if is_rejected { :rejected } else { :waiting }
+  }
+}
+
+// Gives the claim at this place a new status, or returns why it can't have it.
+pub fn World.decide(edit self, at: Size, status: Status) -> Refusal? {
+  match @readings[at] {
+    :understood(position) => if @history.decide(position, status) is not none {
+      return :contradicted
+    }
+    :unreadable(reason, _) => {
+      if needs_meaning(status) { return :unreadable(reason) }
+      @readings[at] = :unreadable(reason, status is :rejected)
+    }
+  }
 
   source = @sources[at]
   @lines[source.line] = marked(status, source.wording)
@@ -97,16 +134,26 @@ pub fn World.with_claim(self, story: Str, wording: Str) -> World fails BadLine {
     text.add(if text.is_empty() { "# {title}\n" } else { "\n# {title}\n" })
   }
 
-  World.read("{text}{marked(:waiting, sentence.tidy(wording))}")
+  read_typed("{text}{marked(:waiting, sentence.tidy(wording))}", @sources.size)
 }
 
 // Returns the world with a waiting claim in other words.
 pub fn World.with_wording(self, at: Size, wording: Str) -> World fails BadLine {
-  require @history.claims.get(at)?.status == :waiting
+  require @status(at) is :waiting
 
   var lines = copy @lines
   lines[@sources[at].line] = marked(:waiting, sentence.tidy(wording))
-  World.read(joined(lines))
+  read_typed(joined(lines), at)
+}
+
+// Reads a world in which the claim at this place has just been typed, and so has to be readable.
+fn read_typed(text: Str, at: Size) -> World fails BadLine {
+  world = World.read(text)
+  if world.readings[at] is :unreadable(reason, _) {
+    fail BadLine { number: world.sources[at].line + 1, reason }
+  }
+
+  world
 }
 
 // Whether the canon has yet to name this event.
@@ -120,15 +167,15 @@ pub fn World.is_new(self, name: Name) -> Bool {
 pub fn World.find_claim(self, earlier: World, at: Size) -> Size? {
   source = try earlier.sources.get(at)
   var matches = List<Size>()
-  for position, other in @sources {
-    if other.wording == source.wording { matches.push(position) }
+  for place, other in @sources {
+    if other.wording == source.wording { matches.push(place) }
   }
 
   matches.min_by(
-    position => (
-      @sources[position].story != source.story,
-      @history.claims[position].status != earlier.history.claims[at].status,
-      (position - at).abs(),
+    place => (
+      @sources[place].story != source.story,
+      @status(place) != earlier.status(at),
+      (place - at).abs(),
     )
   )
 }
@@ -141,6 +188,9 @@ pub fn World.find_event(self, earlier: World, event: Size) -> Size? {
 
   none
 }
+
+// Whether only a sentence that can be read may have this status.
+fn needs_meaning(status: Status) -> Bool { status is :canon | :legend }
 
 fn joined(lines: [Text]) -> Text {
   var text = ""
@@ -170,6 +220,7 @@ fn split_mark(line: Str) -> (Status, Str)? {
 
 fn marked(status: Status, wording: Str) -> Text { "[{status.name}] {wording}" }
 
+// `sources` has an item for each of the history's claims.
 fn inconsistency(found: Contradiction, sources: [Source]) -> BadLine {
   var reason = "these claims are marked [canon], but can't all be true:"
   for at in found.chain + [found.refused] {

@@ -91,7 +91,30 @@ test "no line that runs on from a claim is taken for part of it" {
     "peace after war",
   )
   text = "{first}{space}{next}\n"
-  expect World.read(text) fails BadLine { number: 1, .. }
+  if first.starts_with("[canon]") or next.starts_with("#") {
+    expect World.read(text) fails BadLine { number: 1, .. }
+  } else {
+    expect World.read(text).readings is [:unreadable(_, _)]
+  }
+}
+
+test "a hidden heading keeps the file from opening, whatever else is wrong with its line" {
+  mark = each("", "[waiting] ", "[rejected] ")
+  first = each(
+    "war is probably",
+    "war in 99999999999999999999",
+    "war in 2071 // a note",
+    `war after "flood`,
+    "war after “flood",
+    `"C#" after`,
+  )
+  heading = each("# Sun", " ## Sun", "#", "#Sun", "#\u{200b} Sun", `# The "Sun", by Ada`)
+  expect World.read("# Rain\n{mark}{first}{heading}\npeace in 2080") fails BadLine { number: 2, .. }
+}
+
+test "a number sign in a name doesn't make a doubtful sentence a heading" {
+  name = each("Danfo #5", "#EndSARS", `"C#"`, "“Pier # 5”")
+  expect World.read("[waiting] {name} is probably in 2071").readings is [:unreadable(_, _)]
 }
 
 test "a claim that begins with a number sign isn't taken for a heading" {
@@ -131,9 +154,9 @@ test "a name can have a number sign" {
   expect World.read("war after {name}").events[2] == name.trim_chars(`"`)
 }
 
-test "a line that can't be read is reported by its number" {
+test "a bad mark, or canon or a legend that can't be read, is reported by its line" {
   expect World.read(
-    "# A\n" + each("[cannon] flood in 1", "[canon flood in 1", "flood")
+    "# A\n" + each("[cannon] flood in 1", "[canon flood in 1", "[canon] flood", "[legend] flood")
   ) fails BadLine { number: 2, .. }
 }
 
@@ -173,6 +196,7 @@ test "typed text can't add a line or a mark, or disturb other claims" (title: Te
   after = before.with_claim(title, wording) catch _ { return }
   expect after.text().starts_with(story) and after.history.claims[..3] == before.history.claims
   expect after.history.claims[3..].map(entry => entry.status) == [:waiting]
+  expect after.sources.size == 4
 }
 
 test "rewording changes only that claim's line" {
