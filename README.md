@@ -77,6 +77,9 @@ These hold for any claims and any sequence of decisions. They start from claims 
 - A decision changes the status of that one claim, and a refused one changes nothing.
 - Ranges depend only on the claims that are in the canon now. So legends never constrain dates, and after a retraction the ranges are as if that claim had never been admitted.
 
+**Sentences that can't be read** (src/world.stet, src/app.stet)
+- The claims that dates are worked out from are just those that were understood, once each. A sentence that wasn't keeps its number and its words through any decision, and is only ever waiting or rejected. Telling the two apart is only tested.
+
 **What the editor is told** (src/review.stet, src/timeline.stet, src/findings.stet, src/history.stet)
 - The allowed range is exact: the rest of the canon allows every year or gap in it, and no other.
 - The verdict is right, whether it's that the claim fits, already follows or is contradicted. So is the queue's ✓ or ✗.

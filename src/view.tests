@@ -343,7 +343,8 @@ test "a legend has to fit before it's promoted" {
 }
 
 test "whatever is pressed, the file matches the screen's world" (choices: List<u8>) {
-  var editor = Editor(size: each((80, 24), (12, 6)))
+  contents = each(copy stories, "It rained\n[rejected] It rained again\n{stories}")
+  var editor = Editor(contents, size: each((80, 24), (12, 6)))
   _ = editor.press("")
   for choice in choices.first_items(40) {
     events = editor.session.active_events()
@@ -351,6 +352,7 @@ test "whatever is pressed, the file matches the screen's world" (choices: List<u
     _ = editor.press("")
     (_, world) = WorldFile.open("world.txt")
     expect world.history.claims == editor.app.findings.world.history.claims
+    expect world.readings == editor.app.findings.world.readings
   }
 }
 
@@ -480,6 +482,24 @@ test "a sentence that can't be read is rejected, and comes back" {
   expect reopened.press("2{down}").contains("rejected #3 Adaeze is probably born in 2050")
   expect reopened.press(each("a", "l")).contains("#3 can't be read") and saved() == rejected
   expect reopened.press("x1").contains("? #3 Adaeze")
+}
+
+test "claims below a doubtful sentence are marked, cited and retracted by their own numbers" {
+  contents =
+    "[rejected] It rained\n" + stories.replace("[canon] Adaeze", "It poured\n[canon] Adaeze")
+  var editor = Editor(contents, size: (80, 40))
+  screen = editor.press(down + down)
+  expect screen.contains("✓ #5 Adaeze is born after") and screen.contains("✗ #6 Adaeze is born in")
+  expect has_row(screen.replace("\n", ""), [
+    "by 9 years",
+    "#2 the flood",
+    "#4 Adaeze is born twenty",
+  ])
+
+  timeline = editor.press("l3").replace("\n", "")
+  expect has_row(timeline, ["#2 the flood", "#4 Adaeze", "Legend has it", "#6 Adaeze is born in"])
+  expect editor.press("u\t{down}x").contains("#4 is back in the queue.")
+  expect saved().contains("[waiting] Adaeze is born twenty")
 }
 
 test "a paragraph doesn't hide the reason that it can't be read" {

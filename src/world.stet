@@ -32,6 +32,12 @@ pub type World {
   pub readonly events: List<Text>,
   pub readonly history: History,
 }
+  // Each of the history's claims was understood at one place, and nothing else is in the history.
+  claim @readings.size == @sources.size and @places.size == @history.claims.size
+  claim every position, at in @places { @readings.get(at) == :understood(position) }
+  claim every at, reading in @readings {
+    if reading is :understood(position) { @places.get(position) == at }
+  }
 
 pub data BadLine { number: Int, reason: Text }
 

@@ -40,6 +40,57 @@ test "what's saved reads back the same" (steps: List<(u8, Status)>) {
   }
 }
 
+// What may be written where a claim should be.
+const doubtful_lines = [
+  "The war is over in 2080",
+  "Adaeze is born between 2080 and 90",
+  "[waiting] #EndSARS",
+  "[waiting] // a note",
+  "[waiting] [canon] flood",
+  "[rejected]",
+  `[rejected] "flood in 2000`,
+]
+
+test "whatever is decided, a doubtful sentence is kept, and stays out of the history" (
+  insertions: List<(u8, u8)>,
+  steps: List<(u8, Status)>,
+) {
+  var plain = World.read(story), lines = copy plain.lines
+  for (line, choice) in insertions {
+    lines.insert(line % (lines.size + 1), doubtful_lines[choice % doubtful_lines.size])
+  }
+
+  var world = World.read(joined(lines))
+  sources = copy world.sources
+  expect sources.size == 3 + insertions.size
+  for (choice, status) in steps {
+    at = choice % sources.size
+    is_allowed = match plain.sources.find_where(source => source.wording == sources[at].wording) {
+      some(same) => plain.decide(same, status) is none
+      none => status is :waiting | :rejected
+    }
+
+    before = world.status(at)
+    expect (world.decide(at, status) is none) == is_allowed
+    expect world.status(at) == if is_allowed { status } else { before }
+
+    saved = World.read(world.text())
+    expect saved.sources == sources and saved.readings == world.readings
+    expect saved.history.claims == plain.history.claims and saved.events == plain.events
+  }
+}
+
+test "a conflict in the canon is reported by its own lines, among doubtful ones" {
+  expect World.read("hm\n[canon] war in 1\nhm\n[canon] war in 2") fails BadLine {
+    number: 4,
+    reason: """
+      these claims are marked [canon], but can't all be true:
+        line 2: war in 1
+        line 4: war in 2
+      """,
+  }
+}
+
 test "a file from Windows, or with no heading or last newline, is read" {
   world = World.read("\u{feff}flood in 2071\r\n[canon] war after flood")
   expect world.sources.map(source => source.story) == ["no story given", "no story given"]
