@@ -65,6 +65,8 @@ Words can still be lost in these cases.
 - A writer has had the file open since before a save, and writes after the program has quit, or after a pause of more than 60 decisions.
 - Someone saves the whole file, as a text editor does, at the instant that a decision is saved. A text editor that saves an older copy also overwrites the decisions made since.
 
+The program believes the file's marks, whoever wrote them. If its decisions change from outside, the screen warns until the next key, as in `The file has changed. Decisions lost: 3. Decisions added: 0.`
+
 Append a story in one piece where you can, and end it with a newline. Otherwise the next story's heading joins its last line, which is usually refused, but goes unnoticed after a note. A save ends a half-written line, and lines that are put back may land below another writer's, or, with two editors at work, out of order.
 
 ## What's proved

@@ -1,5 +1,6 @@
 // The state of the interface, and what the editor can do to it.
 import ./claims { Claim, Status }
+import ./decisions { Changes }
 import ./findings { Findings }
 import ./review { can_join }
 import ./sentence { folded }
@@ -44,6 +45,9 @@ pub data App {
   last_query: Text = "",
   undos: List<Undo> = [],
   notice: Notice? = none,
+  // What others have done to the decisions since the last key. It's kept apart from the notice, so
+  // that no later message can replace it.
+  outside_changes: Changes = Changes {},
   // Why the file can't be read, if it can't. The last good world stays on the screen meanwhile.
   file_problem: Text? = none,
 }
@@ -258,7 +262,12 @@ pub fn App.reload(edit self) {
 
   // Places may have shifted, so an undo could hit the wrong claim.
   @undos.clear()
-  @notice = Notice { text: "The file has changed, and was read again." }
+  @outside_changes.add(earlier, @findings.world)
+  @notice = if @outside_changes.is_empty() {
+    Notice { text: "The file has changed, and was read again." }
+  } else {
+    none
+  }
 }
 
 // Claims and events are numbered by their order in the file, so an edit can renumber them. This

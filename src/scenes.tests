@@ -38,6 +38,7 @@ test "of two editors who admit rival claims at once, just one succeeds" with sce
     }
 
     expect shows(winner, "is in the canon") and shows(loser, "That wasn't done")
+    expect shows(loser, "Decisions lost: 0. Decisions added: 1.") and not shows(winner, "Decisions")
     expect shows(loser, "It misses the canon by 9 years")
     expect read_file("world.txt")
       == rivals.replace("the flood in {year}", "[canon] the flood in {year}")

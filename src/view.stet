@@ -3,6 +3,7 @@ import extra/term_ui as ui
 import extra/tui { Style }
 import ./app { App, Screen }
 import ./claim_view
+import ./decisions { Changes }
 import ./findings { Findings }
 import ./form_view
 import ./styles { bad, good, muted, strong }
@@ -46,7 +47,7 @@ pub fn show(edit app: App) {
     )
   }
 
-  notice_line(edit app)
+  notices(edit app)
   ui.key_help()
   form_view.show(edit app)
   find_dialog(edit app)
@@ -86,15 +87,27 @@ fn find_dialog(edit app: App) {
   if is_submitted { app.find() }
 }
 
-// A notice stays until the next key.
-fn notice_line(edit app: App) {
+// These stay until the next key.
+fn notices(edit app: App) {
   ui.intercept_keys(_ => {
     app.notice = none
+    app.outside_changes = Changes {}
     false
   })
 
-  notice = app.notice else return ui.label("")
-  message(notice.text, if notice.is_warning { bad } else { good }, max_rows: 2)
+  changes = app.outside_changes
+  if not changes.is_empty() {
+    ui.text(
+      "The file has changed. Decisions lost: {changes.lost}. Decisions added: {changes.added}.",
+      style: bad,
+    )
+  }
+
+  if app.notice is some(notice) {
+    message(notice.text, if notice.is_warning { bad } else { good }, max_rows: 2)
+  } else if changes.is_empty() {
+    ui.label("")
+  }
 }
 
 // A message may quote any amount of text, so it's cut short to leave room for the world.

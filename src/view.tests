@@ -574,3 +574,102 @@ test "find goes by how the words look" {
   var editor = Editor("war in 1\nAda’s fer\u{ad}ry sinks in 2\n")
   expect editor.press("/ada's ferry\r").contains("╭ #2 ")
 }
+
+const read_again = "The file has changed, and was read again."
+
+fn warning(lost: Int, added: Int) -> Text {
+  "The file has changed. Decisions lost: {lost}. Decisions added: {added}."
+}
+
+test "a stale save is reported, and further changes add up until the next key" {
+  first_copy = "war in 1\npeace in 2\nrain in 3\n"
+  var editor = Editor(first_copy)
+  _ = editor.press("aar")
+  var screen = editor.overwrite(first_copy + "hail in 4\n")
+  expect screen.contains(warning(3, 0)) and not screen.contains("is rejected")
+  expect editor.receive("[canon] The drought is in 2100\n").contains(warning(3, 1))
+
+  screen = editor.receive("snow in 5\n")
+  expect screen.contains(warning(3, 1)) and not screen.contains(read_again)
+  expect not editor.press(down).contains("The file has changed")
+  expect editor.receive("[legend] fog in 6\n").contains(warning(0, 1))
+}
+
+test "a changed mark is a decision lost and one added" {
+  var editor = Editor()
+  expect editor.overwrite(stories.replace("[canon] the", "[legend] the")).contains(warning(1, 1))
+}
+
+test "a change that leaves the decisions alone gets no warning" {
+  var editor = Editor()
+  flood = "[canon] the flood in 2071\n"
+  screen = editor.overwrite(
+    each(
+      stories + "the war in 2090\n",
+      stories.replace(flood, "") + flood,
+      stories.replace("Salt Water", "Sweet Water"),
+      stories.replace(flood, " [Canon]  the flo\u{ad}od in 2071 \u{200b}\r\n"),
+    )
+  )
+  expect screen.contains(read_again) and not screen.contains("Decisions")
+}
+
+test "a key that meets changed decisions reports them too" {
+  (before, key) = each(("", "a"), ("l", "u"), ("2", "x"), ("nwar in 5", "\r"), ("e", "\r"))
+  var editor = Editor()
+  _ = editor.press(before)
+  io.save("world.txt", saved().replace("[canon] ", ""))
+  screen = editor.press(key)
+  expect screen.contains(warning(2, 0)) and screen.contains("That wasn't done")
+}
+
+test "decisions that changed while the file was broken or gone are reported once it's mended" {
+  var editor = Editor()
+  expect editor.receive("[rejected] It rained\n").contains(warning(0, 1))
+  if each(true, false) { io.save("world.txt", "[canon] half") } else { io.remove("world.txt") }
+  editor.session.advance(1s)
+  screen = editor.press("")
+  expect screen.contains("until the file is mended") and screen.contains(warning(0, 1))
+  expect editor.overwrite(stories).contains(warning(1, 1))
+}
+
+test "a decision that's put back after a save is reported, and isn't hidden by a failure" {
+  var editor = Editor()
+  pen = io.open_to_write("world.txt")
+  _ = editor.press("l")
+  pen.add("[canon] the war in 2090\n")
+  editor.session.advance(1s)
+  expect editor.press("").contains(warning(0, 1))
+
+  pen.add("the peace in 2091\n")
+  Fs.free_bytes = 0
+  editor.session.advance(1s)
+  screen = editor.press("")
+  expect screen.contains("can't be put back yet") and screen.contains(warning(0, 1))
+}
+
+// With so few, a file often repeats one.
+type Wording = war | peace | unreadable
+type Lines = List<(Status, Wording)> where it.size <= 6
+type Versions = List<Lines> where it.size <= 4
+
+test "whatever others save, the counts are those of crossing off matching lines" (
+  versions: Versions,
+) {
+  var editor = Editor(""), decided = List<Text>(), lost = 0, added = 0
+  for index, version in versions {
+    var text = "// Version {index}\n", unmatched = replace(edit decided, [])
+    for (status, wording) in version {
+      if wording is :unreadable and status is :canon | :legend { continue }
+      line = "[{status.name}] {wording.name}{if wording is :unreadable { "" } else { " in 1" }}\n"
+      text.add(line)
+      if status is :waiting { continue }
+      decided.push(line)
+      if unmatched.find(line) is some(at) { _ = unmatched.remove(at) } else { added += 1 }
+    }
+
+    lost += unmatched.size
+    expect editor.overwrite(text)
+      .contains(if lost + added == 0 { read_again } else { warning(lost, added) })
+  }
+}

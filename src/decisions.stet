@@ -1,0 +1,38 @@
+// Compares the decisions in two versions of a world.
+import unicode
+import ./claims { Status }
+import ./sentence
+import ./world { World }
+
+// A decided claim is known by its wording and its mark, wherever it is in the file.
+data Decision { wording: Text, status: Status }
+
+pub data Changes { lost: Size = 0, added: Size = 0 }
+
+pub fn Changes.is_empty(self) -> Bool { @lost == 0 and @added == 0 }
+
+// Adds what became of the decisions between these two worlds.
+pub fn Changes.add(edit self, earlier: World, later: World) {
+  (before, after) = (decisions_in(earlier), decisions_in(later))
+  @lost += count_unmatched(before, after)
+  @added += count_unmatched(after, before)
+}
+
+fn decisions_in(world: World) -> List<Decision> {
+  var decisions = List<Decision>()
+  for at, source in world.sources {
+    status = world.status(at)
+    if status is :waiting { continue }
+    decisions.push(Decision { wording: unicode.trim(sentence.visible(source.wording)), status })
+  }
+
+  decisions
+}
+
+// How many of these decisions are left over, once each of the others has matched one at most.
+fn count_unmatched(decisions: [Decision], others: [Decision]) -> Size {
+  var surplus = Map<Decision, Int>()
+  for decision in decisions { surplus.get_or_insert(decision, 0) += 1 }
+  for other in others { surplus.get_or_insert(other, 0) -= 1 }
+  surplus.values().filter(count => count > 0).sum()
+}
