@@ -74,7 +74,7 @@ These hold for any claims and any sequence of decisions. They start from claims 
 
 **The canon** (src/history.stet, src/ranges.stet)
 - The claims in the canon can always be true together, in whole-numbered years.
-- A claim is refused only if no years at all satisfy both it and the canon claims in the chain that comes with that answer. The canon takes any other claim that the editor admits, if the file can be saved.
+- A claim is refused only if no years at all satisfy both it and the canon claims in the chain that comes with that answer. The canon takes any other claim that the editor admits, if it can be read and the file can be saved.
 - A file's canon is refused just when it's inconsistent. The claims that are blamed are all in the canon, and really conflict.
 - A decision changes the status of that one claim, and a refused one changes nothing.
 - Ranges depend only on the claims that are in the canon now. So legends never constrain dates, and after a retraction the ranges are as if that claim had never been admitted.
@@ -95,6 +95,10 @@ These hold for any claims and any sequence of decisions. They start from claims 
 **Saving** (src/view.stet, src/app.stet, src/world_file.stet)
 - Once the program has started, another world only reaches the screen after it has been saved to the file or read from it. The world that a decision saves has just that claim's status changed.
 - The file is only written by the library's call that first checks for other people's changes. A save passes that call the world's text, and what the program last saw in the file.
+
+**Decisions from outside** (src/view.stet, src/app.stet, src/decisions.stet)
+- Whenever the running program reads a changed world from the file, it compares that with the one on the screen.
+- Of two lists of decisions, some count as lost or added just when one list has more copies of a decision than the other. Drawing up the lists, the exact counts and showing the warning are only tested.
 
 The proofs cover the calls that return. That they always do, with no panic, is only tested.
 

@@ -244,6 +244,13 @@ fn App.commit(edit self, take world: World) -> Bool {
 
 // Takes up whatever others have changed in the file, such as a story that was appended.
 pub fn App.reload(edit self) {
+  // What's compared is the world that was on the screen, and the one that takes its place.
+  claim before Changes.add(_, from, to) {
+    identical(from, old @findings.world.value)
+      and last WorldFile.reload returned some(loaded)
+      and identical(to, loaded)
+  }
+
   @file.carry_over() catch e {
     if e.reason is not :changed {
       @warn("Words were added to the file during a save, and can't be put back yet: {e.reason}")

@@ -31,8 +31,30 @@ fn decisions_in(world: World) -> List<Decision> {
 
 // How many of these decisions are left over, once each of the others has matched one at most.
 fn count_unmatched(decisions: [Decision], others: [Decision]) -> Size {
+  // There's no false alarm, and no loss goes unnoticed, even that of one copy among several.
+  claim (result > 0)
+    == any decision in decisions { copies(decisions, decision) > copies(others, decision) }
+
   var surplus = Map<Decision, Int>()
-  for decision in decisions { surplus.get_or_insert(decision, 0) += 1 }
-  for other in others { surplus.get_or_insert(other, 0) -= 1 }
+  for done, decision in decisions {
+    invariant every each: Decision {
+      (surplus.get(each) else 0) == copies(decisions[..done], each)
+    }
+
+    surplus.get_or_insert(decision, 0) += 1
+  }
+
+  for done, other in others {
+    invariant every each: Decision {
+      (surplus.get(each) else 0) == copies(decisions, each) - copies(others[..done], each)
+    }
+
+    surplus.get_or_insert(other, 0) -= 1
+  }
+
   surplus.values().filter(count => count > 0).sum()
+}
+
+spec fn copies(decisions: [Decision], decision: Decision) -> Int {
+  decisions.count(each => each == decision)
 }

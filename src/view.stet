@@ -24,6 +24,11 @@ pub fn show(edit app: App) {
       or (last WorldFile.reload returned some(loaded) and identical(loaded, world))
   }
 
+  // However a change to the file is noticed, its decisions are compared with those before.
+  claim after WorldFile.reload returned some(loaded) {
+    any Changes.add(_, _, later) returned _ { identical(later, loaded) }
+  }
+
   if ui.every("reload", reload_interval) { app.reload() }
 
   heading(edit app)
