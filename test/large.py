@@ -9,9 +9,9 @@ SIZE = 20_000
 random.seed(1)
 
 
-def timeline(lines):
+def timeline(lines, above_each=""):
     with open("large.txt", "w") as file:
-        file.writelines(f"[canon] {line}\n" for line in lines)
+        file.writelines(f"{above_each}[canon] {line}\n" for line in lines)
     command = [os.environ["PROGRAM"], "large.txt", "--timeline"]
     return subprocess.run(command, capture_output=True, text=True, timeout=50)
 
@@ -28,6 +28,10 @@ chain = ["e0 in 2000"] + [f"e{i + 1} 1 to 2 years after e{i}" for i in range(SIZ
 expected = {i: (2000 + i, 2000 + 2 * i) for i in range(SIZE + 1)}
 assert ranges(chain) == expected
 assert ranges(random.sample(chain, len(chain))) == expected
+
+# As many sentences that can't be read change nothing but the claims' numbers.
+doubled = re.sub(r"Claim (\d+):", lambda found: f"Claim {2 * int(found[1])}:", timeline(chain).stdout)
+assert doubled and timeline(chain, above_each="e0 is probably in 1\n").stdout == doubled
 
 # A contradiction that takes every claim to explain.
 result = timeline(chain + [f"e{SIZE} before {2000 + SIZE}"])
