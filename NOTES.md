@@ -26,7 +26,7 @@ None.
 - A capital letter marks most such words as part of a name, as in "the Thirty Years War". It doesn't for a negation or the sentence's first word, or if the relation has capitals too.
 - An event is new until the canon names it, leaving out the claim on the screen. Waiting, rejected and legend claims don't count. The typing form goes by the same rule.
 - Accents count in a name. Invisible characters, such as a byte-order mark or a soft hyphen, count nowhere. An event is shown as it was first spelled in the file.
-- A claim's number is its position among the file's claims, so inserting one above it by hand renumbers it. The cursor stays on its claim or event all the same, unless that's reworded or leaves the list.
+- A claim's number is its place among the file's claims, so inserting one above it by hand renumbers it. The cursor stays on its claim or event all the same, unless that's reworded or leaves the list.
 - A claim that's in the canon is shown beside what the rest of the canon allows.
 - If several chains contradict a claim, one is shown. Retracting a link of it brings up the next.
 - A sentence that can't be read, on a line that's unmarked, `[waiting]` or `[rejected]`, is listed, numbered and found like any claim, and names no event. It can be rejected, retracted and reworded, but the typing form only saves a sentence that can be read.

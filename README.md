@@ -80,7 +80,7 @@ These hold for any claims and any sequence of decisions. They start from claims 
 - Ranges depend only on the claims that are in the canon now. So legends never constrain dates, and after a retraction the ranges are as if that claim had never been admitted.
 
 **Sentences that can't be read** (src/world.stet, src/app.stet)
-- The claims that dates are worked out from are just those that were understood, once each. A sentence that wasn't keeps its number and its words through any decision, and is only ever waiting or rejected. Telling the two apart is only tested.
+- The claims that dates are worked out from are just those that were understood, once each. A sentence that wasn't keeps its number and its words through any decision, and is only ever waiting or rejected. Telling the two apart, and that the saved text has those words, are only tested.
 
 **What the editor is told** (src/review.stet, src/timeline.stet, src/findings.stet, src/history.stet)
 - The allowed range is exact: the rest of the canon allows every year or gap in it, and no other.
@@ -98,7 +98,7 @@ These hold for any claims and any sequence of decisions. They start from claims 
 
 **Decisions from outside** (src/view.stet, src/app.stet, src/decisions.stet)
 - Whenever the running program reads a changed world from the file, it compares that with the one on the screen.
-- Of two lists of decisions, some count as lost or added just when one list has more copies of a decision than the other. Drawing up the lists, the exact counts and showing the warning are only tested.
+- Of two lists of decisions, some count as lost or added just when one list has more copies of a decision than the other. Drawing up the lists, the two counts themselves and showing the warning are only tested.
 
 The proofs cover the calls that return. That they always do, with no panic, is only tested.
 
@@ -108,6 +108,6 @@ That a sum of years fits in 128 bits, that each link of a chain limits its event
 ## What's only tested
 - Against a separate model: that a chain has no claim to spare, that its steps account for the whole miss, the timeline's order, and the chains that it gives for an event's years.
 - Reading sentences and the file, including which sentences are refused, and that a world's text reads back as the same world.
-- Putting the proved answers into words, onto the screen, into Markdown and into the message that refuses a file. Which claim a key acts on, and undo.
+- Putting the proved answers into words, onto the screen, into Markdown and into the message that refuses a file. The number that a claim is cited by, which claim a key acts on, and undo. Looking up the events that a claim or the form names, to ask whether they're new.
 - That a save goes through, lasts and loses no words: on a full or failing disk, after a crash or a power cut, with two editors at once, and with a story appended at each step of a save. test/appends.py appends 300 lines while the built program saves decisions.
 - Size. test/large.py checks the answers for worlds of 20,000 claims, but not their speed. By hand, one opens in about 0.2 s, or 1 to 2 s if it has long chains of claims out of order. If its canon was edited into a contradiction, finding that can take about 8 s, and the screen waits.
