@@ -36,13 +36,7 @@ fn count_unmatched(decisions: [Decision], others: [Decision]) -> Size {
     == any decision in decisions { copies(decisions, decision) > copies(others, decision) }
 
   var surplus = Map<Decision, Int>()
-  for done, decision in decisions {
-    invariant every each: Decision {
-      (surplus.get(each) else 0) == copies(decisions[..done], each)
-    }
-
-    surplus.get_or_insert(decision, 0) += 1
-  }
+  for decision in decisions { surplus.get_or_insert(decision, 0) += 1 }
 
   for done, other in others {
     invariant every each: Decision {
