@@ -13,6 +13,8 @@ None.
 7. A sentence that can't be read never becomes canon or a legend, never affects a date, and is never lost.
 8. Every line that isn't blank, a note or a heading is listed as a claim, or the file is refused.
 9. While the program runs, it reports every decision that's added or lost from outside.
+10. A story with waiting claims has ✓ just when they can all be read and be true together with the canon.
+11. A decision on a story, or its undo, changes all its intended claims or none, and no others, on screen and in the file.
 
 ## Other rules
 - Years are plain integers, with a year 0 and negative years, and no earliest or latest.
@@ -37,6 +39,11 @@ None.
 - The file is checked for changes every second. While it's broken or missing, the last good world stays on the screen and nothing can be changed. The screen has room for six rows of the reason, and `--timeline` prints all of it.
 - A key that meets someone else's newer change to the file does nothing, and says so, beside any warning about decisions. Words that were appended during a save count as such a change, and nothing else is saved until they're back in the file.
 - The keys don't pause when someone else decides the claim on the screen. The next claim comes up within a second, and a key that's pressed just then decides that one.
-- Undo covers this session's decisions. It forgets all of them when someone else changes the file, and those about a claim when that's reworded.
+- Undo covers this session's decisions. It forgets all of them when someone else changes the file, and a whole step when any of its claims is reworded.
+- Undoing a step on a story brings up that story. If a later step was forgotten, an undo may contradict the canon. It's then refused whole, and stays the next to be undone.
+- Stories with waiting claims are listed first, and each group is ordered by first claim. The cursor goes with its story when that changes group, or is moved or retitled in the file. Find looks in the titles.
+- In a story's trial, a clash is measured against the canon plus the claims that passed before it. It's said to miss "the canon" only if no link of its chain is waiting.
+- A key on a story that has nothing to act on says so, and leaves nothing to undo. `x` withdraws the story even while its details have the focus.
+- For `--report`, a part of a title is compared as Find compares it, except that spaces at its ends count. A missing or broken file exits with 1, as it does for `--timeline`.
 - Saving ends every line with LF, and drops a byte-order mark from the start of the file.
 - The timeline lists dated events by earliest year, then undated ones in an order that the canon allows, and then those that only legends name. Waiting and rejected claims are left out.
