@@ -4,6 +4,7 @@ import ./decisions { Changes }
 import ./findings { Findings }
 import ./review { can_join }
 import ./sentence { folded }
+import ./stories { Story }
 import ./world { Source, World, unknown_story }
 import ./world_file { WorldFile }
 
@@ -11,6 +12,7 @@ pub table Screen | title: Str | key: Char {
   queue          | "Queue"    | '1'
   decided        | "Decided"  | '2'
   timeline       | "Timeline" | '3'
+  stories        | "Stories"  | '4'
 }
 
 fn screen_for(status: Status) -> Screen {
@@ -35,7 +37,7 @@ pub data App {
   findings: Findings,
   screen: Screen = :queue,
   // For each screen, the number of a claim or an event, and not its row, so that the cursor stays
-  // on it as others come and go.
+  // on it as others come and go. A story is known by one of its claims.
   selected: Map<Screen, Size> = Map(),
   // The highlighted row of a chain of claims.
   link: Size = 0,
@@ -72,6 +74,13 @@ pub fn App.selected_row(self, rows: [Size]) -> Size {
   rows.find_where(at => at >= selected) else max(rows.size - 1, 0)
 }
 
+// The row of the selected story, or the last if that's gone from the end of the file.
+pub fn App.selected_story(self, stories: [Story]) -> Size {
+  selected = @selected.get(:stories) else return 0
+  title = @findings.world.sources.get(selected)?.story
+  stories.find_where(story => title == story.title) else max(stories.size - 1, 0)
+}
+
 // Brings up a claim, on whichever screen has it.
 fn App.go_to(edit self, at: Size) {
   @screen = screen_for(@findings.world.status(at))
@@ -84,10 +93,10 @@ pub fn App.find(edit self) {
   typed = @query.take() else return
   if not typed.is_blank() { @last_query = typed }
 
-  rows = if @screen is :timeline {
-    @findings.timeline().value.map(entry => entry.event)
-  } else {
-    @rows(@screen)
+  rows = match @screen {
+    :queue | :decided => @rows(@screen)
+    :timeline => @findings.timeline().value.map(entry => entry.event)
+    :stories => @findings.stories().value.map(story => story.places[0])
   }
 
   next = rows.find_where(row => @selected.get(@screen) == row).map(row => row + 1) else 0
@@ -99,8 +108,11 @@ pub fn App.find(edit self) {
 
 fn App.row_text(self, row: Size) -> Text {
   world = @findings.world
-  if @screen is :timeline { return world.events[row] }
-  "#{row + 1} {world.sources[row].wording} — {world.sources[row].story}"
+  match @screen {
+    :queue | :decided => "#{row + 1} {world.sources[row].wording} — {world.sources[row].story}"
+    :timeline => world.events[row]
+    :stories => world.sources[row].story
+  }
 }
 
 pub fn App.decide(edit self, at: Size, status: Status) {
@@ -283,10 +295,10 @@ fn App.follow_cursors(edit self, earlier: World) {
   world = @findings.world
   for screen in Screen.all {
     at = @selected.get(screen) else continue
-    found = if screen is :timeline {
-      world.find_event(earlier, at)
-    } else {
-      world.find_claim(earlier, at)
+    found = match screen {
+      :queue | :decided => world.find_claim(earlier, at)
+      :timeline => world.find_event(earlier, at)
+      :stories => world.find_story(earlier, at)
     }
 
     @selected[screen] = found else at

@@ -2,6 +2,7 @@
 // each key, so they're remembered. A changed world gets new Findings, so they can't go stale.
 import ./history { History }
 import ./review { Review, can_join, is_right_review }
+import ./stories { Story, stories_in }
 import ./timeline { Entry, Reason, is_right_timeline }
 import ./world { World }
 
@@ -11,6 +12,7 @@ pub type Findings {
   last_review: (Size, Frozen<Review>)? = none,
   entries: Frozen<List<Entry>>? = none,
   last_reasons: (Size, Frozen<List<Reason>>)? = none,
+  story_list: Frozen<List<Story>>? = none,
 }
   // What's remembered is right for this world.
   claim every at, known in @contradicted { is_right_mark(known, @world.history, at) }
@@ -58,5 +60,13 @@ pub fn Findings.reasons(edit self, entry: Entry) -> Frozen<List<Reason>> {
 
   answer = Frozen.of(timeline.reasons(@world.history, entry))
   @last_reasons = (entry.event, answer)
+  answer
+}
+
+pub fn Findings.stories(edit self) -> Frozen<List<Story>> {
+  if @story_list is some(known) { return known }
+
+  answer = Frozen.of(stories_in(@world))
+  @story_list = answer
   answer
 }

@@ -6,9 +6,12 @@ import ./claim_view
 import ./decisions { Changes }
 import ./findings { Findings }
 import ./form_view
+import ./story_view
 import ./styles { bad, good, muted, strong }
 import ./timeline_view
 import ./world_file { WorldFile }
+
+const title = "Admit It to the Canon"
 
 // From this width on, a list and its details go side by side.
 const wide_screen = 130
@@ -59,16 +62,24 @@ pub fn show(edit app: App) {
 }
 
 fn heading(edit app: App) {
-  ui.row(gap: 1, () => {
-    ui.label(" Admit It to the Canon ", style: strong)
-    for screen in Screen.all {
-      ui.row(() => {
-        style = if screen == app.screen { Style { reverse: true, bold: true } } else { muted }
-        count = if screen is :timeline { "" } else { " ({app.rows(screen).size})" }
-        ui.label(" {screen.key} {screen.title}{count} ", style: style)
-        if ui.is_clicked() or ui.is_pressed(:char(screen.key)) { app.screen = screen }
-      })
-    }
+  tabs = Screen.all.map(screen => {
+    count = if screen is :queue | :decided { " ({app.rows(screen).size})" } else { "" }
+    " {screen.key} {screen.title}{count} "
+  })
+
+  ui.with_size(height: :fixed(1), (columns, _) => {
+    // With large counts, the tabs only fit in 80 columns if the spaces between them are left out.
+    has_room = title.size + 2 + tabs.sum(tab => tab.size + 1) <= columns
+    ui.row(gap: if has_room { 1 } else { 0 }, () => {
+      ui.label(if has_room { " {title} " } else { title }, style: strong)
+      for index, screen in Screen.all {
+        ui.row(() => {
+          style = if screen == app.screen { Style { reverse: true, bold: true } } else { muted }
+          ui.label(tabs[index], style: style)
+          if ui.is_clicked() or ui.is_pressed(:char(screen.key)) { app.screen = screen }
+        })
+      }
+    })
   })
 }
 
@@ -77,6 +88,7 @@ fn panels(edit app: App, is_wide: Bool) {
     :queue | :decided =>
       claim_view.show(edit app, list_height: if is_wide { :fill } else { :percent(33) })
     :timeline => timeline_view.show(edit app)
+    :stories => story_view.show(edit app, list_height: if is_wide { :fill } else { :percent(36) })
   }
 }
 

@@ -3,6 +3,7 @@ import io
 import system { FakeDisk }
 import ./claims { Status }
 import ./old_files { OldFiles }
+import ./samples { ferryman, lagos, sun_and_sunrise }
 
 with Fs, Disk, FileInfo = FakeDisk.new()
 
@@ -672,4 +673,62 @@ test "whatever others save, the counts are those of crossing off matching lines"
     expect editor.overwrite(text)
       .contains(if lost + added == 0 { read_again } else { warning(lost, added) })
   }
+}
+
+// Stories
+
+// Whether the screen has all of these, in order, however its lines are wrapped.
+fn reads(screen: Str, parts: [Str]) -> Bool {
+  has_row(screen.replace("│", " ").words().list().join(" "), parts)
+}
+
+test "stories are listed with their counts, and those with waiting claims come first" {
+  var editor = Editor(lagos + ferryman, size: each((80, 24), (160, 24)))
+  expect reads(editor.press("4"), [
+    "4 Stories",
+    "The Last Danfo",
+    "3 waiting, 2 canon",
+    "Salt and Signal",
+    "5 waiting",
+    "The Ferryman's Daughter",
+    "4 waiting",
+    "The Year the Lagoon Came In",
+    "3 canon, 1 legend",
+    "Makoko Rising",
+    "3 canon, 1 rejected",
+  ])
+  expect editor.overwrite("# Sun\n").contains("No story has a claim yet")
+}
+
+test "every screen's key is shown at 80 columns, beside large counts" {
+  var editor = Editor("[legend] a in 1\nb in 2\n".repeat(100))
+  expect has_row(editor.press(""), ["Admit It to the Canon", "(100)", "(100)", "4 Stories"])
+}
+
+test "the cursor stays on a story that changes group" {
+  var editor = Editor(sun_and_sunrise)
+  expect editor.press("4{down}").contains("╭ Sunrise ")
+  expect editor.press("1r{down}r4").contains("╭ Sunrise ")
+  expect editor.press(down).contains("╭ Sun ")
+  expect editor.press("1u4").contains("╭ Sun ")
+}
+
+test "the cursor stays on a story through changes to the file" {
+  var editor = Editor(sun_and_sunrise)
+  _ = editor.press("4{down}")
+  (changed, selected) = each(
+    ("# Moon\nrain in 1\nhail in 2\n{sun_and_sunrise}", "Sunrise"),
+    ("# Sunrise\n[canon] rain in 1\n# Sun\nThe war is in 2080\n", "Sunrise"),
+    ("rain in 1\n" + sun_and_sunrise.replace("Sunrise", "Dawn"), "Dawn"),
+    (copy "# Moon\nrain in 1\n", "Moon"),
+  )
+  expect editor.overwrite(changed).contains("╭ {selected} ")
+}
+
+test "find goes to the next story with those words in its title" {
+  var editor = Editor(lagos + ferryman)
+  expect editor.press("4/the l\r").contains("╭ The Year the Lagoon Came In")
+  expect editor.press("/\r").contains("╭ The Last Danfo")
+  expect editor.press("/KEMI\r").contains("╭ The Ferryman's Daughter")
+  expect editor.press("/quail\r").contains("Nothing in this list has “quail”.")
 }

@@ -186,6 +186,13 @@ pub fn World.find_claim(self, earlier: World, at: Size) -> Size? {
   )
 }
 
+// Finds a claim of the story that had this claim in an earlier version of this world. If no story
+// has that title now, it's taken to have been retitled, and the claim is found by its words.
+pub fn World.find_story(self, earlier: World, at: Size) -> Size? {
+  source = try earlier.sources.get(at)
+  @sources.find_where(other => other.story == source.story) else @find_claim(earlier, at)
+}
+
 // Finds an event of an earlier version of this world by its name.
 pub fn World.find_event(self, earlier: World, event: Size) -> Size? {
   for key, number in earlier.numbers {

@@ -1,0 +1,47 @@
+// Worlds that several files' tests use.
+
+pub const lagos = """
+  # The Year the Lagoon Came In, by Ngozi Eze
+  [canon] The Great Flood is in 2071
+  [canon] Adaeze is born twenty to thirty years before the Great Flood
+  [canon] The Eko Seawall is finished 3 to 8 years before the Great Flood
+  [legend] Olokun walks Third Mainland Bridge in the same year as the Great Flood
+  # Makoko Rising, by Tunde Bakare
+  [canon] The Makoko Republic is founded 2 to 6 years after the Great Flood
+  [canon] Adaeze is elected at least 35 years after Adaeze is born
+  [canon] Adaeze is elected within 10 years of the Makoko Republic is founded
+  [rejected] The Eko Seawall is finished after the Great Flood
+  # The Last Danfo, by Folake Adeyemi
+  [canon] Baba Sule buys his danfo before the last danfo run
+  [canon] The Sky Ferry opens in the 2080s
+  The last danfo run is at most 2 years before the Sky Ferry opens
+  Adaeze is born in 2060
+  Baba Sule buys his danfo after the Eko Seawall is finished
+  # Salt and Signal, by Ibrahim Lawal
+  Adaeze is elected before the Great Flood
+  The Yaba Oracle wakes 5 to 12 years after the Makoko Republic is founded
+  The Sky Ferry opens before the Makoko Republic is founded
+  Adaeze is born no earlier than 2048
+  The Eko Seawall is finished before 2071
+
+  """
+
+// Each claim fits the canon of `lagos`, but together they're impossible.
+pub const ferryman = """
+  # The Ferryman's Daughter, by Kemi Ojo
+  Kemi is born at least 3 years after the Makoko Republic is founded
+  Kemi pilots the ferry at least 18 years after Kemi is born
+  Kemi pilots the ferry in the same year as the Sky Ferry opens
+  Kemi leaves Lagos after Kemi pilots the ferry
+
+  """
+
+pub const sun_and_sunrise = """
+  # Sun
+  Chidi marries in 2075
+  # Sunrise
+  The war is in 2080
+  # Sun
+  Chidi is probably born in 2050
+
+  """

@@ -1,0 +1,40 @@
+// A world's claims, gathered by the story that they come from.
+import ./claims { Status }
+import ./world { World }
+
+// `places` has the story's claims in file order, wherever they stand.
+pub data Story { title: Text, places: List<Size> } where not places.is_empty()
+
+pub fn Story.count(self, world: World, status: Status) -> Size {
+  @places.count(at => world.status(at) == status)
+}
+
+// Those with waiting claims come first, and each group is ordered by first claim.
+pub fn stories_in(world: World) -> List<Story> {
+  var places = Map<Text, List<Size>>()
+  for at, source in world.sources { places.get_or_insert(source.story, []).push(at) }
+
+  stories = places.map((title, own) => Story { title, places: own })
+  stories.filter(story => story.count(world, :waiting) > 0)
+    + stories.filter(story => story.count(world, :waiting) == 0)
+}
+
+test "a story is all the claims under exactly its title" {
+  world = World.read("""
+    [canon] a in 1
+    # Empty
+    # Sun
+    [legend] b in 2
+    # sun
+    It rained
+    #
+    [rejected] c in 3
+    ## Sun
+    d in 4
+    """)
+  expect stories_in(world) == [
+    Story { title: "Sun", places: [1, 4] },
+    Story { title: "sun", places: [2] },
+    Story { title: "no story given", places: [0, 3] },
+  ]
+}
