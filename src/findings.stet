@@ -4,6 +4,7 @@ import ./history { History }
 import ./review { Review, can_join, is_right_review }
 import ./stories { Story, stories_in }
 import ./timeline { Entry, Reason, is_right_timeline }
+import ./trial { Mark, Trial }
 import ./world { World }
 
 pub type Findings {
@@ -13,6 +14,8 @@ pub type Findings {
   entries: Frozen<List<Entry>>? = none,
   last_reasons: (Size, Frozen<List<Reason>>)? = none,
   story_list: Frozen<List<Story>>? = none,
+  // A trial holds a whole history, so only its mark is kept for every story.
+  marks: Map<Text, Mark> = Map(),
 }
   // What's remembered is right for this world.
   claim every at, known in @contradicted { is_right_mark(known, @world.history, at) }
@@ -68,5 +71,13 @@ pub fn Findings.stories(edit self) -> Frozen<List<Story>> {
 
   answer = Frozen.of(stories_in(@world))
   @story_list = answer
+  answer
+}
+
+pub fn Findings.mark(edit self, title: Str) -> Mark {
+  if @marks.get(title) is some(known) { return known }
+
+  answer = Trial.of(@world, title).mark(@world)
+  @marks[title] = answer
   answer
 }

@@ -2,6 +2,7 @@
 // the search's code.
 import ./claims { Claim, Span, Status, Years }
 import ./history { History }
+import ./world { World }
 
 pub const event_count = 5
 
@@ -93,4 +94,34 @@ pub fn flood_history() -> History {
   history.propose(Claim { event: 2, anchor: 0, gap: Span { least: 2060, most: 2060 } })
   expect history.decide(0, :canon) is none and history.decide(1, :canon) is none
   history
+}
+
+pub const titles = ["Sun", "Moon", "Rain"]
+
+pub type Wording = date | gap | at_least | unreadable
+
+// A line of a generated world. Its numbers are cut down to a few values each, so that claims meet.
+pub data Draft { story: u8, wording: Wording, event: u8, anchor: u8, years: u8, status: u8 }
+
+fn Draft.words(self) -> Text {
+  event = @event % (event_count - 1)
+  anchor = (event + 1 + @anchor % (event_count - 2)) % (event_count - 1)
+  (low, high) = (@years % 4, @years % 4 + @years % 7)
+  match @wording {
+    :date => "e{event} between {2000 + Int(low)} and {2000 + Int(high)}"
+    :gap => "e{event} {low} to {high} years after e{anchor}"
+    :at_least => "e{event} at least {low + 1} years after e{anchor}"
+    :unreadable => "It rained"
+  }
+}
+
+// Most of its claims are waiting, as is any that can't have the status that it was drafted with.
+pub fn drafted_world(drafts: [Draft]) -> World {
+  lines = drafts.map(draft => "# {titles[draft.story % titles.size]}\n{draft.words()}\n")
+  var world = World.read(lines.join(""))
+  for at, draft in drafts {
+    _ = world.decide(at, Status.all.get(draft.status % 8) else :waiting)
+  }
+
+  world
 }

@@ -3,7 +3,7 @@ import extra/term_ui as ui
 import ./app { App }
 import ./claims { Status }
 import ./stories { Story }
-import ./styles { muted }
+import ./styles { bad, doubtful, good, muted }
 import ./world { World }
 
 pub fn show(edit app: App, list_height: ui.Length) {
@@ -27,6 +27,13 @@ pub fn show(edit app: App, list_height: ui.Length) {
 
 fn story_row(edit app: App, story: Story) {
   ui.row(gap: 1, () => {
+    match app.findings.mark(story.title) {
+      :nothing_waiting => ui.label("  ")
+      :passes => ui.label(" ✓", style: good)
+      :unreadable => ui.label(" ?", style: doubtful)
+      :clashes => ui.label(" ✗", style: bad)
+    }
+
     ui.label(story.title, width: :fill)
     ui.label(counts(app.findings.world, story), style: muted)
   })

@@ -11,7 +11,7 @@ import ./styles { bad, good, muted, strong }
 import ./timeline_view
 import ./world_file { WorldFile }
 
-const title = "Admit It to the Canon"
+const program_name = "Admit It to the Canon"
 
 // From this width on, a list and its details go side by side.
 const wide_screen = 130
@@ -69,9 +69,9 @@ fn heading(edit app: App) {
 
   ui.with_size(height: :fixed(1), (columns, _) => {
     // With large counts, the tabs only fit in 80 columns if the spaces between them are left out.
-    has_room = title.size + 2 + tabs.sum(tab => tab.size + 1) <= columns
+    has_room = program_name.size + 2 + tabs.sum(tab => tab.size + 1) <= columns
     ui.row(gap: if has_room { 1 } else { 0 }, () => {
-      ui.label(if has_room { " {title} " } else { title }, style: strong)
+      ui.label(if has_room { " {program_name} " } else { program_name }, style: strong)
       for index, screen in Screen.all {
         ui.row(() => {
           style = if screen == app.screen { Style { reverse: true, bold: true } } else { muted }

@@ -732,3 +732,23 @@ test "find goes to the next story with those words in its title" {
   expect editor.press("/KEMI\r").contains("╭ The Ferryman's Daughter")
   expect editor.press("/quail\r").contains("Nothing in this list has “quail”.")
 }
+
+test "a story is marked as a whole, though the queue ticks each of its claims" {
+  var editor = Editor(lagos + ferryman)
+  queue = editor.press("\x1b[F")
+  for number in 19..=22 { expect queue.contains("✓ #{number} Kemi") }
+
+  screen = editor.press("4")
+  for title in ["The Last Danfo", "Salt and Signal", "The Ferryman's Daughter"] {
+    expect screen.contains("│ ✗ {title}")
+  }
+
+  expect screen.contains("│   The Year the Lagoon") and screen.contains("│   Makoko Rising")
+}
+
+test "a clash outranks a sentence that can't be read, and other stories play no part" {
+  var editor = Editor(sun_and_sunrise + "The war is in 2090\n")
+  screen = editor.press("4")
+  expect has_row(screen, ["? Sun ", "3 waiting"]) and has_row(screen, ["✓ Sunrise", "1 waiting"])
+  expect editor.receive("Chidi marries in 2076\n").contains("✗ Sun ")
+}

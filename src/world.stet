@@ -115,6 +115,16 @@ pub fn World.status(self, at: Size) -> Status {
   }
 }
 
+// The places of a story's claims, wherever they stand.
+pub fn World.claims_of(self, title: Str) -> List<Size> {
+  var places = List<Size>()
+  for at, source in @sources {
+    if source.story == title { places.push(at) }
+  }
+
+  places
+}
+
 // Gives the claim at this place a new status, or returns why it can't have it.
 pub fn World.decide(edit self, at: Size, status: Status) -> Refusal? {
   match @readings[at] {
