@@ -87,6 +87,16 @@ fn App.go_to(edit self, at: Size) {
   @selected[@screen] = at
 }
 
+// Brings up a story's first problem in the queue, or else its first waiting claim.
+pub fn App.open_story(edit self, story: Story) {
+  at = @findings.trial(story.title).problems.first()
+    else story.places.first_where(place => @findings.world.status(place) is :waiting)
+    else return @warn(nothing_waiting)
+  @go_to(at)
+}
+
+const nothing_waiting = "Nothing is waiting in this story."
+
 // Moves to the next row that has the query's text, going round from the end to the start. An empty
 // query repeats the last one.
 pub fn App.find(edit self) {

@@ -3,20 +3,20 @@ import extra/term_ui as ui
 import extra/tui { Run, Style }
 import ./app { App }
 import ./claims { Status }
+import ./clash { is_waiting, waiting_link }
 import ./phrases
 import ./review { Step }
-import ./styles { allowed, bad, good, legendary, muted }
+import ./styles { allowed, bad, doubtful, good, legendary, muted }
 import ./world { World }
 
 // The number, wording and story of the claim at this place.
 pub fn cite(world: World, at: Size, wraps: Bool = true) {
-  source = world.sources[at]
+  cite_with(world, at, Run { text: " — {world.sources[at].story}", style: muted }, wraps)
+}
+
+fn cite_with(world: World, at: Size, origin: Run, wraps: Bool = true) {
   ui.styled_text(
-    [
-      Run { text: "#{at + 1} ", style: muted },
-      Run { text: source.wording },
-      Run { text: " — {source.story}", style: muted },
-    ],
+    [Run { text: "#{at + 1} ", style: muted }, Run { text: world.sources[at].wording }, origin],
     wraps: wraps,
     width: :fill,
   )
@@ -45,7 +45,13 @@ pub fn chain(edit app: App, steps: [Step]) {
 
 // A claim of a chain, and what it lets us conclude.
 pub fn step_rows(world: World, step: Step) {
-  cite(world, world.places[step.at])
+  at = world.places[step.at]
+  if is_waiting(world, step) {
+    cite_with(world, at, Run { text: " {waiting_link}", style: doubtful })
+  } else {
+    cite(world, at)
+  }
+
   conclusion = phrases.when(step.span, step.anchor, world.events)
   ui.text("   ↳ {world.events[step.event]}: {conclusion}", style: allowed)
 }

@@ -107,7 +107,7 @@ fn findings_on(edit app: App, position: Size) {
 }
 
 // The range that's claimed, above the one that's allowed.
-fn comparison(world: World, entry: Claim, range: Span) {
+pub fn comparison(world: World, entry: Claim, range: Span) {
   scale = Scale.of([entry.gap, range])
   for (title, span, style) in [("Claimed", entry.gap, claimed), ("Allowed", range, allowed)] {
     ui.row(gap: 1, () => {

@@ -1,5 +1,6 @@
 // A world, with the answers that the screen has asked for so far. The view runs several times for
 // each key, so they're remembered. A changed world gets new Findings, so they can't go stale.
+import ./clash { Clash }
 import ./history { History }
 import ./review { Review, can_join, is_right_review }
 import ./stories { Story, stories_in }
@@ -16,6 +17,9 @@ pub type Findings {
   story_list: Frozen<List<Story>>? = none,
   // A trial holds a whole history, so only its mark is kept for every story.
   marks: Map<Text, Mark> = Map(),
+  last_trial: (Text, Frozen<Trial>)? = none,
+  // Those of the last trial's clashes that have been on the screen, by position.
+  clashes: Map<Size, Frozen<Clash>> = Map(),
 }
   // What's remembered is right for this world.
   claim every at, known in @contradicted { is_right_mark(known, @world.history, at) }
@@ -79,5 +83,24 @@ pub fn Findings.mark(edit self, title: Str) -> Mark {
 
   answer = Trial.of(@world, title).mark(@world)
   @marks[title] = answer
+  answer
+}
+
+pub fn Findings.trial(edit self, title: Str) -> Frozen<Trial> {
+  if @last_trial is some((tried, known)) and tried == title { return known }
+
+  answer = Frozen.of(Trial.of(@world, title))
+  @last_trial = (title, answer)
+  @clashes.clear()
+  answer
+}
+
+// Explains a claim that clashes in its story's trial.
+pub fn Findings.clash(edit self, position: Size) -> Frozen<Clash> {
+  if @clashes.get(position) is some(known) { return known }
+
+  title = @world.sources[@world.places[position]].story
+  answer = Frozen.of(@trial(title).clash(position))
+  @clashes[position] = answer
   answer
 }

@@ -50,6 +50,20 @@ fn tighten(edit limit: Years?, to: Years) { limit = min(limit else to, to) }
 
 pub fn can_be_true(claims: [Claim]) -> Bool { model_limits(claims) is not none }
 
+// The fewest years by which the claim would have to be loosened for the canon to take it.
+pub fn model_miss(rest: [Claim], entry: Claim) -> Years {
+  var slack: Years = 0
+  loop {
+    gap = Span {
+      least: entry.gap.least.map(least => least - slack),
+      most: entry.gap.most.map(most => most + slack),
+    }
+
+    if can_be_true(rest + [Claim { ..entry, gap }]) { return slack }
+    slack += 1
+  }
+}
+
 pub fn canon_of(history: History) -> List<Claim> {
   history.claims.filter(each => each.status is :canon)
 }

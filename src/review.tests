@@ -1,6 +1,6 @@
 import ./model {
-  can_be_true, canon_of, empty_history, event_count, flood_history, model_limits, model_span,
-  take_step,
+  can_be_true, canon_of, empty_history, event_count, flood_history, model_limits, model_miss,
+  model_span, take_step,
 }
 
 // The steps blame claims that conflict, and each conclusion follows from the steps up to it.
@@ -14,20 +14,6 @@ fn check_steps(history: History, entry: Claim, steps: [Step]) {
   }
 
   expect not can_be_true(used + [entry])
-}
-
-// The fewest years by which the claim would have to be loosened for the canon to take it.
-fn model_miss(rest: [Claim], entry: Claim) -> Years {
-  var slack: Years = 0
-  loop {
-    gap = Span {
-      least: entry.gap.least.map(least => least - slack),
-      most: entry.gap.most.map(most => most + slack),
-    }
-
-    if can_be_true(rest + [Claim { ..entry, gap }]) { return slack }
-    slack += 1
-  }
 }
 
 // Turns what a step concludes into a claim.

@@ -45,3 +45,12 @@ pub const sun_and_sunrise = """
   Chidi is probably born in 2050
 
   """
+
+pub const two_wars = """
+  # Sun
+  The war is in 2080
+  The war is in 2090
+  The peace is after the war
+  The peace is in 2085
+
+  """

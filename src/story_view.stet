@@ -1,9 +1,14 @@
 // The list of stories, and the trial of the one that's selected.
 import extra/term_ui as ui
+import extra/tui { Style }
 import ./app { App }
+import ./citations
+import ./claim_view
 import ./claims { Status }
+import ./phrases
 import ./stories { Story }
-import ./styles { bad, doubtful, good, muted }
+import ./styles { bad, doubtful, good, muted, strong }
+import ./trial { Trial }
 import ./world { World }
 
 pub fn show(edit app: App, list_height: ui.Length) {
@@ -23,6 +28,7 @@ pub fn show(edit app: App, list_height: ui.Length) {
   story = stories[row]
   app.selected[:stories] = story.places[0]
   ui.component("story {story.title}", () => details(edit app, story))
+  if ui.is_pressed(:enter, help: "queue") { app.open_story(story) }
 }
 
 fn story_row(edit app: App, story: Story) {
@@ -48,8 +54,64 @@ fn counts(world: World, story: Story) -> Text {
     .join(", ")
 }
 
+// An item of the details. A story may have thousands, so a problem is only explained once it's on
+// the screen.
+type Item = heading(Text, Style) | gist(at: Size) | problem(at: Size)
+
 fn details(edit app: App, story: Story) {
+  items = items_for(app.findings.trial(story.title))
   ui.panel(story.title, width: :fill, height: :fill, padding: (1, 0), () => {
-    ui.text(counts(app.findings.world, story))
+    ui.scroll_list("trial", items.size, index => match items[index] {
+      :heading(text, style) => ui.text(text, style: style)
+      :gist(at) => gist(edit app, at)
+      :problem(at) => problem(edit app, at)
+    })
   })
+}
+
+fn items_for(trial: Trial) -> List<Item> {
+  tried = trial.passed.size + trial.problems.size
+  if tried == 0 { return [:heading("Nothing is waiting.", muted)] }
+
+  waiting = tried.with_noun("waiting claim", "waiting claims")
+  if trial.problems.is_empty() { return [:heading("✓ Its {waiting} can be admitted.", good)] }
+
+  count = trial.problems.size.with_noun("problem", "problems")
+  var items: List<Item> = [:heading("{count} in its {waiting} (Tab to scroll):", strong)]
+
+  // One chain can fill the panel, so several problems are first given a row each.
+  if trial.problems.size > 1 { items.extend(trial.problems.map(at => Item.gist(at))) }
+  items + trial.problems.map(at => Item.problem(at))
+}
+
+fn gist(edit app: App, at: Size) {
+  world = app.findings.world
+  wording = world.sources[at].wording
+  match world.readings[at] {
+    :unreadable(_, _) => ui.label("? #{at + 1} can't be read: {wording}", style: doubtful)
+    :understood(position) => {
+      miss = phrases.years(app.findings.clash(position).missed_by)
+      ui.label("✗ #{at + 1} misses by {miss}: {wording}", style: bad)
+    }
+  }
+}
+
+fn problem(edit app: App, at: Size) {
+  world = app.findings.world
+  ui.separator()
+
+  // It may be a whole paragraph, so it's cut short to leave room for the reason.
+  ui.column(height: :at_most(5), () => {
+    ui.text("#{at + 1} {world.sources[at].wording}", style: strong)
+  })
+
+  match world.readings[at] {
+    :unreadable(reason, _) => ui.text("? It can't be read: {reason}.", style: doubtful)
+    :understood(position) => {
+      clash = app.findings.clash(position)
+      claim_view.comparison(world, world.history.claims[position], clash.allowed)
+      ui.text("✗ {clash.summary(world)}:", style: bad)
+      for step in clash.steps { citations.step_rows(world, step) }
+    }
+  }
 }

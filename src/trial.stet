@@ -1,6 +1,7 @@
 // Judges a story whole. Its waiting claims are tried in file order, each against the canon and
 // those that passed before it.
 import ./claims { Dating, fits_canon, is_true }
+import ./clash { Clash }
 import ./history { History }
 import ./world { World }
 
@@ -23,6 +24,16 @@ pub fn Trial.of(world: World, title: Str) -> Trial {
   }
 
   Trial { history, passed, problems }
+}
+
+// Explains a problem that can be read. The claims that passed after it play no part.
+pub fn Trial.clash(self, position: Size) -> Clash {
+  var history = copy @history
+  for later in @passed {
+    if later > position { _ = history.decide(later, :waiting) }
+  }
+
+  Clash.of(history, position)
 }
 
 pub type Mark = nothing_waiting | passes | unreadable | clashes

@@ -1,4 +1,22 @@
-import ./model { Draft, can_be_true, canon_of, drafted_world, titles }
+import ./claims { Claim }
+import ./model { Draft, can_be_true, canon_of, drafted_world, model_miss, model_span, titles }
+
+// `accepted` is what the claim was tried against: the canon, and the claims that had `passed`.
+fn check_clash(clash: Clash, entry: Claim, accepted: [Claim], world: World, passed: [Size]) {
+  expect clash.allowed == model_span(accepted, entry.event, entry.anchor)
+  expect clash.missed_by == model_miss(accepted, entry)
+
+  claims = world.history.claims
+  expect clash.steps.all(step => claims[step.at].status is :canon or passed.has(step.at))
+  expect clash.summary(world).contains("canon") == clash.steps.all(step => not passed.has(step.at))
+
+  // The chain accounts for the whole miss, and has no link to spare.
+  links = clash.steps.map(step => claims[step.at])
+  expect clash.missed_by == model_miss(links, entry)
+  for spared in 0..links.size {
+    expect can_be_true(links[..spared] + links[spared + 1..] + [entry])
+  }
+}
 
 // Checks a story's trial against the ticket's words.
 fn check_trial(world: World, title: Str) {
@@ -21,6 +39,7 @@ fn check_trial(world: World, title: Str) {
     } else {
       problems.push(at)
       has_clash = true
+      check_clash(trial.clash(position), entry, accepted, world, passed)
     }
   }
 

@@ -3,7 +3,7 @@ import io
 import system { FakeDisk }
 import ./claims { Status }
 import ./old_files { OldFiles }
-import ./samples { ferryman, lagos, sun_and_sunrise }
+import ./samples { ferryman, lagos, sun_and_sunrise, two_wars }
 
 with Fs, Disk, FileInfo = FakeDisk.new()
 
@@ -751,4 +751,74 @@ test "a clash outranks a sentence that can't be read, and other stories play no 
   screen = editor.press("4")
   expect has_row(screen, ["? Sun ", "3 waiting"]) and has_row(screen, ["✓ Sunrise", "1 waiting"])
   expect editor.receive("Chidi marries in 2076\n").contains("✗ Sun ")
+}
+
+const kemi = "4{down}{down}"
+
+test "a clash in a story has its ranges, its miss and its chain, with the waiting links marked" {
+  var editor = Editor(lagos + ferryman, size: (80, 50))
+  screen = editor.press(kemi)
+  expect reads(screen, [
+    "1 problem in its 4 waiting claims",
+    "#21 Kemi pilots the ferry in the same year as the Sky Ferry opens",
+    "Claimed",
+    "the same year as “The Sky Ferry opens”",
+    "Allowed",
+    "at least 5 years after “The Sky Ferry opens”",
+    "It misses by 5 years, because of 5 claims, with 2 from this story:",
+    "#10 The Sky Ferry opens in the 2080s — The Last Danfo",
+    "#1 The Great Flood is in 2071 — The Year",
+    "#5 The Makoko Republic",
+    "#19 Kemi is born at least 3 years after the Makoko Republic is founded (waiting, this story)",
+    "#20 Kemi pilots the ferry at least 18 years after Kemi is born (waiting, this story)",
+  ])
+  expect screen.count("(waiting,") == 2 and not screen.contains("misses the canon")
+}
+
+test "at 80 by 24, scrolling reaches every link of a chain" {
+  var editor = Editor(lagos + ferryman)
+  var seen = editor.press(kemi + "\t")
+  for _ in 0..8 { seen.add(editor.press(down)) }
+  for number in [1, 5, 10, 19, 20] { expect seen.contains("│ #{number} ") }
+}
+
+test "a story's problems are shown at once" {
+  var editor = Editor(lagos)
+  expect reads(editor.press("4{down}"), [
+    "2 problems in its 5 waiting claims",
+    "✗ #14 misses by 6 years",
+    "✗ #16 misses by 4 years",
+    "It misses the canon by 6 years",
+  ])
+}
+
+test "a problem doesn't count against the claims after it" {
+  var editor = Editor(two_wars)
+  expect reads(editor.press("4"), [
+    "✗ Sun",
+    "1 problem in its 4 waiting claims",
+    "#2 The war is in 2090",
+    "It misses by 10 years, because of 1 claim,",
+    "#1 The war is in 2080 (waiting, this story)",
+  ])
+}
+
+test "a story's claim that can't be read has its reason" {
+  var editor = Editor(sun_and_sunrise)
+  expect reads(editor.press("4"), ["? Sun", "#3 Chidi is probably", "? It can't be read:", "Chidi"])
+}
+
+test "Enter shows a story's first problem in the queue, or else its first waiting claim" {
+  var editor = Editor(lagos + ferryman)
+  expect editor.press(kemi + each("", "\t") + "\r").contains("╭ #21 · ")
+  expect editor.press("r").contains("#21 is rejected.")
+  expect editor.press("4").contains("✓ The Ferryman's Daughter")
+  expect editor.press("\r").contains("╭ #19 · ")
+  expect editor.press("4{down}\r").contains("Nothing is waiting in this story.")
+}
+
+test "after Enter on a story, the keys act on the claim and not on a link of its chain" {
+  var editor = Editor(lagos)
+  expect editor.press(each("", "{down}\t") + "4" + each("", "\t") + "\r").contains("╭ #12 · ")
+  expect editor.press("r").contains("#12 is rejected.")
 }
