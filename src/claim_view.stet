@@ -137,12 +137,13 @@ fn effect_list(world: World, effects: [Effect]) {
     "✓ It fits the canon, and narrows {effects.size.with_noun("date", "dates")}:",
     style: good,
   )
-  ui.scroll_list("effects", effects.size, index => {
-    effect = effects[index]
-    ui.styled_text([
-      Run { text: "{world.events[effect.event]}: " },
-      Run { text: "{phrases.dates(effect.without)} → ", style: muted },
-      Run { text: phrases.dates(effect.within), style: claimed },
-    ])
-  })
+  ui.scroll_list("effects", effects.size, index => effect_row(world, effects[index]))
+}
+
+pub fn effect_row(world: World, effect: Effect) {
+  ui.styled_text([
+    Run { text: "{world.events[effect.event]}: " },
+    Run { text: "{phrases.dates(effect.without)} → ", style: muted },
+    Run { text: phrases.dates(effect.within), style: claimed },
+  ])
 }

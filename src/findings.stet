@@ -2,6 +2,7 @@
 // each key, so they're remembered. A changed world gets new Findings, so they can't go stale.
 import ./clash { Clash }
 import ./history { History }
+import ./outlook { Outlook }
 import ./review { Review, can_join, is_right_review }
 import ./stories { Story, stories_in }
 import ./timeline { Entry, Reason, is_right_timeline }
@@ -20,6 +21,7 @@ pub type Findings {
   last_trial: (Text, Frozen<Trial>)? = none,
   // Those of the last trial's clashes that have been on the screen, by position.
   clashes: Map<Size, Frozen<Clash>> = Map(),
+  last_outlook: (Text, Frozen<Outlook>)? = none,
 }
   // What's remembered is right for this world.
   claim every at, known in @contradicted { is_right_mark(known, @world.history, at) }
@@ -102,5 +104,14 @@ pub fn Findings.clash(edit self, position: Size) -> Frozen<Clash> {
   title = @world.sources[@world.places[position]].story
   answer = Frozen.of(@trial(title).clash(position))
   @clashes[position] = answer
+  answer
+}
+
+pub fn Findings.outlook(edit self, title: Str) -> Frozen<Outlook> {
+  if @last_outlook is some((tried, known)) and tried == title { return known }
+
+  trial = @trial(title)
+  answer = Frozen.of(Outlook.of(@world, trial))
+  @last_outlook = (title, answer)
   answer
 }

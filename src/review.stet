@@ -46,11 +46,14 @@ pub fn Review.of(history: History, at: Size) -> Review {
   proof is_implied_when_included(entry, allowed, rest)
   if entry.gap.includes(allowed) { return Review { allowed, verdict: :follows } }
 
-  Review { allowed, verdict: :fits(effects_of(entry, without, dates_of_all(trial))) }
+  // The claim's own events come first.
+  var effects = effects_of(without, dates_of_all(trial))
+  effects.sort_by(effect => not entry.mentions(effect.event))
+  Review { allowed, verdict: :fits(effects) }
 }
 
-// Lists the events whose years differ. The claim's own events come first.
-fn effects_of(entry: Claim, without: [Dates], within: [Dates]) -> List<Effect> {
+// Lists the events whose years differ.
+pub fn effects_of(without: [Dates], within: [Dates]) -> List<Effect> {
   require without.size == within.size
 
   claim every effect in result {
@@ -71,7 +74,6 @@ fn effects_of(entry: Claim, without: [Dates], within: [Dates]) -> List<Effect> {
     }
   }
 
-  effects.sort_by(effect => not entry.mentions(effect.event))
   effects
 }
 
@@ -192,7 +194,12 @@ spec fn is_implied(entry: Claim, claims: [Claim]) -> Bool {
 }
 
 // Each effect has an event's exact years in two canons, and any other event has the same in both.
-spec fn are_effects(effects: [Effect], event_count: Int, before: [Claim], after: [Claim]) -> Bool {
+pub spec fn are_effects(
+  effects: [Effect],
+  event_count: Int,
+  before: [Claim],
+  after: [Claim],
+) -> Bool {
   (every effect in effects {
     is_exact(effect.without, before, effect.event, calendar)
       and is_exact(effect.within, after, effect.event, calendar)

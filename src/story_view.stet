@@ -5,7 +5,9 @@ import ./app { App }
 import ./citations
 import ./claim_view
 import ./claims { Status }
+import ./outlook { Outlook }
 import ./phrases
+import ./review { Effect }
 import ./stories { Story }
 import ./styles { bad, doubtful, good, muted, strong }
 import ./trial { Trial }
@@ -56,20 +58,35 @@ fn counts(world: World, story: Story) -> Text {
 
 // An item of the details. A story may have thousands, so a problem is only explained once it's on
 // the screen.
-type Item = heading(Text, Style) | gist(at: Size) | problem(at: Size)
+type Item =
+  | heading(Text, Style)
+  | rule
+  | gist(at: Size)
+  | problem(at: Size)
+  | effect(Effect)
+  | new_event(Size)
 
 fn details(edit app: App, story: Story) {
-  items = items_for(app.findings.trial(story.title))
+  trial = app.findings.trial(story.title)
+  var items = trial_items(trial)
+  if not trial.passed.is_empty() {
+    items.extend(outlook_items(app.findings.outlook(story.title), trial.passed.size))
+  }
+
+  world = app.findings.world
   ui.panel(story.title, width: :fill, height: :fill, padding: (1, 0), () => {
     ui.scroll_list("trial", items.size, index => match items[index] {
       :heading(text, style) => ui.text(text, style: style)
+      :rule => ui.separator()
       :gist(at) => gist(edit app, at)
       :problem(at) => problem(edit app, at)
+      :effect(effect) => claim_view.effect_row(world, effect)
+      :new_event(event) => ui.text("“{world.events[event]}”", style: muted)
     })
   })
 }
 
-fn items_for(trial: Trial) -> List<Item> {
+fn trial_items(trial: Trial) -> List<Item> {
   tried = trial.passed.size + trial.problems.size
   if tried == 0 { return [:heading("Nothing is waiting.", muted)] }
 
@@ -82,6 +99,26 @@ fn items_for(trial: Trial) -> List<Item> {
   // One chain can fill the panel, so several problems are first given a row each.
   if trial.problems.size > 1 { items.extend(trial.problems.map(at => Item.gist(at))) }
   items + trial.problems.map(at => Item.problem(at))
+}
+
+fn outlook_items(outlook: Outlook, passed: Size) -> List<Item> {
+  subject = "Its {passed.with_noun("passing claim", "passing claims")}"
+  dates = outlook.effects.size.with_noun("date", "dates")
+  var items: List<Item> = [:rule]
+  if outlook.effects.is_empty() {
+    items.push(:heading("{subject} would narrow no calendar date.", strong))
+  } else {
+    items.push(:heading("{subject} would narrow {dates}:", strong))
+    items.extend(outlook.effects.map(effect => Item.effect(effect)))
+  }
+
+  if not outlook.new_events.is_empty() {
+    events = outlook.new_events.size.with_noun("event", "events")
+    items.push(:heading("{events} would be new to the canon:", strong))
+    items.extend(outlook.new_events.map(event => Item.new_event(event)))
+  }
+
+  items
 }
 
 fn gist(edit app: App, at: Size) {

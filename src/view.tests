@@ -679,7 +679,7 @@ test "whatever others save, the counts are those of crossing off matching lines"
 
 // Whether the screen has all of these, in order, however its lines are wrapped.
 fn reads(screen: Str, parts: [Str]) -> Bool {
-  has_row(screen.replace("│", " ").words().list().join(" "), parts)
+  has_row(screen.replace("│", " ").replace("┃", " ").words().list().join(" "), parts)
 }
 
 test "stories are listed with their counts, and those with waiting claims come first" {
@@ -821,4 +821,27 @@ test "after Enter on a story, the keys act on the claim and not on a link of its
   var editor = Editor(lagos)
   expect editor.press(each("", "{down}\t") + "4" + each("", "\t") + "\r").contains("╭ #12 · ")
   expect editor.press("r").contains("#12 is rejected.")
+}
+
+test "a story's passing claims narrow dates together, and its new events are pointed out" {
+  var editor = Editor(lagos + ferryman)
+  expect reads(editor.press(kemi + "\rr4"), [
+    "✓ Its 3 waiting claims can be admitted.",
+    "Its 3 passing claims would narrow 3 dates:",
+    "Kemi is born: any year → 2076 or later",
+    "Kemi pilots the ferry: any year → 2094 or later",
+    "Kemi leaves Lagos: any year → 2095 or later",
+    "3 events would be new to the canon: “Kemi is born” “Kemi pilots the ferry” “Kemi leaves Lagos”",
+  ])
+}
+
+test "a story with problems also shows what the rest of it would do" {
+  var editor = Editor(lagos)
+  expect reads(editor.press("4{down}\t\x1b[F"), [
+    "Its 3 passing claims would narrow 3 dates:",
+    "Adaeze is born: 2041 to 2051 → 2048 to 2051",
+    "Adaeze is elected: 2076 to 2087 → 2083 to 2087",
+    "The Yaba Oracle wakes: any year → 2078 to 2089",
+    "1 event would be new to the canon: “The Yaba Oracle wakes”",
+  ])
 }
