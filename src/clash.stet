@@ -26,10 +26,9 @@ pub fn is_waiting(world: World, link: Step) -> Bool {
 pub fn Clash.summary(self, world: World) -> Text {
   miss = phrases.years(@missed_by)
   cause = @steps.size.with_noun("claim", "claims")
-  waiting = @steps.count(link => is_waiting(world, link))
-  if waiting == 0 {
-    "It misses the canon by {miss}, because of {cause}"
+  if @steps.any(link => is_waiting(world, link)) {
+    "It misses by {miss}, because of {cause}"
   } else {
-    "It misses by {miss}, because of {cause}, with {waiting} from this story"
+    "It misses the canon by {miss}, because of {cause}"
   }
 }

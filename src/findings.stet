@@ -111,7 +111,7 @@ pub fn Findings.outlook(edit self, title: Str) -> Frozen<Outlook> {
   if @last_outlook is some((tried, known)) and tried == title { return known }
 
   trial = @trial(title)
-  answer = Frozen.of(Outlook.of(@world, trial))
+  answer = Frozen.of(Outlook.of(@world, title, trial))
   @last_outlook = (title, answer)
   answer
 }

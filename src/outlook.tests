@@ -1,8 +1,8 @@
-import ./model { Draft, canon_of, drafted_world, model_span, titles }
+import ./model { Draft, can_be_true, canon_of, drafted_world, model_span, titles }
 
 fn check_outlook(world: World, title: Str) {
   trial = Trial.of(world, title)
-  outlook = Outlook.of(world, trial)
+  outlook = Outlook.of(world, title, trial)
   now = canon_of(world.history)
   then = now + trial.passed.map(at => world.history.claims[at])
 
@@ -16,9 +16,43 @@ fn check_outlook(world: World, title: Str) {
   }
 
   expect outlook.effects == effects and outlook.new_events.sorted() == new_events
+
+  var shut = List<Size>()
+  for position, entry in world.history.claims {
+    if entry.status is not :waiting or world.sources[world.places[position]].story == title {
+      continue
+    }
+
+    if can_be_true(now + [entry]) and not can_be_true(then + [entry]) { shut.push(position) }
+  }
+
+  expect outlook.shut_out == shut
 }
 
 test "every story's outlook agrees with the model" (drafts: List<Draft>) {
   world = drafted_world(drafts)
   for title in titles { check_outlook(world, title) }
+}
+
+test "a claim is shut out by way of events that only the story names, or that only the canon does" {
+  world = World.read(
+    """
+      [canon] a before b
+      [canon] c before d
+      # Sun
+      b before link
+      link before c
+      x before y
+      # Moon
+      d before a
+      a after d
+      d 3 years after a
+      d 4 years after a
+      b before a
+      y before x
+      """
+      + "\nd before a".repeat(10)
+  )
+  shut = Outlook.of(world, "Sun", Trial.of(world, "Sun")).shut_out
+  expect shut == [5, 6, 7] + List<Size>.filled_by(11, index => 10 + index)
 }

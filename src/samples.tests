@@ -54,3 +54,13 @@ pub const two_wars = """
   The peace is in 2085
 
   """
+
+pub const sun_and_moon = """
+  [canon] The flood is in the 2070s
+  # Sun
+  The flood is before 2073
+  # Moon
+  The flood is after 2075
+  The flood is in 2090
+
+  """

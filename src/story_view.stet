@@ -65,6 +65,7 @@ type Item =
   | problem(at: Size)
   | effect(Effect)
   | new_event(Size)
+  | shut_out(position: Size)
 
 fn details(edit app: App, story: Story) {
   trial = app.findings.trial(story.title)
@@ -82,6 +83,7 @@ fn details(edit app: App, story: Story) {
       :problem(at) => problem(edit app, at)
       :effect(effect) => claim_view.effect_row(world, effect)
       :new_event(event) => ui.text("“{world.events[event]}”", style: muted)
+      :shut_out(position) => citations.cite(world, world.places[position])
     })
   })
 }
@@ -116,6 +118,14 @@ fn outlook_items(outlook: Outlook, passed: Size) -> List<Item> {
     events = outlook.new_events.size.with_noun("event", "events")
     items.push(:heading("{events} would be new to the canon:", strong))
     items.extend(outlook.new_events.map(event => Item.new_event(event)))
+  }
+
+  if outlook.shut_out.is_empty() {
+    items.push(:heading("Nothing in another story would be shut out.", muted))
+  } else {
+    others = outlook.shut_out.size.with_noun("waiting claim", "waiting claims")
+    items.push(:heading("Elsewhere, {others} would be shut out:", doubtful))
+    items.extend(outlook.shut_out.map(position => Item.shut_out(position)))
   }
 
   items

@@ -3,7 +3,7 @@ import io
 import system { FakeDisk }
 import ./claims { Status }
 import ./old_files { OldFiles }
-import ./samples { ferryman, lagos, sun_and_sunrise, two_wars }
+import ./samples { ferryman, lagos, sun_and_moon, sun_and_sunrise, two_wars }
 
 with Fs, Disk, FileInfo = FakeDisk.new()
 
@@ -765,7 +765,7 @@ test "a clash in a story has its ranges, its miss and its chain, with the waitin
     "the same year as “The Sky Ferry opens”",
     "Allowed",
     "at least 5 years after “The Sky Ferry opens”",
-    "It misses by 5 years, because of 5 claims, with 2 from this story:",
+    "It misses by 5 years, because of 5 claims:",
     "#10 The Sky Ferry opens in the 2080s — The Last Danfo",
     "#1 The Great Flood is in 2071 — The Year",
     "#5 The Makoko Republic",
@@ -798,7 +798,7 @@ test "a problem doesn't count against the claims after it" {
     "✗ Sun",
     "1 problem in its 4 waiting claims",
     "#2 The war is in 2090",
-    "It misses by 10 years, because of 1 claim,",
+    "It misses by 10 years, because of 1 claim:",
     "#1 The war is in 2080 (waiting, this story)",
   ])
 }
@@ -843,5 +843,21 @@ test "a story with problems also shows what the rest of it would do" {
     "Adaeze is elected: 2076 to 2087 → 2083 to 2087",
     "The Yaba Oracle wakes: any year → 2078 to 2089",
     "1 event would be new to the canon: “The Yaba Oracle wakes”",
+    "Nothing in another story would be shut out.",
   ])
+}
+
+test "a story warns of the waiting claims that it would shut out" {
+  var editor = Editor(sun_and_moon)
+  var screen = editor.press("4")
+  expect reads(screen, [
+    "✓ Sun",
+    "✗ Moon",
+    "1 waiting claim would be shut out: #3 The flood is after 2075 — Moon",
+  ])
+  expect not screen.contains("#4")
+
+  expect editor.press(down).contains("It misses the canon by 11 years")
+  screen = editor.press("\t\x1b[F")
+  expect reads(screen, ["1 waiting claim would be shut out: #2 The flood is before 2073 — Sun"])
 }

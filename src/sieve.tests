@@ -1,0 +1,16 @@
+import ./model { Draft, can_be_true, canon_of, drafted_world }
+
+test "every claim is sorted as the model says, whichever events are searched from" (
+  drafts: List<Draft>,
+  choices: List<u8>,
+) {
+  history = drafted_world(drafts).history
+  positions = List<Size>.filled_by(history.claims.size, at => at)
+  events = choices.first_items(3).map(choice => Size(choice % history.years.size))
+  var sieve = Sieve.of(history, positions, events)
+  sieve.finish(history)
+
+  fitting = positions.filter(at => can_be_true(canon_of(history) + [history.claims[at]]))
+  expect sieve.fitting.sorted() == fitting
+  expect sieve.clashing.sorted() == positions.filter(at => not fitting.has(at))
+}
