@@ -1,11 +1,10 @@
 // The state of the interface, and what the editor can do to it.
-import ./claims { Claim, Status }
+import ./claims { Status }
 import ./decisions { Changes }
 import ./findings { Findings }
-import ./review { can_join }
 import ./sentence { folded }
 import ./stories { Story }
-import ./world { Source, World, unknown_story }
+import ./world { Source, Statuses, World, can_decide, is_decided, unknown_story }
 import ./world_file { WorldFile }
 
 pub table Screen | title: Str | key: Char {
@@ -21,8 +20,8 @@ fn screen_for(status: Status) -> Screen {
 
 pub data Notice { text: Text, is_warning: Bool = false }
 
-// The status that a claim had before a decision.
-data Undo { at: Size, status: Status }
+// The statuses that a step's claims had before it.
+data Undo { statuses: Frozen<Statuses> }
 
 // A claim that's being typed. `replaces` is the claim that it rewords, as that was at the start.
 pub data Form {
@@ -127,19 +126,20 @@ fn App.row_text(self, row: Size) -> Text {
 
 pub fn App.decide(edit self, at: Size, status: Status) {
   before = @findings.world.status(at)
-  if status == before or not @set_status(at, status) { return }
+  if status == before or not @set_statuses(Map.of_pairs([(at, status)])) { return }
 
-  @undos.push(Undo { at, status: before })
+  @undos.push(Undo { statuses: Frozen.of(Map.of_pairs([(at, before)])) })
   @notice = Notice { text: "#{at + 1} {outcome(status)}." }
 }
 
 pub fn App.undo(edit self) {
   last = @undos.last() else return @warn("There's no decision to undo.")
-  if not @set_status(last.at, last.status) { return }
+  if not @set_statuses(last.statuses) { return }
 
   _ = @undos.pop()
-  @go_to(last.at)
-  @notice = Notice { text: "Undone: #{last.at + 1} {outcome(last.status)}." }
+  first = last.statuses.keys()[0]
+  @go_to(first)
+  @notice = Notice { text: "Undone: #{first + 1} {outcome(@findings.world.status(first))}." }
 }
 
 pub fn App.start_claim(edit self) {
@@ -177,7 +177,7 @@ pub fn App.submit_form(edit self) {
   @follow_cursors(world)
 
   // An undo mustn't restore a decision that was made about other words.
-  @undos.retain(undo => undo.at != place)
+  @undos.retain(undo => not undo.statuses.has(place))
   @form = none
   @go_to(place)
 }
@@ -189,56 +189,35 @@ table outcome(status: Status) -> Str {
   :rejected => "is rejected"
 }
 
-// Returns whether it was done. If it wasn't, the editor is told why.
-fn App.set_status(edit self, at: Size, status: Status) -> Bool {
-  require at < @findings.world.readings.size
-
-  // What's saved and shown is the world that the editor saw, with just that one status changed.
+// Gives all of these claims their statuses, or none of them. Returns whether it was done. If it
+// wasn't, the editor is told why.
+fn App.set_statuses(edit self, statuses: Statuses) -> Bool {
+  // What's saved and shown is the world that the editor saw, with just those statuses changed.
   claim if result {
     last WorldFile.save(_, saved) returned _
       and identical(saved, @findings.world.value)
-      and is_decided(saved, old @findings.world.value, at, status)
+      and is_decided(saved, old @findings.world.value, statuses)
   }
 
-  // All that's turned away is an admission that can't be true, and an admission or a legend that
+  // All that's turned away is admissions that can't be true, and an admission or a legend that
   // can't be read. Anything else is done if it can be saved.
   claim result == (WorldFile.save returned _)
-  claim if WorldFile.save never called {
-    before = old @findings.world.history.claims
-    match (old @findings.world.readings)[at] {
-      :understood(position) => status is :canon and not can_join(before[position], before)
-      :unreadable(_, _) => status is :canon | :legend
-    }
-  }
+  claim if WorldFile.save never called { not can_decide(old @findings.world.value, statuses) }
 
-  var world = copy @findings.world.value
-  if world.decide(at, status) is some(refusal) {
-    @warn(match refusal {
-      :contradicted => "#{at + 1} contradicts the canon, so it can't be admitted."
-      :unreadable(reason) => "#{at + 1} can't be read: {reason}."
+  world = @findings.world.with_statuses(statuses) catch refused {
+    number = "#{refused.at + 1}"
+    @warn(match refused.refusal {
+      :unreadable(reason) => "{number} can't be read: {reason}."
+      :contradicted if statuses.size == 1 =>
+        "{number} contradicts the canon, so it can't be admitted."
+      :contradicted =>
+        "Nothing was changed: {number} can't be true with the rest of its story and the canon."
     })
 
     return false
   }
 
   @commit(world)
-}
-
-// The claim at this place has this status, and the other claims are as they were. One that can't be
-// read is only ever waiting or rejected, and leaves the history alone.
-spec fn is_decided(after: World, before: World, at: Size, status: Status) -> Bool {
-  claims = before.history.claims
-  after.sources == before.sources and match before.readings.get(at) {
-    some(:understood(position)) => position < claims.size
-      and after.history.claims
-        == claims.with_item_at(position, Claim { ..claims[position], status })
-      and after.readings == before.readings
-    some(:unreadable(reason, _)) => status is :waiting | :rejected
-      and after.history.claims == claims
-      and after.readings
-        == before.readings.with_item_at(at, :unreadable(reason, status is :rejected))
-    none => false
-  }
 }
 
 // Every change goes through here, and only reaches the screen once it has been saved.

@@ -7,7 +7,7 @@
 //
 // People edit this file too, so a change rewrites only the line that it's about.
 import unicode
-import ./claims { Claim, Status, calendar }
+import ./claims { Claim, Dating, Status, calendar, is_true }
 import ./history { Contradiction, History }
 import ./sentence { Name, Sentence }
 
@@ -45,6 +45,11 @@ pub fn BadLine.message(self) -> Text { "line {@number}: {@reason}" }
 
 // Why a claim can't be given a status.
 pub type Refusal = contradicted | unreadable(reason: Text)
+
+pub data Refused { at: Size, refusal: Refusal }
+
+// The status to give each of some claims, by place.
+pub type Statuses = Map<Size, Status>
 
 pub const unknown_story = "no story given"
 
@@ -140,6 +145,61 @@ pub fn World.decide(edit self, at: Size, status: Status) -> Refusal? {
   source = @sources[at]
   @lines[source.line] = marked(status, source.wording)
   none
+}
+
+// Returns the world with all of these statuses given, or fails with a claim that can't have its
+// own. Admissions are tried in the order given.
+pub fn World.with_statuses(self, statuses: Statuses) -> World fails Refused {
+  require statuses.all((at, _) => at < @sources.size)
+
+  claim if succeeds { is_decided(result, self, statuses) } else { not can_decide(self, statuses) }
+
+  // Admissions come last, so that a claim that's leaving the canon can't block one.
+  var world = copy self
+  for at, status in statuses {
+    if status is :canon { continue }
+    if world.decide(at, status) is some(refusal) { fail Refused { at, refusal } }
+  }
+
+  for at, status in statuses {
+    if status is not :canon { continue }
+    if world.decide(at, status) is some(refusal) { fail Refused { at, refusal } }
+  }
+
+  world
+}
+
+// These claims have these statuses, and all the others are as they were. One that can't be read is
+// only ever waiting or rejected, and leaves the history alone.
+pub spec fn is_decided(after: World, before: World, statuses: Statuses) -> Bool {
+  after.sources == before.sources
+    and after.places == before.places
+    and every at, reading in before.readings {
+      match reading {
+        :understood(position) => before.history.claims.get(position) is some(entry)
+          and after.readings.get(at) == reading
+          and after.history.claims.get(position)
+            == Claim { ..entry, status: statuses.get(at) else entry.status }
+        :unreadable(reason, _) => match statuses.get(at) {
+          some(status) => status is :waiting | :rejected
+            and after.readings.get(at) == :unreadable(reason, status is :rejected)
+          none => after.readings.get(at) == reading
+        }
+      }
+    }
+}
+
+// With these statuses, the canon and the legends could all be read, and the canon could be true.
+pub spec fn can_decide(world: World, statuses: Statuses) -> Bool {
+  any dating: Dating {
+    every at, reading in world.readings {
+      match reading {
+        :understood(position) => world.history.claims.get(position) is some(entry)
+          and ((statuses.get(at) else entry.status) is not :canon or is_true(entry, dating.years))
+        :unreadable(_, _) => statuses.get(at) is not some(:canon | :legend)
+      }
+    }
+  }
 }
 
 // Returns the world with one more claim in its queue, at the end of the file.

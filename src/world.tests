@@ -1,3 +1,4 @@
+import ./model { Draft, drafted_world }
 import ./claims { Span }
 
 const story = """
@@ -38,6 +39,35 @@ test "what's saved reads back the same" (steps: List<(u8, Status)>) {
     saved = World.read(world.text())
     expect saved.history.claims == world.history.claims and saved.sources == world.sources
   }
+}
+
+test "several statuses are given just when the file could hold them all" (
+  drafts: List<Draft>,
+  changes: List<(u8, Status)>,
+) {
+  world = drafted_world(drafts)
+  if world.sources.is_empty() { return }
+
+  statuses = Map.of(changes, ((choice, status)) => (Size(choice % world.sources.size), status))
+  var lines = copy world.lines
+  for at, status in statuses {
+    lines[world.sources[at].line] = "[{status.name}] {world.sources[at].wording}"
+  }
+
+  by_hand = World.read(joined(lines)) catch _ {
+    expect world.with_statuses(statuses) fails Refused { .. }
+    return
+  }
+
+  decided = world.with_statuses(statuses)
+  expect decided.text() == by_hand.text() and decided.readings == by_hand.readings
+  expect decided.history.claims == by_hand.history.claims
+}
+
+test "a claim that's leaving the canon doesn't block one that's entering it" {
+  world = World.read("war in 2080\n[canon] war in 2090\n")
+  expect world.with_statuses(Map.of_pairs([(0, :canon), (1, :legend)])).text()
+    == "[canon] war in 2080\n[legend] war in 2090\n"
 }
 
 // What may be written where a claim should be.
