@@ -3,7 +3,7 @@ import ./claims { Status }
 import ./decisions { Changes }
 import ./findings { Findings }
 import ./sentence { folded }
-import ./stories { Story }
+import ./stories { Story, are_changes_for, changes_for }
 import ./world { Source, Statuses, World, can_decide, is_decided, unknown_story }
 import ./world_file { WorldFile }
 
@@ -21,7 +21,7 @@ fn screen_for(status: Status) -> Screen {
 pub data Notice { text: Text, is_warning: Bool = false }
 
 // The statuses that a step's claims had before it.
-data Undo { statuses: Frozen<Statuses> }
+data Undo { statuses: Frozen<Statuses>, is_on_story: Bool }
 
 // A claim that's being typed. `replaces` is the claim that it rewords, as that was at the start.
 pub data Form {
@@ -125,21 +125,56 @@ fn App.row_text(self, row: Size) -> Text {
 }
 
 pub fn App.decide(edit self, at: Size, status: Status) {
-  before = @findings.world.status(at)
-  if status == before or not @set_statuses(Map.of_pairs([(at, status)])) { return }
+  if status == @findings.world.status(at) { return }
+  if @take_step(Map.of_pairs([(at, status)]), is_on_story: false) {
+    @notice = Notice { text: "#{at + 1} {outcome(status)}." }
+  }
+}
 
-  @undos.push(Undo { statuses: Frozen.of(Map.of_pairs([(at, before)])) })
-  @notice = Notice { text: "#{at + 1} {outcome(status)}." }
+// Decides all of a story's waiting claims, or with :waiting, withdraws all its decided ones.
+pub fn App.decide_story(edit self, title: Str, status: Status) {
+  claim before App.set_statuses(_, statuses) {
+    are_changes_for(statuses, old @findings.world.value, title, status)
+  }
+
+  changes = changes_for(@findings.world, title, status)
+  if changes.is_empty() {
+    return @warn(
+      if status is :waiting { "Nothing is decided in this story." } else { nothing_waiting }
+    )
+  }
+
+  if @take_step(changes, is_on_story: true) {
+    @notice = Notice {
+      text: "{changes.size.with_noun("claim", "claims")} {story_outcome(status)}.",
+    }
+  }
+}
+
+// Makes a change that one undo takes back. Returns whether it was made.
+fn App.take_step(edit self, statuses: Statuses, is_on_story: Bool) -> Bool {
+  before = Map.of(statuses.keys(), at => (at, @findings.world.status(at)))
+  if not @set_statuses(statuses) { return false }
+
+  @undos.push(Undo { statuses: Frozen.of(before), is_on_story })
+  true
 }
 
 pub fn App.undo(edit self) {
   last = @undos.last() else return @warn("There's no decision to undo.")
+  changed = last.statuses.count((at, status) => @findings.world.status(at) != status)
   if not @set_statuses(last.statuses) { return }
 
   _ = @undos.pop()
   first = last.statuses.keys()[0]
-  @go_to(first)
-  @notice = Notice { text: "Undone: #{first + 1} {outcome(@findings.world.status(first))}." }
+  if last.is_on_story {
+    @screen = :stories
+    @selected[:stories] = first
+    @notice = Notice { text: "Undone: {changed.with_noun("claim", "claims")} changed back." }
+  } else {
+    @go_to(first)
+    @notice = Notice { text: "Undone: #{first + 1} {outcome(@findings.world.status(first))}." }
+  }
 }
 
 pub fn App.start_claim(edit self) {
@@ -187,6 +222,13 @@ table outcome(status: Status) -> Str {
   :canon    => "is in the canon"
   :legend   => "is a legend"
   :rejected => "is rejected"
+}
+
+table story_outcome(status: Status) -> Str {
+  :waiting  => "returned to the queue"
+  :canon    => "admitted to the canon"
+  :legend   => "recorded as legend"
+  :rejected => "rejected"
 }
 
 // Gives all of these claims their statuses, or none of them. Returns whether it was done. If it

@@ -62,6 +62,44 @@ test "whatever fails, the file stays whole, and a decision that was shown is kep
   })
 }
 
+const pair = "# Pair\nthe war in 2080\nthe peace after the war\n"
+
+test "whatever fails, a story is admitted whole or not at all" with scenarios {
+  scenarios.run(main.main, autostart: false, () => {
+    write_file("world.txt", pair)
+    editor = open_editor()
+    simulate(() => {
+      editor.type_text("4a")
+      wait(500ms)
+    })
+
+    was_shown = shows(editor, "2 claims admitted")
+    power_loss()
+    expect read_file("world.txt") == pair.replace("\nthe", "\n[canon] the")
+      or (read_file("world.txt") == pair and not was_shown)
+  })
+}
+
+test "of two editors who decide one story at once, just one succeeds, and wholly" with scenarios {
+  scenarios.run(main.main, autostart: false, () => {
+    write_file("world.txt", pair)
+    first = open_editor()
+    second = open_editor()
+    first.type_text("4a")
+    second.type_text("4r")
+    wait(500ms)
+
+    (loser, mark) = if shows(first, "2 claims admitted") {
+      (second, "canon")
+    } else {
+      (first, "rejected")
+    }
+
+    expect shows(loser, "That wasn't done") and shows(loser, "Decisions added: 2.")
+    expect read_file("world.txt") == pair.replace("\nthe", "\n[{mark}] the")
+  })
+}
+
 fn append(text: Str) {
   main_host()
     .run_function(() => file_details.append("world.txt", text, 0o644) catch e { panic("{e}") })

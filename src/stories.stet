@@ -1,6 +1,6 @@
 // A world's claims, gathered by the story that they come from.
 import ./claims { Status }
-import ./world { World }
+import ./world { Statuses, World }
 
 // `places` has the story's claims in file order, wherever they stand.
 pub data Story { title: Text, places: List<Size> } where not places.is_empty()
@@ -17,6 +17,30 @@ pub fn stories_in(world: World) -> List<Story> {
   stories = places.map((title, own) => Story { title, places: own })
   stories.filter(story => story.count(world, :waiting) > 0)
     + stories.filter(story => story.count(world, :waiting) == 0)
+}
+
+// The changes that a key on a story makes, in file order. A withdrawal returns its decided claims
+// to the queue, and any other decision is about its waiting ones.
+pub fn changes_for(world: World, title: Str, status: Status) -> Statuses {
+  claim are_changes_for(result, world, title, status)
+
+  var statuses = Statuses()
+  for at in world.claims_of(title) {
+    if (world.status(at) is :waiting) != (status is :waiting) { statuses[at] = status }
+  }
+
+  statuses
+}
+
+pub spec fn are_changes_for(statuses: Statuses, world: World, title: Str, status: Status) -> Bool {
+  every at: Size {
+    is_meant = at < world.sources.size and world.sources[at].story == title and match status {
+      :waiting => world.status(at) is :canon | :legend | :rejected
+      :canon | :legend | :rejected => world.status(at) is :waiting
+    }
+
+    if is_meant { statuses.get(at) == status } else { not statuses.has(at) }
+  }
 }
 
 test "a story is all the claims under exactly its title" {

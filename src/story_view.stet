@@ -30,7 +30,11 @@ pub fn show(edit app: App, list_height: ui.Length) {
   story = stories[row]
   app.selected[:stories] = story.places[0]
   ui.component("story {story.title}", () => details(edit app, story))
-  if ui.is_pressed(:enter, help: "queue") { app.open_story(story) }
+  if ui.is_pressed(:char('a'), help: "admit") { app.decide_story(story.title, :canon) }
+  if ui.is_pressed(:char('r'), help: "reject") { app.decide_story(story.title, :rejected) }
+  if ui.is_pressed(:char('l'), help: "legend") { app.decide_story(story.title, :legend) }
+  if ui.is_pressed(:char('x'), help: "withdraw") { app.decide_story(story.title, :waiting) }
+  if ui.is_pressed(:enter, help: "go") { app.open_story(story) }
 }
 
 fn story_row(edit app: App, story: Story) {
