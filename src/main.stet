@@ -1,13 +1,16 @@
-// canon FILE [--timeline]
+// canon FILE [--timeline | --report TITLE]
 //
 // A continuity queue for the shared fictional world that's kept in FILE.
 import cli
 import file_changes
 import io
+import printf
 import screen_io { ScreenIo }
 import terminal
 import extra/term_ui as ui
 import ./app { App }
+import ./stories { stories_in }
+import ./story_report
 import ./timeline
 import ./view
 import ./world { World }
@@ -20,9 +23,10 @@ claim never uses files except [files.read, file_changes.Snapshot.replace_if_unch
 data Options {
   file: cli.File,
   timeline: Bool,  // print the timeline as Markdown, and exit
-}
+  report: Text?,   // print a report on this story for its writer, as Markdown, and exit
+} where not (timeline and report is not none), "--timeline and --report can't be given together"
 
-Options is cli.Cli { file as "FILE" }
+Options is cli.Cli { file as "FILE", report as "--report TITLE" }
 
 // How long the program has to finish after a signal such as SIGTERM.
 const time_to_stop = 5s
@@ -48,6 +52,27 @@ fn print_timeline(world: World) -> u8 {
   0
 }
 
+fn print_report(world: World, path: Path, typed: Str) -> u8 {
+  titles = stories_in(world).map(story => copy story.title)
+  (problem, candidates) = match story_report.matching(titles, typed) {
+    [title] => {
+      io.write_stdout(story_report.markdown(world, title)) catch e {
+        return io.report(1, "canon: can't print the report: {e}")
+      }
+
+      return 0
+    }
+    [] if titles.is_empty() => return report(path, "there are no stories")
+    [] => ("no story's title matches. The stories are:", copy titles)
+    several => ("several stories' titles match:", copy several)
+  }
+
+  report(
+    path,
+    problem + candidates.map(title => "\n  {printf.replace_control_chars(title)}").join(""),
+  )
+}
+
 fn report(path: Path, problem: Str) -> u8 {
   io.print_error("canon: {path.display()}: {problem}")
   1
@@ -71,8 +96,10 @@ fn main() -> u8 {
   options = cli.read<Options>("canon") catch e { return cli.report(e) }
   path = options.file.path()
   (file, world) = WorldFile.open(path) catch e { return report(path, e.message) }
-  if options.timeline {
-    return if file.exists() { print_timeline(world) } else { report(path, "no such file") }
+  if options.timeline or options.report is not none {
+    if not file.exists() { return report(path, "no such file") }
+    if options.report is some(title) { return print_report(world, path, title) }
+    return print_timeline(world)
   }
 
   var app = App.new(file, world)

@@ -7,6 +7,7 @@ import server/scenarios {
   start_command, wait, write_file,
 }
 import ./main
+import ./samples { lagos, sun_and_sunrise }
 
 const rivals = "# Rivals\nthe flood in 2071\nthe flood in 2080\n"
 
@@ -181,5 +182,48 @@ test "--timeline prints the timeline, with no terminal" with scenarios {
 
         """,
     }
+  })
+}
+
+test "--report prints one story's report, and leaves the file alone" with scenarios {
+  scenarios.run(main.main, autostart: false, () => {
+    expect run_command("world.txt --report Sun")
+      == CommandResult { exit_code: 1, stderr: "canon: world.txt: no such file\n" }
+    expect read_file("world.txt") is none
+
+    write_file("world.txt", sun_and_sunrise + lagos)
+    for (typed, start) in [
+      ("Sun", "# Sun\n\n**Verdict:** ?"),
+      ("RISE", "# Sunrise\n\n**Verdict:** ✓"),
+      ("salt", "# Salt and Signal, by Ibrahim Lawal\n\n**Verdict:** ✗"),
+      ("makoko", "# Makoko Rising, by Tunde Bakare\n\n**Verdict:** Every claim has been decided."),
+    ] {
+      ran = run_command("world.txt --report {typed}")
+      expect ran.exit_code == 0 and ran.stderr == "" and ran.stdout.starts_with(start)
+    }
+
+    expect read_file("world.txt") == sun_and_sunrise + lagos
+  })
+}
+
+test "--report lists the candidates if no title matches, or several do" with scenarios {
+  scenarios.run(main.main, autostart: false, () => {
+    write_file("world.txt", sun_and_sunrise + "# Rain\nrain in 1\n# Moon\n")
+    expect run_command("world.txt --report su") == CommandResult {
+      exit_code: 1,
+      stderr: "canon: world.txt: several stories' titles match:\n  Sun\n  Sunrise\n",
+    }
+
+    expect run_command("world.txt --report moon") == CommandResult {
+      exit_code: 1,
+      stderr: "canon: world.txt: no story's title matches. The stories are:\n  Sun\n  Sunrise\n  Rain\n",
+    }
+
+    both = run_command("world.txt --report Sun --timeline")
+    expect both.exit_code == 2 and both.stdout == "" and both.stderr.contains("together")
+
+    write_file("world.txt", "# Sun\n")
+    expect run_command("world.txt --report Sun")
+      == CommandResult { exit_code: 1, stderr: "canon: world.txt: there are no stories\n" }
   })
 }

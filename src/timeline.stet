@@ -162,7 +162,7 @@ fn role(dates: Dates, at: Size) -> Str {
 }
 
 // Keeps a writer's text from acting as Markdown, or on a terminal.
-fn escaped(text: Str) -> Text {
+pub fn escaped(text: Str) -> Text {
   var safe = ""
   for char in printf.replace_control_chars(text).chars {
     if char is '\\' | '`' | '*' | '_' | '[' | ']' | '<' | '>' | '&' | '~' { safe.push('\\') }
