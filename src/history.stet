@@ -1,6 +1,8 @@
 // The claims, what has been decided about each, and the rule that the canon is consistent.
 import ./chains { end_of }
 import ./claims { Claim, Dating, Span, Status, Years, covers, fits_all, fits_canon, is_true }
+import ./nudge { nudge }
+import ./review { can_join }
 import ./search { Reach }
 
 // `years` is one way to date every event. It's the evidence that the canon is consistent, and the
@@ -166,6 +168,30 @@ pub fn History.contradiction(self, at: Size) -> Contradiction? {
     }
     :blocked(found) => found
   }
+}
+
+// Returns whether this claim fits the canon. If so, it changes `years` to suit the claim too, so
+// that admitting it takes no search. That's much quicker where many claims are admitted in a row.
+pub fn History.ease(edit self, at: Size) -> Bool {
+  require at < @claims.size
+
+  claim @claims == old @claims and @years.size == old @years.size
+  claim if not result { not can_join(@claims[at], @claims) }
+
+  moves = nudge(self, at) else return false
+  for event, year in moves { @years[event] = year }
+
+  for event, _ in moves {
+    for other in @mentions[event] {
+      entry = @claims[other]
+      gap = @years[entry.event] - @years[entry.anchor]
+      if entry.status is :canon and entry.gap.nearest(gap) != gap {
+        panic("a nudge keeps the canon true")
+      }
+    }
+  }
+
+  true
 }
 
 type Room = dated(List<Years>) | blocked(Contradiction)

@@ -1,3 +1,4 @@
+import random
 import ./model { Draft, can_be_true, canon_of, drafted_world, model_span, titles }
 
 fn check_outlook(world: World, title: Str) {
@@ -35,6 +36,7 @@ test "every story's outlook agrees with the model" (drafts: List<Draft>) {
 }
 
 test "a claim is shut out by way of events that only the story names, or that only the canon does" {
+  copies = each(0, 200)  // A few claims are tried one by one, and many are sifted.
   world = World.read(
     """
       [canon] a before b
@@ -51,8 +53,31 @@ test "a claim is shut out by way of events that only the story names, or that on
       b before a
       y before x
       """
-      + "\nd before a".repeat(10)
+      + "\nd before a".repeat(copies)
   )
   shut = Outlook.of(world, "Sun", Trial.of(world, "Sun")).shut_out
-  expect shut == [5, 6, 7] + List<Size>.filled_by(11, index => 10 + index)
+  expect shut == [5, 6, 7] + List<Size>.filled_by(copies + 1, index => 10 + index)
+}
+
+// With this many claims waiting elsewhere, they're sifted, and not tried one by one.
+test "a crowded queue is shut out just as whole searches say" (seed: u64) {
+  var rng = random.new(seed), text = ""
+  for at in 0..220 {
+    if at == 20 { text.add("# Sun\n") }
+    if at == 23 { text.add("# Moon\n") }
+    event = rng.below(16)
+    least = rng.below(8)
+    gap = if rng.below(2) == 0 { "at least {least + 1}" } else { "{least} to {least + 9}" }
+    text.add("e{event} {gap} years after e{(event + 1 + rng.below(15)) % 16}\n")
+  }
+
+  var world = World.read(text)
+  for at in 0..rng.below(20) { _ = world.decide(at, :canon) }
+  trial = Trial.of(world, "Sun")
+  expect Outlook.of(world, "Sun", trial).shut_out
+    == List<Size>.filled_by(220, at => at).filter(at => {
+      world.sources[at].story != "Sun"
+        and world.history.contradiction(at) is none
+        and trial.history.contradiction(at) is not none
+    })
 }

@@ -13,9 +13,9 @@ pub data Bound { limit: Years, via: Size? }
 // `bounds` is none for an event that can be any distance from `source` in this direction.
 pub data Reach { source: Size, direction: Direction, bounds: List<Bound?> }
 
-data Visit { slack: Years, event: Size }
+pub data Visit { slack: Years, event: Size }
 
-fn is_sooner(a: Visit, b: Visit) -> Bool { a.slack < b.slack }
+pub fn is_sooner(a: Visit, b: Visit) -> Bool { a.slack < b.slack }
 
 pub fn Reach.of(history: History, source: Size, direction: Direction) -> Reach {
   require source < history.years.size

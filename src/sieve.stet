@@ -4,36 +4,33 @@
 // inequality, so the searches from that event can settle thousands of claims.
 import ./claims { Years }
 import ./history { History }
+import ./nudge { Need, nudge }
 import ./search { Reach }
 
-// The claim at `at` fits just when the canon lets `to` be at least `needed` years after `from`.
-data Doubt { at: Size, from: Size, to: Size, needed: Years }
-
+// `doubts` has the claims that are yet to be settled, with what each needs of the canon.
 pub type Sieve {
   pub readonly fitting: List<Size> = [],
   pub readonly clashing: List<Size> = [],
-  doubts: List<Doubt> = [],
+  doubts: List<(Size, Need)> = [],
 }
+
+// Searching from one event takes about as long as trying this many claims one by one. It only
+// affects the speed.
+const claims_per_sift = 16
 
 // Sorts the claims at these positions. One may be left out of both lists, unless the canon
 // contradicts it by a chain through one of these events.
 pub fn Sieve.of(history: History, positions: [Size], events: [Size]) -> Sieve {
   var sieve = Sieve {}
   for at in positions {
-    entry = history.claims[at]
-    gap = history.years[entry.event] - history.years[entry.anchor]
-    wanted = entry.gap.nearest(gap)
-    if wanted > gap {
-      sieve.doubts.push(Doubt { at, from: entry.anchor, to: entry.event, needed: wanted })
-    } else if wanted < gap {
-      sieve.doubts.push(Doubt { at, from: entry.event, to: entry.anchor, needed: -wanted })
-    } else {
-      sieve.fitting.push(at)
+    match Need.of(history, at) {
+      some(need) => sieve.doubts.push((at, need))
+      none => sieve.fitting.push(at)
     }
   }
 
   for done, event in events {
-    if sieve.doubts.size <= events.size - done {
+    if sieve.doubts.size <= (events.size - done) * claims_per_sift {
       sieve.finish(history)
       break
     }
@@ -44,29 +41,39 @@ pub fn Sieve.of(history: History, positions: [Size], events: [Size]) -> Sieve {
   sieve
 }
 
-// Settles every claim that's still in doubt. A claim's own event always settles it.
+// Settles every claim that's still in doubt, by sifting while that pays, and then one by one.
 pub fn Sieve.finish(edit self, history: History) {
-  while @doubts.first() is some(doubt) { @sift(history, doubt.from) }
+  while @doubts.size > claims_per_sift {
+    before = @doubts.size
+    @sift(history, @doubts[before / 2].1.from)
+    if before - @doubts.size < claims_per_sift { break }
+  }
+
+  for (at, _) in replace(edit @doubts, []) {
+    if nudge(history, at) is none { @clashing.push(at) } else { @fitting.push(at) }
+  }
 }
 
 fn Sieve.sift(edit self, history: History, event: Size) {
   earlier = Reach.of(history, event, :earlier)
   later = Reach.of(history, event, :later)
-  for doubt in replace(edit @doubts, []) {
-    if doubt.is_ruled_out(earlier, later) {
-      @clashing.push(doubt.at)
-    } else if has_room(later, doubt.from, doubt.to, doubt.needed)
-        or has_room(earlier, doubt.to, doubt.from, doubt.needed) {
-      @fitting.push(doubt.at)
+  for (at, need) in replace(edit @doubts, []) {
+    if is_ruled_out(need, earlier, later) {
+      @clashing.push(at)
+    } else if has_room(later, need.from, need.to, need.years)
+        or has_room(earlier, need.to, need.from, need.years) {
+      @fitting.push(at)
     } else {
-      @doubts.push(doubt)
+      @doubts.push((at, need))
     }
   }
 }
 
 // Whether a chain through the searches' source keeps the two events too close.
-fn Doubt.is_ruled_out(self, earlier: Reach, later: Reach) -> Bool {
-  earlier.limit(@from) is some(back) and later.limit(@to) is some(on) and back + on < @needed
+fn is_ruled_out(need: Need, earlier: Reach, later: Reach) -> Bool {
+  earlier.limit(need.from) is some(back)
+    and later.limit(need.to) is some(on)
+    and back + on < need.years
 }
 
 // Whether `far` is at least this many years beyond `near`, when both are as far from the search's

@@ -6,8 +6,8 @@ test "every claim is sorted as the model says, whichever events are searched fro
 ) {
   history = drafted_world(drafts).history
   positions = List<Size>.filled_by(history.claims.size, at => at)
-  events = choices.first_items(3).map(choice => Size(choice % history.years.size))
-  var sieve = Sieve.of(history, positions, events)
+  var sieve = Sieve.of(history, positions, [])
+  for choice in choices.first_items(3) { sieve.sift(history, choice % history.years.size) }
   sieve.finish(history)
 
   fitting = positions.filter(at => can_be_true(canon_of(history) + [history.claims[at]]))

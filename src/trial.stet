@@ -16,7 +16,9 @@ pub fn Trial.of(world: World, title: Str) -> Trial {
   for at in world.claims_of(title) {
     if world.status(at) is not :waiting { continue }
 
-    if world.readings[at] is :understood(position) and history.decide(position, :canon) is none {
+    if world.readings[at] is :understood(position)
+        and history.ease(position)
+        and history.decide(position, :canon) is none {
       passed.push(position)
     } else {
       problems.push(at)

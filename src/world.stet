@@ -163,6 +163,12 @@ pub fn World.with_statuses(self, statuses: Statuses) -> World fails Refused {
 
   for at, status in statuses {
     if status is not :canon { continue }
+
+    // One claim can afford a search of the whole canon, but each claim of a long story can't.
+    if statuses.size > 1 and world.readings[at] is :understood(position) {
+      _ = world.history.ease(position)
+    }
+
     if world.decide(at, status) is some(refusal) { fail Refused { at, refusal } }
   }
 
