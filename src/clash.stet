@@ -2,7 +2,8 @@
 import ./claims { Span, Years }
 import ./history { History }
 import ./phrases
-import ./review { Review, Step }
+import ./ranges { is_exact, range_of }
+import ./review { Step, are_apart, are_to_blame, can_join, explain, is_argument, shortfall }
 import ./world { World }
 
 // `allowed` is the gap between the claim's events that it was measured against.
@@ -10,11 +11,26 @@ pub data Clash { allowed: Span, steps: List<Step>, missed_by: Years }
 
 pub const waiting_link = "(waiting, this story)"
 
-// Explains the claim at this position, which has to be one that the history's canon contradicts.
-pub fn Clash.of(history: History, position: Size) -> Clash {
-  review = Review.of(history, position)
-  :contradicts(steps, missed_by) = review.verdict else panic("only a clash is explained")
-  Clash { allowed: review.allowed, steps, missed_by }
+// Explains how the history's canon contradicts the claim at this position, if it does.
+pub fn Clash.of(history: History, position: Size) -> Clash? {
+  require position < history.claims.size
+
+  claim if result is some(clash) {
+    entry = history.claims[position]
+    is_exact(clash.allowed, history.claims, entry.event, entry.anchor)
+      and are_to_blame(clash.steps, entry, history.claims)
+      and is_argument(clash.steps, history.claims)
+      and are_apart(clash.allowed, entry.gap, clash.missed_by)
+  } else {
+    can_join(history.claims[position], history.claims)
+  }
+
+  found = try history.contradiction(position)
+  entry = history.claims[position]
+  allowed = range_of(history, entry.event, entry.anchor).span
+  (direction, missed_by) =
+    shortfall(allowed, entry.gap) else panic("a contradicted claim is outside the allowed range")
+  Clash { allowed, steps: explain(history.claims, entry.anchor, found.chain, direction), missed_by }
 }
 
 // Whether this link only counts because it passed earlier in a story's trial.

@@ -78,7 +78,7 @@ pub fn effects_of(without: [Dates], within: [Dates]) -> List<Effect> {
 }
 
 // Returns which way `wanted` lies from `allowed`, and how far, or none if they overlap.
-fn shortfall(allowed: Span, wanted: Span) -> (Direction, Years)? {
+pub fn shortfall(allowed: Span, wanted: Span) -> (Direction, Years)? {
   claim if result is some((_, years)) { are_apart(allowed, wanted, years) }
 
   if allowed.most is some(most) and wanted.least is some(least) and least > most {
@@ -216,7 +216,7 @@ pub spec fn are_effects(
 }
 
 // The steps cite claims in the canon, and no years at all make both those and this claim true.
-spec fn are_to_blame(steps: [Step], entry: Claim, claims: [Claim]) -> Bool {
+pub spec fn are_to_blame(steps: [Step], entry: Claim, claims: [Claim]) -> Bool {
   (every step in steps { step.at < claims.size and claims[step.at].status is :canon })
     and every dating: Dating {
       not (is_true(entry, dating.years) and fits_steps(claims, steps, steps.size, dating.years))
@@ -224,7 +224,7 @@ spec fn are_to_blame(steps: [Step], entry: Claim, claims: [Claim]) -> Bool {
 }
 
 // The spans don't overlap, and the closest that they come is this many years.
-spec fn are_apart(a: Span, b: Span, years: Int) -> Bool {
+pub spec fn are_apart(a: Span, b: Span, years: Int) -> Bool {
   years > 0
     and (every x: Years {
       every y: Years {

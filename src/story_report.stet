@@ -42,9 +42,10 @@ pub fn markdown(world: World, title: Str) -> Text {
           :canon => "\n"
           :waiting if problems.has(at) => explanation(world, entry, trial.clash(position))
           :waiting => " It passes: it fits the canon and the claims that passed before it.\n"
-          :legend | :rejected if world.history.contradiction(position) is none =>
-            " It fits the canon as it stands today.\n"
-          :legend | :rejected => explanation(world, entry, Clash.of(world.history, position))
+          :legend | :rejected => match Clash.of(world.history, position) {
+            some(clash) => explanation(world, entry, clash)
+            none => " It fits the canon as it stands today.\n"
+          }
         }
       }
     })

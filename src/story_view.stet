@@ -7,7 +7,7 @@ import ./claim_view
 import ./claims { Status }
 import ./outlook { Outlook }
 import ./phrases
-import ./review { Effect }
+import ./review { Effect, Step }
 import ./stories { Story }
 import ./styles { bad, doubtful, good, muted, strong }
 import ./trial { Trial }
@@ -162,7 +162,25 @@ fn problem(edit app: App, at: Size) {
       clash = app.findings.clash(position)
       claim_view.comparison(world, world.history.claims[position], clash.allowed)
       ui.text("✗ {clash.summary(world)}:", style: bad)
-      for step in clash.steps { citations.step_rows(world, step) }
+      links(world, at, clash.steps)
     }
   }
+}
+
+// An item is laid out whole for every frame, so a longer chain than this scrolls by itself.
+const max_unfolded_links = 200
+
+fn links(world: World, at: Size, steps: [Step]) {
+  if steps.size <= max_unfolded_links {
+    for step in steps { citations.step_rows(world, step) }
+    return
+  }
+
+  ui.text("(Tab again to scroll through this long chain.)", style: muted)
+  ui.scroll_list(
+    "links of {at}",
+    steps.size,
+    height: :fixed(6),
+    index => citations.step_rows(world, steps[index]),
+  )
 }

@@ -35,7 +35,7 @@ pub fn Trial.clash(self, position: Size) -> Clash {
     if later > position { _ = history.decide(later, :waiting) }
   }
 
-  Clash.of(history, position)
+  Clash.of(history, position) else panic("a problem that can be read is a clash")
 }
 
 pub type Mark = nothing_waiting | passes | unreadable | clashes

@@ -1041,3 +1041,11 @@ test "whatever is pressed on stories, each step changes all its claims or none" 
     expect screen.contains("\n{changed} claim") and screen.contains("╭ {title} ")
   }
 }
+
+test "a very long chain can be read to its end, and doesn't hide what follows it" {
+  links = List.filled_by(250, index => "[canon] e{index} before e{index + 1}\n").join("")
+  var editor = Editor("{links}# Sun\ne250 before e0\nrain in 1\n")
+  expect reads(editor.press("4"), ["because of 250 claims", "#1 e0 before e1"])
+  expect editor.press("\t\t\x1b[F").contains("#250 e249 before e250")
+  expect editor.press("\x1b[Z\x1b[F").contains("rain: any year → 1")
+}
