@@ -178,7 +178,7 @@ pub fn History.ease(edit self, at: Size) -> Bool {
   claim @claims == old @claims and @years.size == old @years.size
   claim if not result { not can_join(@claims[at], @claims) }
 
-  moves = nudge(self, at) else return false
+  moves = nudge(self, at).moves else return false
   for event, year in moves { @years[event] = year }
 
   for event, _ in moves {

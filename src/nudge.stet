@@ -27,14 +27,16 @@ pub fn Need.of(history: History, at: Size) -> Need? {
   none
 }
 
-// Returns new years for some events, which should suit both the canon and this claim, or none if
-// the canon contradicts it.
-pub fn nudge(history: History, at: Size) -> Map<Size, Years>? {
+// `moves` has new years for some events, which should suit both the canon and the claim. It's none
+// if the canon contradicts the claim. `work` counts the claims that were looked at.
+pub data Nudge { moves: Map<Size, Years>?, work: Int }
+
+pub fn nudge(history: History, at: Size) -> Nudge {
   require at < history.claims.size
 
-  claim if result is none { not can_join(history.claims[at], history.claims) }
+  claim if result.moves is none { not can_join(history.claims[at], history.claims) }
 
-  need = Need.of(history, at) else return Map()
+  need = Need.of(history, at) else return Nudge { moves: Map<Size, Years>(), work: 0 }
   lack = need.years - (history.years[need.to] - history.years[need.from])
   var early = Side.new(need.from, :later), late = Side.new(need.to, :earlier)
   while early.give(lack) + late.give(lack) < lack {
@@ -47,13 +49,13 @@ pub fn nudge(history: History, at: Size) -> Map<Size, Years>? {
       late.visit(history, early, need.years)
     }
 
-    if is_blocked { return none }
+    if is_blocked { return Nudge { moves: none, work: early.work + late.work } }
   }
 
   var moves = Map<Size, Years>()
   early.retreat(history, early.give(lack), edit moves)
   late.retreat(history, lack - early.give(lack), edit moves)
-  moves
+  Nudge { moves, work: early.work + late.work }
 }
 
 // The search from one of the claim's events. Each event that it has reached can be at most its

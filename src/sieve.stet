@@ -41,16 +41,19 @@ pub fn Sieve.of(history: History, positions: [Size], events: [Size]) -> Sieve {
   sieve
 }
 
-// Settles every claim that's still in doubt, by sifting while that pays, and then one by one.
+// Settles every claim that's still in doubt, one by one. That's slow where the canon has long
+// chains, which is where sifting does best, so about as much work is given to each.
 pub fn Sieve.finish(edit self, history: History) {
-  while @doubts.size > claims_per_sift {
-    before = @doubts.size
-    @sift(history, @doubts[before / 2].1.from)
-    if before - @doubts.size < claims_per_sift { break }
-  }
+  var work = 0
+  while @doubts.pop() is some((at, need)) {
+    tried = nudge(history, at)
+    if tried.moves is none { @clashing.push(at) } else { @fitting.push(at) }
 
-  for (at, _) in replace(edit @doubts, []) {
-    if nudge(history, at) is none { @clashing.push(at) } else { @fitting.push(at) }
+    work += tried.work
+    if work > history.claims.size / 2 {
+      @sift(history, need.from)
+      work = 0
+    }
   }
 }
 

@@ -66,6 +66,11 @@ def worlds():
     rivals = [f"x{i} {random.randint(5, 500)} years after y{random.randrange(5_000)}" for i in range(5_000)]
     yield "thousands shut out", ["x before y"], ties + rivals + [f"z{i} in {i}" for i in range(4_999)]
 
+    links = canon(f"e{i + 1} after e{i}" for i in range(10_000))
+    tight = [f"e{i + 500} at most 500 years after e{i}" for i in range(0, 10_000, 1_000)]
+    loose = [f"e{i + random.randint(1, 500)} at least 600 years after e{i}" for i in range(9_990)]
+    yield "thousands shut out of a chain", tight, links + loose
+
     claims = random.sample(chain(CLAIMS), CLAIMS)
     yield "one long story", claims[:18_000], claims[18_000:]
 
