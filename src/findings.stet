@@ -6,7 +6,7 @@ import ./outlook { Outlook }
 import ./review { Review, can_join, is_right_review }
 import ./stories { Story, stories_in }
 import ./timeline { Entry, Reason, is_right_timeline }
-import ./trial { Mark, Trial }
+import ./trial { Mark, Trial, is_right_story_mark, is_right_trial }
 import ./world { World }
 
 pub type Findings {
@@ -27,6 +27,8 @@ pub type Findings {
   claim every at, known in @contradicted { is_right_mark(known, @world.history, at) }
   claim if @last_review is some((at, known)) { is_right_review(known.value, @world.history, at) }
   claim if @entries is some(known) { is_right_timeline(known.value, @world.history) }
+  claim every title, known in @marks { is_right_story_mark(known, @world.value, title) }
+  claim if @last_trial is some((title, known)) { is_right_trial(known.value, @world.value, title) }
 
 spec fn is_right_mark(is_contradicted: Bool, history: History, at: Size) -> Bool {
   at < history.claims.size and is_contradicted != can_join(history.claims[at], history.claims)
@@ -81,6 +83,8 @@ pub fn Findings.stories(edit self) -> Frozen<List<Story>> {
 }
 
 pub fn Findings.mark(edit self, title: Str) -> Mark {
+  claim is_right_story_mark(result, @world.value, title)
+
   if @marks.get(title) is some(known) { return known }
 
   answer = Trial.of(@world, title).mark(@world)
@@ -89,6 +93,8 @@ pub fn Findings.mark(edit self, title: Str) -> Mark {
 }
 
 pub fn Findings.trial(edit self, title: Str) -> Frozen<Trial> {
+  claim is_right_trial(result.value, @world.value, title)
+
   if @last_trial is some((tried, known)) and tried == title { return known }
 
   answer = Frozen.of(Trial.of(@world, title))

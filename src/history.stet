@@ -179,16 +179,35 @@ pub fn History.ease(edit self, at: Size) -> Bool {
   claim if not result { not can_join(@claims[at], @claims) }
 
   moves = nudge(self, at).moves else return false
-  for event, year in moves { @years[event] = year }
+  spec before = @years
+  for event, year in moves {
+    invariant @years.size == before.size
+    invariant every each in 0..before.size { moves.has(each) or @years[each] == before[each] }
+
+    @years[event] = year
+  }
 
   for event, _ in moves {
-    for other in @mentions[event] {
-      entry = @claims[other]
-      gap = @years[entry.event] - @years[entry.anchor]
-      if entry.status is :canon and entry.gap.nearest(gap) != gap {
-        panic("a nudge keeps the canon true")
-      }
+    if not keeps_canon(@claims, @mentions[event], @years) { panic("a nudge keeps the canon true") }
+  }
+
+  true
+}
+
+// Whether these years suit those of the claims at these positions that are in the canon.
+fn keeps_canon(claims: [Claim], positions: [Size], years: [Years]) -> Bool {
+  claim if result {
+    every at in positions {
+      at < claims.size and (claims[at].status is not :canon or is_true(claims[at], years))
     }
+  }
+
+  for at in positions {
+    entry = claims[at]
+    if entry.status is not :canon { continue }
+
+    gap = years[entry.event] - years[entry.anchor]
+    if entry.gap.nearest(gap) != gap { return false }
   }
 
   true

@@ -1,6 +1,6 @@
 // A world's claims, gathered by the story that they come from.
 import ./claims { Status }
-import ./world { Statuses, World }
+import ./world { Statuses, World, waits }
 
 // `places` has the story's claims in file order, wherever they stand.
 pub data Story { title: Text, places: List<Size> } where not places.is_empty()
@@ -25,7 +25,16 @@ pub fn changes_for(world: World, title: Str, status: Status) -> Statuses {
   claim are_changes_for(result, world, title, status)
 
   var statuses = Statuses()
-  for at in world.claims_of(title) {
+  own = world.claims_of(title)
+  for done, at in own {
+    invariant every each: Size {
+      if own[..done].has(each) and waits(world, each) != (status is :waiting) {
+        statuses.get(each) == status
+      } else {
+        not statuses.has(each)
+      }
+    }
+
     if (world.status(at) is :waiting) != (status is :waiting) { statuses[at] = status }
   }
 
@@ -34,11 +43,8 @@ pub fn changes_for(world: World, title: Str, status: Status) -> Statuses {
 
 pub spec fn are_changes_for(statuses: Statuses, world: World, title: Str, status: Status) -> Bool {
   every at: Size {
-    is_meant = at < world.sources.size and world.sources[at].story == title and match status {
-      :waiting => world.status(at) is :canon | :legend | :rejected
-      :canon | :legend | :rejected => world.status(at) is :waiting
-    }
-
+    is_meant = world.sources.get(at)?.story == title
+      and if status is :waiting { not waits(world, at) } else { waits(world, at) }
     if is_meant { statuses.get(at) == status } else { not statuses.has(at) }
   }
 }

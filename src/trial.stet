@@ -1,9 +1,9 @@
 // Judges a story whole. Its waiting claims are tried in file order, each against the canon and
 // those that passed before it.
-import ./claims { Dating, fits_canon, is_true }
+import ./claims { Claim, Dating, fits_canon, is_true }
 import ./clash { Clash }
 import ./history { History }
-import ./world { World }
+import ./world { World, waits }
 
 // `passed` has the positions of the claims that passed, and `history` has those in its canon.
 // `problems` has the places of the claims that clash or can't be read.
@@ -13,7 +13,22 @@ pub fn Trial.of(world: World, title: Str) -> Trial {
   claim is_right_trial(result, world, title)
 
   var history = copy world.history, passed = List<Size>(), problems = List<Size>()
-  for at in world.claims_of(title) {
+  own = world.claims_of(title)
+  for done, at in own {
+    invariant is_tried_canon(history.claims, world, title)
+    invariant (passed.is_empty() and problems.is_empty())
+      == every earlier in own[..done] { not waits(world, earlier) }
+    invariant if problems.is_empty() {
+      every earlier in own[..done] {
+        if waits(world, earlier) {
+          world.readings[earlier] is :understood(position)
+            and history.claims[position].status is :canon
+        }
+      }
+    } else {
+      not can_admit(world, title)
+    }
+
     if world.status(at) is not :waiting { continue }
 
     if world.readings[at] is :understood(position)
@@ -25,6 +40,8 @@ pub fn Trial.of(world: World, title: Str) -> Trial {
     }
   }
 
+  spec witness = Dating { years: history.years }
+  prove if problems.is_empty() { fits_story(world, title, witness.years) }
   Trial { history, passed, problems }
 }
 
@@ -50,16 +67,40 @@ pub fn Trial.mark(self, world: World) -> Mark {
 
 pub spec fn is_right_trial(trial: Trial, world: World, title: Str) -> Bool {
   trial.problems.is_empty() == can_admit(world, title)
+    and (trial.passed.is_empty() and trial.problems.is_empty()) == is_all_decided(world, title)
+}
+
+pub spec fn is_right_story_mark(mark: Mark, world: World, title: Str) -> Bool {
+  (mark is :nothing_waiting) == is_all_decided(world, title)
+    and (mark is :passes) == (can_admit(world, title) and not is_all_decided(world, title))
+}
+
+spec fn is_all_decided(world: World, title: Str) -> Bool {
+  every at, source in world.sources { source.story != title or not waits(world, at) }
 }
 
 // The story's waiting claims can all be read, and be true together with the canon.
 spec fn can_admit(world: World, title: Str) -> Bool {
-  any dating: Dating {
-    fits_canon(world.history.claims, dating.years) and every at, source in world.sources {
-      if source.story == title and world.status(at) is :waiting {
-        world.readings[at] is :understood(position)
-          and is_true(world.history.claims[position], dating.years)
-      }
+  any dating: Dating { fits_story(world, title, dating.years) }
+}
+
+spec fn fits_story(world: World, title: Str, years: [Int]) -> Bool {
+  fits_canon(world.history.claims, years) and every at, source in world.sources {
+    if source.story == title and waits(world, at) {
+      world.readings.get(at) is some(:understood(position))
+        and world.history.claims.get(position) is some(entry)
+        and is_true(entry, years)
     }
+  }
+}
+
+// These are the world's claims, but for some of the story's waiting ones, which are in the canon.
+spec fn is_tried_canon(claims: [Claim], world: World, title: Str) -> Bool {
+  claims.size == world.history.claims.size and every position, entry in world.history.claims {
+    claims[position] == entry
+      or (claims[position] == Claim { ..entry, status: :canon }
+        and entry.status is :waiting
+        and world.places.get(position) is some(at)
+        and world.sources.get(at)?.story == title)
   }
 }

@@ -9,6 +9,7 @@
 import unicode
 import ./claims { Claim, Dating, Status, calendar, is_true }
 import ./history { Contradiction, History }
+import ./review { can_join }
 import ./sentence { Name, Sentence }
 
 // Where a claim came from. `line` is its position among the file's lines.
@@ -114,14 +115,27 @@ pub fn World.read(text: Str) -> World fails BadLine {
 pub fn World.text(self) -> Text { joined(@lines) }
 
 pub fn World.status(self, at: Size) -> Status {
+  claim (result is :waiting) == waits(self, at)
+
   match @readings[at] {
     :understood(position) => @history.claims[position].status
     :unreadable(_, is_rejected) => if is_rejected { :rejected } else { :waiting }
   }
 }
 
+pub spec fn waits(world: World, at: Size) -> Bool {
+  match world.readings.get(at) {
+    some(:understood(position)) => world.history.claims.get(position)?.status == :waiting
+    some(:unreadable(_, is_rejected)) => not is_rejected
+    none => false
+  }
+}
+
 // The places of a story's claims, wherever they stand.
 pub fn World.claims_of(self, title: Str) -> List<Size> {
+  claim every at in result { at < @sources.size and @sources[at].story == title }
+  claim every at, source in @sources { source.story != title or result.has(at) }
+
   var places = List<Size>()
   for at, source in @sources {
     if source.story == title { places.push(at) }
@@ -155,17 +169,34 @@ pub fn World.with_statuses(self, statuses: Statuses) -> World fails Refused {
   claim if succeeds { is_decided(result, self, statuses) } else { not can_decide(self, statuses) }
 
   // Admissions come last, so that a claim that's leaving the canon can't block one.
-  var world = copy self
-  for at, status in statuses {
-    if status is :canon { continue }
-    if world.decide(at, status) is some(refusal) { fail Refused { at, refusal } }
-  }
+  changes = statuses.entry_list()
+  ordered = changes.filter(change => change.value is not :canon)
+    + changes.filter(change => change.value is :canon)
 
-  for at, status in statuses {
-    if status is not :canon { continue }
+  var world = copy self
+  for done, change in ordered {
+    invariant world.sources == @sources and world.places == @places
+    invariant every at in 0..@sources.size {
+      if any earlier in ordered[..done] { earlier.key == at } {
+        is_given(world, self, at, statuses.get(at))
+      } else {
+        is_given(world, self, at, none)
+      }
+    }
+
+    (at, status) = (change.key, change.value)
+    prove statuses.get(at) == status
+    prove if status is :canon {
+      every other, wanted in statuses {
+        wanted is :canon or any earlier in ordered[..done] { earlier.key == other }
+      }
+    }
+
+    prove if status is :canon { is_canon_kept(world, self, statuses) }
+    proof admits_if_decidable(world, self, statuses, at)
 
     // One claim can afford a search of the whole canon, but each claim of a long story can't.
-    if statuses.size > 1 and world.readings[at] is :understood(position) {
+    if status is :canon and statuses.size > 1 and world.readings[at] is :understood(position) {
       _ = world.history.ease(position)
     }
 
@@ -175,24 +206,48 @@ pub fn World.with_statuses(self, statuses: Statuses) -> World fails Refused {
   world
 }
 
-// These claims have these statuses, and all the others are as they were. One that can't be read is
-// only ever waiting or rejected, and leaves the history alone.
+// These claims have these statuses, and all the others are as they were.
 pub spec fn is_decided(after: World, before: World, statuses: Statuses) -> Bool {
   after.sources == before.sources
     and after.places == before.places
-    and every at, reading in before.readings {
-      match reading {
-        :understood(position) => before.history.claims.get(position) is some(entry)
-          and after.readings.get(at) == reading
-          and after.history.claims.get(position)
-            == Claim { ..entry, status: statuses.get(at) else entry.status }
-        :unreadable(reason, _) => match statuses.get(at) {
-          some(status) => status is :waiting | :rejected
-            and after.readings.get(at) == :unreadable(reason, status is :rejected)
-          none => after.readings.get(at) == reading
-        }
-      }
+    and every at in 0..before.sources.size { is_given(after, before, at, statuses.get(at)) }
+}
+
+// The claim at this place is as it was, but for any new status. One that can't be read is only ever
+// waiting or rejected.
+spec fn is_given(after: World, before: World, at: Size, new_status: Status?) -> Bool {
+  match before.readings.get(at) {
+    some(:understood(position)) => before.history.claims.get(position) is some(entry)
+      and after.readings.get(at) == before.readings.get(at)
+      and after.history.claims.get(position)
+        == Claim { ..entry, status: new_status else entry.status }
+    some(:unreadable(reason, _)) => match new_status {
+      some(status) => status is :waiting | :rejected
+        and after.readings.get(at) == :unreadable(reason, status is :rejected)
+      none => after.readings.get(at) == before.readings.get(at)
     }
+    none => false
+  }
+}
+
+// All that's in the canon partway through will be in it once these statuses are given.
+spec fn is_canon_kept(partway: World, before: World, statuses: Statuses) -> Bool {
+  every position, entry in partway.history.claims {
+    before.places.get(position) is some(at)
+      and before.history.claims.get(position) is some(first)
+      and entry == Claim { ..first, status: entry.status }
+      and (entry.status is not :canon or (statuses.get(at) else first.status) is :canon)
+  }
+}
+
+proof fn admits_if_decidable(partway: World, before: World, statuses: Statuses, at: Size) {
+  claim if is_canon_kept(partway, before, statuses)
+      and statuses.get(at) == :canon
+      and can_decide(before, statuses)
+      and before.readings.get(at) is some(:understood(position))
+      and partway.history.claims.get(position) is some(entry) {
+    can_join(entry, partway.history.claims)
+  }
 }
 
 // With these statuses, the canon and the legends could all be read, and the canon could be true.
