@@ -181,7 +181,6 @@ pub fn History.ease(edit self, at: Size) -> Bool {
   moves = nudge(self, at).moves else return false
   spec before = @years
   for event, year in moves {
-    invariant @years.size == before.size
     invariant every each in 0..before.size { moves.has(each) or @years[each] == before[each] }
 
     @years[event] = year

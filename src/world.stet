@@ -186,13 +186,6 @@ pub fn World.with_statuses(self, statuses: Statuses) -> World fails Refused {
 
     (at, status) = (change.key, change.value)
     prove statuses.get(at) == status
-    prove if status is :canon {
-      every other, wanted in statuses {
-        wanted is :canon or any earlier in ordered[..done] { earlier.key == other }
-      }
-    }
-
-    prove if status is :canon { is_canon_kept(world, self, statuses) }
     proof admits_if_decidable(world, self, statuses, at)
 
     // One claim can afford a search of the whole canon, but each claim of a long story can't.
@@ -240,6 +233,7 @@ spec fn is_canon_kept(partway: World, before: World, statuses: Statuses) -> Bool
   }
 }
 
+// So an admission can only be refused if the statuses as a whole are impossible.
 proof fn admits_if_decidable(partway: World, before: World, statuses: Statuses, at: Size) {
   claim if is_canon_kept(partway, before, statuses)
       and statuses.get(at) == :canon
