@@ -43,6 +43,7 @@ None.
 - Undoing a step on a story brings up that story. If a later step was forgotten, an undo may contradict the canon. It's then refused whole, and stays the next to be undone.
 - Stories with waiting claims are listed first, and each group is ordered by first claim. The cursor goes with its story when that changes group, or is moved or retitled in the file. Find looks in the titles.
 - In a story's trial, a clash is measured against the canon plus the claims that passed before it. It's said to miss "the canon" only if no link of its chain is waiting.
+- In a story's details, a chain of more than 200 links scrolls in a box of its own, which a further Tab reaches.
 - A key on a story that has nothing to act on says so, and leaves nothing to undo. `x` withdraws the story even while its details have the focus.
 - For `--report`, a part of a title is compared as Find compares it, except that spaces at its ends count. A missing or broken file exits with 1, as it does for `--timeline`.
 - Saving ends every line with LF, and drops a byte-order mark from the start of the file.

@@ -4,8 +4,9 @@ A continuity queue for a shared fictional world. It shows each proposed date or 
 
     stet build -o tmp/canon
     cp examples/lagos.txt tmp/lagos.txt
-    tmp/canon tmp/lagos.txt               # review the queue
-    tmp/canon tmp/lagos.txt --timeline    # print the timeline as Markdown
+    tmp/canon tmp/lagos.txt                  # review the queue
+    tmp/canon tmp/lagos.txt --timeline       # print the timeline as Markdown
+    tmp/canon tmp/lagos.txt --report salt    # print a report for a story's writer
 
 ```
 │ Adaeze is born in 2060                                                       │
@@ -22,15 +23,29 @@ A continuity queue for a shared fictional world. It shows each proposed date or 
 
 | Key | What it does |
 |-|-|
-| `1` `2` `3` | Shows the queue, the decided claims or the timeline |
+| `1` `2` `3` `4` | Shows the queue, the decided claims, the timeline or the stories |
 | Arrows, Page Up, Page Down, Home, End | Move through a list |
 | Tab | Moves between the list and its details |
 | `a` `r` `l` | Admits the claim, rejects it, or records it as a legend |
 | `x` | Retracts a decided claim, or the highlighted link of a contradiction, back to the queue |
-| `u` | Undoes the last decision |
+| `u` | Undoes the last decision, on a claim or a whole story |
 | `n` `e` | Types a new claim, or rewords a waiting one |
 | `/` | Finds text in the list. Enter alone finds the last text again |
 | `q` | Quits. Every change is already saved |
+
+## Stories
+Claims that each fit the canon may still be impossible together, so screen `4` judges a story whole. A story is all the claims under exactly one title, wherever they stand.
+
+Its waiting claims are tried in file order, each against the canon plus those that passed before it. One that clashes or can't be read is a *problem*, and doesn't count against later ones. The story has ✗ if any claim clashes, else `?` if any can't be read, else ✓, and no mark if nothing is waiting. The details explain every problem, and then give what the passing claims would do: the dates that they'd narrow, the events that would be new, and the waiting claims of other stories that they'd shut out. Tab moves there, to scroll.
+
+| Key | What it does to the story |
+|-|-|
+| `a` | Admits all its waiting claims if it has ✓, or else names the first problem |
+| `r` `l` | Rejects all its waiting claims, or records them all as legends if they can all be read |
+| `x` | Withdraws it, by returning all its decided claims to the queue |
+| Enter | Shows its first problem in the queue, or else its first waiting claim |
+
+`--report TITLE` prints the verdict and each claim's status as Markdown, with the result of each waiting claim's trial, and whether each rejected claim or legend fits today's canon. TITLE is an exact title, or else any part of one, in any case. If no story matches, or several do, it lists the candidates and exits with 1. It never writes the file, and can't be given with `--timeline`.
 
 ## The world's file
 It's plain text, and is created if it doesn't exist. To submit a story, add it to the end. That can be done while the program is running, within the limits under [Adding to a file that's in use](#adding-to-a-file-thats-in-use).
@@ -73,7 +88,7 @@ Append a story in one piece where you can, and end it with a newline. Otherwise 
 These hold for any claims and any sequence of decisions. They start from claims that have been read into events and gaps, and stop at the numbers and claim positions that the screen is given.
 
 **The canon** (src/history.stet, src/ranges.stet)
-- The claims in the canon can always be true together, in whole-numbered years.
+- The claims in the canon can always be true together, in whole-numbered years. Where a story's claims are admitted together, that rests on a check of the new years on every call.
 - A claim is refused only if no years at all satisfy both it and the canon claims in the chain that comes with that answer. The canon takes any other claim that the editor admits, if it can be read and the file can be saved.
 - A file's canon is refused just when it's inconsistent. The claims that are blamed are all in the canon, and really conflict.
 - A decision changes the status of that one claim, and a refused one changes nothing.
@@ -92,8 +107,14 @@ These hold for any claims and any sequence of decisions. They start from claims 
 - The timeline has every event that the canon or a legend names, with its exact years, and just the canon claims and legends that name it.
 - A review, a mark or a timeline that's remembered between frames is still right for the world on the screen.
 
+**Stories** (src/trial.stet, src/clash.stet, src/outlook.stet, src/stories.stet, src/world.stet, src/app.stet, src/findings.stet)
+- A story with waiting claims has ✓ just when they can all be read and be true together with the canon. It has no mark just when nothing is waiting. That holds for a remembered mark too. Telling ✗ from `?`, and which claims are the problems, are only tested.
+- A clash's allowed range and miss are exact, its links really conflict with it, and each step follows. The dates that would narrow are exact, and none is left out. That these are worked out from the right passing claims is only tested.
+- A key on a story asks to change just its waiting claims, or for `x` just its decided ones.
+- A decision or an undo changes all the claims that it asks to, and no others, or else saves nothing. Unless the save fails, it's only refused if the canon couldn't then be true, or if it would make canon or a legend of a sentence that can't be read. That an undo asks for the old statuses, and that the file's text has the new marks, are only tested.
+
 **Saving** (src/view.stet, src/app.stet, src/world_file.stet)
-- Once the program has started, another world only reaches the screen after it has been saved to the file or read from it. The world that a decision saves has just that claim's status changed.
+- Once the program has started, another world only reaches the screen after it has been saved to the file or read from it. The world that a decision saves has just its claims' statuses changed.
 - The file is only written by the library's call that first checks for other people's changes. A save passes that call the world's text, and what the program last saw in the file.
 
 **Decisions from outside** (src/view.stet, src/app.stet, src/decisions.stet)
@@ -103,11 +124,13 @@ These hold for any claims and any sequence of decisions. They start from claims 
 The proofs cover the calls that return. That they always do, with no panic, is only tested.
 
 ## What's checked at run time
-That a sum of years fits in 128 bits, that each link of a chain limits its event in the direction being explained, and that a contradicted claim lies outside the allowed range. A failure is a panic, and not a wrong answer.
+That a sum of years fits in 128 bits, that each link of a chain limits its event in the direction being explained, that a contradicted claim lies outside the allowed range, and that the years which are moved to make room for a story's claim still suit the canon. A failure is a panic, and not a wrong answer.
 
 ## What's only tested
-- Against a separate model: that a chain has no claim to spare, that its steps account for the whole miss, the timeline's order, and the chains that it gives for an event's years.
+- Against a separate model: that a chain has no claim to spare, that its steps account for the whole miss, the timeline's order, and the chains that it gives for an event's years. For a story, also its problems, its new events and the claims that it would shut out.
+- Listing and counting the stories, and choosing one for `--report`.
 - Reading sentences and the file, including which sentences are refused, and that a world's text reads back as the same world.
-- Putting the proved answers into words, onto the screen, into Markdown and into the message that refuses a file. The number that a claim is cited by, which claim a key acts on, and undo. Looking up the events that a claim or the form names, to ask whether they're new.
+- Putting the proved answers into words, onto the screen, into Markdown and into the message that refuses a file. The number that a claim is cited by, which claim or story a key acts on, and undo. Looking up the events that a claim or the form names, to ask whether they're new.
 - That a save goes through, lasts and loses no words: on a full or failing disk, after a crash or a power cut, with two editors at once, and with a story appended at each step of a save. test/appends.py appends 300 lines while the built program saves decisions.
 - Size. test/large.py checks the answers for worlds of 20,000 claims, but not their speed. By hand, one opens in about 0.2 s, or 1 to 2 s if it has long chains of claims out of order. If its canon was edited into a contradiction, finding that can take about 8 s, and the screen waits.
+- The speed of the stories' keys. test/stories.py presses them in nine worlds of 20,000 claims in 2,000 stories, and allows each 4 s, for a busy machine. By hand, the slowest took 0.4 s at 80 by 24, and 0.7 s at 160 by 60. The slowest shape that's known is one huge story whose claims each span thousands of links of a chain in the canon: a key takes 1.2 s if it has 1,000 such claims, and 4 s if it has 8,000.
