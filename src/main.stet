@@ -24,7 +24,7 @@ data Options {
   file: cli.File,
   timeline: Bool,  // print the timeline as Markdown, and exit
   report: Text?,   // print a report on this story for its writer, as Markdown, and exit
-} where not (timeline and report is not none), "--timeline and --report can't be given together"
+}
 
 Options is cli.Cli { file as "FILE", report as "--report TITLE" }
 
@@ -94,6 +94,10 @@ fn finish_saving(file: WorldFile, path: Path) -> Bool {
 
 fn main() -> u8 {
   options = cli.read<Options>("canon") catch e { return cli.report(e) }
+  if options.timeline and options.report is not none {
+    return cli.report(cli.invalid("canon", "--timeline and --report can't be given together"))
+  }
+
   path = options.file.path()
   (file, world) = WorldFile.open(path) catch e { return report(path, e.message) }
   if options.timeline or options.report is not none {
