@@ -15,6 +15,8 @@ None.
 9. While the program runs, it reports every decision that's added or lost from outside.
 10. A story with waiting claims has ✓ just when they can all be read and be true together with the canon.
 11. A decision on a story, or its undo, changes all its intended claims or none, and no others, on screen and in the file.
+12. A rename, or its undo, changes all its intended claims or none, and nothing else, on screen and in the file.
+13. Giving an event a name that no other event has changes no range and no verdict.
 
 ## Other rules
 - Years are plain integers, with a year 0 and negative years, and no earliest or latest.
@@ -39,8 +41,14 @@ None.
 - The file is checked for changes every second. While it's broken or missing, the last good world stays on the screen and nothing can be changed. The screen has room for six rows of the reason, and `--timeline` prints all of it.
 - A key that meets someone else's newer change to the file does nothing, and says so, beside any warning about decisions. Words that were appended during a save count as such a change, and nothing else is saved until they're back in the file.
 - The keys don't pause when someone else decides the claim on the screen. The next claim comes up within a second, and a key that's pressed just then decides that one.
-- Undo covers this session's decisions. It forgets all of them when someone else changes the file, and a whole step when any of its claims is reworded.
+- Undo covers this session's decisions and renames. It forgets all of them when someone else changes the file, and a whole step when any of its claims is reworded.
 - Undoing a step on a story brings up that story. If a later step was forgotten, an undo may contradict the canon. It's then refused whole, and stays the next to be undone.
+- The rename box opens with the name as the file first writes it, with any quotes. A blank name closes it, and so does one that differs only in spacing or invisible characters. It keeps to its event through outside changes, and says so if no claim names that any more.
+- A rename drops the spaces around what's typed. Punctuation after the old name stays, and so do the line's mark and spacing. It only adds a space where the old name's quote touched a word, and `[waiting]` where an unmarked line would then be misread, as one that begins with `#` or `[` would.
+- A rename is refused if any claim, whatever its status, would become unreadable or say something else. So two events can't become one while a claim names both, or if the canon would then conflict. The box has room for ten rows of the reason.
+- A claim that already has the new name, letter for letter, isn't counted as changed, and isn't part of the step. When two events become one, the other's claims keep their spellings.
+- Undoing a rename stays on the same screen, and leaves alone any claim that was typed since. If a later step was forgotten, its statuses and its other names stay. If the old names would then contradict the canon or spoil a claim, the undo is refused whole, and stays the next to be undone.
+- My own rename is never counted as decisions lost or added. To another editor who has the file open, it's an outside change like any other.
 - Stories with waiting claims are listed first, and each group is ordered by first claim. The cursor goes with its story when that changes group, or is moved or retitled in the file. Find looks in the titles.
 - In a story's trial, a clash is measured against the canon plus the claims that passed before it. It's said to miss "the canon" only if no link of its chain is waiting.
 - In a story's details, a chain of more than 200 links scrolls in a box of its own, which a further Tab reaches.
