@@ -3,7 +3,7 @@
 //
 // Names are free text, so words that aren't understood could pass for part of one, and change the
 // claim's meaning unseen. Where that's likely, the sentence is refused.
-part misreadings
+part misreadings, respelling
 
 import unicode
 import ./claims { Span, Years }
@@ -145,8 +145,10 @@ pub fn visible(text: Str) -> Text {
 pub fn folded(text: Str) -> Text { unicode.name_key(visible(text)).replace("’", "'") }
 
 fn without_punctuation(word: Str) -> Str {
-  unicode.split_suffix_where(word, char => char is '.' | ',' | ';' | '!').0
+  unicode.split_suffix_where(word, char => is_stop(char)).0
 }
+
+fn is_stop(char: Char) -> Bool { char is '.' | ',' | ';' | '!' }
 
 fn is_too_large(term: Str) -> Bool {
   digits = term.trim_prefix("-")
@@ -158,8 +160,13 @@ fn is_too_large(term: Str) -> Bool {
 // These can be left out of a name without making it another event.
 const fillers = ["the", "is", "was"]
 
+// An "is" or a "was" that follows a name isn't part of it.
+fn last_of_name(words: [Word]) -> Size {
+  words.find_last_where(word => not fillers.has(word.term)) else fail Problem.no_name
+}
+
 fn read_name(words: [Word]) -> Name {
-  last = words.find_last_where(word => not fillers.has(word.term)) else fail Problem.no_name
+  last = last_of_name(words)
   joined = words[..=last].map(word => word.text).join(" ")
   text = if words[last].term.is_empty() { joined[..] } else { without_punctuation(joined) }
   key = key_of(text)

@@ -349,3 +349,90 @@ test "no mix of words causes a panic" (choices: List<u8>, other: Text) {
   wording = choices.map(choice => vocabulary[choice % vocabulary.size]).join(" ")
   _ = parse(each(wording, other)) catch _ { return }
 }
+
+// Respelling
+
+test "a name is replaced with its quotes and its article, and what follows it stays" {
+  (wording, role, expected) = each(
+    ("The flood was in 2071", Role.event, "The surge was in 2071"),
+    ("Ada was born,  in 2071.", Role.event, "The surge,  in 2071."),
+    (
+      "flood is the same year as flood wall",
+      Role.event,
+      "The surge is the same year as flood wall",
+    ),
+    ("The flood wall falls after FLOOD!", Role.anchor, "The flood wall falls after The surge!"),
+    ("after-party after after-party ends", Role.anchor, "after-party after The surge"),
+    ("war before the flood is.", Role.anchor, "war before The surge is."),
+    (`the “night before rain” is before "x"`, Role.event, `The surge is before "x"`),
+    (`“a” 5 years after the "b," riots.`, Role.anchor, "“a” 5 years after The surge."),
+    (`war after"the flood".`, Role.anchor, "war after The surge."),
+    (`"the flood"in 2071`, Role.event, "The surge in 2071"),
+    (
+      "👩\u{200d}🚀 lands be\u{ad}fore ☀\u{fe0f}",
+      Role.anchor,
+      "👩\u{200d}🚀 lands be\u{ad}fore The surge",
+    ),
+    ("\u{2068}flo\u{ad}od\u{2069} i\u{ad}s in 1", Role.event, "The surge i\u{ad}s in 1"),
+  )
+  expect respelled(wording, role, "The surge") == expected
+}
+
+test "a new name is written as it's typed" {
+  name = each("THE  SURGE", `"the day after rain"`, "“C#”", "Wake Up!", "Ọlá’s ☀\u{fe0f}")
+  expect respelled("war after the flood", :anchor, name) == "war after {name}"
+  expect parse(respelled(`war after"flood"`, :anchor, name)).anchor == parse_name(name)
+}
+
+test "a name that would change what a sentence says is refused" {
+  (wording, role, name) = each(
+    ("war before flood", Role.event, "peace 5 years"),
+    ("war five years before flood", Role.event, "Pier twenty"),
+    ("war the same year as flood", Role.event, "peace in"),
+    ("war before flood", Role.anchor, "2071"),
+    ("war before flood", Role.anchor, "the year 2071"),
+    ("war in 2071", Role.event, "the day after rain"),
+    ("war in 2071", Role.event, "war probably"),
+    ("war before flood", Role.anchor, "... surge"),
+  )
+  expect respelled(wording, role, name) fails Problem.unclear(_)
+  expect respelled("war before flood", :event, "The Flood") fails Problem.same_event
+  expect respelled("war before flood", :event, "the") fails Problem.no_name
+  expect respelled("war before flood", :event, `"peace`) fails Problem.open_quote
+}
+
+const name_pieces = [
+  "flood",
+  "the",
+  "was",
+  "Ọlá",
+  " ",
+  " ",
+  "\t",
+  ",",
+  ".",
+  `"`,
+  "“",
+  "”",
+  "\u{ad}",
+  "5",
+  "in",
+]
+
+fn pieced(choices: [u8]) -> Text {
+  choices.first_items(6).map(choice => name_pieces[choice % name_pieces.size]).join("")
+}
+
+test "in any sentence that can be read, each name is found, and can be replaced" (
+  event: List<u8>,
+  anchor: List<u8>,
+) {
+  middle = each("", " war ") + each("before", "in the same year as") + each("", " peace ")
+  wording = pieced(event) + middle + pieced(anchor)
+  read = parse(wording) catch _ { return }
+  other = read.anchor else return
+  (role, name) = each((Role.event, read.event), (Role.anchor, other))
+  spelling = spelling_in(wording, role)
+  expect parse_name(spelling) == name and respelled(wording, role, spelling) == wording
+  expect spelling_in(respelled(wording, role, "The surge"), role) == "The surge"
+}
