@@ -52,6 +52,16 @@ pub data Refused { at: Size, refusal: Refusal }
 // The status to give each of some claims, by place.
 pub type Statuses = Map<Size, Status>
 
+// A claim's words, and the whole line of the file that holds them.
+pub data Phrasing { wording: Text, line: Text }
+
+// The phrasing to give each of some claims, by place.
+pub type Phrasings = Map<Size, Phrasing>
+
+// Why claims can't be rephrased. A conflict has the places of claims in the canon that couldn't
+// then all be true.
+pub type Obstacle = misread(at: Size, problem: sentence.Problem) | conflict(places: List<Size>)
+
 pub const unknown_story = "no story given"
 
 pub fn World.read(text: Str) -> World fails BadLine {
@@ -275,6 +285,52 @@ pub fn World.with_wording(self, at: Size, wording: Str) -> World fails BadLine {
   var lines = copy @lines
   lines[@sources[at].line] = marked(:waiting, sentence.tidy(wording))
   read_typed(joined(lines), at)
+}
+
+// The claim's line as it would be with these words, and with its mark and spacing as they are.
+pub fn World.phrasing(self, at: Size, wording: Str) -> Phrasing {
+  source = @sources[at]
+  (content, spaces) = unicode.split_suffix_where(@lines[source.line], char => char.is_space())
+  start = content.strip_suffix(source.wording) else panic("a claim's words end its line")
+  Phrasing { wording, line: "{start}{wording}{spaces}" }
+}
+
+// Returns the world with all of these claims in other words, and with the statuses that they have
+// now. Only claims that can be read may be given.
+pub fn World.with_phrasings(self, phrasings: Phrasings) -> World fails Obstacle {
+  require phrasings.all((at, _) => @readings.get(at) is some(:understood(_)))
+
+  var lines = copy @lines, sources = copy @sources
+  for at, phrasing in phrasings {
+    sources[at].wording = phrasing.wording
+    lines[sources[at].line] = line_for(phrasing, @status(at))
+  }
+
+  // Events may have joined or parted, so they're numbered afresh.
+  var names = Names.new(), claims = List<Claim>()
+  for position, at in @places {
+    parsed = sentence.parse(sources[at].wording) catch e { fail Obstacle.misread(at, e) }
+    claims.push(names.claim_for(parsed, @history.claims[position].status))
+  }
+
+  // Keeping the history saves a search, and keeps the order of the undated events.
+  history = if claims == @history.claims {
+    copy @history
+  } else {
+    History.of(names.spellings.size, claims) catch found {
+      fail Obstacle.conflict((found.chain + [found.refused]).map(position => @places[position]))
+    }
+  }
+
+  World { ..self, lines, sources, numbers: names.numbers, events: names.spellings, history }
+}
+
+// A phrasing's own line is used if it would be read back as these words with this status. It may
+// have an old mark, or need one in front of a # or a [.
+fn line_for(phrasing: Phrasing, status: Status) -> Text {
+  is_right = split_mark(phrasing.line) == (status, phrasing.wording[..])
+    and not unicode.trim(sentence.visible(phrasing.line)).starts_with("#")
+  if is_right { copy phrasing.line } else { marked(status, phrasing.wording) }
 }
 
 // Reads a world in which the claim at this place has just been typed, and so has to be readable.

@@ -286,3 +286,61 @@ test "rewording changes only that claim's line" {
     "[waiting] Adaeze born in 2040",
   )
 }
+
+fn World.rephrased(self, wordings: [(Size, Str)]) -> World {
+  @with_phrasings(Map.of(wordings, ((at, wording)) => (at, @phrasing(at, wording))))
+}
+
+test "rephrasing keeps each line's mark and spacing" {
+  world =
+    World.read(story + "war in 1 \t\n").rephrased([(1, "a in 1"), (2, "b in 2"), (3, "c in 3")])
+  expect world.text().ends_with("\n\n  a in 1\n## Danfo Ghosts\n[Legend]  b in 2\nc in 3 \t\n")
+  expect world.events == ["year 0", "The Great Flood", "a", "b", "c"]
+}
+
+test "a rephrased line gets a mark just when it needs one" {
+  wording = each("#EndSARS in 1", "[canon] war in 1", "\u{200b}war in 1")
+  expect World.read("a in 1\n[Legend]b in 1\n").rephrased([(0, wording), (1, wording)]).text()
+    == "[waiting] {wording}\n[Legend]{wording}\n"
+}
+
+test "a phrasing from before a decision doesn't bring back the old mark" {
+  var world = World.read("a in 1\n")
+  earlier = world.phrasing(0, "b in 1")
+  expect world.decide(0, :legend) is none
+  expect world.with_phrasings(Map.of_pairs([(0, earlier)])).text() == "[legend] b in 1\n"
+}
+
+test "rephrasing is refused by the places of the claims in the way" {
+  world = World.read("hm\n[canon] war in 1\nhm\n[canon] peace in 2\n")
+  expect world.rephrased([(3, "war in 2")]) fails Obstacle.conflict([1, 3])
+  expect world.rephrased([(3, "war after war")]) fails Obstacle.misread(3, :same_event)
+}
+
+test "claims are rephrased just when the file could hold them all" (
+  drafts: List<Draft>,
+  changes: List<(u8, u8)>,
+) {
+  world = drafted_world(drafts)
+  if world.places.is_empty() { return }
+
+  // Each change gives one claim another's words.
+  var wordings = List<(Size, Str)>(), lines = copy world.lines
+  for (choice, other) in changes {
+    at = world.places[choice % world.places.size]
+    wording = world.sources[world.places[other % world.places.size]].wording[..]
+    wordings.push((at, wording))
+    source = world.sources[at]
+    lines[source.line] = world.lines[source.line].replace(source.wording, wording)
+  }
+
+  by_hand = World.read(joined(lines)) catch _ {
+    expect world.rephrased(wordings) fails Obstacle.conflict(_)
+    return
+  }
+
+  rephrased = world.rephrased(wordings)
+  expect rephrased.text() == by_hand.text() and rephrased.sources == by_hand.sources
+  expect rephrased.events == by_hand.events and rephrased.numbers == by_hand.numbers
+  expect rephrased.history.claims == by_hand.history.claims
+}
