@@ -64,3 +64,12 @@ pub const sun_and_moon = """
   The flood is in 2090
 
   """
+
+pub const two_floods = """
+  [canon] The Great Flood is in 2071
+  # Sun
+  [canon] Tunde is born 5 years after the flood
+  [legend] Olokun rises before the flood
+  Tunde marries at least 20 years after Tunde is born
+
+  """

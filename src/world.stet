@@ -343,9 +343,12 @@ fn read_typed(text: Str, at: Size) -> World fails BadLine {
   world
 }
 
+// The event that has this name, in a claim of any status.
+pub fn World.event_named(self, name: Name) -> Size? { @numbers.get(name.key) }
+
 // Whether the canon has yet to name this event.
 pub fn World.is_new(self, name: Name) -> Bool {
-  event = @numbers.get(name.key) else return true
+  event = @event_named(name) else return true
   @history.is_new(event)
 }
 
