@@ -2,9 +2,10 @@
 import ./claims { Status }
 import ./decisions { Changes }
 import ./findings { Findings }
-import ./sentence { folded }
+import ./renaming { first_spelling, follow_event, renamed }
+import ./sentence { Name, folded, tidy, visible }
 import ./stories { Story, are_changes_for, changes_for }
-import ./world { Source, Statuses, World, can_decide, is_decided, unknown_story }
+import ./world { Obstacle, Source, Statuses, World, can_decide, is_decided, unknown_story }
 import ./world_file { WorldFile }
 
 pub table Screen | title: Str | key: Char {
@@ -31,6 +32,10 @@ pub data Form {
   replaces: (Size, Source)? = none,
 }
 
+// An event's new name as it's being typed. The event is known by its `name`, since a change to the
+// file may renumber it meanwhile. `original` is what the box opened with.
+pub data RenameBox { name: Name, original: Text, typed: Text }
+
 pub data App {
   file: WorldFile,
   findings: Findings,
@@ -41,6 +46,7 @@ pub data App {
   // The highlighted row of a chain of claims.
   link: Size = 0,
   form: Form? = none,
+  rename_box: RenameBox? = none,
   // What's being typed at the prompt to find something, if that's open.
   query: Text? = none,
   last_query: Text = "",
@@ -215,6 +221,51 @@ pub fn App.submit_form(edit self) {
   @undos.retain(undo => not undo.statuses.has(place))
   @form = none
   @go_to(place)
+}
+
+pub fn App.start_renaming(edit self, event: Size) {
+  (name, original) = first_spelling(@findings.world, event)
+  @rename_box = RenameBox { name, original, typed: original }
+}
+
+// The box stays open if the rename can't be made, so that nothing typed is lost.
+pub fn App.submit_rename(edit self) {
+  box = @rename_box else return
+  shown = tidy(visible(box.typed))
+  if shown.is_empty() or shown == tidy(visible(box.original)) {
+    @rename_box = none
+    return
+  }
+
+  earlier = @findings.world
+  event = earlier.event_named(box.name)
+    else return @warn("The file has changed, and no claim names this event any more.")
+  (world, changed) = renamed(earlier, event, box.typed) catch obstacle {
+    return @warn(explanation(earlier, obstacle))
+  }
+
+  // Someone else may have given it this very spelling since the box opened.
+  if not changed.is_empty() and not @commit(world) { return }
+
+  @rename_box = none
+  @selected[:timeline] = follow_event(@findings.world, earlier, event, changed) else event
+  are_merged = @findings.world.events.size < earlier.events.size
+  ending = if are_merged { ", and the two events are now one" } else { "" }
+  @notice = Notice { text: "Renamed: {changed.size.with_noun("claim", "claims")} changed{ending}." }
+}
+
+// A conflict's numbers all come first, as there may not be room for all its claims' words.
+fn explanation(world: World, obstacle: Obstacle) -> Text {
+  "Nothing was changed: " + match obstacle {
+    :misread(at, :same_event) => "#{at + 1} names both events, and would date one by itself."
+    :misread(at, problem) => "#{at + 1} couldn't then be read: {problem.message()}."
+    :conflict(places) => {
+      numbers = places.map(at => "#{at + 1}").join(", ")
+      cited = places.map(at => "\n#{at + 1} {world.sources[at].wording}").join("")
+      "making two events one would contradict the canon. "
+        + "These {places.size} claims couldn't all be true: {numbers}.{cited}"
+    }
+  }
 }
 
 table outcome(status: Status) -> Str {

@@ -1,14 +1,17 @@
 // Renames an event in every claim that names it.
 import unicode
 import ./claims { Claim }
-import ./sentence { Role, parse_name, respelled, spelling_in }
+import ./sentence { Name, Role, parse_name, respelled, spelling_in, tidy }
 import ./world { Obstacle, Phrasings, World }
 
-// The event's name as it's written in the first claim that has it.
-pub fn first_spelling(world: World, event: Size) -> Text {
+// The event's name, and how it's written in the first claim that has it.
+pub fn first_spelling(world: World, event: Size) -> (Name, Text) {
   position = world.history.mentions[event][0]
   wording = world.sources[world.places[position]].wording
-  spelling_in(wording, role_of(event, world.history.claims[position])) catch _ {
+  {
+    spelling = spelling_in(wording, role_of(event, world.history.claims[position]))
+    (parse_name(spelling), tidy(spelling))
+  } catch _ {
     panic("a claim in the history can be read")
   }
 }

@@ -32,6 +32,7 @@ pub fn show(edit app: App) {
   entry = entries[row]
   app.selected[:timeline] = entry.event
   ui.component("event {entry.event}", () => sources(edit app, entry))
+  if ui.is_pressed(:char('e'), help: "rename") { app.start_renaming(entry.event) }
 }
 
 fn event_row(world: World, entry: Entry, scale: Scale) {

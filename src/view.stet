@@ -6,6 +6,7 @@ import ./claim_view
 import ./decisions { Changes }
 import ./findings { Findings }
 import ./form_view
+import ./rename_view
 import ./story_view
 import ./styles { bad, good, muted, strong }
 import ./timeline_view
@@ -58,6 +59,7 @@ pub fn show(edit app: App) {
   notices(edit app)
   ui.key_help()
   form_view.show(edit app)
+  rename_view.show(edit app)
   find_dialog(edit app)
 }
 

@@ -4,7 +4,7 @@ import system { FakeDisk }
 import ./claims { Status }
 import ./model { Draft, can_be_true, canon_of, drafted_world }
 import ./old_files { OldFiles }
-import ./samples { ferryman, lagos, sun_and_moon, sun_and_sunrise, two_wars }
+import ./samples { ferryman, lagos, sun_and_moon, sun_and_sunrise, two_floods, two_wars }
 import ./world { World }
 
 with Fs, Disk, FileInfo = FakeDisk.new()
@@ -1048,4 +1048,141 @@ test "a very long chain can be read to its end, and doesn't hide what follows it
   expect reads(editor.press("4"), ["because of 250 claims", "#1 e0 before e1"])
   expect editor.press("\t\t\x1b[F").contains("#250 e249 before e250")
   expect editor.press("\x1b[Z\x1b[F").contains("rain: any year → 1")
+}
+
+// Renaming
+
+// Opens the box on the event that Find reaches by these words.
+fn Editor.open_box(edit self, words: Str) -> Text { @press("3/{words}\re") }
+
+// Types another name in the box, and presses Enter.
+fn Editor.enter_name(edit self, name: Str) -> Text { @press("\x15\x1b[200~{name}\x1b[201~\r") }
+
+fn Editor.rename(edit self, words: Str, name: Str) -> Text {
+  _ = @open_box(words)
+  @enter_name(name)
+}
+
+fn with_deluge(text: Str) -> Text {
+  text.replace("The Great Flood", "The Deluge").replace("the Great Flood", "The Deluge")
+}
+
+fn is_box_open(screen: Str) -> Bool { screen.contains("esc cancel") }
+
+test "an event is renamed on every screen, and the cursor stays on it" {
+  var editor = Editor(lagos)
+  start = editor.statuses()
+  before = editor.press("3/great flood\r")
+  expect has_row(before, ["e rename", "q quit"])
+  expect has_row(editor.press("e"), ["│", "The Great Flood  "])
+
+  screen = editor.press("\x17\x17Deluge\r")
+  expect screen.contains("7 claims changed.") and screen.contains("╭ The Deluge ")
+  expect screen.lines()[..11] == before.replace("The Great Flood", "The Deluge     ").lines()[..11]
+  expect saved() == with_deluge(lagos) and editor.statuses() == start
+  expect editor.press("1").contains("#14 Adaeze is elected before The Deluge")
+  expect editor.press("2").contains("#1 The Deluge is in 2071")
+  expect editor.press("4{down}").contains("#14 Adaeze is elected before The Deluge")
+
+  editor.session.advance(1s)
+  expect not editor.press("").contains("The file has changed")
+  expect editor.receive("war in 1\n").contains(read_again)
+}
+
+test "two floods become one, with the cursor on it" {
+  var editor = Editor(two_floods)
+  screen = editor.rename("the flood", "the Great Flood")
+  expect screen.contains("2 claims changed, and the two events are now one.")
+  expect has_row(screen, ["2071 The Great Flood"]) and screen.contains("╭ The Great Flood ")
+  expect has_row(screen, ["2076 Tunde is born"]) and not screen.contains("the flood")
+  expect editor.press("1").contains("Tunde marries: any year → 2096 or later")
+}
+
+test "new capitals are shown on the timeline" {
+  var editor = Editor(lagos)
+  screen = editor.rename("last danfo", "The Last Danfo Run")
+  expect screen.contains("2 claims changed.") and screen.contains("╭ The Last Danfo Run ")
+}
+
+test "a name in quotes is offered with them, and can lose them or gain them" {
+  text = "[canon] NAME in 2071\n[canon] The war is 2 years after NAME\n"
+  var editor = Editor(text.replace("NAME", `"the night before rain"`))
+  expect has_row(editor.open_box("night"), [`│ "the night before rain"  `])
+  for name in ["Rain Eve", `"the day after rain"`] {
+    expect has_row(editor.enter_name(name), ["2073 The war"])
+    expect saved() == text.replace("NAME", name) and is_box_open(editor.press("e"))
+  }
+}
+
+test "Esc, a blank name or an unchanged one changes nothing" {
+  var editor = Editor(lagos)
+  _ = editor.open_box("great flood")
+  keys = each("\r", " \r", "\x15\r", "\x15 \u{a0}\r", "\x15The Deluge\x1b")
+  expect not is_box_open(editor.press(keys)) and saved() == lagos
+  expect editor.press("u").contains("no decision to undo")
+}
+
+test "a rename that can't be made stays in the box, with the reason" {
+  var editor = Editor(lagos)
+  (name, reason) = each(
+    ("the day after rain", [`#1 couldn't then be read: can't make out "the day"`, "quotes"]),
+    ("Adaeze is born", ["#2 names both events", "itself"]),
+    (
+      "The Sky Ferry opens",
+      ["2 claims couldn't all be true: #1, #10.", "#10 The Sky Ferry opens in"],
+    ),
+  )
+  screen = editor.rename("great flood", name)
+  expect reads(screen, ["Rename", name, reason[0], reason[1], "esc cancel"]) and saved() == lagos
+  expect editor.enter_name("The Deluge").contains("7 claims changed.")
+}
+
+test "a long reason hides neither the name nor the keys" {
+  links = List.filled_by(300, index => "[canon] e{index} before e{index + 1}\n").join("")
+  var editor = Editor(links)
+  screen = editor.rename("e300", "e0")
+  expect screen.contains("These 300 claims") and screen.contains("│ e0  ") and is_box_open(screen)
+}
+
+test "the box keeps to its event while the file changes" {
+  var editor = Editor(lagos)
+  _ = editor.open_box("great flood")
+  war = "The war is after the Great Flood\n"
+  longer = each(lagos + war, war + lagos)
+  expect is_box_open(editor.overwrite(longer))
+  screen = editor.enter_name("The Deluge")
+  expect screen.contains("8 claims changed.") and screen.contains("╭ The Deluge ")
+  expect saved() == with_deluge(longer)
+}
+
+test "a rename doesn't overwrite a change that hasn't been read, and can be tried again" {
+  var editor = Editor(lagos)
+  _ = editor.open_box("great flood")
+  longer = lagos + "[canon] The war is after the Great Flood\n"
+  io.save("world.txt", longer)
+  screen = editor.enter_name("The Deluge")
+  expect screen.contains("That wasn't done")
+    and screen.contains(warning(0, 1))
+    and saved() == longer
+  expect editor.press("\r").contains("8 claims changed.") and saved() == with_deluge(longer)
+}
+
+test "a rename doesn't land on another event once its own has gone" {
+  var editor = Editor("[canon] war in 1\n")
+  _ = editor.open_box("war")
+  _ = editor.overwrite("[canon] peace in 1\n")
+  screen = editor.enter_name("rain")
+  expect is_box_open(screen) and screen.contains("no claim names this event")
+  expect saved() == "[canon] peace in 1\n"
+}
+
+test "a rename that can't be saved isn't made, and the box keeps what was typed" {
+  var editor = Editor(lagos)
+  Fs.free_bytes = 0
+  screen = editor.rename("great flood", "The Deluge")
+  expect has_row(screen, ["│", "couldn't be saved"]) and screen.contains("│ The Deluge  ")
+  expect saved() == lagos and editor.app.findings.world.text() == lagos
+
+  Fs.free_bytes = 1_000_000
+  expect editor.press("\r").contains("7 claims changed.")
 }
