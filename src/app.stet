@@ -2,7 +2,7 @@
 import ./claims { Status }
 import ./decisions { Changes }
 import ./findings { Findings }
-import ./renaming { first_spelling, follow_event, renamed }
+import ./renaming { Rename, first_spelling, follow_event, renamed, undone }
 import ./sentence { Name, folded, tidy, visible }
 import ./stories { Story, are_changes_for, changes_for }
 import ./world { Obstacle, Source, Statuses, World, can_decide, is_decided, unknown_story }
@@ -21,8 +21,16 @@ fn screen_for(status: Status) -> Screen {
 
 pub data Notice { text: Text, is_warning: Bool = false }
 
-// The statuses that a step's claims had before it.
-data Undo { statuses: Frozen<Statuses>, is_on_story: Bool }
+// A step that can be taken back. A decision has the statuses that its claims had before it.
+type Undo = decision(statuses: Frozen<Statuses>, is_on_story: Bool) | rename(Frozen<Rename>)
+
+// Whether the step changed the claim at this place.
+fn Undo.has(self, at: Size) -> Bool {
+  match self {
+    :decision(statuses, _) => statuses.has(at)
+    :rename(rename) => rename.has(at)
+  }
+}
 
 // A claim that's being typed. `replaces` is the claim that it rewords, as that was at the start.
 pub data Form {
@@ -162,24 +170,46 @@ fn App.take_step(edit self, statuses: Statuses, is_on_story: Bool) -> Bool {
   before = Map.of(statuses.keys(), at => (at, @findings.world.status(at)))
   if not @set_statuses(statuses) { return false }
 
-  @undos.push(Undo { statuses: Frozen.of(before), is_on_story })
+  @undos.push(:decision(Frozen.of(before), is_on_story))
   true
 }
 
 pub fn App.undo(edit self) {
-  last = @undos.last() else return @warn("There's no decision to undo.")
-  changed = last.statuses.count((at, status) => @findings.world.status(at) != status)
-  if not @set_statuses(last.statuses) { return }
+  last = copy @undos.last() else return @warn("There's no decision to undo.")
+  match last {
+    :decision(statuses, is_on_story) => @undo_decision(statuses, is_on_story)
+    :rename(rename) => @undo_rename(rename)
+  }
+}
+
+fn App.undo_decision(edit self, statuses: Statuses, is_on_story: Bool) {
+  changed = statuses.count((at, status) => @findings.world.status(at) != status)
+  if not @set_statuses(statuses) { return }
 
   _ = @undos.pop()
-  first = last.statuses.keys()[0]
-  if last.is_on_story {
+  first = statuses.keys()[0]
+  if is_on_story {
     @screen = :stories
     @selected[:stories] = first
     @notice = Notice { text: "Undone: {changed.with_noun("claim", "claims")} changed back." }
   } else {
     @go_to(first)
     @notice = Notice { text: "Undone: #{first + 1} {outcome(@findings.world.status(first))}." }
+  }
+}
+
+fn App.undo_rename(edit self, rename: Rename) {
+  earlier = @findings.world
+  world = undone(earlier, rename) catch obstacle { return @warn(explanation(earlier, obstacle)) }
+  if not @commit(world) { return }
+
+  _ = @undos.pop()
+  if @selected.get(:timeline) is some(event) {
+    @selected[:timeline] = follow_event(@findings.world, earlier, event, rename) else event
+  }
+
+  @notice = Notice {
+    text: "Undone: {rename.size.with_noun("claim", "claims")} changed back to the old name.",
   }
 }
 
@@ -217,8 +247,8 @@ pub fn App.submit_form(edit self) {
   if not @commit(changed) { return }
   @follow_cursors(world)
 
-  // An undo mustn't restore a decision that was made about other words.
-  @undos.retain(undo => not undo.statuses.has(place))
+  // An undo mustn't restore a decision that was made about other words, or overwrite these.
+  @undos.retain(undo => not undo.has(place))
   @form = none
   @go_to(place)
 }
@@ -240,18 +270,21 @@ pub fn App.submit_rename(edit self) {
   earlier = @findings.world
   event = earlier.event_named(box.name)
     else return @warn("The file has changed, and no claim names this event any more.")
-  (world, changed) = renamed(earlier, event, box.typed) catch obstacle {
+  (world, rename) = renamed(earlier, event, box.typed) catch obstacle {
     return @warn(explanation(earlier, obstacle))
   }
 
   // Someone else may have given it this very spelling since the box opened.
-  if not changed.is_empty() and not @commit(world) { return }
+  if not rename.is_empty() {
+    if not @commit(world) { return }
+    @undos.push(:rename(Frozen.of(rename)))
+  }
 
   @rename_box = none
-  @selected[:timeline] = follow_event(@findings.world, earlier, event, changed) else event
+  @selected[:timeline] = follow_event(@findings.world, earlier, event, rename) else event
   are_merged = @findings.world.events.size < earlier.events.size
   ending = if are_merged { ", and the two events are now one" } else { "" }
-  @notice = Notice { text: "Renamed: {changed.size.with_noun("claim", "claims")} changed{ending}." }
+  @notice = Notice { text: "Renamed: {rename.size.with_noun("claim", "claims")} changed{ending}." }
 }
 
 // A conflict's numbers all come first, as there may not be room for all its claims' words.

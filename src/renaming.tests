@@ -4,8 +4,12 @@ import ./sentence { Problem }
 import ./story_report
 import ./timeline
 
+// Also checks that an undo is word for word.
 fn rename(world: World, name: Str, spelling: Str) -> (World, List<Size>) {
-  renamed(world, world.event_named(parse_name(name)) else panic("no such event"), spelling)
+  event = world.event_named(parse_name(name)) else panic("no such event")
+  (later, changes) = renamed(world, event, spelling)
+  expect undone(later, changes).text() == world.text()
+  (later, changes.keys())
 }
 
 test "every claim that names the event changes, whatever its status or story" {
@@ -82,6 +86,10 @@ test "a rename does what replacing the name by hand does, and is refused if that
   expect changed.size == if name == spelling { 0 } else { world.text().count(name) }
   if changed.is_empty() { return }
 
+  restored = undone(after, changed)
+  expect restored.text() == world.text() and restored.history.claims == world.history.claims
+  expect follow_event(restored, after, after.event_named(parse_name(spelling)) else 0, changed)
+    == event
   expect follow_event(after, world, event, changed) == after.event_named(parse_name(spelling))
   if spelling.starts_with(`"`) {
     expect timeline.markdown(after).replace(spelling, name).replace("the day after rain", name)
@@ -96,4 +104,10 @@ test "whatever name is taken, the file reads back as the renamed world" (other: 
   saved = World.read(after.text())
   expect saved.sources == after.sources and saved.readings == world.readings
   expect saved.history.claims == after.history.claims and saved.events == after.events
+}
+
+test "an undo takes away the mark, the spaces and the stop that a name brought" {
+  world = World.read(`"flood"in 1` + "\n" + `war after"flood"` + "\n")
+  expect rename(world, "flood", "#EndSARS!").0.text()
+    == "[waiting] #EndSARS! in 1\nwar after #EndSARS!\n"
 }

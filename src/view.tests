@@ -1186,3 +1186,139 @@ test "a rename that can't be saved isn't made, and the box keeps what was typed"
   Fs.free_bytes = 1_000_000
   expect editor.press("\r").contains("7 claims changed.")
 }
+
+test "one undo, on any screen, takes a rename back word for word" {
+  var editor = Editor(lagos)
+  _ = editor.rename("great flood", "The Deluge")
+  screen = editor.press(each("1", "2", "3", "4") + "u")
+  expect screen.contains("Undone: 7 claims") and not screen.contains("Deluge") and saved() == lagos
+  expect editor.press("3").contains("╭ The Great Flood ")
+  expect editor.press("u").contains("no decision to undo")
+}
+
+test "an undo parts the two floods again" {
+  var editor = Editor(two_floods)
+  _ = editor.rename("the flood", "the Great Flood")
+  screen = editor.press("u")
+  expect has_row(screen, ["2071 The Great Flood"]) and screen.contains("╭ the flood ")
+  expect has_row(screen, ["Not yet dated Tunde is born"]) and saved() == two_floods
+}
+
+test "a cursor on another event stays there when an undo renumbers it" {
+  var editor = Editor(two_floods)
+  _ = editor.rename("the flood", "the Great Flood")
+  _ = editor.press("/olokun\ru")
+  expect editor.selection() == "Olokun rises"
+}
+
+test "a rename leaves the queue's cursor on its claim, though another has the old words" {
+  var editor = Editor("[canon] war in 1\nWAR in 1\nwar in 1\n")
+  _ = editor.press("")
+  _ = editor.rename("war", "WAR")
+  expect editor.press("1u").contains("╭ #2 ")
+}
+
+test "a decision from before a rename is undone after it" {
+  var editor = Editor(lagos)
+  _ = editor.press("a")
+  admitted = saved()
+  expect editor.rename("sky ferry", "The Air Ferry opens").contains("3 claims changed.")
+  expect saved() == admitted.replace("the Sky", "The Air").replace("The Sky", "The Air")
+
+  expect editor.press("1\x1b[Fu").contains("#16 The Sky Ferry opens") and saved() == admitted
+  expect editor.statuses()[10] is :canon
+  expect editor.press("u").contains("Undone: #11 is back in the queue.")
+}
+
+test "rewording one of a rename's claims forgets the rename, and no other step" {
+  var editor = Editor("a in 1\n[canon] war in 2\nb after war\nc in 3\n")
+  _ = editor.press("l")
+  _ = editor.rename("war", "peace")
+  is_its_claim = each(true, false)
+  _ = editor.press(if is_its_claim { "1e\x01x\r" } else { "1{down}e0\r" })
+  expect editor.press("u").contains(if is_its_claim { "#1 is back" } else { "the old name" })
+  expect saved().count("peace") == if is_its_claim { 2 } else { 0 }
+}
+
+test "undoing a rename keeps the name that a forgotten one gave" {
+  var editor = Editor("[canon] War after flood\n[canon] rain before flood\nhail after war\n")
+  _ = editor.rename("flood", "surge")
+  _ = editor.rename("war", "Peace")
+  expect editor.press("1e\x01x\ru").contains("Undone: 2 claims")
+  expect saved()
+    == "[canon] Peace after flood\n[canon] rain before flood\n[waiting] xhail after Peace\n"
+}
+
+test "undoing a rename keeps the statuses that a forgotten step gave" {
+  var editor = Editor("[canon] flood in 1\n# Sun\nwar after flood\nrain in 2\n")
+  _ = editor.rename("flood", "surge")
+  expect editor.press("4a2\x1b[Fx1e0\ru").contains("Undone: 2 claims")
+  expect saved() == "[canon] flood in 1\n# Sun\n[canon] war after flood\n[waiting] rain in 20\n"
+}
+
+test "an undo that would join two events in a contradiction changes nothing" {
+  var editor = Editor("[canon] flood in 1\n# Sun\nrain in 2\n")
+  _ = editor.rename("flood", "surge")
+
+  // The old name is given to another event, by a step that's then forgotten.
+  _ = editor.press("nflood in 5\r4a2{down}x1e0\r")
+  before = saved()
+  expect reads(editor.press("u"), ["Nothing was changed", "#1, #3"]) and saved() == before
+}
+
+test "a rename's undo waits for a disk with room, and is forgotten after an outside change" {
+  var editor = Editor(lagos)
+  _ = editor.rename("great flood", "The Deluge")
+  Fs.free_bytes = 0
+  expect editor.press("u").contains("couldn't be saved") and editor.selection() == "The Deluge"
+
+  Fs.free_bytes = 1_000_000
+  if each(true, false) {
+    expect editor.press("u").contains("Undone") and saved() == lagos
+    expect editor.receive("war in 1\n").contains(read_again)
+  } else {
+    _ = editor.receive("war in 1\n")
+    expect editor.press("u").contains("no decision to undo")
+    expect saved() == with_deluge(lagos) + "war in 1\n"
+  }
+}
+
+type RenameKey = rename(row: u8, name: u8) | admit | withdraw | undo
+type RenameKeys = List<RenameKey> where it.size <= 8
+
+test "whatever is renamed and decided, each undo brings back the file as it was" (
+  drafts: Drafts,
+  keys: RenameKeys,
+) {
+  names = ["e0", "E1", "the e2", `"a day after"`, "#e4", "the night"]
+
+  // With every line marked, undoing a decision is word for word too.
+  text =
+    drafted_world(drafts).text().replace("\ne", "\n[waiting] e").replace("\nIt", "\n[waiting] It")
+  var editor = Editor("[legend] e0 in 1\n{text}"), past = List<Text>()
+  for key in keys {
+    (before, statuses) = (saved(), editor.statuses())
+    match key {
+      :rename(row, name) => {
+        if not is_box_open(editor.press("3\x1b[H{down.repeat(row % 4)}e")) { continue }
+        if is_box_open(editor.enter_name(names[name % names.size])) {
+          _ = editor.press("\x1b")
+          expect saved() == before
+        }
+
+        expect editor.statuses() == statuses
+      }
+      :admit => _ = editor.press("4\x1b[Ha")
+      :withdraw => _ = editor.press("4\x1b[Fx")
+      :undo => {
+        _ = editor.press("u")
+        expect saved() == (past.pop() else copy before)
+      }
+    }
+
+    if key is not :undo and saved() != before { past.push(before) }
+    (shown, in_file) = (editor.app.findings.world, World.read(saved()))
+    expect shown.sources == in_file.sources and shown.events == in_file.events
+    expect shown.history.claims == in_file.history.claims
+  }
+}
