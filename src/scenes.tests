@@ -101,6 +101,52 @@ test "of two editors who decide one story at once, just one succeeds, and wholly
   })
 }
 
+const floods = "[canon] flood in 2071\n[legend] war after flood\npeace after flood\n"
+
+test "whatever fails, a rename or its undo is in the file whole or not at all" with scenarios {
+  scenarios.run(main.main, autostart: false, () => {
+    write_file("world.txt", floods)
+    editor = open_editor()
+    surges = floods.replace("flood", "surge")
+    editor.type_text("3e\x15surge")
+    is_undo = each(false, true)
+    if is_undo { editor.type_text("\r") }
+    wait(500ms)
+    (before, after) = if is_undo { (copy surges, copy floods) } else { (copy floods, copy surges) }
+    expect read_file("world.txt") == before
+
+    simulate(() => {
+      editor.type_text(if is_undo { "u" } else { "\r" })
+      wait(500ms)
+    })
+
+    was_shown = shows(editor, if is_undo { "Undone" } else { "Renamed" })
+    power_loss()
+    expect read_file("world.txt") == after or (read_file("world.txt") == before and not was_shown)
+  })
+}
+
+test "of two editors who rename one event at once, just one succeeds, and wholly" with scenarios {
+  scenarios.run(main.main, autostart: false, () => {
+    write_file("world.txt", floods)
+    first = open_editor()
+    second = open_editor()
+    first.type_text("3e\x15surge\r")
+    second.type_text("3e\x15deluge\r")
+    wait(500ms)
+
+    (winner, loser, name) = if shows(first, "3 claims changed") {
+      (first, second, "surge")
+    } else {
+      (second, first, "deluge")
+    }
+
+    expect shows(winner, "3 claims changed") and not shows(winner, "Decisions")
+    expect shows(loser, "That wasn't done") and shows(loser, "Decisions lost: 2.")
+    expect read_file("world.txt") == floods.replace("flood", name)
+  })
+}
+
 fn append(text: Str) {
   main_host()
     .run_function(() => file_details.append("world.txt", text, 0o644) catch e { panic("{e}") })
