@@ -199,6 +199,14 @@ fn App.undo_decision(edit self, statuses: Statuses, is_on_story: Bool) {
 }
 
 fn App.undo_rename(edit self, rename: Rename) {
+  // The whole undo goes in one save, and is worked out from the world that the editor saw.
+  claim App.commit.calls.size <= 1
+  claim before App.commit(_, saved) {
+    last undone(from, _) returned later
+      and identical(from, old @findings.world.value)
+      and identical(saved, later)
+  }
+
   earlier = @findings.world
   world = undone(earlier, rename) catch obstacle { return @warn(explanation(earlier, obstacle)) }
   if not @commit(world) { return }
@@ -260,6 +268,14 @@ pub fn App.start_renaming(edit self, event: Size) {
 
 // The box stays open if the rename can't be made, so that nothing typed is lost.
 pub fn App.submit_rename(edit self) {
+  // The whole rename goes in one save, and is worked out from the world that the editor saw.
+  claim App.commit.calls.size <= 1
+  claim before App.commit(_, saved) {
+    last renamed(from, _, _) returned (later, _)
+      and identical(from, old @findings.world.value)
+      and identical(saved, later)
+  }
+
   box = @rename_box else return
   shown = tidy(visible(box.typed))
   if shown.is_empty() or shown == tidy(visible(box.original)) {

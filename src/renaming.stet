@@ -2,7 +2,7 @@
 import unicode
 import ./claims { Claim }
 import ./sentence { Name, Role, parse_name, respelled, spelling_in, tidy }
-import ./world { Obstacle, Phrasing, Phrasings, World }
+import ./world { Obstacle, Phrasing, Phrasings, World, differs_only_in }
 
 // What a rename did to one claim: which of its names it changed, how the claim was before, and its
 // words afterward.
@@ -26,16 +26,30 @@ pub fn first_spelling(world: World, event: Size) -> (Name, Text) {
 // Returns the world with the typed name for the event, and what that changed. If another event has
 // that name, the two become one.
 pub fn renamed(world: World, event: Size, typed: Str) -> (World, Rename) fails Obstacle {
-  spelling = unicode.trim(typed).replace("\n", " ")
-  var phrasings = Phrasings(), rename = Rename()
-  for position in world.history.mentions[event] {
-    at = world.places[position]
-    role = role_of(event, world.history.claims[position])
-    (before, after) = (world.sources[at].wording, reworded(world, at, role, spelling))
-    if after == before { continue }
+  // All the planned changes are made, and no others.
+  claim if succeeds {
+    plan(world, event, spelling_of(typed)) returns planned and identical(result.1, planned)
+  }
 
-    phrasings[at] = world.phrasing(at, after)
-    rename[at] = Change { role, before: world.phrasing(at, before), after }
+  claim if succeeds {
+    differs_only_in(result.0, world, result.1.keys())
+      and every at, change in result.1 { result.0.sources.get(at)?.wording == change.after }
+  }
+
+  // Ranges and verdicts are exact for the history's claims, and those stay as they are.
+  claim if succeeds and not is_taken(world, event, spelling_of(typed)) {
+    result.0.history.claims == world.history.claims
+  }
+
+  spelling = spelling_of(typed)
+  rename = plan(world, event, spelling)
+  var phrasings = Phrasings()
+  for at, change in rename {
+    invariant every each: Size {
+      phrasings.get(each)?.wording == if _rest.has(each) { none } else { rename.get(each)?.after }
+    }
+
+    phrasings[at] = world.phrasing(at, change.after)
   }
 
   later = world.with_phrasings(phrasings)
@@ -48,10 +62,78 @@ pub fn renamed(world: World, event: Size, typed: Str) -> (World, Rename) fails O
   (later, rename)
 }
 
+// Works out the new words of each claim that names the event, unless it has them already.
+fn plan(world: World, event: Size, spelling: Str) -> Rename fails Obstacle {
+  // No other claim is touched, and the undo has each one's old words.
+  claim if succeeds {
+    every at, change in result {
+      is_named_at(event, world, at) and world.sources.get(at)?.wording == change.before.wording
+    }
+  }
+
+  // None is left out.
+  claim if succeeds {
+    every position, entry in world.history.claims {
+      if entry.event == event or entry.anchor == event {
+        at = world.places[position]
+        reworded(world, at, role_of(event, entry), spelling) returns wording
+          and (result.get(at)?.after else world.sources[at].wording) == wording
+      }
+    }
+  }
+
+  var rename = Rename()
+  for position, entry in world.history.claims {
+    invariant every each, other in world.history.claims {
+      place = world.places[each]
+      if each < position and other.mentions(event) {
+        reworded(world, place, role_of(event, other), spelling) returns wording
+          and (rename.get(place)?.after else world.sources[place].wording) == wording
+      } else {
+        not rename.has(place)
+      }
+    }
+
+    if not entry.mentions(event) { continue }
+
+    (at, role) = (world.places[position], role_of(event, entry))
+    (before, after) = (world.sources[at].wording, reworded(world, at, role, spelling))
+    if after != before {
+      rename[at] = Change { role, before: world.phrasing(at, before), after }
+    }
+  }
+
+  rename
+}
+
+spec fn is_named_at(event: Size, world: World, at: Size) -> Bool {
+  world.readings.get(at) is some(:understood(position))
+    and world.history.claims.get(position) is some(entry)
+    and (entry.event == event or entry.anchor == event)
+}
+
+fn spelling_of(typed: Str) -> Text { unicode.trim(typed).replace("\n", " ") }
+
 // Returns the world with the old name back in each claim that the rename changed.
 pub fn undone(world: World, rename: Rename) -> World fails Obstacle {
+  // Nothing else changes, and a claim that's as the rename left it gets its old words back.
+  claim if succeeds {
+    differs_only_in(result, world, rename.keys()) and every at, change in rename {
+      if world.sources.get(at)?.wording == change.after {
+        result.sources.get(at)?.wording == change.before.wording
+      }
+    }
+  }
+
   var phrasings = Phrasings()
   for at, change in rename {
+    invariant every each, _ in phrasings { rename.has(each) }
+    invariant every each, made in rename {
+      if not _rest.has(each) and world.sources.get(each)?.wording == made.after {
+        phrasings.get(each) == made.before
+      }
+    }
+
     phrasings[at] = if world.sources[at].wording == change.after {
       change.before
     } else {

@@ -300,6 +300,11 @@ pub fn World.phrasing(self, at: Size, wording: Str) -> Phrasing {
 pub fn World.with_phrasings(self, phrasings: Phrasings) -> World fails Obstacle {
   require phrasings.all((at, _) => @readings.get(at) is some(:understood(_)))
 
+  claim if succeeds {
+    differs_only_in(result, self, phrasings.keys())
+      and every at, phrasing in phrasings { result.sources.get(at)?.wording == phrasing.wording }
+  }
+
   var lines = copy @lines, sources = copy @sources
   for at, phrasing in phrasings {
     sources[at].wording = phrasing.wording
@@ -323,6 +328,26 @@ pub fn World.with_phrasings(self, phrasings: Phrasings) -> World fails Obstacle 
   }
 
   World { ..self, lines, sources, numbers: names.numbers, events: names.spellings, history }
+}
+
+// Every claim has the number, status and story that it had. Only those at these places have other
+// words, and only their lines of the file are different.
+pub spec fn differs_only_in(after: World, before: World, changed: [Size]) -> Bool {
+  after.readings == before.readings
+    and after.places == before.places
+    and after.lines.size == before.lines.size
+    and (every position, entry in before.history.claims {
+      after.history.claims.get(position)?.status == entry.status
+    })
+    and (every at, source in before.sources {
+      after.sources.get(at) is some(now)
+        and now.story == source.story
+        and now.line == source.line
+        and (now.wording == source.wording or changed.has(at))
+    })
+    and every index, line in before.lines {
+      after.lines.get(index) == line or any at in changed { before.sources.get(at)?.line == index }
+    }
 }
 
 // A phrasing's own line is used if it would be read back as these words with this status. It may
