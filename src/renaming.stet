@@ -1,7 +1,7 @@
 // Renames an event in every claim that names it, and undoes that.
 import unicode
 import ./claims { Claim }
-import ./sentence { Name, Role, parse_name, respelled, spelling_in, tidy }
+import ./sentence { Name, Role, parse, parse_name, respelled, spelling_in, tidy }
 import ./world { Obstacle, Phrasing, Phrasings, World, differs_only_in }
 
 // What a rename did to one claim: which of its names it changed, how the claim was before, and its
@@ -15,12 +15,12 @@ pub type Rename = Map<Size, Change>
 pub fn first_spelling(world: World, event: Size) -> (Name, Text) {
   position = world.history.mentions[event][0]
   wording = world.sources[world.places[position]].wording
-  {
-    spelling = spelling_in(wording, role_of(event, world.history.claims[position]))
-    (parse_name(spelling), tidy(spelling))
-  } catch _ {
+  role = role_of(event, world.history.claims[position])
+  (read, spelling) = (parse(wording), spelling_in(wording, role)) catch _ {
     panic("a claim in the history can be read")
   }
+
+  (if role is :anchor and read.anchor is some(name) { name } else { read.event }, tidy(spelling))
 }
 
 // Returns the world with the typed name for the event, and what that changed. If another event has

@@ -3,6 +3,7 @@ import ./samples { lagos, two_floods }
 import ./sentence { Problem }
 import ./story_report
 import ./timeline
+import ./world { BadLine }
 
 // Also checks that an undo is word for word.
 fn rename(world: World, name: Str, spelling: Str) -> (World, List<Size>) {
@@ -94,6 +95,21 @@ test "a rename does what replacing the name by hand does, and is refused if that
   if spelling.starts_with(`"`) {
     expect timeline.markdown(after).replace(spelling, name).replace("the day after rain", name)
       == timeline.markdown(world)
+  }
+}
+
+test "the claims that keep two events apart are in the canon, and really would conflict" (
+  drafts: List<Draft>,
+) {
+  world = drafted_world(drafts.map(draft => Draft { ..draft, status: draft.status % 2 }))
+  (name, other) = each(("e0", "e1"), ("e2", "e0"), ("e3", "e2"))
+  event = world.event_named(parse_name(name)) else return
+  _ = renamed(world, event, other) catch obstacle {
+    :conflict(places) = obstacle else return
+    expect places.all(at => world.status(at) is :canon)
+    blamed = places.map(at => "[canon] {world.sources[at].wording}\n").join("")
+    expect World.read(blamed.replace(name, other)) fails BadLine { .. }
+    return
   }
 }
 

@@ -1322,3 +1322,9 @@ test "whatever is renamed and decided, each undo brings back the file as it was"
     expect shown.history.claims == in_file.history.claims
   }
 }
+
+test "a name that can only be read with the stop after it can still be renamed" {
+  var editor = Editor("[canon] war after Pier #.\n")
+  _ = editor.rename("pier", "Pier 5")
+  expect saved() == "[canon] war after Pier 5.\n"
+}
