@@ -28,8 +28,8 @@ A continuity queue for a shared fictional world. It shows each proposed date or 
 | Tab | Moves between the list and its details |
 | `a` `r` `l` | Admits the claim, rejects it, or records it as a legend |
 | `x` | Retracts a decided claim, or the highlighted link of a contradiction, back to the queue |
-| `u` | Undoes the last decision, on a claim or a whole story |
-| `n` `e` | Types a new claim, or rewords a waiting one |
+| `u` | Undoes the last rename, or the last decision on a claim or a whole story |
+| `n` `e` | Types a new claim, or rewords a waiting one. On the timeline, `e` renames the event |
 | `/` | Finds text in the list. Enter alone finds the last text again |
 | `q` | Quits. Every change is already saved |
 
@@ -46,6 +46,11 @@ Its waiting claims are tried in file order, each against the canon plus those th
 | Enter | Shows its first problem in the queue, or else its first waiting claim |
 
 `--report TITLE` prints the verdict and each claim's status as Markdown, with the result of each waiting claim's trial, and whether each rejected claim or legend fits today's canon. TITLE is an exact title, or else any part of one, in any case. If no story matches, or several do, it lists the candidates and exits with 1. It never writes the file, and can't be given with `--timeline`.
+
+## Renaming an event
+On the timeline, `e` opens a box with the selected event's name. Type the new one as you would in a claim, with quotes if it needs them. Enter writes it into every claim that names the event, whatever its status or story, in place of the old name with its quotes and any "the" in front. Headings, notes, sentences that can't be read and longer names are left alone. Esc, a blank name or an unchanged one changes nothing.
+
+If another event already has that name, the two become one. The box stays open and says why if a claim names both of them, if the canon would then conflict, if the name would be misread in any claim, or if the file can't be saved. One `u`, on any screen, puts the old words back.
 
 ## The world's file
 It's plain text, and is created if it doesn't exist. To submit a story, add it to the end. That can be done while the program is running, within the limits under [Adding to a file that's in use](#adding-to-a-file-thats-in-use).
@@ -113,6 +118,12 @@ These hold for any claims and any sequence of decisions. They start from claims 
 - A key on a story asks to change just its waiting claims, or for `x` just its decided ones.
 - A decision or an undo changes all the claims that it asks to, and no others, or else saves nothing. Unless the save fails, it's only refused if the canon couldn't then be true, or if it would make canon or a legend of a sentence that can't be read. That an undo asks for the old statuses, and that the file's text has the new marks, are only tested.
 
+**Renaming** (src/renaming.stet, src/world.stet, src/app.stet)
+- A rename gives new words to every claim that names the event and needs them, and to no other. Every claim keeps its number, status and story, and no other line of the file changes. Working out the new words, and that the changed lines have them, are only tested.
+- An undo changes only the claims that its rename did, and gives the old words back to each that's still as the rename left it. That their lines come back letter for letter is only tested.
+- Either is saved in one piece, from the world that was on the screen. Which event the box is about, and that a rename is only refused for a good reason, are only tested.
+- A name that no other event has leaves every claim's events, gap and status as they were, and so every range and verdict. That rests on a check on every call.
+
 **Saving** (src/view.stet, src/app.stet, src/world_file.stet)
 - Once the program has started, another world only reaches the screen after it has been saved to the file or read from it. The world that a decision saves has just its claims' statuses changed.
 - The file is only written by the library's call that first checks for other people's changes. A save passes that call the world's text, and what the program last saw in the file.
@@ -124,13 +135,15 @@ These hold for any claims and any sequence of decisions. They start from claims 
 The proofs cover the calls that return. That they always do, with no panic, is only tested.
 
 ## What's checked at run time
-That a sum of years fits in 128 bits, that each link of a chain limits its event in the direction being explained, that a contradicted claim lies outside the allowed range, and that the years which are moved to make room for a story's claim still suit the canon. A failure is a panic, and not a wrong answer.
+That a sum of years fits in 128 bits, that each link of a chain limits its event in the direction being explained, that a contradicted claim lies outside the allowed range, that the years which are moved to make room for a story's claim still suit the canon, and that giving an event a name that no other has leaves every claim's meaning alone. A failure is a panic, and not a wrong answer.
 
 ## What's only tested
 - Against a separate model: that a chain has no claim to spare, that its steps account for the whole miss, the timeline's order, and the chains that it gives for an event's years. For a story, also its problems, its new events and the claims that it would shut out.
+- Against replacing the name by hand: a rename's text, and when two events can become one. Also that the claims which keep them apart really conflict.
 - Listing and counting the stories, and choosing one for `--report`.
 - Reading sentences and the file, including which sentences are refused, and that a world's text reads back as the same world.
 - Putting the proved answers into words, onto the screen, into Markdown and into the message that refuses a file. The number that a claim is cited by, which claim or story a key acts on, and undo. Looking up the events that a claim or the form names, to ask whether they're new.
 - That a save goes through, lasts and loses no words: on a full or failing disk, after a crash or a power cut, with two editors at once, and with a story appended at each step of a save. test/appends.py appends 300 lines while the built program saves decisions.
 - Size. test/large.py checks the answers for worlds of 20,000 claims, but not their speed. By hand, one opens in about 0.2 s, or 1 to 2 s if it has long chains of claims out of order. If its canon was edited into a contradiction, finding that can take about 8 s, and the screen waits.
 - The speed of the stories' keys. test/stories.py presses them in nine worlds of 20,000 claims in 2,000 stories, and allows each 4 s, for a busy machine. By hand, the slowest took 0.4 s at 80 by 24, and 0.7 s at 160 by 60. The slowest shape that's known is one huge story whose claims each span thousands of links of a chain in the canon: a key takes 1.2 s if it has 1,000 such claims, and nearly 5 s if it has 8,000. Its report then takes about a minute.
+- The speed of renaming. test/renames.py renames, merges and undoes in three worlds of 20,000 claims, and allows each key 10 s. By hand, a new name took up to 0.2 s, and joining two events, or refusing to, up to about 1 s. That rebuilds the canon, so it can be as slow as opening the file.
