@@ -90,17 +90,20 @@ The program believes the file's marks, whoever wrote them. If its decisions chan
 Append a story in one piece where you can, and end it with a newline. Otherwise the next story's heading joins its last line, which is usually refused, but goes unnoticed after a note. A save ends a half-written line, and lines that are put back may land below another writer's, or, with two editors at work, out of order.
 
 ## What's proved
-These hold for any claims and any sequence of decisions. They start from claims that have been read into events and gaps, and stop at the numbers and claim positions that the screen is given.
+These hold for any claims and any sequence of decisions, with three limits.
+- They're about the world as the program holds it. Reading the file's sentences, writing the world back as text, putting answers on the screen, and what a key is aimed at are only tested.
+- They don't say what a failed save leaves in the file. If the disk fails at the last step, the file has the whole change, though the screen says that it wasn't done.
+- They apply when the program gives an answer. That it always does, with no panic, is only tested.
 
 **The canon** (src/history.stet, src/ranges.stet)
 - The claims in the canon can always be true together, in whole-numbered years. Where a story's claims are admitted together, that rests on a check of the new years on every call.
-- A claim is refused only if no years at all satisfy both it and the canon claims in the chain that comes with that answer. The canon takes any other claim that the editor admits, if it can be read and the file can be saved.
+- A claim is only refused as a contradiction if it can't be true along with the canon claims that are blamed. The canon takes any other claim that the editor admits, if it can be read and the file can be saved.
 - A file's canon is refused just when it's inconsistent. The claims that are blamed are all in the canon, and really conflict.
 - A decision changes the status of that one claim, and a refused one changes nothing.
 - Ranges depend only on the claims that are in the canon now. So legends never constrain dates, and after a retraction the ranges are as if that claim had never been admitted.
 
 **Sentences that can't be read** (src/world.stet, src/app.stet)
-- The claims that dates are worked out from are just those that were understood, once each. A sentence that wasn't keeps its number and its words through any decision, and is only ever waiting or rejected. Telling the two apart, and that the saved text has those words, are only tested.
+- A sentence that can't be read never affects a date. It keeps its number and its words through any decision, and is only ever waiting or rejected.
 
 **What the editor is told** (src/review.stet, src/timeline.stet, src/findings.stet, src/history.stet)
 - The allowed range is exact: the rest of the canon allows every year or gap in it, and no other.
@@ -110,29 +113,27 @@ These hold for any claims and any sequence of decisions. They start from claims 
 - A claim that fits lists just the events whose years it narrows, with their exact years before and after.
 - An event counts as new just when no other claim in the canon names it.
 - The timeline has every event that the canon or a legend names, with its exact years, and just the canon claims and legends that name it.
-- A review, a mark or a timeline that's remembered between frames is still right for the world on the screen.
+- These answers are never out of date, even when the program remembers one to save time.
 
 **Stories** (src/trial.stet, src/clash.stet, src/outlook.stet, src/stories.stet, src/world.stet, src/app.stet, src/findings.stet)
-- A story with waiting claims has ✓ just when they can all be read and be true together with the canon. It has no mark just when nothing is waiting. That holds for a remembered mark too. Telling ✗ from `?`, and which claims are the problems, are only tested.
-- A clash's allowed range and miss are exact, its links really conflict with it, and each step follows. The dates that would narrow are exact, and none is left out. That these are worked out from the right passing claims is only tested.
-- A key on a story asks to change just its waiting claims, or for `x` just its decided ones.
-- A decision or an undo changes all the claims that it asks to, and no others, or else saves nothing. Unless the save fails, it's only refused if the canon couldn't then be true, or if it would make canon or a legend of a sentence that can't be read. That an undo asks for the old statuses, and that the file's text has the new marks, are only tested.
+- A story with waiting claims has ✓ just when they can all be read and be true together with the canon. It has no mark just when nothing is waiting. The mark is never out of date. Telling ✗ from `?`, and which claims are the problems, are only tested.
+- For a claim that clashes, the allowed range and the miss are exact, the claims that are listed really conflict with it, and each step follows. The dates that the story would narrow are exact, and none is left out. That these details come from the right passing claims, and are never out of date, is only tested.
+- A decision on a story covers just its waiting claims, and a withdrawal just its decided ones.
+- A decision, or its undo, changes all the claims that it covers and no others, or else none. Unless the save fails, it's only refused if the canon couldn't then be true, or if it would make canon or a legend of a sentence that can't be read. That an undo picks the right claims and their old statuses is only tested.
 
 **Renaming** (src/renaming.stet, src/world.stet, src/app.stet)
-- A rename gives new words to every claim that names the event and needs them, and to no other. Every claim keeps its number, status and story, and no other line of the file changes. Working out the new words, and that the changed lines have them, are only tested.
+- A rename changes only the claims that name the event, and skips none of them. Every claim keeps its number, status and story. The file's other lines stay as they are, except that any save ends each line with LF and drops a byte-order mark. That the new words are right, and what a merge does to the dates, are only tested.
 - An undo changes only the claims that its rename did, and gives the old words back to each that's still as the rename left it. That their lines come back letter for letter is only tested.
-- Either is saved in one piece, from the world that was on the screen. Which event the box is about, and that a rename is only refused for a good reason, are only tested.
-- A name that no other event has leaves every claim's events, gap and status as they were, and so every range and verdict. That rests on a check on every call.
+- A rename or its undo starts from the world on the screen, and goes in one save. That it's only refused for a good reason is only tested.
+- Giving an event a name that no other event has changes no range and no verdict. That's checked on every call. Telling whether another event has the name is only tested.
 
 **Saving** (src/view.stet, src/app.stet, src/world_file.stet)
-- Once the program has started, another world only reaches the screen after it has been saved to the file or read from it. The world that a decision saves has just its claims' statuses changed.
-- The file is only written by the library's call that first checks for other people's changes. A save passes that call the world's text, and what the program last saw in the file.
+- Once the program has started, another world only reaches the screen after it has been saved to the file or read from it. A decision changes just its own claims' statuses. That the saved file has the new marks, and keeps every other line, is only tested.
+- The program never writes the file without first checking for other people's changes. A save checks against what the program last saw there.
 
 **Decisions from outside** (src/view.stet, src/app.stet, src/decisions.stet)
 - Whenever the running program reads a changed world from the file, it compares that with the one on the screen.
-- Of two lists of decisions, some count as lost or added just when one list has more copies of a decision than the other. Drawing up the lists, the two counts themselves and showing the warning are only tested.
-
-The proofs cover the calls that return. That they always do, with no panic, is only tested.
+- Comparing two lists of decisions finds any loss, even of one copy among several, and never a false one. Making those lists, and the warning with its two counts, are only tested.
 
 ## What's checked at run time
 That a sum of years fits in 128 bits, that each link of a chain limits its event in the direction being explained, that a contradicted claim lies outside the allowed range, that the years which are moved to make room for a story's claim still suit the canon, and that giving an event a name that no other has leaves every claim's meaning alone. A failure is a panic, and not a wrong answer.
