@@ -34,8 +34,11 @@ fn Editor.new(contents: Str = stories, size: (Int, Int) = (80, 24)) -> Editor {
 // Returns the text on the screen after these keys are typed.
 fn Editor.press(edit self, keys: Str) -> Text {
   @session.send_keys(keys)
-  frame = @session.render((edit provider) => with ui.View = edit provider { show(edit @app) })
-  frame.text()
+  @frame().text()
+}
+
+fn Editor.frame(edit self) -> tui.Frame {
+  @session.render((edit provider) => with ui.View = edit provider { show(edit @app) })
 }
 
 // Whether one row of the screen has all of these, in order.
@@ -1327,4 +1330,93 @@ test "a name that can only be read with the stop after it can still be renamed" 
   var editor = Editor("[canon] war after Pier #.\n")
   _ = editor.rename("pier", "Pier 5")
   expect saved() == "[canon] war after Pier 5.\n"
+}
+
+// The link that's picked in a chain
+
+const escape = "\x1b"
+const not_retracted = "Nothing was retracted"
+
+fn Editor.highlight(edit self) -> Text { ui.highlighted_text(@frame()) }
+
+const tunde = """
+  [canon] The flood is in the 2070s
+  [canon] Tunde is born 5 years after the flood
+  [canon] The war is in 2075
+  Tunde is born in 2090
+  The flood is before the war
+
+  """
+
+fn without_birth(text: Str) -> Text {
+  text.replace("[canon] Tunde is born 5", "[waiting] Tunde is born 5")
+}
+
+test "the highlight keeps its claim when another editor changes the chain" {
+  var editor = Editor(tunde)
+  _ = editor.press("\t{down}")
+  admitted = tunde.replace("The flood is before", "[canon] The flood is before")
+  if each(true, false) {
+    _ = editor.overwrite(admitted)
+  } else {
+    io.save("world.txt", admitted)
+    expect editor.press("x").contains("That wasn't done")
+  }
+
+  expect reads(editor.press(""), ["#3 The war", "#5 The flood", "#2 Tunde"])
+  expect editor.highlight().contains("#2 Tunde")
+  expect editor.press("x").contains("#2 is back in the queue.")
+  expect saved() == without_birth(admitted)
+}
+
+test "the highlight keeps its claim and the focus through a renumbering, even behind a box" {
+  var editor = Editor(lagos, size: each((80, 24), (160, 24)))
+  _ = editor.press("2/#8\r\t")
+  box = each("", "n", "/")
+  _ = editor.press(box)
+  longer = "The comet is in 2099\n{lagos}"
+  _ = editor.overwrite(longer)
+  if not box.is_empty() { _ = editor.press(escape) }
+
+  expect editor.press("x").contains("#4 is back in the queue.")
+  expect saved() == longer.replace("[canon] The Eko", "[waiting] The Eko")
+}
+
+test "opening and closing a box leaves the highlight on its claim" {
+  var editor = Editor(tunde)
+  _ = editor.press("\t{down}" + each("n", "/") + escape)
+  expect editor.press("x").contains("#2 is back in the queue.")
+}
+
+test "x retracts nothing once the picked claim has left the chain, until another is picked" {
+  bounded = tunde
+    .replace("The war is in 2075", "Tunde is born before 2089")
+    .replace("The flood is before the war\n", "")
+  var editor = Editor(bounded)
+  _ = editor.press("\t{down}")
+  retracted = without_birth(bounded)
+  expect reads(editor.overwrite(retracted), ["by 2 years", "#3 Tunde"])
+  for _ in 0..2 {
+    expect reads(editor.press("x"), [not_retracted, "left the chain"]) and saved() == retracted
+  }
+
+  expect editor.press("\tx").contains("#3 is back in the queue.")
+}
+
+test "x doesn't fall to the claim that's being viewed when the picked one is reworded" {
+  var editor = Editor(lagos)
+  box = each("", "n", "/")
+  _ = editor.press("2/#8\r\t{box}")
+  reworded = lagos.replace("3 to 8 years before", each("3 to 9 years before", "3 to 8 years after"))
+  _ = editor.overwrite(reworded)
+  if not box.is_empty() { _ = editor.press("rain{escape}") }
+
+  expect reads(editor.press("x"), [not_retracted, "reworded"]) and saved() == reworded
+  expect editor.press(each(up + down, copy "/#8\r") + "x").contains("#8 is back in the queue.")
+}
+
+test "retracting a link brings up the next chain, with the focus in it" {
+  var editor = Editor("[canon] war before 5\n[canon] war before 7\nwar in 9\n")
+  expect editor.press("\tx").contains("#1 is back") and editor.highlight().contains("#2 war")
+  expect editor.press("x").contains("#2 is back")
 }
