@@ -1420,3 +1420,70 @@ test "retracting a link brings up the next chain, with the focus in it" {
   expect editor.press("\tx").contains("#1 is back") and editor.highlight().contains("#2 war")
   expect editor.press("x").contains("#2 is back")
 }
+
+// Each claim has its own heading, so a passage is that claim wherever it goes, and two can have
+// the same words. The last three are contradicted.
+const passages: List<Text> = [
+  "# A\n[canon] flood in the 2070s\n",
+  "# B\n[canon] birth 5 years after flood\n",
+  "# C\n[canon] war in 2075\n",
+  "# D\n[canon] birth 5 years after flood\n",
+  "# E\n[legend] flood before war\n",
+  "# F\n[legend] birth before 2089\n",
+  "# G\n[waiting] birth in 2090\n",
+  "# H\n[rejected] birth in 2091\n",
+  "# I\n[waiting] birth in 2092\n",
+]
+
+type PassageEdit = insert | remove | reword | move(to: u8) | mark(Status)
+type PassageEdits = List<(u8, PassageEdit)> where 1 <= it.size <= 3
+type Saves = List<PassageEdits> where 1 <= it.size <= 3
+
+fn edit_passages(edit parts: List<Text>, edits: PassageEdits) {
+  for (choice, change) in edits {
+    at = choice % parts.size
+    part = parts[at]
+    match change {
+      :insert => parts.insert(at, "# Z\n[waiting] comet in 2099\n")
+      :remove => _ = parts.remove(at)
+      :reword => parts[at] = part.replace("] ", "] the ")
+      :move(to) => {
+        _ = parts.remove(at)
+        parts.insert(to % (parts.size + 1), part)
+      }
+      :mark(status) => parts[at] = with_mark(part, status)
+    }
+  }
+}
+
+fn with_mark(passage: Str, status: Status) -> Text {
+  "{passage.cut('[').0}[{status.name}]{passage.cut(']').1 else panic("it has a mark")}"
+}
+
+test "whatever others save, x retracts the picked claim if it has stayed in a chain, or nothing" (
+  saves: Saves,
+) {
+  var parts = copy passages, editor = Editor(parts.join(""), size: (80, 40))
+  link = each(0, 1)
+  _ = editor.press(each("1", "2\x1b[F") + "\t" + down.repeat(link))
+  var picked: Size? = link
+  for edits in saves {
+    edit_passages(edit parts, edits)
+    screen = editor.overwrite(parts.join(""))
+    if screen.contains("until the file is mended") or picked is none { continue }
+
+    picked = parts.find(passages[link])
+    if picked is some(at) and screen.contains("\n│ #{at + 1} ") {
+      expect editor.highlight().contains("\n#{at + 1} ")
+    } else {
+      picked = none
+    }
+  }
+
+  screen = editor.press("x")
+  if picked is some(at) and not screen.contains("until the file is mended") {
+    parts[at] = with_mark(parts[at], :waiting)
+  }
+
+  expect saved() == parts.join("") and screen.contains(not_retracted) == (picked is none)
+}
