@@ -17,6 +17,7 @@ None.
 11. A decision on a story, or its undo, changes all its intended claims or none, and no others, on screen and in the file.
 12. A rename, or its undo, changes all its intended claims or none, and nothing else, on screen and in the file.
 13. Giving an event a name that no other event has changes no range and no verdict.
+14. `x` in a chain retracts the claim that I picked, or nothing.
 
 ## Other rules
 - Years are plain integers, with a year 0 and negative years, and no earliest or latest.
@@ -32,7 +33,9 @@ None.
 - Accents count in a name. Invisible characters, such as a byte-order mark or a soft hyphen, count nowhere. An event is shown as it was first spelled in the file.
 - A claim's number is its place among the file's claims, so inserting one above it by hand renumbers it. The cursor stays on its claim or event all the same, unless that's reworded or leaves the list.
 - A claim that's in the canon is shown beside what the rest of the canon allows.
-- If several chains contradict a claim, one is shown. Retracting a link of it brings up the next.
+- If several chains contradict a claim, one is shown. Retracting a link of it brings up the next, with the highlight on the same row.
+- Through outside changes, a chain's highlight keeps its claim and the focus, even behind a box or if another claim's chain comes up. The claim is known by its words and its story, and is followed if that's retitled. If it can't be told from a copy in the same story, it counts as removed.
+- If the highlighted claim is reworded or leaves the chain, the focus goes back to the list. `x` then does nothing and says why, until I press another key outside a box or move the cursor. Tab picks afresh.
 - A sentence that can't be read, on a line that's unmarked, `[waiting]` or `[rejected]`, is listed, numbered and found like any claim, and names no event. It can be rejected, retracted and reworded, but the typing form only saves a sentence that can be read.
 - A file isn't opened if it has a `[canon]` or `[legend]` line that can't be read, an unknown mark, `[canon]` claims that conflict, or a claim that may hide a heading. The message names the lines.
 - A claim may hide a heading if it has a `#` that stands alone, or is inside a word or at its end. Quotes around the `#` rule that out, unless the line has a quotation mark that isn't closed. Notes and headings aren't searched.

@@ -44,6 +44,13 @@ pub data Form {
 // file may renumber it meanwhile. `original` is what the box opened with.
 pub data RenameBox { name: Name, original: Text, typed: Text }
 
+// What the editor has picked in a chain. While that's a `link`, the chain has the focus. If a
+// change takes the link away, it's `lost`, so that x can't fall on whatever has come in its place.
+pub type Pick = nothing | link(at: Size, row: Size) | lost(reason: Text)
+
+// The panel that reviews the claim at this place. It only keeps the focus while it keeps its `id`.
+pub data Details { at: Size = 0, id: Int = 0 }
+
 pub data App {
   file: WorldFile,
   findings: Findings,
@@ -51,8 +58,8 @@ pub data App {
   // For each screen, the number of a claim or an event, and not its row, so that the cursor stays
   // on it as others come and go. A story is known by one of its claims.
   selected: Map<Screen, Size> = Map(),
-  // The highlighted row of a chain of claims.
-  link: Size = 0,
+  pick: Pick = :nothing,
+  details: Details = Details {},
   form: Form? = none,
   rename_box: RenameBox? = none,
   // What's being typed at the prompt to find something, if that's open.
@@ -69,6 +76,10 @@ pub data App {
 
 pub fn App.new(take file: WorldFile, take world: World) -> App {
   App { file, findings: Findings.new(world) }
+}
+
+pub fn App.is_box_open(self) -> Bool {
+  @form is not none or @rename_box is not none or @query is not none
 }
 
 // The places of the claims that a screen lists.
@@ -97,7 +108,17 @@ pub fn App.selected_story(self, stories: [Story]) -> Size {
 // Brings up a claim, on whichever screen has it.
 fn App.go_to(edit self, at: Size) {
   @screen = screen_for(@findings.world.status(at))
-  @selected[@screen] = at
+  @move_cursor(at)
+}
+
+fn App.move_cursor(edit self, to: Size) {
+  @selected[@screen] = to
+  @forget_lost_pick()
+}
+
+// Once the editor has gone on to something else, x is no longer meant for the link that was lost.
+pub fn App.forget_lost_pick(edit self) {
+  if @pick is :lost(_) { @pick = :nothing }
 }
 
 // Brings up a story's first problem in the queue, or else its first waiting claim.
@@ -126,7 +147,7 @@ pub fn App.find(edit self) {
   key = folded(@last_query)
   found = (rows[next..] + rows[..next]).first_where(row => folded(@row_text(row)).contains(key))
     else return @warn("Nothing in this list has “{@last_query}”.")
-  @selected[@screen] = found
+  @move_cursor(found)
 }
 
 fn App.row_text(self, row: Size) -> Text {
@@ -212,6 +233,7 @@ fn App.undo_rename(edit self, rename: Rename) {
   if not @commit(world) { return }
 
   _ = @undos.pop()
+  if @pick is :link(at, _) { @move_pick(at) }
   if @selected.get(:timeline) is some(event) {
     @selected[:timeline] = follow_event(@findings.world, earlier, event, rename) else event
   }
@@ -409,6 +431,7 @@ pub fn App.reload(edit self) {
   earlier = @findings.world
   @findings = Findings.new(changed else return)
   @follow_cursors(earlier)
+  if @pick is :link(at, _) { @move_pick(@findings.world.find_same_claim(earlier, at)) }
 
   // Places may have shifted, so an undo could hit the wrong claim.
   @undos.clear()
@@ -436,4 +459,26 @@ fn App.follow_cursors(edit self, earlier: World) {
   }
 }
 
-fn App.warn(edit self, take text: Text) { @notice = Notice { text, is_warning: true } }
+// Keeps the pick and the focus on their claim after a change. `place` is where that claim is now.
+fn App.move_pick(edit self, place: Size?) {
+  rows = @rows(@screen)
+  if place is some(at)
+      and rows.get(@selected_row(rows)) is some(viewed)
+      and @chain_against(viewed).find(at) is some(row) {
+    @pick = :link(at, row)
+    @details.at = viewed
+  } else {
+    @pick = :lost(if place is none { "has been reworded or removed" } else { "has left the chain" })
+    @details.id += 1
+  }
+}
+
+// The places of the claims in the chain that contradicts this one, if any does.
+fn App.chain_against(edit self, at: Size) -> List<Size> {
+  :understood(position) = @findings.world.readings[at] else return []
+  review = @findings.review(position)
+  :contradicts(steps, _) = review.verdict else return []
+  steps.map(step => @findings.world.places[step.at])
+}
+
+pub fn App.warn(edit self, take text: Text) { @notice = Notice { text, is_warning: true } }

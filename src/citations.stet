@@ -36,11 +36,11 @@ pub fn status_label(status: Status) {
 // The links of an explanation. The editor can move in among them, and retract one.
 pub fn chain(edit app: App, steps: [Step]) {
   world = app.findings.world
-  link = ui.list("chain", steps.size, app.link, index => step_rows(world, steps[index]))
-  app.link = if ui.has_focus("chain") { link } else { 0 }
-  if ui.is_pressed(:char('x'), help: "retract this claim") {
-    app.decide(world.places[steps[link].at], :waiting)
-  }
+  var row = if app.pick is :link(_, picked) { picked } else { 0 }
+  row = ui.list("chain", steps.size, row, index => step_rows(world, steps[index]))
+  at = world.places[steps[row].at]
+  if ui.has_focus("chain") { app.pick = :link(at, row) }
+  if ui.is_pressed(:char('x'), help: "retract this claim") { app.decide(at, :waiting) }
 }
 
 // A claim of a chain, and what it lets us conclude.

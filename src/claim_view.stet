@@ -1,7 +1,7 @@
 // The list of claims, and the review of the one that's selected.
 import extra/term_ui as ui
 import extra/tui { Run }
-import ./app { App }
+import ./app { App, Details }
 import ./bars { Scale }
 import ./citations
 import ./claims { Claim, Span, calendar }
@@ -12,6 +12,14 @@ import ./world { World }
 
 pub fn show(edit app: App, list_height: ui.Length) {
   rows = app.rows(app.screen)
+  match app.pick {
+    :nothing => {}
+    :link(_, _) => if rows.is_empty() or ui.has_focus("claims") { app.pick = :nothing }
+    :lost(reason) => if ui.is_pressed(:char('x')) {
+      app.warn("Nothing was retracted: the claim that you picked {reason}.")
+    }
+  }
+
   if rows.is_empty() {
     return ui.panel(app.screen.title, width: :fill, height: :fill, padding: (1, 0), () => {
       ui.text(
@@ -24,16 +32,20 @@ pub fn show(edit app: App, list_height: ui.Length) {
     })
   }
 
-  var row = app.selected_row(rows)
+  selected = app.selected_row(rows)
+  var row = selected
   ui.panel(app.screen.title, width: :fill, height: list_height, () => {
     row = ui.list("claims", rows.size, row, index => claim_row(edit app, rows[index]))
   })
 
-  app.selected[app.screen] = rows[row]
-  ui.component("claim {rows[row]}", () => details(edit app, rows[row]))
+  at = rows[row]
+  app.selected[app.screen] = at
+  if row != selected { app.forget_lost_pick() }
+  if at != app.details.at { app.details = Details { at, id: app.details.id + 1 } }
+  ui.component("details {app.details.id}", () => details(edit app, at))
 
   // In a chain, these keys would seem to be about the highlighted link.
-  if not ui.has_focus("chain") { decision_keys(edit app, rows[row]) }
+  if not ui.has_focus("chain") { decision_keys(edit app, at) }
 }
 
 fn decision_keys(edit app: App, at: Size) {

@@ -86,6 +86,7 @@ fn heading(edit app: App) {
 }
 
 fn panels(edit app: App, is_wide: Bool) {
+  if app.screen is :timeline | :stories { app.pick = :nothing }
   match app.screen {
     :queue | :decided =>
       claim_view.show(edit app, list_height: if is_wide { :fill } else { :percent(33) })
@@ -108,7 +109,8 @@ fn find_dialog(edit app: App) {
 
 // These stay until the next key.
 fn notices(edit app: App) {
-  ui.intercept_keys(_ => {
+  ui.intercept_keys(event => {
+    if not app.is_box_open() and event is not :key(:char('x'), :plain) { app.forget_lost_pick() }
     app.notice = none
     app.outside_changes = Changes {}
     false

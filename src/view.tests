@@ -1382,9 +1382,10 @@ test "the highlight keeps its claim and the focus through a renumbering, even be
   expect saved() == longer.replace("[canon] The Eko", "[waiting] The Eko")
 }
 
-test "opening and closing a box leaves the highlight on its claim" {
+test "a box or a resize leaves the highlight on its claim" {
   var editor = Editor(tunde)
   _ = editor.press("\t{down}" + each("n", "/") + escape)
+  editor.session.resize(each((80, 24), (160, 24)))
   expect editor.press("x").contains("#2 is back in the queue.")
 }
 
@@ -1419,6 +1420,36 @@ test "retracting a link brings up the next chain, with the focus in it" {
   var editor = Editor("[canon] war before 5\n[canon] war before 7\nwar in 9\n")
   expect editor.press("\tx").contains("#1 is back") and editor.highlight().contains("#2 war")
   expect editor.press("x").contains("#2 is back")
+
+  // The editor's own retraction doesn't count as a pick that was lost.
+  _ = editor.receive("rain in 1\n")
+  expect not editor.press("x").contains(not_retracted)
+}
+
+test "undoing a merge keeps the highlight on its claim, if that's still in the chain" {
+  var editor = Editor("""
+    [canon] war before 5
+    [canon] rain before 9
+    [canon] hail before rain
+    hail in 20
+    """)
+  _ = editor.rename("war", "rain")
+  (keys, message) = each((down, "#3 is back"), ("", not_retracted))
+  expect editor.press("1\t{keys}ux").contains(message)
+}
+
+test "once the editor has left a chain, a change doesn't bring the focus back to it" {
+  var editor = Editor(lagos)
+  _ = editor.press("{down}\t{down}" + each("\t", "2", "3", "4", "/#14\r", "nAdaeze is born in 1\r"))
+  _ = editor.receive("war in 1\n")
+  expect editor.press("1r").contains(" is rejected.")
+}
+
+test "a pick doesn't outlast a visit to an empty list" {
+  var editor = Editor("[canon] war in 1\n[rejected] war in 2\n")
+  _ = editor.press("2{down}\t1")
+  _ = editor.receive("war in 3\n")
+  expect editor.press("r").contains("#3 is rejected.")
 }
 
 // Each claim has its own heading, so a passage is that claim wherever it goes, and two can have

@@ -395,6 +395,40 @@ pub fn World.find_claim(self, earlier: World, at: Size) -> Size? {
   )
 }
 
+// Finds the very claim that was at this place in an earlier version of this world. Unlike
+// `find_claim`, it gives up rather than settle for another that has the same words.
+pub fn World.find_same_claim(self, earlier: World, at: Size) -> Size? {
+  source = earlier.sources[at]
+  old_copies = earlier.copies_by_story(source.wording)
+  copies = @copies_by_story(source.wording)
+
+  // If the words have left their story, they may have gone to one that didn't have them.
+  arrivals = copies.keys().filter(title => not old_copies.has(title))
+  story = if not copies.has(source.story) and arrivals is [title] { title } else { source.story }
+  (before, after) = (try old_copies.get(source.story), try copies.get(story))
+
+  // A story's copies are told apart by their order, or else by their order among those of a status.
+  if before.size == after.size { return after[try before.find(at)] }
+
+  status = earlier.status(at)
+  alike_before = before.filter(place => earlier.status(place) == status)
+  alike_after = after.filter(place => @status(place) == status)
+  if alike_before.size == alike_after.size { return alike_after[try alike_before.find(at)] }
+
+  // Copies that were only added below it leave it where it was.
+  if after.first_items(before.size) == before { at } else { none }
+}
+
+// The places of the claims that have these words.
+fn World.copies_by_story(self, wording: Str) -> Map<Text, List<Size>> {
+  var copies = Map<Text, List<Size>>()
+  for at, source in @sources {
+    if source.wording == wording { copies.get_or_insert(source.story, []).push(at) }
+  }
+
+  copies
+}
+
 // Finds a claim of the story that had this claim in an earlier version of this world. If no story
 // has that title now, it's taken to have been retitled, and the claim is found by its words.
 pub fn World.find_story(self, earlier: World, at: Size) -> Size? {

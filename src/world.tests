@@ -287,6 +287,22 @@ test "rewording changes only that claim's line" {
   )
 }
 
+test "a claim is found again, and another with its words isn't taken for it" {
+  (canon, waiting, other) = ("[canon] war in 1\n", "war in 1\n", "rain in 2\n")
+  (before, at, after, found): (Text, Size, Text, Size?) = each(
+    ("# A\n{canon}# B\n{canon}", 0, "# B\n{canon}# A\n{canon}", some(1)),
+    ("# A\n{canon}# B\n{canon}", 0, "# B\n{canon}# Retitled\n{canon}", some(1)),
+    ("# A\n{canon}# B\n{canon}", 0, "# A\n{other}# B\n{canon}", none),
+    ("{canon}{canon}", 1, "{other}{canon}{canon}", some(2)),
+    ("{canon}{canon}", 0, "{waiting}{canon}", some(0)),
+    ("{canon}{canon}", 0, "{other}{canon}", none),
+    ("{canon}{canon}", 0, "{canon}", none),
+    ("{canon}", 0, "{waiting}{canon}", some(1)),
+    ("{canon}", 0, "{canon}{canon}", some(0)),
+  )
+  expect World.read(after).find_same_claim(World.read(before), at) == found
+}
+
 fn World.rephrased(self, wordings: [(Size, Str)]) -> World {
   @with_phrasings(Map.of(wordings, ((at, wording)) => (at, @phrasing(at, wording))))
 }
