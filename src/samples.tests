@@ -73,3 +73,17 @@ pub const two_floods = """
   Tunde marries at least 20 years after Tunde is born
 
   """
+
+// All that may end a line.
+pub const breaks: List<Text> = [
+  "\n",
+  "\r",
+  "\r\n",
+  "\x0b",
+  "\x0c",
+  "\u{85}",
+  "\u{2028}",
+  "\u{2029}",
+]
+
+pub const rain = "# Rain, by Bisi\n// draft\nThe Great Flood is in 2072\nThe war is in 2090\n"

@@ -7,7 +7,7 @@ import server/scenarios {
   start_command, wait, write_file,
 }
 import ./main
-import ./samples { lagos, sun_and_sunrise }
+import ./samples { breaks, lagos, rain, sun_and_sunrise }
 
 const rivals = "# Rivals\nthe flood in 2071\nthe flood in 2080\n"
 
@@ -271,5 +271,18 @@ test "--report lists the candidates if no title matches, or several do" with sce
     write_file("world.txt", "# Sun\n")
     expect run_command("world.txt --report Sun")
       == CommandResult { exit_code: 1, stderr: "canon: world.txt: there are no stories\n" }
+  })
+}
+
+test "--report has a story's claims, whatever ends its lines" with scenarios {
+  scenarios.run(main.main, autostart: false, () => {
+    write_file("world.txt", lagos + rain.replace("\n", each(breaks)))
+    report = run_command("world.txt --report rain").stdout
+    expect report.split_text("\n## ").list() is [verdict, flood, war]
+      and verdict.contains("**Verdict:** ✗")
+      and flood.starts_with("#19")
+      and flood.contains("It misses the canon by 1 year,")
+      and war.starts_with("#20")
+      and war.contains("It passes")
   })
 }

@@ -4,7 +4,9 @@ import system { FakeDisk }
 import ./claims { Status }
 import ./model { Draft, can_be_true, canon_of, drafted_world }
 import ./old_files { OldFiles }
-import ./samples { ferryman, lagos, sun_and_moon, sun_and_sunrise, two_floods, two_wars }
+import ./samples {
+  breaks, ferryman, lagos, rain, sun_and_moon, sun_and_sunrise, two_floods, two_wars,
+}
 import ./world { World }
 
 with Fs, Disk, FileInfo = FakeDisk.new()
@@ -1517,4 +1519,19 @@ test "whatever others save, x retracts the picked claim if it has stayed in a ch
   }
 
   expect saved() == parts.join("") and screen.contains(not_retracted) == (picked is none)
+}
+
+// Line breaks
+
+test "a story is listed whatever ends its lines, and is saved with LF" {
+  var editor = Editor(lagos)
+  expect editor.receive(rain.replace("\n", each(breaks))).contains("Queue (10)")
+  expect editor.press("\x1b[Fa").contains("#20 is in the canon.")
+  expect saved() == lagos + rain.replace("The war", "[canon] The war")
+}
+
+test "a line break in a new name is a space" {
+  var editor = Editor(lagos)
+  _ = editor.rename("great flood", "Big{each(breaks)}Flood")
+  expect saved() == with_deluge(lagos).replace("The Deluge", "Big Flood")
 }
