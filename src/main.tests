@@ -58,6 +58,24 @@ test "words that come just before quitting are put back, or else printed" {
   }
 }
 
+test "words that can't be put back are printed line by line" {
+  run_as_written()
+  io.save("world.txt", "flood in 2071\n")
+  pen = io.open_to_write("world.txt")
+  Stdin.after(100ms, "l")
+  Stdin.after(500ms, "q")
+  _ = tasks.all(
+    () => main(),
+    () => {
+      _ = tasks.sleep(300ms)
+      pen.add("# Rain\rwar in 2090\x0bpeace in 2091")
+      Fs.free_bytes = 0
+    },
+  )
+
+  expect Stderr.bytes.contains("\n# Rain\nwar in 2090\npeace in 2091")
+}
+
 test "it says so if there's no terminal" {
   Terminal.attached = false
   expect main() == 1 and Log.lines.any(line => line.contains("can't use the terminal"))

@@ -1535,3 +1535,22 @@ test "a line break in a new name is a space" {
   _ = editor.rename("great flood", "Big{each(breaks)}Flood")
   expect saved() == with_deluge(lagos).replace("The Deluge", "Big Flood")
 }
+
+fn pasted(text: Str) -> Text { "\x1b[200~{text}\x1b[201~" }
+
+test "in every box, line breaks do just what spaces do" (first: u8, second: u8) {
+  (opening, words, closing) = each(
+    ("n", ["war", "in", "5"], "\r"),
+    ("e\x15", [`"the`, `war"`, "in 5"], "\r"),
+    ("n\t\x15", ["Rain,", "by", "Bisi"], "\rwar in 5\r"),
+    ("3e\x15", ["The", "Big", "Birth"], "\r"),
+    ("/", ["born", "in", "2060"], "\r"),
+  )
+  var spaced = Editor()
+  screen = spaced.press(opening + pasted(words.join(" ")) + closing)
+  file = saved()
+
+  var editor = Editor()
+  text = words[0] + breaks[first % breaks.size] + words[1] + breaks[second % breaks.size] + words[2]
+  expect editor.press(opening + pasted(text) + closing) == screen and saved() == file
+}

@@ -1,5 +1,6 @@
 import ./model { Draft, drafted_world }
 import ./claims { Span }
+import ./samples { breaks }
 
 const story = """
   // Kept by the collective.
@@ -125,6 +126,34 @@ test "a file from Windows, or with no heading or last newline, is read" {
   world = World.read("\u{feff}flood in 2071\r\n[canon] war after flood")
   expect world.sources.map(source => source.story) == ["no story given", "no story given"]
   expect world.text() == "flood in 2071\n[canon] war after flood\n"
+}
+
+// Some of these break the file, alone or together.
+const kinds_of_line = [
+  "", " ", "# Sun", "#", "// a note", "rain in 1", "It rained", "[legend] hail in 2",
+  "[canon] war in 1", "[canon] war in 2", "[canon] war",
+]
+
+test "whatever ends each line, a file is read or refused as it is with LF" (
+  choices: List<(u8, u8)>,
+) {
+  var mixed: Text = each("", "\u{feff}"), plain = ""
+  for (kind, ending) in choices {
+    line = kinds_of_line[kind % kinds_of_line.size]
+    ended = line + breaks[ending % breaks.size]
+    completes_cr_lf = mixed.ends_with("\r") and ended == "\n"
+    if not completes_cr_lf { plain.add("{line}\n") }
+    mixed.add(ended)
+  }
+
+  expected = World.read(plain) catch bad {
+    expect (World.read(mixed).text() catch same { same.message() }) == bad.message()
+    return
+  }
+
+  world = World.read(mixed)
+  expect world.text() == plain and world.sources == expected.sources
+  expect world.readings == expected.readings and world.history.claims == expected.history.claims
 }
 
 test "a story that was saved with a byte-order mark can be appended" {
