@@ -57,5 +57,6 @@ None.
 - In a story's details, a chain of more than 200 links scrolls in a box of its own, which a further Tab reaches.
 - A key on a story that has nothing to act on says so, and leaves nothing to undo. `x` withdraws the story even while its details have the focus.
 - For `--report`, a part of a title is compared as Find compares it, except that spaces at its ends count. A missing or broken file exits with 1, as it does for `--timeline`.
+- In a box, each line break counts as a space, though a field of one row draws any but CR and LF as `?`. Such a field never gets a CR or LF that ends a paste, since the terminal library drops it.
 - Saving ends every line with LF, and drops a byte-order mark from the start of the file.
 - The timeline lists dated events by earliest year, then undated ones in an order that the canon allows, and then those that only legends name. Waiting and rejected claims are left out.

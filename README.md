@@ -62,6 +62,8 @@ It's plain text, and is created if it doesn't exist. To submit a story, add it t
 
 A heading names the story that the claims below it come from. It has a space, or the line's end, after its `#` signs. A claim with no mark is waiting, and the program marks it `[canon]`, `[legend]`, `[rejected]` or `[waiting]`. A claim that begins with `#` needs its mark, as in `[waiting] #EndSARS returns in 2071`, or the file won't open.
 
+LF, CR, CR LF, a vertical tab, a form feed, U+0085, U+2028 and U+2029 each end one line, and the line numbers in messages count them all.
+
 A claim has one of these forms, where X is an event, and Y is another event or a year.
 
 | Kind | Forms |

@@ -2,6 +2,7 @@
 import ./claims { Status }
 import ./decisions { Changes }
 import ./findings { Findings }
+import ./line_breaks { on_one_line }
 import ./renaming { Rename, first_spelling, follow_event, renamed, undone }
 import ./sentence { Name, folded, tidy, visible }
 import ./stories { Story, are_changes_for, changes_for }
@@ -135,7 +136,7 @@ const nothing_waiting = "Nothing is waiting in this story."
 // query repeats the last one.
 pub fn App.find(edit self) {
   typed = @query.take() else return
-  if not typed.is_blank() { @last_query = typed }
+  if not typed.is_blank() { @last_query = on_one_line(typed) }
 
   rows = match @screen {
     :queue | :decided => @rows(@screen)

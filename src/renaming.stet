@@ -1,6 +1,7 @@
 // Renames an event in every claim that names it, and undoes that.
 import unicode
 import ./claims { Claim }
+import ./line_breaks { on_one_line }
 import ./sentence { Name, Role, parse, parse_name, respelled, spelling_in, tidy }
 import ./world { Obstacle, Phrasing, Phrasings, World, differs_only_in }
 
@@ -112,7 +113,7 @@ spec fn is_named_at(event: Size, world: World, at: Size) -> Bool {
     and (entry.event == event or entry.anchor == event)
 }
 
-fn spelling_of(typed: Str) -> Text { unicode.trim(typed).replace("\n", " ") }
+fn spelling_of(typed: Str) -> Text { on_one_line(unicode.trim(typed)) }
 
 // Returns the world with the old name back in each claim that the rename changed.
 pub fn undone(world: World, rename: Rename) -> World fails Obstacle {

@@ -9,6 +9,7 @@
 import unicode
 import ./claims { Claim, Dating, Status, calendar, is_true }
 import ./history { Contradiction, History }
+import ./line_breaks { with_lf }
 import ./review { can_join }
 import ./sentence { Name, Sentence }
 
@@ -65,7 +66,7 @@ pub type Obstacle = misread(at: Size, problem: sentence.Problem) | conflict(plac
 pub const unknown_story = "no story given"
 
 pub fn World.read(text: Str) -> World fails BadLine {
-  lines = text.lines().map(line => copy line)
+  lines = with_lf(text).lines().map(line => copy line)
   var names = Names.new(), sources = List<Source>(), claims = List<Claim>()
   var readings = List<Reading>(), places = List<Size>()
   var story: Text = unknown_story

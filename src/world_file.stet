@@ -1,6 +1,7 @@
 // The file that holds the world.
 import file_changes { Snapshot }
 import io
+import ./line_breaks { with_lf }
 import ./old_files { OldFiles }
 import ./world { World }
 
@@ -70,7 +71,7 @@ pub fn WorldFile.carry_over(self) fails io.Error {
 
 // Returns the words that are still waiting to be put back.
 pub fn stranded_words() -> Text fails io.Error {
-  OldFiles.additions().flat_map(addition => copy addition).utf8_lossy()
+  with_lf(OldFiles.additions().flat_map(addition => copy addition).utf8_lossy())
 }
 
 // Replaces the file if it's as it was `seen`, and watches the old one for late additions. `carried`
