@@ -7,6 +7,7 @@ import ./old_files { OldFiles }
 import ./samples {
   breaks, ferryman, lagos, rain, sun_and_moon, sun_and_sunrise, two_floods, two_wars,
 }
+import ./story_report
 import ./world { World }
 
 with Fs, Disk, FileInfo = FakeDisk.new()
@@ -1553,4 +1554,33 @@ test "in every box, line breaks do just what spaces do" (first: u8, second: u8) 
   var editor = Editor()
   text = words[0] + breaks[first % breaks.size] + words[1] + breaks[second % breaks.size] + words[2]
   expect editor.press(opening + pasted(text) + closing) == screen and saved() == file
+}
+
+// The story that a typed claim joins
+
+const salt_water = "Salt Water, by Ngozi Eze"
+
+fn saved_stories() -> List<Text> { World.read(saved()).sources.map(source => copy source.story) }
+
+test "a typed claim joins a story whose title is oddly spaced" {
+  title = salt_water.replace(", ", each(",  ", ",\u{a0}"))
+  var editor = Editor("# {title}\nThe flood is in 2071\n")
+  _ = editor.press(each(copy "n", "n\t\x15{salt_water}\r") + "The flood is in 2080\r")
+  expect saved() == "# {title}\nThe flood is in 2071\n[waiting] The flood is in 2080\n"
+  expect has_row(editor.press("4"), ["✗ Salt Water", "2 waiting"])
+  expect reads(story_report.markdown(World.read(saved()), title), ["✗", "#2", "misses by 9 years"])
+}
+
+test "of two stories whose titles look alike, n adds to the one that the cursor is on" {
+  titles = [salt_water.replace(", ", ",  "), copy salt_water]
+  var editor =
+    Editor("# {titles[0]}\nwar in 1\n# {titles[1]}\nwar in 2\n" + each("", "# Sun\nwar in 3\n"))
+  row = each(0, 1)
+  _ = editor.press(each("1", "4") + down.repeat(row) + "nrain in 4\r")
+  expect saved_stories().last() == titles[row]
+}
+
+test "otherwise n fills in the file's last story, wherever the cursor is" {
+  var editor = Editor(lagos)
+  expect editor.press(each("1", "2", "3", "4") + "n").contains("Story Salt and Signal")
 }
