@@ -1584,3 +1584,50 @@ test "otherwise n fills in the file's last story, wherever the cursor is" {
   var editor = Editor(lagos)
   expect editor.press(each("1", "2", "3", "4") + "n").contains("Story Salt and Signal")
 }
+
+table Spacing | text: Str {
+  single      | " "
+  double      | "  "
+  no_break    | "\u{a0}"
+  tab         | "\t"
+}
+
+type Subject = sun | moon
+data Title { subject: Subject, spacing: Spacing }
+type Titles = List<Title> where 1 <= it.size <= 5
+
+fn Title.text(self) -> Text { "{@subject.name},{@spacing.text}by Ada" }
+
+fn file_with(titles: [Title]) -> Text {
+  titles.map(title => "# {title.text()}\nwar in 1\n").join("")
+}
+
+test "a typed title means its own story, or else its first look-alike, or else a new one" (
+  titles: Titles,
+  typed: Title,
+) {
+  var editor = Editor(file_with(titles))
+  _ = editor.press(
+    "n\t\x15{pasted(typed.text() + each("", " ", "\u{ad}"))}\r{pasted("rain in 2")}\r"
+  )
+  meant = titles.first_where(title => title == typed)
+    else titles.first_where(title => title.subject == typed.subject)
+    else Title { ..typed, spacing: :single }
+  expect saved_stories() == (titles + [meant]).map(title => title.text())
+}
+
+test "a story that's left as it was filled in is exactly that one, whatever the file has by then" (
+  titles: Titles,
+  later: Titles?,
+  row: u8,
+) {
+  var editor = Editor(file_with(titles))
+  _ = editor.press(down.repeat(row % titles.size) + "n")
+  filled = editor.app.form?.story else panic("the form is open")
+  expect titles.any(title => title.text() == filled)
+
+  if later is some(others) { _ = editor.overwrite(file_with(others)) }
+  before = saved_stories()
+  _ = editor.press("{pasted("rain in 2")}\r")
+  expect saved_stories() == before + [filled]
+}
