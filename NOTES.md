@@ -1,7 +1,7 @@
 # Notes
 
 ## Open questions about the spec
-None.
+- Should `n` always fill in the story that the cursor is on? It has always filled in the file's last story, but the ticket on look-alike titles says that `n` on a claim of either such story adds to that one. So for now it takes the cursor's story just when another title differs from that one's only in spacing.
 
 ## Rules that must always hold
 1. All the claims in the canon can be true together, in whole-numbered years.
@@ -18,6 +18,7 @@ None.
 12. A rename, or its undo, changes all its intended claims or none, and nothing else, on screen and in the file.
 13. Giving an event a name that no other event has changes no range and no verdict.
 14. `x` in a chain retracts the claim that I picked, or nothing.
+15. Every claim that's submitted or typed is listed under its own story, or refused with a reason.
 
 ## Other rules
 - Years are plain integers, with a year 0 and negative years, and no earliest or latest.
@@ -37,6 +38,7 @@ None.
 - Through outside changes, a chain's highlight keeps its claim and the focus, even behind a box or if another claim's chain comes up. The claim is known by its words and its story, and is followed if that's retitled. If it can't be told from a copy in the same story, it counts as removed.
 - If the highlighted claim is reworded or leaves the chain, the focus goes back to the list. `x` then does nothing and says why, until I press another key outside a box or move the cursor. Tab picks afresh.
 - A sentence that can't be read, on a line that's unmarked, `[waiting]` or `[rejected]`, is listed, numbered and found like any claim, and names no event. It can be rejected, retracted and reworded, but the typing form only saves a sentence that can be read.
+- A story that's left as it's filled in keeps exactly that title, even if the file has since lost it. In a typed title, spaces at the ends and invisible characters don't count. It may mean a heading with no claims, though among look-alikes a story with claims comes first.
 - A file isn't opened if it has a `[canon]` or `[legend]` line that can't be read, an unknown mark, `[canon]` claims that conflict, or a claim that may hide a heading. The message names the lines.
 - A claim may hide a heading if it has a `#` that stands alone, or is inside a word or at its end. Quotes around the `#` rule that out, unless the line has a quotation mark that isn't closed. Notes and headings aren't searched.
 - The file's marks are believed, whoever wrote them. When it changes, its decided claims are compared with the last good world's, by wording and mark, counting repeats. So a changed mark, or a decided claim in other words, is one decision lost and one added, and moving a line or retitling its story is neither.

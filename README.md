@@ -36,7 +36,9 @@ A continuity queue for a shared fictional world. It shows each proposed date or 
 ## Stories
 Claims that each fit the canon may still be impossible together, so screen `4` judges a story whole. A story is all the claims under exactly one title, wherever they stand.
 
-Its waiting claims are tried in file order, each against the canon plus those that passed before it. One that clashes or can't be read is a *problem*, and doesn't count against later ones. The story has ✗ if any claim clashes, else `?` if any can't be read, else ✓, and no mark if nothing is waiting. The details explain every problem, and then give what the passing claims would do: the dates that they'd narrow, the events that would be new, and the waiting claims of other stories that they'd shut out. Tab moves there, to scroll.
+`n` fills in the file's last story, or the cursor's if another title differs from that one's only in spacing. Left alone, it means exactly that story. A title that you type means the story with exactly that title, or else the first whose title differs only in spacing, or else a new story.
+
+A story's waiting claims are tried in file order, each against the canon plus those that passed before it. One that clashes or can't be read is a *problem*, and doesn't count against later ones. The story has ✗ if any claim clashes, else `?` if any can't be read, else ✓, and no mark if nothing is waiting. The details explain every problem, and then give what the passing claims would do: the dates that they'd narrow, the events that would be new, and the waiting claims of other stories that they'd shut out. Tab moves there, to scroll.
 
 | Key | What it does to the story |
 |-|-|

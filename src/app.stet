@@ -4,7 +4,7 @@ import ./decisions { Changes }
 import ./findings { Findings }
 import ./line_breaks { on_one_line }
 import ./renaming { Rename, first_spelling, follow_event, renamed, undone }
-import ./sentence { Name, folded, tidy, visible }
+import ./sentence { Name, appearance, folded }
 import ./stories { Story, are_changes_for, changes_for }
 import ./world { Obstacle, Source, Statuses, World, can_decide, is_decided, unknown_story }
 import ./world_file { WorldFile }
@@ -36,6 +36,8 @@ fn Undo.has(self, at: Size) -> Bool {
 // A claim that's being typed. `replaces` is the claim that it rewords, as that was at the start.
 pub data Form {
   story: Text,
+  // The title that the form opened with, if it had one.
+  filled_story: Text? = none,
   wording: Text = "",
   starts_at_story: Bool = false,
   replaces: (Size, Source)? = none,
@@ -97,6 +99,12 @@ pub fn App.rows(self, screen: Screen) -> List<Size> {
 pub fn App.selected_row(self, rows: [Size]) -> Size {
   selected = @selected.get(@screen) else return 0
   rows.find_where(at => at >= selected) else max(rows.size - 1, 0)
+}
+
+// The place of the claim that's being reviewed, if the screen has one.
+fn App.selected_claim(self) -> Size? {
+  rows = @rows(@screen)
+  rows.get(@selected_row(rows))
 }
 
 // The row of the selected story, or the last if that's gone from the end of the file.
@@ -245,11 +253,25 @@ fn App.undo_rename(edit self, rename: Rename) {
 }
 
 pub fn App.start_claim(edit self) {
-  story = @findings.world.last_story
+  story = @story_to_fill_in()
   @form = if story == unknown_story {
     Form { story: "", starts_at_story: true }
   } else {
-    Form { story }
+    Form { story, filled_story: story }
+  }
+}
+
+// This is the file's last story, unless the cursor is on one that's hard to name by typing, since
+// another's title looks the same.
+fn App.story_to_fill_in(self) -> Text {
+  world = @findings.world
+  at = if @screen is :stories { @selected.get(:stories) } else { @selected_claim() }
+  if at is some(place)
+      and world.sources.get(place) is some(source)
+      and world.has_look_alike(source.story) {
+    source.story
+  } else {
+    world.last_story
   }
 }
 
@@ -262,7 +284,7 @@ pub fn App.start_rewording(edit self, at: Size) {
 pub fn App.submit_form(edit self) {
   form = @form else return
   world = @findings.world
-  if form.story.is_blank() { return @warn("Say which story the claim is from.") }
+  if appearance(form.story).is_empty() { return @warn("Say which story the claim is from.") }
   if form.replaces is some((at, source))
       and not (world.sources.get(at) == source and world.status(at) is :waiting) {
     return @warn("That claim has changed in the file since you began.")
@@ -270,7 +292,10 @@ pub fn App.submit_form(edit self) {
 
   (place, changed) = match form.replaces {
     some((at, _)) => (at, world.with_wording(at, form.wording))
-    none => (world.sources.size, world.with_claim(form.story, form.wording))
+    none => {
+      title = if form.story == form.filled_story { form.story } else { world.title_for(form.story) }
+      (world.sources.size, world.with_claim(title, form.wording))
+    }
   } catch bad {
     return @warn("That can't be read: {bad.reason}.")
   }
@@ -300,8 +325,8 @@ pub fn App.submit_rename(edit self) {
   }
 
   box = @rename_box else return
-  shown = tidy(visible(box.typed))
-  if shown.is_empty() or shown == tidy(visible(box.original)) {
+  shown = appearance(box.typed)
+  if shown.is_empty() or shown == appearance(box.original) {
     @rename_box = none
     return
   }
@@ -462,9 +487,8 @@ fn App.follow_cursors(edit self, earlier: World) {
 
 // Keeps the pick and the focus on their claim after a change. `place` is where that claim is now.
 fn App.move_pick(edit self, place: Size?) {
-  rows = @rows(@screen)
   if place is some(at)
-      and rows.get(@selected_row(rows)) is some(viewed)
+      and @selected_claim() is some(viewed)
       and @chain_against(viewed).find(at) is some(row) {
     @pick = :link(at, row)
     @details.at = viewed

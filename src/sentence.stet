@@ -141,6 +141,9 @@ pub fn visible(text: Str) -> Text {
   unicode.split_where(text, char => unicode.is_default_ignorable(char)).join("")
 }
 
+// This is the same for texts that only differ in spacing or invisible characters.
+pub fn appearance(text: Str) -> Text { tidy(visible(text)) }
+
 // The form in which texts are compared, without the differences that a reader wouldn't count.
 pub fn folded(text: Str) -> Text { unicode.name_key(visible(text)).replace("’", "'") }
 

@@ -1585,6 +1585,11 @@ test "otherwise n fills in the file's last story, wherever the cursor is" {
   expect editor.press(each("1", "2", "3", "4") + "n").contains("Story Salt and Signal")
 }
 
+test "a title of invisible characters is refused as blank" {
+  var editor = Editor("")
+  expect editor.press("n\u{ad} \u{200e}\rwar in 1\r").contains("Say which story") and saved() == ""
+}
+
 table Spacing | text: Str {
   single      | " "
   double      | "  "

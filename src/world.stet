@@ -9,9 +9,9 @@
 import unicode
 import ./claims { Claim, Dating, Status, calendar, is_true }
 import ./history { Contradiction, History }
-import ./line_breaks { with_lf }
+import ./line_breaks { on_one_line, with_lf }
 import ./review { can_join }
-import ./sentence { Name, Sentence }
+import ./sentence { Name, Sentence, appearance }
 
 // Where a claim came from. `line` is its position among the file's lines.
 pub data Source { story: Text, wording: Text, line: Size }
@@ -26,6 +26,8 @@ pub type Reading = understood(position: Size) | unreadable(reason: Text, is_reje
 pub type World {
   lines: List<Text>,
   numbers: Map<Text, Size>,
+  // Each heading's title, whether or not it has a claim.
+  headings: List<Text>,
   // The story that a claim at the end of the file would belong to.
   pub readonly last_story: Text,
   pub readonly sources: List<Source>,
@@ -69,13 +71,14 @@ pub fn World.read(text: Str) -> World fails BadLine {
   lines = with_lf(text).lines().map(line => copy line)
   var names = Names.new(), sources = List<Source>(), claims = List<Claim>()
   var readings = List<Reading>(), places = List<Size>()
-  var story: Text = unknown_story
+  var story: Text = unknown_story, headings = List<Text>()
   for index, line in lines {
     shown = sentence.visible(line)
     content = unicode.trim(shown)
     if content.is_empty() or content.starts_with("//") { continue }
     if title_of(content) is some(title) {
       story = if title.is_empty() { unknown_story } else { title }
+      headings.push(story)
       continue
     }
 
@@ -114,6 +117,7 @@ pub fn World.read(text: Str) -> World fails BadLine {
   World {
     lines,
     numbers: names.numbers,
+    headings,
     last_story: story,
     sources,
     readings,
@@ -268,10 +272,28 @@ pub spec fn can_decide(world: World, statuses: Statuses) -> Bool {
   }
 }
 
-// Returns the world with one more claim in its queue, at the end of the file.
-pub fn World.with_claim(self, story: Str, wording: Str) -> World fails BadLine {
+// The exact title that a typed one means: the same, or else the first that only differs in spacing,
+// or else a new one. A story that has claims comes before a heading that has none.
+pub fn World.title_for(self, typed: Str) -> Text {
+  titles = @sources.map(source => copy source.story) + @headings
+  (exact, look) = (on_one_line(unicode.trim(sentence.visible(typed))), appearance(typed))
+  titles.first_where(title => title == exact)
+    else titles.first_where(title => appearance(title) == look)
+    else sentence.tidy(typed)
+}
+
+// Whether another heading's title only differs from this one in spacing.
+pub fn World.has_look_alike(self, title: Str) -> Bool {
+  look = appearance(title)
+  @headings.any(other => other != title and appearance(other) == look)
+}
+
+// Returns the world with one more claim in its queue, at the end of the file and under exactly this
+// title.
+pub fn World.with_claim(self, title: Str, wording: Str) -> World fails BadLine {
+  require title == on_one_line(title)
+
   var text = @text()
-  title = sentence.tidy(story)
   if title != @last_story {
     text.add(if text.is_empty() { "# {title}\n" } else { "\n# {title}\n" })
   }

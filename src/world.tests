@@ -292,18 +292,29 @@ test "a canon that was edited into a contradiction is refused, with its chain" {
 }
 
 test "a new claim goes at the end, under its story's heading" {
-  world = World.read("")
-    .with_claim("Rain", "flood in 1")
-    .with_claim(" Rain ", "war  in 2")
-    .with_claim("Sun", "drought in 3")
+  var world = World.read("")
+  for (title, wording) in [
+    ("Rain", "flood in 1"),
+    (" Rain ", "war  in 2"),
+    ("Sun", "drought in 3"),
+  ] {
+    world = world.with_claim(world.title_for(title), wording)
+  }
+
   expect world.text()
     == "# Rain\n[waiting] flood in 1\n[waiting] war in 2\n\n# Sun\n[waiting] drought in 3\n"
+}
+
+test "a typed title may mean a heading with no claims, but a look-alike with claims comes first" {
+  world = World.read("# Red  Sun\n# New  Moon\n# Red\tSun\nwar in 1\n")
+  expect world.title_for("New Moon") == "New  Moon" and world.title_for("Red  Sun") == "Red  Sun"
+  expect world.title_for("Red Sun") == "Red\tSun" and world.title_for("red  sun") == "red sun"
 }
 
 test "typed text can't add a line or a mark, or disturb other claims" (title: Text, name: Text) {
   before = World.read(story)
   wording = each("{name} in 5", "[canon] x\n[canon] y in 5", "// x in 5", "# x in 5")
-  after = before.with_claim(title, wording) catch _ { return }
+  after = before.with_claim(before.title_for(title), wording) catch _ { return }
   expect after.text().starts_with(story) and after.history.claims[..3] == before.history.claims
   expect after.history.claims[3..].map(entry => entry.status) == [:waiting]
   expect after.sources.size == 4
