@@ -1636,3 +1636,39 @@ test "a story that's left as it was filled in is exactly that one, whatever the 
   _ = editor.press("{pasted("rain in 2")}\r")
   expect saved_stories() == before + [filled]
 }
+
+// Dismissing the warning
+
+test "a lost decision stays reported until Esc is pressed with no box open" {
+  var editor = Editor(lagos)
+  _ = editor.press("a")
+  io.save("world.txt", lagos)
+  for keys in ["r{down}", "3", "1", "n", "rain", escape] {
+    expect reads(editor.press(keys), [warning(1, 0), "Esc to dismiss."]) and saved() == lagos
+  }
+
+  screen = editor.press("/#13\ra")
+  expect screen.contains("#13 is in the canon.") and screen.contains(warning(1, 0))
+  expect editor.overwrite(lagos).contains(warning(2, 0))
+  expect not editor.press(escape).contains("The file has changed")
+}
+
+test "the Esc that dismisses the warning does nothing else" {
+  var editor = Editor(lagos)
+  _ = editor.press("2/#8\r\t")
+  _ = editor.overwrite(lagos.replace("[canon] The Eko", "The Eko"))
+  expect editor.press("x").contains(not_retracted)
+
+  screen = editor.press(escape)
+  expect screen.contains(not_retracted) and not screen.contains("Decisions")
+  expect editor.press("x").contains(not_retracted)
+  expect not editor.press(escape).contains(not_retracted)
+}
+
+test "a story that's appended under an old warning is still announced" {
+  var editor = Editor()
+  _ = editor.receive("[legend] war in 1\n")
+  _ = editor.press(down)
+  screen = editor.receive("rain in 2\n")
+  expect screen.contains(warning(0, 1)) and screen.contains(read_again)
+}
