@@ -1672,3 +1672,44 @@ test "a story that's appended under an old warning is still announced" {
   screen = editor.receive("rain in 2\n")
   expect screen.contains(warning(0, 1)) and screen.contains(read_again)
 }
+
+type Happening = event(u8) | escape | outside_decision
+type Happenings = List<Happening> where it.size <= 30
+
+test "whatever is pressed, the screen counts the outside decisions since the last dismissal" (
+  happenings: Happenings,
+) {
+  var editor = Editor(), added = 0
+  for happening in [Happening.outside_decision] + happenings {
+    before = editor.press("")
+    match happening {
+      :event(choice) => {
+        events =
+          editor.session.active_events().filter(event => event is not :key(:escape | :char('q'), _))
+        editor.session.send_event(events[choice % events.size])
+      }
+      :escape => {
+        editor.session.send_keys(escape)
+        if not (is_box_open(before) or before.contains("╭ Find ")) { added = 0 }
+      }
+      :outside_decision => {
+        _ = editor.receive("[legend] fog in 6\n")
+        added += 1
+      }
+    }
+
+    screen = editor.press("")
+    expect screen.contains("Decisions") == (added > 0)
+    expect added == 0 or reads(screen, [warning(0, added), "Esc to dismiss."])
+    if editor.app.notice is some(notice) { expect reads(screen, [notice.text]) }
+  }
+}
+
+test "no box hides the warning, however much is typed in it" {
+  var editor = Editor()
+  _ = editor.receive("[legend] fog in 6\n".repeat(each(1, 1000)))
+  prose = "it rained ".repeat(300) + each("in 5", "probably in 5")
+  for keys in [each("n", "e", "3e", "/") + "\x15" + pasted(prose), "\r"] {
+    expect reads(editor.press(keys), ["Decisions lost: 0. Decisions added: 1", "Esc to dismiss."])
+  }
+}
