@@ -12,7 +12,7 @@
 6. A decision that the screen shows as made is saved, and saving never loses anyone's words. (README.md says where a writer who takes no lock is still at risk.)
 7. A sentence that can't be read never becomes canon or a legend, never affects a date, and is never lost.
 8. Every line that isn't blank, a note or a heading is listed as a claim, or the file is refused.
-9. While the program runs, it reports every decision that's added or lost from outside.
+9. Every decision that's added or lost from outside while the program runs is reported, and stays so until I dismiss the warning or quit.
 10. A story with waiting claims has ✓ just when they can all be read and be true together with the canon.
 11. A decision on a story, or its undo, changes all its intended claims or none, and no others, on screen and in the file.
 12. A rename, or its undo, changes all its intended claims or none, and nothing else, on screen and in the file.
@@ -37,12 +37,12 @@
 - If several chains contradict a claim, one is shown. Retracting a link of it brings up the next, with the highlight on the same row.
 - Through outside changes, a chain's highlight keeps its claim and the focus, even behind a box or if another claim's chain comes up. The claim is known by its words and its story, and is followed if that's retitled. If it can't be told from a copy in the same story, it counts as removed.
 - If the highlighted claim is reworded or leaves the chain, the focus goes back to the list. `x` then does nothing and says why, until I press another key outside a box or move the cursor. Tab picks afresh.
-- A sentence that can't be read, on a line that's unmarked, `[waiting]` or `[rejected]`, is listed, numbered and found like any claim, and names no event. It can be rejected, retracted and reworded, but the typing form only saves a sentence that can be read.
+- A sentence that can't be read, on a line that's unmarked, `[waiting]` or `[rejected]`, is listed, numbered and found like any claim, and names no event. It can be rejected, retracted and reworded, but the typing form only saves a sentence that can be read. It has room for twelve rows of the reading or the reason.
 - A story that's left as it's filled in keeps exactly that title, even if the file has since lost it. In a typed title, spaces at the ends and invisible characters don't count. It may mean a heading with no claims, though among look-alikes a story with claims comes first.
 - A file isn't opened if it has a `[canon]` or `[legend]` line that can't be read, an unknown mark, `[canon]` claims that conflict, or a claim that may hide a heading. The message names the lines.
 - A claim may hide a heading if it has a `#` that stands alone, or is inside a word or at its end. Quotes around the `#` rule that out, unless the line has a quotation mark that isn't closed. Notes and headings aren't searched.
 - The file's marks are believed, whoever wrote them. When it changes, its decided claims are compared with the last good world's, by wording and mark, counting repeats. So a changed mark, or a decided claim in other words, is one decision lost and one added, and moving a line or retitling its story is neither.
-- The warning about such decisions stays until the next key, and further changes add to its counts.
+- The Esc that dismisses the warning about such decisions leaves any other message on the screen. A change that leaves the decisions alone is said to have been read again, unless the warning's counts have grown since the last key.
 - The file is checked for changes every second. While it's broken or missing, the last good world stays on the screen and nothing can be changed. The screen has room for six rows of the reason, and `--timeline` prints all of it.
 - A key that meets someone else's newer change to the file does nothing, and says so, beside any warning about decisions. Words that were appended during a save count as such a change, and nothing else is saved until they're back in the file.
 - The keys don't pause when someone else decides the claim on the screen. The next claim comes up within a second, and a key that's pressed just then decides that one.

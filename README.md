@@ -31,6 +31,7 @@ A continuity queue for a shared fictional world. It shows each proposed date or 
 | `u` | Undoes the last rename, or the last decision on a claim or a whole story |
 | `n` `e` | Types a new claim, or rewords a waiting one. On the timeline, `e` renames the event |
 | `/` | Finds text in the list. Enter alone finds the last text again |
+| Esc | Closes a box, or else dismisses the warning about decisions from outside |
 | `q` | Quits. Every change is already saved |
 
 ## Stories
@@ -89,7 +90,7 @@ Words can still be lost in these cases.
 - A writer has had the file open since before a save, and writes after the program has quit, or after a pause of more than 60 decisions.
 - Someone saves the whole file, as a text editor does, at the instant that a decision is saved. A text editor that saves an older copy also overwrites the decisions made since.
 
-The program believes the file's marks, whoever wrote them. If its decisions change from outside, the screen warns until the next key, as in `The file has changed. Decisions lost: 3. Decisions added: 0.`
+The program believes the file's marks, whoever wrote them. If its decisions change from outside, the screen warns of it, as in `The file has changed. Decisions lost: 3. Decisions added: 0. Esc to dismiss.` That stays, on every screen and while a box is open, until you press Esc with no box open. Further changes add to its counts, which start again once it's dismissed.
 
 Append a story in one piece where you can, and end it with a newline. Otherwise the next story's heading joins its last line, which is usually refused, but goes unnoticed after a note. A save ends a half-written line, and lines that are put back may land below another writer's, or, with two editors at work, out of order.
 

@@ -70,9 +70,11 @@ pub data App {
   last_query: Text = "",
   undos: List<Undo> = [],
   notice: Notice? = none,
-  // What others have done to the decisions since the last key. It's kept apart from the notice, so
-  // that no later message can replace it.
+  // What others have done to the decisions since the editor last dismissed the warning. It's kept
+  // apart from the notice, so that no later message can replace it.
   outside_changes: Changes = Changes {},
+  // Whether those counts have grown since the last key.
+  is_warning_fresh: Bool = false,
   // Why the file can't be read, if it can't. The last good world stays on the screen meanwhile.
   file_problem: Text? = none,
 }
@@ -461,11 +463,13 @@ pub fn App.reload(edit self) {
 
   // Places may have shifted, so an undo could hit the wrong claim.
   @undos.clear()
+  counted = @outside_changes
   @outside_changes.add(earlier, @findings.world)
-  @notice = if @outside_changes.is_empty() {
-    Notice { text: "The file has changed, and was read again." }
-  } else {
+  if @outside_changes != counted { @is_warning_fresh = true }
+  @notice = if @is_warning_fresh {
     none
+  } else {
+    Notice { text: "The file has changed, and was read again." }
   }
 }
 

@@ -12,6 +12,9 @@ const examples = """
   X 20 to 30 years before Y · X at least 5 years after Y
   """
 
+// This leaves room below the box, at 24 rows, for a warning about the file's decisions.
+const max_reading_rows = 12
+
 pub fn show(edit app: App) {
   var form = copy app.form else return
   var is_submitted = false, is_canceled = false
@@ -32,11 +35,13 @@ pub fn show(edit app: App) {
     })
 
     ui.separator()
-    if app.notice is some(notice) and notice.is_warning {
-      ui.text(notice.text, style: bad)
-    } else {
-      reading(app.findings.world, form.wording)
-    }
+    ui.column(height: :at_most(max_reading_rows), () => {
+      if app.notice is some(notice) and notice.is_warning {
+        ui.text(notice.text, style: bad)
+      } else {
+        reading(app.findings.world, form.wording)
+      }
+    })
 
     ui.label("enter save  tab next field  esc cancel", style: muted)
     if ui.is_pressed(:escape) { is_canceled = true }

@@ -1,6 +1,6 @@
 // What the screen shows, and what each key does.
 import extra/term_ui as ui
-import extra/tui { Style }
+import extra/tui { Event, Style }
 import ./app { App, Screen }
 import ./claim_view
 import ./decisions { Changes }
@@ -56,8 +56,8 @@ pub fn show(edit app: App) {
     )
   }
 
-  notices(edit app)
-  ui.key_help()
+  ui.intercept_keys(event => clear_messages(edit app, event))
+  footer(app)
   form_view.show(edit app)
   rename_view.show(edit app)
   find_dialog(edit app)
@@ -107,27 +107,40 @@ fn find_dialog(edit app: App) {
   if is_submitted { app.find() }
 }
 
-// These stay until the next key.
-fn notices(edit app: App) {
-  ui.intercept_keys(event => {
-    if not app.is_box_open() and event is not :key(:char('x'), :plain) { app.forget_lost_pick() }
-    app.notice = none
-    app.outside_changes = Changes {}
-    false
-  })
+// Clears what this key puts an end to. Returns whether that's all that it does.
+fn clear_messages(edit app: App, event: Event) -> Bool {
+  if not app.is_box_open() {
+    if event is :key(:escape, :plain) and not app.outside_changes.is_empty() {
+      app.outside_changes = Changes {}
+      app.is_warning_fresh = false
+      return true
+    }
 
-  changes = app.outside_changes
-  if not changes.is_empty() {
-    ui.text(
-      "The file has changed. Decisions lost: {changes.lost}. Decisions added: {changes.added}.",
-      style: bad,
-    )
+    if event is not :key(:char('x'), :plain) { app.forget_lost_pick() }
   }
 
+  app.notice = none
+  app.is_warning_fresh = false
+  false
+}
+
+fn footer(app: App) {
+  changes = app.outside_changes
   if app.notice is some(notice) {
     message(notice.text, if notice.is_warning { bad } else { good }, max_rows: 2)
   } else if changes.is_empty() {
     ui.label("")
+  }
+
+  if changes.is_empty() { return ui.key_help() }
+
+  // A box has its own help, so the warning then takes the last rows, which the box doesn't cover.
+  counts = "The file has changed. Decisions lost: {changes.lost}. Decisions added: {changes.added}."
+  if app.is_box_open() {
+    ui.text("{counts}\nClose the box, then Esc to dismiss.", style: bad)
+  } else {
+    ui.text("{counts} Esc to dismiss.", style: bad)
+    ui.key_help()
   }
 }
 

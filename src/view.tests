@@ -14,6 +14,7 @@ with Fs, Disk, FileInfo = FakeDisk.new()
 
 const up = "\x1b[A"
 const down = "\x1b[B"
+const escape = "\x1b"
 
 const stories = """
   # Salt Water
@@ -590,7 +591,7 @@ fn warning(lost: Int, added: Int) -> Text {
   "The file has changed. Decisions lost: {lost}. Decisions added: {added}."
 }
 
-test "a stale save is reported, and further changes add up until the next key" {
+test "a stale save is reported, and further changes add up until it's dismissed" {
   first_copy = "war in 1\npeace in 2\nrain in 3\n"
   var editor = Editor(first_copy)
   _ = editor.press("aar")
@@ -600,7 +601,7 @@ test "a stale save is reported, and further changes add up until the next key" {
 
   screen = editor.receive("snow in 5\n")
   expect screen.contains(warning(3, 1)) and not screen.contains(read_again)
-  expect not editor.press(down).contains("The file has changed")
+  expect not editor.press(escape).contains("The file has changed")
   expect editor.receive("[legend] fog in 6\n").contains(warning(0, 1))
 }
 
@@ -1337,7 +1338,6 @@ test "a name that can only be read with the stop after it can still be renamed" 
 
 // The link that's picked in a chain
 
-const escape = "\x1b"
 const not_retracted = "Nothing was retracted"
 
 fn Editor.highlight(edit self) -> Text { ui.highlighted_text(@frame()) }
