@@ -1713,3 +1713,20 @@ test "no box hides the warning, however much is typed in it" {
     expect reads(editor.press(keys), ["Decisions lost: 0. Decisions added: 1", "Esc to dismiss."])
   }
 }
+
+// Words that are left unchanged
+
+test "Enter on a claim's unchanged words keeps the undo of its story's withdrawal" {
+  var editor = Editor(lagos)
+  _ = editor.press("a")
+  admitted = editor.statuses()
+  expect editor.press("4/makoko\rx\re").contains("Reword #5")
+  expect editor.press("\ru").contains("Undone: 4 claims") and editor.statuses() == admitted
+  expect editor.press("u").contains("Undone: #11 is back in the queue.")
+}
+
+test "Enter on a claim's unchanged words keeps their spacing" {
+  var editor = Editor("[canon] The  flood is in 2071\n")
+  expect not is_box_open(editor.press("2x1e\r")) and saved() == "[waiting] The  flood is in 2071\n"
+  expect editor.press("u").contains("Undone: #1 is in the canon.")
+}
