@@ -8,7 +8,7 @@ import ./samples {
   breaks, ferryman, lagos, rain, sun_and_moon, sun_and_sunrise, two_floods, two_wars,
 }
 import ./story_report
-import ./world { World }
+import ./world { Source, World }
 
 with Fs, Disk, FileInfo = FakeDisk.new()
 
@@ -1720,7 +1720,10 @@ test "Enter on a claim's unchanged words keeps the undo of its story's withdrawa
   var editor = Editor(lagos)
   _ = editor.press("a")
   admitted = editor.statuses()
-  expect editor.press("4/makoko\rx\re").contains("Reword #5")
+
+  // Enter shows the story's first problem, which is the claim that had been rejected.
+  (keys, title) = each((copy "", "Reword #8"), (up.repeat(3), "Reword #5"))
+  expect editor.press("4/makoko\rx\r{keys}e").contains(title)
   expect editor.press("\ru").contains("Undone: 4 claims") and editor.statuses() == admitted
   expect editor.press("u").contains("Undone: #11 is back in the queue.")
 }
@@ -1729,4 +1732,41 @@ test "Enter on a claim's unchanged words keeps their spacing" {
   var editor = Editor("[canon] The  flood is in 2071\n")
   expect not is_box_open(editor.press("2x1e\r")) and saved() == "[waiting] The  flood is in 2071\n"
   expect editor.press("u").contains("Undone: #1 is in the canon.")
+}
+
+test "after any steps, Enter on a claim's own words leaves the file and every undo alone" (
+  drafts: Drafts,
+  steps: List<u8>,
+  row: u8,
+  spacing: Spacing?,
+) {
+  keys = ["1a", "1r", "2x", "4a", "4\x1b[Fx", "3e\x15e9\r"]
+  var editor = Editor("[legend] e0  in 1\n{drafted_world(drafts).text()}")
+  var past = List<(List<Status>, List<Source>)>()
+  for step in steps.first_items(6) {
+    file = saved()
+    state = (editor.statuses(), copy editor.app.findings.world.sources)
+    _ = editor.press(keys[step % keys.size] + escape)
+    if saved() != file { past.push(state) }
+  }
+
+  if not is_box_open(editor.press("1\x1b[H{down.repeat(row % 8)}e")) { return }
+  if spacing is some(gap) {
+    _ = editor.press("\x15" + pasted(" {editor.selection()} ".replace(" ", gap.text)))
+  }
+
+  writes = Fs.changes_tried
+  expect not is_box_open(editor.press("\r")) and Fs.changes_tried == writes
+  for state in reverse past {
+    _ = editor.press("u")
+    expect (editor.statuses(), editor.app.findings.world.sources) == state
+  }
+}
+
+test "Enter on unchanged words closes the box, whatever has become of the claim" {
+  var editor = Editor()
+  _ = editor.press("e" + each("", "\u{ad}"))
+  changed = each(stories.replace("2044", "2045"), copy "[canon] half a sent")
+  _ = editor.overwrite(changed)
+  expect not is_box_open(editor.press("\r")) and saved() == changed
 }
