@@ -2,6 +2,7 @@
 
 ## Open questions about the spec
 - Should `n` always fill in the story that the cursor is on? It has always filled in the file's last story, but the ticket on look-alike titles says that `n` on a claim of either such story adds to that one. So for now it takes the cursor's story just when another title differs from that one's only in spacing.
+- Should Enter on a withdrawn story show its first claim? The same ticket's case 7 expects #5 for Makoko Rising, but #8 is then a problem, and Enter shows the first problem. I kept that rule.
 
 ## Rules that must always hold
 1. All the claims in the canon can be true together, in whole-numbered years.
@@ -47,6 +48,7 @@
 - A key that meets someone else's newer change to the file does nothing, and says so, beside any warning about decisions. Words that were appended during a save count as such a change, and nothing else is saved until they're back in the file.
 - The keys don't pause when someone else decides the claim on the screen. The next claim comes up within a second, and a key that's pressed just then decides that one.
 - Undo covers this session's decisions and renames. It forgets all of them when someone else changes the file, and a whole step when any of its claims is reworded.
+- Enter on words that are unchanged, or differ only in spacing or invisible characters, just closes the box, even if they can't be read or the file has changed.
 - Undoing a step on a story brings up that story. If a later step was forgotten, an undo may contradict the canon. It's then refused whole, and stays the next to be undone.
 - The rename box opens with the name as the file first writes it, with any quotes. A blank name closes it, and so does one that differs only in spacing or invisible characters. It keeps to its event through outside changes, and says so if no claim names that any more.
 - A rename drops the spaces around what's typed. Punctuation after the old name stays, and so do the line's mark and spacing. It only adds a space where the old name's quote touched a word, and `[waiting]` where an unmarked line would then be misread, as one that begins with `#` or `[` would.

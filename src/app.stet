@@ -285,6 +285,11 @@ pub fn App.start_rewording(edit self, at: Size) {
 // The form stays open if its claim can't be taken, so that nothing typed is lost.
 pub fn App.submit_form(edit self) {
   form = @form else return
+  if form.replaces is some((_, source)) and appearance(form.wording) == appearance(source.wording) {
+    @form = none
+    return
+  }
+
   world = @findings.world
   if appearance(form.story).is_empty() { return @warn("Say which story the claim is from.") }
   if form.replaces is some((at, source))

@@ -474,7 +474,7 @@ test "a sentence that can't be read waits in the queue, and doesn't stop the oth
 
 test "a sentence that can't be read is reworded, but only as one that can" {
   var editor = Editor(doubtful_story)
-  expect editor.press(each("e\r", "e\x15\r", "e\x15The war ends\r")).contains("That can't be read")
+  expect editor.press(each("e0\r", "e\x15\r", "e\x15The war ends\r")).contains("That can't be read")
   expect saved() == doubtful_story
   expect editor.press("\x15The war ends in 2080\r").contains("✓ #2 The war ends in 2080")
   expect saved() == doubtful_story.replace("The war is over", "[waiting] The war ends")
@@ -625,7 +625,7 @@ test "a change that leaves the decisions alone gets no warning" {
 }
 
 test "a key that meets changed decisions reports them too" {
-  (before, key) = each(("", "a"), ("l", "u"), ("2", "x"), ("nwar in 5", "\r"), ("e", "\r"))
+  (before, key) = each(("", "a"), ("l", "u"), ("2", "x"), ("nwar in 5", "\r"), ("e0", "\r"))
   var editor = Editor()
   _ = editor.press(before)
   io.save("world.txt", saved().replace("[canon] ", ""))
