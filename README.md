@@ -149,6 +149,7 @@ That a sum of years fits in 128 bits, that each link of a chain limits its event
 - Listing and counting the stories, and choosing one for `--report`.
 - Reading sentences and the file, including which sentences are refused, and that a world's text reads back as the same world.
 - Putting the proved answers into words, onto the screen, into Markdown and into the message that refuses a file. The number that a claim is cited by, which claim or story a key acts on, and undo. Looking up the events that a claim or the form names, to ask whether they're new.
+- On drawn edits and keys: that `x` in a chain retracts the picked claim or nothing, that every line break is read as LF is, which story a typed claim joins, that the warning about decisions stays until it's dismissed, and that Enter on unchanged words keeps every undo.
 - That a save goes through, lasts and loses no words: on a full or failing disk, after a crash or a power cut, with two editors at once, and with a story appended at each step of a save. test/appends.py appends 300 lines while the built program saves decisions.
 - Size. test/large.py checks the answers for worlds of 20,000 claims, but not their speed. By hand, one opens in about 0.2 s, or 1 to 2 s if it has long chains of claims out of order. If its canon was edited into a contradiction, finding that can take about 8 s, and the screen waits.
 - The speed of the stories' keys. test/stories.py presses them in nine worlds of 20,000 claims in 2,000 stories, and allows each 4 s, for a busy machine. By hand, the slowest took 0.4 s at 80 by 24, and 0.7 s at 160 by 60. The slowest shape that's known is one huge story whose claims each span thousands of links of a chain in the canon: a key takes 1.2 s if it has 1,000 such claims, and nearly 5 s if it has 8,000. Its report then takes about a minute.
