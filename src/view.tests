@@ -1397,7 +1397,9 @@ test "x retracts nothing once the picked claim has left the chain, until another
     .replace("The war is in 2075", "Tunde is born before 2089")
     .replace("The flood is before the war\n", "")
   var editor = Editor(bounded)
-  _ = editor.press("\t{down}")
+
+  // Where the focus has been before mustn't lead it back into the chain.
+  _ = editor.press("\t{down}" + each(copy "", "n{escape}", "\t\t{down}", "4\t1\t{down}"))
   retracted = without_birth(bounded)
   expect reads(editor.overwrite(retracted), ["by 2 years", "#3 Tunde"])
   for _ in 0..2 {
