@@ -19,7 +19,7 @@
 12. A rename, or its undo, changes all its intended claims or none, and nothing else, on screen and in the file.
 13. Giving an event a name that no other event has changes no range and no verdict.
 14. `x` in a chain retracts the claim that I picked, or nothing.
-15. Every claim that's submitted or typed is listed under its own story, or refused with a reason.
+15. Every claim that's submitted or typed is listed under its own story, or refused with a reason. (README.md says where a story that's appended in pieces, or after an unfinished note, is still at risk.)
 
 ## Other rules
 - Years are plain integers, with a year 0 and negative years, and no earliest or latest.

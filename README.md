@@ -92,7 +92,7 @@ Words can still be lost in these cases.
 
 The program believes the file's marks, whoever wrote them. If its decisions change from outside, the screen warns of it, as in `The file has changed. Decisions lost: 3. Decisions added: 0. Esc to dismiss.` That stays, on every screen and while a box is open, until you press Esc with no box open. Further changes add to its counts, which start again once it's dismissed.
 
-Append a story in one piece where you can, and end it with a newline. Otherwise the next story's heading joins its last line, which is usually refused, but goes unnoticed after a note. A save ends a half-written line, and lines that are put back may land below another writer's, or, with two editors at work, out of order.
+Append a story in one piece where you can, and end it with a newline. Otherwise the next story's heading joins its last line, which is usually refused, but goes unnoticed after a note. A save ends a half-written line, and lines that are put back may land below another writer's, or, with two editors at work, out of order. A piece that lands below another story's heading, even one that you've just typed, is credited to that story.
 
 ## What's proved
 These hold for any claims and any sequence of decisions, with three limits.
