@@ -4,6 +4,7 @@ import sockets { FakeSignals }
 import system { FakeDisk, FakeEnv, FakeLog, FakeStdin, FakeStdout }
 import tasks
 import unix { FakeStderr, FakeTerminal }
+import ./keys { ctrl_c }
 
 with Env = FakeEnv { vars: Map(), arguments: ["world.txt"] },
   Fs, Disk, FileInfo = FakeDisk.new(),
@@ -24,7 +25,7 @@ test "q quits, and the terminal is put back" {
 
 test "Ctrl-C isn't a success" {
   run_as_written()
-  Stdin.after(1s, "\x03")
+  Stdin.after(1s, ctrl_c)
   expect main() == 130
 }
 

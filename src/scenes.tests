@@ -6,6 +6,7 @@ import server/scenarios {
   CommandResult, HostProcess, becomes_true, main_host, power_loss, read_file, run_command,
   start_command, wait, write_file,
 }
+import ./keys { ctrl_u, down }
 import ./main
 import ./samples { breaks, lagos, rain, sun_and_sunrise }
 
@@ -29,7 +30,7 @@ test "of two editors who admit rival claims at once, just one succeeds" with sce
     first = open_editor()
     second = open_editor()
     first.type_text("a")
-    second.type_text("\x1b[Ba")
+    second.type_text("{down}a")
     wait(500ms)
 
     (winner, loser, year) = if shows(first, "is in the canon") {
@@ -108,7 +109,7 @@ test "whatever fails, a rename or its undo is in the file whole or not at all" w
     write_file("world.txt", floods)
     editor = open_editor()
     surges = floods.replace("flood", "surge")
-    editor.type_text("3e\x15surge")
+    editor.type_text("3e{ctrl_u}surge")
     is_undo = each(false, true)
     if is_undo { editor.type_text("\r") }
     wait(500ms)
@@ -131,8 +132,8 @@ test "of two editors who rename one event at once, just one succeeds, and wholly
     write_file("world.txt", floods)
     first = open_editor()
     second = open_editor()
-    first.type_text("3e\x15surge\r")
-    second.type_text("3e\x15deluge\r")
+    first.type_text("3e{ctrl_u}surge\r")
+    second.type_text("3e{ctrl_u}deluge\r")
     wait(500ms)
 
     (winner, loser, name) = if shows(first, "3 claims changed") {

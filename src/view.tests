@@ -2,6 +2,7 @@
 import io
 import system { FakeDisk }
 import ./claims { Status }
+import ./keys { backspace, ctrl_a, ctrl_u, ctrl_w, down, end, escape, home, pasted, shift_tab, up }
 import ./model { Draft, can_be_true, canon_of, drafted_world }
 import ./old_files { OldFiles }
 import ./samples {
@@ -11,10 +12,6 @@ import ./story_report
 import ./world { Source, World }
 
 with Fs, Disk, FileInfo = FakeDisk.new()
-
-const up = "\x1b[A"
-const down = "\x1b[B"
-const escape = "\x1b"
 
 const stories = """
   # Salt Water
@@ -198,7 +195,7 @@ test "whatever else is edited, each cursor stays on what it was on" (edits: List
 test "the cursor tells apart claims that have the same words" {
   twins = each("# A\nwar in 5\n# B\nwar in 5\n", "# B\n[rejected] war in 5\nwar in 5\n")
   var editor = Editor(twins + "peace in 6\n")
-  _ = editor.press("\x1b[F{up}")
+  _ = editor.press("{end}{up}")
   io.save("world.txt", "rain in 1\n{saved()}")
   editor.session.advance(1s)
   _ = editor.press("")
@@ -207,7 +204,7 @@ test "the cursor tells apart claims that have the same words" {
 
 test "a rewording that renumbers the events leaves the timeline's cursor where it was" {
   var editor = Editor("rain in 1\n[canon] war in 2\n[canon] peace in 3\n")
-  _ = editor.press("3{down}1e\x15rain before hail\r3")
+  _ = editor.press("3{down}1e{ctrl_u}rain before hail\r3")
   expect saved().contains("before hail") and editor.selection() == "peace"
 }
 
@@ -310,7 +307,7 @@ test "no message hides the claim or its verdict, whatever its length" {
   _ = editor.press("")
   length = each(2, 10, 100)
   prose = "it rained ".repeat(length * 3)
-  search = "/\x1b[200~{prose}\x1b[201~\r"  // It's pasted, since each key costs a frame.
+  search = "/{pasted(prose)}\r"
   (addition, keys) = each(
     (ring(length), ""),
     ("[canon] {prose}long before dawn\n", ""),
@@ -474,9 +471,10 @@ test "a sentence that can't be read waits in the queue, and doesn't stop the oth
 
 test "a sentence that can't be read is reworded, but only as one that can" {
   var editor = Editor(doubtful_story)
-  expect editor.press(each("e0\r", "e\x15\r", "e\x15The war ends\r")).contains("That can't be read")
+  expect editor.press(each("e0\r", "e{ctrl_u}\r", "e{ctrl_u}The war ends\r"))
+    .contains("That can't be read")
   expect saved() == doubtful_story
-  expect editor.press("\x15The war ends in 2080\r").contains("✓ #2 The war ends in 2080")
+  expect editor.press("{ctrl_u}The war ends in 2080\r").contains("✓ #2 The war ends in 2080")
   expect saved() == doubtful_story.replace("The war is over", "[waiting] The war ends")
 }
 
@@ -545,24 +543,24 @@ test "a claim that can't be taken stays in the form" {
   var editor = Editor("")
   expect editor.press("n\twar about 5 years after rain\r").contains("Say which story")
   expect editor.press("\tRain\r\r").contains(`That can't be read: can't make out "war about"`)
-  expect not editor.press("\x1b").contains("New claim") and saved() == ""
+  expect not editor.press(escape).contains("New claim") and saved() == ""
 }
 
 test "a waiting claim is reworded" {
   var editor = Editor()
-  expect editor.press(down + "e\x7f\x7f50\r").contains("✓ #4 Adaeze is born in 2050")
+  expect editor.press(down + "e{backspace}{backspace}50\r").contains("✓ #4 Adaeze is born in 2050")
   expect saved() == stories.replace("Adaeze is born in 2060", "[waiting] Adaeze is born in 2050")
 }
 
 test "undo doesn't admit words that were never judged" {
   var editor = Editor()
-  expect editor.press("2x1{up}e\x7f2\ru").contains("no decision to undo")
+  expect editor.press("2x1{up}e{backspace}2\ru").contains("no decision to undo")
   expect saved().contains("[waiting] the flood in 2072")
 }
 
 test "a rewording doesn't land on another claim after the file has changed" {
   var editor = Editor()
-  _ = editor.press("e\x7f5")
+  _ = editor.press("e{backspace}5")
   io.save("world.txt", "the war in 2090\n" + stories)
   editor.session.advance(1s)
   _ = editor.press("")
@@ -744,7 +742,7 @@ test "find goes to the next story with those words in its title" {
 
 test "a story is marked as a whole, though the queue ticks each of its claims" {
   var editor = Editor(lagos + ferryman)
-  queue = editor.press("\x1b[F")
+  queue = editor.press(end)
   for number in 19..=22 { expect queue.contains("✓ #{number} Kemi") }
 
   screen = editor.press("4")
@@ -846,7 +844,7 @@ test "a story's passing claims narrow dates together, and its new events are poi
 
 test "a story with problems also shows what the rest of it would do" {
   var editor = Editor(lagos)
-  expect reads(editor.press("4{down}\t\x1b[F"), [
+  expect reads(editor.press("4{down}\t{end}"), [
     "Its 3 passing claims would narrow 3 dates:",
     "Adaeze is born: 2041 to 2051 → 2048 to 2051",
     "Adaeze is elected: 2076 to 2087 → 2083 to 2087",
@@ -867,7 +865,7 @@ test "a story warns of the waiting claims that it would shut out" {
   expect not screen.contains("#4")
 
   expect editor.press(down).contains("It misses the canon by 11 years")
-  screen = editor.press("\t\x1b[F")
+  screen = editor.press("\t{end}")
   expect reads(screen, ["1 waiting claim would be shut out: #2 The flood is before 2073 — Sun"])
 }
 
@@ -910,11 +908,7 @@ test "a story that clashes can be made legends" {
 test "a story is admitted though it shuts out another's claim" {
   var editor = Editor(sun_and_moon)
   expect editor.press("4a").contains("1 claim admitted to the canon.")
-  expect reads(editor.press("\x1b[H"), [
-    "2 problems",
-    "#3 misses by 4 years",
-    "#4 misses by 18 years",
-  ])
+  expect reads(editor.press(home), ["2 problems", "#3 misses by 4 years", "#4 misses by 18 years"])
 }
 
 test "a story with a claim that can't be read can only be rejected" {
@@ -989,7 +983,7 @@ test "an undo that would contradict the canon changes nothing" {
   var editor = Editor("[legend] a in 1\n[canon] war in 2\n# Sun\nwar in 3\nb in 4\n")
 
   // Sun takes the withdrawn story's place, and the rewording forgets that it did.
-  _ = editor.press("4{down}x{down}a2\x1b[Fx1\x1b[Fe0\r")
+  _ = editor.press("4{down}x{down}a2{end}x1{end}e0\r")
   expect editor.statuses() == [:waiting, :waiting, :canon, :waiting]
   expect editor.press("u").contains("Nothing was changed: #2 can't be true")
   expect editor.statuses() == [:waiting, :waiting, :canon, :waiting]
@@ -1053,8 +1047,8 @@ test "a very long chain can be read to its end, and doesn't hide what follows it
   links = List.filled_by(250, index => "[canon] e{index} before e{index + 1}\n").join("")
   var editor = Editor("{links}# Sun\ne250 before e0\nrain in 1\n")
   expect reads(editor.press("4"), ["because of 250 claims", "#1 e0 before e1"])
-  expect editor.press("\t\t\x1b[F").contains("#250 e249 before e250")
-  expect editor.press("\x1b[Z\x1b[F").contains("rain: any year → 1")
+  expect editor.press("\t\t{end}").contains("#250 e249 before e250")
+  expect editor.press("{shift_tab}{end}").contains("rain: any year → 1")
 }
 
 // Renaming
@@ -1063,7 +1057,7 @@ test "a very long chain can be read to its end, and doesn't hide what follows it
 fn Editor.open_box(edit self, words: Str) -> Text { @press("3/{words}\re") }
 
 // Types another name in the box, and presses Enter.
-fn Editor.enter_name(edit self, name: Str) -> Text { @press("\x15\x1b[200~{name}\x1b[201~\r") }
+fn Editor.enter_name(edit self, name: Str) -> Text { @press("{ctrl_u}{pasted(name)}\r") }
 
 fn Editor.rename(edit self, words: Str, name: Str) -> Text {
   _ = @open_box(words)
@@ -1083,7 +1077,7 @@ test "an event is renamed on every screen, and the cursor stays on it" {
   expect has_row(before, ["e rename", "q quit"])
   expect has_row(editor.press("e"), ["│", "The Great Flood  "])
 
-  screen = editor.press("\x17\x17Deluge\r")
+  screen = editor.press("{ctrl_w}{ctrl_w}Deluge\r")
   expect screen.contains("7 claims changed.") and screen.contains("╭ The Deluge ")
   expect screen.lines()[..11] == before.replace("The Great Flood", "The Deluge     ").lines()[..11]
   expect saved() == with_deluge(lagos) and editor.statuses() == start
@@ -1124,7 +1118,7 @@ test "a name in quotes is offered with them, and can lose them or gain them" {
 test "Esc, a blank name or an unchanged one changes nothing" {
   var editor = Editor(lagos)
   _ = editor.open_box("great flood")
-  keys = each("\r", " \r", "\x15\r", "\x15 \u{a0}\r", "\x15The Deluge\x1b")
+  keys = each("\r", " \r", "{ctrl_u}\r", "{ctrl_u} \u{a0}\r", "{ctrl_u}The Deluge{escape}")
   expect not is_box_open(editor.press(keys)) and saved() == lagos
   expect editor.press("u").contains("no decision to undo")
 }
@@ -1232,7 +1226,7 @@ test "a decision from before a rename is undone after it" {
   expect editor.rename("sky ferry", "The Air Ferry opens").contains("3 claims changed.")
   expect saved() == admitted.replace("the Sky", "The Air").replace("The Sky", "The Air")
 
-  expect editor.press("1\x1b[Fu").contains("#16 The Sky Ferry opens") and saved() == admitted
+  expect editor.press("1{end}u").contains("#16 The Sky Ferry opens") and saved() == admitted
   expect editor.statuses()[10] is :canon
   expect editor.press("u").contains("Undone: #11 is back in the queue.")
 }
@@ -1242,7 +1236,7 @@ test "rewording one of a rename's claims forgets the rename, and no other step" 
   _ = editor.press("l")
   _ = editor.rename("war", "peace")
   is_its_claim = each(true, false)
-  _ = editor.press(if is_its_claim { "1e\x01x\r" } else { "1{down}e0\r" })
+  _ = editor.press(if is_its_claim { "1e{ctrl_a}x\r" } else { "1{down}e0\r" })
   expect editor.press("u").contains(if is_its_claim { "#1 is back" } else { "the old name" })
   expect saved().count("peace") == if is_its_claim { 2 } else { 0 }
 }
@@ -1251,7 +1245,7 @@ test "undoing a rename keeps the name that a forgotten one gave" {
   var editor = Editor("[canon] War after flood\n[canon] rain before flood\nhail after war\n")
   _ = editor.rename("flood", "surge")
   _ = editor.rename("war", "Peace")
-  expect editor.press("1e\x01x\ru").contains("Undone: 2 claims")
+  expect editor.press("1e{ctrl_a}x\ru").contains("Undone: 2 claims")
   expect saved()
     == "[canon] Peace after flood\n[canon] rain before flood\n[waiting] xhail after Peace\n"
 }
@@ -1259,7 +1253,7 @@ test "undoing a rename keeps the name that a forgotten one gave" {
 test "undoing a rename keeps the statuses that a forgotten step gave" {
   var editor = Editor("[canon] flood in 1\n# Sun\nwar after flood\nrain in 2\n")
   _ = editor.rename("flood", "surge")
-  expect editor.press("4a2\x1b[Fx1e0\ru").contains("Undone: 2 claims")
+  expect editor.press("4a2{end}x1e0\ru").contains("Undone: 2 claims")
   expect saved() == "[canon] flood in 1\n# Sun\n[canon] war after flood\n[waiting] rain in 20\n"
 }
 
@@ -1307,16 +1301,16 @@ test "whatever is renamed and decided, each undo brings back the file as it was"
     (before, statuses) = (saved(), editor.statuses())
     match key {
       :rename(row, name) => {
-        if not is_box_open(editor.press("3\x1b[H{down.repeat(row % 4)}e")) { continue }
+        if not is_box_open(editor.press("3{home}{down.repeat(row % 4)}e")) { continue }
         if is_box_open(editor.enter_name(names[name % names.size])) {
-          _ = editor.press("\x1b")
+          _ = editor.press(escape)
           expect saved() == before
         }
 
         expect editor.statuses() == statuses
       }
-      :admit => _ = editor.press("4\x1b[Ha")
-      :withdraw => _ = editor.press("4\x1b[Fx")
+      :admit => _ = editor.press("4{home}a")
+      :withdraw => _ = editor.press("4{end}x")
       :undo => {
         _ = editor.press("u")
         expect saved() == (past.pop() else copy before)
@@ -1501,7 +1495,7 @@ test "whatever others save, x retracts the picked claim if it has stayed in a ch
 ) {
   var parts = copy passages, editor = Editor(parts.join(""), size: (80, 40))
   link = each(0, 1)
-  _ = editor.press(each("1", "2\x1b[F") + "\t" + down.repeat(link))
+  _ = editor.press(each("1", "2{end}") + "\t" + down.repeat(link))
   var picked: Size? = link
   for edits in saves {
     edit_passages(edit parts, edits)
@@ -1529,7 +1523,7 @@ test "whatever others save, x retracts the picked claim if it has stayed in a ch
 test "a story is listed whatever ends its lines, and is saved with LF" {
   var editor = Editor(lagos)
   expect editor.receive(rain.replace("\n", each(breaks))).contains("Queue (10)")
-  expect editor.press("\x1b[Fa").contains("#20 is in the canon.")
+  expect editor.press("{end}a").contains("#20 is in the canon.")
   expect saved() == lagos + rain.replace("The war", "[canon] The war")
 }
 
@@ -1539,14 +1533,12 @@ test "a line break in a new name is a space" {
   expect saved() == with_deluge(lagos).replace("The Deluge", "Big Flood")
 }
 
-fn pasted(text: Str) -> Text { "\x1b[200~{text}\x1b[201~" }
-
 test "in every box, line breaks do just what spaces do" (first: u8, second: u8) {
   (opening, words, closing) = each(
     ("n", ["war", "in", "5"], "\r"),
-    ("e\x15", [`"the`, `war"`, "in 5"], "\r"),
-    ("n\t\x15", ["Rain,", "by", "Bisi"], "\rwar in 5\r"),
-    ("3e\x15", ["The", "Big", "Birth"], "\r"),
+    ("e{ctrl_u}", [`"the`, `war"`, "in 5"], "\r"),
+    ("n\t{ctrl_u}", ["Rain,", "by", "Bisi"], "\rwar in 5\r"),
+    ("3e{ctrl_u}", ["The", "Big", "Birth"], "\r"),
     ("/", ["born", "in", "2060"], "\r"),
   )
   var spaced = Editor()
@@ -1567,7 +1559,7 @@ fn saved_stories() -> List<Text> { World.read(saved()).sources.map(source => cop
 test "a typed claim joins a story whose title is oddly spaced" {
   title = salt_water.replace(", ", each(",  ", ",\u{a0}"))
   var editor = Editor("# {title}\nThe flood is in 2071\n")
-  _ = editor.press(each(copy "n", "n\t\x15{salt_water}\r") + "The flood is in 2080\r")
+  _ = editor.press(each(copy "n", "n\t{ctrl_u}{salt_water}\r") + "The flood is in 2080\r")
   expect saved() == "# {title}\nThe flood is in 2071\n[waiting] The flood is in 2080\n"
   expect has_row(editor.press("4"), ["✗ Salt Water", "2 waiting"])
   expect reads(story_report.markdown(World.read(saved()), title), ["✗", "#2", "misses by 9 years"])
@@ -1615,7 +1607,7 @@ test "a typed title means its own story, or else its first look-alike, or else a
 ) {
   var editor = Editor(file_with(titles))
   _ = editor.press(
-    "n\t\x15{pasted(typed.text() + each("", " ", "\u{ad}"))}\r{pasted("rain in 2")}\r"
+    "n\t{ctrl_u}{pasted(typed.text() + each("", " ", "\u{ad}"))}\r{pasted("rain in 2")}\r"
   )
   meant = titles.first_where(title => title == typed)
     else titles.first_where(title => title.subject == typed.subject)
@@ -1711,7 +1703,7 @@ test "no box hides the warning, however much is typed in it" {
   var editor = Editor()
   _ = editor.receive("[legend] fog in 6\n".repeat(each(1, 1000)))
   prose = "it rained ".repeat(300) + each("in 5", "probably in 5")
-  for keys in [each("n", "e", "3e", "/") + "\x15" + pasted(prose), "\r"] {
+  for keys in [each("n", "e", "3e", "/") + ctrl_u + pasted(prose), "\r"] {
     expect reads(editor.press(keys), ["Decisions lost: 0. Decisions added: 1", "Esc to dismiss."])
   }
 }
@@ -1742,7 +1734,7 @@ test "after any steps, Enter on a claim's own words leaves the file and every un
   row: u8,
   spacing: Spacing?,
 ) {
-  keys = ["1a", "1r", "2x", "4a", "4\x1b[Fx", "3e\x15e9\r"]
+  keys = ["1a", "1r", "2x", "4a", "4{end}x", "3e{ctrl_u}e9\r"]
   var editor = Editor("[legend] e0  in 1\n{drafted_world(drafts).text()}")
   var past = List<(List<Status>, List<Source>)>()
   for step in steps.first_items(6) {
@@ -1752,9 +1744,9 @@ test "after any steps, Enter on a claim's own words leaves the file and every un
     if saved() != file { past.push(state) }
   }
 
-  if not is_box_open(editor.press("1\x1b[H{down.repeat(row % 8)}e")) { return }
+  if not is_box_open(editor.press("1{home}{down.repeat(row % 8)}e")) { return }
   if spacing is some(gap) {
-    _ = editor.press("\x15" + pasted(" {editor.selection()} ".replace(" ", gap.text)))
+    _ = editor.press(ctrl_u + pasted(" {editor.selection()} ".replace(" ", gap.text)))
   }
 
   writes = Fs.changes_tried
