@@ -1,5 +1,16 @@
 // Worlds that several files' tests use.
 
+pub const adaeze = """
+  # Salt Water
+  [canon] the flood in 2071
+  [canon] Adaeze is born twenty to thirty years before the flood
+  # Danfo Ghosts
+  Adaeze is born after 2044
+  Adaeze is born in 2060
+  Adaeze is born before the flood
+
+  """
+
 pub const lagos = """
   # The Year the Lagoon Came In, by Ngozi Eze
   [canon] The Great Flood is in 2071
@@ -25,6 +36,11 @@ pub const lagos = """
   The Eko Seawall is finished before 2071
 
   """
+
+// `lagos` as it reads once its flood has been renamed.
+pub fn with_deluge(text: Str) -> Text {
+  text.replace("The Great Flood", "The Deluge").replace("the Great Flood", "The Deluge")
+}
 
 // Each claim fits the canon of `lagos`, but together they're impossible.
 pub const ferryman = """

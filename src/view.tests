@@ -1,55 +1,21 @@
-// A Session runs the view with no terminal, on a fake disk.
 import io
 import system { FakeDisk }
+import extra/term_ui as ui
 import ./claims { Status }
 import ./keys { backspace, ctrl_a, ctrl_u, ctrl_w, down, end, escape, home, pasted, shift_tab, up }
 import ./model { Draft, can_be_true, canon_of, drafted_world }
 import ./old_files { OldFiles }
 import ./samples {
-  breaks, ferryman, lagos, rain, sun_and_moon, sun_and_sunrise, two_floods, two_wars,
+  adaeze, with_deluge, breaks, ferryman, lagos, rain, sun_and_moon, sun_and_sunrise, two_floods,
+  two_wars,
+}
+import ./sessions/driver {
+  Editor, has_row, is_box_open, not_retracted, read_again, reads, saved, statuses_in, warning,
 }
 import ./story_report
 import ./world { Source, World }
 
 with Fs, Disk, FileInfo = FakeDisk.new()
-
-const stories = """
-  # Salt Water
-  [canon] the flood in 2071
-  [canon] Adaeze is born twenty to thirty years before the flood
-  # Danfo Ghosts
-  Adaeze is born after 2044
-  Adaeze is born in 2060
-  Adaeze is born before the flood
-
-  """
-
-type Editor { app: App, session: ui.Session }
-
-fn Editor.new(contents: Str = stories, size: (Int, Int) = (80, 24)) -> Editor {
-  io.save("world.txt", contents)
-  (file, world) = WorldFile.open("world.txt")
-  Editor { app: App.new(file, world), session: ui.Session.new(size) }
-}
-
-// Returns the text on the screen after these keys are typed.
-fn Editor.press(edit self, keys: Str) -> Text {
-  @session.send_keys(keys)
-  @frame().text()
-}
-
-fn Editor.frame(edit self) -> tui.Frame {
-  @session.render((edit provider) => with ui.View = edit provider { show(edit @app) })
-}
-
-// Whether one row of the screen has all of these, in order.
-fn has_row(screen: Str, parts: [Str]) -> Bool {
-  screen.lines().any(line => {
-    var rest = line
-    for part in parts { rest = rest.cut_text(part).1 else return false }
-    true
-  })
-}
 
 test "a claim is shown beside the range that the canon allows" {
   var editor = Editor(size: each((80, 24), (160, 24)))
@@ -79,13 +45,11 @@ test "an ordering is shown beside the gap that the canon allows" {
   expect screen.contains("already says as much")
 }
 
-fn saved() -> Text { io.read_text("world.txt") }
-
 test "a decision is saved, and the next claim comes up" {
   (key, mark) = each(("a", "canon"), ("r", "rejected"), ("l", "legend"))
   var editor = Editor()
   screen = editor.press(key)
-  expect saved() == stories.replace("Adaeze is born after", "[{mark}] Adaeze is born after")
+  expect saved() == adaeze.replace("Adaeze is born after", "[{mark}] Adaeze is born after")
   expect screen.contains("#4 · Danfo Ghosts") and not screen.contains("after 2044")
 
   // Only an admission narrows the range.
@@ -94,7 +58,7 @@ test "a decision is saved, and the next claim comes up" {
 
 test "a contradicted claim can't be admitted, but can be a legend" {
   var editor = Editor()
-  expect editor.press(down + "a").contains("#4 contradicts the canon") and saved() == stories
+  expect editor.press(down + "a").contains("#4 contradicts the canon") and saved() == adaeze
   expect editor.press("l").contains("#4 is a legend.")
 }
 
@@ -104,14 +68,14 @@ test "decisions are undone in reverse order" {
   expect editor.press("u").contains("Undone: #5 is back in the queue.")
   expect editor.press("uu").contains("#3 · Danfo Ghosts")
   expect editor.press("u").contains("no decision to undo")
-  expect saved() == stories.replace("\nAdaeze", "\n[waiting] Adaeze")
+  expect saved() == adaeze.replace("\nAdaeze", "\n[waiting] Adaeze")
 }
 
 test "a decision that can't be saved isn't made" {
   var editor = Editor()
   Fs.free_bytes = 0
   screen = editor.press("a")
-  expect screen.contains("couldn't be saved") and screen.contains("✓ #3") and saved() == stories
+  expect screen.contains("couldn't be saved") and screen.contains("✓ #3") and saved() == adaeze
 
   Fs.free_bytes = 1_000_000
   expect editor.press("a").contains("#3 is in the canon.")
@@ -119,17 +83,15 @@ test "a decision that can't be saved isn't made" {
 
 test "a decision doesn't overwrite someone else's change" {
   var editor = Editor()
-  io.save("world.txt", stories + "the war in 2090\n")
+  io.save("world.txt", adaeze + "the war in 2090\n")
   expect editor.press("a").contains("That wasn't done")
-  expect saved() == stories + "the war in 2090\n"
+  expect saved() == adaeze + "the war in 2090\n"
 }
 
 test "a story that's appended to the file joins the queue" {
   var editor = Editor()
   _ = editor.press("l")
-  io.save("world.txt", saved() + "# Eko Nights\nthe war in 2090\n")
-  editor.session.advance(1s)
-  screen = editor.press("")
+  screen = editor.receive("# Eko Nights\nthe war in 2090\n")
   expect screen.contains("#6 the war in 2090 — Eko Nights") and screen.contains("#4 · Danfo Ghosts")
   expect editor.press("u").contains("no decision to undo")
 }
@@ -137,10 +99,8 @@ test "a story that's appended to the file joins the queue" {
 test "a key decides the claim that was being read, though others were inserted above it" {
   var editor = Editor()
   expect editor.press(down).contains("#4 · Danfo Ghosts")
-  longer = stories.replace("# Danfo", "the dam opens in 2050\n# Danfo")
-  io.save("world.txt", longer)
-  editor.session.advance(1s)
-  _ = editor.press("")
+  longer = adaeze.replace("# Danfo", "the dam opens in 2050\n# Danfo")
+  _ = editor.overwrite(longer)
   _ = editor.press("r")
   expect saved() == longer.replace("Adaeze is born in 2060", "[rejected] Adaeze is born in 2060")
 }
@@ -167,24 +127,14 @@ fn edited(text: Str, edits: [LineEdit]) -> Text {
   lines.map(line => "{line}\n").join("")
 }
 
-// The words of the claim that the cursor is on, or the name of the event.
-fn Editor.selection(edit self) -> Text {
-  _ = @press("")
-  world = @app.findings.world
-  at = @app.selected.get(@app.screen) else panic("the list isn't empty")
-  if @app.screen is :timeline { world.events[at] } else { world.sources[at].wording }
-}
-
 test "whatever else is edited, each cursor stays on what it was on" (edits: List<LineEdit>) {
   world = "# A\n[canon] a in 1\nb in 2\n[legend] c in 3\n# B\nd in 4\n[canon] e in 5\nf in 6\n"
   var editor = Editor(world)
   _ = editor.press("1{down}2{down}3{down}")
   _ = editor.press(each("1", "2", "3"))
   changed = edited(world, edits.first_items(12))
-  io.save("world.txt", changed)
-  editor.session.advance(1s)
+  _ = editor.overwrite(changed)
   for (key, words) in [("1", "d in 4"), ("2", "c in 3"), ("3", "e")] {
-    _ = editor.press("")
     _ = editor.press(key)
     if changed.contains(if key == "3" { "e in 5" } else { words }) {
       expect editor.selection() == words
@@ -196,9 +146,7 @@ test "the cursor tells apart claims that have the same words" {
   twins = each("# A\nwar in 5\n# B\nwar in 5\n", "# B\n[rejected] war in 5\nwar in 5\n")
   var editor = Editor(twins + "peace in 6\n")
   _ = editor.press("{end}{up}")
-  io.save("world.txt", "rain in 1\n{saved()}")
-  editor.session.advance(1s)
-  _ = editor.press("")
+  _ = editor.overwrite("rain in 1\n{saved()}")
   expect editor.press("l").contains("#3 is a legend.")
 }
 
@@ -213,18 +161,16 @@ test "a story that's written through a handle from before a save is kept" {
   _ = editor.press("")
   pen = io.open_to_write("world.txt")
   pen.add("# Eko Nights\n")
-  editor.session.advance(1s)
-  _ = editor.press("")
+  _ = editor.wait()
   expect editor.press("l").contains("#3 is a legend.")
   pen.add("the war in 2090\n")
-  editor.session.advance(1s)
-  expect editor.press("").contains("#6 the war in 2090 — Eko Nights")
+  expect editor.wait().contains("#6 the war in 2090 — Eko Nights")
 
   // Those words aren't put back twice, and later ones count as a change.
   pen.add("the peace in 2091\n")
   expect editor.press("l").contains("That wasn't done")
   expect saved()
-    == stories.replace("Adaeze is born after", "[legend] Adaeze is born after")
+    == adaeze.replace("Adaeze is born after", "[legend] Adaeze is born after")
       + "# Eko Nights\nthe war in 2090\nthe peace in 2091\n"
 }
 
@@ -251,13 +197,10 @@ test "words that can't be put back yet are reported, and tried again" {
   decided = saved()
   pen.add("the war in 2090\n")
   Fs.free_bytes = 0
-  editor.session.advance(1s)
-  expect editor.press("").contains("can't be put back yet") and saved() == decided
+  expect editor.wait().contains("can't be put back yet") and saved() == decided
 
   Fs.free_bytes = 1_000_000
-  editor.session.advance(1s)
-  expect editor.press("").contains("#6 the war in 2090")
-    and saved() == decided + "the war in 2090\n"
+  expect editor.wait().contains("#6 the war in 2090") and saved() == decided + "the war in 2090\n"
 }
 
 test "a rewrite of an old file isn't taken for an addition" {
@@ -265,9 +208,8 @@ test "a rewrite of an old file isn't taken for an addition" {
   pen = io.open_to_write("world.txt")
   _ = editor.press("l")
   decided = saved()
-  pen.write_at(0, "// A note\n" + stories)
-  editor.session.advance(1s)
-  _ = editor.press("")
+  pen.write_at(0, "// A note\n" + adaeze)
+  _ = editor.wait()
   expect saved() == decided
 }
 
@@ -276,13 +218,12 @@ test "while the file is broken or missing, it's left alone" {
   _ = editor.press("")
   broken: Text? = each(some("[canon] half a sent"), none)
   if broken is some(text) { io.save("world.txt", text) } else { io.remove("world.txt") }
-  editor.session.advance(1s)
-  expect editor.press("").contains("until the file is mended")
+  expect editor.wait().contains("until the file is mended")
   screen = editor.press("a")
   expect screen.contains("That wasn't done") and screen.contains("until the file is mended")
   expect Fs.files.get("world.txt")?.utf8() == broken
 
-  io.save("world.txt", stories)
+  io.save("world.txt", adaeze)
   editor.session.advance(1s)
   afterward = editor.press("a")
   expect afterward.contains("#3 is in the canon.") and not afterward.contains("mended")
@@ -295,16 +236,12 @@ fn ring(size: Size) -> Text {
 
 test "the last good world stays on the screen beside a long contradiction" {
   var editor = Editor()
-  _ = editor.press("")
-  io.save("world.txt", stories + ring(30))
-  editor.session.advance(1s)
-  screen = editor.press("")
+  screen = editor.receive(ring(30))
   expect screen.contains("until the file is mended") and screen.contains("✓ #3 Adaeze")
 }
 
 test "no message hides the claim or its verdict, whatever its length" {
   var editor = Editor(size: each((80, 24), (160, 24)))
-  _ = editor.press("")
   length = each(2, 10, 100)
   prose = "it rained ".repeat(length * 3)
   search = "/{pasted(prose)}\r"
@@ -314,9 +251,7 @@ test "no message hides the claim or its verdict, whatever its length" {
     ("", search),
     (ring(length), search),
   )
-  io.save("world.txt", stories + addition)
-  editor.session.advance(1s)
-  _ = editor.press("")
+  _ = editor.receive(addition)
   screen = editor.press(keys)
   expect addition.is_empty() or screen.contains("until the file is mended: line")
   expect keys.is_empty() or screen.contains("Nothing in this list has")
@@ -336,8 +271,8 @@ test "a claim in the canon is shown beside what the rest allows, and can be retr
 
 test "a link of a contradiction can be retracted to make way" {
   var editor = Editor()
-  expect editor.press(down + "xa").contains("#4 contradicts the canon") and saved() == stories
-  expect editor.press("\t" + down + "r").contains("x retract this claim") and saved() == stories
+  expect editor.press(down + "xa").contains("#4 contradicts the canon") and saved() == adaeze
+  expect editor.press("\t" + down + "r").contains("x retract this claim") and saved() == adaeze
   expect editor.press("x").contains("#2 is back in the queue.")
   expect editor.press("a").contains("#4 is in the canon.")
   expect editor.press("").contains("✗ #2")
@@ -350,7 +285,7 @@ test "a legend has to fit before it's promoted" {
 }
 
 test "whatever is pressed, the file matches the screen's world" (choices: List<u8>) {
-  contents = each(copy stories, "It rained\n[rejected] It rained again\n{stories}")
+  contents = each(copy adaeze, "It rained\n[rejected] It rained again\n{adaeze}")
   var editor = Editor(contents, size: each((80, 24), (12, 6)))
   _ = editor.press("")
   for choice in choices.first_items(40) {
@@ -494,7 +429,7 @@ test "a sentence that can't be read is rejected, and comes back" {
 
 test "claims below a doubtful sentence are marked, cited and retracted by their own numbers" {
   contents =
-    "[rejected] It rained\n" + stories.replace("[canon] Adaeze", "It poured\n[canon] Adaeze")
+    "[rejected] It rained\n" + adaeze.replace("[canon] Adaeze", "It poured\n[canon] Adaeze")
   var editor = Editor(contents, size: (80, 40))
   screen = editor.press(down + down)
   expect screen.contains("✓ #5 Adaeze is born after") and screen.contains("✗ #6 Adaeze is born in")
@@ -515,16 +450,6 @@ test "a paragraph doesn't hide the reason that it can't be read" {
   expect editor.press("").contains("? It can't be read: it doesn't say when")
 }
 
-// Appends to the file, and returns the screen once the program has looked at it again.
-fn Editor.receive(edit self, addition: Str) -> Text { @overwrite(saved() + addition) }
-
-fn Editor.overwrite(edit self, contents: Str) -> Text {
-  _ = @press("")
-  io.save("world.txt", contents)
-  @session.advance(1s)
-  @press("")
-}
-
 test "a story with a doubtful sentence can be appended" {
   var editor = Editor("[canon] The flood is in 2071\n")
   screen = editor.receive("# Wells\nChidi digs the well in 2080\nChidi is born in 2050\n")
@@ -536,7 +461,7 @@ test "an unreadable legend or a hidden heading stops all decisions" {
   var editor = Editor()
   line = each("[legend] Chidi is probably born in 2040\n", "war after flood# Sun, by Ada\n")
   expect editor.receive(line).contains("until the file is mended: line 8")
-  expect editor.press("a").contains("That wasn't done") and saved() == stories + line
+  expect editor.press("a").contains("That wasn't done") and saved() == adaeze + line
 }
 
 test "a claim that can't be taken stays in the form" {
@@ -549,7 +474,7 @@ test "a claim that can't be taken stays in the form" {
 test "a waiting claim is reworded" {
   var editor = Editor()
   expect editor.press(down + "e{backspace}{backspace}50\r").contains("✓ #4 Adaeze is born in 2050")
-  expect saved() == stories.replace("Adaeze is born in 2060", "[waiting] Adaeze is born in 2050")
+  expect saved() == adaeze.replace("Adaeze is born in 2060", "[waiting] Adaeze is born in 2050")
 }
 
 test "undo doesn't admit words that were never judged" {
@@ -561,11 +486,9 @@ test "undo doesn't admit words that were never judged" {
 test "a rewording doesn't land on another claim after the file has changed" {
   var editor = Editor()
   _ = editor.press("e{backspace}5")
-  io.save("world.txt", "the war in 2090\n" + stories)
-  editor.session.advance(1s)
-  _ = editor.press("")
+  _ = editor.overwrite("the war in 2090\n" + adaeze)
   expect editor.press("\r").contains("That claim has changed")
-  expect saved() == "the war in 2090\n" + stories
+  expect saved() == "the war in 2090\n" + adaeze
 }
 
 test "find goes to the next match, and round again" {
@@ -574,19 +497,13 @@ test "find goes to the next match, and round again" {
   expect editor.press("/born\r").contains("#3 · Danfo Ghosts")
   expect editor.press("/\r").contains("#4 · Danfo Ghosts")
   expect editor.press("/quail\r").contains("Nothing in this list has “quail”.")
-    and saved() == stories
+    and saved() == adaeze
   expect editor.press("3/flood\r").contains("╭ the flood ")
 }
 
 test "find goes by how the words look" {
   var editor = Editor("war in 1\nAda’s fer\u{ad}ry sinks in 2\n")
   expect editor.press("/ada's ferry\r").contains("╭ #2 ")
-}
-
-const read_again = "The file has changed, and was read again."
-
-fn warning(lost: Int, added: Int) -> Text {
-  "The file has changed. Decisions lost: {lost}. Decisions added: {added}."
 }
 
 test "a stale save is reported, and further changes add up until it's dismissed" {
@@ -605,7 +522,7 @@ test "a stale save is reported, and further changes add up until it's dismissed"
 
 test "a changed mark is a decision lost and one added" {
   var editor = Editor()
-  expect editor.overwrite(stories.replace("[canon] the", "[legend] the")).contains(warning(1, 1))
+  expect editor.overwrite(adaeze.replace("[canon] the", "[legend] the")).contains(warning(1, 1))
 }
 
 test "a change that leaves the decisions alone gets no warning" {
@@ -613,10 +530,10 @@ test "a change that leaves the decisions alone gets no warning" {
   flood = "[canon] the flood in 2071\n"
   screen = editor.overwrite(
     each(
-      stories + "the war in 2090\n",
-      stories.replace(flood, "") + flood,
-      stories.replace("Salt Water", "Sweet Water"),
-      stories.replace(flood, " [Canon]  the flo\u{ad}od in 2071 \u{200b}\r\n"),
+      adaeze + "the war in 2090\n",
+      adaeze.replace(flood, "") + flood,
+      adaeze.replace("Salt Water", "Sweet Water"),
+      adaeze.replace(flood, " [Canon]  the flo\u{ad}od in 2071 \u{200b}\r\n"),
     )
   )
   expect screen.contains(read_again) and not screen.contains("Decisions")
@@ -635,10 +552,9 @@ test "decisions that changed while the file was broken or gone are reported once
   var editor = Editor()
   expect editor.receive("[rejected] It rained\n").contains(warning(0, 1))
   if each(true, false) { io.save("world.txt", "[canon] half") } else { io.remove("world.txt") }
-  editor.session.advance(1s)
-  screen = editor.press("")
+  screen = editor.wait()
   expect screen.contains("until the file is mended") and screen.contains(warning(0, 1))
-  expect editor.overwrite(stories).contains(warning(1, 1))
+  expect editor.overwrite(adaeze).contains(warning(1, 1))
 }
 
 test "a decision that's put back after a save is reported, and isn't hidden by a failure" {
@@ -646,13 +562,11 @@ test "a decision that's put back after a save is reported, and isn't hidden by a
   pen = io.open_to_write("world.txt")
   _ = editor.press("l")
   pen.add("[canon] the war in 2090\n")
-  editor.session.advance(1s)
-  expect editor.press("").contains(warning(0, 1))
+  expect editor.wait().contains(warning(0, 1))
 
   pen.add("the peace in 2091\n")
   Fs.free_bytes = 0
-  editor.session.advance(1s)
-  screen = editor.press("")
+  screen = editor.wait()
   expect screen.contains("can't be put back yet") and screen.contains(warning(0, 1))
 }
 
@@ -683,11 +597,6 @@ test "whatever others save, the counts are those of crossing off matching lines"
 }
 
 // Stories
-
-// Whether the screen has all of these, in order, however its lines are wrapped.
-fn reads(screen: Str, parts: [Str]) -> Bool {
-  has_row(screen.replace("│", " ").replace("┃", " ").words().list().join(" "), parts)
-}
 
 test "stories are listed with their counts, and those with waiting claims come first" {
   var editor = Editor(lagos + ferryman, size: each((80, 24), (160, 24)))
@@ -869,17 +778,6 @@ test "a story warns of the waiting claims that it would shut out" {
   expect reads(screen, ["1 waiting claim would be shut out: #2 The flood is before 2073 — Sun"])
 }
 
-fn statuses_in(world: World) -> List<Status> {
-  List.filled_by(world.sources.size, at => world.status(at))
-}
-
-// Every claim's status, which has to be the same on the screen and in the file.
-fn Editor.statuses(self) -> List<Status> {
-  shown = statuses_in(@app.findings.world)
-  expect statuses_in(World.read(saved())) == shown
-  shown
-}
-
 test "a story is only admitted once its problem is out of the way, and is undone in one step" {
   var editor = Editor(lagos + ferryman)
   start = editor.statuses()
@@ -1053,23 +951,6 @@ test "a very long chain can be read to its end, and doesn't hide what follows it
 
 // Renaming
 
-// Opens the box on the event that Find reaches by these words.
-fn Editor.open_box(edit self, words: Str) -> Text { @press("3/{words}\re") }
-
-// Types another name in the box, and presses Enter.
-fn Editor.enter_name(edit self, name: Str) -> Text { @press("{ctrl_u}{pasted(name)}\r") }
-
-fn Editor.rename(edit self, words: Str, name: Str) -> Text {
-  _ = @open_box(words)
-  @enter_name(name)
-}
-
-fn with_deluge(text: Str) -> Text {
-  text.replace("The Great Flood", "The Deluge").replace("the Great Flood", "The Deluge")
-}
-
-fn is_box_open(screen: Str) -> Bool { screen.contains("esc cancel") }
-
 test "an event is renamed on every screen, and the cursor stays on it" {
   var editor = Editor(lagos)
   start = editor.statuses()
@@ -1085,8 +966,7 @@ test "an event is renamed on every screen, and the cursor stays on it" {
   expect editor.press("2").contains("#1 The Deluge is in 2071")
   expect editor.press("4{down}").contains("#14 Adaeze is elected before The Deluge")
 
-  editor.session.advance(1s)
-  expect not editor.press("").contains("The file has changed")
+  expect not editor.wait().contains("The file has changed")
   expect editor.receive("war in 1\n").contains(read_again)
 }
 
@@ -1108,7 +988,7 @@ test "new capitals are shown on the timeline" {
 test "a name in quotes is offered with them, and can lose them or gain them" {
   text = "[canon] NAME in 2071\n[canon] The war is 2 years after NAME\n"
   var editor = Editor(text.replace("NAME", `"the night before rain"`))
-  expect has_row(editor.open_box("night"), [`│ "the night before rain"  `])
+  expect has_row(editor.open_rename_box("night"), [`│ "the night before rain"  `])
   for name in ["Rain Eve", `"the day after rain"`] {
     expect has_row(editor.enter_name(name), ["2073 The war"])
     expect saved() == text.replace("NAME", name) and is_box_open(editor.press("e"))
@@ -1117,7 +997,7 @@ test "a name in quotes is offered with them, and can lose them or gain them" {
 
 test "Esc, a blank name or an unchanged one changes nothing" {
   var editor = Editor(lagos)
-  _ = editor.open_box("great flood")
+  _ = editor.open_rename_box("great flood")
   keys = each("\r", " \r", "{ctrl_u}\r", "{ctrl_u} \u{a0}\r", "{ctrl_u}The Deluge{escape}")
   expect not is_box_open(editor.press(keys)) and saved() == lagos
   expect editor.press("u").contains("no decision to undo")
@@ -1147,7 +1027,7 @@ test "a long reason hides neither the name nor the keys" {
 
 test "the box keeps to its event while the file changes" {
   var editor = Editor(lagos)
-  _ = editor.open_box("great flood")
+  _ = editor.open_rename_box("great flood")
   war = "The war is after the Great Flood\n"
   longer = each(lagos + war, war + lagos)
   expect is_box_open(editor.overwrite(longer))
@@ -1158,7 +1038,7 @@ test "the box keeps to its event while the file changes" {
 
 test "a rename doesn't overwrite a change that hasn't been read, and can be tried again" {
   var editor = Editor(lagos)
-  _ = editor.open_box("great flood")
+  _ = editor.open_rename_box("great flood")
   longer = lagos + "[canon] The war is after the Great Flood\n"
   io.save("world.txt", longer)
   screen = editor.enter_name("The Deluge")
@@ -1170,7 +1050,7 @@ test "a rename doesn't overwrite a change that hasn't been read, and can be trie
 
 test "a rename doesn't land on another event once its own has gone" {
   var editor = Editor("[canon] war in 1\n")
-  _ = editor.open_box("war")
+  _ = editor.open_rename_box("war")
   _ = editor.overwrite("[canon] peace in 1\n")
   screen = editor.enter_name("rain")
   expect is_box_open(screen) and screen.contains("no claim names this event")
@@ -1331,8 +1211,6 @@ test "a name that can only be read with the stop after it can still be renamed" 
 }
 
 // The link that's picked in a chain
-
-const not_retracted = "Nothing was retracted"
 
 fn Editor.highlight(edit self) -> Text { ui.highlighted_text(@frame()) }
 
@@ -1760,7 +1638,7 @@ test "after any steps, Enter on a claim's own words leaves the file and every un
 test "Enter on unchanged words closes the box, whatever has become of the claim" {
   var editor = Editor()
   _ = editor.press("e" + each("", "\u{ad}"))
-  changed = each(stories.replace("2044", "2045"), copy "[canon] half a sent")
+  changed = each(adaeze.replace("2044", "2045"), copy "[canon] half a sent")
   _ = editor.overwrite(changed)
   expect not is_box_open(editor.press("\r")) and saved() == changed
 }
