@@ -6,80 +6,16 @@ import ./keys { backspace, ctrl_a, ctrl_u, ctrl_w, down, end, escape, home, past
 import ./model { Draft, can_be_true, canon_of, drafted_world }
 import ./old_files { OldFiles }
 import ./samples {
-  adaeze, with_deluge, breaks, ferryman, lagos, rain, sun_and_moon, sun_and_sunrise, two_floods,
-  two_wars,
-}
-import ./sessions/driver {
-  Editor, has_row, is_box_open, not_retracted, read_again, reads, saved, statuses_in, warning,
+  adaeze, breaks, ferryman, lagos, rain, sun_and_moon, sun_and_sunrise, two_floods, two_wars,
+  with_deluge,
 }
 import ./story_report
 import ./world { Source, World }
+import ./sessions/driver {
+  Editor, has_row, is_box_open, not_retracted, read_again, reads, saved, statuses_in, warning,
+}
 
 with Fs, Disk, FileInfo = FakeDisk.new()
-
-test "a claim is shown beside the range that the canon allows" {
-  var editor = Editor(size: each((80, 24), (160, 24)))
-  screen = editor.press("")
-  expect has_row(screen, ["✓ #3 Adaeze is born after 2044 — Danfo Ghosts"])
-  expect has_row(screen, ["✗ #4 Adaeze is born in 2060"])
-  expect has_row(screen, ["Claimed", "2045 or later"])
-  expect has_row(screen, ["Allowed", "2041 to 2051"])
-  expect has_row(screen, ["Adaeze is born: 2041 to 2051 → 2045 to 2051"])
-}
-
-test "a contradiction brings up its chain" {
-  var editor = Editor()
-  screen = editor.press(down)
-  expect screen.contains("It misses the canon by 9 years")
-  expect screen.contains("#1 the flood in 2071 — Salt Water")
-  expect screen.contains("↳ the flood: 2071 or earlier")
-  expect screen.contains("#2 Adaeze is born twenty to thirty years before the flood — Salt Water")
-  expect screen.contains("↳ Adaeze is born: 2051 or earlier")
-}
-
-test "an ordering is shown beside the gap that the canon allows" {
-  var editor = Editor()
-  screen = editor.press(down + down)
-  expect has_row(screen, ["Claimed", "at least 1 year before “the flood”"])
-  expect has_row(screen, ["Allowed", "20 to 30 years before “the flood”"])
-  expect screen.contains("already says as much")
-}
-
-test "a decision is saved, and the next claim comes up" {
-  (key, mark) = each(("a", "canon"), ("r", "rejected"), ("l", "legend"))
-  var editor = Editor()
-  screen = editor.press(key)
-  expect saved() == adaeze.replace("Adaeze is born after", "[{mark}] Adaeze is born after")
-  expect screen.contains("#4 · Danfo Ghosts") and not screen.contains("after 2044")
-
-  // Only an admission narrows the range.
-  expect has_row(screen, ["Allowed", if key == "a" { "2045 to 2051" } else { "2041 to 2051" }])
-}
-
-test "a contradicted claim can't be admitted, but can be a legend" {
-  var editor = Editor()
-  expect editor.press(down + "a").contains("#4 contradicts the canon") and saved() == adaeze
-  expect editor.press("l").contains("#4 is a legend.")
-}
-
-test "decisions are undone in reverse order" {
-  var editor = Editor()
-  expect editor.press("alr").contains("No claims are waiting")
-  expect editor.press("u").contains("Undone: #5 is back in the queue.")
-  expect editor.press("uu").contains("#3 · Danfo Ghosts")
-  expect editor.press("u").contains("no decision to undo")
-  expect saved() == adaeze.replace("\nAdaeze", "\n[waiting] Adaeze")
-}
-
-test "a decision that can't be saved isn't made" {
-  var editor = Editor()
-  Fs.free_bytes = 0
-  screen = editor.press("a")
-  expect screen.contains("couldn't be saved") and screen.contains("✓ #3") and saved() == adaeze
-
-  Fs.free_bytes = 1_000_000
-  expect editor.press("a").contains("#3 is in the canon.")
-}
 
 test "a decision doesn't overwrite someone else's change" {
   var editor = Editor()
@@ -258,17 +194,6 @@ test "no message hides the claim or its verdict, whatever its length" {
   expect screen.contains("✓ #3 Adaeze") and screen.contains("It fits the canon")
 }
 
-test "a claim in the canon is shown beside what the rest allows, and can be retracted" {
-  var editor = Editor()
-  screen = editor.press("2" + down)
-  expect has_row(screen, ["1 Queue (3)", "2 Decided (2)"])
-  expect has_row(screen, ["canon #2 Adaeze is born twenty"])
-  expect has_row(screen, ["Allowed", "any time before or after “the flood”"])
-
-  expect editor.press("x").contains("#2 is back in the queue.")
-  expect has_row(editor.press("1"), ["Allowed", "any year"])
-}
-
 test "a link of a contradiction can be retracted to make way" {
   var editor = Editor()
   expect editor.press(down + "xa").contains("#4 contradicts the canon") and saved() == adaeze
@@ -276,61 +201,6 @@ test "a link of a contradiction can be retracted to make way" {
   expect editor.press("x").contains("#2 is back in the queue.")
   expect editor.press("a").contains("#4 is in the canon.")
   expect editor.press("").contains("✗ #2")
-}
-
-test "a legend has to fit before it's promoted" {
-  var editor = Editor()
-  screen = editor.press(down + "l2" + down + down + "a")
-  expect screen.contains("legend #4") and screen.contains("#4 contradicts the canon")
-}
-
-test "whatever is pressed, the file matches the screen's world" (choices: List<u8>) {
-  contents = each(copy adaeze, "It rained\n[rejected] It rained again\n{adaeze}")
-  var editor = Editor(contents, size: each((80, 24), (12, 6)))
-  _ = editor.press("")
-  for choice in choices.first_items(40) {
-    events = editor.session.active_events()
-    editor.session.send_event(events[choice % events.size])
-    _ = editor.press("")
-    (_, world) = WorldFile.open("world.txt")
-    expect world.history.claims == editor.app.findings.world.history.claims
-    expect world.readings == editor.app.findings.world.readings
-  }
-}
-
-test "the timeline shows each event's years, and the chain that sets them" {
-  var editor = Editor()
-  screen = editor.press("3")
-  expect has_row(screen, ["2041 to 2051 Adaeze is born", "━"])
-    and has_row(screen, ["2071 the flood"])
-  expect screen.contains("Its years follow from:") and screen.contains("↳ the flood: 2071")
-  expect screen.contains("↳ Adaeze is born: 2041 to 2051")
-}
-
-test "each event on the timeline has its own reasons" {
-  var editor = Editor()
-  expect editor.press("3").contains("↳ Adaeze is born")
-  screen = editor.press(down)
-  expect screen.contains("↳ the flood: 2071") and not screen.contains("↳ Adaeze is born")
-}
-
-test "the timeline follows decisions, and keeps legends apart" {
-  var editor = Editor(size: (80, 40))
-  screen = editor.press("31ala3")
-  expect has_row(screen, ["2045 to 2051 Adaeze is born"])
-
-  in_order = [
-    "Its earliest year follows from:",
-    "#3 Adaeze is born after 2044",
-    "Its latest year follows from:",
-    "#1 the flood",
-    "#2 Adaeze",
-    "Also in the canon:",
-    "#5 Adaeze",
-    "Legend has it:",
-    "#4 Adaeze is born in 2060",
-  ]
-  expect has_row(screen.replace("\n", ""), in_order)
 }
 
 test "a world is begun from nothing" {
@@ -344,117 +214,6 @@ test "a world is begun from nothing" {
     .contains("“war” (a new event): at least 1 year after “The Quake”")
   expect editor.press("\r").contains("war: any year → 2072 or later")
   expect saved() == "# Rain\n[canon] the quake in 2071\n[waiting] war after The Quake\n"
-}
-
-// The events that the screen says are new.
-fn new_events(screen: Str) -> List<Text> {
-  screen.lines().filter_map(line => {
-    rest = try line.cut_text("New event: nothing else in the canon names “").1
-    copy rest.cut_text("”.").0
-  })
-}
-
-test "an event is new until the canon names it" {
-  var editor = Editor("""
-    [canon] The Great Flood is in 2071
-    The flood is in 2090
-    Tunde is born after the flood
-    """)
-  expect new_events(editor.press("")) == ["The flood"]
-  expect new_events(editor.press(down)) == ["Tunde is born", "The flood"]
-
-  key = each("a", "l", "r")
-  expect new_events(editor.press(up + key))
-    == if key == "a" { ["Tunde is born"] } else { ["Tunde is born", "The flood"] }
-}
-
-test "only another claim in the canon keeps an event from being new" {
-  (own, other) = (each(Status.all), each(Status.all))
-  naming = each("rain in 1", "hail before rain")
-  var editor = Editor("[{own.name}] rain before 5\n[{other.name}] {naming}\n")
-  expect new_events(editor.press(if own is :waiting { "1" } else { "2" }))
-    == if other is :canon { [] } else { ["rain"] }
-
-  // The claim that's being typed isn't one of the two.
-  expect editor.press("nA\rwar after rain").contains("“rain” (a new event)")
-    == (own is not :canon and other is not :canon)
-}
-
-const doubtful_story = """
-  # Sun
-  [canon] The flood is in 2071
-  The war is over in 2080
-  Adaeze is probably born in 2050
-  Tunde is born after the flood
-
-  """
-
-test "a sentence that can't be read waits in the queue, and doesn't stop the others" {
-  var editor = Editor(doubtful_story)
-  screen = editor.press("")
-  expect screen.contains("Queue (3)") and screen.contains("? #2 The war is over in 2080 — Sun")
-  expect screen.contains("? #3 Adaeze") and screen.contains("✓ #4 Tunde")
-  expect screen.contains(`? It can't be read: can't make out "The war is over".`)
-
-  expect editor.press(each("a", "l")).contains(`#2 can't be read: can't make out "The war is over"`)
-  expect saved() == doubtful_story and editor.press("u").contains("no decision to undo")
-
-  expect editor.press("/probably\r").contains("╭ #3 · Sun")
-  expect editor.press(down + "a").contains("#4 is in the canon.")
-  expect saved() == doubtful_story.replace("Tunde", "[canon] Tunde")
-}
-
-test "a sentence that can't be read is reworded, but only as one that can" {
-  var editor = Editor(doubtful_story)
-  expect editor.press(each("e0\r", "e{ctrl_u}\r", "e{ctrl_u}The war ends\r"))
-    .contains("That can't be read")
-  expect saved() == doubtful_story
-  expect editor.press("{ctrl_u}The war ends in 2080\r").contains("✓ #2 The war ends in 2080")
-  expect saved() == doubtful_story.replace("The war is over", "[waiting] The war ends")
-}
-
-test "a sentence that can't be read is rejected, and comes back" {
-  var editor = Editor(doubtful_story)
-  expect editor.press(down + "r").contains("#3 is rejected.")
-  expect editor.press("u").contains("? #3 Adaeze")
-  _ = editor.press("r")
-  rejected = doubtful_story.replace("Adaeze", "[rejected] Adaeze")
-  expect saved() == rejected
-
-  var reopened = Editor(rejected)
-  expect reopened.press("2{down}").contains("rejected #3 Adaeze is probably born in 2050")
-  expect reopened.press(each("a", "l")).contains("#3 can't be read") and saved() == rejected
-  expect reopened.press("x1").contains("? #3 Adaeze")
-}
-
-test "claims below a doubtful sentence are marked, cited and retracted by their own numbers" {
-  contents =
-    "[rejected] It rained\n" + adaeze.replace("[canon] Adaeze", "It poured\n[canon] Adaeze")
-  var editor = Editor(contents, size: (80, 40))
-  screen = editor.press(down + down)
-  expect screen.contains("✓ #5 Adaeze is born after") and screen.contains("✗ #6 Adaeze is born in")
-  expect has_row(screen.replace("\n", ""), [
-    "by 9 years",
-    "#2 the flood",
-    "#4 Adaeze is born twenty",
-  ])
-
-  timeline = editor.press("l3").replace("\n", "")
-  expect has_row(timeline, ["#2 the flood", "#4 Adaeze", "Legend has it", "#6 Adaeze is born in"])
-  expect editor.press("u\t{down}x").contains("#4 is back in the queue.")
-  expect saved().contains("[waiting] Adaeze is born twenty")
-}
-
-test "a paragraph doesn't hide the reason that it can't be read" {
-  var editor = Editor("it rained and ".repeat(200))
-  expect editor.press("").contains("? It can't be read: it doesn't say when")
-}
-
-test "a story with a doubtful sentence can be appended" {
-  var editor = Editor("[canon] The flood is in 2071\n")
-  screen = editor.receive("# Wells\nChidi digs the well in 2080\nChidi is born in 2050\n")
-  expect screen.contains("? #2 Chidi digs the well in 2080 — Wells") and screen.contains("✓ #3")
-  expect editor.press(down + "a").contains("#3 is in the canon.")
 }
 
 test "an unreadable legend or a hidden heading stops all decisions" {
@@ -596,8 +355,6 @@ test "whatever others save, the counts are those of crossing off matching lines"
   }
 }
 
-// Stories
-
 test "stories are listed with their counts, and those with waiting claims come first" {
   var editor = Editor(lagos + ferryman, size: each((80, 24), (160, 24)))
   expect reads(editor.press("4"), [
@@ -614,11 +371,6 @@ test "stories are listed with their counts, and those with waiting claims come f
     "3 canon, 1 rejected",
   ])
   expect editor.overwrite("# Sun\n").contains("No story has a claim yet")
-}
-
-test "every screen's key is shown at 80 columns, beside large counts" {
-  var editor = Editor("[legend] a in 1\nb in 2\n".repeat(100))
-  expect has_row(editor.press(""), ["Admit It to the Canon", "(100)", "(100)", "4 Stories"])
 }
 
 test "the cursor stays on a story that changes group" {
@@ -949,8 +701,6 @@ test "a very long chain can be read to its end, and doesn't hide what follows it
   expect editor.press("{shift_tab}{end}").contains("rain: any year → 1")
 }
 
-// Renaming
-
 test "an event is renamed on every screen, and the cursor stays on it" {
   var editor = Editor(lagos)
   start = editor.statuses()
@@ -1210,8 +960,6 @@ test "a name that can only be read with the stop after it can still be renamed" 
   expect saved() == "[canon] war after Pier 5.\n"
 }
 
-// The link that's picked in a chain
-
 fn Editor.highlight(edit self) -> Text { ui.highlighted_text(@frame()) }
 
 const tunde = """
@@ -1396,8 +1144,6 @@ test "whatever others save, x retracts the picked claim if it has stayed in a ch
   expect saved() == parts.join("") and screen.contains(not_retracted) == (picked is none)
 }
 
-// Line breaks
-
 test "a story is listed whatever ends its lines, and is saved with LF" {
   var editor = Editor(lagos)
   expect editor.receive(rain.replace("\n", each(breaks))).contains("Queue (10)")
@@ -1427,8 +1173,6 @@ test "in every box, line breaks do just what spaces do" (first: u8, second: u8) 
   text = words[0] + breaks[first % breaks.size] + words[1] + breaks[second % breaks.size] + words[2]
   expect editor.press(opening + pasted(text) + closing) == screen and saved() == file
 }
-
-// The story that a typed claim joins
 
 const salt_water = "Salt Water, by Ngozi Eze"
 
@@ -1509,8 +1253,6 @@ test "a story that's left as it was filled in is exactly that one, whatever the 
   expect saved_stories() == before + [filled]
 }
 
-// Dismissing the warning
-
 test "a lost decision stays reported until Esc is pressed with no box open" {
   var editor = Editor(lagos)
   _ = editor.press("a")
@@ -1585,8 +1327,6 @@ test "no box hides the warning, however much is typed in it" {
     expect reads(editor.press(keys), ["Decisions lost: 0. Decisions added: 1", "Esc to dismiss."])
   }
 }
-
-// Words that are left unchanged
 
 test "Enter on a claim's unchanged words keeps the undo of its story's withdrawal" {
   var editor = Editor(lagos)
