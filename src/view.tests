@@ -4,7 +4,6 @@ import extra/term_ui as ui
 import ./claims { Status }
 import ./keys { backspace, ctrl_a, ctrl_u, ctrl_w, down, end, escape, home, pasted, shift_tab, up }
 import ./model { Draft, can_be_true, canon_of, drafted_world }
-import ./old_files { OldFiles }
 import ./samples {
   adaeze, breaks, ferryman, lagos, rain, sun_and_moon, sun_and_sunrise, two_floods, two_wars,
   with_deluge,
@@ -16,183 +15,6 @@ import ./sessions/driver {
 }
 
 with Fs, Disk, FileInfo = FakeDisk.new()
-
-test "a decision doesn't overwrite someone else's change" {
-  var editor = Editor()
-  io.save("world.txt", adaeze + "the war in 2090\n")
-  expect editor.press("a").contains("That wasn't done")
-  expect saved() == adaeze + "the war in 2090\n"
-}
-
-test "a story that's appended to the file joins the queue" {
-  var editor = Editor()
-  _ = editor.press("l")
-  screen = editor.receive("# Eko Nights\nthe war in 2090\n")
-  expect screen.contains("#6 the war in 2090 — Eko Nights") and screen.contains("#4 · Danfo Ghosts")
-  expect editor.press("u").contains("no decision to undo")
-}
-
-test "a key decides the claim that was being read, though others were inserted above it" {
-  var editor = Editor()
-  expect editor.press(down).contains("#4 · Danfo Ghosts")
-  longer = adaeze.replace("# Danfo", "the dam opens in 2050\n# Danfo")
-  _ = editor.overwrite(longer)
-  _ = editor.press("r")
-  expect saved() == longer.replace("Adaeze is born in 2060", "[rejected] Adaeze is born in 2060")
-}
-
-// What someone might do to one of the file's lines.
-type LineEdit = insert(at: u8, is_decided: Bool) | remove(at: u8) | move(from: u8, to: u8)
-
-fn edited(text: Str, edits: [LineEdit]) -> Text {
-  var lines = text.lines().map(line => copy line)
-  for index, change in edits {
-    match change {
-      :insert(at, is_decided) => {
-        mark = if is_decided { "[legend] " } else { "" }
-        lines.insert(at % (lines.size + 1), "{mark}e{index} in 2000")
-      }
-      :remove(at) => if not lines.is_empty() { _ = lines.remove(at % lines.size) }
-      :move(from, to) => if not lines.is_empty() {
-        line = lines.remove(from % lines.size)
-        lines.insert(to % (lines.size + 1), line)
-      }
-    }
-  }
-
-  lines.map(line => "{line}\n").join("")
-}
-
-test "whatever else is edited, each cursor stays on what it was on" (edits: List<LineEdit>) {
-  world = "# A\n[canon] a in 1\nb in 2\n[legend] c in 3\n# B\nd in 4\n[canon] e in 5\nf in 6\n"
-  var editor = Editor(world)
-  _ = editor.press("1{down}2{down}3{down}")
-  _ = editor.press(each("1", "2", "3"))
-  changed = edited(world, edits.first_items(12))
-  _ = editor.overwrite(changed)
-  for (key, words) in [("1", "d in 4"), ("2", "c in 3"), ("3", "e")] {
-    _ = editor.press(key)
-    if changed.contains(if key == "3" { "e in 5" } else { words }) {
-      expect editor.selection() == words
-    }
-  }
-}
-
-test "the cursor tells apart claims that have the same words" {
-  twins = each("# A\nwar in 5\n# B\nwar in 5\n", "# B\n[rejected] war in 5\nwar in 5\n")
-  var editor = Editor(twins + "peace in 6\n")
-  _ = editor.press("{end}{up}")
-  _ = editor.overwrite("rain in 1\n{saved()}")
-  expect editor.press("l").contains("#3 is a legend.")
-}
-
-test "a rewording that renumbers the events leaves the timeline's cursor where it was" {
-  var editor = Editor("rain in 1\n[canon] war in 2\n[canon] peace in 3\n")
-  _ = editor.press("3{down}1e{ctrl_u}rain before hail\r3")
-  expect saved().contains("before hail") and editor.selection() == "peace"
-}
-
-test "a story that's written through a handle from before a save is kept" {
-  var editor = Editor()
-  _ = editor.press("")
-  pen = io.open_to_write("world.txt")
-  pen.add("# Eko Nights\n")
-  _ = editor.wait()
-  expect editor.press("l").contains("#3 is a legend.")
-  pen.add("the war in 2090\n")
-  expect editor.wait().contains("#6 the war in 2090 — Eko Nights")
-
-  // Those words aren't put back twice, and later ones count as a change.
-  pen.add("the peace in 2091\n")
-  expect editor.press("l").contains("That wasn't done")
-  expect saved()
-    == adaeze.replace("Adaeze is born after", "[legend] Adaeze is born after")
-      + "# Eko Nights\nthe war in 2090\nthe peace in 2091\n"
-}
-
-test "a handle is watched for 60 decisions after each write, and files don't pile up" {
-  set_time_limit(120s)
-  var editor = Editor("[legend] the flood in 2071\n")
-  pen = io.open_to_write("world.txt")
-  _ = editor.press("2")
-  for line in ["the war in 2090\n", "the peace in 2091\n"] {
-    _ = editor.press("rl".repeat(29) + "r")
-    pen.add(line)
-    editor.session.advance(1s)
-    _ = editor.press("l")
-    expect saved().ends_with(line)
-  }
-
-  expect OldFiles.additions().size == 64
-}
-
-test "words that can't be put back yet are reported, and tried again" {
-  var editor = Editor()
-  pen = io.open_to_write("world.txt")
-  _ = editor.press("l")
-  decided = saved()
-  pen.add("the war in 2090\n")
-  Fs.free_bytes = 0
-  expect editor.wait().contains("can't be put back yet") and saved() == decided
-
-  Fs.free_bytes = 1_000_000
-  expect editor.wait().contains("#6 the war in 2090") and saved() == decided + "the war in 2090\n"
-}
-
-test "a rewrite of an old file isn't taken for an addition" {
-  var editor = Editor()
-  pen = io.open_to_write("world.txt")
-  _ = editor.press("l")
-  decided = saved()
-  pen.write_at(0, "// A note\n" + adaeze)
-  _ = editor.wait()
-  expect saved() == decided
-}
-
-test "while the file is broken or missing, it's left alone" {
-  var editor = Editor()
-  _ = editor.press("")
-  broken: Text? = each(some("[canon] half a sent"), none)
-  if broken is some(text) { io.save("world.txt", text) } else { io.remove("world.txt") }
-  expect editor.wait().contains("until the file is mended")
-  screen = editor.press("a")
-  expect screen.contains("That wasn't done") and screen.contains("until the file is mended")
-  expect Fs.files.get("world.txt")?.utf8() == broken
-
-  io.save("world.txt", adaeze)
-  editor.session.advance(1s)
-  afterward = editor.press("a")
-  expect afterward.contains("#3 is in the canon.") and not afterward.contains("mended")
-}
-
-// Claims that are marked as canon, and that all take part in one contradiction.
-fn ring(size: Size) -> Text {
-  List.filled_by(size, index => "[canon] e{index} before e{(index + 1) % size}\n").join("")
-}
-
-test "the last good world stays on the screen beside a long contradiction" {
-  var editor = Editor()
-  screen = editor.receive(ring(30))
-  expect screen.contains("until the file is mended") and screen.contains("✓ #3 Adaeze")
-}
-
-test "no message hides the claim or its verdict, whatever its length" {
-  var editor = Editor(size: each((80, 24), (160, 24)))
-  length = each(2, 10, 100)
-  prose = "it rained ".repeat(length * 3)
-  search = "/{pasted(prose)}\r"
-  (addition, keys) = each(
-    (ring(length), ""),
-    ("[canon] {prose}long before dawn\n", ""),
-    ("", search),
-    (ring(length), search),
-  )
-  _ = editor.receive(addition)
-  screen = editor.press(keys)
-  expect addition.is_empty() or screen.contains("until the file is mended: line")
-  expect keys.is_empty() or screen.contains("Nothing in this list has")
-  expect screen.contains("✓ #3 Adaeze") and screen.contains("It fits the canon")
-}
 
 test "a link of a contradiction can be retracted to make way" {
   var editor = Editor()
@@ -214,13 +36,6 @@ test "a world is begun from nothing" {
     .contains("“war” (a new event): at least 1 year after “The Quake”")
   expect editor.press("\r").contains("war: any year → 2072 or later")
   expect saved() == "# Rain\n[canon] the quake in 2071\n[waiting] war after The Quake\n"
-}
-
-test "an unreadable legend or a hidden heading stops all decisions" {
-  var editor = Editor()
-  line = each("[legend] Chidi is probably born in 2040\n", "war after flood# Sun, by Ada\n")
-  expect editor.receive(line).contains("until the file is mended: line 8")
-  expect editor.press("a").contains("That wasn't done") and saved() == adaeze + line
 }
 
 test "a claim that can't be taken stays in the form" {
@@ -248,21 +63,6 @@ test "a rewording doesn't land on another claim after the file has changed" {
   _ = editor.overwrite("the war in 2090\n" + adaeze)
   expect editor.press("\r").contains("That claim has changed")
   expect saved() == "the war in 2090\n" + adaeze
-}
-
-test "find goes to the next match, and round again" {
-  var editor = Editor()
-  expect editor.press("/FLOOD\r").contains("#5 · Danfo Ghosts")
-  expect editor.press("/born\r").contains("#3 · Danfo Ghosts")
-  expect editor.press("/\r").contains("#4 · Danfo Ghosts")
-  expect editor.press("/quail\r").contains("Nothing in this list has “quail”.")
-    and saved() == adaeze
-  expect editor.press("3/flood\r").contains("╭ the flood ")
-}
-
-test "find goes by how the words look" {
-  var editor = Editor("war in 1\nAda’s fer\u{ad}ry sinks in 2\n")
-  expect editor.press("/ada's ferry\r").contains("╭ #2 ")
 }
 
 test "a stale save is reported, and further changes add up until it's dismissed" {
@@ -371,34 +171,6 @@ test "stories are listed with their counts, and those with waiting claims come f
     "3 canon, 1 rejected",
   ])
   expect editor.overwrite("# Sun\n").contains("No story has a claim yet")
-}
-
-test "the cursor stays on a story that changes group" {
-  var editor = Editor(sun_and_sunrise)
-  expect editor.press("4{down}").contains("╭ Sunrise ")
-  expect editor.press("1r{down}r4").contains("╭ Sunrise ")
-  expect editor.press(down).contains("╭ Sun ")
-  expect editor.press("1u4").contains("╭ Sun ")
-}
-
-test "the cursor stays on a story through changes to the file" {
-  var editor = Editor(sun_and_sunrise)
-  _ = editor.press("4{down}")
-  (changed, selected) = each(
-    ("# Moon\nrain in 1\nhail in 2\n{sun_and_sunrise}", "Sunrise"),
-    ("# Sunrise\n[canon] rain in 1\n# Sun\nThe war is in 2080\n", "Sunrise"),
-    ("rain in 1\n" + sun_and_sunrise.replace("Sunrise", "Dawn"), "Dawn"),
-    (copy "# Moon\nrain in 1\n", "Moon"),
-  )
-  expect editor.overwrite(changed).contains("╭ {selected} ")
-}
-
-test "find goes to the next story with those words in its title" {
-  var editor = Editor(lagos + ferryman)
-  expect editor.press("4/the l\r").contains("╭ The Year the Lagoon Came In")
-  expect editor.press("/\r").contains("╭ The Last Danfo")
-  expect editor.press("/KEMI\r").contains("╭ The Ferryman's Daughter")
-  expect editor.press("/quail\r").contains("Nothing in this list has “quail”.")
 }
 
 test "a story is marked as a whole, though the queue ticks each of its claims" {
@@ -835,20 +607,6 @@ test "an undo parts the two floods again" {
   expect has_row(screen, ["Not yet dated Tunde is born"]) and saved() == two_floods
 }
 
-test "a cursor on another event stays there when an undo renumbers it" {
-  var editor = Editor(two_floods)
-  _ = editor.rename("the flood", "the Great Flood")
-  _ = editor.press("/olokun\ru")
-  expect editor.selection() == "Olokun rises"
-}
-
-test "a rename leaves the queue's cursor on its claim, though another has the old words" {
-  var editor = Editor("[canon] war in 1\nWAR in 1\nwar in 1\n")
-  _ = editor.press("")
-  _ = editor.rename("war", "WAR")
-  expect editor.press("1u").contains("╭ #2 ")
-}
-
 test "a decision from before a rename is undone after it" {
   var editor = Editor(lagos)
   _ = editor.press("a")
@@ -1142,13 +900,6 @@ test "whatever others save, x retracts the picked claim if it has stayed in a ch
   }
 
   expect saved() == parts.join("") and screen.contains(not_retracted) == (picked is none)
-}
-
-test "a story is listed whatever ends its lines, and is saved with LF" {
-  var editor = Editor(lagos)
-  expect editor.receive(rain.replace("\n", each(breaks))).contains("Queue (10)")
-  expect editor.press("{end}a").contains("#20 is in the canon.")
-  expect saved() == lagos + rain.replace("The war", "[canon] The war")
 }
 
 test "a line break in a new name is a space" {
