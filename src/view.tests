@@ -2,16 +2,13 @@ import io
 import system { FakeDisk }
 import extra/term_ui as ui
 import ./claims { Status }
-import ./keys { backspace, ctrl_a, ctrl_u, ctrl_w, down, end, escape, home, pasted, shift_tab, up }
-import ./model { Draft, can_be_true, canon_of, drafted_world }
-import ./samples {
-  adaeze, breaks, ferryman, lagos, rain, sun_and_moon, sun_and_sunrise, two_floods, two_wars,
-  with_deluge,
-}
+import ./keys { backspace, ctrl_a, ctrl_u, ctrl_w, down, end, escape, home, pasted, up }
+import ./model { drafted_world }
+import ./samples { adaeze, breaks, lagos, rain, two_floods, with_deluge }
 import ./story_report
 import ./world { Source, World }
 import ./sessions/driver {
-  Editor, has_row, is_box_open, not_retracted, read_again, reads, saved, statuses_in, warning,
+  Drafts, Editor, has_row, is_box_open, not_retracted, read_again, reads, saved, warning,
 }
 
 with Fs, Disk, FileInfo = FakeDisk.new()
@@ -153,324 +150,6 @@ test "whatever others save, the counts are those of crossing off matching lines"
     expect editor.overwrite(text)
       .contains(if lost + added == 0 { read_again } else { warning(lost, added) })
   }
-}
-
-test "stories are listed with their counts, and those with waiting claims come first" {
-  var editor = Editor(lagos + ferryman, size: each((80, 24), (160, 24)))
-  expect reads(editor.press("4"), [
-    "4 Stories",
-    "The Last Danfo",
-    "3 waiting, 2 canon",
-    "Salt and Signal",
-    "5 waiting",
-    "The Ferryman's Daughter",
-    "4 waiting",
-    "The Year the Lagoon Came In",
-    "3 canon, 1 legend",
-    "Makoko Rising",
-    "3 canon, 1 rejected",
-  ])
-  expect editor.overwrite("# Sun\n").contains("No story has a claim yet")
-}
-
-test "a story is marked as a whole, though the queue ticks each of its claims" {
-  var editor = Editor(lagos + ferryman)
-  queue = editor.press(end)
-  for number in 19..=22 { expect queue.contains("✓ #{number} Kemi") }
-
-  screen = editor.press("4")
-  for title in ["The Last Danfo", "Salt and Signal", "The Ferryman's Daughter"] {
-    expect screen.contains("│ ✗ {title}")
-  }
-
-  expect screen.contains("│   The Year the Lagoon") and screen.contains("│   Makoko Rising")
-}
-
-test "a clash outranks a sentence that can't be read, and other stories play no part" {
-  var editor = Editor(sun_and_sunrise + "The war is in 2090\n")
-  screen = editor.press("4")
-  expect has_row(screen, ["? Sun ", "3 waiting"]) and has_row(screen, ["✓ Sunrise", "1 waiting"])
-  expect editor.receive("Chidi marries in 2076\n").contains("✗ Sun ")
-}
-
-const kemi = "4{down}{down}"
-
-test "a clash in a story has its ranges, its miss and its chain, with the waiting links marked" {
-  var editor = Editor(lagos + ferryman, size: (80, 50))
-  screen = editor.press(kemi)
-  expect reads(screen, [
-    "1 problem in its 4 waiting claims",
-    "#21 Kemi pilots the ferry in the same year as the Sky Ferry opens",
-    "Claimed",
-    "the same year as “The Sky Ferry opens”",
-    "Allowed",
-    "at least 5 years after “The Sky Ferry opens”",
-    "It misses by 5 years, because of 5 claims:",
-    "#10 The Sky Ferry opens in the 2080s — The Last Danfo",
-    "#1 The Great Flood is in 2071 — The Year",
-    "#5 The Makoko Republic",
-    "#19 Kemi is born at least 3 years after the Makoko Republic is founded (waiting, this story)",
-    "#20 Kemi pilots the ferry at least 18 years after Kemi is born (waiting, this story)",
-  ])
-  expect screen.count("(waiting,") == 2 and not screen.contains("misses the canon")
-}
-
-test "at 80 by 24, scrolling reaches every link of a chain" {
-  var editor = Editor(lagos + ferryman)
-  var seen = editor.press(kemi + "\t")
-  for _ in 0..8 { seen.add(editor.press(down)) }
-  for number in [1, 5, 10, 19, 20] { expect seen.contains("│ #{number} ") }
-}
-
-test "a story's problems are shown at once" {
-  var editor = Editor(lagos)
-  expect reads(editor.press("4{down}"), [
-    "2 problems in its 5 waiting claims",
-    "✗ #14 misses by 6 years",
-    "✗ #16 misses by 4 years",
-    "It misses the canon by 6 years",
-  ])
-}
-
-test "a problem doesn't count against the claims after it" {
-  var editor = Editor(two_wars)
-  expect reads(editor.press("4"), [
-    "✗ Sun",
-    "1 problem in its 4 waiting claims",
-    "#2 The war is in 2090",
-    "It misses by 10 years, because of 1 claim:",
-    "#1 The war is in 2080 (waiting, this story)",
-  ])
-}
-
-test "a story's claim that can't be read has its reason" {
-  var editor = Editor(sun_and_sunrise)
-  expect reads(editor.press("4"), ["? Sun", "#3 Chidi is probably", "? It can't be read:", "Chidi"])
-}
-
-test "Enter shows a story's first problem in the queue, or else its first waiting claim" {
-  var editor = Editor(lagos + ferryman)
-  expect editor.press(kemi + each("", "\t") + "\r").contains("╭ #21 · ")
-  expect editor.press("r").contains("#21 is rejected.")
-  expect editor.press("4").contains("✓ The Ferryman's Daughter")
-  expect editor.press("\r").contains("╭ #19 · ")
-  expect editor.press("4{down}\r").contains("Nothing is waiting in this story.")
-}
-
-test "after Enter on a story, the keys act on the claim and not on a link of its chain" {
-  var editor = Editor(lagos)
-  expect editor.press(each("", "{down}\t") + "4" + each("", "\t") + "\r").contains("╭ #12 · ")
-  expect editor.press("r").contains("#12 is rejected.")
-}
-
-test "a story's passing claims narrow dates together, and its new events are pointed out" {
-  var editor = Editor(lagos + ferryman)
-  expect reads(editor.press(kemi + "\rr4"), [
-    "✓ Its 3 waiting claims can be admitted.",
-    "Its 3 passing claims would narrow 3 dates:",
-    "Kemi is born: any year → 2076 or later",
-    "Kemi pilots the ferry: any year → 2094 or later",
-    "Kemi leaves Lagos: any year → 2095 or later",
-    "3 events would be new to the canon: “Kemi is born” “Kemi pilots the ferry” “Kemi leaves Lagos”",
-  ])
-}
-
-test "a story with problems also shows what the rest of it would do" {
-  var editor = Editor(lagos)
-  expect reads(editor.press("4{down}\t{end}"), [
-    "Its 3 passing claims would narrow 3 dates:",
-    "Adaeze is born: 2041 to 2051 → 2048 to 2051",
-    "Adaeze is elected: 2076 to 2087 → 2083 to 2087",
-    "The Yaba Oracle wakes: any year → 2078 to 2089",
-    "1 event would be new to the canon: “The Yaba Oracle wakes”",
-    "Nothing in another story would be shut out.",
-  ])
-}
-
-test "a story warns of the waiting claims that it would shut out" {
-  var editor = Editor(sun_and_moon)
-  var screen = editor.press("4")
-  expect reads(screen, [
-    "✓ Sun",
-    "✗ Moon",
-    "1 waiting claim would be shut out: #3 The flood is after 2075 — Moon",
-  ])
-  expect not screen.contains("#4")
-
-  expect editor.press(down).contains("It misses the canon by 11 years")
-  screen = editor.press("\t{end}")
-  expect reads(screen, ["1 waiting claim would be shut out: #2 The flood is before 2073 — Sun"])
-}
-
-test "a story is only admitted once its problem is out of the way, and is undone in one step" {
-  var editor = Editor(lagos + ferryman)
-  start = editor.statuses()
-  var screen = editor.press(kemi + "a")
-  expect screen.contains("Nothing was changed: #21 can't be true") and saved() == lagos + ferryman
-  expect has_row(screen, ["a admit", "x withdraw", "enter go", "q quit"])
-
-  screen = editor.press("\rr4a")
-  expect screen.contains("3 claims admitted") and screen.contains("╭ The Ferryman's Daughter")
-  expect editor.statuses() == start[..18] + [:canon, :canon, :rejected, :canon]
-
-  screen = editor.press(each("1", "2", "3", "4{up}") + "u")
-  expect screen.contains("Undone: 3 claims") and screen.contains("╭ The Ferryman's Daughter")
-  expect editor.statuses() == start[..18] + [:waiting, :waiting, :rejected, :waiting]
-  expect editor.press("u").contains("Undone: #21 is back") and editor.statuses() == start
-}
-
-test "a story that clashes can be made legends" {
-  var editor = Editor(two_wars)
-  expect editor.press("4l").contains("4 claims recorded as legend.")
-  expect editor.statuses() == List.filled(4, Status.legend)
-  _ = editor.press("u")
-  expect editor.statuses() == List.filled(4, Status.waiting)
-}
-
-test "a story is admitted though it shuts out another's claim" {
-  var editor = Editor(sun_and_moon)
-  expect editor.press("4a").contains("1 claim admitted to the canon.")
-  expect reads(editor.press(home), ["2 problems", "#3 misses by 4 years", "#4 misses by 18 years"])
-}
-
-test "a story with a claim that can't be read can only be rejected" {
-  var editor = Editor(sun_and_sunrise)
-  expect editor.press("4" + each("a", "l")).contains("#3 can't be read")
-  expect saved() == sun_and_sunrise and editor.press("u").contains("no decision to undo")
-  expect editor.press("x").contains("Nothing is decided in this story.")
-
-  expect editor.press("r").contains("2 claims rejected.")
-  expect editor.statuses() == [:rejected, :waiting, :rejected]
-  expect editor.press(each("r", "a", "l")).contains("Nothing is waiting in this story.")
-  expect editor.press("u").contains("Undone: 2 claims")
-  expect editor.statuses() == [:waiting, :waiting, :waiting]
-}
-
-test "admitting a story names its first problem, of either kind" {
-  (rest, message) = each(
-    ("It rained\nwar in 2\n", "#2 can't be read"),
-    ("war in 2\nIt rained\n", "#2 can't be true"),
-  )
-  var editor = Editor("war in 1\n{rest}")
-  expect editor.press("4a").contains(message)
-}
-
-test "a story is withdrawn, and an undo gives each claim its old status" {
-  var editor = Editor(lagos)
-  start = editor.statuses()
-  screen = editor.press("4/lagoon\r" + each("", "\t") + "x")
-  expect screen.contains("4 claims returned to the queue.") and screen.contains("✓ The Year the")
-  expect editor.statuses() == List.filled(4, Status.waiting) + start[4..]
-  expect has_row(editor.press("3/great flood\r"), ["Not yet dated", "The Great Flood"])
-
-  _ = editor.press("u")
-  expect editor.statuses() == start and start[..4] == [:canon, :canon, :canon, :legend]
-}
-
-const war_and_peace = "# Sun\nThe war is in 2080\nThe peace is after the war\n"
-
-test "a story that has just grown isn't admitted" {
-  var editor = Editor(war_and_peace)
-  _ = editor.press("4")
-  io.save("world.txt", war_and_peace + "The peace is in 2070\n")
-  expect reads(editor.press("a"), ["✗ Sun", "#3 The peace", "by 11 years", "That wasn't done"])
-  expect editor.statuses() == [:waiting, :waiting, :waiting]
-}
-
-test "a step on a story, or its undo, isn't made if it can't be saved" {
-  var editor = Editor(war_and_peace)
-  Fs.free_bytes = 0
-  expect editor.press("4a").contains("couldn't be saved")
-  expect editor.statuses() == [:waiting, :waiting]
-  expect editor.press("u").contains("no decision to undo")
-
-  Fs.free_bytes = 1_000_000
-  _ = editor.press("a")
-  Fs.free_bytes = 0
-  expect editor.press("u").contains("couldn't be saved") and editor.statuses() == [:canon, :canon]
-
-  Fs.free_bytes = 1_000_000
-  expect editor.press("u").contains("Undone") and editor.statuses() == [:waiting, :waiting]
-}
-
-test "rewording any claim of a step forgets that step, and no other" {
-  var editor = Editor("[canon] a in 1\n[canon] b in 2\n# Sun\nc in 3\n")
-  _ = editor.press("4l{up}x")
-  expect editor.statuses() == [:waiting, :waiting, :legend]
-  _ = editor.press("1" + each("", down) + "e0\ru")
-  expect editor.statuses() == [:waiting, :waiting, :waiting]
-}
-
-test "an undo that would contradict the canon changes nothing" {
-  var editor = Editor("[legend] a in 1\n[canon] war in 2\n# Sun\nwar in 3\nb in 4\n")
-
-  // Sun takes the withdrawn story's place, and the rewording forgets that it did.
-  _ = editor.press("4{down}x{down}a2{end}x1{end}e0\r")
-  expect editor.statuses() == [:waiting, :waiting, :canon, :waiting]
-  expect editor.press("u").contains("Nothing was changed: #2 can't be true")
-  expect editor.statuses() == [:waiting, :waiting, :canon, :waiting]
-}
-
-type StoryKey = admit | reject | legend | withdraw | undo | next | previous
-type StoryKeys = List<StoryKey> where it.size <= 12
-type Drafts = List<Draft> where 1 <= it.size <= 12
-
-// The statuses after a decision on a story, by the ticket's words.
-fn model_step(world: World, title: Str, status: Status) -> List<Status> {
-  var statuses = statuses_in(world), canon = canon_of(world.history), is_readable = true
-  for at, source in world.sources {
-    if source.story != title or (status is not :waiting and statuses[at] is not :waiting) {
-      continue
-    }
-
-    statuses[at] = status
-    match world.readings[at] {
-      :understood(position) => canon.push(world.history.claims[position])
-      :unreadable(_, _) => is_readable = false
-    }
-  }
-
-  is_refused = (status is :canon and not can_be_true(canon))
-    or (status is :canon | :legend and not is_readable)
-  if is_refused { statuses_in(world) } else { statuses }
-}
-
-test "whatever is pressed on stories, each step changes all its claims or none" (
-  drafts: Drafts,
-  keys: StoryKeys,
-) {
-  var editor = Editor(drafted_world(drafts).text()), past = List<List<Status>>()
-  _ = editor.press("4")
-  for key in keys {
-    world = editor.app.findings.world
-    title = world.sources[editor.app.selected.get(:stories) else panic("there's a story")].story
-    before = editor.statuses()
-    (typed, expected) = match key {
-      :admit => ("a", model_step(world, title, :canon))
-      :reject => ("r", model_step(world, title, :rejected))
-      :legend => ("l", model_step(world, title, :legend))
-      :withdraw => ("x", model_step(world, title, :waiting))
-      :undo => ("u", past.pop() else copy before)
-      :next => (down, copy before)
-      :previous => (up, copy before)
-    }
-
-    screen = editor.press(typed)
-    expect editor.statuses() == expected
-    if key is :undo or expected == before { continue }
-
-    past.push(before)
-    changed = List.filled_by(before.size, at => before[at] != expected[at]).count(it => it)
-    expect screen.contains("\n{changed} claim") and screen.contains("╭ {title} ")
-  }
-}
-
-test "a very long chain can be read to its end, and doesn't hide what follows it" {
-  links = List.filled_by(250, index => "[canon] e{index} before e{index + 1}\n").join("")
-  var editor = Editor("{links}# Sun\ne250 before e0\nrain in 1\n")
-  expect reads(editor.press("4"), ["because of 250 claims", "#1 e0 before e1"])
-  expect editor.press("\t\t{end}").contains("#250 e249 before e250")
-  expect editor.press("{shift_tab}{end}").contains("rain: any year → 1")
 }
 
 test "an event is renamed on every screen, and the cursor stays on it" {

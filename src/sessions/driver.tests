@@ -5,11 +5,15 @@ import extra/term_ui as ui
 import extra/tui
 import ../app { App }
 import ../claims { Status }
-import ../keys { ctrl_u, pasted }
+import ../keys { ctrl_u, down, pasted }
+import ../model { Draft }
 import ../samples { adaeze }
 import ../view
 import ../world { World }
 import ../world_file { WorldFile }
+
+// The lines of a small world that has at least one story.
+pub type Drafts = List<Draft> where 1 <= it.size <= 12
 
 pub data Editor { app: App, session: ui.Session }
 
@@ -65,6 +69,9 @@ pub fn Editor.statuses(self) -> List<Status> {
   expect statuses_in(World.read(saved())) == shown
   shown
 }
+
+// The keys that select The Ferryman's Daughter among the stories of `lagos + ferryman`.
+pub const to_ferryman = "4{down}{down}"
 
 // Opens the box on the event that Find reaches by these words.
 pub fn Editor.open_rename_box(edit self, words: Str) -> Text { @press("3/{words}\re") }
