@@ -102,4 +102,12 @@ pub const breaks: List<Text> = [
   "\u{2029}",
 ]
 
+// Gaps between words that look much alike.
+pub table Spacing | text: Str {
+  single          | " "
+  double          | "  "
+  no_break        | "\u{a0}"
+  tab             | "\t"
+}
+
 pub const rain = "# Rain, by Bisi\n// draft\nThe Great Flood is in 2072\nThe war is in 2090\n"
