@@ -24,6 +24,27 @@ fn open_editor() -> HostProcess {
   editor
 }
 
+test "a file that doesn't exist is only created once there's a claim to save" with scenarios {
+  scenarios.run(main.main, autostart: false, () => {
+    first = start_command("world.txt", has_terminal: true)
+    expect becomes_true(1s, () => shows(first, "No claims are waiting."))
+    first.type_text("2")
+    expect becomes_true(1s, () => shows(first, "Nothing is decided yet."))
+    first.type_text("3")
+    wait(500ms)
+    expect shows(first, "Events appear here once a claim about them is admitted, or recorded as a")
+    expect shows(first, "│ legend.")
+    first.type_text("eq")
+    expect first.wait_for_exit(5s) == 0 and read_file("world.txt") is none
+
+    second = start_command("world.txt", has_terminal: true)
+    expect becomes_true(1s, () => shows(second, "No claims are waiting."))
+    second.type_text("nRain\rThe flood is in 2071\r")
+    wait(500ms)
+    expect read_file("world.txt") == "# Rain\n[waiting] The flood is in 2071\n"
+  })
+}
+
 test "of two editors who admit rival claims at once, just one succeeds" with scenarios {
   scenarios.run(main.main, autostart: false, () => {
     write_file("world.txt", rivals)

@@ -1,9 +1,9 @@
 // Deciding one claim, and undoing that.
 import system { FakeDisk }
 import ../keys { down }
-import ../samples { adaeze }
+import ../samples { adaeze, lagos }
 import ../world_file { WorldFile }
-import ./driver { Editor, has_row, saved }
+import ./driver { Editor, has_row, reads, saved }
 
 with Fs, Disk, FileInfo = FakeDisk.new()
 
@@ -61,4 +61,12 @@ test "whatever is pressed, the file matches the screen's world" (choices: List<u
     expect world.history.claims == editor.app.findings.world.history.claims
     expect world.readings == editor.app.findings.world.readings
   }
+}
+
+test "a claim in the canon isn't admitted twice, but can be made a legend" {
+  var editor = Editor(lagos)
+  expect editor.press("2au").contains("no decision to undo") and saved() == lagos
+  expect editor.press("l").contains("#1 is a legend.")
+  expect reads(editor.press("1"), ["✓ #12", "✗ #14"])
+  expect reads(editor.press("u"), ["╭ Decided", "Undone: #1 is in the canon."]) and saved() == lagos
 }

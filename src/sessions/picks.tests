@@ -5,7 +5,7 @@ import extra/term_ui as ui
 import ../claims { Status }
 import ../keys { down, end, escape, up }
 import ../samples { adaeze, lagos }
-import ./driver { Editor, not_retracted, reads, saved }
+import ./driver { Editor, not_retracted, read_again, reads, saved }
 
 with Fs, Disk, FileInfo = FakeDisk.new()
 
@@ -100,6 +100,18 @@ test "the highlight keeps its claim and the focus through a renumbering, even be
 
   expect editor.press("x").contains("#4 is back in the queue.")
   expect saved() == longer.replace("[canon] The Eko", "[waiting] The Eko")
+}
+
+test "the highlight keeps its claim when that one's story is retitled" {
+  contents = "# Sun\n[canon] The flood is in 2071\n# Rain\nThe flood is in 2080\n"
+  var editor = Editor(contents)
+  _ = editor.press("\t")
+  retitled = contents.replace("Sun", "Dawn")
+  screen = editor.overwrite(retitled)
+  expect screen.contains(read_again) and not screen.contains("Decisions")
+  expect screen.contains("#1 The flood is in 2071 — Dawn")
+  expect editor.press("x").contains("#1 is back in the queue.")
+  expect saved() == retitled.replace("[canon]", "[waiting]")
 }
 
 test "a box or a resize leaves the highlight on its claim" {

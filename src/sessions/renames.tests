@@ -130,6 +130,15 @@ test "a rename doesn't land on another event once its own has gone" {
   expect saved() == "[canon] peace in 1\n"
 }
 
+test "a rename that someone else has just made changes nothing, and leaves no undo" {
+  var editor = Editor("[canon] the flood is in 2071\n")
+  _ = editor.press("3e{ctrl_u}The Flood")
+  _ = editor.overwrite("[canon] The Flood is in 2071\n")
+  screen = editor.press("\r")
+  expect reads(screen, ["Renamed: 0 claims changed.", warning(1, 1)]) and not is_box_open(screen)
+  expect editor.press("u").contains("no decision to undo")
+}
+
 test "a rename that can't be saved isn't made, and the box keeps what was typed" {
   var editor = Editor(lagos)
   Fs.free_bytes = 0

@@ -2,7 +2,7 @@
 import system { FakeDisk }
 import ../claims { Status }
 import ../keys { down, up }
-import ./driver { Editor, has_row }
+import ./driver { Editor, has_row, reads }
 
 with Fs, Disk, FileInfo = FakeDisk.new()
 
@@ -82,4 +82,20 @@ test "only another claim in the canon keeps an event from being new" {
 test "every screen's key is shown at 80 columns, beside large counts" {
   var editor = Editor("[legend] a in 1\nb in 2\n".repeat(100))
   expect has_row(editor.press(""), ["Admit It to the Canon", "(100)", "(100)", "4 Stories"])
+}
+
+test "an ordering of two new events narrows no date, on any screen" {
+  var editor = Editor("# Sun\nThe war is before the peace\n")
+  expect editor.press("").contains("✓ It fits the canon, and narrows no calendar date.")
+  expect reads(editor.press("4"), [
+    "Its 1 passing claim would narrow no calendar date.",
+    "2 events would be new",
+  ])
+  expect editor.press("a").contains("Nothing is waiting.")
+  expect reads(editor.press("3"), [
+    "Not yet dated The war",
+    "Not yet dated the peace",
+    "╭ The war",
+    "In the canon: #1 The war",
+  ])
 }

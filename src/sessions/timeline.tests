@@ -1,7 +1,7 @@
 // The timeline's screen.
 import system { FakeDisk }
 import ../keys { down }
-import ./driver { Editor, has_row }
+import ./driver { Editor, has_row, reads }
 
 with Fs, Disk, FileInfo = FakeDisk.new()
 
@@ -38,4 +38,17 @@ test "the timeline follows decisions, and keeps legends apart" {
     "#4 Adaeze is born in 2060",
   ]
   expect has_row(screen.replace("\n", ""), in_order)
+}
+
+test "long years aren't cut off, and an event that's only in legend has just its legend" {
+  var editor = Editor("""
+    [canon] The sun dies between 5000000000 and 7000000000
+    [legend] Olokun rises before the sun dies
+    """)
+  screen = editor.press("3")
+  expect screen.contains("5000000000 to 7000000000 The sun dies")
+  expect screen.contains("Only in legend Olokun rises")
+
+  details = editor.press(down)
+  expect reads(details, ["╭ Olokun rises", "Legend has it: #2 Olokun"]) and details.count("#") == 1
 }
