@@ -18,7 +18,8 @@ fn check_clash(clash: Clash, entry: Claim, accepted: [Claim], world: World, pass
   }
 }
 
-// Checks a story's trial against the ticket's words.
+// Checks a story's trial against the model: each waiting claim is tried in file order, against the
+// canon and those that passed before it.
 fn check_trial(world: World, title: Str) {
   trial = Trial.of(world, title)
   var accepted = canon_of(world.history), together = canon_of(world.history)

@@ -15,7 +15,9 @@ const war_and_peace = "# Sun\nThe war is in 2080\nThe peace is after the war\n"
 type StoryKey = admit | reject | legend | withdraw | undo | next | previous
 type StoryKeys = List<StoryKey> where it.size <= 12
 
-// The statuses after a decision on a story, by the ticket's words.
+// The statuses after a key on a story. A decision covers its waiting claims, and a withdrawal all
+// of them. Nothing changes if the canon couldn't then be true, or if a sentence that can't be read
+// would become canon or a legend.
 fn model_step(world: World, title: Str, status: Status) -> List<Status> {
   var statuses = statuses_in(world), canon = canon_of(world.history), is_readable = true
   for at, source in world.sources {
