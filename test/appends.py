@@ -1,15 +1,10 @@
 #!/usr/bin/env python3
 """Appends to a world while the built program saves decisions without a pause, and checks that
 every line is there afterward, once and in order."""
-import fcntl
-import os
-import pty
-import select
-import struct
-import subprocess
-import termios
 import threading
 import time
+
+from terminal import Editor
 
 
 def append_line_by_line(lines, written):
@@ -32,21 +27,8 @@ def decide_during(append, lines):
     """Returns how many times the first claim's mark was seen to change."""
     with open("world.txt", "w") as file:
         file.write("[legend] flood in 2071\n")
-    terminal, device = pty.openpty()
-    fcntl.ioctl(device, termios.TIOCSWINSZ, struct.pack("HHHH", 24, 80, 0, 0))
-    command = [os.environ["PROGRAM"], "world.txt"]
-    program = subprocess.Popen(command, stdin=device, stdout=device, start_new_session=True)
-
-    def read_screen(timeout):
-        return os.read(terminal, 1 << 16) if select.select([terminal], [], [], timeout)[0] else b""
-
-    try:
-        shown, deadline = b"", time.monotonic() + 20
-        while b"Queue" not in shown:
-            assert time.monotonic() < deadline, "it didn't start"
-            shown += read_screen(0.1)
-
-        os.write(terminal, b"2")
+    with Editor() as editor:
+        editor.send("2")
         written = []
         writer = threading.Thread(target=append, args=[lines, written])
         writer.start()
@@ -63,21 +45,14 @@ def decide_during(append, lines):
                 continue
 
             keys += 1
-            os.write(terminal, b"r" if mark == "[legend]" else b"l")
-            read_screen(0.1)
+            editor.send("r" if mark == "[legend]" else "l")
+            editor.read()
             with open("world.txt") as file:
                 seen = file.readline().split()[0]
             changes, mark = changes + (seen != mark), seen
 
-        os.write(terminal, b"q")
-        deadline = time.monotonic() + 20
-        while program.poll() is None:
-            assert time.monotonic() < deadline, "it didn't quit"
-            read_screen(0.1)
-        assert program.returncode == 0
+        assert editor.quit() == 0
         return changes
-    finally:
-        program.kill()
 
 
 lines = [f"e{i} in {2000 + i}" for i in range(300)]

@@ -1,18 +1,14 @@
 #!/usr/bin/env python3
 """Presses the story keys in worlds of 20,000 claims in 2,000 stories, times each, and checks what's
 saved and reported."""
-import fcntl
 import os
-import pty
 import random
-import select
-import struct
 import subprocess
-import termios
 import time
 
+from terminal import DOWN, END, HOME, PAGE_DOWN, Editor
+
 CLAIMS, STORIES = 20_000, 2_000
-DOWN, END, HOME, PAGE_DOWN = "\x1b[B", "\x1b[F", "\x1b[H", "\x1b[6~"
 
 # A key should take under a second. This leaves room for a slow or busy machine.
 SECONDS_PER_KEY = 4
@@ -96,30 +92,6 @@ def saved_claims():
         return [line.removeprefix("[waiting] ") for line in file.read().splitlines() if line[0] != "#"]
 
 
-class Editor:
-    def __init__(self, columns, rows):
-        self.terminal, device = pty.openpty()
-        fcntl.ioctl(device, termios.TIOCSWINSZ, struct.pack("HHHH", rows, columns, 0, 0))
-        command = [os.environ["PROGRAM"], "world.txt"]
-        self.program = subprocess.Popen(command, stdin=device, stdout=device, start_new_session=True)
-        self.times = []
-
-    def read_until(self, ending):
-        shown = b""
-        while ending not in shown:
-            assert select.select([self.terminal], [], [], 30)[0], f"it didn't show {ending}"
-            shown += os.read(self.terminal, 1 << 16)
-
-    def press(self, key):
-        """Opens and closes the Find dialog after the key, to tell when that has been dealt with."""
-        start = time.monotonic()
-        os.write(self.terminal, f"{key}/".encode())
-        self.read_until(b"Find")
-        self.times.append((time.monotonic() - start, key))
-        os.write(self.terminal, b"\x1b")
-        self.read_until(b"quit")
-
-
 for name, first, rest in worlds():
     write_world(first, rest)
     command = [os.environ["PROGRAM"], "world.txt", "--report", "First"]
@@ -130,23 +102,20 @@ for name, first, rest in worlds():
     passes = "**Verdict:** ✓" in report
     assert passes == (name not in ["long clashes", "a story of 1,000"])
 
-    editor = Editor(160, 60)
-    try:
-        editor.read_until(b"quit")
+    times = []
+    with Editor(160, 60) as editor:
         for key in ["4", "\t", END, "\t", PAGE_DOWN, DOWN, HOME]:
-            editor.press(key)
+            times.append((editor.press(key), key))
         for key, mark in [("a", "canon"), ("l", "legend")]:
-            editor.press(key)
+            times.append((editor.press(key), key))
             if key == "a" and not passes:
                 assert saved_claims() == first + rest
                 continue
             assert saved_claims() == [f"[{mark}] {line}" for line in first] + rest
             for key in "xuu":
-                editor.press(key)
+                times.append((editor.press(key), key))
             assert saved_claims() == first + rest
-    finally:
-        editor.program.kill()
 
-    seconds, key = max(editor.times)
+    seconds, key = max(times)
     print(f"{name}: {seconds:.2f} s for {key!r}, and {report_time:.2f} s for the report")
     assert seconds < SECONDS_PER_KEY
