@@ -4,8 +4,9 @@ import ./decisions { Changes }
 import ./findings { Findings }
 import ./line_breaks { on_one_line }
 import ./renaming { Rename, first_spelling, follow_event, renamed, undone }
-import ./sentence { Name, appearance, folded }
+import ./sentence { Name }
 import ./stories { Story, are_changes_for, changes_for }
+import ./texts { appearance, folded }
 import ./world { Obstacle, Source, Statuses, World, can_decide, is_decided, unknown_story }
 import ./world_file { WorldFile }
 

@@ -5,7 +5,7 @@ import ./app { App }
 import ./claims { Status }
 import ./clash { is_waiting, waiting_link }
 import ./phrases
-import ./review { Step }
+import ./steps { Step }
 import ./styles { allowed, bad, doubtful, good, legendary, muted }
 import ./world { World }
 

@@ -93,6 +93,13 @@ pub spec fn fits_canon(claims: [Claim], years: [Int]) -> Bool {
   }
 }
 
+// Some dating fits both the canon and this claim.
+pub spec fn can_join(entry: Claim, claims: [Claim]) -> Bool {
+  any dating: Dating {
+    fits_canon(claims, dating.years) and is_true(entry, dating.years)
+  }
+}
+
 // Whether these years make all the claims at these positions true, whatever their status.
 pub spec fn fits_all(claims: [Claim], positions: [Size], years: [Int]) -> Bool {
   every at in positions { at < claims.size and is_true(claims[at], years) }

@@ -1,9 +1,10 @@
 // Why a claim can't be true, as the screen and the writer's report both tell it.
-import ./claims { Span, Years }
+import ./claims { Span, Years, can_join }
 import ./history { History }
 import ./phrases
 import ./ranges { is_exact, range_of }
-import ./review { Step, are_apart, are_to_blame, can_join, explain, is_argument, shortfall }
+import ./review { are_apart, are_to_blame, shortfall }
+import ./steps { Step, explain, is_argument }
 import ./world { World }
 
 // `allowed` is the gap between the claim's events that it was measured against.

@@ -1,7 +1,6 @@
 // Compares the decisions in two versions of a world.
-import unicode
 import ./claims { Status }
-import ./sentence
+import ./texts { trimmed }
 import ./world { World }
 
 // A decided claim is known by its wording and its mark, wherever it is in the file.
@@ -23,7 +22,7 @@ fn decisions_in(world: World) -> List<Decision> {
   for at, source in world.sources {
     status = world.status(at)
     if status is :waiting { continue }
-    decisions.push(Decision { wording: unicode.trim(sentence.visible(source.wording)), status })
+    decisions.push(Decision { wording: trimmed(source.wording), status })
   }
 
   decisions

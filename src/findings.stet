@@ -1,9 +1,10 @@
 // A world, with the answers that the screen has asked for so far. The view runs several times for
 // each key, so they're remembered. A changed world gets new Findings, so they can't go stale.
+import ./claims { can_join }
 import ./clash { Clash }
 import ./history { History }
 import ./outlook { Outlook }
-import ./review { Review, can_join, is_right_review }
+import ./review { Review, is_right_review }
 import ./stories { Story, stories_in }
 import ./timeline { Entry, Reason, is_right_timeline }
 import ./trial { Mark, Trial, is_right_story_mark, is_right_trial }

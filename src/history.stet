@@ -1,8 +1,9 @@
 // The claims, what has been decided about each, and the rule that the canon is consistent.
 import ./chains { end_of }
-import ./claims { Claim, Dating, Span, Status, Years, covers, fits_all, fits_canon, is_true }
+import ./claims {
+  Claim, Dating, Span, Status, Years, can_join, covers, fits_all, fits_canon, is_true,
+}
 import ./nudge { nudge }
-import ./review { can_join }
 import ./search { Reach }
 
 // `years` is one way to date every event. It's the evidence that the canon is consistent, and the

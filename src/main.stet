@@ -52,7 +52,7 @@ fn print_timeline(world: World) -> u8 {
   0
 }
 
-fn print_report(world: World, path: Path, typed: Str) -> u8 {
+fn print_story_report(world: World, path: Path, typed: Str) -> u8 {
   titles = stories_in(world).map(story => copy story.title)
   (problem, candidates) = match story_report.matching(titles, typed) {
     [title] => {
@@ -62,18 +62,19 @@ fn print_report(world: World, path: Path, typed: Str) -> u8 {
 
       return 0
     }
-    [] if titles.is_empty() => return report(path, "there are no stories")
+    [] if titles.is_empty() => return print_problem(path, "there are no stories")
     [] => ("no story's title matches. The stories are:", copy titles)
     several => ("several stories' titles match:", copy several)
   }
 
-  report(
+  print_problem(
     path,
     problem + candidates.map(title => "\n  {printf.replace_control_chars(title)}").join(""),
   )
 }
 
-fn report(path: Path, problem: Str) -> u8 {
+// Says on standard error what went wrong with the file, and returns the exit code.
+fn print_problem(path: Path, problem: Str) -> u8 {
   io.print_error("canon: {path.display()}: {problem}")
   1
 }
@@ -83,12 +84,15 @@ fn report(path: Path, problem: Str) -> u8 {
 fn finish_saving(file: WorldFile, path: Path) -> Bool {
   file.carry_over() catch _ {}
   words = world_file.stranded_words() catch e {
-    _ = report(path, "can't tell whether words were added during a save: {e.reason}")
+    _ = print_problem(path, "can't tell whether words were added during a save: {e.reason}")
     return false
   }
 
   if words.is_empty() { return true }
-  _ = report(path, "these words were added during a save, and couldn't be put back:\n{words}")
+  _ = print_problem(
+    path,
+    "these words were added during a save, and couldn't be put back:\n{words}",
+  )
   false
 }
 
@@ -99,10 +103,10 @@ fn main() -> u8 {
   }
 
   path = options.file.path()
-  (file, world) = WorldFile.open(path) catch e { return report(path, e.message) }
+  (file, world) = WorldFile.open(path) catch e { return print_problem(path, e.message) }
   if options.timeline or options.report is not none {
-    if not file.exists() { return report(path, "no such file") }
-    if options.report is some(title) { return print_report(world, path, title) }
+    if not file.exists() { return print_problem(path, "no such file") }
+    if options.report is some(title) { return print_story_report(world, path, title) }
     return print_timeline(world)
   }
 

@@ -2,7 +2,8 @@
 import unicode
 import ./claims { Claim }
 import ./line_breaks { on_one_line }
-import ./sentence { Name, Role, parse, parse_name, respelled, spelling_in, tidy }
+import ./sentence { Name, Role, parse, parse_name, respelled, spelling_in }
+import ./texts { tidy }
 import ./world { Obstacle, Phrasing, Phrasings, World, differs_only_in }
 
 // What a rename did to one claim: which of its names it changed, how the claim was before, and its

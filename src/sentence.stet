@@ -7,6 +7,7 @@ part misreadings, respelling
 
 import unicode
 import ./claims { Span, Years }
+import ./texts { folded, spaced_words, tidy, visible }
 
 // Two names with the same key are the same event.
 pub data Name { text: Text, key: Text }
@@ -127,25 +128,6 @@ pub fn may_hide_heading(wording: Str) -> Bool {
 
   false
 }
-
-fn spaced_words(text: Str) -> List<Str> {
-  unicode.split_where(text, char => char.is_space()).filter(word => not word.is_empty())
-}
-
-// Puts the text on one line, with single spaces between its words.
-pub fn tidy(text: Str) -> Text { spaced_words(text).join(" ") }
-
-// Leaves out the characters that don't show, such as a byte-order mark or a soft hyphen.
-pub fn visible(text: Str) -> Text {
-  if text.is_ascii() { return text }
-  unicode.split_where(text, char => unicode.is_default_ignorable(char)).join("")
-}
-
-// This is the same for texts that only differ in spacing or invisible characters.
-pub fn appearance(text: Str) -> Text { tidy(visible(text)) }
-
-// The form in which texts are compared, without the differences that a reader wouldn't count.
-pub fn folded(text: Str) -> Text { unicode.name_key(visible(text)).replace("’", "'") }
 
 fn without_punctuation(word: Str) -> Str {
   unicode.split_suffix_where(word, char => is_stop(char)).0

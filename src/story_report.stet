@@ -1,9 +1,9 @@
 // The report on one story, in Markdown, for a writer who has never seen the program.
 import ./claims { Claim, Status }
 import ./clash { Clash, is_waiting, waiting_link }
+import ./escaping { escaped, escaped_heading }
 import ./phrases
-import ./sentence { folded, visible }
-import ./timeline { escaped }
+import ./texts { folded, visible }
 import ./trial { Mark, Trial }
 import ./world { World }
 
@@ -20,14 +20,7 @@ fn search_key(text: Str) -> Text { folded("|{text}|").trim_prefix("|").trim_suff
 
 pub fn markdown(world: World, title: Str) -> Text {
   trial = Trial.of(world, title)
-
-  // Markdown would drop # signs from the end of a heading.
-  heading = if title.strip_suffix("#") is some(rest) {
-    "{escaped(rest)}\\#"
-  } else {
-    escaped(title)
-  }
-
+  heading = escaped_heading(title)
   var text = "# {heading}\n\n**Verdict:** {verdict(trial.mark(world))}\n\n{introduction}\n"
   problems = Set.of(trial.problems)
   for at in world.claims_of(title) {

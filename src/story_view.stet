@@ -7,7 +7,8 @@ import ./claim_view
 import ./claims { Status }
 import ./outlook { Outlook }
 import ./phrases
-import ./review { Effect, Step }
+import ./review { Effect }
+import ./steps { Step }
 import ./stories { Story }
 import ./styles { bad, doubtful, good, muted, strong }
 import ./trial { Trial }

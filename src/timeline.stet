@@ -1,10 +1,10 @@
 // The world's events in order, each with its years and its sources.
-import printf
 import ./claims { Claim, Span, Status, calendar }
+import ./escaping { escaped }
 import ./history { History }
 import ./phrases
 import ./ranges { Dates, dates_of_all, is_exact, range_of }
-import ./review { Step, explain }
+import ./steps { Step, explain }
 import ./world { World }
 
 pub table Section | title: Str {
@@ -159,15 +159,4 @@ fn role(dates: Dates, at: Size) -> Str {
     (false, true) => " (sets the latest year)"
     (false, false) => ""
   }
-}
-
-// Keeps a writer's text from acting as Markdown, or on a terminal.
-pub fn escaped(text: Str) -> Text {
-  var safe = ""
-  for char in printf.replace_control_chars(text).chars {
-    if char is '\\' | '`' | '*' | '_' | '[' | ']' | '<' | '>' | '&' | '~' { safe.push('\\') }
-    safe.push_char(char)
-  }
-
-  safe
 }

@@ -7,11 +7,11 @@
 //
 // People edit this file too, so a change rewrites only the line that it's about.
 import unicode
-import ./claims { Claim, Dating, Status, calendar, is_true }
+import ./claims { Claim, Dating, Status, calendar, can_join, is_true }
 import ./history { Contradiction, History }
 import ./line_breaks { on_one_line, with_lf }
-import ./review { can_join }
-import ./sentence { Name, Sentence, appearance }
+import ./sentence { Name, Sentence }
+import ./texts { appearance, tidy, trimmed, visible }
 
 // Where a claim came from. `line` is its position among the file's lines.
 pub data Source { story: Text, wording: Text, line: Size }
@@ -73,7 +73,7 @@ pub fn World.read(text: Str) -> World fails BadLine {
   var readings = List<Reading>(), places = List<Size>()
   var story: Text = unknown_story, headings = List<Text>()
   for index, line in lines {
-    shown = sentence.visible(line)
+    shown = visible(line)
     content = unicode.trim(shown)
     if content.is_empty() or content.starts_with("//") { continue }
     if title_of(content) is some(title) {
@@ -276,10 +276,10 @@ pub spec fn can_decide(world: World, statuses: Statuses) -> Bool {
 // or else a new one. A story that has claims comes before a heading that has none.
 pub fn World.title_for(self, typed: Str) -> Text {
   titles = @sources.map(source => copy source.story) + @headings
-  (exact, look) = (on_one_line(unicode.trim(sentence.visible(typed))), appearance(typed))
+  (exact, look) = (on_one_line(trimmed(typed)), appearance(typed))
   titles.first_where(title => title == exact)
     else titles.first_where(title => appearance(title) == look)
-    else sentence.tidy(typed)
+    else tidy(typed)
 }
 
 // Whether another heading's title only differs from this one in spacing.
@@ -298,7 +298,7 @@ pub fn World.with_claim(self, title: Str, wording: Str) -> World fails BadLine {
     text.add(if text.is_empty() { "# {title}\n" } else { "\n# {title}\n" })
   }
 
-  read_typed("{text}{marked(:waiting, sentence.tidy(wording))}", @sources.size)
+  read_typed("{text}{marked(:waiting, tidy(wording))}", @sources.size)
 }
 
 // Returns the world with a waiting claim in other words.
@@ -306,7 +306,7 @@ pub fn World.with_wording(self, at: Size, wording: Str) -> World fails BadLine {
   require @status(at) is :waiting
 
   var lines = copy @lines
-  lines[@sources[at].line] = marked(:waiting, sentence.tidy(wording))
+  lines[@sources[at].line] = marked(:waiting, tidy(wording))
   read_typed(joined(lines), at)
 }
 
@@ -377,7 +377,7 @@ pub spec fn differs_only_in(after: World, before: World, changed: [Size]) -> Boo
 // have an old mark, or need one in front of a # or a [.
 fn line_for(phrasing: Phrasing, status: Status) -> Text {
   is_right = split_mark(phrasing.line) == (status, phrasing.wording[..])
-    and not unicode.trim(sentence.visible(phrasing.line)).starts_with("#")
+    and not trimmed(phrasing.line).starts_with("#")
   if is_right { copy phrasing.line } else { marked(status, phrasing.wording) }
 }
 
@@ -494,7 +494,7 @@ fn split_mark(line: Str) -> (Status, Str)? {
     unicode.split_prefix_where(line, char => char.is_space() or unicode.is_default_ignorable(char))
   inside = content.strip_prefix("[") else return (:waiting, unicode.trim(content))
   (mark, rest) = inside.cut(']')
-  (try Status.from_name(sentence.visible(mark).lower_ascii()), unicode.trim(try rest))
+  (try Status.from_name(visible(mark).lower_ascii()), unicode.trim(try rest))
 }
 
 fn marked(status: Status, wording: Str) -> Text { "[{status.name}] {wording}" }
