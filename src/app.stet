@@ -512,8 +512,8 @@ fn App.move_pick(edit self, place: Size?) {
 fn App.chain_against(edit self, at: Size) -> List<Size> {
   :understood(position) = @findings.world.readings[at] else return []
   review = @findings.review(position)
-  :contradicts(steps, _) = review.verdict else return []
-  steps.map(step => @findings.world.places[step.at])
+  :contradicts(clash) = review.verdict else return []
+  clash.steps.map(step => @findings.world.places[step.at])
 }
 
 pub fn App.warn(edit self, take text: Text) { @notice = Notice { text, is_warning: true } }

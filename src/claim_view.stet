@@ -107,13 +107,9 @@ fn findings_on(edit app: App, position: Size) {
   match review.verdict {
     :follows => ui.text("✓ The rest of the canon already says as much.", style: good)
     :fits(effects) => effect_list(world, effects)
-    :contradicts(steps, missed_by) => {
-      cause = steps.size.with_noun("claim", "claims")
-      ui.text(
-        "✗ It misses the canon by {phrases.years(missed_by)}, because of {cause} (Tab to pick one):",
-        style: bad,
-      )
-      citations.chain(edit app, steps)
+    :contradicts(clash) => {
+      ui.text("✗ {clash.summary(world)} (Tab to pick one):", style: bad)
+      citations.chain(edit app, clash.steps)
     }
   }
 }

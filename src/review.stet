@@ -1,10 +1,8 @@
 // What the editor needs to know about one claim in order to decide on it.
-import ./claims {
-  Claim, Dating, Direction, Span, Status, Years, calendar, can_join, covers, fits_canon, is_true,
-}
+import ./claims { Claim, Dating, Span, Status, calendar, can_join, covers, fits_canon, is_true }
+import ./clash { Clash, is_right_clash }
 import ./history { History }
 import ./ranges { Dates, Gap, dates_of_all, exact_at, is_exact, is_possible, range_of }
-import ./steps { Step, explain, fits_steps, is_argument }
 
 // The calendar years of an event, without a claim in the canon and with it.
 pub data Effect { event: Size, without: Span, within: Span }
@@ -13,8 +11,7 @@ pub type Verdict =
   // The canon already says as much.
   | follows
   | fits(List<Effect>)
-  // The steps lead to the end of the allowed range that the claim is beyond.
-  | contradicts(steps: List<Step>, missed_by: Years)
+  | contradicts(Clash)
 
 // `allowed` is the gap between the claim's events that the rest of the canon allows.
 pub data Review { allowed: Span, verdict: Verdict }
@@ -33,10 +30,7 @@ pub fn Review.of(history: History, at: Size) -> Review {
   without = dates_of_all(trial)
 
   if trial.decide(at, :canon) is some(found) {
-    (direction, missed_by) =
-      shortfall(allowed, entry.gap) else panic("a contradicted claim is outside the allowed range")
-    steps = explain(trial.claims, entry.anchor, found.chain, direction)
-    return Review { allowed, verdict: :contradicts(steps, missed_by) }
+    return Review { allowed, verdict: :contradicts(Clash.new(trial.claims, found, allowed)) }
   }
 
   proof is_implied_when_included(entry, allowed, rest)
@@ -73,23 +67,6 @@ pub fn effects_of(without: [Dates], within: [Dates]) -> List<Effect> {
   effects
 }
 
-// Returns which way `wanted` lies from `allowed`, and how far, or none if they overlap.
-pub fn shortfall(allowed: Span, wanted: Span) -> (Direction, Years)? {
-  claim if result is some((_, years)) { are_apart(allowed, wanted, years) }
-
-  if allowed.most is some(most) and wanted.least is some(least) and least > most {
-    prove covers(allowed, most) and covers(wanted, least)
-    return (:later, least - most)
-  }
-
-  if allowed.least is some(least) and wanted.most is some(most) and most < least {
-    prove covers(allowed, least) and covers(wanted, most)
-    return (:earlier, least - most)
-  }
-
-  none
-}
-
 // The rest defines the words that the claims above are stated in.
 
 pub spec fn is_right_review(review: Review, history: History, at: Size) -> Bool {
@@ -100,9 +77,7 @@ pub spec fn is_right_review(review: Review, history: History, at: Size) -> Bool 
     :fits(effects) => can_join(entry, rest)
       and not is_implied(entry, rest)
       and are_effects(effects, history.years.size, rest, with_status(history.claims, at, :canon))
-    :contradicts(steps, missed_by) => are_to_blame(steps, entry, rest)
-      and is_argument(steps, history.claims)
-      and are_apart(review.allowed, entry.gap, missed_by)
+    :contradicts(clash) => clash.allowed == review.allowed and is_right_clash(clash, entry, rest)
   }
 }
 
@@ -139,27 +114,6 @@ pub spec fn are_effects(
             == is_possible(after, event, calendar, year.years)
         }
       }
-    }
-}
-
-// The steps cite claims in the canon, and no years at all make both those and this claim true.
-pub spec fn are_to_blame(steps: [Step], entry: Claim, claims: [Claim]) -> Bool {
-  (every step in steps { step.at < claims.size and claims[step.at].status is :canon })
-    and every dating: Dating {
-      not (is_true(entry, dating.years) and fits_steps(claims, steps, steps.size, dating.years))
-    }
-}
-
-// The spans don't overlap, and the closest that they come is this many years.
-pub spec fn are_apart(a: Span, b: Span, years: Int) -> Bool {
-  years > 0
-    and (every x: Years {
-      every y: Years {
-        if covers(a, x) and covers(b, y) { max(x - y, y - x) >= years }
-      }
-    })
-    and any x: Years {
-      covers(a, x) and (covers(b, x + years) or covers(b, x - years))
     }
 }
 

@@ -2,6 +2,7 @@ import ./model {
   can_be_true, canon_of, empty_history, event_count, flood_history, model_limits, model_miss,
   model_span, take_step,
 }
+import ./steps { Step }
 
 // The steps blame claims that conflict, and each conclusion follows from the steps up to it.
 fn check_steps(history: History, entry: Claim, steps: [Step]) {
@@ -38,12 +39,12 @@ fn check_reviews(history: History) {
             == if without == within { [] } else { [Effect { event, without, within }] }
         }
       }
-      :contradicts(steps, missed_by) => {
-        check_steps(history, entry, steps)
-        expect missed_by == model_miss(rest, entry)
+      :contradicts(clash) => {
+        check_steps(history, entry, clash.steps)
+        expect clash.missed_by == model_miss(rest, entry)
 
         // What the steps conclude accounts for the whole miss.
-        expect missed_by == model_miss(steps.map(step => conclusion(step)), entry)
+        expect clash.missed_by == model_miss(clash.steps.map(step => conclusion(step)), entry)
       }
     }
   }
@@ -83,7 +84,8 @@ test "a contradiction is explained a claim at a time" {
     Step { at: 0, event: 1, anchor: calendar, span: Span { most: 2071 } },
     Step { at: 1, event: 2, anchor: calendar, span: Span { most: 2051 } },
   ]
-  expect Review.of(flood_history(), 2).verdict == :contradicts(steps, 9)
+  expect Review.of(flood_history(), 2).verdict
+    == :contradicts(Clash { allowed: Span { least: 2041, most: 2051 }, steps, missed_by: 9 })
 }
 
 test "a chain through the calendar is told in dates" {
@@ -97,6 +99,7 @@ test "a chain through the calendar is told in dates" {
     Step { at: 1, event: 2, anchor: calendar, span: Span { most: 2051 } },
     Step { at: 3, event: 3, anchor: calendar, span: Span { least: 2055 } },
   ]
+  allowed = Span { least: 4 }
   expect Review.of(history, 4)
-    == Review { allowed: Span { least: 4 }, verdict: :contradicts(steps, 5) }
+    == Review { allowed, verdict: :contradicts(Clash { allowed, steps, missed_by: 5 }) }
 }
