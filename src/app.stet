@@ -513,7 +513,7 @@ fn App.chain_against(edit self, at: Size) -> List<Size> {
   :understood(position) = @findings.world.readings[at] else return []
   review = @findings.review(position)
   :contradicts(clash) = review.verdict else return []
-  clash.steps.map(step => @findings.world.places[step.at])
+  clash.steps.map(step => @findings.world.places[step.position])
 }
 
 pub fn App.warn(edit self, take text: Text) { @notice = Notice { text, is_warning: true } }

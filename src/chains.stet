@@ -10,8 +10,8 @@ pub spec fn end_of(claims: [Claim], start: Size, chain: [Size]) -> Size? {
 }
 
 // The event that one link leads to.
-pub spec fn across(claims: [Claim], from: Size, at: Size) -> Size? {
-  entry = claims.get(at) else return none
+pub spec fn across(claims: [Claim], from: Size, position: Size) -> Size? {
+  entry = claims.get(position) else return none
   if from == entry.anchor { entry.event } else if from == entry.event { entry.anchor } else { none }
 }
 

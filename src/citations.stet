@@ -38,14 +38,14 @@ pub fn chain(edit app: App, steps: [Step]) {
   world = app.findings.world
   var row = if app.pick is :link(_, picked) { picked } else { 0 }
   row = ui.list("chain", steps.size, row, index => step_rows(world, steps[index]))
-  at = world.places[steps[row].at]
+  at = world.places[steps[row].position]
   if ui.has_focus("chain") { app.pick = :link(at, row) }
   if ui.is_pressed(:char('x'), help: "retract this claim") { app.decide(at, :waiting) }
 }
 
 // A claim of a chain, and what it lets us conclude.
 pub fn step_rows(world: World, step: Step) {
-  at = world.places[step.at]
+  at = world.places[step.position]
   if is_waiting(world, step) {
     cite_with(world, at, Run { text: " {waiting_link}", style: doubtful })
   } else {

@@ -102,7 +102,7 @@ pub spec fn can_join(entry: Claim, claims: [Claim]) -> Bool {
 
 // Whether these years make all the claims at these positions true, whatever their status.
 pub spec fn fits_all(claims: [Claim], positions: [Size], years: [Int]) -> Bool {
-  every at in positions { at < claims.size and is_true(claims[at], years) }
+  every position in positions { position < claims.size and is_true(claims[position], years) }
 }
 
 test "a claim limits each of its events from the other" {

@@ -64,7 +64,7 @@ fn shortfall(allowed: Span, wanted: Span) -> (Direction, Years)? {
 
 // Whether this link only counts because it passed earlier in a story's trial.
 pub fn is_waiting(world: World, link: Step) -> Bool {
-  world.history.claims[link.at].status is :waiting
+  world.history.claims[link.position].status is :waiting
 }
 
 // The canon is only blamed if every link is in it.
@@ -89,7 +89,9 @@ pub spec fn is_right_clash(clash: Clash, entry: Claim, claims: [Claim]) -> Bool 
 
 // The steps cite claims in the canon, and no years at all make both those and this claim true.
 spec fn are_to_blame(steps: [Step], entry: Claim, claims: [Claim]) -> Bool {
-  (every step in steps { step.at < claims.size and claims[step.at].status is :canon })
+  (every step in steps {
+    step.position < claims.size and claims[step.position].status is :canon
+  })
     and every dating: Dating {
       not (is_true(entry, dating.years) and fits_steps(claims, steps, steps.size, dating.years))
     }

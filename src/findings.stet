@@ -25,35 +25,38 @@ pub type Findings {
   last_outlook: (Text, Frozen<Outlook>)? = none,
 }
   // What's remembered is right for this world.
-  claim every at, known in @contradicted { is_right_mark(known, @world.history, at) }
-  claim if @last_review is some((at, known)) { is_right_review(known.value, @world.history, at) }
+  claim every position, known in @contradicted { is_right_mark(known, @world.history, position) }
+  claim if @last_review is some((position, known)) {
+    is_right_review(known.value, @world.history, position)
+  }
   claim if @entries is some(known) { is_right_timeline(known.value, @world.history) }
   claim every title, known in @marks { is_right_story_mark(known, @world.value, title) }
   claim if @last_trial is some((title, known)) { is_right_trial(known.value, @world.value, title) }
 
-spec fn is_right_mark(is_contradicted: Bool, history: History, at: Size) -> Bool {
-  at < history.claims.size and is_contradicted != can_join(history.claims[at], history.claims)
+spec fn is_right_mark(is_contradicted: Bool, history: History, position: Size) -> Bool {
+  position < history.claims.size
+    and is_contradicted != can_join(history.claims[position], history.claims)
 }
 
 pub fn Findings.new(take world: World) -> Findings { Findings { world: Frozen.of(world) } }
 
-pub fn Findings.is_contradicted(edit self, at: Size) -> Bool {
-  claim is_right_mark(result, @world.history, at)
+pub fn Findings.is_contradicted(edit self, position: Size) -> Bool {
+  claim is_right_mark(result, @world.history, position)
 
-  if @contradicted.get(at) is some(known) { return known }
+  if @contradicted.get(position) is some(known) { return known }
 
-  answer = @world.history.contradiction(at) is not none
-  @contradicted[at] = answer
+  answer = @world.history.contradiction(position) is not none
+  @contradicted[position] = answer
   answer
 }
 
-pub fn Findings.review(edit self, at: Size) -> Frozen<Review> {
-  claim is_right_review(result.value, @world.history, at)
+pub fn Findings.review(edit self, position: Size) -> Frozen<Review> {
+  claim is_right_review(result.value, @world.history, position)
 
-  if @last_review is some((reviewed, known)) and reviewed == at { return known }
+  if @last_review is some((reviewed, known)) and reviewed == position { return known }
 
-  answer = Frozen.of(Review.of(@world.history, at))
-  @last_review = (at, answer)
+  answer = Frozen.of(Review.of(@world.history, position))
+  @last_review = (position, answer)
   answer
 }
 

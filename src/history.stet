@@ -16,14 +16,16 @@ pub type History {
   // All the claims in the canon can be true together, in whole-numbered years.
   claim fits_canon(@claims, @years)
   claim @mentions.size == @years.size
-  claim every at, entry in @claims {
+  claim every position, entry in @claims {
     entry.event < @mentions.size
       and entry.anchor < @mentions.size
-      and @mentions[entry.event].has(at)
-      and @mentions[entry.anchor].has(at)
+      and @mentions[entry.event].has(position)
+      and @mentions[entry.anchor].has(position)
   }
   claim every event, positions in @mentions {
-    every at in positions { at < @claims.size and @claims[at].mentions(event) }
+    every position in positions {
+      position < @claims.size and @claims[position].mentions(event)
+    }
   }
 
 // The claim at `refused` can't be true along with the canon claims in `chain`, which lead from its
@@ -32,7 +34,9 @@ pub data Contradiction { refused: Size, chain: List<Size> }
 
 pub spec fn is_real(found: Contradiction, claims: [Claim]) -> Bool {
   found.refused < claims.size
-    and (every at in found.chain { at < claims.size and claims[at].status is :canon })
+    and (every position in found.chain {
+      position < claims.size and claims[position].status is :canon
+    })
     and end_of(claims, claims[found.refused].anchor, found.chain) == claims[found.refused].event
     and every dating: Dating {
       not (is_true(claims[found.refused], dating.years)
@@ -62,9 +66,9 @@ pub fn History.of(event_count: Size, claims: [Claim]) -> History {
   claim if any dating: Dating { fits_canon(claims, dating.years) } { succeeds }
 
   var history = History.new(first_guess(event_count, claims))
-  for at, entry in claims {
+  for position, entry in claims {
     history.propose(Claim { ..entry, status: :waiting })
-    if history.decide(at, entry.status) is some(found) { fail found }
+    if history.decide(position, entry.status) is some(found) { fail found }
   }
 
   history
@@ -101,11 +105,13 @@ fn first_guess(event_count: Size, claims: [Claim]) -> List<Years> {
 pub fn History.is_new(self, event: Size, besides: Size? = none) -> Bool {
   require event < @mentions.size
 
-  claim result == every at, entry in @claims {
-    if entry.status is :canon and besides != at { entry.event != event and entry.anchor != event }
+  claim result == every position, entry in @claims {
+    if entry.status is :canon and besides != position {
+      entry.event != event and entry.anchor != event
+    }
   }
 
-  not @mentions[event].any(at => besides != at and @claims[at].status is :canon)
+  not @mentions[event].any(position => besides != position and @claims[position].status is :canon)
 }
 
 // Adds a claim to the queue.
@@ -121,50 +127,50 @@ pub fn History.propose(edit self, entry: Claim) {
 }
 
 // Gives a claim a new status, or returns the contradiction that keeps it out of the canon.
-pub fn History.decide(edit self, at: Size, status: Status) -> Contradiction? {
-  require at < @claims.size
+pub fn History.decide(edit self, position: Size, status: Status) -> Contradiction? {
+  require position < @claims.size
 
   claim @years.size == old @years.size
 
   // A decision changes the status of that claim, and nothing else.
   claim if result is none {
-    @claims == (old @claims).with_item_at(at, Claim { ..(old @claims)[at], status })
+    @claims == (old @claims).with_item_at(position, Claim { ..(old @claims)[position], status })
   }
 
   // Only an admission is ever refused, and only for a real contradiction. It changes nothing.
   claim if result is some(found) {
-    status is :canon and found.refused == at and is_real(found, @claims) and self == old self
+    status is :canon and found.refused == position and is_real(found, @claims) and self == old self
   }
 
-  if status is :canon and not @is_met(at) {
-    match @make_room(at) {
+  if status is :canon and not @is_met(position) {
+    match @make_room(position) {
       :dated(years) => @years = years
       :blocked(found) => return found
     }
   }
 
-  @claims[at].status = status
+  @claims[position].status = status
   none
 }
 
 // Returns what would keep this claim out of the canon, if anything would.
-pub fn History.contradiction(self, at: Size) -> Contradiction? {
-  require at < @claims.size
+pub fn History.contradiction(self, position: Size) -> Contradiction? {
+  require position < @claims.size
 
   claim if result is some(found) {
-    found.refused == at and is_real(found, @claims)
+    found.refused == position and is_real(found, @claims)
   } else {
     any dating: Dating {
-      fits_canon(@claims, dating.years) and is_true(@claims[at], dating.years)
+      fits_canon(@claims, dating.years) and is_true(@claims[position], dating.years)
     }
   }
 
-  if @is_met(at) { return none }
+  if @is_met(position) { return none }
 
-  match @make_room(at) {
+  match @make_room(position) {
     :dated(years) => {
       spec witness = Dating { years }
-      prove is_true(@claims[at], witness.years)
+      prove is_true(@claims[position], witness.years)
       none
     }
     :blocked(found) => found
@@ -173,13 +179,13 @@ pub fn History.contradiction(self, at: Size) -> Contradiction? {
 
 // Returns whether this claim fits the canon. If so, it changes `years` to suit the claim too, so
 // that admitting it takes no search. That's much quicker where many claims are admitted in a row.
-pub fn History.ease(edit self, at: Size) -> Bool {
-  require at < @claims.size
+pub fn History.ease(edit self, position: Size) -> Bool {
+  require position < @claims.size
 
   claim @claims == old @claims and @years.size == old @years.size
-  claim if not result { not can_join(@claims[at], @claims) }
+  claim if not result { not can_join(@claims[position], @claims) }
 
-  moves = nudge(self, at).moves else return false
+  moves = nudge(self, position).moves else return false
   spec before = @years
   for event, year in moves {
     invariant every each in 0..before.size { moves.has(each) or @years[each] == before[each] }
@@ -197,13 +203,14 @@ pub fn History.ease(edit self, at: Size) -> Bool {
 // Whether these years suit those of the claims at these positions that are in the canon.
 fn keeps_canon(claims: [Claim], positions: [Size], years: [Years]) -> Bool {
   claim if result {
-    every at in positions {
-      at < claims.size and (claims[at].status is not :canon or is_true(claims[at], years))
+    every position in positions {
+      position < claims.size
+        and (claims[position].status is not :canon or is_true(claims[position], years))
     }
   }
 
-  for at in positions {
-    entry = claims[at]
+  for position in positions {
+    entry = claims[position]
     if entry.status is not :canon { continue }
 
     gap = years[entry.event] - years[entry.anchor]
@@ -216,29 +223,29 @@ fn keeps_canon(claims: [Claim], positions: [Size], years: [Years]) -> Bool {
 type Room = dated(List<Years>) | blocked(Contradiction)
 
 // Whether `years` makes this claim true as it stands.
-fn History.is_met(self, at: Size) -> Bool {
-  entry = @claims[at]
+fn History.is_met(self, position: Size) -> Bool {
+  entry = @claims[position]
   gap = @years[entry.event] - @years[entry.anchor]
   entry.gap.nearest(gap) == gap
 }
 
 // Looks for years that suit both the canon and this claim, by stretching the gap between the
 // claim's events just as far as it needs.
-fn History.make_room(self, at: Size) -> Room {
-  require at < @claims.size
+fn History.make_room(self, position: Size) -> Room {
+  require position < @claims.size
 
   claim if result is :dated(years) {
-    years.size == @years.size and fits_canon(@claims, years) and is_true(@claims[at], years)
+    years.size == @years.size and fits_canon(@claims, years) and is_true(@claims[position], years)
   }
 
-  claim if result is :blocked(found) { found.refused == at and is_real(found, @claims) }
+  claim if result is :blocked(found) { found.refused == position and is_real(found, @claims) }
 
-  entry = @claims[at]
+  entry = @claims[position]
   gap = @years[entry.event] - @years[entry.anchor]
   wanted = entry.gap.nearest(gap)
   reach = Reach.of(self, entry.anchor, if wanted < gap { :earlier } else { :later })
   if reach.limit(entry.event) is some(limit) and limit < reach.direction.signed(wanted) {
-    return :blocked(Contradiction { refused: at, chain: reach.chain(self, entry.event) })
+    return :blocked(Contradiction { refused: position, chain: reach.chain(self, entry.event) })
   }
 
   :dated(reach.stretch(self, entry.event, wanted))

@@ -42,7 +42,7 @@ test "a history is restored just when its canon is consistent" (steps: List<Step
   if promoted < claims.size { claims[promoted].status = :canon }
   is_consistent = can_be_true(claims.filter(entry => entry.status is :canon))
   restored = History.of(event_count, claims) catch found {
-    blamed = (found.chain + [found.refused]).map(at => claims[at])
+    blamed = (found.chain + [found.refused]).map(position => claims[position])
     expect blamed.all(entry => entry.status is :canon) and not can_be_true(blamed)
     return
   }

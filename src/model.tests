@@ -12,7 +12,7 @@ pub type Small = Int where -6 <= it <= 6
 // Proposes a claim and tries to admit it, or changes the status of an earlier one.
 pub type Step =
   | propose(event: Event, anchor: Event, least: Small?, most: Small?)
-  | decide(position: u8, status: Status)
+  | decide(choice: u8, status: Status)
 
 // The most that each event's year can exceed each other's, by Floyd and Warshall's method. It's
 // none if the claims can't all be true.
@@ -72,26 +72,26 @@ pub fn empty_history() -> History { History.new(List<Years>.filled(event_count, 
 
 // Takes a step, and checks the answer against the model.
 pub fn take_step(edit history: History, step: Step) {
-  (at, status) = match step {
+  (position, status) = match step {
     :propose(event, anchor, least, most) => {
       if event == anchor or (least is some(low) and most is some(high) and low > high) { return }
       gap = Span { least: least.map(n => i128(n)), most: most.map(n => i128(n)) }
       history.propose(Claim { event, anchor, gap })
       (history.claims.size - 1, Status.canon)
     }
-    :decide(position, status) => {
+    :decide(choice, status) => {
       if history.claims.is_empty() { return }
-      (position % history.claims.size, status)
+      (choice % history.claims.size, status)
     }
   }
 
-  entry = history.claims[at]
+  entry = history.claims[position]
   is_allowed = status is not :canon or can_be_true(canon_of(history) + [entry])
-  foreseen = if status is :canon { history.contradiction(at) } else { none }
-  refusal = history.decide(at, status)
+  foreseen = if status is :canon { history.contradiction(position) } else { none }
+  refusal = history.decide(position, status)
   expect refusal == foreseen
   expect (refusal is none) == is_allowed
-  expect history.claims[at].status == if is_allowed { status } else { entry.status }
+  expect history.claims[position].status == if is_allowed { status } else { entry.status }
 
   // The claims that are blamed do conflict, and none of them is a bystander.
   found = refusal else return
@@ -133,8 +133,8 @@ fn Draft.words(self) -> Text {
 pub fn drafted_world(drafts: [Draft]) -> World {
   lines = drafts.map(draft => "# {titles[draft.story % titles.size]}\n{draft.words()}\n")
   var world = World.read(lines.join(""))
-  for at, draft in drafts {
-    _ = world.decide(at, Status.all.get(draft.status % 8) else :waiting)
+  for place, draft in drafts {
+    _ = world.decide(place, Status.all.get(draft.status % 8) else :waiting)
   }
 
   world

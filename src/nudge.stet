@@ -11,8 +11,8 @@ import ./search { Visit, is_sooner, is_within }
 pub data Need { from: Size, to: Size, years: Years }
 
 // What the claim needs that the history's own years don't give it, if anything.
-pub fn Need.of(history: History, at: Size) -> Need? {
-  entry = history.claims[at]
+pub fn Need.of(history: History, position: Size) -> Need? {
+  entry = history.claims[position]
   gap = history.years[entry.event] - history.years[entry.anchor]
   wanted = entry.gap.nearest(gap)
   if wanted > gap {
@@ -30,12 +30,12 @@ pub fn Need.of(history: History, at: Size) -> Need? {
 // if the canon contradicts the claim. `work` counts the claims that were looked at.
 pub data Nudge { moves: Map<Size, Years>?, work: Int }
 
-pub fn nudge(history: History, at: Size) -> Nudge {
-  require at < history.claims.size
+pub fn nudge(history: History, position: Size) -> Nudge {
+  require position < history.claims.size
 
-  claim if result.moves is none { not can_join(history.claims[at], history.claims) }
+  claim if result.moves is none { not can_join(history.claims[position], history.claims) }
 
-  need = Need.of(history, at) else return Nudge { moves: Map<Size, Years>(), work: 0 }
+  need = Need.of(history, position) else return Nudge { moves: Map<Size, Years>(), work: 0 }
   lack = need.years - (history.years[need.to] - history.years[need.from])
   var early = Side.new(need.from, :later), late = Side.new(need.to, :earlier)
   while early.give(lack) + late.give(lack) < lack {
@@ -97,8 +97,8 @@ fn Side.visit(edit self, history: History, other: Side, needed: Years) -> Bool {
   if next.slack != @slack(history, from, reached) { return false }
 
   @work += history.mentions[from].size
-  for at in history.mentions[from] {
-    entry = history.claims[at]
+  for position in history.mentions[from] {
+    entry = history.claims[position]
     if entry.status is not :canon { continue }
 
     step = entry.limit(from, @direction) else continue

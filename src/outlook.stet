@@ -29,8 +29,10 @@ pub fn Outlook.of(world: World, title: Str, trial: Trial) -> Outlook {
 fn shut_out(world: World, title: Str, trial: Trial) -> List<Size> {
   now = world.history
   var others = List<Size>()
-  for position, at in world.places {
-    if world.status(at) is :waiting and world.sources[at].story != title { others.push(position) }
+  for position, place in world.places {
+    if world.status(place) is :waiting and world.sources[place].story != title {
+      others.push(position)
+    }
   }
 
   // A chain that shuts a claim out has to enter the passing claims, and can only do that at an
@@ -48,8 +50,8 @@ fn shut_out(world: World, title: Str, trial: Trial) -> List<Size> {
 // The events that these claims name, in order of first mention.
 fn events_of(history: History, positions: [Size]) -> List<Size> {
   var events = Set<Size>()
-  for at in positions {
-    events.extend([history.claims[at].event, history.claims[at].anchor])
+  for position in positions {
+    events.extend([history.claims[position].event, history.claims[position].anchor])
   }
 
   events.keys()

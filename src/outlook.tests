@@ -5,7 +5,7 @@ fn check_outlook(world: World, title: Str) {
   trial = Trial.of(world, title)
   outlook = Outlook.of(world, title, trial)
   now = canon_of(world.history)
-  then = now + trial.passed.map(at => world.history.claims[at])
+  then = now + trial.passed.map(position => world.history.claims[position])
 
   var effects = List<Effect>(), new_events = List<Size>()
   for event in 1..world.events.size {

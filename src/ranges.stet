@@ -40,7 +40,10 @@ pub fn range_of(history: History, event: Size, anchor: Size) -> Range {
   require event < history.years.size and anchor < history.years.size
 
   claim is_exact(result.span, history.claims, event, anchor)
-  claim every at in result.earliest + result.latest { history.claims.get(at)?.status == :canon }
+  claim every position in result.earliest + result.latest {
+    history.claims.get(position)?.status == :canon
+  }
+
   claim result.earliest.is_empty() or end_of(history.claims, anchor, result.earliest) == event
   claim result.latest.is_empty() or end_of(history.claims, anchor, result.latest) == event
 

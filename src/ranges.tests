@@ -11,10 +11,12 @@ test "a range is the model's, and its chains are enough to set it" (
     take_step(edit history, step)
     range = range_of(history, event, anchor)
     expect range.span == model_span(canon_of(history), event, anchor)
-    expect (range.earliest + range.latest).all(at => history.claims[at].status is :canon)
+    expect (range.earliest + range.latest).all(
+      position => history.claims[position].status is :canon
+    )
 
-    earliest = range.earliest.map(at => history.claims[at])
-    latest = range.latest.map(at => history.claims[at])
+    earliest = range.earliest.map(position => history.claims[position])
+    latest = range.latest.map(position => history.claims[position])
     expect model_span(earliest, event, anchor).least == range.span.least
     expect model_span(latest, event, anchor).most == range.span.most
 

@@ -17,19 +17,19 @@ pub type Verdict =
 pub data Review { allowed: Span, verdict: Verdict }
 
 // A claim that's in the canon is reviewed as if it had been retracted.
-pub fn Review.of(history: History, at: Size) -> Review {
-  require at < history.claims.size
+pub fn Review.of(history: History, position: Size) -> Review {
+  require position < history.claims.size
 
-  claim is_right_review(result, history, at)
+  claim is_right_review(result, history, position)
 
-  entry = history.claims[at]
+  entry = history.claims[position]
   var trial = copy history
-  _ = trial.decide(at, :waiting)
+  _ = trial.decide(position, :waiting)
   spec rest = trial.claims
   allowed = range_of(trial, entry.event, entry.anchor).span
   without = dates_of_all(trial)
 
-  if trial.decide(at, :canon) is some(found) {
+  if trial.decide(position, :canon) is some(found) {
     return Review { allowed, verdict: :contradicts(Clash.new(trial.claims, found, allowed)) }
   }
 
@@ -69,21 +69,26 @@ pub fn effects_of(without: [Dates], within: [Dates]) -> List<Effect> {
 
 // The rest defines the words that the claims above are stated in.
 
-pub spec fn is_right_review(review: Review, history: History, at: Size) -> Bool {
-  entry = history.claims.get(at) else return false
-  rest = with_status(history.claims, at, :waiting)
+pub spec fn is_right_review(review: Review, history: History, position: Size) -> Bool {
+  entry = history.claims.get(position) else return false
+  rest = with_status(history.claims, position, :waiting)
   is_exact(review.allowed, rest, entry.event, entry.anchor) and match review.verdict {
     :follows => can_join(entry, rest) and is_implied(entry, rest)
     :fits(effects) => can_join(entry, rest)
       and not is_implied(entry, rest)
-      and are_effects(effects, history.years.size, rest, with_status(history.claims, at, :canon))
+      and are_effects(
+        effects,
+        history.years.size,
+        rest,
+        with_status(history.claims, position, :canon),
+      )
     :contradicts(clash) => clash.allowed == review.allowed and is_right_clash(clash, entry, rest)
   }
 }
 
-spec fn with_status(claims: [Claim], at: Size, status: Status) -> [Claim] {
-  entry = claims.get(at) else return claims
-  claims.with_item_at(at, Claim { ..entry, status })
+spec fn with_status(claims: [Claim], position: Size, status: Status) -> [Claim] {
+  entry = claims.get(position) else return claims
+  claims.with_item_at(position, Claim { ..entry, status })
 }
 
 // Every dating of the claim's events that fits the canon makes the claim true.

@@ -8,8 +8,8 @@ import ./steps { Step }
 fn check_steps(history: History, entry: Claim, steps: [Step]) {
   var used = List<Claim>()
   for step in steps {
-    expect history.claims[step.at].status is :canon
-    used.push(history.claims[step.at])
+    expect history.claims[step.position].status is :canon
+    used.push(history.claims[step.position])
     implied = model_span(used, step.event, step.anchor)
     expect step.span == Span { least: implied.least } or step.span == Span { most: implied.most }
   }
@@ -24,9 +24,11 @@ fn conclusion(step: Step) -> Claim {
 
 // Checks the review of every claim in the history.
 fn check_reviews(history: History) {
-  for at, entry in history.claims {
-    rest = (history.claims[..at] + history.claims[at + 1..]).filter(other => other.status is :canon)
-    review = Review.of(history, at)
+  for position, entry in history.claims {
+    rest = (history.claims[..position] + history.claims[position + 1..]).filter(
+      other => other.status is :canon
+    )
+    review = Review.of(history, position)
     expect review.allowed == model_span(rest, entry.event, entry.anchor)
     match review.verdict {
       :follows => expect model_limits(rest + [entry]) == model_limits(rest)
@@ -81,8 +83,8 @@ test "every review of a ring of claims agrees with the model" {
 
 test "a contradiction is explained a claim at a time" {
   steps = [
-    Step { at: 0, event: 1, anchor: calendar, span: Span { most: 2071 } },
-    Step { at: 1, event: 2, anchor: calendar, span: Span { most: 2051 } },
+    Step { position: 0, event: 1, anchor: calendar, span: Span { most: 2071 } },
+    Step { position: 1, event: 2, anchor: calendar, span: Span { most: 2051 } },
   ]
   expect Review.of(flood_history(), 2).verdict
     == :contradicts(Clash { allowed: Span { least: 2041, most: 2051 }, steps, missed_by: 9 })
@@ -95,9 +97,9 @@ test "a chain through the calendar is told in dates" {
   expect history.decide(3, :canon) is none
 
   steps = [
-    Step { at: 0, event: 1, anchor: calendar, span: Span { most: 2071 } },
-    Step { at: 1, event: 2, anchor: calendar, span: Span { most: 2051 } },
-    Step { at: 3, event: 3, anchor: calendar, span: Span { least: 2055 } },
+    Step { position: 0, event: 1, anchor: calendar, span: Span { most: 2071 } },
+    Step { position: 1, event: 2, anchor: calendar, span: Span { most: 2051 } },
+    Step { position: 3, event: 3, anchor: calendar, span: Span { least: 2055 } },
   ]
   allowed = Span { least: 4 }
   expect Review.of(history, 4)

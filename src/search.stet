@@ -37,7 +37,7 @@ pub fn Reach.of(history: History, source: Size, direction: Direction) -> Reach {
     reached = bounds[from] else panic("an event is only queued once it has a bound")
     if visit != visit_to(history, direction, from, reached.limit) { continue }
 
-    for done, at in history.mentions[from] {
+    for done, position in history.mentions[from] {
       invariant is_justified(bounds, history, source, direction) and bounds[from] == reached
       invariant every event in 0..bounds.size {
         event == from
@@ -49,7 +49,7 @@ pub fn Reach.of(history: History, source: Size, direction: Direction) -> Reach {
         is_followed(bounds, history.claims[earlier], from, direction)
       }
 
-      entry = history.claims[at]
+      entry = history.claims[position]
       if entry.status is not :canon { continue }
 
       step = entry.limit(from, direction) else continue
@@ -59,7 +59,7 @@ pub fn Reach.of(history: History, source: Size, direction: Direction) -> Reach {
 
       // The history's own years fit the canon, so no chain leads back to undercut the source.
       prove to != source
-      bounds[to] = Bound { limit, via: at }
+      bounds[to] = Bound { limit, via: position }
       prove is_sound(bounds, history.claims, source, direction)
       queue.push(visit_to(history, direction, to, limit), is_sooner)
     }
@@ -79,8 +79,8 @@ pub fn Reach.chain(self, history: History, event: Size) -> List<Size> {
   proved require is_right(self, history)
   proved require event < @bounds.size and @bounds[event] is not none
 
-  claim every at in result {
-    at < history.claims.size and history.claims[at].status is :canon
+  claim every position in result {
+    position < history.claims.size and history.claims[position].status is :canon
   }
 
   claim end_of(history.claims, @source, result) == event
@@ -94,7 +94,7 @@ pub fn Reach.chain(self, history: History, event: Size) -> List<Size> {
   }
 
   var chain = List<Size>(), current = event
-  while @bounds[current]?.via is some(at) {
+  while @bounds[current]?.via is some(position) {
     invariant current < @bounds.size and @bounds[current] is not none
     invariant end_of(history.claims, event, chain) == current
 
@@ -106,8 +106,8 @@ pub fn Reach.chain(self, history: History, event: Size) -> List<Size> {
       }
     }
 
-    chain.push(at)
-    current = history.claims[at].other(current)
+    chain.push(position)
+    current = history.claims[position].other(current)
   }
 
   proof can_reverse(history.claims, event, chain, current)
@@ -179,12 +179,12 @@ spec fn is_sound(bounds: [Bound?], claims: [Claim], source: Size, direction: Dir
 spec fn is_traced(bounds: [Bound?], claims: [Claim], source: Size, direction: Direction) -> Bool {
   every event in 0..bounds.size {
     if bounds[event] is some(bound) {
-      if bound.via is some(at) {
-        at < claims.size
-          and claims[at].status is :canon
-          and claims[at].mentions(event)
-          and bounds.get(claims[at].other(event)) is some(some(previous))
-          and step_of(claims[at], claims[at].other(event), direction) is some(step)
+      if bound.via is some(position) {
+        position < claims.size
+          and claims[position].status is :canon
+          and claims[position].mentions(event)
+          and bounds.get(claims[position].other(event)) is some(some(previous))
+          and step_of(claims[position], claims[position].other(event), direction) is some(step)
           and previous.limit + step <= bound.limit
       } else {
         event == source

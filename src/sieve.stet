@@ -22,10 +22,10 @@ const claims_per_sift = 16
 // contradicts it by a chain through one of these events.
 pub fn Sieve.of(history: History, positions: [Size], events: [Size]) -> Sieve {
   var sieve = Sieve {}
-  for at in positions {
-    match Need.of(history, at) {
-      some(need) => sieve.doubts.push((at, need))
-      none => sieve.fitting.push(at)
+  for position in positions {
+    match Need.of(history, position) {
+      some(need) => sieve.doubts.push((position, need))
+      none => sieve.fitting.push(position)
     }
   }
 
@@ -45,9 +45,9 @@ pub fn Sieve.of(history: History, positions: [Size], events: [Size]) -> Sieve {
 // chains, which is where sifting does best, so about as much work is given to each.
 pub fn Sieve.finish(edit self, history: History) {
   var work = 0
-  while @doubts.pop() is some((at, need)) {
-    tried = nudge(history, at)
-    if tried.moves is none { @clashing.push(at) } else { @fitting.push(at) }
+  while @doubts.pop() is some((position, need)) {
+    tried = nudge(history, position)
+    if tried.moves is none { @clashing.push(position) } else { @fitting.push(position) }
 
     work += tried.work
     if work > history.claims.size / 2 {
@@ -60,14 +60,14 @@ pub fn Sieve.finish(edit self, history: History) {
 fn Sieve.sift(edit self, history: History, event: Size) {
   earlier = Reach.of(history, event, :earlier)
   later = Reach.of(history, event, :later)
-  for (at, need) in replace(edit @doubts, []) {
+  for (position, need) in replace(edit @doubts, []) {
     if is_ruled_out(need, earlier, later) {
-      @clashing.push(at)
+      @clashing.push(position)
     } else if has_room(later, need.from, need.to, need.years)
         or has_room(earlier, need.to, need.from, need.years) {
-      @fitting.push(at)
+      @fitting.push(position)
     } else {
-      @doubts.push((at, need))
+      @doubts.push((position, need))
     }
   }
 }

@@ -4,7 +4,7 @@ import ./claims { Claim, Dating, Direction, Span, Years, calendar, covers, is_tr
 import ./search { is_within }
 
 // One link of an explanation: with the claim at `at`, `event` is within `span` of `anchor`.
-pub data Step { at: Size, event: Size, anchor: Size, span: Span }
+pub data Step { position: Size, event: Size, anchor: Size, span: Span }
 
 // Spells out a chain that limits how far in this direction its last event can be from `start`.
 //
@@ -15,9 +15,9 @@ pub fn explain(claims: [Claim], start: Size, chain: [Size], direction: Direction
 
   // The steps cite the chain's claims, and no others.
   claim result.size == chain.size
-  claim every step in result { chain.has(step.at) }
-  claim every at in chain {
-    any step in result { step.at == at }
+  claim every step in result { chain.has(step.position) }
+  claim every position in chain {
+    any step in result { step.position == position }
   }
 
   claim is_argument(result, claims)
@@ -35,13 +35,13 @@ fn follow(claims: [Claim], anchor: Size, chain: [Size], direction: Direction) ->
 
   claim result.size == chain.size
   claim every index, step in result {
-    step.at == chain[index] and end_of(claims, anchor, chain[..=index]) == step.event
+    step.position == chain[index] and end_of(claims, anchor, chain[..=index]) == step.event
   }
 
   claim is_argument(result, claims)
 
   var steps = List<Step>(), event = anchor, limit: Years = 0
-  for done, at in chain {
+  for done, position in chain {
     invariant steps.size == done and end_of(claims, anchor, chain[..done]) == event
     invariant is_argument(steps, claims)
     invariant every dating: Dating {
@@ -55,14 +55,15 @@ fn follow(claims: [Claim], anchor: Size, chain: [Size], direction: Direction) ->
     }
 
     proof can_cut(claims, anchor, chain, done + 1)
-    limit += claims[at].limit(event, direction) else panic("each claim in a chain sets a limit")
-    event = claims[at].other(event)
+    limit += claims[position].limit(event, direction)
+      else panic("each claim in a chain sets a limit")
+    event = claims[position].other(event)
     span = match direction {
       :earlier => Span { least: -limit }
       :later => Span { most: limit }
     }
 
-    steps.push(Step { at, event, anchor, span })
+    steps.push(Step { position, event, anchor, span })
   }
 
   steps
@@ -71,7 +72,9 @@ fn follow(claims: [Claim], anchor: Size, chain: [Size], direction: Direction) ->
 // Whether these years make true the claims that the first `count` steps cite.
 pub spec fn fits_steps(claims: [Claim], steps: [Step], count: Int, years: [Int]) -> Bool {
   every index, step in steps {
-    if index < count { step.at < claims.size and is_true(claims[step.at], years) }
+    if index < count {
+      step.position < claims.size and is_true(claims[step.position], years)
+    }
   }
 }
 

@@ -76,7 +76,7 @@ fn explanation(world: World, entry: Claim, clash: Clash) -> Text {
 
   text.add("\nIt can't be true along with the following:\n\n")
   for step in clash.steps {
-    at = world.places[step.at]
+    at = world.places[step.position]
     source = world.sources[at]
     note = if is_waiting(world, step) { " {waiting_link}" } else { "" }
     text.add("- #{at + 1} {escaped(source.wording)}{note} — *{escaped(source.story)}*\n")

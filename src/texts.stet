@@ -2,7 +2,7 @@
 // characters, and spaces at the ends.
 //
 // - Use `trimmed` to tell whether two titles, or the words of two decisions, are exactly the same.
-// - Use `appearance` to tell whether two titles look alike, or a box's words are blank or
+// - Use `appearance` to tell whether titles look alike, or a box's words are blank or
 //   unchanged.
 // - Use `folded` to search, as Find and --report do, and for the words of an event's name.
 import unicode

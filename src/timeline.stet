@@ -63,7 +63,7 @@ fn naming(history: History, event: Size, status: Status) -> List<Size> {
 
   claim are_sources(result, history.claims, event, status)
 
-  history.mentions[event].filter(at => history.claims[at].status == status)
+  history.mentions[event].filter(position => history.claims[position].status == status)
 }
 
 // Each entry has its exact years and all its sources, and no event that has a source is left out.
@@ -87,14 +87,14 @@ spec fn is_listed(event: Size, listed: [Entry]) -> Bool {
 
 // These are the positions of just the claims with this status that name the event.
 spec fn are_sources(positions: [Size], claims: [Claim], event: Size, status: Status) -> Bool {
-  (every at in positions { at < claims.size }) and every at, source in claims {
-    positions.has(at)
+  (every position in positions { position < claims.size }) and every position, source in claims {
+    positions.has(position)
       == (source.status == status and (source.event == event or source.anchor == event))
   }
 }
 
 // A line of the answer to "why then?".
-pub type Reason = heading(Text) | step(Step) | source(at: Size)
+pub type Reason = heading(Text) | step(Step) | source(position: Size)
 
 // The chains that set an event's years, and then the other claims that name it.
 pub fn reasons(history: History, entry: Entry) -> List<Reason> {
@@ -115,10 +115,12 @@ pub fn reasons(history: History, entry: Entry) -> List<Reason> {
     add_group(edit found, "Its latest year follows from", latest.map(step => Reason.step(step)))
   }
 
-  others = entry.canon.filter(at => entry.dates.earliest != at and entry.dates.latest != at)
+  others = entry.canon.filter(
+    position => entry.dates.earliest != position and entry.dates.latest != position
+  )
   title = if found.is_empty() { "In the canon" } else { "Also in the canon" }
-  add_group(edit found, title, others.map(at => Reason.source(at)))
-  add_group(edit found, "Legend has it", entry.legends.map(at => Reason.source(at)))
+  add_group(edit found, title, others.map(position => Reason.source(position)))
+  add_group(edit found, "Legend has it", entry.legends.map(position => Reason.source(position)))
   found
 }
 
@@ -136,24 +138,24 @@ pub fn markdown(world: World) -> Text {
 
     years = if section == :dated { "{phrases.dates(entry.dates.span)}: " } else { "" }
     text.add("- **{years}{escaped(world.events[entry.event])}**\n")
-    for at in entry.canon {
-      text.add("  - Claim {citation(world, at)}{role(entry.dates, at)}\n")
+    for position in entry.canon {
+      text.add("  - Claim {citation(world, position)}{role(entry.dates, position)}\n")
     }
 
-    for at in entry.legends { text.add("  - Legend {citation(world, at)}\n") }
+    for position in entry.legends { text.add("  - Legend {citation(world, position)}\n") }
   }
 
   text
 }
 
 fn citation(world: World, position: Size) -> Text {
-  at = world.places[position]
-  source = world.sources[at]
-  "{at + 1}: {escaped(source.wording)} — *{escaped(source.story)}*"
+  place = world.places[position]
+  source = world.sources[place]
+  "{place + 1}: {escaped(source.wording)} — *{escaped(source.story)}*"
 }
 
-fn role(dates: Dates, at: Size) -> Str {
-  match (dates.earliest == at, dates.latest == at) {
+fn role(dates: Dates, position: Size) -> Str {
+  match (dates.earliest == position, dates.latest == position) {
     (true, true) => " (sets the date)"
     (true, false) => " (sets the earliest year)"
     (false, true) => " (sets the latest year)"

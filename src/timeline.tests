@@ -72,8 +72,8 @@ fn steps_under(found: [Reason], title: Str) -> List<Step> {
 fn check_chain(history: History, steps: [Step], event: Size, years: Span) {
   var used = List<Claim>()
   for step in steps {
-    expect history.claims[step.at].status is :canon and step.anchor == calendar
-    used.push(history.claims[step.at])
+    expect history.claims[step.position].status is :canon and step.anchor == calendar
+    used.push(history.claims[step.position])
     implied = model_span(used, step.event, calendar)
     expect step.span.least == if years.least is none { none } else { implied.least }
     expect step.span.most == if years.most is none { none } else { implied.most }
@@ -99,10 +99,12 @@ test "an event's reasons lead to its years, and cite all its sources" (steps: Li
       check_chain(history, both, entry.event, years)
     }
 
-    for at, source in history.claims {
+    for position, source in history.claims {
       if not source.mentions(entry.event) { continue }
-      is_cited =
-        found.any(reason => reason == :source(at) or (reason is :step(step) and step.at == at))
+      is_cited = found.any(
+        reason => reason == :source(position)
+          or (reason is :step(step) and step.position == position)
+      )
       expect is_cited == (source.status is :canon | :legend)
     }
   }

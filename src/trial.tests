@@ -7,11 +7,14 @@ fn check_clash(clash: Clash, entry: Claim, accepted: [Claim], world: World, pass
   expect clash.missed_by == model_miss(accepted, entry)
 
   claims = world.history.claims
-  expect clash.steps.all(step => claims[step.at].status is :canon or passed.has(step.at))
-  expect clash.summary(world).contains("canon") == clash.steps.all(step => not passed.has(step.at))
+  expect clash.steps.all(
+    step => claims[step.position].status is :canon or passed.has(step.position)
+  )
+  expect clash.summary(world).contains("canon")
+    == clash.steps.all(step => not passed.has(step.position))
 
   // The chain accounts for the whole miss, and has no link to spare.
-  links = clash.steps.map(step => claims[step.at])
+  links = clash.steps.map(step => claims[step.position])
   expect clash.missed_by == model_miss(links, entry)
   for spared in 0..links.size {
     expect can_be_true(links[..spared] + links[spared + 1..] + [entry])
