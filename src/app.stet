@@ -27,10 +27,10 @@ pub data Notice { text: Text, is_warning: Bool = false }
 type Undo = decision(statuses: Frozen<Statuses>, is_on_story: Bool) | rename(Frozen<Rename>)
 
 // Whether the step changed the claim at this place.
-fn Undo.has(self, at: Size) -> Bool {
+fn Undo.has(self, place: Size) -> Bool {
   match self {
-    :decision(statuses, _) => statuses.has(at)
-    :rename(rename) => rename.has(at)
+    :decision(statuses, _) => statuses.has(place)
+    :rename(rename) => rename.has(place)
   }
 }
 
@@ -50,10 +50,10 @@ pub data RenameBox { name: Name, original: Text, typed: Text }
 
 // What the editor has picked in a chain. While that's a `link`, the chain has the focus. If a
 // change takes the link away, it's `lost`, so that x can't fall on whatever has come in its place.
-pub type Pick = nothing | link(at: Size, row: Size) | lost(reason: Text)
+pub type Pick = nothing | link(place: Size, row: Size) | lost(reason: Text)
 
 // The panel that reviews the claim at this place. It only keeps the focus while it keeps its `id`.
-pub data Details { at: Size = 0, id: Int = 0 }
+pub data Details { place: Size = 0, id: Int = 0 }
 
 pub data App {
   file: WorldFile,
@@ -91,8 +91,8 @@ pub fn App.is_box_open(self) -> Bool {
 // The places of the claims that a screen lists.
 pub fn App.rows(self, screen: Screen) -> List<Size> {
   var rows = List<Size>()
-  for at in 0..@findings.world.sources.size {
-    if screen_for(@findings.world.status(at)) == screen { rows.push(at) }
+  for place in 0..@findings.world.sources.size {
+    if screen_for(@findings.world.status(place)) == screen { rows.push(place) }
   }
 
   rows
@@ -101,7 +101,7 @@ pub fn App.rows(self, screen: Screen) -> List<Size> {
 // The row of the selected claim. If that has left the list, it's the next one's, or else the last.
 pub fn App.selected_row(self, rows: [Size]) -> Size {
   selected = @selected.get(@screen) else return 0
-  rows.find_where(at => at >= selected) else max(rows.size - 1, 0)
+  rows.find_where(place => place >= selected) else max(rows.size - 1, 0)
 }
 
 // The place of the claim that's being reviewed, if the screen has one.
@@ -118,9 +118,9 @@ pub fn App.selected_story(self, stories: [Story]) -> Size {
 }
 
 // Brings up a claim, on whichever screen has it.
-fn App.go_to(edit self, at: Size) {
-  @screen = screen_for(@findings.world.status(at))
-  @move_cursor(at)
+fn App.go_to(edit self, place: Size) {
+  @screen = screen_for(@findings.world.status(place))
+  @move_cursor(place)
 }
 
 fn App.move_cursor(edit self, to: Size) {
@@ -135,10 +135,10 @@ pub fn App.forget_lost_pick(edit self) {
 
 // Brings up a story's first problem in the queue, or else its first waiting claim.
 pub fn App.open_story(edit self, story: Story) {
-  at = @findings.trial(story.title).problems.first()
+  first = @findings.trial(story.title).problems.first()
     else story.places.first_where(place => @findings.world.status(place) is :waiting)
     else return @warn(nothing_waiting)
-  @go_to(at)
+  @go_to(first)
 }
 
 const nothing_waiting = "Nothing is waiting in this story."
@@ -171,10 +171,10 @@ fn App.row_text(self, row: Size) -> Text {
   }
 }
 
-pub fn App.decide(edit self, at: Size, status: Status) {
-  if status == @findings.world.status(at) { return }
-  if @take_step(Map.of_pairs([(at, status)]), is_on_story: false) {
-    @notice = Notice { text: "#{at + 1} {outcome(status)}." }
+pub fn App.decide(edit self, place: Size, status: Status) {
+  if status == @findings.world.status(place) { return }
+  if @take_step(Map.of_pairs([(place, status)]), is_on_story: false) {
+    @notice = Notice { text: "#{place + 1} {outcome(status)}." }
   }
 }
 
@@ -200,7 +200,7 @@ pub fn App.decide_story(edit self, title: Str, status: Status) {
 
 // Makes a change that one undo takes back. Returns whether it was made.
 fn App.take_step(edit self, statuses: Statuses, is_on_story: Bool) -> Bool {
-  before = Map.of(statuses.keys(), at => (at, @findings.world.status(at)))
+  before = Map.of(statuses.keys(), place => (place, @findings.world.status(place)))
   if not @set_statuses(statuses) { return false }
 
   @undos.push(:decision(Frozen.of(before), is_on_story))
@@ -216,7 +216,7 @@ pub fn App.undo(edit self) {
 }
 
 fn App.undo_decision(edit self, statuses: Statuses, is_on_story: Bool) {
-  changed = statuses.count((at, status) => @findings.world.status(at) != status)
+  changed = statuses.count((place, status) => @findings.world.status(place) != status)
   if not @set_statuses(statuses) { return }
 
   _ = @undos.pop()
@@ -245,7 +245,7 @@ fn App.undo_rename(edit self, rename: Rename) {
   if not @commit(world) { return }
 
   _ = @undos.pop()
-  if @pick is :link(at, _) { @move_pick(at) }
+  if @pick is :link(place, _) { @move_pick(place) }
   if @selected.get(:timeline) is some(event) {
     @selected[:timeline] = follow_event(@findings.world, earlier, event, rename) else event
   }
@@ -268,8 +268,8 @@ pub fn App.start_claim(edit self) {
 // another's title looks the same.
 fn App.story_to_fill_in(self) -> Text {
   world = @findings.world
-  at = if @screen is :stories { @selected.get(:stories) } else { @selected_claim() }
-  if at is some(place)
+  selected = if @screen is :stories { @selected.get(:stories) } else { @selected_claim() }
+  if selected is some(place)
       and world.sources.get(place) is some(source)
       and world.has_look_alike(source.story) {
     source.story
@@ -278,9 +278,9 @@ fn App.story_to_fill_in(self) -> Text {
   }
 }
 
-pub fn App.start_rewording(edit self, at: Size) {
-  source = @findings.world.sources[at]
-  @form = Form { story: source.story, wording: source.wording, replaces: (at, source) }
+pub fn App.start_rewording(edit self, place: Size) {
+  source = @findings.world.sources[place]
+  @form = Form { story: source.story, wording: source.wording, replaces: (place, source) }
 }
 
 // The form stays open if its claim can't be taken, so that nothing typed is lost.
@@ -293,13 +293,13 @@ pub fn App.submit_form(edit self) {
 
   world = @findings.world
   if appearance(form.story).is_empty() { return @warn("Say which story the claim is from.") }
-  if form.replaces is some((at, source))
-      and not (world.sources.get(at) == source and world.status(at) is :waiting) {
+  if form.replaces is some((place, source))
+      and not (world.sources.get(place) == source and world.status(place) is :waiting) {
     return @warn("That claim has changed in the file since you began.")
   }
 
-  (place, changed) = match form.replaces {
-    some((at, _)) => (at, world.with_wording(at, form.wording))
+  (saved_place, changed) = match form.replaces {
+    some((place, _)) => (place, world.with_wording(place, form.wording))
     none => {
       title = if form.story == form.filled_story { form.story } else { world.title_for(form.story) }
       (world.sources.size, world.with_claim(title, form.wording))
@@ -312,9 +312,9 @@ pub fn App.submit_form(edit self) {
   @follow_cursors(world)
 
   // An undo mustn't restore a decision that was made about other words, or overwrite these.
-  @undos.retain(undo => not undo.has(place))
+  @undos.retain(undo => not undo.has(saved_place))
   @form = none
-  @go_to(place)
+  @go_to(saved_place)
 }
 
 pub fn App.start_renaming(edit self, event: Size) {
@@ -362,11 +362,11 @@ pub fn App.submit_rename(edit self) {
 // A conflict's numbers all come first, as there may not be room for all its claims' words.
 fn explanation(world: World, obstacle: Obstacle) -> Text {
   "Nothing was changed: " + match obstacle {
-    :misread(at, :same_event) => "#{at + 1} names both events, and would date one by itself."
-    :misread(at, problem) => "#{at + 1} couldn't then be read: {problem.message()}."
+    :misread(place, :same_event) => "#{place + 1} names both events, and would date one by itself."
+    :misread(place, problem) => "#{place + 1} couldn't then be read: {problem.message()}."
     :conflict(places) => {
-      numbers = places.map(at => "#{at + 1}").join(", ")
-      cited = places.map(at => "\n#{at + 1} {world.sources[at].wording}").join("")
+      numbers = places.map(place => "#{place + 1}").join(", ")
+      cited = places.map(place => "\n#{place + 1} {world.sources[place].wording}").join("")
       "making two events one would contradict the canon. "
         + "These {places.size} claims couldn't all be true: {numbers}.{cited}"
     }
@@ -403,7 +403,7 @@ fn App.set_statuses(edit self, statuses: Statuses) -> Bool {
   claim if WorldFile.save never called { not can_decide(old @findings.world.value, statuses) }
 
   world = @findings.world.with_statuses(statuses) catch refused {
-    number = "#{refused.at + 1}"
+    number = "#{refused.place + 1}"
     @warn(match refused.refusal {
       :unreadable(reason) => "{number} can't be read: {reason}."
       :contradicted if statuses.size == 1 =>
@@ -465,7 +465,7 @@ pub fn App.reload(edit self) {
   earlier = @findings.world
   @findings = Findings.new(changed else return)
   @follow_cursors(earlier)
-  if @pick is :link(at, _) { @move_pick(@findings.world.find_same_claim(earlier, at)) }
+  if @pick is :link(place, _) { @move_pick(@findings.world.find_same_claim(earlier, place)) }
 
   // Places may have shifted, so an undo could hit the wrong claim.
   @undos.clear()
@@ -484,33 +484,33 @@ pub fn App.reload(edit self) {
 fn App.follow_cursors(edit self, earlier: World) {
   world = @findings.world
   for screen in Screen.all {
-    at = @selected.get(screen) else continue
+    selected = @selected.get(screen) else continue
     found = match screen {
-      :queue | :decided => world.find_claim(earlier, at)
-      :timeline => world.find_event(earlier, at)
-      :stories => world.find_story(earlier, at)
+      :queue | :decided => world.find_claim(earlier, selected)
+      :timeline => world.find_event(earlier, selected)
+      :stories => world.find_story(earlier, selected)
     }
 
-    @selected[screen] = found else at
+    @selected[screen] = found else selected
   }
 }
 
-// Keeps the pick and the focus on their claim after a change. `place` is where that claim is now.
-fn App.move_pick(edit self, place: Size?) {
-  if place is some(at)
+// Keeps the pick and the focus on their claim after a change. `found` is where that claim is now.
+fn App.move_pick(edit self, found: Size?) {
+  if found is some(place)
       and @selected_claim() is some(viewed)
-      and @chain_against(viewed).find(at) is some(row) {
-    @pick = :link(at, row)
-    @details.at = viewed
+      and @chain_against(viewed).find(place) is some(row) {
+    @pick = :link(place, row)
+    @details.place = viewed
   } else {
-    @pick = :lost(if place is none { "has been reworded or removed" } else { "has left the chain" })
+    @pick = :lost(if found is none { "has been reworded or removed" } else { "has left the chain" })
     @details.id += 1
   }
 }
 
 // The places of the claims in the chain that contradicts this one, if any does.
-fn App.chain_against(edit self, at: Size) -> List<Size> {
-  :understood(position) = @findings.world.readings[at] else return []
+fn App.chain_against(edit self, place: Size) -> List<Size> {
+  :understood(position) = @findings.world.readings[place] else return []
   review = @findings.review(position)
   :contradicts(clash) = review.verdict else return []
   clash.steps.map(step => @findings.world.places[step.position])

@@ -10,13 +10,17 @@ import ./styles { allowed, bad, doubtful, good, legendary, muted }
 import ./world { World }
 
 // The number, wording and story of the claim at this place.
-pub fn cite(world: World, at: Size, wraps: Bool = true) {
-  cite_with(world, at, Run { text: " — {world.sources[at].story}", style: muted }, wraps)
+pub fn cite(world: World, place: Size, wraps: Bool = true) {
+  cite_with(world, place, Run { text: " — {world.sources[place].story}", style: muted }, wraps)
 }
 
-fn cite_with(world: World, at: Size, origin: Run, wraps: Bool = true) {
+fn cite_with(world: World, place: Size, origin: Run, wraps: Bool = true) {
   ui.styled_text(
-    [Run { text: "#{at + 1} ", style: muted }, Run { text: world.sources[at].wording }, origin],
+    [
+      Run { text: "#{place + 1} ", style: muted },
+      Run { text: world.sources[place].wording },
+      origin,
+    ],
     wraps: wraps,
     width: :fill,
   )
@@ -38,18 +42,18 @@ pub fn chain(edit app: App, steps: [Step]) {
   world = app.findings.world
   var row = if app.pick is :link(_, picked) { picked } else { 0 }
   row = ui.list("chain", steps.size, row, index => step_rows(world, steps[index]))
-  at = world.places[steps[row].position]
-  if ui.has_focus("chain") { app.pick = :link(at, row) }
-  if ui.is_pressed(:char('x'), help: "retract this claim") { app.decide(at, :waiting) }
+  place = world.places[steps[row].position]
+  if ui.has_focus("chain") { app.pick = :link(place, row) }
+  if ui.is_pressed(:char('x'), help: "retract this claim") { app.decide(place, :waiting) }
 }
 
 // A claim of a chain, and what it lets us conclude.
 pub fn step_rows(world: World, step: Step) {
-  at = world.places[step.position]
+  place = world.places[step.position]
   if is_waiting(world, step) {
-    cite_with(world, at, Run { text: " {waiting_link}", style: doubtful })
+    cite_with(world, place, Run { text: " {waiting_link}", style: doubtful })
   } else {
-    cite(world, at)
+    cite(world, place)
   }
 
   conclusion = phrases.when(step.span, step.anchor, world.events)

@@ -38,33 +38,36 @@ pub fn show(edit app: App, list_height: ui.Length) {
     row = ui.list("claims", rows.size, row, index => claim_row(edit app, rows[index]))
   })
 
-  at = rows[row]
-  app.selected[app.screen] = at
+  place = rows[row]
+  app.selected[app.screen] = place
   if row != selected { app.forget_lost_pick() }
-  if at != app.details.at { app.details = Details { at, id: app.details.id + 1 } }
-  ui.component("details {app.details.id}", () => details(edit app, at))
+  if place != app.details.place { app.details = Details { place, id: app.details.id + 1 } }
+  ui.component("details {app.details.id}", () => details(edit app, place))
 
   // In a chain, these keys would seem to be about the highlighted link.
-  if not ui.has_focus("chain") { decision_keys(edit app, at) }
+  if not ui.has_focus("chain") { decision_keys(edit app, place) }
 }
 
-fn decision_keys(edit app: App, at: Size) {
-  if ui.is_pressed(:char('a'), help: "admit") { app.decide(at, :canon) }
-  if ui.is_pressed(:char('r'), help: "reject") { app.decide(at, :rejected) }
-  if ui.is_pressed(:char('l'), help: "legend") { app.decide(at, :legend) }
-  if app.screen is :queue and ui.is_pressed(:char('e'), help: "reword") { app.start_rewording(at) }
+fn decision_keys(edit app: App, place: Size) {
+  if ui.is_pressed(:char('a'), help: "admit") { app.decide(place, :canon) }
+  if ui.is_pressed(:char('r'), help: "reject") { app.decide(place, :rejected) }
+  if ui.is_pressed(:char('l'), help: "legend") { app.decide(place, :legend) }
+  if app.screen is :queue and ui.is_pressed(:char('e'), help: "reword") {
+    app.start_rewording(place)
+  }
+
   if app.screen is :decided and ui.is_pressed(:char('x'), help: "retract") {
-    app.decide(at, :waiting)
+    app.decide(place, :waiting)
   }
 }
 
-fn claim_row(edit app: App, at: Size) {
-  status = app.findings.world.status(at)
+fn claim_row(edit app: App, place: Size) {
+  status = app.findings.world.status(place)
   ui.row(gap: 1, () => {
     if status is not :waiting {
       citations.status_label(status)
     } else {
-      match app.findings.world.readings[at] {
+      match app.findings.world.readings[place] {
         :unreadable(_, _) => ui.label(" ?", style: doubtful)
         :understood(position) => if app.findings.is_contradicted(position) {
           ui.label(" ✗", style: bad)
@@ -74,16 +77,16 @@ fn claim_row(edit app: App, at: Size) {
       }
     }
 
-    citations.cite(app.findings.world, at, wraps: false)
+    citations.cite(app.findings.world, place, wraps: false)
   })
 }
 
-fn details(edit app: App, at: Size) {
+fn details(edit app: App, place: Size) {
   world = app.findings.world
-  title = "#{at + 1} · {world.sources[at].story}"
+  title = "#{place + 1} · {world.sources[place].story}"
   ui.panel(title, width: :fill, height: :fill, padding: (1, 0), () => {
-    wording = world.sources[at].wording
-    match world.readings[at] {
+    wording = world.sources[place].wording
+    match world.readings[place] {
       :understood(position) => {
         ui.text(wording, style: strong)
         findings_on(edit app, position)

@@ -19,8 +19,8 @@ pub fn Changes.add(edit self, earlier: World, later: World) {
 
 fn decisions_in(world: World) -> List<Decision> {
   var decisions = List<Decision>()
-  for at, source in world.sources {
-    status = world.status(at)
+  for place, source in world.sources {
+    status = world.status(place)
     if status is :waiting { continue }
     decisions.push(Decision { wording: trimmed(source.wording), status })
   }

@@ -18,7 +18,7 @@ const max_reading_rows = 12
 pub fn show(edit app: App) {
   var form = copy app.form else return
   var is_submitted = false, is_canceled = false
-  title = if form.replaces is some((at, _)) { "Reword #{at + 1}" } else { "New claim" }
+  title = if form.replaces is some((place, _)) { "Reword #{place + 1}" } else { "New claim" }
   ui.dialog("form", title, width: :fixed(76), () => {
     ui.autofocus(if form.starts_at_story { "story" } else { "wording" })
     if form.replaces is none {

@@ -35,7 +35,7 @@ pub fn renamed(world: World, event: Size, typed: Str) -> (World, Rename) fails O
 
   claim if succeeds {
     differs_only_in(result.0, world, result.1.keys())
-      and every at, change in result.1 { result.0.sources.get(at)?.wording == change.after }
+      and every place, change in result.1 { result.0.sources.get(place)?.wording == change.after }
   }
 
   // Ranges and verdicts are exact for the history's claims, and those stay as they are.
@@ -46,12 +46,12 @@ pub fn renamed(world: World, event: Size, typed: Str) -> (World, Rename) fails O
   spelling = spelling_of(typed)
   rename = plan(world, event, spelling)
   var phrasings = Phrasings()
-  for at, change in rename {
+  for place, change in rename {
     invariant every each: Size {
       phrasings.get(each)?.wording == if _rest.has(each) { none } else { rename.get(each)?.after }
     }
 
-    phrasings[at] = world.phrasing(at, change.after)
+    phrasings[place] = world.phrasing(place, change.after)
   }
 
   later = world.with_phrasings(phrasings)
@@ -68,8 +68,9 @@ pub fn renamed(world: World, event: Size, typed: Str) -> (World, Rename) fails O
 fn plan(world: World, event: Size, spelling: Str) -> Rename fails Obstacle {
   // No other claim is touched, and the undo has each one's old words.
   claim if succeeds {
-    every at, change in result {
-      is_named_at(event, world, at) and world.sources.get(at)?.wording == change.before.wording
+    every place, change in result {
+      is_named_at(event, world, place)
+        and world.sources.get(place)?.wording == change.before.wording
     }
   }
 
@@ -77,9 +78,9 @@ fn plan(world: World, event: Size, spelling: Str) -> Rename fails Obstacle {
   claim if succeeds {
     every position, entry in world.history.claims {
       if entry.event == event or entry.anchor == event {
-        at = world.places[position]
-        reworded(world, at, role_of(event, entry), spelling) returns wording
-          and (result.get(at)?.after else world.sources[at].wording) == wording
+        place = world.places[position]
+        reworded(world, place, role_of(event, entry), spelling) returns wording
+          and (result.get(place)?.after else world.sources[place].wording) == wording
       }
     }
   }
@@ -87,29 +88,29 @@ fn plan(world: World, event: Size, spelling: Str) -> Rename fails Obstacle {
   var rename = Rename()
   for position, entry in world.history.claims {
     invariant every each, other in world.history.claims {
-      place = world.places[each]
+      other_place = world.places[each]
       if each < position and other.mentions(event) {
-        reworded(world, place, role_of(event, other), spelling) returns wording
-          and (rename.get(place)?.after else world.sources[place].wording) == wording
+        reworded(world, other_place, role_of(event, other), spelling) returns wording
+          and (rename.get(other_place)?.after else world.sources[other_place].wording) == wording
       } else {
-        not rename.has(place)
+        not rename.has(other_place)
       }
     }
 
     if not entry.mentions(event) { continue }
 
-    (at, role) = (world.places[position], role_of(event, entry))
-    (before, after) = (world.sources[at].wording, reworded(world, at, role, spelling))
+    (place, role) = (world.places[position], role_of(event, entry))
+    (before, after) = (world.sources[place].wording, reworded(world, place, role, spelling))
     if after != before {
-      rename[at] = Change { role, before: world.phrasing(at, before), after }
+      rename[place] = Change { role, before: world.phrasing(place, before), after }
     }
   }
 
   rename
 }
 
-spec fn is_named_at(event: Size, world: World, at: Size) -> Bool {
-  world.readings.get(at) is some(:understood(position))
+spec fn is_named_at(event: Size, world: World, place: Size) -> Bool {
+  world.readings.get(place) is some(:understood(position))
     and world.history.claims.get(position) is some(entry)
     and (entry.event == event or entry.anchor == event)
 }
@@ -120,15 +121,15 @@ fn spelling_of(typed: Str) -> Text { on_one_line(unicode.trim(typed)) }
 pub fn undone(world: World, rename: Rename) -> World fails Obstacle {
   // Nothing else changes, and a claim that's as the rename left it gets its old words back.
   claim if succeeds {
-    differs_only_in(result, world, rename.keys()) and every at, change in rename {
-      if world.sources.get(at)?.wording == change.after {
-        result.sources.get(at)?.wording == change.before.wording
+    differs_only_in(result, world, rename.keys()) and every place, change in rename {
+      if world.sources.get(place)?.wording == change.after {
+        result.sources.get(place)?.wording == change.before.wording
       }
     }
   }
 
   var phrasings = Phrasings()
-  for at, change in rename {
+  for place, change in rename {
     invariant every each, _ in phrasings { rename.has(each) }
     invariant every each, made in rename {
       if not _rest.has(each) and world.sources.get(each)?.wording == made.after {
@@ -136,15 +137,15 @@ pub fn undone(world: World, rename: Rename) -> World fails Obstacle {
       }
     }
 
-    phrasings[at] = if world.sources[at].wording == change.after {
+    phrasings[place] = if world.sources[place].wording == change.after {
       change.before
     } else {
       // A later rename changed this claim too, and was then forgotten. Its work has to stay.
       spelling = spelling_in(change.before.wording, change.role) catch e {
-        fail Obstacle.misread(at, e)
+        fail Obstacle.misread(place, e)
       }
 
-      world.phrasing(at, reworded(world, at, change.role, spelling))
+      world.phrasing(place, reworded(world, place, change.role, spelling))
     }
   }
 
@@ -161,14 +162,16 @@ fn role_of(event: Size, entry: Claim) -> Role {
   if entry.event == event { :event } else { :anchor }
 }
 
-fn reworded(world: World, at: Size, role: Role, spelling: Str) -> Text fails Obstacle {
-  respelled(world.sources[at].wording, role, spelling) catch e { fail Obstacle.misread(at, e) }
+fn reworded(world: World, place: Size, role: Role, spelling: Str) -> Text fails Obstacle {
+  respelled(world.sources[place].wording, role, spelling) catch e {
+    fail Obstacle.misread(place, e)
+  }
 }
 
 // Finds an event of the world as it was before this rename was made, or undone.
 pub fn follow_event(world: World, earlier: World, event: Size, rename: Rename) -> Size? {
-  for at, _ in rename {
-    :understood(position) = world.readings[at] else continue
+  for place, _ in rename {
+    :understood(position) = world.readings[place] else continue
     (before, after) = (earlier.history.claims[position], world.history.claims[position])
     if before.event == event { return after.event }
     if before.anchor == event { return after.anchor }

@@ -15,7 +15,7 @@ fn rename(world: World, name: Str, spelling: Str) -> (World, List<Size>) {
 
 test "every claim that names the event changes, whatever its status or story" {
   (world, changed) = rename(World.read(lagos), "The Great Flood", "The Deluge")
-  expect changed.map(at => at + 1) == [1, 2, 3, 4, 5, 8, 14]
+  expect changed.map(place => place + 1) == [1, 2, 3, 4, 5, 8, 14]
   expect world.text()
     == lagos.replace("The Great Flood", "The Deluge").replace("the Great Flood", "The Deluge")
 
@@ -33,7 +33,7 @@ test "headings, notes, doubtful sentences and longer names are left alone" {
 
 test "capitals alone are a rename, and a claim that has them already isn't changed" {
   (world, changed) = rename(World.read(lagos), "the last danfo run", "The Last Danfo Run")
-  expect changed.map(at => at + 1) == [9, 11] and world.events.has("The Last Danfo Run")
+  expect changed.map(place => place + 1) == [9, 11] and world.events.has("The Last Danfo Run")
   expect world.sources[8].story == "The Last Danfo, by Folake Adeyemi"
   expect rename(World.read(lagos), "The Great Flood", "the Great Flood").1 == [0]
 }
@@ -106,8 +106,8 @@ test "the claims that keep two events apart are in the canon, and really would c
   event = world.event_named(parse_name(name)) else return
   _ = renamed(world, event, other) catch obstacle {
     :conflict(places) = obstacle else return
-    expect places.all(at => world.status(at) is :canon)
-    blamed = places.map(at => "[canon] {world.sources[at].wording}\n").join("")
+    expect places.all(place => world.status(place) is :canon)
+    blamed = places.map(place => "[canon] {world.sources[place].wording}\n").join("")
     expect World.read(blamed.replace(name, other)) fails BadLine { .. }
     return
   }

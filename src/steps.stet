@@ -3,7 +3,7 @@ import ./chains { can_cut, can_reverse, end_of }
 import ./claims { Claim, Dating, Direction, Span, Years, calendar, covers, is_true }
 import ./search { is_within }
 
-// One link of an explanation: with the claim at `at`, `event` is within `span` of `anchor`.
+// One link of an explanation: with the claim at `position`, `event` is within `span` of `anchor`.
 pub data Step { position: Size, event: Size, anchor: Size, span: Span }
 
 // Spells out a chain that limits how far in this direction its last event can be from `start`.

@@ -6,13 +6,13 @@ import ./world { Statuses, World, waits }
 pub data Story { title: Text, places: List<Size> } where not places.is_empty()
 
 pub fn Story.count(self, world: World, status: Status) -> Size {
-  @places.count(at => world.status(at) == status)
+  @places.count(place => world.status(place) == status)
 }
 
 // Those with waiting claims come first, and each group is ordered by first claim.
 pub fn stories_in(world: World) -> List<Story> {
   var places = Map<Text, List<Size>>()
-  for at, source in world.sources { places.get_or_insert(source.story, []).push(at) }
+  for place, source in world.sources { places.get_or_insert(source.story, []).push(place) }
 
   stories = places.map((title, own) => Story { title, places: own })
   stories.filter(story => story.count(world, :waiting) > 0)
@@ -26,7 +26,7 @@ pub fn changes_for(world: World, title: Str, status: Status) -> Statuses {
 
   var statuses = Statuses()
   own = world.claims_of(title)
-  for done, at in own {
+  for done, place in own {
     invariant every each: Size {
       if own[..done].has(each) and waits(world, each) != (status is :waiting) {
         statuses.get(each) == status
@@ -35,17 +35,17 @@ pub fn changes_for(world: World, title: Str, status: Status) -> Statuses {
       }
     }
 
-    if (world.status(at) is :waiting) != (status is :waiting) { statuses[at] = status }
+    if (world.status(place) is :waiting) != (status is :waiting) { statuses[place] = status }
   }
 
   statuses
 }
 
 pub spec fn are_changes_for(statuses: Statuses, world: World, title: Str, status: Status) -> Bool {
-  every at: Size {
-    is_meant = world.sources.get(at)?.story == title
-      and if status is :waiting { not waits(world, at) } else { waits(world, at) }
-    if is_meant { statuses.get(at) == status } else { not statuses.has(at) }
+  every place: Size {
+    is_meant = world.sources.get(place)?.story == title
+      and if status is :waiting { not waits(world, place) } else { waits(world, place) }
+    if is_meant { statuses.get(place) == status } else { not statuses.has(place) }
   }
 }
 

@@ -23,17 +23,17 @@ pub fn markdown(world: World, title: Str) -> Text {
   heading = escaped_heading(title)
   var text = "# {heading}\n\n**Verdict:** {verdict(trial.mark(world))}\n\n{introduction}\n"
   problems = Set.of(trial.problems)
-  for at in world.claims_of(title) {
-    status = world.status(at)
-    text.add("\n## #{at + 1}: {status.name}\n\n“{escaped(world.sources[at].wording)}”\n\n")
+  for place in world.claims_of(title) {
+    status = world.status(place)
+    text.add("\n## #{place + 1}: {status.name}\n\n“{escaped(world.sources[place].wording)}”\n\n")
     text.add("{meaning(status)}")
-    text.add(match world.readings[at] {
+    text.add(match world.readings[place] {
       :unreadable(reason, _) => " It can't be read: {escaped(reason)}.\n"
       :understood(position) => {
         entry = world.history.claims[position]
         match status {
           :canon => "\n"
-          :waiting if problems.has(at) => explanation(world, entry, trial.clash(position))
+          :waiting if problems.has(place) => explanation(world, entry, trial.clash(position))
           :waiting => " It passes: it fits the canon and the claims that passed before it.\n"
           :legend | :rejected => match Clash.of(world.history, position) {
             some(clash) => explanation(world, entry, clash)
@@ -76,10 +76,10 @@ fn explanation(world: World, entry: Claim, clash: Clash) -> Text {
 
   text.add("\nIt can't be true along with the following:\n\n")
   for step in clash.steps {
-    at = world.places[step.position]
-    source = world.sources[at]
+    place = world.places[step.position]
+    source = world.sources[place]
     note = if is_waiting(world, step) { " {waiting_link}" } else { "" }
-    text.add("- #{at + 1} {escaped(source.wording)}{note} — *{escaped(source.story)}*\n")
+    text.add("- #{place + 1} {escaped(source.wording)}{note} — *{escaped(source.story)}*\n")
     conclusion = phrases.when(step.span, step.anchor, world.events)
     text.add("  - So for “{escaped(world.events[step.event])}”: {escaped(conclusion)}\n")
   }

@@ -66,8 +66,8 @@ fn counts(world: World, story: Story) -> Text {
 type Item =
   | heading(Text, Style)
   | rule
-  | gist(at: Size)
-  | problem(at: Size)
+  | gist(place: Size)
+  | problem(place: Size)
   | effect(Effect)
   | new_event(Size)
   | shut_out(position: Size)
@@ -84,8 +84,8 @@ fn details(edit app: App, story: Story) {
     ui.scroll_list("trial", items.size, index => match items[index] {
       :heading(text, style) => ui.text(text, style: style)
       :rule => ui.separator()
-      :gist(at) => gist(edit app, at)
-      :problem(at) => problem(edit app, at)
+      :gist(place) => gist(edit app, place)
+      :problem(place) => problem(edit app, place)
       :effect(effect) => claim_view.effect_row(world, effect)
       :new_event(event) => ui.text("“{world.events[event]}”", style: muted)
       :shut_out(position) => citations.cite(world, world.places[position])
@@ -104,8 +104,8 @@ fn trial_items(trial: Trial) -> List<Item> {
   var items: List<Item> = [:heading("{count} in its {waiting} (Tab to scroll):", strong)]
 
   // One chain can fill the panel, so several problems are first given a row each.
-  if trial.problems.size > 1 { items.extend(trial.problems.map(at => Item.gist(at))) }
-  items + trial.problems.map(at => Item.problem(at))
+  if trial.problems.size > 1 { items.extend(trial.problems.map(place => Item.gist(place))) }
+  items + trial.problems.map(place => Item.problem(place))
 }
 
 fn outlook_items(outlook: Outlook, passed: Size) -> List<Item> {
@@ -136,34 +136,34 @@ fn outlook_items(outlook: Outlook, passed: Size) -> List<Item> {
   items
 }
 
-fn gist(edit app: App, at: Size) {
+fn gist(edit app: App, place: Size) {
   world = app.findings.world
-  wording = world.sources[at].wording
-  match world.readings[at] {
-    :unreadable(_, _) => ui.label("? #{at + 1} can't be read: {wording}", style: doubtful)
+  wording = world.sources[place].wording
+  match world.readings[place] {
+    :unreadable(_, _) => ui.label("? #{place + 1} can't be read: {wording}", style: doubtful)
     :understood(position) => {
       miss = phrases.years(app.findings.clash(position).missed_by)
-      ui.label("✗ #{at + 1} misses by {miss}: {wording}", style: bad)
+      ui.label("✗ #{place + 1} misses by {miss}: {wording}", style: bad)
     }
   }
 }
 
-fn problem(edit app: App, at: Size) {
+fn problem(edit app: App, place: Size) {
   world = app.findings.world
   ui.separator()
 
   // It may be a whole paragraph, so it's cut short to leave room for the reason.
   ui.column(height: :at_most(5), () => {
-    ui.text("#{at + 1} {world.sources[at].wording}", style: strong)
+    ui.text("#{place + 1} {world.sources[place].wording}", style: strong)
   })
 
-  match world.readings[at] {
+  match world.readings[place] {
     :unreadable(reason, _) => ui.text("? It can't be read: {reason}.", style: doubtful)
     :understood(position) => {
       clash = app.findings.clash(position)
       claim_view.comparison(world, world.history.claims[position], clash.allowed)
       ui.text("✗ {clash.summary(world)}:", style: bad)
-      links(world, at, clash.steps)
+      links(world, place, clash.steps)
     }
   }
 }
@@ -171,7 +171,7 @@ fn problem(edit app: App, at: Size) {
 // An item is laid out whole for every frame, so a longer chain than this scrolls by itself.
 const max_unfolded_links = 200
 
-fn links(world: World, at: Size, steps: [Step]) {
+fn links(world: World, place: Size, steps: [Step]) {
   if steps.size <= max_unfolded_links {
     for step in steps { citations.step_rows(world, step) }
     return
@@ -179,7 +179,7 @@ fn links(world: World, at: Size, steps: [Step]) {
 
   ui.text("(Tab again to scroll through this long chain.)", style: muted)
   ui.scroll_list(
-    "links of {at}",
+    "links of {place}",
     steps.size,
     height: :fixed(6),
     index => citations.step_rows(world, steps[index]),

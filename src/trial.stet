@@ -14,7 +14,7 @@ pub fn Trial.of(world: World, title: Str) -> Trial {
 
   var history = copy world.history, passed = List<Size>(), problems = List<Size>()
   own = world.claims_of(title)
-  for done, at in own {
+  for done, place in own {
     invariant is_tried_canon(history.claims, world, title)
     invariant (passed.is_empty() and problems.is_empty())
       == every earlier in own[..done] { not waits(world, earlier) }
@@ -29,14 +29,14 @@ pub fn Trial.of(world: World, title: Str) -> Trial {
       not can_admit(world, title)
     }
 
-    if world.status(at) is not :waiting { continue }
+    if world.status(place) is not :waiting { continue }
 
-    if world.readings[at] is :understood(position)
+    if world.readings[place] is :understood(position)
         and history.ease(position)
         and history.decide(position, :canon) is none {
       passed.push(position)
     } else {
-      problems.push(at)
+      problems.push(place)
     }
   }
 
@@ -58,7 +58,7 @@ pub fn Trial.clash(self, position: Size) -> Clash {
 pub type Mark = nothing_waiting | passes | unreadable | clashes
 
 pub fn Trial.mark(self, world: World) -> Mark {
-  if @problems.any(at => world.readings[at] is :understood(_)) { return :clashes }
+  if @problems.any(place => world.readings[place] is :understood(_)) { return :clashes }
   if not @problems.is_empty() { return :unreadable }
   if @passed.is_empty() { :nothing_waiting } else { :passes }
 }
@@ -76,7 +76,7 @@ pub spec fn is_right_story_mark(mark: Mark, world: World, title: Str) -> Bool {
 }
 
 spec fn is_all_decided(world: World, title: Str) -> Bool {
-  every at, source in world.sources { source.story != title or not waits(world, at) }
+  every place, source in world.sources { source.story != title or not waits(world, place) }
 }
 
 // The story's waiting claims can all be read, and be true together with the canon.
@@ -85,9 +85,9 @@ spec fn can_admit(world: World, title: Str) -> Bool {
 }
 
 spec fn fits_story(world: World, title: Str, years: [Int]) -> Bool {
-  fits_canon(world.history.claims, years) and every at, source in world.sources {
-    if source.story == title and waits(world, at) {
-      world.readings.get(at) is some(:understood(position))
+  fits_canon(world.history.claims, years) and every place, source in world.sources {
+    if source.story == title and waits(world, place) {
+      world.readings.get(place) is some(:understood(position))
         and world.history.claims.get(position) is some(entry)
         and is_true(entry, years)
     }
@@ -100,7 +100,7 @@ spec fn is_tried_canon(claims: [Claim], world: World, title: Str) -> Bool {
     claims[position] == entry
       or (claims[position] == Claim { ..entry, status: :canon }
         and entry.status is :waiting
-        and world.places.get(position) is some(at)
-        and world.sources.get(at)?.story == title)
+        and world.places.get(position) is some(place)
+        and world.sources.get(place)?.story == title)
   }
 }

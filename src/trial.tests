@@ -27,10 +27,10 @@ fn check_trial(world: World, title: Str) {
   trial = Trial.of(world, title)
   var accepted = canon_of(world.history), together = canon_of(world.history)
   var passed = List<Size>(), problems = List<Size>(), has_clash = false, is_readable = true
-  for at, source in world.sources {
-    if source.story != title or world.status(at) is not :waiting { continue }
-    :understood(position) = world.readings[at] else {
-      problems.push(at)
+  for place, source in world.sources {
+    if source.story != title or world.status(place) is not :waiting { continue }
+    :understood(position) = world.readings[place] else {
+      problems.push(place)
       is_readable = false
       continue
     }
@@ -41,7 +41,7 @@ fn check_trial(world: World, title: Str) {
       accepted.push(entry)
       passed.push(position)
     } else {
-      problems.push(at)
+      problems.push(place)
       has_clash = true
       check_clash(trial.clash(position), entry, accepted, world, passed)
     }

@@ -38,9 +38,9 @@ pub type World {
 }
   // Each of the history's claims was understood at one place, and nothing else is in the history.
   claim @readings.size == @sources.size and @places.size == @history.claims.size
-  claim every position, at in @places { @readings.get(at) == :understood(position) }
-  claim every at, reading in @readings {
-    if reading is :understood(position) { @places.get(position) == at }
+  claim every position, place in @places { @readings.get(place) == :understood(position) }
+  claim every place, reading in @readings {
+    if reading is :understood(position) { @places.get(position) == place }
   }
 
 pub data BadLine { number: Int, reason: Text }
@@ -50,7 +50,7 @@ pub fn BadLine.message(self) -> Text { "line {@number}: {@reason}" }
 // Why a claim can't be given a status.
 pub type Refusal = contradicted | unreadable(reason: Text)
 
-pub data Refused { at: Size, refusal: Refusal }
+pub data Refused { place: Size, refusal: Refusal }
 
 // The status to give each of some claims, by place.
 pub type Statuses = Map<Size, Status>
@@ -63,7 +63,7 @@ pub type Phrasings = Map<Size, Phrasing>
 
 // Why claims can't be rephrased. A conflict has the places of claims in the canon that couldn't
 // then all be true.
-pub type Obstacle = misread(at: Size, problem: sentence.Problem) | conflict(places: List<Size>)
+pub type Obstacle = misread(place: Size, problem: sentence.Problem) | conflict(places: List<Size>)
 
 pub const unknown_story = "no story given"
 
@@ -111,7 +111,7 @@ pub fn World.read(text: Str) -> World fails BadLine {
   }
 
   history = History.of(names.spellings.size, claims) catch found {
-    fail inconsistency(found, places.map(at => sources[at]))
+    fail inconsistency(found, places.map(place => sources[place]))
   }
 
   World {
@@ -129,17 +129,17 @@ pub fn World.read(text: Str) -> World fails BadLine {
 
 pub fn World.text(self) -> Text { joined(@lines) }
 
-pub fn World.status(self, at: Size) -> Status {
-  claim (result is :waiting) == waits(self, at)
+pub fn World.status(self, place: Size) -> Status {
+  claim (result is :waiting) == waits(self, place)
 
-  match @readings[at] {
+  match @readings[place] {
     :understood(position) => @history.claims[position].status
     :unreadable(_, is_rejected) => if is_rejected { :rejected } else { :waiting }
   }
 }
 
-pub spec fn waits(world: World, at: Size) -> Bool {
-  match world.readings.get(at) {
+pub spec fn waits(world: World, place: Size) -> Bool {
+  match world.readings.get(place) {
     some(:understood(position)) => world.history.claims.get(position)?.status == :waiting
     some(:unreadable(_, is_rejected)) => not is_rejected
     none => false
@@ -148,30 +148,30 @@ pub spec fn waits(world: World, at: Size) -> Bool {
 
 // The places of a story's claims, wherever they stand.
 pub fn World.claims_of(self, title: Str) -> List<Size> {
-  claim every at in result { at < @sources.size and @sources[at].story == title }
-  claim every at, source in @sources { source.story != title or result.has(at) }
+  claim every place in result { place < @sources.size and @sources[place].story == title }
+  claim every place, source in @sources { source.story != title or result.has(place) }
 
   var places = List<Size>()
-  for at, source in @sources {
-    if source.story == title { places.push(at) }
+  for place, source in @sources {
+    if source.story == title { places.push(place) }
   }
 
   places
 }
 
 // Gives the claim at this place a new status, or returns why it can't have it.
-pub fn World.decide(edit self, at: Size, status: Status) -> Refusal? {
-  match @readings[at] {
+pub fn World.decide(edit self, place: Size, status: Status) -> Refusal? {
+  match @readings[place] {
     :understood(position) => if @history.decide(position, status) is not none {
       return :contradicted
     }
     :unreadable(reason, _) => {
       if needs_meaning(status) { return :unreadable(reason) }
-      @readings[at] = :unreadable(reason, status is :rejected)
+      @readings[place] = :unreadable(reason, status is :rejected)
     }
   }
 
-  source = @sources[at]
+  source = @sources[place]
   @lines[source.line] = marked(status, source.wording)
   none
 }
@@ -179,7 +179,7 @@ pub fn World.decide(edit self, at: Size, status: Status) -> Refusal? {
 // Returns the world with all of these statuses given, or fails with a claim that can't have its
 // own. Admissions are tried in the order given.
 pub fn World.with_statuses(self, statuses: Statuses) -> World fails Refused {
-  require statuses.all((at, _) => at < @sources.size)
+  require statuses.all((place, _) => place < @sources.size)
 
   claim if succeeds { is_decided(result, self, statuses) } else { not can_decide(self, statuses) }
 
@@ -191,24 +191,24 @@ pub fn World.with_statuses(self, statuses: Statuses) -> World fails Refused {
   var world = copy self
   for done, change in ordered {
     invariant world.sources == @sources and world.places == @places
-    invariant every at in 0..@sources.size {
-      if any earlier in ordered[..done] { earlier.key == at } {
-        is_given(world, self, at, statuses.get(at))
+    invariant every place in 0..@sources.size {
+      if any earlier in ordered[..done] { earlier.key == place } {
+        is_given(world, self, place, statuses.get(place))
       } else {
-        is_given(world, self, at, none)
+        is_given(world, self, place, none)
       }
     }
 
-    (at, status) = (change.key, change.value)
-    prove statuses.get(at) == status
-    proof admits_if_decidable(world, self, statuses, at)
+    (place, status) = (change.key, change.value)
+    prove statuses.get(place) == status
+    proof admits_if_decidable(world, self, statuses, place)
 
     // One claim can afford a search of the whole canon, but each claim of a long story can't.
-    if status is :canon and statuses.size > 1 and world.readings[at] is :understood(position) {
+    if status is :canon and statuses.size > 1 and world.readings[place] is :understood(position) {
       _ = world.history.ease(position)
     }
 
-    if world.decide(at, status) is some(refusal) { fail Refused { at, refusal } }
+    if world.decide(place, status) is some(refusal) { fail Refused { place, refusal } }
   }
 
   world
@@ -218,21 +218,23 @@ pub fn World.with_statuses(self, statuses: Statuses) -> World fails Refused {
 pub spec fn is_decided(after: World, before: World, statuses: Statuses) -> Bool {
   after.sources == before.sources
     and after.places == before.places
-    and every at in 0..before.sources.size { is_given(after, before, at, statuses.get(at)) }
+    and every place in 0..before.sources.size {
+      is_given(after, before, place, statuses.get(place))
+    }
 }
 
 // The claim at this place is as it was, but for any new status. One that can't be read is only ever
 // waiting or rejected.
-spec fn is_given(after: World, before: World, at: Size, new_status: Status?) -> Bool {
-  match before.readings.get(at) {
+spec fn is_given(after: World, before: World, place: Size, new_status: Status?) -> Bool {
+  match before.readings.get(place) {
     some(:understood(position)) => before.history.claims.get(position) is some(entry)
-      and after.readings.get(at) == before.readings.get(at)
+      and after.readings.get(place) == before.readings.get(place)
       and after.history.claims.get(position)
         == Claim { ..entry, status: new_status else entry.status }
     some(:unreadable(reason, _)) => match new_status {
       some(status) => status is :waiting | :rejected
-        and after.readings.get(at) == :unreadable(reason, status is :rejected)
-      none => after.readings.get(at) == before.readings.get(at)
+        and after.readings.get(place) == :unreadable(reason, status is :rejected)
+      none => after.readings.get(place) == before.readings.get(place)
     }
     none => false
   }
@@ -241,19 +243,19 @@ spec fn is_given(after: World, before: World, at: Size, new_status: Status?) -> 
 // All that's in the canon partway through will be in it once these statuses are given.
 spec fn is_canon_kept(partway: World, before: World, statuses: Statuses) -> Bool {
   every position, entry in partway.history.claims {
-    before.places.get(position) is some(at)
+    before.places.get(position) is some(place)
       and before.history.claims.get(position) is some(first)
       and entry == Claim { ..first, status: entry.status }
-      and (entry.status is not :canon or (statuses.get(at) else first.status) is :canon)
+      and (entry.status is not :canon or (statuses.get(place) else first.status) is :canon)
   }
 }
 
 // So an admission can only be refused if the statuses as a whole are impossible.
-proof fn admits_if_decidable(partway: World, before: World, statuses: Statuses, at: Size) {
+proof fn admits_if_decidable(partway: World, before: World, statuses: Statuses, place: Size) {
   claim if is_canon_kept(partway, before, statuses)
-      and statuses.get(at) == :canon
+      and statuses.get(place) == :canon
       and can_decide(before, statuses)
-      and before.readings.get(at) is some(:understood(position))
+      and before.readings.get(place) is some(:understood(position))
       and partway.history.claims.get(position) is some(entry) {
     can_join(entry, partway.history.claims)
   }
@@ -262,11 +264,12 @@ proof fn admits_if_decidable(partway: World, before: World, statuses: Statuses, 
 // With these statuses, the canon and the legends could all be read, and the canon could be true.
 pub spec fn can_decide(world: World, statuses: Statuses) -> Bool {
   any dating: Dating {
-    every at, reading in world.readings {
+    every place, reading in world.readings {
       match reading {
         :understood(position) => world.history.claims.get(position) is some(entry)
-          and ((statuses.get(at) else entry.status) is not :canon or is_true(entry, dating.years))
-        :unreadable(_, _) => statuses.get(at) is not some(:canon | :legend)
+          and ((statuses.get(place) else entry.status) is not :canon
+            or is_true(entry, dating.years))
+        :unreadable(_, _) => statuses.get(place) is not some(:canon | :legend)
       }
     }
   }
@@ -302,17 +305,17 @@ pub fn World.with_claim(self, title: Str, wording: Str) -> World fails BadLine {
 }
 
 // Returns the world with a waiting claim in other words.
-pub fn World.with_wording(self, at: Size, wording: Str) -> World fails BadLine {
-  require @status(at) is :waiting
+pub fn World.with_wording(self, place: Size, wording: Str) -> World fails BadLine {
+  require @status(place) is :waiting
 
   var lines = copy @lines
-  lines[@sources[at].line] = marked(:waiting, tidy(wording))
-  read_typed(joined(lines), at)
+  lines[@sources[place].line] = marked(:waiting, tidy(wording))
+  read_typed(joined(lines), place)
 }
 
 // The claim's line as it would be with these words, and with its mark and spacing as they are.
-pub fn World.phrasing(self, at: Size, wording: Str) -> Phrasing {
-  source = @sources[at]
+pub fn World.phrasing(self, place: Size, wording: Str) -> Phrasing {
+  source = @sources[place]
   (content, spaces) = unicode.split_suffix_where(@lines[source.line], char => char.is_space())
   start = content.strip_suffix(source.wording) else panic("a claim's words end its line")
   Phrasing { wording, line: "{start}{wording}{spaces}" }
@@ -321,23 +324,24 @@ pub fn World.phrasing(self, at: Size, wording: Str) -> Phrasing {
 // Returns the world with all of these claims in other words, and with the statuses that they have
 // now. Only claims that can be read may be given.
 pub fn World.with_phrasings(self, phrasings: Phrasings) -> World fails Obstacle {
-  require phrasings.all((at, _) => @readings.get(at) is some(:understood(_)))
+  require phrasings.all((place, _) => @readings.get(place) is some(:understood(_)))
 
   claim if succeeds {
-    differs_only_in(result, self, phrasings.keys())
-      and every at, phrasing in phrasings { result.sources.get(at)?.wording == phrasing.wording }
+    differs_only_in(result, self, phrasings.keys()) and every place, phrasing in phrasings {
+      result.sources.get(place)?.wording == phrasing.wording
+    }
   }
 
   var lines = copy @lines, sources = copy @sources
-  for at, phrasing in phrasings {
-    sources[at].wording = phrasing.wording
-    lines[sources[at].line] = line_for(phrasing, @status(at))
+  for place, phrasing in phrasings {
+    sources[place].wording = phrasing.wording
+    lines[sources[place].line] = line_for(phrasing, @status(place))
   }
 
   // Events may have joined or parted, so they're numbered afresh.
   var names = Names.new(), claims = List<Claim>()
-  for position, at in @places {
-    parsed = sentence.parse(sources[at].wording) catch e { fail Obstacle.misread(at, e) }
+  for position, place in @places {
+    parsed = sentence.parse(sources[place].wording) catch e { fail Obstacle.misread(place, e) }
     claims.push(names.claim_for(parsed, @history.claims[position].status))
   }
 
@@ -362,14 +366,15 @@ pub spec fn differs_only_in(after: World, before: World, changed: [Size]) -> Boo
     and (every position, entry in before.history.claims {
       after.history.claims.get(position)?.status == entry.status
     })
-    and (every at, source in before.sources {
-      after.sources.get(at) is some(now)
+    and (every place, source in before.sources {
+      after.sources.get(place) is some(now)
         and now.story == source.story
         and now.line == source.line
-        and (now.wording == source.wording or changed.has(at))
+        and (now.wording == source.wording or changed.has(place))
     })
     and every index, line in before.lines {
-      after.lines.get(index) == line or any at in changed { before.sources.get(at)?.line == index }
+      after.lines.get(index) == line
+        or any place in changed { before.sources.get(place)?.line == index }
     }
 }
 
@@ -382,10 +387,10 @@ fn line_for(phrasing: Phrasing, status: Status) -> Text {
 }
 
 // Reads a world in which the claim at this place has just been typed, and so has to be readable.
-fn read_typed(text: Str, at: Size) -> World fails BadLine {
+fn read_typed(text: Str, place: Size) -> World fails BadLine {
   world = World.read(text)
-  if world.readings[at] is :unreadable(reason, _) {
-    fail BadLine { number: world.sources[at].line + 1, reason }
+  if world.readings[place] is :unreadable(reason, _) {
+    fail BadLine { number: world.sources[place].line + 1, reason }
   }
 
   world
@@ -402,26 +407,26 @@ pub fn World.is_new(self, name: Name) -> Bool {
 
 // Finds a claim of an earlier version of this world by its words. Of several, it prefers one with
 // the same story, then one with the same status, and then the nearest.
-pub fn World.find_claim(self, earlier: World, at: Size) -> Size? {
-  source = try earlier.sources.get(at)
+pub fn World.find_claim(self, earlier: World, place: Size) -> Size? {
+  source = try earlier.sources.get(place)
   var matches = List<Size>()
-  for place, other in @sources {
-    if other.wording == source.wording { matches.push(place) }
+  for candidate, other in @sources {
+    if other.wording == source.wording { matches.push(candidate) }
   }
 
   matches.min_by(
-    place => (
-      @sources[place].story != source.story,
-      @status(place) != earlier.status(at),
-      (place - at).abs(),
+    candidate => (
+      @sources[candidate].story != source.story,
+      @status(candidate) != earlier.status(place),
+      (candidate - place).abs(),
     )
   )
 }
 
 // Finds the very claim that was at this place in an earlier version of this world. Unlike
 // `find_claim`, it gives up rather than settle for another that has the same words.
-pub fn World.find_same_claim(self, earlier: World, at: Size) -> Size? {
-  source = earlier.sources[at]
+pub fn World.find_same_claim(self, earlier: World, place: Size) -> Size? {
+  source = earlier.sources[place]
   old_copies = earlier.copies_by_story(source.wording)
   copies = @copies_by_story(source.wording)
 
@@ -431,22 +436,22 @@ pub fn World.find_same_claim(self, earlier: World, at: Size) -> Size? {
   (before, after) = (try old_copies.get(source.story), try copies.get(story))
 
   // A story's copies are told apart by their order, or else by their order among those of a status.
-  if before.size == after.size { return after[try before.find(at)] }
+  if before.size == after.size { return after[try before.find(place)] }
 
-  status = earlier.status(at)
-  alike_before = before.filter(place => earlier.status(place) == status)
-  alike_after = after.filter(place => @status(place) == status)
-  if alike_before.size == alike_after.size { return alike_after[try alike_before.find(at)] }
+  status = earlier.status(place)
+  alike_before = before.filter(candidate => earlier.status(candidate) == status)
+  alike_after = after.filter(candidate => @status(candidate) == status)
+  if alike_before.size == alike_after.size { return alike_after[try alike_before.find(place)] }
 
   // Copies that were only added below it leave it where it was.
-  if after.first_items(before.size) == before { at } else { none }
+  if after.first_items(before.size) == before { place } else { none }
 }
 
 // The places of the claims that have these words.
 fn World.copies_by_story(self, wording: Str) -> Map<Text, List<Size>> {
   var copies = Map<Text, List<Size>>()
-  for at, source in @sources {
-    if source.wording == wording { copies.get_or_insert(source.story, []).push(at) }
+  for place, source in @sources {
+    if source.wording == wording { copies.get_or_insert(source.story, []).push(place) }
   }
 
   copies
@@ -454,9 +459,9 @@ fn World.copies_by_story(self, wording: Str) -> Map<Text, List<Size>> {
 
 // Finds a claim of the story that had this claim in an earlier version of this world. If no story
 // has that title now, it's taken to have been retitled, and the claim is found by its words.
-pub fn World.find_story(self, earlier: World, at: Size) -> Size? {
-  source = try earlier.sources.get(at)
-  @sources.find_where(other => other.story == source.story) else @find_claim(earlier, at)
+pub fn World.find_story(self, earlier: World, place: Size) -> Size? {
+  source = try earlier.sources.get(place)
+  @sources.find_where(other => other.story == source.story) else @find_claim(earlier, place)
 }
 
 // Finds an event of an earlier version of this world by its name.
@@ -502,8 +507,8 @@ fn marked(status: Status, wording: Str) -> Text { "[{status.name}] {wording}" }
 // `sources` has an item for each of the history's claims.
 fn inconsistency(found: Contradiction, sources: [Source]) -> BadLine {
   var reason = "these claims are marked [canon], but can't all be true:"
-  for at in found.chain + [found.refused] {
-    reason.add("\n  line {sources[at].line + 1}: {sources[at].wording}")
+  for place in found.chain + [found.refused] {
+    reason.add("\n  line {sources[place].line + 1}: {sources[place].wording}")
   }
 
   BadLine { number: sources[found.refused].line + 1, reason }

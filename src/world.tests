@@ -51,8 +51,8 @@ test "several statuses are given just when the file could hold them all" (
 
   statuses = Map.of(changes, ((choice, status)) => (Size(choice % world.sources.size), status))
   var lines = copy world.lines
-  for at, status in statuses {
-    lines[world.sources[at].line] = "[{status.name}] {world.sources[at].wording}"
+  for place, status in statuses {
+    lines[world.sources[place].line] = "[{status.name}] {world.sources[place].wording}"
   }
 
   by_hand = World.read(joined(lines)) catch _ {
@@ -95,15 +95,17 @@ test "whatever is decided, a doubtful sentence is kept, and stays out of the his
   sources = copy world.sources
   expect sources.size == 3 + insertions.size
   for (choice, status) in steps {
-    at = choice % sources.size
-    is_allowed = match plain.sources.find_where(source => source.wording == sources[at].wording) {
+    place = choice % sources.size
+    is_allowed = match plain.sources.find_where(
+      source => source.wording == sources[place].wording
+    ) {
       some(same) => plain.decide(same, status) is none
       none => status is :waiting | :rejected
     }
 
-    before = world.status(at)
-    expect (world.decide(at, status) is none) == is_allowed
-    expect world.status(at) == if is_allowed { status } else { before }
+    before = world.status(place)
+    expect (world.decide(place, status) is none) == is_allowed
+    expect world.status(place) == if is_allowed { status } else { before }
 
     saved = World.read(world.text())
     expect saved.sources == sources and saved.readings == world.readings
@@ -167,11 +169,13 @@ test "a name that was pasted with an invisible character is still that event" {
 
 test "a file that looks the same is read the same" {
   text = "// x in 1\n# After Rain\n\n [canon] the war in 20\r\nAda dies 5 years after war\n"
-  at = each(0..=text.size)
+  offset = each(0..=text.size)
   hidden = each("\u{feff}", "\u{200b}", "\u{200e}", "\u{ad}", "\u{2060} \u{2060}")
-  if hidden.has(' ') and at > 0 and text[at - 1] != '\n' { return }  // A space shows in a word.
 
-  (plain, world) = (World.read(text), World.read("{text[..at]}{hidden}{text[at..]}"))
+  // A space shows in a word.
+  if hidden.has(' ') and offset > 0 and text[offset - 1] != '\n' { return }
+
+  (plain, world) = (World.read(text), World.read("{text[..offset]}{hidden}{text[offset..]}"))
   expect world.history.claims == plain.history.claims and world.events == plain.events
   expect world.sources.all(source => source.story == "After Rain")
 }
@@ -329,7 +333,7 @@ test "rewording changes only that claim's line" {
 
 test "a claim is found again, and another with its words isn't taken for it" {
   (canon, waiting, other) = ("[canon] war in 1\n", "war in 1\n", "rain in 2\n")
-  (before, at, after, found): (Text, Size, Text, Size?) = each(
+  (before, place, after, found): (Text, Size, Text, Size?) = each(
     ("# A\n{canon}# B\n{canon}", 0, "# B\n{canon}# A\n{canon}", some(1)),
     ("# A\n{canon}# B\n{canon}", 0, "# B\n{canon}# Retitled\n{canon}", some(1)),
     ("# A\n{canon}# B\n{canon}", 0, "# A\n{other}# B\n{canon}", none),
@@ -340,11 +344,11 @@ test "a claim is found again, and another with its words isn't taken for it" {
     ("{canon}", 0, "{waiting}{canon}", some(1)),
     ("{canon}", 0, "{canon}{canon}", some(0)),
   )
-  expect World.read(after).find_same_claim(World.read(before), at) == found
+  expect World.read(after).find_same_claim(World.read(before), place) == found
 }
 
 fn World.rephrased(self, wordings: [(Size, Str)]) -> World {
-  @with_phrasings(Map.of(wordings, ((at, wording)) => (at, @phrasing(at, wording))))
+  @with_phrasings(Map.of(wordings, ((place, wording)) => (place, @phrasing(place, wording))))
 }
 
 test "rephrasing keeps each line's mark and spacing" {
@@ -383,10 +387,10 @@ test "claims are rephrased just when the file could hold them all" (
   // Each change gives one claim another's words.
   var wordings = List<(Size, Str)>(), lines = copy world.lines
   for (choice, other) in changes {
-    at = world.places[choice % world.places.size]
+    place = world.places[choice % world.places.size]
     wording = world.sources[world.places[other % world.places.size]].wording[..]
-    wordings.push((at, wording))
-    source = world.sources[at]
+    wordings.push((place, wording))
+    source = world.sources[place]
     lines[source.line] = world.lines[source.line].replace(source.wording, wording)
   }
 

@@ -55,12 +55,12 @@ pub fn Editor.wait(edit self) -> Text {
 pub fn Editor.selection(edit self) -> Text {
   _ = @press("")
   world = @app.findings.world
-  at = @app.selected.get(@app.screen) else panic("the list isn't empty")
-  if @app.screen is :timeline { world.events[at] } else { world.sources[at].wording }
+  selected = @app.selected.get(@app.screen) else panic("the list isn't empty")
+  if @app.screen is :timeline { world.events[selected] } else { world.sources[selected].wording }
 }
 
 pub fn statuses_in(world: World) -> List<Status> {
-  List.filled_by(world.sources.size, at => world.status(at))
+  List.filled_by(world.sources.size, place => world.status(place))
 }
 
 // Every claim's status, which has to be the same on the screen and in the file.

@@ -44,17 +44,17 @@ type Saves = List<PassageEdits> where 1 <= it.size <= 3
 
 fn edit_passages(edit parts: List<Text>, edits: PassageEdits) {
   for (choice, change) in edits {
-    at = choice % parts.size
-    part = parts[at]
+    place = choice % parts.size
+    part = parts[place]
     match change {
-      :insert => parts.insert(at, "# Z\n[waiting] comet in 2099\n")
-      :remove => _ = parts.remove(at)
-      :reword => parts[at] = part.replace("] ", "] the ")
+      :insert => parts.insert(place, "# Z\n[waiting] comet in 2099\n")
+      :remove => _ = parts.remove(place)
+      :reword => parts[place] = part.replace("] ", "] the ")
       :move(to) => {
-        _ = parts.remove(at)
+        _ = parts.remove(place)
         parts.insert(to % (parts.size + 1), part)
       }
-      :mark(status) => parts[at] = with_mark(part, status)
+      :mark(status) => parts[place] = with_mark(part, status)
     }
   }
 }
@@ -199,16 +199,16 @@ test "whatever others save, x retracts the picked claim if it has stayed in a ch
     if screen.contains("until the file is mended") or picked is none { continue }
 
     picked = parts.find(passages[link])
-    if picked is some(at) and screen.contains("\n│ #{at + 1} ") {
-      expect editor.highlight().contains("\n#{at + 1} ")
+    if picked is some(place) and screen.contains("\n│ #{place + 1} ") {
+      expect editor.highlight().contains("\n#{place + 1} ")
     } else {
       picked = none
     }
   }
 
   screen = editor.press("x")
-  if picked is some(at) and not screen.contains("until the file is mended") {
-    parts[at] = with_mark(parts[at], :waiting)
+  if picked is some(place) and not screen.contains("until the file is mended") {
+    parts[place] = with_mark(parts[place], :waiting)
   }
 
   expect saved() == parts.join("") and screen.contains(not_retracted) == (picked is none)

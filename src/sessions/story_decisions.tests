@@ -20,13 +20,13 @@ type StoryKeys = List<StoryKey> where it.size <= 12
 // would become canon or a legend.
 fn model_step(world: World, title: Str, status: Status) -> List<Status> {
   var statuses = statuses_in(world), canon = canon_of(world.history), is_readable = true
-  for at, source in world.sources {
-    if source.story != title or (status is not :waiting and statuses[at] is not :waiting) {
+  for place, source in world.sources {
+    if source.story != title or (status is not :waiting and statuses[place] is not :waiting) {
       continue
     }
 
-    statuses[at] = status
-    match world.readings[at] {
+    statuses[place] = status
+    match world.readings[place] {
       :understood(position) => canon.push(world.history.claims[position])
       :unreadable(_, _) => is_readable = false
     }
@@ -169,7 +169,7 @@ test "whatever is pressed on stories, each step changes all its claims or none" 
     if key is :undo or expected == before { continue }
 
     past.push(before)
-    changed = List.filled_by(before.size, at => before[at] != expected[at]).count(it => it)
+    changed = List.filled_by(before.size, place => before[place] != expected[place]).count(it => it)
     expect screen.contains("\n{changed} claim") and screen.contains("╭ {title} ")
   }
 }
