@@ -2,11 +2,13 @@
 import ./claims { Status }
 import ./decisions { Changes }
 import ./findings { Findings }
+import ./following { best_match, same_claim, same_event, same_story }
 import ./line_breaks { on_one_line }
 import ./renaming { Rename, first_spelling, follow_event, renamed, undone }
 import ./sentence { Name }
 import ./stories { Story, are_changes_for, changes_for }
 import ./texts { appearance, folded }
+import ./titles { has_look_alike, title_for }
 import ./world { Obstacle, Source, Statuses, World, can_decide, is_decided, unknown_story }
 import ./world_file { WorldFile }
 
@@ -271,7 +273,7 @@ fn App.story_to_fill_in(self) -> Text {
   selected = if @screen is :stories { @selected.get(:stories) } else { @selected_claim() }
   if selected is some(place)
       and world.sources.get(place) is some(source)
-      and world.has_look_alike(source.story) {
+      and has_look_alike(world, source.story) {
     source.story
   } else {
     world.last_story
@@ -301,7 +303,12 @@ pub fn App.submit_form(edit self) {
   (saved_place, changed) = match form.replaces {
     some((place, _)) => (place, world.with_wording(place, form.wording))
     none => {
-      title = if form.story == form.filled_story { form.story } else { world.title_for(form.story) }
+      title = if form.story == form.filled_story {
+        form.story
+      } else {
+        title_for(world, form.story)
+      }
+
       (world.sources.size, world.with_claim(title, form.wording))
     }
   } catch bad {
@@ -465,7 +472,7 @@ pub fn App.reload(edit self) {
   earlier = @findings.world
   @findings = Findings.new(changed else return)
   @follow_cursors(earlier)
-  if @pick is :link(place, _) { @move_pick(@findings.world.find_same_claim(earlier, place)) }
+  if @pick is :link(place, _) { @move_pick(same_claim(@findings.world, earlier, place)) }
 
   // Places may have shifted, so an undo could hit the wrong claim.
   @undos.clear()
@@ -486,9 +493,9 @@ fn App.follow_cursors(edit self, earlier: World) {
   for screen in Screen.all {
     selected = @selected.get(screen) else continue
     found = match screen {
-      :queue | :decided => world.find_claim(earlier, selected)
-      :timeline => world.find_event(earlier, selected)
-      :stories => world.find_story(earlier, selected)
+      :queue | :decided => best_match(world, earlier, selected)
+      :timeline => same_event(world, earlier, selected)
+      :stories => same_story(world, earlier, selected)
     }
 
     @selected[screen] = found else selected

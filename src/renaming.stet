@@ -1,6 +1,7 @@
 // Renames an event in every claim that names it, and undoes that.
 import unicode
 import ./claims { Claim }
+import ./following { same_event }
 import ./line_breaks { on_one_line }
 import ./sentence { Name, Role, parse, parse_name, respelled, spelling_in }
 import ./texts { tidy }
@@ -177,5 +178,5 @@ pub fn follow_event(world: World, earlier: World, event: Size, rename: Rename) -
     if before.anchor == event { return after.anchor }
   }
 
-  world.find_event(earlier, event)
+  same_event(world, earlier, event)
 }

@@ -25,15 +25,16 @@ pub type Reading = understood(position: Size) | unreadable(reason: Text, is_reje
 // position, and `events` has a name for each event.
 pub type World {
   lines: List<Text>,
-  numbers: Map<Text, Size>,
   // Each heading's title, whether or not it has a claim.
-  headings: List<Text>,
+  pub readonly headings: List<Text>,
   // The story that a claim at the end of the file would belong to.
   pub readonly last_story: Text,
   pub readonly sources: List<Source>,
   pub readonly readings: List<Reading>,
   pub readonly places: List<Size>,
   pub readonly events: List<Text>,
+  // Each event, by the key of its name.
+  pub readonly event_numbers: Map<Text, Size>,
   pub readonly history: History,
 }
   // Each of the history's claims was understood at one place, and nothing else is in the history.
@@ -116,7 +117,7 @@ pub fn World.read(text: Str) -> World fails BadLine {
 
   World {
     lines,
-    numbers: names.numbers,
+    event_numbers: names.numbers,
     headings,
     last_story: story,
     sources,
@@ -275,22 +276,6 @@ pub spec fn can_decide(world: World, statuses: Statuses) -> Bool {
   }
 }
 
-// The exact title that a typed one means: the same, or else the first that only differs in spacing,
-// or else a new one. A story that has claims comes before a heading that has none.
-pub fn World.title_for(self, typed: Str) -> Text {
-  titles = @sources.map(source => copy source.story) + @headings
-  (exact, look) = (on_one_line(trimmed(typed)), appearance(typed))
-  titles.first_where(title => title == exact)
-    else titles.first_where(title => appearance(title) == look)
-    else tidy(typed)
-}
-
-// Whether another heading's title only differs from this one in spacing.
-pub fn World.has_look_alike(self, title: Str) -> Bool {
-  look = appearance(title)
-  @headings.any(other => other != title and appearance(other) == look)
-}
-
 // Returns the world with one more claim in its queue, at the end of the file and under exactly this
 // title.
 pub fn World.with_claim(self, title: Str, wording: Str) -> World fails BadLine {
@@ -354,7 +339,7 @@ pub fn World.with_phrasings(self, phrasings: Phrasings) -> World fails Obstacle 
     }
   }
 
-  World { ..self, lines, sources, numbers: names.numbers, events: names.spellings, history }
+  World { ..self, lines, sources, event_numbers: names.numbers, events: names.spellings, history }
 }
 
 // Every claim has the number, status and story that it had. Only those at these places have other
@@ -397,80 +382,12 @@ fn read_typed(text: Str, place: Size) -> World fails BadLine {
 }
 
 // The event that has this name, in a claim of any status.
-pub fn World.event_named(self, name: Name) -> Size? { @numbers.get(name.key) }
+pub fn World.event_named(self, name: Name) -> Size? { @event_numbers.get(name.key) }
 
 // Whether the canon has yet to name this event.
 pub fn World.is_new(self, name: Name) -> Bool {
   event = @event_named(name) else return true
   @history.is_new(event)
-}
-
-// Finds a claim of an earlier version of this world by its words. Of several, it prefers one with
-// the same story, then one with the same status, and then the nearest.
-pub fn World.find_claim(self, earlier: World, place: Size) -> Size? {
-  source = try earlier.sources.get(place)
-  var matches = List<Size>()
-  for candidate, other in @sources {
-    if other.wording == source.wording { matches.push(candidate) }
-  }
-
-  matches.min_by(
-    candidate => (
-      @sources[candidate].story != source.story,
-      @status(candidate) != earlier.status(place),
-      (candidate - place).abs(),
-    )
-  )
-}
-
-// Finds the very claim that was at this place in an earlier version of this world. Unlike
-// `find_claim`, it gives up rather than settle for another that has the same words.
-pub fn World.find_same_claim(self, earlier: World, place: Size) -> Size? {
-  source = earlier.sources[place]
-  old_copies = earlier.copies_by_story(source.wording)
-  copies = @copies_by_story(source.wording)
-
-  // If the words have left their story, they may have gone to one that didn't have them.
-  arrivals = copies.keys().filter(title => not old_copies.has(title))
-  story = if not copies.has(source.story) and arrivals is [title] { title } else { source.story }
-  (before, after) = (try old_copies.get(source.story), try copies.get(story))
-
-  // A story's copies are told apart by their order, or else by their order among those of a status.
-  if before.size == after.size { return after[try before.find(place)] }
-
-  status = earlier.status(place)
-  alike_before = before.filter(candidate => earlier.status(candidate) == status)
-  alike_after = after.filter(candidate => @status(candidate) == status)
-  if alike_before.size == alike_after.size { return alike_after[try alike_before.find(place)] }
-
-  // Copies that were only added below it leave it where it was.
-  if after.first_items(before.size) == before { place } else { none }
-}
-
-// The places of the claims that have these words.
-fn World.copies_by_story(self, wording: Str) -> Map<Text, List<Size>> {
-  var copies = Map<Text, List<Size>>()
-  for place, source in @sources {
-    if source.wording == wording { copies.get_or_insert(source.story, []).push(place) }
-  }
-
-  copies
-}
-
-// Finds a claim of the story that had this claim in an earlier version of this world. If no story
-// has that title now, it's taken to have been retitled, and the claim is found by its words.
-pub fn World.find_story(self, earlier: World, place: Size) -> Size? {
-  source = try earlier.sources.get(place)
-  @sources.find_where(other => other.story == source.story) else @find_claim(earlier, place)
-}
-
-// Finds an event of an earlier version of this world by its name.
-pub fn World.find_event(self, earlier: World, event: Size) -> Size? {
-  for key, number in earlier.numbers {
-    if number == event { return @numbers.get(key) }
-  }
-
-  none
 }
 
 // Whether only a sentence that can be read may have this status.

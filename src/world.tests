@@ -1,6 +1,7 @@
-import ./model { Draft, drafted_world }
 import ./claims { Span }
+import ./model { Draft, drafted_world }
 import ./samples { breaks }
+import ./titles { title_for }
 
 const story = """
   // Kept by the collective.
@@ -302,23 +303,17 @@ test "a new claim goes at the end, under its story's heading" {
     (" Rain ", "war  in 2"),
     ("Sun", "drought in 3"),
   ] {
-    world = world.with_claim(world.title_for(title), wording)
+    world = world.with_claim(title_for(world, title), wording)
   }
 
   expect world.text()
     == "# Rain\n[waiting] flood in 1\n[waiting] war in 2\n\n# Sun\n[waiting] drought in 3\n"
 }
 
-test "a typed title may mean a heading with no claims, but a look-alike with claims comes first" {
-  world = World.read("# Red  Sun\n# New  Moon\n# Red\tSun\nwar in 1\n")
-  expect world.title_for("New Moon") == "New  Moon" and world.title_for("Red  Sun") == "Red  Sun"
-  expect world.title_for("Red Sun") == "Red\tSun" and world.title_for("red  sun") == "red sun"
-}
-
 test "typed text can't add a line or a mark, or disturb other claims" (title: Text, name: Text) {
   before = World.read(story)
   wording = each("{name} in 5", "[canon] x\n[canon] y in 5", "// x in 5", "# x in 5")
-  after = before.with_claim(before.title_for(title), wording) catch _ { return }
+  after = before.with_claim(title_for(before, title), wording) catch _ { return }
   expect after.text().starts_with(story) and after.history.claims[..3] == before.history.claims
   expect after.history.claims[3..].map(entry => entry.status) == [:waiting]
   expect after.sources.size == 4
@@ -329,22 +324,6 @@ test "rewording changes only that claim's line" {
     "  Adaeze is born 20 to 30 years before the great flood",
     "[waiting] Adaeze born in 2040",
   )
-}
-
-test "a claim is found again, and another with its words isn't taken for it" {
-  (canon, waiting, other) = ("[canon] war in 1\n", "war in 1\n", "rain in 2\n")
-  (before, place, after, found): (Text, Size, Text, Size?) = each(
-    ("# A\n{canon}# B\n{canon}", 0, "# B\n{canon}# A\n{canon}", some(1)),
-    ("# A\n{canon}# B\n{canon}", 0, "# B\n{canon}# Retitled\n{canon}", some(1)),
-    ("# A\n{canon}# B\n{canon}", 0, "# A\n{other}# B\n{canon}", none),
-    ("{canon}{canon}", 1, "{other}{canon}{canon}", some(2)),
-    ("{canon}{canon}", 0, "{waiting}{canon}", some(0)),
-    ("{canon}{canon}", 0, "{other}{canon}", none),
-    ("{canon}{canon}", 0, "{canon}", none),
-    ("{canon}", 0, "{waiting}{canon}", some(1)),
-    ("{canon}", 0, "{canon}{canon}", some(0)),
-  )
-  expect World.read(after).find_same_claim(World.read(before), place) == found
 }
 
 fn World.rephrased(self, wordings: [(Size, Str)]) -> World {
@@ -401,6 +380,6 @@ test "claims are rephrased just when the file could hold them all" (
 
   rephrased = world.rephrased(wordings)
   expect rephrased.text() == by_hand.text() and rephrased.sources == by_hand.sources
-  expect rephrased.events == by_hand.events and rephrased.numbers == by_hand.numbers
+  expect rephrased.events == by_hand.events and rephrased.event_numbers == by_hand.event_numbers
   expect rephrased.history.claims == by_hand.history.claims
 }
