@@ -1,17 +1,12 @@
-// A shared world, and the text file that holds it:
-//
-//     # Salt Water, by Ngozi Eze
-//     // A note, which the program ignores.
-//     [canon] The Great Flood is in 2071
-//     Adaeze is born twenty to thirty years before the Great Flood
-//
-// People edit this file too, so a change rewrites only the line that it's about.
+// A shared world: its claims, their history, and the lines of the file that holds them. People edit
+// that file too, so a change rewrites only the lines that it's about.
 import unicode
 import ./claims { Claim, Dating, Status, calendar, can_join, is_true }
 import ./history { Contradiction, History }
 import ./line_breaks { on_one_line, with_lf }
 import ./sentence { Name, Sentence }
-import ./texts { appearance, tidy, trimmed, visible }
+import ./syntax { heading, marked, read_line }
+import ./texts { tidy }
 
 // Where a claim came from. `line` is its position among the file's lines.
 pub data Source { story: Text, wording: Text, line: Size }
@@ -74,25 +69,15 @@ pub fn World.read(text: Str) -> World fails BadLine {
   var readings = List<Reading>(), places = List<Size>()
   var story: Text = unknown_story, headings = List<Text>()
   for index, line in lines {
-    shown = visible(line)
-    content = unicode.trim(shown)
-    if content.is_empty() or content.starts_with("//") { continue }
-    if title_of(content) is some(title) {
-      story = if title.is_empty() { unknown_story } else { title }
-      headings.push(story)
-      continue
-    }
-
-    if content.starts_with("#") {
-      fail BadLine {
-        number: index + 1,
-        reason: "put a space after the # for a heading, or [waiting] in front for a claim",
+    (status, wording) = match read_line(line) {
+      :blank_or_note => continue
+      :heading(title) => {
+        story = if title.is_empty() { unknown_story } else { title }
+        headings.push(story)
+        continue
       }
-    }
-
-    (status, wording) = split_mark(line) else fail BadLine {
-      number: index + 1,
-      reason: "a mark has to be [canon], [legend], [rejected] or [waiting]",
+      :claim(mark, words) => (mark, words)
+      :malformed(reason) => fail BadLine { number: index + 1, reason }
     }
 
     sources.push(Source { story, wording, line: index })
@@ -283,7 +268,8 @@ pub fn World.with_claim(self, title: Str, wording: Str) -> World fails BadLine {
 
   var text = @text()
   if title != @last_story {
-    text.add(if text.is_empty() { "# {title}\n" } else { "\n# {title}\n" })
+    if not text.is_empty() { text.add("\n") }
+    text.add("{heading(title)}\n")
   }
 
   read_typed("{text}{marked(:waiting, tidy(wording))}", @sources.size)
@@ -366,8 +352,7 @@ pub spec fn differs_only_in(after: World, before: World, changed: [Size]) -> Boo
 // A phrasing's own line is used if it would be read back as these words with this status. It may
 // have an old mark, or need one in front of a # or a [.
 fn line_for(phrasing: Phrasing, status: Status) -> Text {
-  is_right = split_mark(phrasing.line) == (status, phrasing.wording[..])
-    and not trimmed(phrasing.line).starts_with("#")
+  is_right = read_line(phrasing.line) == :claim(status, phrasing.wording)
   if is_right { copy phrasing.line } else { marked(status, phrasing.wording) }
 }
 
@@ -398,28 +383,6 @@ fn joined(lines: [Text]) -> Text {
   for line in lines { text.add("{line}\n") }
   text
 }
-
-// A heading has a space, or the line's end, after its # signs.
-fn title_of(line: Str) -> Str? {
-  (signs, title) = unicode.split_prefix_where(line, char => not char.is_space())
-  if signs.starts_with("#") and signs.trim_chars("#").is_empty() {
-    unicode.trim(title)
-  } else {
-    none
-  }
-}
-
-// A claim that has no mark is waiting. Its words are saved again, so they keep any invisible
-// characters, which may hold an emoji together.
-fn split_mark(line: Str) -> (Status, Str)? {
-  (_, content) =
-    unicode.split_prefix_where(line, char => char.is_space() or unicode.is_default_ignorable(char))
-  inside = content.strip_prefix("[") else return (:waiting, unicode.trim(content))
-  (mark, rest) = inside.cut(']')
-  (try Status.from_name(visible(mark).lower_ascii()), unicode.trim(try rest))
-}
-
-fn marked(status: Status, wording: Str) -> Text { "[{status.name}] {wording}" }
 
 // `sources` has an item for each of the history's claims.
 fn inconsistency(found: Contradiction, sources: [Source]) -> BadLine {
