@@ -301,7 +301,7 @@ pub fn App.submit_form(edit self) {
   }
 
   (saved_place, changed) = match form.replaces {
-    some((place, _)) => (place, world.with_wording(place, form.wording))
+    some((place, _)) => (place, world.with_rewording(place, form.wording))
     none => {
       title = if form.story == form.filled_story {
         form.story
@@ -309,7 +309,7 @@ pub fn App.submit_form(edit self) {
         title_for(world, form.story)
       }
 
-      (world.sources.size, world.with_claim(title, form.wording))
+      (world.sources.size, world.with_new_claim(title, form.wording))
     }
   } catch bad {
     return @warn("That can't be read: {bad.reason}.")

@@ -5,11 +5,11 @@ import ./following { same_event }
 import ./line_breaks { on_one_line }
 import ./sentence { Name, Role, parse, parse_name, respelled, spelling_in }
 import ./texts { tidy }
-import ./world { Obstacle, Phrasing, Phrasings, World, differs_only_in }
+import ./world { Obstacle, ClaimLine, ClaimLines, World, differs_only_in }
 
 // What a rename did to one claim: which of its names it changed, how the claim was before, and its
 // words afterward.
-pub data Change { role: Role, before: Phrasing, after: Text }
+pub data Change { role: Role, before: ClaimLine, after: Text }
 
 // The claims that a rename changed, by place.
 pub type Rename = Map<Size, Change>
@@ -46,16 +46,16 @@ pub fn renamed(world: World, event: Size, typed: Str) -> (World, Rename) fails O
 
   spelling = spelling_of(typed)
   rename = plan(world, event, spelling)
-  var phrasings = Phrasings()
+  var new_lines = ClaimLines()
   for place, change in rename {
     invariant every each: Size {
-      phrasings.get(each)?.wording == if _rest.has(each) { none } else { rename.get(each)?.after }
+      new_lines.get(each)?.wording == if _rest.has(each) { none } else { rename.get(each)?.after }
     }
 
-    phrasings[place] = world.phrasing(place, change.after)
+    new_lines[place] = world.line_with(place, change.after)
   }
 
-  later = world.with_phrasings(phrasings)
+  later = world.with_lines(new_lines)
 
   // Events are numbered by their first mention, so a name that's free leaves every number alone.
   if not is_taken(world, event, spelling) and later.history.claims != world.history.claims {
@@ -80,7 +80,7 @@ fn plan(world: World, event: Size, spelling: Str) -> Rename fails Obstacle {
     every position, entry in world.history.claims {
       if entry.event == event or entry.anchor == event {
         place = world.places[position]
-        reworded(world, place, role_of(event, entry), spelling) returns wording
+        respelled_claim(world, place, role_of(event, entry), spelling) returns wording
           and (result.get(place)?.after else world.sources[place].wording) == wording
       }
     }
@@ -91,7 +91,7 @@ fn plan(world: World, event: Size, spelling: Str) -> Rename fails Obstacle {
     invariant every each, other in world.history.claims {
       other_place = world.places[each]
       if each < position and other.mentions(event) {
-        reworded(world, other_place, role_of(event, other), spelling) returns wording
+        respelled_claim(world, other_place, role_of(event, other), spelling) returns wording
           and (rename.get(other_place)?.after else world.sources[other_place].wording) == wording
       } else {
         not rename.has(other_place)
@@ -101,9 +101,9 @@ fn plan(world: World, event: Size, spelling: Str) -> Rename fails Obstacle {
     if not entry.mentions(event) { continue }
 
     (place, role) = (world.places[position], role_of(event, entry))
-    (before, after) = (world.sources[place].wording, reworded(world, place, role, spelling))
+    (before, after) = (world.sources[place].wording, respelled_claim(world, place, role, spelling))
     if after != before {
-      rename[place] = Change { role, before: world.phrasing(place, before), after }
+      rename[place] = Change { role, before: world.line_with(place, before), after }
     }
   }
 
@@ -129,16 +129,16 @@ pub fn undone(world: World, rename: Rename) -> World fails Obstacle {
     }
   }
 
-  var phrasings = Phrasings()
+  var new_lines = ClaimLines()
   for place, change in rename {
-    invariant every each, _ in phrasings { rename.has(each) }
+    invariant every each, _ in new_lines { rename.has(each) }
     invariant every each, made in rename {
       if not _rest.has(each) and world.sources.get(each)?.wording == made.after {
-        phrasings.get(each) == made.before
+        new_lines.get(each) == made.before
       }
     }
 
-    phrasings[place] = if world.sources[place].wording == change.after {
+    new_lines[place] = if world.sources[place].wording == change.after {
       change.before
     } else {
       // A later rename changed this claim too, and was then forgotten. Its work has to stay.
@@ -146,11 +146,11 @@ pub fn undone(world: World, rename: Rename) -> World fails Obstacle {
         fail Obstacle.misread(place, e)
       }
 
-      world.phrasing(place, reworded(world, place, change.role, spelling))
+      world.line_with(place, respelled_claim(world, place, change.role, spelling))
     }
   }
 
-  world.with_phrasings(phrasings)
+  world.with_lines(new_lines)
 }
 
 // Whether another event has this name.
@@ -163,7 +163,7 @@ fn role_of(event: Size, entry: Claim) -> Role {
   if entry.event == event { :event } else { :anchor }
 }
 
-fn reworded(world: World, place: Size, role: Role, spelling: Str) -> Text fails Obstacle {
+fn respelled_claim(world: World, place: Size, role: Role, spelling: Str) -> Text fails Obstacle {
   respelled(world.sources[place].wording, role, spelling) catch e {
     fail Obstacle.misread(place, e)
   }

@@ -52,13 +52,13 @@ pub data Refused { place: Size, refusal: Refusal }
 pub type Statuses = Map<Size, Status>
 
 // A claim's words, and the whole line of the file that holds them.
-pub data Phrasing { wording: Text, line: Text }
+pub data ClaimLine { wording: Text, text: Text }
 
-// The phrasing to give each of some claims, by place.
-pub type Phrasings = Map<Size, Phrasing>
+// The line to give each of some claims, by place.
+pub type ClaimLines = Map<Size, ClaimLine>
 
-// Why claims can't be rephrased. A conflict has the places of claims in the canon that couldn't
-// then all be true.
+// Why claims can't be given new lines. A conflict has the places of claims in the canon that
+// couldn't then all be true.
 pub type Obstacle = misread(place: Size, problem: sentence.Problem) | conflict(places: List<Size>)
 
 pub const unknown_story = "no story given"
@@ -263,7 +263,7 @@ pub spec fn can_decide(world: World, statuses: Statuses) -> Bool {
 
 // Returns the world with one more claim in its queue, at the end of the file and under exactly this
 // title.
-pub fn World.with_claim(self, title: Str, wording: Str) -> World fails BadLine {
+pub fn World.with_new_claim(self, title: Str, wording: Str) -> World fails BadLine {
   require title == on_one_line(title)
 
   var text = @text()
@@ -275,8 +275,8 @@ pub fn World.with_claim(self, title: Str, wording: Str) -> World fails BadLine {
   read_typed("{text}{marked(:waiting, tidy(wording))}", @sources.size)
 }
 
-// Returns the world with a waiting claim in other words.
-pub fn World.with_wording(self, place: Size, wording: Str) -> World fails BadLine {
+// Returns the world with a waiting claim in the words that the editor has typed for it.
+pub fn World.with_rewording(self, place: Size, wording: Str) -> World fails BadLine {
   require @status(place) is :waiting
 
   var lines = copy @lines
@@ -285,28 +285,28 @@ pub fn World.with_wording(self, place: Size, wording: Str) -> World fails BadLin
 }
 
 // The claim's line as it would be with these words, and with its mark and spacing as they are.
-pub fn World.phrasing(self, place: Size, wording: Str) -> Phrasing {
+pub fn World.line_with(self, place: Size, wording: Str) -> ClaimLine {
   source = @sources[place]
   (content, spaces) = unicode.split_suffix_where(@lines[source.line], char => char.is_space())
   start = content.strip_suffix(source.wording) else panic("a claim's words end its line")
-  Phrasing { wording, line: "{start}{wording}{spaces}" }
+  ClaimLine { wording, text: "{start}{wording}{spaces}" }
 }
 
-// Returns the world with all of these claims in other words, and with the statuses that they have
-// now. Only claims that can be read may be given.
-pub fn World.with_phrasings(self, phrasings: Phrasings) -> World fails Obstacle {
-  require phrasings.all((place, _) => @readings.get(place) is some(:understood(_)))
+// Returns the world with all of these claims on new lines, as for a rename, and with the statuses
+// that they have now. Only claims that can be read may be given.
+pub fn World.with_lines(self, new_lines: ClaimLines) -> World fails Obstacle {
+  require new_lines.all((place, _) => @readings.get(place) is some(:understood(_)))
 
   claim if succeeds {
-    differs_only_in(result, self, phrasings.keys()) and every place, phrasing in phrasings {
-      result.sources.get(place)?.wording == phrasing.wording
+    differs_only_in(result, self, new_lines.keys()) and every place, new_line in new_lines {
+      result.sources.get(place)?.wording == new_line.wording
     }
   }
 
   var lines = copy @lines, sources = copy @sources
-  for place, phrasing in phrasings {
-    sources[place].wording = phrasing.wording
-    lines[sources[place].line] = line_for(phrasing, @status(place))
+  for place, new_line in new_lines {
+    sources[place].wording = new_line.wording
+    lines[sources[place].line] = text_to_save(new_line, @status(place))
   }
 
   // Events may have joined or parted, so they're numbered afresh.
@@ -349,11 +349,11 @@ pub spec fn differs_only_in(after: World, before: World, changed: [Size]) -> Boo
     }
 }
 
-// A phrasing's own line is used if it would be read back as these words with this status. It may
+// A line's own text is used if it would be read back as these words with this status. It may
 // have an old mark, or need one in front of a # or a [.
-fn line_for(phrasing: Phrasing, status: Status) -> Text {
-  is_right = read_line(phrasing.line) == :claim(status, phrasing.wording)
-  if is_right { copy phrasing.line } else { marked(status, phrasing.wording) }
+fn text_to_save(new_line: ClaimLine, status: Status) -> Text {
+  is_right = read_line(new_line.text) == :claim(status, new_line.wording)
+  if is_right { copy new_line.text } else { marked(status, new_line.wording) }
 }
 
 // Reads a world in which the claim at this place has just been typed, and so has to be readable.

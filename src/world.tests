@@ -303,7 +303,7 @@ test "a new claim goes at the end, under its story's heading" {
     (" Rain ", "war  in 2"),
     ("Sun", "drought in 3"),
   ] {
-    world = world.with_claim(title_for(world, title), wording)
+    world = world.with_new_claim(title_for(world, title), wording)
   }
 
   expect world.text()
@@ -313,50 +313,50 @@ test "a new claim goes at the end, under its story's heading" {
 test "typed text can't add a line or a mark, or disturb other claims" (title: Text, name: Text) {
   before = World.read(story)
   wording = each("{name} in 5", "[canon] x\n[canon] y in 5", "// x in 5", "# x in 5")
-  after = before.with_claim(title_for(before, title), wording) catch _ { return }
+  after = before.with_new_claim(title_for(before, title), wording) catch _ { return }
   expect after.text().starts_with(story) and after.history.claims[..3] == before.history.claims
   expect after.history.claims[3..].map(entry => entry.status) == [:waiting]
   expect after.sources.size == 4
 }
 
 test "rewording changes only that claim's line" {
-  expect World.read(story).with_wording(1, "Adaeze born in 2040").text() == story.replace(
+  expect World.read(story).with_rewording(1, "Adaeze born in 2040").text() == story.replace(
     "  Adaeze is born 20 to 30 years before the great flood",
     "[waiting] Adaeze born in 2040",
   )
 }
 
-fn World.rephrased(self, wordings: [(Size, Str)]) -> World {
-  @with_phrasings(Map.of(wordings, ((place, wording)) => (place, @phrasing(place, wording))))
+fn World.rewritten(self, wordings: [(Size, Str)]) -> World {
+  @with_lines(Map.of(wordings, ((place, wording)) => (place, @line_with(place, wording))))
 }
 
-test "rephrasing keeps each line's mark and spacing" {
+test "rewriting keeps each line's mark and spacing" {
   world =
-    World.read(story + "war in 1 \t\n").rephrased([(1, "a in 1"), (2, "b in 2"), (3, "c in 3")])
+    World.read(story + "war in 1 \t\n").rewritten([(1, "a in 1"), (2, "b in 2"), (3, "c in 3")])
   expect world.text().ends_with("\n\n  a in 1\n## Danfo Ghosts\n[Legend]  b in 2\nc in 3 \t\n")
   expect world.events == ["year 0", "The Great Flood", "a", "b", "c"]
 }
 
-test "a rephrased line gets a mark just when it needs one" {
+test "a rewritten line gets a mark just when it needs one" {
   wording = each("#EndSARS in 1", "[canon] war in 1", "\u{200b}war in 1")
-  expect World.read("a in 1\n[Legend]b in 1\n").rephrased([(0, wording), (1, wording)]).text()
+  expect World.read("a in 1\n[Legend]b in 1\n").rewritten([(0, wording), (1, wording)]).text()
     == "[waiting] {wording}\n[Legend]{wording}\n"
 }
 
-test "a phrasing from before a decision doesn't bring back the old mark" {
+test "a line from before a decision doesn't bring back the old mark" {
   var world = World.read("a in 1\n")
-  earlier = world.phrasing(0, "b in 1")
+  earlier = world.line_with(0, "b in 1")
   expect world.decide(0, :legend) is none
-  expect world.with_phrasings(Map.of_pairs([(0, earlier)])).text() == "[legend] b in 1\n"
+  expect world.with_lines(Map.of_pairs([(0, earlier)])).text() == "[legend] b in 1\n"
 }
 
-test "rephrasing is refused by the places of the claims in the way" {
+test "rewriting is refused by the places of the claims in the way" {
   world = World.read("hm\n[canon] war in 1\nhm\n[canon] peace in 2\n")
-  expect world.rephrased([(3, "war in 2")]) fails Obstacle.conflict([1, 3])
-  expect world.rephrased([(3, "war after war")]) fails Obstacle.misread(3, :same_event)
+  expect world.rewritten([(3, "war in 2")]) fails Obstacle.conflict([1, 3])
+  expect world.rewritten([(3, "war after war")]) fails Obstacle.misread(3, :same_event)
 }
 
-test "claims are rephrased just when the file could hold them all" (
+test "claims are rewritten just when the file could hold them all" (
   drafts: List<Draft>,
   changes: List<(u8, u8)>,
 ) {
@@ -374,12 +374,12 @@ test "claims are rephrased just when the file could hold them all" (
   }
 
   by_hand = World.read(joined(lines)) catch _ {
-    expect world.rephrased(wordings) fails Obstacle.conflict(_)
+    expect world.rewritten(wordings) fails Obstacle.conflict(_)
     return
   }
 
-  rephrased = world.rephrased(wordings)
-  expect rephrased.text() == by_hand.text() and rephrased.sources == by_hand.sources
-  expect rephrased.events == by_hand.events and rephrased.event_numbers == by_hand.event_numbers
-  expect rephrased.history.claims == by_hand.history.claims
+  rewritten = world.rewritten(wordings)
+  expect rewritten.text() == by_hand.text() and rewritten.sources == by_hand.sources
+  expect rewritten.events == by_hand.events and rewritten.event_numbers == by_hand.event_numbers
+  expect rewritten.history.claims == by_hand.history.claims
 }
