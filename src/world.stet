@@ -1,5 +1,7 @@
 // A shared world: its claims, their history, and the lines of the file that holds them. People edit
 // that file too, so a change rewrites only the lines that it's about.
+part world/deciding, world/rewriting, world/typing
+
 import unicode
 import ./claims { Claim, Dating, Status, calendar, can_join, is_true }
 import ./history { Contradiction, History }
@@ -42,24 +44,6 @@ pub type World {
 pub data BadLine { number: Int, reason: Text }
 
 pub fn BadLine.message(self) -> Text { "line {@number}: {@reason}" }
-
-// Why a claim can't be given a status.
-pub type Refusal = contradicted | unreadable(reason: Text)
-
-pub data Refused { place: Size, refusal: Refusal }
-
-// The status to give each of some claims, by place.
-pub type Statuses = Map<Size, Status>
-
-// A claim's words, and the whole line of the file that holds them.
-pub data ClaimLine { wording: Text, text: Text }
-
-// The line to give each of some claims, by place.
-pub type ClaimLines = Map<Size, ClaimLine>
-
-// Why claims can't be given new lines. A conflict has the places of claims in the canon that
-// couldn't then all be true.
-pub type Obstacle = misread(place: Size, problem: sentence.Problem) | conflict(places: List<Size>)
 
 pub const unknown_story = "no story given"
 
@@ -143,227 +127,6 @@ pub fn World.claims_of(self, title: Str) -> List<Size> {
   }
 
   places
-}
-
-// Gives the claim at this place a new status, or returns why it can't have it.
-pub fn World.decide(edit self, place: Size, status: Status) -> Refusal? {
-  match @readings[place] {
-    :understood(position) => if @history.decide(position, status) is not none {
-      return :contradicted
-    }
-    :unreadable(reason, _) => {
-      if needs_meaning(status) { return :unreadable(reason) }
-      @readings[place] = :unreadable(reason, status is :rejected)
-    }
-  }
-
-  source = @sources[place]
-  @lines[source.line] = marked(status, source.wording)
-  none
-}
-
-// Returns the world with all of these statuses given, or fails with a claim that can't have its
-// own. Admissions are tried in the order given.
-pub fn World.with_statuses(self, statuses: Statuses) -> World fails Refused {
-  require statuses.all((place, _) => place < @sources.size)
-
-  claim if succeeds { is_decided(result, self, statuses) } else { not can_decide(self, statuses) }
-
-  // Admissions come last, so that a claim that's leaving the canon can't block one.
-  changes = statuses.entry_list()
-  ordered = changes.filter(change => change.value is not :canon)
-    + changes.filter(change => change.value is :canon)
-
-  var world = copy self
-  for done, change in ordered {
-    invariant world.sources == @sources and world.places == @places
-    invariant every place in 0..@sources.size {
-      if any earlier in ordered[..done] { earlier.key == place } {
-        is_given(world, self, place, statuses.get(place))
-      } else {
-        is_given(world, self, place, none)
-      }
-    }
-
-    (place, status) = (change.key, change.value)
-    prove statuses.get(place) == status
-    proof admits_if_decidable(world, self, statuses, place)
-
-    // One claim can afford a search of the whole canon, but each claim of a long story can't.
-    if status is :canon and statuses.size > 1 and world.readings[place] is :understood(position) {
-      _ = world.history.ease(position)
-    }
-
-    if world.decide(place, status) is some(refusal) { fail Refused { place, refusal } }
-  }
-
-  world
-}
-
-// These claims have these statuses, and all the others are as they were.
-pub spec fn is_decided(after: World, before: World, statuses: Statuses) -> Bool {
-  after.sources == before.sources
-    and after.places == before.places
-    and every place in 0..before.sources.size {
-      is_given(after, before, place, statuses.get(place))
-    }
-}
-
-// The claim at this place is as it was, but for any new status. One that can't be read is only ever
-// waiting or rejected.
-spec fn is_given(after: World, before: World, place: Size, new_status: Status?) -> Bool {
-  match before.readings.get(place) {
-    some(:understood(position)) => before.history.claims.get(position) is some(entry)
-      and after.readings.get(place) == before.readings.get(place)
-      and after.history.claims.get(position)
-        == Claim { ..entry, status: new_status else entry.status }
-    some(:unreadable(reason, _)) => match new_status {
-      some(status) => status is :waiting | :rejected
-        and after.readings.get(place) == :unreadable(reason, status is :rejected)
-      none => after.readings.get(place) == before.readings.get(place)
-    }
-    none => false
-  }
-}
-
-// All that's in the canon partway through will be in it once these statuses are given.
-spec fn is_canon_kept(partway: World, before: World, statuses: Statuses) -> Bool {
-  every position, entry in partway.history.claims {
-    before.places.get(position) is some(place)
-      and before.history.claims.get(position) is some(first)
-      and entry == Claim { ..first, status: entry.status }
-      and (entry.status is not :canon or (statuses.get(place) else first.status) is :canon)
-  }
-}
-
-// So an admission can only be refused if the statuses as a whole are impossible.
-proof fn admits_if_decidable(partway: World, before: World, statuses: Statuses, place: Size) {
-  claim if is_canon_kept(partway, before, statuses)
-      and statuses.get(place) == :canon
-      and can_decide(before, statuses)
-      and before.readings.get(place) is some(:understood(position))
-      and partway.history.claims.get(position) is some(entry) {
-    can_join(entry, partway.history.claims)
-  }
-}
-
-// With these statuses, the canon and the legends could all be read, and the canon could be true.
-pub spec fn can_decide(world: World, statuses: Statuses) -> Bool {
-  any dating: Dating {
-    every place, reading in world.readings {
-      match reading {
-        :understood(position) => world.history.claims.get(position) is some(entry)
-          and ((statuses.get(place) else entry.status) is not :canon
-            or is_true(entry, dating.years))
-        :unreadable(_, _) => statuses.get(place) is not some(:canon | :legend)
-      }
-    }
-  }
-}
-
-// Returns the world with one more claim in its queue, at the end of the file and under exactly this
-// title.
-pub fn World.with_new_claim(self, title: Str, wording: Str) -> World fails BadLine {
-  require title == on_one_line(title)
-
-  var text = @text()
-  if title != @last_story {
-    if not text.is_empty() { text.add("\n") }
-    text.add("{heading(title)}\n")
-  }
-
-  read_typed("{text}{marked(:waiting, tidy(wording))}", @sources.size)
-}
-
-// Returns the world with a waiting claim in the words that the editor has typed for it.
-pub fn World.with_rewording(self, place: Size, wording: Str) -> World fails BadLine {
-  require @status(place) is :waiting
-
-  var lines = copy @lines
-  lines[@sources[place].line] = marked(:waiting, tidy(wording))
-  read_typed(joined(lines), place)
-}
-
-// The claim's line as it would be with these words, and with its mark and spacing as they are.
-pub fn World.line_with(self, place: Size, wording: Str) -> ClaimLine {
-  source = @sources[place]
-  (content, spaces) = unicode.split_suffix_where(@lines[source.line], char => char.is_space())
-  start = content.strip_suffix(source.wording) else panic("a claim's words end its line")
-  ClaimLine { wording, text: "{start}{wording}{spaces}" }
-}
-
-// Returns the world with all of these claims on new lines, as for a rename, and with the statuses
-// that they have now. Only claims that can be read may be given.
-pub fn World.with_lines(self, new_lines: ClaimLines) -> World fails Obstacle {
-  require new_lines.all((place, _) => @readings.get(place) is some(:understood(_)))
-
-  claim if succeeds {
-    differs_only_in(result, self, new_lines.keys()) and every place, new_line in new_lines {
-      result.sources.get(place)?.wording == new_line.wording
-    }
-  }
-
-  var lines = copy @lines, sources = copy @sources
-  for place, new_line in new_lines {
-    sources[place].wording = new_line.wording
-    lines[sources[place].line] = text_to_save(new_line, @status(place))
-  }
-
-  // Events may have joined or parted, so they're numbered afresh.
-  var names = Names.new(), claims = List<Claim>()
-  for position, place in @places {
-    parsed = sentence.parse(sources[place].wording) catch e { fail Obstacle.misread(place, e) }
-    claims.push(names.claim_for(parsed, @history.claims[position].status))
-  }
-
-  // Keeping the history saves a search, and keeps the order of the undated events.
-  history = if claims == @history.claims {
-    copy @history
-  } else {
-    History.of(names.spellings.size, claims) catch found {
-      fail Obstacle.conflict((found.chain + [found.refused]).map(position => @places[position]))
-    }
-  }
-
-  World { ..self, lines, sources, event_numbers: names.numbers, events: names.spellings, history }
-}
-
-// Every claim has the number, status and story that it had. Only those at these places have other
-// words, and only their lines of the file are different.
-pub spec fn differs_only_in(after: World, before: World, changed: [Size]) -> Bool {
-  after.readings == before.readings
-    and after.places == before.places
-    and after.lines.size == before.lines.size
-    and (every position, entry in before.history.claims {
-      after.history.claims.get(position)?.status == entry.status
-    })
-    and (every place, source in before.sources {
-      after.sources.get(place) is some(now)
-        and now.story == source.story
-        and now.line == source.line
-        and (now.wording == source.wording or changed.has(place))
-    })
-    and every index, line in before.lines {
-      after.lines.get(index) == line
-        or any place in changed { before.sources.get(place)?.line == index }
-    }
-}
-
-// A line's own text is used if it would be read back as these words with this status. It may
-// have an old mark, or need one in front of a # or a [.
-fn text_to_save(new_line: ClaimLine, status: Status) -> Text {
-  is_right = read_line(new_line.text) == :claim(status, new_line.wording)
-  if is_right { copy new_line.text } else { marked(status, new_line.wording) }
-}
-
-// Reads a world in which the claim at this place has just been typed, and so has to be readable.
-fn read_typed(text: Str, place: Size) -> World fails BadLine {
-  world = World.read(text)
-  if world.readings[place] is :unreadable(reason, _) {
-    fail BadLine { number: world.sources[place].line + 1, reason }
-  }
-
-  world
 }
 
 // The event that has this name, in a claim of any status.

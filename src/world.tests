@@ -1,7 +1,5 @@
 import ./claims { Span }
-import ./model { Draft, drafted_world }
 import ./samples { breaks }
-import ./titles { title_for }
 
 const story = """
   // Kept by the collective.
@@ -23,95 +21,6 @@ test "claims are read with their stories and marks" {
   expect world.sources[1].story == "Salt Water, by Ngozi Eze"
   expect world.sources[2]
     == Source { story: "Danfo Ghosts", wording: "Adaeze was born in 2060", line: 6 }
-}
-
-test "a decision rewrites only its own line" {
-  var world = World.read(story)
-  expect world.text() == story
-  expect world.decide(1, :canon) is none
-  expect world.text() == story.replace("  Adaeze is", "[canon] Adaeze is")
-}
-
-test "what's saved reads back the same" (steps: List<(u8, Status)>) {
-  var world = World.read(story)
-  for (choice, status) in steps {
-    before = world.text()
-    if world.decide(choice % 3, status) is not none { expect world.text() == before }
-
-    saved = World.read(world.text())
-    expect saved.history.claims == world.history.claims and saved.sources == world.sources
-  }
-}
-
-test "several statuses are given just when the file could hold them all" (
-  drafts: List<Draft>,
-  changes: List<(u8, Status)>,
-) {
-  world = drafted_world(drafts)
-  if world.sources.is_empty() { return }
-
-  statuses = Map.of(changes, ((choice, status)) => (Size(choice % world.sources.size), status))
-  var lines = copy world.lines
-  for place, status in statuses {
-    lines[world.sources[place].line] = "[{status.name}] {world.sources[place].wording}"
-  }
-
-  by_hand = World.read(joined(lines)) catch _ {
-    expect world.with_statuses(statuses) fails Refused { .. }
-    return
-  }
-
-  decided = world.with_statuses(statuses)
-  expect decided.text() == by_hand.text() and decided.readings == by_hand.readings
-  expect decided.history.claims == by_hand.history.claims
-}
-
-test "a claim that's leaving the canon doesn't block one that's entering it" {
-  world = World.read("war in 2080\n[canon] war in 2090\n")
-  expect world.with_statuses(Map.of_pairs([(0, :canon), (1, :legend)])).text()
-    == "[canon] war in 2080\n[legend] war in 2090\n"
-}
-
-// What may be written where a claim should be.
-const doubtful_lines = [
-  "The war is over in 2080",
-  "Adaeze is born between 2080 and 90",
-  "[waiting] #EndSARS",
-  "[waiting] // a note",
-  "[waiting] [canon] flood",
-  "[rejected]",
-  `[rejected] "flood in 2000`,
-]
-
-test "whatever is decided, a doubtful sentence is kept, and stays out of the history" (
-  insertions: List<(u8, u8)>,
-  steps: List<(u8, Status)>,
-) {
-  var plain = World.read(story), lines = copy plain.lines
-  for (line, choice) in insertions {
-    lines.insert(line % (lines.size + 1), doubtful_lines[choice % doubtful_lines.size])
-  }
-
-  var world = World.read(joined(lines))
-  sources = copy world.sources
-  expect sources.size == 3 + insertions.size
-  for (choice, status) in steps {
-    place = choice % sources.size
-    is_allowed = match plain.sources.find_where(
-      source => source.wording == sources[place].wording
-    ) {
-      some(same) => plain.decide(same, status) is none
-      none => status is :waiting | :rejected
-    }
-
-    before = world.status(place)
-    expect (world.decide(place, status) is none) == is_allowed
-    expect world.status(place) == if is_allowed { status } else { before }
-
-    saved = World.read(world.text())
-    expect saved.sources == sources and saved.readings == world.readings
-    expect saved.history.claims == plain.history.claims and saved.events == plain.events
-  }
 }
 
 test "a conflict in the canon is reported by its own lines, among doubtful ones" {
@@ -179,12 +88,6 @@ test "a file that looks the same is read the same" {
   (plain, world) = (World.read(text), World.read("{text[..offset]}{hidden}{text[offset..]}"))
   expect world.history.claims == plain.history.claims and world.events == plain.events
   expect world.sources.all(source => source.story == "After Rain")
-}
-
-test "a decision keeps the invisible characters in a writer's words" {
-  wording = "👩\u{200d}🚀 lands before ☀\u{fe0f}"
-  var world = World.read(wording)
-  expect world.decide(0, :canon) is none and world.text() == "[canon] {wording}\n"
 }
 
 test "a story that's appended to an unfinished line isn't credited to the one above" {
@@ -294,92 +197,4 @@ test "a canon that was edited into a contradiction is refused, with its chain" {
         line 7: Adaeze was born in 2060
       """,
   }
-}
-
-test "a new claim goes at the end, under its story's heading" {
-  var world = World.read("")
-  for (title, wording) in [
-    ("Rain", "flood in 1"),
-    (" Rain ", "war  in 2"),
-    ("Sun", "drought in 3"),
-  ] {
-    world = world.with_new_claim(title_for(world, title), wording)
-  }
-
-  expect world.text()
-    == "# Rain\n[waiting] flood in 1\n[waiting] war in 2\n\n# Sun\n[waiting] drought in 3\n"
-}
-
-test "typed text can't add a line or a mark, or disturb other claims" (title: Text, name: Text) {
-  before = World.read(story)
-  wording = each("{name} in 5", "[canon] x\n[canon] y in 5", "// x in 5", "# x in 5")
-  after = before.with_new_claim(title_for(before, title), wording) catch _ { return }
-  expect after.text().starts_with(story) and after.history.claims[..3] == before.history.claims
-  expect after.history.claims[3..].map(entry => entry.status) == [:waiting]
-  expect after.sources.size == 4
-}
-
-test "rewording changes only that claim's line" {
-  expect World.read(story).with_rewording(1, "Adaeze born in 2040").text() == story.replace(
-    "  Adaeze is born 20 to 30 years before the great flood",
-    "[waiting] Adaeze born in 2040",
-  )
-}
-
-fn World.rewritten(self, wordings: [(Size, Str)]) -> World {
-  @with_lines(Map.of(wordings, ((place, wording)) => (place, @line_with(place, wording))))
-}
-
-test "rewriting keeps each line's mark and spacing" {
-  world =
-    World.read(story + "war in 1 \t\n").rewritten([(1, "a in 1"), (2, "b in 2"), (3, "c in 3")])
-  expect world.text().ends_with("\n\n  a in 1\n## Danfo Ghosts\n[Legend]  b in 2\nc in 3 \t\n")
-  expect world.events == ["year 0", "The Great Flood", "a", "b", "c"]
-}
-
-test "a rewritten line gets a mark just when it needs one" {
-  wording = each("#EndSARS in 1", "[canon] war in 1", "\u{200b}war in 1")
-  expect World.read("a in 1\n[Legend]b in 1\n").rewritten([(0, wording), (1, wording)]).text()
-    == "[waiting] {wording}\n[Legend]{wording}\n"
-}
-
-test "a line from before a decision doesn't bring back the old mark" {
-  var world = World.read("a in 1\n")
-  earlier = world.line_with(0, "b in 1")
-  expect world.decide(0, :legend) is none
-  expect world.with_lines(Map.of_pairs([(0, earlier)])).text() == "[legend] b in 1\n"
-}
-
-test "rewriting is refused by the places of the claims in the way" {
-  world = World.read("hm\n[canon] war in 1\nhm\n[canon] peace in 2\n")
-  expect world.rewritten([(3, "war in 2")]) fails Obstacle.conflict([1, 3])
-  expect world.rewritten([(3, "war after war")]) fails Obstacle.misread(3, :same_event)
-}
-
-test "claims are rewritten just when the file could hold them all" (
-  drafts: List<Draft>,
-  changes: List<(u8, u8)>,
-) {
-  world = drafted_world(drafts)
-  if world.places.is_empty() { return }
-
-  // Each change gives one claim another's words.
-  var wordings = List<(Size, Str)>(), lines = copy world.lines
-  for (choice, other) in changes {
-    place = world.places[choice % world.places.size]
-    wording = world.sources[world.places[other % world.places.size]].wording[..]
-    wordings.push((place, wording))
-    source = world.sources[place]
-    lines[source.line] = world.lines[source.line].replace(source.wording, wording)
-  }
-
-  by_hand = World.read(joined(lines)) catch _ {
-    expect world.rewritten(wordings) fails Obstacle.conflict(_)
-    return
-  }
-
-  rewritten = world.rewritten(wordings)
-  expect rewritten.text() == by_hand.text() and rewritten.sources == by_hand.sources
-  expect rewritten.events == by_hand.events and rewritten.event_numbers == by_hand.event_numbers
-  expect rewritten.history.claims == by_hand.history.claims
 }
