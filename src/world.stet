@@ -10,7 +10,7 @@ import ./sentence { Name, Sentence }
 import ./syntax { heading, marked, read_line }
 import ./texts { tidy }
 
-// Where a claim came from. `line` is its position among the file's lines.
+// Where a claim came from. `line` is its index among the file's lines.
 pub data Source { story: Text, wording: Text, line: Size }
 
 // What was made of a claim's words. Only one that was understood has a `position` in the history,
@@ -150,8 +150,8 @@ fn joined(lines: [Text]) -> Text {
 // `sources` has an item for each of the history's claims.
 fn inconsistency(found: Contradiction, sources: [Source]) -> BadLine {
   var reason = "these claims are marked [canon], but can't all be true:"
-  for place in found.chain + [found.refused] {
-    reason.add("\n  line {sources[place].line + 1}: {sources[place].wording}")
+  for position in found.chain + [found.refused] {
+    reason.add("\n  line {sources[position].line + 1}: {sources[position].wording}")
   }
 
   BadLine { number: sources[found.refused].line + 1, reason }
