@@ -1,15 +1,15 @@
 // The state of the interface, and what the editor can do to it.
+import ./boxes { NewClaimBox, OpenBox, RenameBox, RewordingBox }
 import ./claims { Status }
 import ./decisions { Changes }
 import ./findings { Findings }
 import ./following { best_match, same_claim, same_event, same_story }
 import ./line_breaks { on_one_line }
 import ./renaming { Rename, first_spelling, follow_event, renamed, undone }
-import ./sentence { Name }
 import ./stories { Story, are_changes_for, changes_for }
 import ./texts { appearance, folded }
 import ./titles { has_look_alike, title_for }
-import ./world { Obstacle, Source, Statuses, World, can_decide, is_decided, unknown_story }
+import ./world { BadLine, Obstacle, Statuses, World, can_decide, is_decided, unknown_story }
 import ./world_file { WorldFile }
 
 pub table Screen | title: Str | key: Char {
@@ -36,20 +36,6 @@ fn Undo.has(self, place: Size) -> Bool {
   }
 }
 
-// A claim that's being typed. `replaces` is the claim that it rewords, as that was at the start.
-pub data Form {
-  story: Text,
-  // The title that the form opened with, if it had one.
-  filled_story: Text? = none,
-  wording: Text = "",
-  starts_at_story: Bool = false,
-  replaces: (Size, Source)? = none,
-}
-
-// An event's new name as it's being typed. The event is known by its `name`, since a change to the
-// file may renumber it meanwhile. `original` is what the box opened with.
-pub data RenameBox { name: Name, original: Text, typed: Text }
-
 // What the editor has picked in a chain. While that's a `link`, the chain has the focus. If a
 // change takes the link away, it's `lost`, so that x can't fall on whatever has come in its place.
 pub type Pick = nothing | link(place: Size, row: Size) | lost(reason: Text)
@@ -66,10 +52,7 @@ pub data App {
   selected: Map<Screen, Size> = Map(),
   pick: Pick = :nothing,
   details: Details = Details {},
-  form: Form? = none,
-  rename_box: RenameBox? = none,
-  // What's being typed at the prompt to find something, if that's open.
-  query: Text? = none,
+  box: OpenBox? = none,
   last_query: Text = "",
   undos: List<Undo> = [],
   notice: Notice? = none,
@@ -84,10 +67,6 @@ pub data App {
 
 pub fn App.new(take file: WorldFile, take world: World) -> App {
   App { file, findings: Findings.new(world) }
-}
-
-pub fn App.is_box_open(self) -> Bool {
-  @form is not none or @rename_box is not none or @query is not none
 }
 
 // The places of the claims that a screen lists.
@@ -145,10 +124,12 @@ pub fn App.open_story(edit self, story: Story) {
 
 const nothing_waiting = "Nothing is waiting in this story."
 
+pub fn App.start_finding(edit self) { @box = :find("") }
+
 // Moves to the next row that has the query's text, going round from the end to the start. An empty
 // query repeats the last one.
-pub fn App.find(edit self) {
-  typed = @query.take() else return
+fn App.submit_query(edit self, typed: Str) {
+  @box = none
   if not typed.is_blank() { @last_query = on_one_line(typed) }
 
   rows = match @screen {
@@ -257,13 +238,21 @@ fn App.undo_rename(edit self, rename: Rename) {
   }
 }
 
-pub fn App.start_claim(edit self) {
-  story = @story_to_fill_in()
-  @form = if story == unknown_story {
-    Form { story: "", starts_at_story: true }
-  } else {
-    Form { story, filled_story: story }
+// Acts on what's been typed. If that can't be done, the box stays open, so that none of it is lost.
+pub fn App.submit_box(edit self) {
+  open_box = copy @box else return
+  match open_box {
+    :new_claim(box) => @submit_claim(box)
+    :rewording(box) => @submit_rewording(box)
+    :rename(box) => @submit_rename(box)
+    :find(query) => @submit_query(query)
   }
+}
+
+pub fn App.start_claim(edit self) {
+  title = @story_to_fill_in()
+  filled_story: Text? = if title == unknown_story { none } else { title }
+  @box = :new_claim(NewClaimBox { filled_story, story: filled_story else "" })
 }
 
 // This is the file's last story, unless the cursor is on one that's hard to name by typing, since
@@ -280,57 +269,55 @@ fn App.story_to_fill_in(self) -> Text {
   }
 }
 
-pub fn App.start_rewording(edit self, place: Size) {
-  source = @findings.world.sources[place]
-  @form = Form { story: source.story, wording: source.wording, replaces: (place, source) }
+fn App.submit_claim(edit self, box: NewClaimBox) {
+  if appearance(box.story).is_empty() { return @warn("Say which story the claim is from.") }
+
+  world = @findings.world
+  title = if box.story == box.filled_story { box.story } else { title_for(world, box.story) }
+  changed = world.with_new_claim(title, box.wording) catch bad { return @warn(unreadable(bad)) }
+  @save_typed(changed, world.sources.size)
 }
 
-// The form stays open if its claim can't be taken, so that nothing typed is lost.
-pub fn App.submit_form(edit self) {
-  form = @form else return
-  if form.replaces is some((_, source)) and appearance(form.wording) == appearance(source.wording) {
-    @form = none
+pub fn App.start_rewording(edit self, place: Size) {
+  original = @findings.world.sources[place]
+  @box = :rewording(RewordingBox { place, original, wording: original.wording })
+}
+
+fn App.submit_rewording(edit self, box: RewordingBox) {
+  if appearance(box.wording) == appearance(box.original.wording) {
+    @box = none
     return
   }
 
   world = @findings.world
-  if appearance(form.story).is_empty() { return @warn("Say which story the claim is from.") }
-  if form.replaces is some((place, source))
-      and not (world.sources.get(place) == source and world.status(place) is :waiting) {
+  if world.sources.get(box.place) != box.original or world.status(box.place) is not :waiting {
     return @warn("That claim has changed in the file since you began.")
   }
 
-  (saved_place, changed) = match form.replaces {
-    some((place, _)) => (place, world.with_rewording(place, form.wording))
-    none => {
-      title = if form.story == form.filled_story {
-        form.story
-      } else {
-        title_for(world, form.story)
-      }
+  changed = world.with_rewording(box.place, box.wording) catch bad { return @warn(unreadable(bad)) }
+  @save_typed(changed, box.place)
+}
 
-      (world.sources.size, world.with_new_claim(title, form.wording))
-    }
-  } catch bad {
-    return @warn("That can't be read: {bad.reason}.")
-  }
+fn unreadable(bad: BadLine) -> Text { "That can't be read: {bad.reason}." }
 
-  if not @commit(changed) { return }
-  @follow_cursors(world)
+// Saves a world in which the claim at this place has just been typed, and brings that claim up.
+fn App.save_typed(edit self, take world: World, place: Size) {
+  earlier = @findings.world
+  if not @commit(world) { return }
+  @follow_cursors(earlier)
 
   // An undo mustn't restore a decision that was made about other words, or overwrite these.
-  @undos.retain(undo => not undo.has(saved_place))
-  @form = none
-  @go_to(saved_place)
+  @undos.retain(undo => not undo.has(place))
+  @box = none
+  @go_to(place)
 }
 
 pub fn App.start_renaming(edit self, event: Size) {
   (name, original) = first_spelling(@findings.world, event)
-  @rename_box = RenameBox { name, original, typed: original }
+  @box = :rename(RenameBox { name, original, typed: original })
 }
 
-// The box stays open if the rename can't be made, so that nothing typed is lost.
-pub fn App.submit_rename(edit self) {
+fn App.submit_rename(edit self, box: RenameBox) {
   // The whole rename goes in one save, and is worked out from the world that the editor saw.
   claim App.commit.calls.size <= 1
   claim before App.commit(_, saved) {
@@ -339,10 +326,9 @@ pub fn App.submit_rename(edit self) {
       and identical(saved, later)
   }
 
-  box = @rename_box else return
   shown = appearance(box.typed)
   if shown.is_empty() or shown == appearance(box.original) {
-    @rename_box = none
+    @box = none
     return
   }
 
@@ -359,7 +345,7 @@ pub fn App.submit_rename(edit self) {
     @undos.push(:rename(Frozen.of(rename)))
   }
 
-  @rename_box = none
+  @box = none
   @selected[:timeline] = follow_event(@findings.world, earlier, event, rename) else event
   are_merged = @findings.world.events.size < earlier.events.size
   ending = if are_merged { ", and the two events are now one" } else { "" }

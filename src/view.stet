@@ -2,11 +2,10 @@
 import extra/term_ui as ui
 import extra/tui { Event, Style }
 import ./app { App, Screen }
+import ./box_view
 import ./claim_view
 import ./decisions { Changes }
 import ./findings { Findings }
-import ./form_view
-import ./rename_view
 import ./story_view
 import ./styles { bad, good, muted, strong }
 import ./timeline_view
@@ -45,7 +44,7 @@ pub fn show(edit app: App) {
   })
 
   if ui.is_pressed(:char('n'), help: "new") { app.start_claim() }
-  if ui.is_pressed(:char('/'), help: "find") { app.query = "" }
+  if ui.is_pressed(:char('/'), help: "find") { app.start_finding() }
   if ui.is_pressed(:char('u'), help: "undo") { app.undo() }
   if ui.is_pressed(:char('q'), help: "quit") { ui.quit() }
   if app.file_problem is some(problem) {
@@ -58,9 +57,7 @@ pub fn show(edit app: App) {
 
   ui.intercept_keys(event => clear_messages(edit app, event))
   footer(app)
-  form_view.show(edit app)
-  rename_view.show(edit app)
-  find_dialog(edit app)
+  box_view.show(edit app)
 }
 
 fn heading(edit app: App) {
@@ -95,21 +92,9 @@ fn panels(edit app: App, is_wide: Bool) {
   }
 }
 
-fn find_dialog(edit app: App) {
-  var query = copy app.query else return
-  var is_submitted = false, is_canceled = false
-  ui.dialog("find", "Find", () => {
-    if ui.text_input("query", edit query, placeholder: app.last_query) { is_submitted = true }
-    if ui.is_pressed(:escape) { is_canceled = true }
-  })
-
-  app.query = if is_canceled { none } else { query }
-  if is_submitted { app.find() }
-}
-
 // Clears what this key puts an end to. Returns whether that's all that it does.
 fn clear_messages(edit app: App, event: Event) -> Bool {
-  if not app.is_box_open() {
+  if app.box is none {
     if event is :key(:escape, :plain) and not app.outside_changes.is_empty() {
       app.outside_changes = Changes {}
       app.is_warning_fresh = false
@@ -136,7 +121,7 @@ fn footer(app: App) {
 
   // A box has its own help, so the warning then takes the last rows, which the box doesn't cover.
   counts = "The file has changed. Decisions lost: {changes.lost}. Decisions added: {changes.added}."
-  if app.is_box_open() {
+  if app.box is not none {
     ui.text("{counts}\nClose the box, then Esc to dismiss.", style: bad)
   } else {
     ui.text("{counts} Esc to dismiss.", style: bad)

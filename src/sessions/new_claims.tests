@@ -91,7 +91,8 @@ test "a story that's left as it was filled in is exactly that one, whatever the 
 ) {
   var editor = Editor(file_with(titles))
   _ = editor.press(down.repeat(row % titles.size) + "n")
-  filled = editor.app.form?.story else panic("the form is open")
+  some(:new_claim(box)) = editor.app.box else panic("the box is open")
+  filled = copy box.story
   expect titles.any(title => title.text() == filled)
 
   if later is some(others) { _ = editor.overwrite(file_with(others)) }
