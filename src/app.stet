@@ -5,6 +5,7 @@ import ./decisions { Changes }
 import ./findings { Findings }
 import ./following { best_match, same_claim, same_event, same_story }
 import ./line_breaks { on_one_line }
+import ./messages { Messages }
 import ./renaming { Rename, first_spelling, follow_event, renamed, undone }
 import ./stories { Story, are_changes_for, changes_for }
 import ./texts { appearance, folded }
@@ -22,8 +23,6 @@ pub table Screen | title: Str | key: Char {
 fn screen_for(status: Status) -> Screen {
   if status is :waiting { :queue } else { :decided }
 }
-
-pub data Notice { text: Text, is_warning: Bool = false }
 
 // A step that can be taken back. A decision has the statuses that its claims had before it.
 type Undo = decision(statuses: Frozen<Statuses>, is_on_story: Bool) | rename(Frozen<Rename>)
@@ -55,12 +54,7 @@ pub data App {
   box: OpenBox? = none,
   last_query: Text = "",
   undos: List<Undo> = [],
-  notice: Notice? = none,
-  // What others have done to the decisions since the editor last dismissed the warning. It's kept
-  // apart from the notice, so that no later message can replace it.
-  outside_changes: Changes = Changes {},
-  // Whether those counts have grown since the last key.
-  is_warning_fresh: Bool = false,
+  messages: Messages = Messages.new(),
   // Why the file can't be read, if it can't. The last good world stays on the screen meanwhile.
   file_problem: Text? = none,
 }
@@ -118,7 +112,7 @@ pub fn App.forget_lost_pick(edit self) {
 pub fn App.open_story(edit self, story: Story) {
   first = @findings.trial(story.title).problems.first()
     else story.places.first_where(place => @findings.world.status(place) is :waiting)
-    else return @warn(nothing_waiting)
+    else return @messages.warn(nothing_waiting)
   @go_to(first)
 }
 
@@ -141,7 +135,7 @@ fn App.submit_query(edit self, typed: Str) {
   next = rows.find_where(row => @selected.get(@screen) == row).map(row => row + 1) else 0
   key = folded(@last_query)
   found = (rows[next..] + rows[..next]).first_where(row => folded(@row_text(row)).contains(key))
-    else return @warn("Nothing in this list has “{@last_query}”.")
+    else return @messages.warn("Nothing in this list has “{@last_query}”.")
   @move_cursor(found)
 }
 
@@ -157,7 +151,7 @@ fn App.row_text(self, row: Size) -> Text {
 pub fn App.decide(edit self, place: Size, status: Status) {
   if status == @findings.world.status(place) { return }
   if @take_step(Map.of_pairs([(place, status)]), is_on_story: false) {
-    @notice = Notice { text: "#{place + 1} {outcome(status)}." }
+    @messages.tell("#{place + 1} {outcome(status)}.")
   }
 }
 
@@ -169,15 +163,13 @@ pub fn App.decide_story(edit self, title: Str, status: Status) {
 
   changes = changes_for(@findings.world, title, status)
   if changes.is_empty() {
-    return @warn(
+    return @messages.warn(
       if status is :waiting { "Nothing is decided in this story." } else { nothing_waiting }
     )
   }
 
   if @take_step(changes, is_on_story: true) {
-    @notice = Notice {
-      text: "{changes.size.with_noun("claim", "claims")} {story_outcome(status)}.",
-    }
+    @messages.tell("{changes.size.with_noun("claim", "claims")} {story_outcome(status)}.")
   }
 }
 
@@ -191,7 +183,7 @@ fn App.take_step(edit self, statuses: Statuses, is_on_story: Bool) -> Bool {
 }
 
 pub fn App.undo(edit self) {
-  last = copy @undos.last() else return @warn("There's no decision to undo.")
+  last = copy @undos.last() else return @messages.warn("There's no decision to undo.")
   match last {
     :decision(statuses, is_on_story) => @undo_decision(statuses, is_on_story)
     :rename(rename) => @undo_rename(rename)
@@ -207,10 +199,10 @@ fn App.undo_decision(edit self, statuses: Statuses, is_on_story: Bool) {
   if is_on_story {
     @screen = :stories
     @selected[:stories] = first
-    @notice = Notice { text: "Undone: {changed.with_noun("claim", "claims")} changed back." }
+    @messages.tell("Undone: {changed.with_noun("claim", "claims")} changed back.")
   } else {
     @go_to(first)
-    @notice = Notice { text: "Undone: #{first + 1} {outcome(@findings.world.status(first))}." }
+    @messages.tell("Undone: #{first + 1} {outcome(@findings.world.status(first))}.")
   }
 }
 
@@ -224,7 +216,10 @@ fn App.undo_rename(edit self, rename: Rename) {
   }
 
   earlier = @findings.world
-  world = undone(earlier, rename) catch obstacle { return @warn(explanation(earlier, obstacle)) }
+  world = undone(earlier, rename) catch obstacle {
+    return @messages.warn(explanation(earlier, obstacle))
+  }
+
   if not @commit(world) { return }
 
   _ = @undos.pop()
@@ -233,9 +228,7 @@ fn App.undo_rename(edit self, rename: Rename) {
     @selected[:timeline] = follow_event(@findings.world, earlier, event, rename) else event
   }
 
-  @notice = Notice {
-    text: "Undone: {rename.size.with_noun("claim", "claims")} changed back to the old name.",
-  }
+  @messages.tell("Undone: {rename.size.with_noun("claim", "claims")} changed back to the old name.")
 }
 
 // Acts on what's been typed. If that can't be done, the box stays open, so that none of it is lost.
@@ -270,11 +263,16 @@ fn App.story_to_fill_in(self) -> Text {
 }
 
 fn App.submit_claim(edit self, box: NewClaimBox) {
-  if appearance(box.story).is_empty() { return @warn("Say which story the claim is from.") }
+  if appearance(box.story).is_empty() {
+    return @messages.warn("Say which story the claim is from.")
+  }
 
   world = @findings.world
   title = if box.story == box.filled_story { box.story } else { title_for(world, box.story) }
-  changed = world.with_new_claim(title, box.wording) catch bad { return @warn(unreadable(bad)) }
+  changed = world.with_new_claim(title, box.wording) catch bad {
+    return @messages.warn(unreadable(bad))
+  }
+
   @save_typed(changed, world.sources.size)
 }
 
@@ -291,10 +289,13 @@ fn App.submit_rewording(edit self, box: RewordingBox) {
 
   world = @findings.world
   if world.sources.get(box.place) != box.original or world.status(box.place) is not :waiting {
-    return @warn("That claim has changed in the file since you began.")
+    return @messages.warn("That claim has changed in the file since you began.")
   }
 
-  changed = world.with_rewording(box.place, box.wording) catch bad { return @warn(unreadable(bad)) }
+  changed = world.with_rewording(box.place, box.wording) catch bad {
+    return @messages.warn(unreadable(bad))
+  }
+
   @save_typed(changed, box.place)
 }
 
@@ -334,9 +335,9 @@ fn App.submit_rename(edit self, box: RenameBox) {
 
   earlier = @findings.world
   event = earlier.event_named(box.name)
-    else return @warn("The file has changed, and no claim names this event any more.")
+    else return @messages.warn("The file has changed, and no claim names this event any more.")
   (world, rename) = renamed(earlier, event, box.typed) catch obstacle {
-    return @warn(explanation(earlier, obstacle))
+    return @messages.warn(explanation(earlier, obstacle))
   }
 
   // Someone else may have given it this very spelling since the box opened.
@@ -349,7 +350,7 @@ fn App.submit_rename(edit self, box: RenameBox) {
   @selected[:timeline] = follow_event(@findings.world, earlier, event, rename) else event
   are_merged = @findings.world.events.size < earlier.events.size
   ending = if are_merged { ", and the two events are now one" } else { "" }
-  @notice = Notice { text: "Renamed: {rename.size.with_noun("claim", "claims")} changed{ending}." }
+  @messages.tell("Renamed: {rename.size.with_noun("claim", "claims")} changed{ending}.")
 }
 
 // A conflict's numbers all come first, as there may not be room for all its claims' words.
@@ -397,7 +398,7 @@ fn App.set_statuses(edit self, statuses: Statuses) -> Bool {
 
   world = @findings.world.with_statuses(statuses) catch refused {
     number = "#{refused.place + 1}"
-    @warn(match refused.refusal {
+    @messages.warn(match refused.refusal {
       :unreadable(reason) => "{number} can't be read: {reason}."
       :contradicted if statuses.size == 1 =>
         "{number} contradicts the canon, so it can't be admitted."
@@ -422,9 +423,9 @@ fn App.commit(edit self, take world: World) -> Bool {
   @file.save(world) catch e {
     if e.reason is :changed {
       @reload()
-      @warn("That wasn't done, as the file had changed.")
+      @messages.warn("That wasn't done, as the file had changed.")
     } else {
-      @warn("That wasn't done, as it couldn't be saved: {e.reason}")
+      @messages.warn("That wasn't done, as it couldn't be saved: {e.reason}")
     }
 
     return false
@@ -445,7 +446,9 @@ pub fn App.reload(edit self) {
 
   @file.carry_over() catch e {
     if e.reason is not :changed {
-      @warn("Words were added to the file during a save, and can't be put back yet: {e.reason}")
+      @messages.warn(
+        "Words were added to the file during a save, and can't be put back yet: {e.reason}"
+      )
     }
   }
 
@@ -462,14 +465,7 @@ pub fn App.reload(edit self) {
 
   // Places may have shifted, so an undo could hit the wrong claim.
   @undos.clear()
-  counted = @outside_changes
-  @outside_changes.add(earlier, @findings.world)
-  if @outside_changes != counted { @is_warning_fresh = true }
-  @notice = if @is_warning_fresh {
-    none
-  } else {
-    Notice { text: "The file has changed, and was read again." }
-  }
+  @messages.note_reload(earlier, @findings.world)
 }
 
 // Claims and events are numbered by their order in the file, so an edit can renumber them. This
@@ -508,5 +504,3 @@ fn App.chain_against(edit self, place: Size) -> List<Size> {
   :contradicts(clash) = review.verdict else return []
   clash.steps.map(step => @findings.world.places[step.position])
 }
-
-pub fn App.warn(edit self, take text: Text) { @notice = Notice { text, is_warning: true } }

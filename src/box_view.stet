@@ -70,7 +70,7 @@ fn claim_words(app: App, edit wording: Text) -> Bool {
 
   ui.separator()
   ui.column(height: :at_most(max_reading_rows), () => {
-    if app.notice is some(notice) and notice.is_warning {
+    if app.messages.notice is some(notice) and notice.is_warning {
       ui.text(notice.text, style: bad)
     } else {
       reading(app.findings.world, wording)
@@ -85,7 +85,7 @@ fn new_name(app: App, edit box: RenameBox) -> Bool {
   is_submitted = ui.text_input("name", edit box.typed)
 
   ui.separator()
-  if app.notice is some(notice) and notice.is_warning {
+  if app.messages.notice is some(notice) and notice.is_warning {
     ui.column(height: :at_most(max_reason_rows), () => ui.text(notice.text, style: bad))
   } else {
     ui.text(rename_hint, style: muted)

@@ -16,7 +16,7 @@ pub fn show(edit app: App, list_height: ui.Length) {
     :nothing => {}
     :link(_, _) => if rows.is_empty() or ui.has_focus("claims") { app.pick = :nothing }
     :lost(reason) => if ui.is_pressed(:char('x')) {
-      app.warn("Nothing was retracted: the claim that you picked {reason}.")
+      app.messages.warn("Nothing was retracted: the claim that you picked {reason}.")
     }
   }
 

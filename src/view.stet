@@ -6,6 +6,7 @@ import ./box_view
 import ./claim_view
 import ./decisions { Changes }
 import ./findings { Findings }
+import ./messages { Messages }
 import ./story_view
 import ./styles { bad, good, muted, strong }
 import ./timeline_view
@@ -55,8 +56,8 @@ pub fn show(edit app: App) {
     )
   }
 
-  ui.intercept_keys(event => clear_messages(edit app, event))
-  footer(app)
+  ui.intercept_keys(event => before_key(edit app, event))
+  footer(app.messages, is_box_open: app.box is not none)
   box_view.show(edit app)
 }
 
@@ -92,26 +93,20 @@ fn panels(edit app: App, is_wide: Bool) {
   }
 }
 
-// Clears what this key puts an end to. Returns whether that's all that it does.
-fn clear_messages(edit app: App, event: Event) -> Bool {
+// Sees every key before any widget does. Returns whether it has used the key up.
+fn before_key(edit app: App, event: Event) -> Bool {
   if app.box is none {
-    if event is :key(:escape, :plain) and not app.outside_changes.is_empty() {
-      app.outside_changes = Changes {}
-      app.is_warning_fresh = false
-      return true
-    }
-
+    if event is :key(:escape, :plain) and app.messages.dismiss_warning() { return true }
     if event is not :key(:char('x'), :plain) { app.forget_lost_pick() }
   }
 
-  app.notice = none
-  app.is_warning_fresh = false
+  app.messages.note_key()
   false
 }
 
-fn footer(app: App) {
-  changes = app.outside_changes
-  if app.notice is some(notice) {
+fn footer(messages: Messages, is_box_open: Bool) {
+  changes = messages.outside_changes
+  if messages.notice is some(notice) {
     message(notice.text, if notice.is_warning { bad } else { good }, max_rows: 2)
   } else if changes.is_empty() {
     ui.label("")
@@ -121,7 +116,7 @@ fn footer(app: App) {
 
   // A box has its own help, so the warning then takes the last rows, which the box doesn't cover.
   counts = "The file has changed. Decisions lost: {changes.lost}. Decisions added: {changes.added}."
-  if app.box is not none {
+  if is_box_open {
     ui.text("{counts}\nClose the box, then Esc to dismiss.", style: bad)
   } else {
     ui.text("{counts} Esc to dismiss.", style: bad)

@@ -160,7 +160,7 @@ test "whatever is pressed, the screen counts the outside decisions since the las
     screen = editor.press("")
     expect screen.contains("Decisions") == (added > 0)
     expect added == 0 or reads(screen, [warning(0, added), "Esc to dismiss."])
-    if editor.app.notice is some(notice) { expect reads(screen, [notice.text]) }
+    if editor.app.messages.notice is some(notice) { expect reads(screen, [notice.text]) }
   }
 }
 
