@@ -6,6 +6,7 @@ import ./findings { Findings }
 import ./following { best_match, same_claim, same_event, same_story }
 import ./line_breaks { on_one_line }
 import ./messages { Messages }
+import ./pick { Pick }
 import ./renaming { Rename, first_spelling, follow_event, renamed, undone }
 import ./stories { Story, are_changes_for, changes_for }
 import ./texts { appearance, folded }
@@ -35,12 +36,10 @@ fn Undo.has(self, place: Size) -> Bool {
   }
 }
 
-// What the editor has picked in a chain. While that's a `link`, the chain has the focus. If a
-// change takes the link away, it's `lost`, so that x can't fall on whatever has come in its place.
-pub type Pick = nothing | link(place: Size, row: Size) | lost(reason: Text)
-
-// The panel that reviews the claim at this place. It only keeps the focus while it keeps its `id`.
-pub data Details { place: Size = 0, id: Int = 0 }
+// The panel that reviews the claim at this place. Each claim that comes up gets a new panel, which
+// starts scrolled to its top. Panels are counted, and not named by place, so that one with a picked
+// link can stay as it is when its claim is renumbered.
+pub data Details { place: Size = 0, number: Int = 0 }
 
 pub data App {
   file: WorldFile,
@@ -49,7 +48,7 @@ pub data App {
   // For each screen, the number of a claim or an event, and not its row, so that the cursor stays
   // on it as others come and go. A story is known by one of its claims.
   selected: Map<Screen, Size> = Map(),
-  pick: Pick = :nothing,
+  pick: Pick = Pick.new(),
   details: Details = Details {},
   box: OpenBox? = none,
   last_query: Text = "",
@@ -92,20 +91,23 @@ pub fn App.selected_story(self, stories: [Story]) -> Size {
   stories.find_where(story => title == story.title) else max(stories.size - 1, 0)
 }
 
+pub fn App.open_screen(edit self, screen: Screen) {
+  @screen = screen
+  if screen is :timeline | :stories {
+    @pick.release()
+    @pick.forget_loss()
+  }
+}
+
 // Brings up a claim, on whichever screen has it.
 fn App.go_to(edit self, place: Size) {
-  @screen = screen_for(@findings.world.status(place))
+  @open_screen(screen_for(@findings.world.status(place)))
   @move_cursor(place)
 }
 
 fn App.move_cursor(edit self, to: Size) {
   @selected[@screen] = to
-  @forget_lost_pick()
-}
-
-// Once the editor has gone on to something else, x is no longer meant for the link that was lost.
-pub fn App.forget_lost_pick(edit self) {
-  if @pick is :lost(_) { @pick = :nothing }
+  @pick.forget_loss()
 }
 
 // Brings up a story's first problem in the queue, or else its first waiting claim.
@@ -197,8 +199,8 @@ fn App.undo_decision(edit self, statuses: Statuses, is_on_story: Bool) {
   _ = @undos.pop()
   first = statuses.keys()[0]
   if is_on_story {
-    @screen = :stories
-    @selected[:stories] = first
+    @open_screen(:stories)
+    @move_cursor(first)
     @messages.tell("Undone: {changed.with_noun("claim", "claims")} changed back.")
   } else {
     @go_to(first)
@@ -223,7 +225,7 @@ fn App.undo_rename(edit self, rename: Rename) {
   if not @commit(world) { return }
 
   _ = @undos.pop()
-  if @pick is :link(place, _) { @move_pick(place) }
+  if @pick.state is :link(place, _) { @move_pick(place) }
   if @selected.get(:timeline) is some(event) {
     @selected[:timeline] = follow_event(@findings.world, earlier, event, rename) else event
   }
@@ -461,7 +463,7 @@ pub fn App.reload(edit self) {
   earlier = @findings.world
   @findings = Findings.new(changed else return)
   @follow_cursors(earlier)
-  if @pick is :link(place, _) { @move_pick(same_claim(@findings.world, earlier, place)) }
+  if @pick.state is :link(place, _) { @move_pick(same_claim(@findings.world, earlier, place)) }
 
   // Places may have shifted, so an undo could hit the wrong claim.
   @undos.clear()
@@ -489,11 +491,10 @@ fn App.move_pick(edit self, found: Size?) {
   if found is some(place)
       and @selected_claim() is some(viewed)
       and @chain_against(viewed).find(place) is some(row) {
-    @pick = :link(place, row)
+    @pick.choose(place, row)
     @details.place = viewed
   } else {
-    @pick = :lost(if found is none { "has been reworded or removed" } else { "has left the chain" })
-    @details.id += 1
+    @pick.lose(if found is none { :claim_gone } else { :left_chain })
   }
 }
 

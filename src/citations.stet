@@ -1,7 +1,6 @@
 // How claims are cited, alone and in chains.
 import extra/term_ui as ui
 import extra/tui { Run, Style }
-import ./app { App }
 import ./claims { Status }
 import ./clash { is_waiting, waiting_link }
 import ./phrases
@@ -35,16 +34,6 @@ pub fn status_label(status: Status) {
   }
 
   ui.label(status.name, style: style, align: :right, width: :fixed(9))
-}
-
-// The links of an explanation. The editor can move in among them, and retract one.
-pub fn chain(edit app: App, steps: [Step]) {
-  world = app.findings.world
-  var row = if app.pick is :link(_, picked) { picked } else { 0 }
-  row = ui.list("chain", steps.size, row, index => step_rows(world, steps[index]))
-  place = world.places[steps[row].position]
-  if ui.has_focus("chain") { app.pick = :link(place, row) }
-  if ui.is_pressed(:char('x'), help: "retract this claim") { app.decide(place, :waiting) }
 }
 
 // A claim of a chain, and what it lets us conclude.

@@ -7,17 +7,15 @@ import ./citations
 import ./claims { Claim, Span, calendar }
 import ./phrases
 import ./review { Effect }
+import ./steps { Step }
 import ./styles { allowed, bad, claimed, doubtful, good, muted, strong }
 import ./world { World }
 
 pub fn show(edit app: App, list_height: ui.Length) {
   rows = app.rows(app.screen)
-  match app.pick {
-    :nothing => {}
-    :link(_, _) => if rows.is_empty() or ui.has_focus("claims") { app.pick = :nothing }
-    :lost(reason) => if ui.is_pressed(:char('x')) {
-      app.messages.warn("Nothing was retracted: the claim that you picked {reason}.")
-    }
+  if rows.is_empty() or ui.has_focus("claims") { app.pick.release() }
+  if app.pick.state is :lost(loss) and ui.is_pressed(:char('x')) {
+    app.messages.warn("Nothing was retracted: the claim that you picked {loss.reason}.")
   }
 
   if rows.is_empty() {
@@ -40,9 +38,12 @@ pub fn show(edit app: App, list_height: ui.Length) {
 
   place = rows[row]
   app.selected[app.screen] = place
-  if row != selected { app.forget_lost_pick() }
-  if place != app.details.place { app.details = Details { place, id: app.details.id + 1 } }
-  ui.component("details {app.details.id}", () => details(edit app, place))
+  if row != selected { app.pick.forget_loss() }
+  if place != app.details.place {
+    app.details = Details { place, number: app.details.number + 1 }
+  }
+
+  ui.component("details {app.details.number}", () => details(edit app, place))
 
   // In a chain, these keys would seem to be about the highlighted link.
   if not ui.has_focus("chain") { decision_keys(edit app, place) }
@@ -112,9 +113,22 @@ fn findings_on(edit app: App, position: Size) {
     :fits(effects) => effect_list(world, effects)
     :contradicts(clash) => {
       ui.text("✗ {clash.summary(world)} (Tab to pick one):", style: bad)
-      citations.chain(edit app, clash.steps)
+      chain(edit app, clash.steps)
     }
   }
+}
+
+// The links of an explanation. The editor can move in among them, and retract one.
+fn chain(edit app: App, steps: [Step]) {
+  world = app.findings.world
+  var row = if app.pick.state is :link(_, picked) { picked } else { 0 }
+  row = ui.list("chain", steps.size, row, index => citations.step_rows(world, steps[index]))
+  place = world.places[steps[row].position]
+  if ui.has_focus("chain") {
+    if app.pick.must_leave_chain { ui.focus("claims") } else { app.pick.choose(place, row) }
+  }
+
+  if ui.is_pressed(:char('x'), help: "retract this claim") { app.decide(place, :waiting) }
 }
 
 // The range that's claimed, above the one that's allowed.

@@ -76,7 +76,7 @@ fn heading(edit app: App) {
         ui.row(() => {
           style = if screen == app.screen { Style { reverse: true, bold: true } } else { muted }
           ui.label(tabs[index], style: style)
-          if ui.is_clicked() or ui.is_pressed(:char(screen.key)) { app.screen = screen }
+          if ui.is_clicked() or ui.is_pressed(:char(screen.key)) { app.open_screen(screen) }
         })
       }
     })
@@ -84,7 +84,6 @@ fn heading(edit app: App) {
 }
 
 fn panels(edit app: App, is_wide: Bool) {
-  if app.screen is :timeline | :stories { app.pick = :nothing }
   match app.screen {
     :queue | :decided =>
       claim_view.show(edit app, list_height: if is_wide { :fill } else { :percent(33) })
@@ -97,7 +96,7 @@ fn panels(edit app: App, is_wide: Bool) {
 fn before_key(edit app: App, event: Event) -> Bool {
   if app.box is none {
     if event is :key(:escape, :plain) and app.messages.dismiss_warning() { return true }
-    if event is not :key(:char('x'), :plain) { app.forget_lost_pick() }
+    if event is not :key(:char('x'), :plain) { app.pick.forget_loss() }
   }
 
   app.messages.note_key()

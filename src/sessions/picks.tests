@@ -138,6 +138,25 @@ test "x retracts nothing once the picked claim has left the chain, until another
   expect editor.press("\tx").contains("#3 is back in the queue.")
 }
 
+test "a lost pick leaves the chain, even if the focus didn't come from the list" {
+  var editor = Editor("""
+    [canon] The flood is in the 2070s
+    [canon] Tunde is born 5 years after the flood
+    [canon] Tunde is born before 2089
+
+    """)
+
+  // The list goes and comes back behind the box, so the focus then falls to the chain.
+  _ = editor.press("21nSun\rTunde is born in 2090")
+  _ = editor.receive("The flood is in 2090\n")
+  _ = editor.press("\r{down}")
+  expect editor.highlight().contains("#2 Tunde")
+
+  retracted = without_birth(saved())
+  _ = editor.overwrite(retracted)
+  expect reads(editor.press("x"), [not_retracted, "left the chain"]) and saved() == retracted
+}
+
 test "x doesn't fall to the claim that's being viewed when the picked one is reworded" {
   var editor = Editor(lagos)
   box = each("", "n", "/")
