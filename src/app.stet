@@ -1,4 +1,6 @@
 // The state of the interface, and what the editor can do to it.
+part app/cursors, app/find, app/saving
+
 import ./boxes { NewClaimBox, OpenBox, RenameBox, RewordingBox }
 import ./claims { Status }
 import ./decisions { Changes }
@@ -19,10 +21,6 @@ pub table Screen | title: Str | key: Char {
   decided        | "Decided"  | '2'
   timeline       | "Timeline" | '3'
   stories        | "Stories"  | '4'
-}
-
-fn screen_for(status: Status) -> Screen {
-  if status is :waiting { :queue } else { :decided }
 }
 
 // A step that can be taken back. A decision has the statuses that its claims had before it.
@@ -62,93 +60,7 @@ pub fn App.new(take file: WorldFile, take world: World) -> App {
   App { file, findings: Findings.new(world) }
 }
 
-// The places of the claims that a screen lists.
-pub fn App.rows(self, screen: Screen) -> List<Size> {
-  var rows = List<Size>()
-  for place in 0..@findings.world.sources.size {
-    if screen_for(@findings.world.status(place)) == screen { rows.push(place) }
-  }
-
-  rows
-}
-
-// The row of the selected claim. If that has left the list, it's the next one's, or else the last.
-pub fn App.selected_row(self, rows: [Size]) -> Size {
-  selected = @selected.get(@screen) else return 0
-  rows.find_where(place => place >= selected) else max(rows.size - 1, 0)
-}
-
-// The place of the claim that's being reviewed, if the screen has one.
-fn App.selected_claim(self) -> Size? {
-  rows = @rows(@screen)
-  rows.get(@selected_row(rows))
-}
-
-// The row of the selected story, or the last if that's gone from the end of the file.
-pub fn App.selected_story(self, stories: [Story]) -> Size {
-  selected = @selected.get(:stories) else return 0
-  title = @findings.world.sources.get(selected)?.story
-  stories.find_where(story => title == story.title) else max(stories.size - 1, 0)
-}
-
-pub fn App.open_screen(edit self, screen: Screen) {
-  @screen = screen
-  if screen is :timeline | :stories {
-    @pick.release()
-    @pick.forget_loss()
-  }
-}
-
-// Brings up a claim, on whichever screen has it.
-fn App.go_to(edit self, place: Size) {
-  @open_screen(screen_for(@findings.world.status(place)))
-  @move_cursor(place)
-}
-
-fn App.move_cursor(edit self, to: Size) {
-  @selected[@screen] = to
-  @pick.forget_loss()
-}
-
-// Brings up a story's first problem in the queue, or else its first waiting claim.
-pub fn App.open_story(edit self, story: Story) {
-  first = @findings.trial(story.title).problems.first()
-    else story.places.first_where(place => @findings.world.status(place) is :waiting)
-    else return @messages.warn(nothing_waiting)
-  @go_to(first)
-}
-
 const nothing_waiting = "Nothing is waiting in this story."
-
-pub fn App.start_finding(edit self) { @box = :find("") }
-
-// Moves to the next row that has the query's text, going round from the end to the start. An empty
-// query repeats the last one.
-fn App.submit_query(edit self, typed: Str) {
-  @box = none
-  if not typed.is_blank() { @last_query = on_one_line(typed) }
-
-  rows = match @screen {
-    :queue | :decided => @rows(@screen)
-    :timeline => @findings.timeline().value.map(entry => entry.event)
-    :stories => @findings.stories().value.map(story => story.places[0])
-  }
-
-  next = rows.find_where(row => @selected.get(@screen) == row).map(row => row + 1) else 0
-  key = folded(@last_query)
-  found = (rows[next..] + rows[..next]).first_where(row => folded(@row_text(row)).contains(key))
-    else return @messages.warn("Nothing in this list has “{@last_query}”.")
-  @move_cursor(found)
-}
-
-fn App.row_text(self, row: Size) -> Text {
-  world = @findings.world
-  match @screen {
-    :queue | :decided => "#{row + 1} {world.sources[row].wording} — {world.sources[row].story}"
-    :timeline => world.events[row]
-    :stories => world.sources[row].story
-  }
-}
 
 pub fn App.decide(edit self, place: Size, status: Status) {
   if status == @findings.world.status(place) { return }
@@ -412,96 +324,4 @@ fn App.set_statuses(edit self, statuses: Statuses) -> Bool {
   }
 
   @commit(world)
-}
-
-// Every change goes through here, and only reaches the screen once it has been saved.
-fn App.commit(edit self, take world: World) -> Bool {
-  claim WorldFile.save called
-  claim result == (WorldFile.save returned _)
-  claim if result {
-    last WorldFile.save(_, saved) returned _ and identical(saved, @findings.world.value)
-  }
-
-  @file.save(world) catch e {
-    if e.reason is :changed {
-      @reload()
-      @messages.warn("That wasn't done, as the file had changed.")
-    } else {
-      @messages.warn("That wasn't done, as it couldn't be saved: {e.reason}")
-    }
-
-    return false
-  }
-
-  @findings = Findings.new(world)
-  true
-}
-
-// Takes up whatever others have changed in the file, such as a story that was appended.
-pub fn App.reload(edit self) {
-  // What's compared is the world that was on the screen, and the one that takes its place.
-  claim before Changes.add(_, from, to) {
-    identical(from, old @findings.world.value)
-      and last WorldFile.reload returned some(loaded)
-      and identical(to, loaded)
-  }
-
-  @file.carry_over() catch e {
-    if e.reason is not :changed {
-      @messages.warn(
-        "Words were added to the file during a save, and can't be put back yet: {e.reason}"
-      )
-    }
-  }
-
-  changed = @file.reload() catch problem {
-    @file_problem = problem.message
-    return
-  }
-
-  @file_problem = none
-  earlier = @findings.world
-  @findings = Findings.new(changed else return)
-  @follow_cursors(earlier)
-  if @pick.state is :link(place, _) { @move_pick(same_claim(@findings.world, earlier, place)) }
-
-  // Places may have shifted, so an undo could hit the wrong claim.
-  @undos.clear()
-  @messages.note_reload(earlier, @findings.world)
-}
-
-// Claims and events are numbered by their order in the file, so an edit can renumber them. This
-// keeps each cursor on the one that it was on in the earlier world, if that's still there.
-fn App.follow_cursors(edit self, earlier: World) {
-  world = @findings.world
-  for screen in Screen.all {
-    selected = @selected.get(screen) else continue
-    found = match screen {
-      :queue | :decided => best_match(world, earlier, selected)
-      :timeline => same_event(world, earlier, selected)
-      :stories => same_story(world, earlier, selected)
-    }
-
-    @selected[screen] = found else selected
-  }
-}
-
-// Keeps the pick and the focus on their claim after a change. `found` is where that claim is now.
-fn App.move_pick(edit self, found: Size?) {
-  if found is some(place)
-      and @selected_claim() is some(viewed)
-      and @chain_against(viewed).find(place) is some(row) {
-    @pick.choose(place, row)
-    @details.place = viewed
-  } else {
-    @pick.lose(if found is none { :claim_gone } else { :left_chain })
-  }
-}
-
-// The places of the claims in the chain that contradicts this one, if any does.
-fn App.chain_against(edit self, place: Size) -> List<Size> {
-  :understood(position) = @findings.world.readings[place] else return []
-  review = @findings.review(position)
-  :contradicts(clash) = review.verdict else return []
-  clash.steps.map(step => @findings.world.places[step.position])
 }
