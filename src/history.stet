@@ -1,8 +1,6 @@
 // The claims, what has been decided about each, and the rule that the canon is consistent.
 import ./chains { end_of }
-import ./claims {
-  Claim, Dating, Span, Status, Years, can_join, covers, fits_all, fits_canon, is_true,
-}
+import ./claims { Claim, Dating, Status, Years, can_join, fits_all, fits_canon, is_true }
 import ./nudge { nudge }
 import ./search { Reach }
 

@@ -1,3 +1,4 @@
+import ./claims { Span }
 import ./model { Step, can_be_true, canon_of, empty_history, event_count, flood_history, take_step }
 
 test "a claim is admitted just when the model allows it" (steps: List<Step>) {

@@ -3,7 +3,7 @@
 // A search of the whole canon is quick enough for one claim, but not for every claim of a screenful
 // of stories. This is Dijkstra's algorithm as in search.stet, but it runs from both events at once,
 // and stops as soon as the two sides can give enough between them.
-import ./claims { Claim, Dating, Direction, Years, can_join, fits_canon, is_true }
+import ./claims { Claim, Dating, Direction, Years, can_join, fits_canon }
 import ./history { History }
 import ./search { Visit, is_sooner, is_within }
 

@@ -1,6 +1,6 @@
 import ./model {
-  can_be_true, canon_of, empty_history, event_count, flood_history, model_limits, model_miss,
-  model_span, take_step,
+  can_be_true, empty_history, event_count, flood_history, model_limits, model_miss, model_span,
+  take_step,
 }
 import ./steps { Step }
 
