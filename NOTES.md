@@ -46,7 +46,7 @@ README.md lists the known limits of rules 5 and 7.
 ### Boxes
 - Enter on a claim's words or an event's name that's unchanged, or differs only in spacing or invisible characters, just closes the box, even if the words can't be read or the file has changed.
 - A story that's left as `n` filled it in keeps exactly that title, even if the file has since lost it. In a typed title, spaces at the ends don't count. It may mean a heading with no claims, though among look-alikes a story with claims comes first.
-- Each line break in a box counts as a space, though a field of one row draws any but CR and LF as `?`. Such a field never gets a CR or LF that ends a paste, since the terminal library drops it.
+- Each line break in a box counts as a space, though a field of one row draws any but CR and LF as `?`.
 - A claim's box has room for twelve rows of its reading or of the reason that it's refused, and the rename box for ten.
 
 ### Renaming
@@ -56,7 +56,7 @@ README.md lists the known limits of rules 5 and 7.
 - My own rename is never counted as decisions lost or added, though it is for another editor who has the file open.
 
 ### Undo
-- Undo covers this session's steps. It forgets all of them when someone else changes the file, and a whole step when any of its claims is reworded.
+- Undo covers this session's steps. It forgets a whole step when any of its claims is reworded.
 - Undoing a decision brings up its claim or its story. Undoing a rename stays on the same screen, and leaves alone any claim that was typed since, and the statuses and other names that a forgotten step gave.
 - If a later step was forgotten, an undo may contradict the canon or spoil a claim. It's then refused whole, and stays the next to be undone.
 

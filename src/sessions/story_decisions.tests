@@ -54,6 +54,15 @@ test "a story is only admitted once its problem is out of the way, and is undone
   expect editor.press("u").contains("Undone: #21 is back") and editor.statuses() == start
 }
 
+test "the README's first story is reviewed as it says" {
+  var editor = Editor(lagos)
+  expect editor.press("4").contains("✗ The Last Danfo")
+  expect reads(editor.press("\r"), ["╭ #12 · The Last Danfo", "by 9 years, because of 2 claims"])
+  expect editor.press("l4").contains("✓ The Last Danfo")
+  expect editor.press("a").contains("2 claims admitted")
+  expect editor.statuses()[10..13] == [:canon, :legend, :canon]
+}
+
 test "a story that clashes can be made legends" {
   var editor = Editor(two_wars)
   expect editor.press("4l").contains("4 claims recorded as legend.")
